@@ -1,0 +1,66 @@
+// why-payroll-moved LAST THIS
+//
+// Loads two weekly pay runs, and lets the user drill into the difference between them.
+import cli
+import io
+import screen_io { ScreenIo }
+import system
+import terminal
+import extra/term_ui as ui
+import ./pay { Run }
+import ./pay_file
+import ./view
+
+// Explains the difference between two weekly pay runs. Each is a CSV file with the columns
+// pay_week, branch, client, worker, kind, work_week, hours, rate and amount.
+data Options { last: cli.File, this: cli.File }
+
+Options is cli.Cli { last as "LAST", this as "THIS" }
+
+// How long the program has to finish after a signal such as SIGTERM.
+const time_to_stop = 5s
+
+type Failure { message: Text }
+
+fn load(file: cli.File) -> Run {
+  text = io.read_text(file.path()) catch e { fail Failure { message: "{e.unquoted()}" } }
+  pay_file.parse(file.text(), text) catch e { fail Failure { message: "{file.text()}: {e}" } }
+}
+
+// Returns the earlier run first, whichever way round the files were given.
+fn load_both(options: Options) -> (Run, Run) {
+  first = load(options.last)
+  second = load(options.this)
+  if first.week == second.week {
+    fail Failure { message: "both files are for the week ending {first.week}" }
+  }
+
+  if first.week < second.week { (first, second) } else { (second, first) }
+}
+
+fn run(options: Options) -> ui.Ending {
+  var runs = load_both(options)
+  (ending, received) = terminal.full_screen(time_to_stop, screen => with ScreenIo = screen.io() {
+    ui.run(edit runs, (edit draft, edit provider) => with ui.View = edit provider {
+      view.show(draft.0, draft.1)
+    })
+  }) catch e {
+    fail Failure { message: "can't use the terminal: {e}" }
+  }
+
+  // If a signal stopped the program, it exits by that signal once main has returned.
+  if received is some(signal) { Signals.exit_with_signal(signal) }
+  ending
+}
+
+fn main() -> u8 {
+  options = cli.read<Options>("why-payroll-moved") catch e { return cli.report(e) }
+  ending = run(options) catch failure {
+    return io.report(1, "why-payroll-moved: {system.unquoted_line(failure.message)}")
+  }
+
+  match ending {
+    :quit => 0
+    :interrupted => 130  // as a shell reports Ctrl-C
+  }
+}

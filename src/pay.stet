@@ -1,0 +1,64 @@
+// What a pay run is made of.
+import time { Date }
+import unicode
+
+pub type Money = Decimal(2)
+pub type Hours = Decimal(4)
+pub type Rate = Decimal(4)
+
+// What one line may hold. The limits only keep the sums far from overflowing.
+pub type Amount = Money where -1_000_000_000 <= it <= 1_000_000_000
+pub type LineHours = Hours where -1_000_000 <= it <= 1_000_000
+pub type LineRate = Rate where -1_000_000 <= it <= 1_000_000
+
+// Who was paid, where and for what.
+pub data Address { branch: Text, client: Text, worker: Text, kind: Text }
+
+// Returns the form in which addresses are compared, so that "ACME" and "Acme" are one client.
+pub fn Address.key(self) -> Address {
+  Address {
+    branch: unicode.name_key(@branch),
+    client: unicode.name_key(@client),
+    worker: unicode.name_key(@worker),
+    kind: unicode.name_key(@kind),
+  }
+}
+
+// Which week a line pays for, compared with the week of its run.
+pub type Period = current | earlier(Date) | later(Date)
+
+// A week is the seven days that end on `pay_week`.
+pub fn period_of(worked: Date, pay_week: Date) -> Period {
+  claim (result is :earlier(_)) == (worked.day_number() <= pay_week.day_number() - 7)
+  claim (result is :later(_)) == (worked.day_number() > pay_week.day_number())
+
+  days_before = time.days_between(worked, pay_week)
+  if days_before < 0 {
+    :later(worked)
+  } else if days_before < 7 {
+    :current
+  } else {
+    :earlier(worked)
+  }
+}
+
+pub data Line {
+  // Where the line is in its file, and how it's written there.
+  number: Size,
+  original: Text,
+  written: Address,
+  // This is `written.key()`.
+  address: Address,
+  name: Text,
+  phone: Text,
+  period: Period,
+  // This is 0 for a flat amount, such as a bonus.
+  hours: LineHours,
+  rate: LineRate?,
+  amount: Amount,
+}
+
+pub fn Line.is_correction(self) -> Bool { @period is not :current }
+
+// `week` is the last day of the week that the run pays for.
+pub data Run { file_name: Text, week: Date, lines: List<Frozen<Line>> }
