@@ -60,5 +60,20 @@ pub data Line {
 
 pub fn Line.is_correction(self) -> Bool { @period is not :current }
 
+// Returns what the line's hours come to at its rate, if it has both.
+pub fn Line.hours_at_rate(self) -> Money? {
+  if @hours == 0 { return none }
+  rate = try @rate
+
+  // Each has four places, and a cent has two.
+  cents = @hours.units.mul_div(rate.units, 1_000_000, :half_up) else panic("both have a range")
+  Money.units(cents)
+}
+
+// Payroll systems round in different ways, so a line may be one cent out.
+pub fn Line.is_miscalculated(self) -> Bool {
+  @hours_at_rate() is some(expected) and (expected - @amount).abs() > 0.01
+}
+
 // `week` is the last day of the week that the run pays for.
 pub data Run { file_name: Text, week: Date, lines: List<Frozen<Line>> }

@@ -1,0 +1,115 @@
+// Divides the difference between two sides among the five causes.
+import ./pay { Amount, Hours, Money }
+import ./side { Side }
+
+pub table Cause | title: Str {
+  starters      | "Starters"
+  leavers       | "Leavers"
+  hours         | "Hours"
+  rates         | "Rates"
+  corrections   | "Corrections"
+}
+
+// A worker's standing with the whole agency, whatever their clients.
+pub type Standing = starter | leaver | stayer
+
+// The steps that lead from last week's total to this week's.
+pub type Bridge {
+  pub readonly last: Money = 0,
+  pub readonly this: Money = 0,
+  pub readonly starters: Money = 0,
+  pub readonly leavers: Money = 0,
+  pub readonly hours: Money = 0,
+  pub readonly rates: Money = 0,
+  pub readonly corrections: Money = 0,
+  pub readonly last_hours: Hours = 0,
+  pub readonly this_hours: Hours = 0,
+}
+  // The causes add up to the difference to the cent, at whatever level this is.
+  claim @starters + @leavers + @hours + @rates + @corrections == @this - @last
+
+// This week's hours come to more than a line can hold at the old rate. It takes an absurd rate,
+// such as a million for a ten-thousandth of an hour.
+pub data RateTooHigh {}
+
+pub fn Bridge.zero() -> Bridge { Bridge {} }
+
+pub fn Bridge.change(self) -> Money { @this - @last }
+
+pub fn Bridge.amount(self, cause: Cause) -> Money {
+  match cause {
+    :starters => @starters
+    :leavers => @leavers
+    :hours => @hours
+    :rates => @rates
+    :corrections => @corrections
+  }
+}
+
+pub fn Bridge.plus(self, other: Bridge) -> Bridge {
+  Bridge {
+    last: @last + other.last,
+    this: @this + other.this,
+    starters: @starters + other.starters,
+    leavers: @leavers + other.leavers,
+    hours: @hours + other.hours,
+    rates: @rates + other.rates,
+    corrections: @corrections + other.corrections,
+    last_hours: @last_hours + other.last_hours,
+    this_hours: @this_hours + other.this_hours,
+  }
+}
+
+// `basis` has the lines that give the old rate, which is usually `last` itself.
+pub fn Bridge.between(last: Side, this: Side, standing: Standing, basis: Side) -> Bridge {
+  claim if succeeds {
+    result.last == last.total()
+      and result.this == this.total()
+      and result.last_hours == last.hours
+      and result.this_hours == this.hours
+      and result.corrections == this.corrections - last.corrections
+  }
+
+  claim if succeeds and standing is not :starter { result.starters == 0 }
+  claim if succeeds and standing is not :leaver { result.leavers == 0 }
+  claim if succeeds and standing is not :stayer { result.hours == 0 and result.rates == 0 }
+
+  // Hours that didn't change aren't blamed, and nor is a rate that didn't.
+  claim if succeeds and this.hours == last.hours { result.hours == 0 }
+  claim if succeeds and this.hours != last.hours and this.flat_pay == last.flat_pay {
+    if basis.rates is :steady(_) and basis.rates == this.rates { result.rates == 0 }
+  }
+
+  own_week = this.hourly_pay + this.flat_pay - last.hourly_pay - last.flat_pay
+  hours: Money = if standing is :stayer {
+    at_old_rate(last, this, basis) - last.hourly_pay
+  } else {
+    0
+  }
+
+  Bridge {
+    last: last.total(),
+    this: this.total(),
+    starters: if standing is :starter { own_week } else { 0 },
+    leavers: if standing is :leaver { own_week } else { 0 },
+    hours,
+    rates: if standing is :stayer { own_week - hours } else { 0 },
+    corrections: this.corrections - last.corrections,
+    last_hours: last.hours,
+    this_hours: this.hours,
+  }
+}
+
+// Returns what this week's hours would have cost at the old rate. The first two cases keep the
+// payroll's own rounding from leaving a stray cent under a cause that didn't change.
+fn at_old_rate(last: Side, this: Side, basis: Side) -> Money {
+  if this.hours == last.hours { return last.hourly_pay }
+  if basis.rates is :steady(_) and basis.rates == this.rates { return this.hourly_pay }
+
+  // With no old rate to compare, new work is all hours.
+  if basis.hours == 0 { return this.hourly_pay }
+
+  cost = basis.hourly_pay.mul_div(this.hours.units, basis.hours.units, :half_up)
+    else fail RateTooHigh {}
+  Amount.of(cost) else fail RateTooHigh {}
+}

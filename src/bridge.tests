@@ -1,0 +1,65 @@
+import ./samples { earlier_week }
+
+// Each line is "work_week,hours,rate,amount".
+fn side_of(lines: [Text]) -> Side {
+  var result = Side.new()
+  if lines.is_empty() { return result }
+  for line in samples.this_run(lines.map(line => "North,Acme,W1,Basic,{line}")).lines {
+    result.add(line)
+  }
+
+  result
+}
+
+// Names the causes that aren't zero.
+fn causes(last: [Text], this: [Text], standing: Standing = :stayer) -> Text {
+  found = Bridge.between(side_of(last), side_of(this), standing, side_of(last))
+  Cause.all
+    .filter(cause => found.amount(cause) != 0)
+    .map(cause => "{cause.name} {found.amount(cause)}")
+    .join(", ")
+}
+
+test "extra hours are priced at the old rate, and the rest is the rate" {
+  expect causes([",40,15,600"], [",44,15,660"]) == "hours 60.00"
+  expect causes([",40,15,600"], [",40,16,640"]) == "rates 40.00"
+  expect causes([",40,15,600"], [",44,16,704"]) == "hours 60.00, rates 44.00"
+  expect causes([",40,15,600"], [",30,20,600"]) == "hours -150.00, rates 150.00"
+  expect causes([",3,,10"], [",2,,10"]) == "hours -3.33, rates 3.33"
+}
+
+test "rounding leaves no stray cent under a cause that didn't change" {
+  expect causes([",0.5,15.33,7.67"], [",40,15.33,613.20"]) == "hours 605.53"
+  expect causes([",37.5,15.33,574.87"], [",37.5,16,600"]) == "rates 25.13"
+}
+
+test "work that begins or ends is hours" {
+  expect causes([], [",4,22.5,90"]) == "hours 90.00"
+  expect causes([",4,22.5,90"], []) == "hours -90.00"
+}
+
+test "several lines on a side are added up" {
+  expect causes([",20,15,300", ",20,17,340"], [",20,17,340", ",20,15,300"]) == ""
+  expect causes([",40,15,600"], [",40,15,600", ",-40,15,-600", ",38,15,570"]) == "hours -30.00"
+}
+
+test "a mistyped amount shows up under rates" {
+  expect causes([",40,15,600"], [",41,15,6150"]) == "hours 15.00, rates 5535.00"
+}
+
+test "pay without hours is under rates, and doesn't distort the hourly rate" {
+  expect causes([], [",,,200"]) == "rates 200.00"
+  expect causes([",10,15,150", ",,,100"], [",20,16,320"]) == "hours 150.00, rates -80.00"
+}
+
+test "back pay is a correction, even for a starter or a leaver" {
+  back_pay = "{earlier_week},8,15,120"
+  expect causes([",40,15,600"], [",40,15,600", back_pay]) == "corrections 120.00"
+  expect causes([",40,15,600", back_pay], [",40,15,600"]) == "corrections -120.00"
+  expect causes([], [",40,15,600", back_pay], :starter) == "starters 600.00, corrections 120.00"
+  expect causes([",40,15,600"], [back_pay], :leaver) == "leavers -600.00, corrections 120.00"
+}
+
+test "an absurd rate is refused" {
+  expect causes([",0.0001,,1000000000"], [",{each(1, 1000000)},,1"]) fails RateTooHigh {}
+}
