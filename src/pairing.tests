@@ -1,0 +1,64 @@
+import ./bridge { Cause }
+import ./samples { earlier_week }
+
+// Describes each pair by its address and the causes that aren't zero.
+fn paired(last: [Text], this: [Text]) -> List<Text> {
+  pair_up(samples.last_run(last), samples.this_run(this)).map(pair => {
+    causes = Cause.all
+      .filter(cause => pair.bridge.amount(cause) != 0)
+      .map(cause => " {cause.name} {pair.bridge.amount(cause)}")
+    at = pair.address
+    "{at.branch} {at.client} {at.worker} {at.kind}:{causes.join(",")}"
+  })
+}
+
+test "lines are paired by worker, client and kind, in any order and any case" {
+  expect paired(
+    [
+      "North,Acme,Ann,Basic,,40,15,600", "North,Acme,Ann,Overtime,,2,20,40",
+      "North,Acme,Bo,Basic,,1,9,9",
+    ],
+    [
+      "North,Acme,Bo,Basic,,1,9,9", "north,ACME,ann,overtime,,3,20,60",
+      "North,Acme,Ann,Basic,,40,16,640",
+    ],
+  )
+    == [
+      "north acme ann basic: rates 40.00",
+      "north acme ann overtime: hours 20.00",
+      "north acme bo basic:",
+    ]
+}
+
+test "starters and leavers are those who are in just one run" {
+  expect paired(["North,Acme,Ann,Basic,,40,15,600"], ["North,Acme,Bo,Basic,,10,15,150"])
+    == ["north acme ann basic: leavers -600.00", "north acme bo basic: starters 150.00"]
+}
+
+test "a worker who moves between clients isn't a starter or a leaver" {
+  expect paired(["North,Acme,Ann,Basic,,40,15,600"], ["South,Bolt,Ann,Basic,,30,15,450"])
+    == ["north acme ann basic: hours -600.00", "south bolt ann basic: hours 450.00"]
+}
+
+test "nor is one whose kind of pay changes" {
+  expect paired(["North,Acme,Ann,Basic,,40,15,600"], ["North,Acme,Ann,Holiday,,40,15,600"])
+    == ["north acme ann basic: hours -600.00", "north acme ann holiday: hours 600.00"]
+}
+
+test "back pay doesn't keep a leaver on the books, or make a starter" {
+  expect paired(
+    ["North,Acme,Ann,Basic,,40,15,600"],
+    ["North,Acme,Ann,Basic,{earlier_week},2,15,30", "North,Acme,Bo,Basic,{earlier_week},1,15,15"],
+  )
+    == [
+      "north acme ann basic: leavers -600.00, corrections 30.00",
+      "north acme bo basic: corrections 15.00",
+    ]
+}
+
+test "an absurd rate is refused with the worker's id" {
+  expect paired(
+    ["North,Acme,W7,Basic,,0.0001,,1000000000"],
+    ["North,Acme,W7,Basic,,40,15,600"],
+  ) fails RateTooHigh { worker: "w7" }
+}
