@@ -62,3 +62,53 @@ test "an absurd rate is refused with the worker's id" {
     ["North,Acme,W7,Basic,,40,15,600"],
   ) fails RateTooHigh { worker: "w7" }
 }
+
+test "a mover's hours arrive at the old rate, and the rest is under rates" {
+  expect paired(["North,Acme,Ann,Basic,,40,15,600"], ["North,Bolt,Ann,Basic,,40,20,800"])
+    == ["north acme ann basic: hours -600.00", "north bolt ann basic: hours 600.00, rates 200.00"]
+}
+
+test "the old rate is that of the work that lost hours" {
+  expect paired(
+    ["North,Acme,Ann,Basic,,20,15,300", "North,Bolt,Ann,Basic,,20,30,600"],
+    [
+      "North,Acme,Ann,Basic,,20,15,300", "North,Bolt,Ann,Basic,,5,30,150",
+      "North,Cray,Ann,Basic,,15,31,465",
+    ],
+  )
+    == [
+      "north acme ann basic:",
+      "north bolt ann basic: hours -450.00",
+      "north cray ann basic: hours 450.00, rates 15.00",
+    ]
+}
+
+test "a second job on top of the first is all hours" {
+  first = "North,Acme,Ann,Basic,,20,15,300"
+  expect paired([first], [first, "North,Bolt,Ann,Basic,,10,30,300"])
+    == ["north acme ann basic:", "north bolt ann basic: hours 300.00"]
+}
+
+test "a client that goes to another branch keeps its own old rate" {
+  expect paired(
+    ["North,Acme,Ann,Basic,,20,15,300", "North,Bolt,Ann,Basic,,20,30,600"],
+    ["South,Acme,Ann,Basic,,20,16,320"],
+  )
+    == [
+      "north acme ann basic: hours -300.00",
+      "north bolt ann basic: hours -600.00",
+      "south acme ann basic: hours 300.00, rates 20.00",
+    ]
+}
+
+test "each end of a move has the line at the other end, and no back pay" {
+  pairs = pair_up(
+    samples.last_run([
+      "North,Acme,Ann,Basic,{earlier_week},1,9,9",
+      "North,Acme,Ann,Basic,,40,15,600",
+    ]),
+    samples.this_run(["North,Bolt,Ann,Basic,,40,20,800"]),
+  )
+  expect pairs[0].move is some(:went_to(to)) and to.lines.map(line => line.amount) == [800]
+  expect pairs[1].move is some(:came_from(from)) and from.lines.map(line => line.amount) == [600]
+}
