@@ -7,6 +7,8 @@ import screen_io { ScreenIo }
 import system
 import terminal
 import extra/term_ui as ui
+import ./drill
+import ./pairing
 import ./pay { Run }
 import ./pay_file
 import ./view
@@ -39,10 +41,15 @@ fn load_both(options: Options) -> (Run, Run) {
 }
 
 fn run(options: Options) -> ui.Ending {
-  var runs = load_both(options)
+  (last, this) = load_both(options)
+  pairs = pairing.pair_up(last, this) catch e {
+    fail Failure { message: "worker {e.worker} has an hourly rate that's too high to be real" }
+  }
+
+  var total = drill.total(pairs, [])
   (ending, received) = terminal.full_screen(time_to_stop, screen => with ScreenIo = screen.io() {
-    ui.run(edit runs, (edit draft, edit provider) => with ui.View = edit provider {
-      view.show(draft.0, draft.1)
+    ui.run(edit total, (edit draft, edit provider) => with ui.View = edit provider {
+      view.show(draft)
     })
   }) catch e {
     fail Failure { message: "can't use the terminal: {e}" }

@@ -38,7 +38,7 @@ test "the files can come in either order, and q quits" with scenarios {
   scenarios.run(main, autostart: false, () => {
     write_runs()
     app = start_command(arguments, has_terminal: true)
-    wait_for(app, "2026-12-27: 1,000.00\nWeek ending 2027-01-03: 1,100.00")
+    wait_for(app, "Up 100.00 (10.0%)")
     app.type_text("q")
     expect app.wait_for_exit(1s) == 0
   })

@@ -1,13 +1,12 @@
 // What the screen shows, and what each key does.
 import extra/term_ui as ui
-import ./pay { Run }
+import ./bridge { Bridge }
+import ./chart
+import ./figures
 
-pub fn show(last: Run, this: Run) {
-  for run in [last, this] {
-    total = run.lines.sum(line => line.amount)
-    ui.label("Week ending {run.week}: {total.text().with_commas()}")
-  }
-
+pub fn show(total: Bridge) {
+  ui.label(figures.movement(total.last, total.this))
+  ui.canvas(height: :fixed(chart.height), (edit frame) => chart.draw(edit frame, total, none))
   if ui.is_pressed(:char('q'), help: "quit") { ui.quit() }
   ui.key_help()
 }
