@@ -7,8 +7,7 @@ import screen_io { ScreenIo }
 import system
 import terminal
 import extra/term_ui as ui
-import ./drill
-import ./pairing
+import ./browser { Browser }
 import ./pay { Run }
 import ./pay_file
 import ./view
@@ -42,14 +41,13 @@ fn load_both(options: Options) -> (Run, Run) {
 
 fn run(options: Options) -> ui.Ending {
   (last, this) = load_both(options)
-  pairs = pairing.pair_up(last, this) catch e {
+  var browser = Browser.new(last, this) catch e {
     fail Failure { message: "worker {e.worker} has an hourly rate that's too high to be real" }
   }
 
-  var total = drill.total(pairs, [])
   (ending, received) = terminal.full_screen(time_to_stop, screen => with ScreenIo = screen.io() {
-    ui.run(edit total, (edit draft, edit provider) => with ui.View = edit provider {
-      view.show(draft)
+    ui.run(edit browser, (edit draft, edit provider) => with ui.View = edit provider {
+      view.show(edit draft)
     })
   }) catch e {
     fail Failure { message: "can't use the terminal: {e}" }

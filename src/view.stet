@@ -1,12 +1,148 @@
 // What the screen shows, and what each key does.
+import time
 import extra/term_ui as ui
-import ./bridge { Bridge }
+import extra/tui { Style }
+import ./bridge { Bridge, Cause }
+import ./browser { Browser }
 import ./chart
+import ./drill { Level, Row }
 import ./figures
+import ./wording
 
-pub fn show(total: Bridge) {
-  ui.label(figures.movement(total.last, total.this))
-  ui.canvas(height: :fixed(chart.height), (edit frame) => chart.draw(edit frame, total, none))
-  if ui.is_pressed(:char('q'), help: "quit") { ui.quit() }
-  ui.key_help()
+const bold = Style { bold: true }
+const dim = Style { dim: true }
+
+// On a shorter screen the chart gives way to the rows.
+const min_rows_for_chart = 18
+
+// On a narrower one the rows leave out the two weeks' totals.
+const min_columns_for_totals = 70
+
+// This runs again after every key, so the state changes only inside a handler.
+pub fn show(edit browser: Browser) {
+  ui.with_size((columns, rows) => {
+    heading(browser)
+    if rows >= min_rows_for_chart {
+      ui.canvas(
+        height: :fixed(chart.height),
+        (edit frame) => chart.draw(edit frame, browser.total, browser.cause),
+      )
+    }
+
+    if browser.level() is some(level) {
+      row_list(edit browser, level, columns)
+    } else {
+      ui.spacer()
+    }
+
+    ui.label("↑↓ row  Enter open  Esc back  1-5 cause  0 all  q quit", style: dim)
+  })
+
+  handle_keys(edit browser)
+}
+
+fn handle_keys(edit browser: Browser) {
+  if ui.is_pressed(:enter) or ui.is_pressed(:right) { browser.open() }
+  if ui.is_pressed(:escape) or ui.is_pressed(:left) or ui.is_pressed(:backspace) { browser.back() }
+  if ui.is_pressed(:char('0')) { browser.choose(none) }
+  for at, digit in ['1', '2', '3', '4', '5'] {
+    if ui.is_pressed(:char(Char(digit))) { browser.choose(Cause.all[at]) }
+  }
+
+  if ui.is_pressed(:tab) { browser.step_cause(1) }
+  if ui.is_pressed(:tab, mods: :shift) { browser.step_cause(-1) }
+  if ui.is_pressed(:char('q')) { ui.quit() }
+}
+
+fn heading(browser: Browser) {
+  days = time.days_between(browser.last.week, browser.this.week)
+  ui.row(gap: 2, style: Style { background: :blue, color: :white }, () => {
+    ui.label(" Why payroll moved", style: bold)
+    ui.spacer()
+    if days != 7 {
+      ui.label("{days.with_noun("day", "days")} apart!", style: Style {
+        color: :yellow,
+        bold: true,
+      })
+    }
+
+    ui.label("Weeks ending {browser.last.week} → {browser.this.week} ")
+  })
+
+  pair = browser.pairs[browser.first_pair]
+  opened = Level.all[..browser.trail.size].map(level => " › {wording.title(pair, level)}")
+  ui.label(" Agency{opened.join("")}", style: bold)
+
+  total = browser.total
+  ui.row(gap: 2, () => {
+    ui.label(" {figures.movement(total.last, total.this)}")
+    ui.spacer()
+    ui.label(
+      "Hours {figures.hours(total.last_hours)} → {figures.hours(total.this_hours)} ",
+      style: dim,
+    )
+  })
+}
+
+fn row_list(edit browser: Browser, level: Level, screen_columns: Size) {
+  cause_title = wording.cause_title(browser.cause)
+  ui.styled_text(
+    [
+      tui.Run {
+        text: " {cause_title} by {level.title.lower_ascii()}",
+        style: Style { color: :cyan, bold: true },
+      },
+      tui.Run { text: "  {wording.meaning(browser.cause)}", style: dim },
+    ],
+    wraps: false,
+  )
+
+  if browser.rows.is_empty() {
+    ui.label(
+      " Nothing here is under {cause_title}. Press 0 to see every {level.title.lower_ascii()}."
+    )
+    return ui.spacer()
+  }
+
+  all_columns = [
+    ui.TableColumn { title: " {level.title}" },
+    ui.TableColumn { title: cause_title, width: :fit, align: :right },
+    ui.TableColumn { title: "   Last week", width: :fit, align: :right },
+    ui.TableColumn { title: "   This week", width: :fit, align: :right },
+    ui.TableColumn {
+      title: if browser.cause is none { " Mostly" } else { "     Change" },
+      width: :fit,
+      align: :right,
+    },
+  ]
+  columns = all_columns.first_items(if screen_columns >= min_columns_for_totals { 5 } else { 2 })
+
+  // The name changes with the rows, so that they get their own scroll position and widths.
+  name = "{browser.trail} {cause_title}"
+  browser.selected = ui.table_list(
+    name,
+    columns,
+    browser.rows.size,
+    browser.selected,
+    takes_focus: false,
+    (at, column) => {
+      ui.label(cell(browser, browser.rows[at], level, column), align: columns[column].align)
+    },
+  )
+}
+
+fn cell(browser: Browser, row: Row, level: Level, column: Size) -> Text {
+  match column {
+    0 => " {wording.title(browser.pairs[row.first_pair], level)}"
+    1 => figures.signed(drill.share(row.bridge, browser.cause))
+    2 => figures.money(row.bridge.last)
+    3 => figures.money(row.bridge.this)
+    _ if browser.cause is none => largest_cause(row.bridge)
+    else => figures.signed(row.bridge.change())
+  }
+}
+
+fn largest_cause(causes: Bridge) -> Str {
+  cause = Cause.all.max_by(each => causes.amount(each).abs()) else panic("there are five")
+  if causes.amount(cause) == 0 { "" } else { cause.title }
 }

@@ -1,0 +1,71 @@
+// Where the user is in the comparison. This module knows nothing about the screen.
+import time { Date }
+import ./bridge { Bridge, Cause }
+import ./drill { Level, Row, Trail }
+import ./pairing { Pair }
+import ./pay { Run }
+
+pub data Source { file_name: Text, week: Date }
+
+// The state is copied for each key, so what can be large is Frozen.
+pub type Browser {
+  pub readonly last: Source,
+  pub readonly this: Source,
+  pub readonly pairs: Frozen<List<Pair>>,
+  pub readonly trail: Trail = [],
+  // This is none for the whole change.
+  pub readonly cause: Cause? = none,
+  // `refresh` works out these three from the trail and the cause.
+  pub readonly first_pair: Size = 0,
+  pub readonly total: Bridge = Bridge.zero(),
+  pub readonly rows: Frozen<List<Row>> = Frozen.of([]),
+  pub selected: Size = 0,
+}
+
+pub fn Browser.new(last: Run, this: Run) -> Browser {
+  var browser = Browser {
+    last: Source { file_name: last.file_name, week: last.week },
+    this: Source { file_name: this.file_name, week: this.week },
+    pairs: Frozen.of(pairing.pair_up(last, this)),
+  }
+
+  browser.refresh(none)
+  browser
+}
+
+// Returns what the rows are, or none at the bottom, where there's just one pair.
+pub fn Browser.level(self) -> Level? { drill.next_level(@trail) }
+
+pub fn Browser.open(edit self) {
+  row = @rows.get(@selected) else return
+  @trail = @trail + [row.key]
+  @refresh(none)
+}
+
+pub fn Browser.back(edit self) {
+  came_from = @trail.last() else return
+  @trail = copy @trail[..@trail.size - 1]
+  @refresh(came_from)
+}
+
+pub fn Browser.choose(edit self, cause: Cause?) {
+  @cause = cause
+  @refresh(none)
+}
+
+// Moves through the whole change and the five causes, and goes round at the ends.
+pub fn Browser.step_cause(edit self, steps: Int) {
+  position = if @cause is some(cause) { Int(cause) + 1 } else { 0 }
+  @choose(Cause.all.get((position + steps).floor_mod(Cause.all.size + 1) - 1))
+}
+
+// Selects the row that has this key, or else the first.
+fn Browser.refresh(edit self, key: Str?) {
+  @first_pair = @pairs.find_where(pair => drill.is_within(pair.address, @trail))
+    else panic("a run has lines, and a trail comes from a pair")
+  @total = drill.total(@pairs.value, @trail)
+  @rows = Frozen.of(
+    if @level() is some(level) { drill.rows(@pairs.value, @trail, level, @cause) } else { [] }
+  )
+  @selected = @rows.find_where(row => row.key == key) else 0
+}

@@ -1,0 +1,110 @@
+// A Session runs the view with no terminal.
+import extra/tui { Frame }
+import ./samples { earlier_week }
+import ./pay
+
+const up = "\x1b[A"
+const down = "\x1b[B"
+const left = "\x1b[D"
+const shift_tab = "\x1b[Z"
+
+fn agency() -> Browser {
+  Browser.new(
+    samples.last_run([
+      "North,Acme,Ann,Basic,,40,15,600",
+      "North,Acme,Bo,Basic,,20,15,300",
+      "South,Cray,Cy,Basic,,10,20,200",
+      "South,Cray,Di,Basic,,20,20,400",
+    ]),
+    samples.this_run([
+      "North,Acme,Ann,Basic,,44,16,704",
+      "North,Acme,Ann,Basic,{earlier_week},2,15,30",
+      "North,Bolt,Bo,Basic,,20,18,360",
+      "South,Cray,Cy,Basic,,10,20,200",
+      "South,Cray,Ed,Basic,,17.8,20,356",
+    ]),
+  )
+}
+
+fn render(edit session: ui.Session, edit browser: Browser) -> Frame {
+  session.render((edit provider) => with ui.View = edit provider { show(edit browser) })
+}
+
+fn frame_after(keys: Str, take browser: Browser = agency(), size: (Int, Int) = (80, 24)) -> Frame {
+  var session = ui.Session.new(size)
+  session.send_keys(keys)
+  render(edit session, edit browser)
+}
+
+// Each run of spaces becomes one space.
+fn squeezed(text: Str) -> Text {
+  text.lines().map(line => line.words().list().join(" ")).join("\n")
+}
+
+fn screen_after(keys: Str) -> Text { squeezed(frame_after(keys).text()) }
+
+fn selected_after(keys: Str) -> Text { squeezed(ui.highlighted_text(frame_after(keys))) }
+
+test "it opens on the agency's change, by branch" {
+  screen = screen_after("")
+  expect screen.contains(
+    "Weeks ending 2026-12-27 → 2027-01-03\nAgency\nUp 150.00 (10.0%) Hours 90 → 91.8\n"
+  )
+  expect screen.contains(
+    "North +194.00 900.00 1,094.00 Rates\nSouth -44.00 600.00 556.00 Leavers\n"
+  )
+  expect not screen.contains("apart")
+}
+
+test "a cause opens by branch, client, worker and kind" {
+  expect selected_after("4") == "North +104.00 900.00 1,094.00 +194.00"
+  expect selected_after("4\r") == "Bolt +60.00 0.00 360.00 +360.00"
+  expect selected_after("4\r{down}\r") == "Ann +44.00 600.00 734.00 +134.00"
+  expect screen_after("4\r{down}\r\r").contains("Agency › North › Acme › Ann\n")
+  expect screen_after("4\r{down}\r\r").contains("Rates by kind of pay")
+}
+
+test "the chart follows the level" {
+  screen = screen_after("{down}\r")
+  for step in ["Last week 600.00", "1 Starters +356.00", "2 Leavers -400.00", "This week 556.00"] {
+    expect screen.contains(step)
+  }
+}
+
+test "going back selects the row that was opened" {
+  expect selected_after("{down}\r\r{left}{left}").starts_with("South")
+  expect screen_after(left) == screen_after("")
+}
+
+test "Tab and Shift-Tab go round the causes" {
+  expect screen_after("\t") == screen_after("1") and screen_after(shift_tab) == screen_after("5")
+  expect screen_after("5\t") == screen_after("") and screen_after("30") == screen_after("")
+}
+
+test "a cause with nothing under it says so, and can't be opened" {
+  expect screen_after("\r1\r")
+    .contains("Nothing here is under Starters. Press 0 to see every client.")
+}
+
+test "runs that aren't a week apart get a warning" {
+  row: List<Text> = ["N,Acme,Ann,Basic,,1,1,1"]
+  older = pay.Run { ..samples.last_run(row), week: time.Date.of(2026, 12, 20) else panic("a date") }
+  expect frame_after("", Browser.new(older, samples.this_run(row)))
+    .text()
+    .contains("14 days apart!")
+}
+
+test "any keys work on a screen of any size" (choices: List<u8>, columns: u8, rows: u8) {
+  var browser = agency(), session = ui.Session.new((Int(columns), Int(rows)))
+  _ = render(edit session, edit browser)
+  for choice in choices {
+    events = session.active_events()
+    session.send_event(events[choice % events.size])
+    _ = render(edit session, edit browser)
+    expect browser.rows.is_empty() or browser.selected < browser.rows.size
+    if browser.level() is not none {
+      expect browser.rows.sum(row => drill.share(row.bridge, browser.cause))
+        == drill.share(browser.total, browser.cause)
+    }
+  }
+}
