@@ -7,13 +7,14 @@ import ./browser { Browser }
 import ./chart
 import ./drill { Level, Row }
 import ./figures
+import ./lines_view
 import ./wording
 
 const bold = Style { bold: true }
 const dim = Style { dim: true }
 
 // On a shorter screen the chart gives way to the rows.
-const min_rows_for_chart = 18
+const min_rows_for_chart = 20
 
 // On a narrower one the rows leave out the two weeks' totals.
 const min_columns_for_totals = 70
@@ -24,7 +25,7 @@ pub fn show(edit browser: Browser) {
     heading(browser)
     if rows >= min_rows_for_chart {
       ui.canvas(
-        height: :fixed(chart.height),
+        height: :fixed(chart.height + 1),
         (edit frame) => chart.draw(edit frame, browser.total, browser.cause),
       )
     }
@@ -32,7 +33,7 @@ pub fn show(edit browser: Browser) {
     if browser.level() is some(level) {
       row_list(edit browser, level, columns)
     } else {
-      ui.spacer()
+      lines_view.show(browser)
     }
 
     ui.label("↑↓ row  Enter open  Esc back  1-5 cause  0 all  q quit", style: dim)

@@ -108,3 +108,51 @@ test "any keys work on a screen of any size" (choices: List<u8>, columns: u8, ro
     }
   }
 }
+
+test "the drill ends at the original lines" {
+  expect screen_after("4\r{down}\r\r\r").contains("""
+    Hours 40 → 44, rate 15.00 → 16.00. Pay for other weeks 0.00 → 30.00.
+    Last week, in last.csv
+    Line 2: 40 h × 15.00 = 600.00
+    2026-12-27,North,Acme,Ann,Basic,,40,15,600
+    This week, in this.csv
+    Line 2: 44 h × 16.00 = 704.00
+    2027-01-03,North,Acme,Ann,Basic,,44,16,704
+    Line 3: 2 h × 15.00 = 30.00 back pay for 2026-12-20
+    2027-01-03,North,Acme,Ann,Basic,2026-12-20,2,15,30
+    """)
+}
+
+test "a mover's two lines are shown together, from either end" {
+  expect screen_after("4\r\r\r\r").contains("""
+    Moved here from other work, so not a starter. Hours 0 → 20, rate 15.00 →
+    18.00.
+    Last week, no line here in last.csv
+    Line 3: 20 h × 15.00 = 300.00 at North › Acme
+    """)
+  expect screen_after("3\r{down}\r\r\r").contains("Line 4: 20 h × 18.00 = 360.00 at North › Bolt")
+}
+
+test "a starter and a leaver have just one line" {
+  expect screen_after("1\r\r\r\r").contains("A starter")
+  expect screen_after("1\r\r\r\r").contains("Last week, no line here in last.csv\nThis week, in")
+  expect screen_after("2\r\r\r\r").contains("A leaver")
+}
+
+test "a line whose amount isn't its hours at its rate is pointed out" {
+  browser = Browser.new(
+    samples.last_run(["N,Acme,Ann,Basic,,40,15,600"]),
+    samples.this_run(["N,Acme,Ann,Basic,,40,15,6000", "N,Acme,Ann,Basic,2027-01-10,,,50"]),
+  )
+  screen = squeezed(frame_after("\r\r\r\r", browser).text())
+  expect screen.contains("rate 15.00 → about 150.00")
+  expect screen.contains("40 h × 15.00 ≠ 6,000.00 hours × rate is 600.00")
+  expect screen.contains("Line 3: 50.00 advance for 2027-01-10")
+}
+
+test "many lines scroll" {
+  daily = List.filled(20, Text("N,Acme,Ann,Basic,,1,15,15"))
+  browser = Browser.new(samples.last_run(daily), samples.this_run(daily))
+  expect not frame_after("\r\r\r\r", browser).text().contains("Line 21")
+  expect frame_after("\r\r\r\r{down.repeat(99)}{up}", browser).text().contains("Line 21")
+}

@@ -1,7 +1,10 @@
 // The names and sentences on the screen.
 import ./bridge { Cause }
 import ./drill { Level }
+import ./figures
 import ./pairing { Pair }
+import ./pay { Line, Money }
+import ./side { Side }
 
 // Returns the pair's branch, client, worker or kind, as this week's file writes it if it's there.
 pub fn title(pair: Pair, level: Level) -> Text {
@@ -19,4 +22,80 @@ pub table meaning(cause: Cause?) -> Str {
   some(:hours)       => "more or fewer hours, at last week's rates"
   some(:rates)       => "new rates on this week's hours, and flat pay"
   some(:corrections) => "back pay in this run, less that in the last"
+}
+
+// Says in a sentence or two what happened to a pair.
+pub fn story(pair: Pair) -> Text {
+  sentences = [
+    coming_or_going(pair),
+    hours_and_rate(pair),
+    from_and_to("Flat pay", pair.last.flat_pay, pair.this.flat_pay),
+    from_and_to("Pay for other weeks", pair.last.corrections, pair.this.corrections),
+  ]
+
+  sentences.filter(sentence => not sentence.is_empty()).join(" ")
+}
+
+fn coming_or_going(pair: Pair) -> Text {
+  match (pair.standing, pair.move, has_own_week(pair.last), has_own_week(pair.this)) {
+    (:starter, _, _, _) => "A starter, with no pay anywhere in the last run for its week."
+    (:leaver, _, _, _) => "A leaver, with no pay anywhere in this run for its week."
+    (_, some(:came_from(_)), _, _) => "Moved here from other work, so not a starter."
+    (_, some(:went_to(_)), _, _) => "Moved to other work, so not a leaver."
+    (_, _, false, true) => "New here, but had other pay last week, so not a starter."
+    (_, _, true, false) => "Ended here, but has other pay this week, so not a leaver."
+    else => ""
+  }
+}
+
+fn has_own_week(side: Side) -> Bool { side.lines.any(line => not line.is_correction()) }
+
+fn hours_and_rate(pair: Pair) -> Text {
+  if pair.last.hours == 0 and pair.this.hours == 0 { return "" }
+  hours = "Hours {figures.hours(pair.last.hours)} → {figures.hours(pair.this.hours)}"
+  old_rate = if pair.move is some(:came_from(from)) {
+    rate_of(from.value)
+  } else {
+    rate_of(pair.last)
+  }
+
+  if old_rate is some(before) and rate_of(pair.this) is some(after) {
+    "{hours}, rate {before} → {after}."
+  } else {
+    "{hours}."
+  }
+}
+
+// Returns none if there are no hours.
+fn rate_of(side: Side) -> Text? {
+  average = try side.hourly_pay.mul_div(10_000, side.hours.units, :half_up)
+  if side.rates is :steady(rate) { figures.rate(rate) } else { "about {figures.money(average)}" }
+}
+
+fn from_and_to(what: Str, last: Money, this: Money) -> Text {
+  if last == 0 and this == 0 { "" } else { "{what} {figures.money(last)} → {figures.money(this)}." }
+}
+
+// Writes a line as a sum, such as "40 h × 15.00 = 600.00".
+pub fn sum(line: Line) -> Text {
+  amount = figures.money(line.amount)
+  if line.hours == 0 { return amount }
+  times_rate = if line.rate is some(rate) { " × {figures.rate(rate)}" } else { "" }
+  "{figures.hours(line.hours)} h{times_rate} {if line.is_miscalculated() { "≠" } else { "=" }} {amount}"
+}
+
+// Returns what's unusual about a line.
+pub fn remarks(line: Line) -> List<Text> {
+  var found = List<Text>()
+  match line.period {
+    :current => {}
+    :earlier(week) => found.push("back pay for {week}")
+    :later(week) => found.push("advance for {week}")
+  }
+
+  if line.is_miscalculated() and line.hours_at_rate() is some(expected) {
+    found.push("hours × rate is {figures.money(expected)}")
+  }
+
+  found
 }

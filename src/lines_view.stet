@@ -1,0 +1,57 @@
+// The bottom of the drill: a pair's original lines, as the two files have them.
+import extra/term_ui as ui
+import extra/tui { Style }
+import ./browser { Browser }
+import ./pairing { Pair }
+import ./pay { Line }
+import ./side { Side }
+import ./wording
+
+type Item = story | heading(Text) | line(Frozen<Line>) | line_elsewhere(Frozen<Line>)
+
+pub fn show(browser: Browser) {
+  pair = browser.pairs[browser.first_pair]
+  items = items_of(pair, browser.last.file_name, browser.this.file_name)
+  name = "lines {browser.first_pair}"
+  ui.scroll_list(name, items.size, takes_focus: false, at => ui.column(padding: (1, 0), () => {
+    match items[at] {
+      :story => ui.text(wording.story(pair))
+      :heading(title) => ui.label(title, style: Style { color: :cyan, bold: true })
+      :line(line) => show_line(line.value, "")
+      :line_elsewhere(line) =>
+        show_line(line.value, "  at {line.written.branch} › {line.written.client}")
+    }
+  }))
+
+  if ui.is_pressed(:up) { ui.scroll_by(name, -1) }
+  if ui.is_pressed(:down) { ui.scroll_by(name, 1) }
+}
+
+// A mover's other line is under another client, so it's brought here.
+fn items_of(pair: Pair, last_file: Str, this_file: Str) -> List<Item> {
+  var items: List<Item> = [:story]
+  items += section("Last week", last_file, pair.last)
+  if pair.move is some(:came_from(from)) {
+    items += from.lines.map(line => Item.line_elsewhere(line))
+  }
+
+  items += section("This week", this_file, pair.this)
+  if pair.move is some(:went_to(to)) { items += to.lines.map(line => Item.line_elsewhere(line)) }
+  items
+}
+
+fn section(week: Str, file_name: Str, side: Side) -> List<Item> {
+  absence = if side.lines.is_empty() { "no line here " } else { "" }
+  heading: List<Item> = [:heading("{week}, {absence}in {file_name}")]
+  heading + side.lines.map(line => Item.line(line))
+}
+
+fn show_line(line: Line, place: Str) {
+  remarks = wording.remarks(line).map(remark => "  {remark}").join("")
+  ui.styled_text([
+    tui.Run { text: "Line {line.number}:  " },
+    tui.Run { text: wording.sum(line), style: Style { bold: true } },
+    tui.Run { text: place + remarks, style: Style { color: :yellow } },
+  ])
+  ui.text(line.original, style: Style { dim: true })
+}
