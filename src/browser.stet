@@ -1,11 +1,15 @@
 // Where the user is in the comparison. This module knows nothing about the screen.
 import time { Date }
+import ./bookmarks
 import ./bridge { Bridge, Cause }
 import ./drill { Level, Row, Trail }
 import ./pairing { Pair }
-import ./pay { Run }
+import ./pay { Address, Run }
 
 pub data Source { file_name: Text, week: Date }
+
+// A bookmark. `pair` is its position, or none if the files have changed and no longer have it.
+pub data Call { written: Address, key: Address, pair: Size? }
 
 // The state is copied for each key, so what can be large is Frozen.
 pub type Browser {
@@ -20,6 +24,11 @@ pub type Browser {
   pub readonly total: Bridge = Bridge.zero(),
   pub readonly rows: Frozen<List<Row>> = Frozen.of([]),
   pub selected: Size = 0,
+  // These are the bookmarks that are saved. A change waits in `unsaved` for main to make it.
+  pub readonly calls: Frozen<List<Call>> = Frozen.of([]),
+  pub unsaved: bookmarks.Change? = none,
+  // A message that stays until the next key.
+  pub notice: Text = "",
 }
 
 pub fn Browser.new(last: Run, this: Run) -> Browser {
@@ -57,6 +66,43 @@ pub fn Browser.choose(edit self, cause: Cause?) {
 pub fn Browser.step_cause(edit self, steps: Int) {
   position = if @cause is some(cause) { Int(cause) + 1 } else { 0 }
   @choose(Cause.all.get((position + steps).floor_mod(Cause.all.size + 1) - 1))
+}
+
+pub fn Browser.set_bookmarks(edit self, marked: [Address]) {
+  keys = Set.of(marked.map(written => written.key()))
+  var positions = Map<Address, Size>()
+  for at, pair in @pairs.value {
+    if keys.has(pair.address) { positions[pair.address] = at }
+  }
+
+  @calls = Frozen.of(marked.map(written => {
+    key = written.key()
+    Call { written, pair: positions.get(key), key }
+  }))
+}
+
+pub fn Browser.calls_within(self, trail: Trail) -> Size {
+  @calls.count(call => drill.is_within(call.key, trail))
+}
+
+pub fn Browser.toggle_bookmark(edit self) {
+  at = @pair_in_hand() else {
+    @notice = "A bookmark is for one kind of a worker's pay, so open down to that first."
+    return
+  }
+
+  pair = @pairs[at]
+  is_marked = not @calls.any(call => call.key == pair.address)
+  @unsaved = bookmarks.Change { address: pair.latest_line().written, is_marked }
+}
+
+// Returns the position of the pair that's open or selected.
+fn Browser.pair_in_hand(self) -> Size? {
+  match @level() {
+    none => @first_pair
+    some(:kind) => @rows.get(@selected)?.first_pair
+    else => none
+  }
 }
 
 // Selects the row that has this key, or else the first.

@@ -7,6 +7,7 @@ import screen_io { ScreenIo }
 import system
 import terminal
 import extra/term_ui as ui
+import ./bookmarks
 import ./browser { Browser }
 import ./pay { Run }
 import ./pay_file
@@ -14,7 +15,11 @@ import ./view
 
 // Explains the difference between two weekly pay runs. Each is a CSV file with the columns
 // pay_week, branch, client, worker, kind, work_week, hours, rate and amount.
-data Options { last: cli.File, this: cli.File }
+data Options {
+  last: cli.File,
+  this: cli.File,
+  bookmarks: cli.File?,  // keep bookmarks here, and not in bookmarks/WEEK.json
+}
 
 Options is cli.Cli { last as "LAST", this as "THIS" }
 
@@ -39,15 +44,39 @@ fn load_both(options: Options) -> (Run, Run) {
   if first.week < second.week { (first, second) } else { (second, first) }
 }
 
+// Saves the bookmark that the last key asked for. It's shown only once it's saved.
+fn save_bookmark(path: Path, is_default_path: Bool, edit browser: Browser) {
+  change = browser.unsaved.take() else return
+  {
+    if is_default_path { io.make_folders("bookmarks") }
+    browser.set_bookmarks(bookmarks.save(path, change))
+  } catch e {
+    browser.notice = "The bookmark wasn't saved: {e}"
+  }
+}
+
 fn run(options: Options) -> ui.Ending {
   (last, this) = load_both(options)
   var browser = Browser.new(last, this) catch e {
     fail Failure { message: "worker {e.worker} has an hourly rate that's too high to be real" }
   }
 
+  path: Path = if options.bookmarks is some(file) {
+    file.path()
+  } else {
+    "bookmarks/{this.week}.json"
+  }
+
+  marked = bookmarks.load(path) catch e {
+    fail Failure { message: "can't read the bookmarks in {path.display()}: {e}" }
+  }
+
+  browser.set_bookmarks(marked)
+  is_default_path = options.bookmarks is none
   (ending, received) = terminal.full_screen(time_to_stop, screen => with ScreenIo = screen.io() {
     ui.run(edit browser, (edit draft, edit provider) => with ui.View = edit provider {
       view.show(edit draft)
+      save_bookmark(path, is_default_path, edit draft)
     })
   }) catch e {
     fail Failure { message: "can't use the terminal: {e}" }

@@ -1,7 +1,7 @@
 // These tests run the real main on a simulated machine.
 import extra/tui
 import server/scenarios {
-  CommandResult, HostProcess, becomes_true, run_command, start_command, write_file,
+  CommandResult, HostProcess, becomes_true, read_file, run_command, start_command, write_file,
 }
 
 const heading = "pay_week,branch,client,worker,kind,work_week,hours,rate,amount\n"
@@ -63,5 +63,64 @@ test "what can't be compared is refused before the screen opens" with scenarios 
     expect run_command("last.csv last.csv")
       == refused("both files are for the week ending 2026-12-27")
     expect run_command("last.csv this.csv").stderr.contains("can't use the terminal")
+  })
+}
+
+fn start(arguments: Str = "") -> HostProcess {
+  app = start_command("last.csv this.csv{arguments}", has_terminal: true)
+  wait_for(app, "Agency")
+  app
+}
+
+fn press(app: HostProcess, keys: Str, expected: Str) {
+  app.type_text(keys)
+  wait_for(app, expected)
+}
+
+test "a bookmark that's shown survives a kill, and the pay files are untouched" with scenarios {
+  (option, file) = each(("", "bookmarks/2027-01-03.json"), (" --bookmarks mine.json", "mine.json"))
+  scenarios.run(main, autostart: false, () => {
+    write_runs()
+    first = start(option)
+    press(first, "4\r\r\rb", "★ Basic")
+    first.signal(:kill)
+    expect read_file(file)
+      == `{"bookmarks":[{"branch":"North","client":"Acme","worker":"W1","kind":"Basic"}]}`
+
+    second = start(option)
+    wait_for(second, "★ North")
+    press(second, "4\r\r\r\rb", "\n Agency › North › Acme › W1 › Basic")
+    expect read_file(file) == `{"bookmarks":[]}`
+    expect read_file("last.csv") == last_week and read_file("this.csv") == this_week
+  })
+}
+
+test "two windows keep each other's bookmarks" with scenarios {
+  scenarios.run(main, autostart: false, () => {
+    write_runs()
+    (first, second) = (start(), start())
+    first.type_text("3\r\r\rb")
+    second.type_text("4\r\r\rb")
+    wait_for(first, "★ Basic")
+    wait_for(second, "★ Basic")
+    wait_for(start(), "★2 North")
+  })
+}
+
+test "a bookmark that can't be saved isn't shown" with scenarios {
+  scenarios.run(main, autostart: false, () => {
+    write_runs()
+    app = start()
+    write_file("bookmarks/2027-01-03.json", "damaged")
+    press(app, "\r\r\rb", "The bookmark wasn't saved: it isn't a bookmarks file")
+    expect not screen(app).contains("★")
+  })
+}
+
+test "a pay file can't be used for bookmarks" with scenarios {
+  scenarios.run(main, autostart: false, () => {
+    write_runs()
+    expect run_command("last.csv this.csv --bookmarks this.csv")
+      == refused("can't read the bookmarks in this.csv: it isn't a bookmarks file")
   })
 }

@@ -15,6 +15,11 @@ pub data Pair {
   bridge: Bridge,
 }
 
+// Names are shown as this week's file writes them, if it has the pair.
+pub fn Pair.latest_line(self) -> Frozen<Line> {
+  @this.lines.first() else @last.lines.first() else panic("a pair has a line")
+}
+
 // For a pair that has hours in only one week, the worker's lines elsewhere in the other week.
 pub type Move = came_from(Frozen<Side>) | went_to(Frozen<Side>)
 

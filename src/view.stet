@@ -5,13 +5,14 @@ import extra/tui { Style }
 import ./bridge { Bridge, Cause }
 import ./browser { Browser }
 import ./chart
-import ./drill { Level, Row }
+import ./drill { Level, Row, Trail }
 import ./figures
 import ./lines_view
 import ./wording
 
 const bold = Style { bold: true }
 const dim = Style { dim: true }
+const warning = Style { color: :yellow, bold: true }
 
 // On a shorter screen the chart gives way to the rows.
 const min_rows_for_chart = 20
@@ -36,13 +37,19 @@ pub fn show(edit browser: Browser) {
       lines_view.show(browser)
     }
 
-    ui.label("↑↓ row  Enter open  Esc back  1-5 cause  0 all  q quit", style: dim)
+    footer(browser)
   })
 
   handle_keys(edit browser)
 }
 
 fn handle_keys(edit browser: Browser) {
+  ui.intercept_keys(_ => {
+    browser.notice.clear()
+    false
+  })
+
+  if ui.is_pressed(:char('b')) { browser.toggle_bookmark() }
   if ui.is_pressed(:enter) or ui.is_pressed(:right) { browser.open() }
   if ui.is_pressed(:escape) or ui.is_pressed(:left) or ui.is_pressed(:backspace) { browser.back() }
   if ui.is_pressed(:char('0')) { browser.choose(none) }
@@ -55,16 +62,33 @@ fn handle_keys(edit browser: Browser) {
   if ui.is_pressed(:char('q')) { ui.quit() }
 }
 
+fn footer(browser: Browser) {
+  if not browser.notice.is_empty() { return ui.text(" {browser.notice}", style: warning) }
+  keys = match browser.level() {
+    none => "↑↓ scroll  Esc back  b bookmark"
+    some(:kind) => "↑↓ Enter open  Esc back  1-5 cause  0 all  b bookmark"
+    else => "↑↓ Enter open  Esc back  1-5 cause  0 all"
+  }
+
+  ui.label(" {keys}  q quit", style: dim)
+}
+
+// Shows how many bookmarks there are at or below the end of the trail.
+fn stars(browser: Browser, trail: Trail) -> Text {
+  match browser.calls_within(trail) {
+    0 => ""
+    1 => "★ "
+    count => "★{count} "
+  }
+}
+
 fn heading(browser: Browser) {
   days = time.days_between(browser.last.week, browser.this.week)
   ui.row(gap: 2, style: Style { background: :blue, color: :white }, () => {
     ui.label(" Why payroll moved", style: bold)
     ui.spacer()
     if days != 7 {
-      ui.label("{days.with_noun("day", "days")} apart!", style: Style {
-        color: :yellow,
-        bold: true,
-      })
+      ui.label("{days.with_noun("day", "days")} apart!", style: warning)
     }
 
     ui.label("Weeks ending {browser.last.week} → {browser.this.week} ")
@@ -72,7 +96,7 @@ fn heading(browser: Browser) {
 
   pair = browser.pairs[browser.first_pair]
   opened = Level.all[..browser.trail.size].map(level => " › {wording.title(pair, level)}")
-  ui.label(" Agency{opened.join("")}", style: bold)
+  ui.label(" {stars(browser, browser.trail)}Agency{opened.join("")}", style: bold)
 
   total = browser.total
   ui.row(gap: 2, () => {
@@ -134,7 +158,7 @@ fn row_list(edit browser: Browser, level: Level, screen_columns: Size) {
 
 fn cell(browser: Browser, row: Row, level: Level, column: Size) -> Text {
   match column {
-    0 => " {wording.title(browser.pairs[row.first_pair], level)}"
+    0 => " {stars(browser, browser.trail + [row.key])}{wording.title(browser.pairs[row.first_pair], level)}"
     1 => figures.signed(drill.share(row.bridge, browser.cause))
     2 => figures.money(row.bridge.last)
     3 => figures.money(row.bridge.this)

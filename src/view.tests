@@ -156,3 +156,8 @@ test "many lines scroll" {
   expect not frame_after("\r\r\r\r", browser).text().contains("Line 21")
   expect frame_after("\r\r\r\r{down.repeat(99)}{up}", browser).text().contains("Line 21")
 }
+
+test "b above a worker's kinds of pay explains itself, until the next key" {
+  expect screen_after("b").contains("A bookmark is for one kind")
+  expect screen_after("b0") == screen_after("")
+}

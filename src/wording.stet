@@ -6,9 +6,9 @@ import ./pairing { Pair }
 import ./pay { Line, Money }
 import ./side { Side }
 
-// Returns the pair's branch, client, worker or kind, as this week's file writes it if it's there.
+// Returns the pair's branch, client, worker or kind.
 pub fn title(pair: Pair, level: Level) -> Text {
-  line = pair.this.lines.first() else pair.last.lines.first() else panic("a pair has a line")
+  line = pair.latest_line()
   written = drill.part(line.written, level)
   if level is :worker and not line.name.is_empty() { "{line.name} ({written})" } else { written }
 }
