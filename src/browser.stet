@@ -27,6 +27,8 @@ pub type Browser {
   // These are the bookmarks that are saved. A change waits in `unsaved` for main to make it.
   pub readonly calls: Frozen<List<Call>> = Frozen.of([]),
   pub unsaved: bookmarks.Change? = none,
+  pub is_listing_calls: Bool = false,
+  pub selected_call: Size = 0,
   // A message that stays until the next key.
   pub notice: Text = "",
 }
@@ -52,6 +54,11 @@ pub fn Browser.open(edit self) {
 }
 
 pub fn Browser.back(edit self) {
+  if @is_listing_calls {
+    @is_listing_calls = false
+    return
+  }
+
   came_from = @trail.last() else return
   @trail = copy @trail[..@trail.size - 1]
   @refresh(came_from)
@@ -94,6 +101,24 @@ pub fn Browser.toggle_bookmark(edit self) {
   pair = @pairs[at]
   is_marked = not @calls.any(call => call.key == pair.address)
   @unsaved = bookmarks.Change { address: pair.latest_line().written, is_marked }
+}
+
+// Goes from the list of calls to the selected one's lines.
+pub fn Browser.open_call(edit self) {
+  call = @calls.get(@selected_call) else return
+  if call.pair is none {
+    @notice = "Neither file has this line now. Press b to remove its bookmark."
+    return
+  }
+
+  @trail = [call.key.branch, call.key.client, call.key.worker, call.key.kind]
+  @is_listing_calls = false
+  @choose(none)
+}
+
+pub fn Browser.remove_call(edit self) {
+  call = @calls.get(@selected_call) else return
+  @unsaved = bookmarks.Change { address: call.written, is_marked: false }
 }
 
 // Returns the position of the pair that's open or selected.

@@ -1,10 +1,11 @@
 // The bottom of the drill: a pair's original lines, as the two files have them.
 import extra/term_ui as ui
-import extra/tui { Style }
+import extra/tui
 import ./browser { Browser }
 import ./pairing { Pair }
 import ./pay { Line }
 import ./side { Side }
+import ./styles
 import ./wording
 
 type Item = story | heading(Text) | line(Frozen<Line>) | line_elsewhere(Frozen<Line>)
@@ -16,7 +17,7 @@ pub fn show(browser: Browser) {
   ui.scroll_list(name, items.size, takes_focus: false, at => ui.column(padding: (1, 0), () => {
     match items[at] {
       :story => ui.text(wording.story(pair))
-      :heading(title) => ui.label(title, style: Style { color: :cyan, bold: true })
+      :heading(title) => ui.label(title, style: styles.heading)
       :line(line) => show_line(line.value, "")
       :line_elsewhere(line) =>
         show_line(line.value, "  at {line.written.branch} › {line.written.client}")
@@ -50,8 +51,8 @@ fn show_line(line: Line, place: Str) {
   remarks = wording.remarks(line).map(remark => "  {remark}").join("")
   ui.styled_text([
     tui.Run { text: "Line {line.number}:  " },
-    tui.Run { text: wording.sum(line), style: Style { bold: true } },
-    tui.Run { text: place + remarks, style: Style { color: :yellow } },
+    tui.Run { text: wording.sum(line), style: styles.bold },
+    tui.Run { text: place + remarks, style: styles.warning },
   ])
-  ui.text(line.original, style: Style { dim: true })
+  ui.text(line.original, style: styles.dim)
 }

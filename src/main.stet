@@ -73,11 +73,18 @@ fn run(options: Options) -> ui.Ending {
 
   browser.set_bookmarks(marked)
   is_default_path = options.bookmarks is none
+
+  // No key uses Alt, so Esc and a quick second key are two keys.
+  screen_options = ui.Options { uses_alt: false }
   (ending, received) = terminal.full_screen(time_to_stop, screen => with ScreenIo = screen.io() {
-    ui.run(edit browser, (edit draft, edit provider) => with ui.View = edit provider {
-      view.show(edit draft)
-      save_bookmark(path, is_default_path, edit draft)
-    })
+    ui.run(
+      edit browser,
+      screen_options,
+      (edit draft, edit provider) => with ui.View = edit provider {
+        view.show(edit draft)
+        save_bookmark(path, is_default_path, edit draft)
+      },
+    )
   }) catch e {
     fail Failure { message: "can't use the terminal: {e}" }
   }

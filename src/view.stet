@@ -2,28 +2,41 @@
 import time
 import extra/term_ui as ui
 import extra/tui { Style }
-import ./bridge { Bridge, Cause }
+import ./bridge { Cause }
 import ./browser { Browser }
+import ./calls_view
 import ./chart
 import ./drill { Level, Row, Trail }
 import ./figures
 import ./lines_view
+import ./styles
 import ./wording
 
-const bold = Style { bold: true }
-const dim = Style { dim: true }
-const warning = Style { color: :yellow, bold: true }
+// With less room than this below the heading, the chart gives way to the rows.
+const min_rows_for_chart = 16
 
-// On a shorter screen the chart gives way to the rows.
-const min_rows_for_chart = 20
-
-// On a narrower one the rows leave out the two weeks' totals.
+// On a narrower screen the rows leave out the two weeks' totals.
 const min_columns_for_totals = 70
 
 // This runs again after every key, so the state changes only inside a handler.
 pub fn show(edit browser: Browser) {
+  ui.intercept_keys(_ => {
+    browser.notice.clear()
+    false
+  })
+
+  title_bar(browser)
+  if browser.is_listing_calls { calls_view.show(edit browser) } else { show_level(edit browser) }
+  footer(browser)
+
+  if ui.is_pressed(:char('c')) { browser.is_listing_calls = not browser.is_listing_calls }
+  if ui.is_pressed(:escape) or ui.is_pressed(:left) or ui.is_pressed(:backspace) { browser.back() }
+  if ui.is_pressed(:char('q')) { ui.quit() }
+}
+
+fn show_level(edit browser: Browser) {
+  heading(browser)
   ui.with_size((columns, rows) => {
-    heading(browser)
     if rows >= min_rows_for_chart {
       ui.canvas(
         height: :fixed(chart.height + 1),
@@ -36,41 +49,29 @@ pub fn show(edit browser: Browser) {
     } else {
       lines_view.show(browser)
     }
-
-    footer(browser)
   })
 
-  handle_keys(edit browser)
-}
-
-fn handle_keys(edit browser: Browser) {
-  ui.intercept_keys(_ => {
-    browser.notice.clear()
-    false
-  })
-
-  if ui.is_pressed(:char('b')) { browser.toggle_bookmark() }
   if ui.is_pressed(:enter) or ui.is_pressed(:right) { browser.open() }
-  if ui.is_pressed(:escape) or ui.is_pressed(:left) or ui.is_pressed(:backspace) { browser.back() }
+  if ui.is_pressed(:char('b')) { browser.toggle_bookmark() }
   if ui.is_pressed(:char('0')) { browser.choose(none) }
-  for at, digit in ['1', '2', '3', '4', '5'] {
-    if ui.is_pressed(:char(Char(digit))) { browser.choose(Cause.all[at]) }
+  for at, digit in "12345".char_list() {
+    if ui.is_pressed(:char(digit)) { browser.choose(Cause.all[at]) }
   }
 
   if ui.is_pressed(:tab) { browser.step_cause(1) }
   if ui.is_pressed(:tab, mods: :shift) { browser.step_cause(-1) }
-  if ui.is_pressed(:char('q')) { ui.quit() }
 }
 
 fn footer(browser: Browser) {
-  if not browser.notice.is_empty() { return ui.text(" {browser.notice}", style: warning) }
+  if not browser.notice.is_empty() { return ui.text(" {browser.notice}", style: styles.warning) }
   keys = match browser.level() {
-    none => "↑↓ scroll  Esc back  b bookmark"
-    some(:kind) => "↑↓ Enter open  Esc back  1-5 cause  0 all  b bookmark"
-    else => "↑↓ Enter open  Esc back  1-5 cause  0 all"
+    _ if browser.is_listing_calls => "↑↓ Enter open  Esc back  b remove"
+    none => "↑↓ scroll  Esc back  b bookmark  c calls"
+    some(:kind) => "↑↓ Enter open  Esc back  1-5 cause  0 all  b bookmark  c calls"
+    else => "↑↓ Enter open  Esc back  1-5 cause  0 all  c calls"
   }
 
-  ui.label(" {keys}  q quit", style: dim)
+  ui.label(" {keys}  q quit", style: styles.dim)
 }
 
 // Shows how many bookmarks there are at or below the end of the trail.
@@ -82,21 +83,23 @@ fn stars(browser: Browser, trail: Trail) -> Text {
   }
 }
 
-fn heading(browser: Browser) {
+fn title_bar(browser: Browser) {
   days = time.days_between(browser.last.week, browser.this.week)
   ui.row(gap: 2, style: Style { background: :blue, color: :white }, () => {
-    ui.label(" Why payroll moved", style: bold)
+    ui.label(" Why payroll moved", style: styles.bold)
     ui.spacer()
     if days != 7 {
-      ui.label("{days.with_noun("day", "days")} apart!", style: warning)
+      ui.label("{days.with_noun("day", "days")} apart!", style: styles.warning)
     }
 
     ui.label("Weeks ending {browser.last.week} → {browser.this.week} ")
   })
+}
 
+fn heading(browser: Browser) {
   pair = browser.pairs[browser.first_pair]
   opened = Level.all[..browser.trail.size].map(level => " › {wording.title(pair, level)}")
-  ui.label(" {stars(browser, browser.trail)}Agency{opened.join("")}", style: bold)
+  ui.label(" {stars(browser, browser.trail)}Agency{opened.join("")}", style: styles.bold)
 
   total = browser.total
   ui.row(gap: 2, () => {
@@ -104,7 +107,7 @@ fn heading(browser: Browser) {
     ui.spacer()
     ui.label(
       "Hours {figures.hours(total.last_hours)} → {figures.hours(total.this_hours)} ",
-      style: dim,
+      style: styles.dim,
     )
   })
 }
@@ -113,11 +116,8 @@ fn row_list(edit browser: Browser, level: Level, screen_columns: Size) {
   cause_title = wording.cause_title(browser.cause)
   ui.styled_text(
     [
-      tui.Run {
-        text: " {cause_title} by {level.title.lower_ascii()}",
-        style: Style { color: :cyan, bold: true },
-      },
-      tui.Run { text: "  {wording.meaning(browser.cause)}", style: dim },
+      tui.Run { text: " {cause_title} by {level.title.lower_ascii()}", style: styles.heading },
+      tui.Run { text: "  {wording.meaning(browser.cause)}", style: styles.dim },
     ],
     wraps: false,
   )
@@ -162,12 +162,7 @@ fn cell(browser: Browser, row: Row, level: Level, column: Size) -> Text {
     1 => figures.signed(drill.share(row.bridge, browser.cause))
     2 => figures.money(row.bridge.last)
     3 => figures.money(row.bridge.this)
-    _ if browser.cause is none => largest_cause(row.bridge)
+    _ if browser.cause is none => wording.largest_cause(row.bridge)
     else => figures.signed(row.bridge.change())
   }
-}
-
-fn largest_cause(causes: Bridge) -> Str {
-  cause = Cause.all.max_by(each => causes.amount(each).abs()) else panic("there are five")
-  if causes.amount(cause) == 0 { "" } else { cause.title }
 }

@@ -1,7 +1,9 @@
 // A Session runs the view with no terminal.
 import extra/tui { Frame }
+import ./bookmarks
 import ./samples { earlier_week }
 import ./pay
+import ./pay_file
 
 const up = "\x1b[A"
 const down = "\x1b[B"
@@ -27,7 +29,17 @@ fn agency() -> Browser {
 }
 
 fn render(edit session: ui.Session, edit browser: Browser) -> Frame {
-  session.render((edit provider) => with ui.View = edit provider { show(edit browser) })
+  session.render((edit provider) => with ui.View = edit provider {
+    show(edit browser)
+    pretend_to_save(edit browser)
+  })
+}
+
+fn pretend_to_save(edit browser: Browser) {
+  change = browser.unsaved.take() else return
+  var marked = browser.calls.map(call => call.written)
+  bookmarks.apply(edit marked, change)
+  browser.set_bookmarks(marked)
 }
 
 fn frame_after(keys: Str, take browser: Browser = agency(), size: (Int, Int) = (80, 24)) -> Frame {
@@ -160,4 +172,42 @@ test "many lines scroll" {
 test "b above a worker's kinds of pay explains itself, until the next key" {
   expect screen_after("b").contains("A bookmark is for one kind")
   expect screen_after("b0") == screen_after("")
+}
+
+// Bookmarks Bo's move to Bolt, and then Ed, and returns to the agency.
+const mark_two = "4\r\r\rb{left}{left}{left}1\r\r\r\rb{left}{left}{left}{left}"
+
+test "c lists the calls to make, and Enter goes to one's lines" {
+  expect screen_after("c").contains("0 calls to make")
+  expect screen_after("{mark_two}c").contains("""
+    2 calls to make
+    ★ Bo +360.00
+    North › Bolt › Basic Hours
+    ★ Ed +356.00
+    South › Cray › Basic Starters
+    """)
+  expect screen_after("{mark_two}c{down}\r").contains("★ Agency › South › Cray › Ed › Basic")
+  expect screen_after("{mark_two}c{left}") == screen_after(mark_two)
+}
+
+test "b removes a call from the list" {
+  expect screen_after("{mark_two}c{down}b").contains("1 call to make\n★ Bo")
+  expect screen_after("{mark_two}c{down}bbb").contains("0 calls to make")
+}
+
+test "a bookmark whose lines have gone is kept until it's removed" {
+  var browser = agency()
+  browser.set_bookmarks([
+    pay.Address { branch: "North", client: "Acme", worker: "Zed", kind: "Basic" },
+  ])
+  screen = squeezed(frame_after("c\r", browser).text())
+  expect screen.contains("★ Zed no longer in these runs") and screen.contains("Neither file")
+  expect frame_after("cb", browser).text().contains("0 calls")
+}
+
+test "a call has the worker's name and phone number, if the file does" {
+  heading = "pay_week,branch,client,worker,name,phone,kind,work_week,hours,rate,amount\n"
+  this = pay_file.parse("this.csv", heading + "2027-01-03,N,Acme,W1,Ann Lee,555-0101,Basic,,2,9,18")
+  browser = Browser.new(samples.last_run(["N,Acme,W1,Basic,,1,9,9"]), this)
+  expect squeezed(frame_after("\r\r\rbc", browser).text()).contains("★ Ann Lee (W1) 555-0101 +9.00")
 }

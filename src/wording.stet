@@ -1,5 +1,5 @@
 // The names and sentences on the screen.
-import ./bridge { Cause }
+import ./bridge { Bridge, Cause }
 import ./drill { Level }
 import ./figures
 import ./pairing { Pair }
@@ -14,6 +14,11 @@ pub fn title(pair: Pair, level: Level) -> Text {
 }
 
 pub fn cause_title(cause: Cause?) -> Str { cause?.title else "Change" }
+
+pub fn largest_cause(causes: Bridge) -> Str {
+  cause = Cause.all.max_by(each => causes.amount(each).abs()) else panic("there are five")
+  if causes.amount(cause) == 0 { "" } else { cause.title }
+}
 
 pub table meaning(cause: Cause?) -> Str {
   none               => "all five causes together"
