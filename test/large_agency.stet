@@ -1,0 +1,57 @@
+// Types into the built program, PROGRAM, on a terminal of its own, with two very large runs.
+import exec
+import io
+import net
+import settings
+import tasks
+import extra/tui
+
+const workers = 100_000
+
+// Every worker has 40 hours at 15. This week the first is paid 16, and each tenth works 44 hours.
+fn run_text(week: Str, is_this_week: Bool) -> Text {
+  var text = "pay_week,branch,client,worker,kind,work_week,hours,rate,amount\n"
+  for worker in 1..=workers {
+    hours = if is_this_week and worker % 10 == 0 { 44 } else { 40 }
+    rate = if is_this_week and worker == 1 { 16 } else { 15 }
+    place = "Branch {worker % 7},Client {worker % 70}"
+    text.add("{week},{place},W{worker},Basic,,{hours},{rate},{hours * rate}\n")
+  }
+
+  text
+}
+
+// Types the keys, and plays the output on `screen`, a terminal emulator, until it shows `text`.
+fn press(terminal: net.Conn, edit screen: tui.Pane, keys: Str, text: Str) {
+  terminal.add(keys.bytes)
+  while not screen.frame(0).text().contains(text) {
+    output = tasks.limit_waits(60s, () => terminal.next()) catch _ { none }
+    _ = screen.push(output else panic("it didn't show {text}, but {screen.frame(0).text()}"))
+  }
+}
+
+fn main() {
+  io.save("last.csv", run_text("2026-12-27", is_this_week: false))
+  io.save("this.csv", run_text("2027-01-03", is_this_week: true))
+  program = settings.program("PROGRAM") else panic("PROGRAM isn't set")
+  options = exec.Start {
+    input: :terminal,
+    output: :terminal,
+    rows: 24,
+    columns: 80,
+    input_permit: exec.any_input(),
+  }
+
+  :started(child) = exec.start("{program} last.csv this.csv", options) else panic("it didn't start")
+  terminal = Exec.stream(child, :input) else panic("it has no terminal")
+  var screen = tui.Pane.new(80, 24, 0)
+  press(terminal, edit screen, "", "Up 600,040.00 (1.0%)")
+  press(terminal, edit screen, "4\r\r\r\r", "Line 2:  40 h × 16.00 = 640.00")
+  press(terminal, edit screen, "bc", "1 call to make")
+  terminal.add("q".bytes)
+
+  // Read to the end, since it can't end while the terminal's buffer is full.
+  while tasks.limit_waits(10s, () => terminal.next()) is not none {}
+  if not exec.wait_for_end(child) is :exited(0) { panic("it didn't end cleanly") }
+  if not io.read_text("bookmarks/2027-01-03.json").contains("W1") { panic("no bookmark was saved") }
+}
