@@ -2,7 +2,7 @@
 import time { Date }
 import ./bookmarks
 import ./bridge { Bridge, Cause }
-import ./drill { Level, Row, Trail }
+import ./drill { Level, Row }
 import ./pairing { Pair }
 import ./pay { Address, Run }
 
@@ -16,7 +16,7 @@ pub type Browser {
   pub readonly last: Source,
   pub readonly this: Source,
   pub readonly pairs: Frozen<List<Pair>>,
-  pub readonly trail: Trail = [],
+  pub readonly trail: pay.Trail = [],
   // This is none for the whole change.
   pub readonly cause: Cause? = none,
   // `refresh` works out these three from the trail and the cause.
@@ -88,8 +88,8 @@ pub fn Browser.set_bookmarks(edit self, marked: [Address]) {
   }))
 }
 
-pub fn Browser.calls_within(self, trail: Trail) -> Size {
-  @calls.count(call => drill.is_within(call.key, trail))
+pub fn Browser.calls_within(self, trail: pay.Trail) -> Size {
+  @calls.count(call => pay.is_within(call.key, trail))
 }
 
 pub fn Browser.toggle_bookmark(edit self) {
@@ -132,7 +132,7 @@ fn Browser.pair_in_hand(self) -> Size? {
 
 // Selects the row that has this key, or else the first.
 fn Browser.refresh(edit self, key: Str?) {
-  @first_pair = @pairs.find_where(pair => drill.is_within(pair.address, @trail))
+  @first_pair = @pairs.find_where(pair => pay.is_within(pair.address, @trail))
     else panic("a run has lines, and a trail comes from a pair")
   @total = drill.total(@pairs.value, @trail)
   @rows = Frozen.of(

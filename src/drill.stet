@@ -2,7 +2,7 @@
 // of that worker's pay.
 import ./bridge { Bridge, Cause }
 import ./pairing { Pair }
-import ./pay { Address, Money }
+import ./pay { Address, Money, Trail }
 
 pub table Level | title: Str {
   branch        | "Branch"
@@ -10,10 +10,6 @@ pub table Level | title: Str {
   worker        | "Worker"
   kind          | "Kind of pay"
 }
-
-// The parts of an address that have been opened, in the order of the levels. It's empty for the
-// whole agency, and a full one leads to a single pair.
-pub type Trail = List<Text> where it.size <= 4
 
 pub fn part(address: Address, level: Level) -> Str {
   match level {
@@ -24,20 +20,44 @@ pub fn part(address: Address, level: Level) -> Str {
   }
 }
 
-pub fn is_within(address: Address, trail: Trail) -> Bool {
-  (trail.size < 1 or trail[0] == address.branch)
-    and (trail.size < 2 or trail[1] == address.client)
-    and (trail.size < 3 or trail[2] == address.worker)
-    and (trail.size < 4 or trail[3] == address.kind)
+// Returns the level by which the end of the trail can be opened.
+pub fn next_level(trail: pay.Trail) -> Level? { Level.all.get(trail.size) }
+
+// With no cause, it's all five.
+spec fn cents_under(bridge: Bridge, cause: Cause?) -> Int {
+  if cause is some(chosen) {
+    bridge.amount(chosen).units
+  } else {
+    bridge.this.units - bridge.last.units
+  }
 }
 
-// Returns the level by which the end of the trail can be opened.
-pub fn next_level(trail: Trail) -> Level? { Level.all.get(trail.size) }
+spec fn cents_within(pairs: [Pair], trail: Trail, cause: Cause?) -> Int {
+  pairs.sum(pair => if pay.is_within(pair.address, trail) {
+    cents_under(pair.bridge, cause)
+  } else {
+    0
+  })
+}
 
 pub fn total(pairs: [Pair], trail: Trail) -> Bridge {
+  claim result.last
+    == pairs.sum(pair => if pay.is_within(pair.address, trail) { pair.bridge.last } else { 0 })
+  claim result.this
+    == pairs.sum(pair => if pay.is_within(pair.address, trail) { pair.bridge.this } else { 0 })
+  claim result.this_hours == pairs.sum(pair => if pay.is_within(pair.address, trail) {
+    pair.bridge.this_hours
+  } else {
+    0
+  })
+
+  claim every cause: Cause? {
+    cents_under(result, cause) == cents_within(pairs, trail, cause)
+  }
+
   var sum = Bridge.zero()
   for pair in pairs {
-    if is_within(pair.address, trail) { sum = sum.plus(pair.bridge) }
+    if pay.is_within(pair.address, trail) { sum = sum.plus(pair.bridge) }
   }
 
   sum
@@ -55,9 +75,16 @@ pub fn share(bridge: Bridge, cause: Cause?) -> Money {
 // Returns the rows at `level` in which the cause is at work, the largest first. With no cause, it
 // returns all of them.
 pub fn rows(pairs: [Pair], trail: Trail, level: Level, cause: Cause?) -> List<Row> {
+  // The rows add up to the bar that was opened, even though some are left out.
+  claim result.sum(row => cents_under(row.bridge, cause)) == cents_within(pairs, trail, cause)
+
   var by_key = Map<Text, Row>()
   for at, pair in pairs {
-    if not is_within(pair.address, trail) { continue }
+    invariant by_key.values().sum(row => cents_under(row.bridge, cause))
+      == cents_within(pairs[..at], trail, cause)
+    invariant every _, row in by_key { row.is_involved or cents_under(row.bridge, cause) == 0 }
+
+    if not pay.is_within(pair.address, trail) { continue }
     key = part(pair.address, level)
     edit row = by_key.get_or_insert(key, Row {
       key,

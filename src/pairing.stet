@@ -1,7 +1,7 @@
 // Pairs the lines of two runs, and finds the causes for each pair.
 import ./bridge { Bridge, Standing }
 import ./moves { Places }
-import ./pay { Address, Line, Run }
+import ./pay { Address, Line, Run, Trail }
 import ./side { Side }
 
 // The lines that one worker has for one client and kind of pay. Either side may be empty. The
@@ -30,13 +30,97 @@ type Shifts { fallen: Places = Places.new(), risen: Places = Places.new() }
 
 pub data RateTooHigh { worker: Text }
 
+type Group = MapEntry<Address, Sides>
+
+// What the claims add up, both in the files and in the pairs.
+type Measure = pay | corrections | hours
+
+spec fn Measure.of_line(self, line: Line) -> Int {
+  match self {
+    :pay => line.amount.units
+    :corrections => if line.period is :current { 0 } else { line.amount.units }
+    :hours => if line.period is :current { line.hours.units } else { 0 }
+  }
+}
+
+spec fn Measure.of_side(self, side: Side) -> Int {
+  match self {
+    :pay => side.hourly_pay.units + side.flat_pay.units + side.corrections.units
+    :corrections => side.corrections.units
+    :hours => side.hours.units
+  }
+}
+
+spec fn within(address: Address, trail: Trail, count: Int) -> Int {
+  if pay.is_within(address, trail) { count } else { 0 }
+}
+
+spec fn in_lines(lines: [Frozen<Line>], trail: Trail, measure: Measure) -> Int {
+  lines.sum(line => within(line.address, trail, measure.of_line(line.value)))
+}
+
+spec fn in_last(groups: [Group], trail: Trail, measure: Measure) -> Int {
+  groups.sum(group => within(group.key, trail, measure.of_side(group.value.last)))
+}
+
+spec fn in_this(groups: [Group], trail: Trail, measure: Measure) -> Int {
+  groups.sum(group => within(group.key, trail, measure.of_side(group.value.this)))
+}
+
+spec fn was_paid(lines: [Frozen<Line>], worker: Text) -> Bool {
+  any line in lines { line.address.worker == worker and line.period is :current }
+}
+
 pub fn pair_up(last: Run, this: Run) -> List<Pair> {
+  // At every level the totals are those of the files. The corrections are the files' pay for other
+  // weeks, and the hours worked leave that out.
+  claim if succeeds {
+    every trail: Trail {
+      result.sum(pair => within(pair.address, trail, pair.bridge.last.units))
+          == in_lines(last.lines, trail, :pay)
+        and result.sum(pair => within(pair.address, trail, pair.bridge.this.units))
+          == in_lines(this.lines, trail, :pay)
+        and result.sum(pair => within(pair.address, trail, pair.bridge.corrections.units))
+          == in_lines(this.lines, trail, :corrections) - in_lines(last.lines, trail, :corrections)
+        and result.sum(pair => within(pair.address, trail, pair.bridge.this_hours.units))
+          == in_lines(this.lines, trail, :hours)
+    }
+  }
+
+  // Nobody who was paid for both weeks is a starter or a leaver, wherever they worked.
+  claim if succeeds {
+    every pair in result {
+      (pair.bridge.starters == 0 or not was_paid(last.lines, pair.address.worker))
+        and (pair.bridge.leavers == 0 or not was_paid(this.lines, pair.address.worker))
+    }
+  }
+
+  // Nor is a real starter or leaver hidden under hours or rates.
+  claim if succeeds {
+    every pair in result {
+      was_paid(last.lines, pair.address.worker) == was_paid(this.lines, pair.address.worker)
+        or (pair.bridge.hours == 0 and pair.bridge.rates == 0)
+    }
+  }
+
   last_workers = workers_in(last.lines)
   this_workers = workers_in(this.lines)
-  grouped = by_address(last.lines, this.lines)
-  shifts = shifts_in(grouped)
+  groups = by_address(last.lines, this.lines)
+  shifts = shifts_in(groups)
   var pairs = List<Pair>()
-  for address, sides in grouped {
+  for at, group in groups {
+    invariant every trail: Trail {
+      pairs.sum(pair => within(pair.address, trail, pair.bridge.last.units))
+          == in_last(groups[..at], trail, :pay)
+        and pairs.sum(pair => within(pair.address, trail, pair.bridge.this.units))
+          == in_this(groups[..at], trail, :pay)
+        and pairs.sum(pair => within(pair.address, trail, pair.bridge.corrections.units))
+          == in_this(groups[..at], trail, :corrections) - in_last(groups[..at], trail, :corrections)
+        and pairs.sum(pair => within(pair.address, trail, pair.bridge.this_hours.units))
+          == in_this(groups[..at], trail, :hours)
+    }
+
+    (address, sides) = (group.key, group.value)
     standing = standing_of(last_workers.has(address.worker), this_workers.has(address.worker))
     pairs.push(explain(address, sides, standing, shifts.move_at(address, sides)))
   }
@@ -55,9 +139,10 @@ fn explain(address: Address, sides: Sides, standing: Standing, take move: Move?)
   Pair { address, standing, last: sides.last, this: sides.this, move, bridge: causes }
 }
 
-fn shifts_in(grouped: Map<Address, Sides>) -> Shifts {
+fn shifts_in(groups: [Group]) -> Shifts {
   var shifts = Shifts {}
-  for address, sides in grouped {
+  for group in groups {
+    (address, sides) = (group.key, group.value)
     if sides.this.hours < sides.last.hours { shifts.fallen.add(address, sides.last) }
     if sides.this.hours > sides.last.hours { shifts.risen.add(address, sides.this) }
   }
@@ -74,15 +159,38 @@ fn Shifts.move_at(self, address: Address, sides: Sides) -> Move? {
   none
 }
 
-fn by_address(last: [Frozen<Line>], this: [Frozen<Line>]) -> Map<Address, Sides> {
+fn by_address(last: [Frozen<Line>], this: [Frozen<Line>]) -> List<Group> {
+  claim holds_lines(result, last, this)
+
   var found = Map<Address, Sides>()
-  for line in last { found.get_or_insert(line.address, Sides {}).last.add(line) }
-  for line in this { found.get_or_insert(line.address, Sides {}).this.add(line) }
-  found
+  for at, line in last {
+    invariant holds_lines(found.entry_list(), last[..at], [])
+
+    found.get_or_insert(line.address, Sides {}).last.add(line)
+  }
+
+  for at, line in this {
+    invariant holds_lines(found.entry_list(), last, this[..at])
+
+    found.get_or_insert(line.address, Sides {}).this.add(line)
+  }
+
+  found.entry_list()
+}
+
+spec fn holds_lines(groups: [Group], last: [Frozen<Line>], this: [Frozen<Line>]) -> Bool {
+  every trail: Trail {
+    every measure: Measure {
+      in_last(groups, trail, measure) == in_lines(last, trail, measure)
+        and in_this(groups, trail, measure) == in_lines(this, trail, measure)
+    }
+  }
 }
 
 // Back pay doesn't count, or a leaver who was owed some would have their hours counted differently.
 fn workers_in(lines: [Frozen<Line>]) -> Set<Text> {
+  claim every worker: Text { result.has(worker) == was_paid(lines, worker) }
+
   var workers = Set<Text>()
   for line in lines {
     if not line.is_correction() { workers.add(line.address.worker) }

@@ -19,7 +19,8 @@ pub fn Side.new() -> Side { Side {} }
 
 pub fn Side.add(edit self, take line: Frozen<Line>) {
   claim @lines == old @lines + [old line]
-  claim @total() == (old self).total() + (old line).amount
+  claim @hourly_pay + @flat_pay + @corrections
+    == old @hourly_pay + old @flat_pay + old @corrections + (old line).amount
 
   // Back pay changes the corrections and nothing else.
   claim if (old line).period is not :current {

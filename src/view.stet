@@ -6,11 +6,12 @@ import ./bridge { Cause }
 import ./browser { Browser }
 import ./calls_view
 import ./chart
-import ./drill { Level, Row, Trail }
+import ./drill { Level, Row }
 import ./figures
 import ./lines_view
 import ./styles
 import ./wording
+import ./pay
 
 // With less room than this below the heading, the chart gives way to the rows.
 const min_rows_for_chart = 16
@@ -75,7 +76,7 @@ fn footer(browser: Browser) {
 }
 
 // Shows how many bookmarks there are at or below the end of the trail.
-fn stars(browser: Browser, trail: Trail) -> Text {
+fn stars(browser: Browser, trail: pay.Trail) -> Text {
   match browser.calls_within(trail) {
     0 => ""
     1 => "★ "
