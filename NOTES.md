@@ -11,5 +11,17 @@
 2. No pay line is lost or counted twice: the totals at every level are those of the two files.
 3. A worker who moved between clients is never counted as an agency starter or leaver.
 4. Back pay for an earlier week counts as a correction, and leaves this week's hours alone.
-5. If someone's hours didn't change, nothing is blamed on hours. If only their hours changed, nothing is blamed on rates.
+5. If a pair's hours didn't change, nothing in it is blamed on hours. If only its hours changed, at one stated rate, nothing is blamed on rates.
 6. A bookmark that I can see is saved, and my pay files are never changed.
+
+## Other rules
+- A pair's several lines in one run are added up, and reversals are netted. If they have different rates, the pair's rate is their average, so a shift of hours between those rates shows under Rates.
+- The branch is part of a pair too, so that each branch's totals match the files. A client that goes to another branch looks like a move, and keeps its own old rate.
+- A mover's old rate is the average of their work of the same kind that lost hours. New work that replaces none, such as a first overtime line, is all Hours.
+- Back pay doesn't count as being on the books. A leaver who gets some is still a leaver, and someone whose late timesheet for last week is paid in this run is a starter.
+- The amount is what counts. If it's more than a cent from hours × rate, the line is flagged and the excess is under Rates.
+- Workers, clients, branches and kinds are matched ignoring case and the spaces around them. The ids 007 and 7 are different workers.
+- A file with any line that can't be read is refused whole, and so are a file with no lines and two files for the same week. Runs that aren't seven days apart get a warning.
+- An amount must be within a billion, and hours and rates within a million. A comparison is refused if a pair's hours come to over a billion at its old rate.
+- A cause lists every row in which it's at work, even if it nets to zero there, with the largest first.
+- A bookmark whose lines have gone from the files stays in the call list until it's removed. Another window's bookmarks appear when this one next saves or starts.

@@ -21,7 +21,7 @@ pub fn part(address: Address, level: Level) -> Str {
 }
 
 // Returns the level by which the end of the trail can be opened.
-pub fn next_level(trail: pay.Trail) -> Level? { Level.all.get(trail.size) }
+pub fn next_level(trail: Trail) -> Level? { Level.all.get(trail.size) }
 
 // With no cause, it's all five.
 spec fn cents_under(bridge: Bridge, cause: Cause?) -> Int {

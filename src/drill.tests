@@ -1,7 +1,7 @@
 import ./pairing
 import ./samples { earlier_week }
 
-fn listed(trail: pay.Trail, cause: Cause?) -> List<Text> {
+fn listed(trail: Trail, cause: Cause?) -> List<Text> {
   pairs = pairing.pair_up(
     samples.last_run([
       "North,Acme,Ann,Basic,,40,15,600",

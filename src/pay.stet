@@ -24,6 +24,17 @@ pub fn Address.key(self) -> Address {
   }
 }
 
+// The parts of an address that have been opened, in the order of the levels. It's empty for the
+// whole agency, and a full one leads to a single pair.
+pub type Trail = List<Text> where it.size <= 4
+
+pub fn is_within(address: Address, trail: Trail) -> Bool {
+  (trail.size < 1 or trail[0] == address.branch)
+    and (trail.size < 2 or trail[1] == address.client)
+    and (trail.size < 3 or trail[2] == address.worker)
+    and (trail.size < 4 or trail[3] == address.kind)
+}
+
 // Which week a line pays for, compared with the week of its run.
 pub type Period = current | earlier(Date) | later(Date)
 
@@ -77,14 +88,3 @@ pub fn Line.is_miscalculated(self) -> Bool {
 
 // `week` is the last day of the week that the run pays for.
 pub data Run { file_name: Text, week: Date, lines: List<Frozen<Line>> }
-
-// The parts of an address that have been opened, in the order of the levels. It's empty for the
-// whole agency, and a full one leads to a single pair.
-pub type Trail = List<Text> where it.size <= 4
-
-pub fn is_within(address: Address, trail: Trail) -> Bool {
-  (trail.size < 1 or trail[0] == address.branch)
-    and (trail.size < 2 or trail[1] == address.client)
-    and (trail.size < 3 or trail[2] == address.worker)
-    and (trail.size < 4 or trail[3] == address.kind)
-}
