@@ -1,3 +1,89 @@
 # Why Payroll Moved
 
-A full-screen terminal program that explains the difference between two weekly pay runs.
+A full-screen terminal program that explains the difference between two weekly pay runs. It divides the change among starters, leavers, hours, rates and corrections. You can open any of them by branch, client, worker and kind of pay, down to the original lines, and bookmark those that need a phone call.
+
+```
+ Why payroll moved                         Weeks ending 2026-12-27 → 2027-01-03
+ Agency
+ Up 2,058.64 (10.0%)                                        Hours 1,113 → 1,130
+   Last week   20,584.30  █≈█████████
+ 1 Starters    +1,050.00             ██████████████████████
+ 2 Leavers     -1,033.20             ██████████████████████
+ 3 Hours         +562.64             ████████████
+ 4 Rates       +1,267.20                         ██████████████████████████▌
+ 5 Corrections   +212.00                                                   ▐████
+   This week   22,642.94  █≈████████████████████████████████████████████████████
+                          └20,069.64 ──────────────────────────────── 22,642.94┘
+
+ Change by branch  all five causes together
+ Branch                                Change    Last week    This week  Mostly
+ Northside                          +1,733.14     7,205.00     8,938.14   Hours
+ Harbor                               +988.30     7,024.50     8,012.80   Rates
+```
+
+## Running it
+
+    stet build
+    tmp/main examples/last-week.csv examples/this-week.csv
+
+Press `4` and then Enter four times to find a mistyped amount, `b` to bookmark it, and `c` to see whom to call.
+
+| Key | What it does |
+|-|-|
+| `1` to `5`, `0` | Choose a cause, or all of them. Tab and Shift-Tab go round them |
+| ↑ ↓, Page Up, Page Down | Choose a row, or scroll the lines |
+| Enter or → | Open the row |
+| Esc, ← or Backspace | Go back |
+| `b` | Add or remove a bookmark, on a kind of pay or its lines |
+| `c` | List the calls to make |
+| `q` | Quit |
+
+Bookmarks are saved at once, in `bookmarks/WEEK.json` in the working folder, or in the file that `--bookmarks FILE` names.
+
+## The pay files
+
+Each run is a comma-separated file in UTF-8, with a heading. The two files can be given in either order, and so can the columns. Other columns are ignored.
+
+| Column | What it holds |
+|-|-|
+| `pay_week` | The last day of the week that the run pays, such as 2027-01-03. It's the same on every line |
+| `branch`, `client`, `kind` | Where the work was, and the kind of pay, such as Basic or Overtime |
+| `worker` | An id that's the same in both runs |
+| `work_week` | Blank, or a day in the week that the line pays for. A day outside the run's week makes it a correction |
+| `hours`, `rate` | These may be blank, as for a bonus |
+| `amount` | What's paid, such as 612.50, with no fraction of a cent |
+| `name`, `phone` | These two columns may be left out |
+
+## The causes
+
+- **Starters** and **Leavers** are the pay of workers who were paid for only one of the two weeks, anywhere in the agency.
+- **Hours** is the change in hours, at last week's rate. A worker who moves takes their hours from one client to the other.
+- **Rates** is the change in rate, on this week's hours, and any change in pay that has no hours.
+- **Corrections** is this run's pay for other weeks, less the last run's.
+
+NOTES.md has the finer rules, and the open questions.
+
+## What's proved
+
+These hold for any lines, once they've been read and the comparison has been accepted.
+
+- At every level, the five causes add up to the difference to the cent, and the rows under a cause add up to that cause.
+- At every level, the two totals are the sums of the two runs' lines there. Which lines belong to a branch, client or worker is only tested.
+- Someone with a line for each run's own week is never counted as a starter or a leaver, whatever their clients. Someone with such a line in only one run has nothing under Hours or Rates.
+- At every level, Corrections is exactly the change in pay for other weeks, and this week's hours worked leave those lines out.
+- A pair whose hours didn't change has nothing under Hours. One in which only the hours changed has nothing under Rates, if it was found to have one rate in both weeks. Finding that is only tested.
+
+## What's only tested
+
+- Reading the files and matching names.
+- How a change is divided between Hours and Rates when both moved, and a mover's old rate.
+- That taking the back pay out of both runs changes none of the other four causes.
+- The screens, the keys and the chart.
+- That a bookmark is saved before it's shown, and survives a kill, a failing disk and a second window.
+- Two runs of 100,000 lines each, which open in about half a second and take about 250 MB.
+
+The limits in package.stet are checked at run time. They let the program read the two pay files and write only its bookmarks. Sums are checked for overflow at run time too.
+
+## The code
+
+In src/, `pay_file` reads a run, `pairing` pairs the lines, `bridge` divides each pair's change, and `drill` adds those up. `browser` holds where the user is, the three views and `chart` draw it, and only `main` and `bookmarks` touch files.
