@@ -1,5 +1,5 @@
 import ./bridge { Cause }
-import ./samples { earlier_week }
+import ./samples { earlier_week, last_week, this_week }
 
 // Describes each pair by its address and the causes that aren't zero.
 fn paired(last: [Text], this: [Text]) -> List<Text> {
@@ -53,6 +53,51 @@ test "back pay doesn't keep a leaver on the books, or make a starter" {
     == [
       "north acme ann basic: leavers -600.00, corrections 30.00",
       "north acme bo basic: corrections 15.00",
+    ]
+}
+
+const w1 = "North,Acme,W1,Basic,,40,15,600"
+
+test "a mover whose late timesheet is paid in this run isn't a starter" {
+  expect paired(
+    [w1],
+    [w1, "North,Acme,W2,Basic,{last_week},40,15,600", "North,Bolt,W2,Basic,,30,16,480"],
+  )
+    == [
+      "north acme w1 basic:",
+      "north acme w2 basic: corrections 600.00",
+      "north bolt w2 basic: hours 480.00",
+    ]
+}
+
+test "someone who had back pay in the last run isn't a starter" {
+  expect paired(
+    [w1, "North,Acme,W2,Basic,{earlier_week},8,15,120"],
+    [w1, "North,Acme,W2,Basic,,40,15,600"],
+  ) == ["north acme w1 basic:", "north acme w2 basic: hours 600.00, corrections -120.00"]
+}
+
+test "someone who was paid for this week in advance isn't a leaver" {
+  expect paired(
+    [w1, "North,Acme,W2,Basic,,40,15,600", "North,Acme,W2,Holiday,{this_week},40,15,600"],
+    [w1],
+  )
+    == [
+      "north acme w1 basic:",
+      "north acme w2 basic: hours -600.00",
+      "north acme w2 holiday: corrections -600.00",
+    ]
+}
+
+test "a leaver with back pay is still a leaver, and a starter's mistyped amount is all starters" {
+  expect paired(
+    [w1, "North,Acme,W2,Basic,,40,15,600"],
+    [w1, "North,Acme,W2,Basic,{last_week},2,15,30", "North,Acme,W3,Basic,,10,15,1500"],
+  )
+    == [
+      "north acme w1 basic:",
+      "north acme w2 basic: leavers -600.00, corrections 30.00",
+      "north acme w3 basic: starters 1500.00",
     ]
 }
 
