@@ -1,5 +1,8 @@
+import time { Date }
 import ./pairing
-import ./samples { earlier_week }
+import ./pay { Run }
+import ./pay_file
+import ./samples
 
 fn listed(trail: Trail, cause: Cause?) -> List<Text> {
   pairs = pairing.pair_up(
@@ -37,12 +40,21 @@ test "a cause lists only where it's at work, even if it nets to zero there" {
 // addresses often meet.
 type Few = Int where 0 <= it <= 1
 
+// How many days before this run the last one was.
+table Gap   | days: Int {
+  week      | 7
+  few_days  | 3
+  fortnight | 14
+}
+
 type Entry {
   branch: Few,
   client: Few,
   worker: Int where 0 <= it <= 2,
   kind: Few,
-  is_back_pay: Bool,
+  // The line's work_week, in days after the end of its run's week.
+  work_day: Int where -15 <= it <= 15,
+  has_work_day: Bool,
   quarter_hours: i8,
   rate: Int where 0 <= it <= 3,
   // If this is none, the amount is the hours at the rate, rounded down.
@@ -50,6 +62,8 @@ type Entry {
 }
 
 fn Entry.trail(self) -> List<Text> { ["b{@branch}", "c{@client}", "w{@worker}", "k{@kind}"] }
+
+fn Entry.is_correction(self) -> Bool { @has_work_day and not (-7 < @work_day <= 0) }
 
 fn Entry.rate_cents(self) -> Int { 1533 + 101 * @rate }
 
@@ -59,18 +73,32 @@ fn Entry.amount(self) -> Money {
   )
 }
 
-fn Entry.row(self) -> Text {
-  week = if @is_back_pay { earlier_week } else { "" }
+fn Entry.row(self, pay_week: Date) -> Text {
+  week = if @has_work_day { days_after(pay_week, @work_day).text() } else { "" }
   hours = Money.units(Int(@quarter_hours) * 25)
   "{@trail().join(",")},{week},{hours},{Money.units(@rate_cents())},{@amount()}"
 }
 
-// A run can't be empty, so each gets a line for nothing.
-fn pairs_of(last: [Entry], this: [Entry]) -> List<Pair> {
-  nothing: List<Text> = ["b0,c0,w9,k0,,,,0"]
+fn days_after(day: Date, days: Int) -> Date { day.plus_days(days) else panic("it's near 2027") }
+
+// A run can't be empty, so each gets a line for nothing, as does each of `also_listed`.
+fn run_of(week: Date, entries: [Entry], also_listed: [Int]) -> Run {
+  rows = ([9] + also_listed).map(worker => "b9,c9,w{worker},k9,,,,0")
+    + entries.map(entry => entry.row(week))
+  pay_file.parse("pay.csv", samples.csv_text(week.text(), rows))
+}
+
+fn pairs_of(
+  last: [Entry],
+  this: [Entry],
+  gap: Gap = :week,
+  also_in_last: [Int] = [],
+  also_in_this: [Int] = [],
+) -> List<Pair> {
+  week = Date.parse(samples.this_week) else panic("it's a date")
   pairing.pair_up(
-    samples.last_run(nothing + last.map(entry => entry.row())),
-    samples.this_run(nothing + this.map(entry => entry.row())),
+    run_of(days_after(week, -gap.days), last, also_in_last),
+    run_of(week, this, also_in_this),
   )
 }
 
@@ -89,22 +117,37 @@ fn paid(entries: [Entry], trail: [Text], counts: fn(Entry) -> Bool) -> Money {
     .sum(entry => entry.amount())
 }
 
-fn is_new(entry: Entry, other_week: [Entry]) -> Bool {
-  not entry.is_back_pay
-    and not other_week.any(other => other.worker == entry.worker and not other.is_back_pay)
+// Returns the workers who are paid for a week before this one, and those who are paid for this
+// week or a later one.
+fn on_the_books(last: [Entry], this: [Entry], gap: Gap) -> (List<Int>, List<Int>) {
+  var before = List<Int>(), onward = List<Int>()
+  for entry in last {
+    is_onward = entry.is_correction() and entry.work_day - gap.days > -7
+    if is_onward { onward.push(entry.worker) } else { before.push(entry.worker) }
+  }
+
+  for entry in this {
+    is_before = entry.is_correction() and entry.work_day < 0
+    if is_before { before.push(entry.worker) } else { onward.push(entry.worker) }
+  }
+
+  (before, onward)
 }
 
-test "every level agrees with the files" (last: List<Entry>, this: List<Entry>) {
-  pairs = pairs_of(last, this)
+test "every level agrees with the files" (last: List<Entry>, this: List<Entry>, gap: Gap) {
+  pairs = pairs_of(last, this, gap)
+  (before, onward) = on_the_books(last, this, gap)
   for trail in every_trail(last + this) {
     found = total(pairs, trail)
     expect found.last == paid(last, trail, _ => true) and found.this == paid(this, trail, _ => true)
     expect Cause.all.sum(cause => found.amount(cause)) == found.this - found.last
-    expect found.starters == paid(this, trail, entry => is_new(entry, last))
-    expect found.leavers == -paid(last, trail, entry => is_new(entry, this))
+    expect found.starters
+      == paid(this, trail, entry => not entry.is_correction() and not before.has(entry.worker))
+    expect found.leavers
+      == -paid(last, trail, entry => not entry.is_correction() and not onward.has(entry.worker))
     expect found.corrections
-      == paid(this, trail, entry => entry.is_back_pay)
-        - paid(last, trail, entry => entry.is_back_pay)
+      == paid(this, trail, entry => entry.is_correction())
+        - paid(last, trail, entry => entry.is_correction())
 
     level = next_level(trail) else continue
     for cause in Cause.all {
@@ -115,14 +158,22 @@ test "every level agrees with the files" (last: List<Entry>, this: List<Entry>) 
   }
 }
 
-test "back pay changes no other cause at any level" (last: List<Entry>, this: List<Entry>) {
-  with_back_pay = pairs_of(last, this)
+test "pay for other weeks only shows who's on the books" (
+  last: List<Entry>,
+  this: List<Entry>,
+  gap: Gap,
+) {
+  with_corrections = pairs_of(last, this, gap)
+  (before, onward) = on_the_books(last, this, gap)
   without = pairs_of(
-    last.filter(entry => not entry.is_back_pay),
-    this.filter(entry => not entry.is_back_pay),
+    last.filter(entry => not entry.is_correction()),
+    this.filter(entry => not entry.is_correction()),
+    gap,
+    also_in_last: before,
+    also_in_this: onward,
   )
   for trail in every_trail(last + this) {
-    (a, b) = (total(with_back_pay, trail), total(without, trail))
+    (a, b) = (total(with_corrections, trail), total(without, trail))
     expect (a.starters, a.leavers, a.hours, a.rates, a.last_hours, a.this_hours)
       == (b.starters, b.leavers, b.hours, b.rates, b.last_hours, b.this_hours)
   }

@@ -71,6 +71,24 @@ spec fn was_paid(lines: [Frozen<Line>], worker: Text) -> Bool {
   any line in lines { line.address.worker == worker and line.period is :current }
 }
 
+// Whether either run pays the worker for a week before this one.
+spec fn was_paid_before(last: Run, this: Run, worker: Text) -> Bool {
+  was_paid(last.lines, worker) or any line in last.lines + this.lines {
+    line.address.worker == worker
+      and line.period is :earlier(day) | :later(day)
+      and day.day_number() <= this.week.day_number() - 7
+  }
+}
+
+// Whether either run pays the worker for this week or a later one.
+spec fn is_paid_onward(last: Run, this: Run, worker: Text) -> Bool {
+  was_paid(this.lines, worker) or any line in last.lines + this.lines {
+    line.address.worker == worker
+      and line.period is :earlier(day) | :later(day)
+      and day.day_number() > this.week.day_number() - 7
+  }
+}
+
 pub fn pair_up(last: Run, this: Run) -> List<Pair> {
   // At every level the totals are those of the files. The corrections are the files' pay for other
   // weeks, and the hours worked leave that out.
@@ -87,19 +105,22 @@ pub fn pair_up(last: Run, this: Run) -> List<Pair> {
     }
   }
 
-  // Nobody who was paid for both weeks is a starter or a leaver, wherever they worked.
+  // Nobody whom the files show working before this week is a starter, and nobody whom they show
+  // paid for this week or later is a leaver, wherever that was.
   claim if succeeds {
     every pair in result {
-      (pair.bridge.starters == 0 or not was_paid(last.lines, pair.address.worker))
-        and (pair.bridge.leavers == 0 or not was_paid(this.lines, pair.address.worker))
+      (pair.bridge.starters == 0 or not was_paid_before(last, this, pair.address.worker))
+        and (pair.bridge.leavers == 0 or not is_paid_onward(last, this, pair.address.worker))
     }
   }
 
   // Nor is a real starter or leaver hidden under hours or rates.
   claim if succeeds {
     every pair in result {
-      was_paid(last.lines, pair.address.worker) == was_paid(this.lines, pair.address.worker)
-        or (pair.bridge.hours == 0 and pair.bridge.rates == 0)
+      worker = pair.address.worker
+      is_starter = was_paid(this.lines, worker) and not was_paid_before(last, this, worker)
+      is_leaver = was_paid(last.lines, worker) and not is_paid_onward(last, this, worker)
+      if is_starter or is_leaver { pair.bridge.hours == 0 and pair.bridge.rates == 0 }
     }
   }
 
