@@ -1,16 +1,13 @@
 # Notes
 
 ## Open questions
-- **Where does a move between clients go?** The spec names five causes, and says only that a mover isn't a starter or a leaver. Here the old client loses the hours, the new one gains them at the worker's old rate, and any difference in rate is under Rates. A sixth cause, Moves, is the alternative.
-- **Is someone who missed a week a leaver?** Two runs can't tell a leaver from unpaid leave or a late timesheet. Here a leaver is anyone with pay for last week in last week's run and none for this week in this week's, and a starter is the reverse.
-- **Where does pay without hours go,** such as a bonus or expenses? Here a change in it is under Rates, since it's different pay for the same hours.
-- **What about pay for a later week?** Here it's a correction, like back pay, and is shown as an advance.
+None.
 
 ## Rules that must always hold
 1. At every level, the causes add up to the difference to the cent.
 2. No pay line is lost or counted twice: the totals at every level are those of the two files.
-3. A worker who moved between clients is never counted as an agency starter or leaver.
-4. Back pay for an earlier week counts as a correction, and leaves this week's hours alone.
+3. A worker who moved between clients is never counted as an agency starter or leaver. Nobody whom the files show working before this week is a starter, and nobody whom they show paid for this week or later is a leaver.
+4. Pay for another week is wholly a correction. It never adds to the hours worked or gives an old rate, and apart from showing who is on the books it changes no other cause.
 5. If a pair's hours didn't change, nothing in it is blamed on hours. If only its hours changed, at one stated rate, nothing is blamed on rates.
 6. A bookmark that I can see is saved, and my pay files are never changed.
 
@@ -18,7 +15,8 @@
 - A pair's several lines in one run are added up, and reversals are netted. If they have different rates, the pair's rate is their average, so a shift of hours between those rates shows under Rates.
 - The branch is part of a pair too, so that each branch's totals match the files. A client that goes to another branch looks like a move, and keeps its own old rate.
 - A mover's old rate is the average of their work of the same kind that lost hours. New work that replaces none, such as a first overtime line, is all Hours.
-- Back pay doesn't count as being on the books. A leaver who gets some is still a leaver, and someone whose late timesheet for last week is paid in this run is a starter.
+- Any line for another week shows that a worker is on the books then, even a reversal or a line for nothing. It counts by the week that it pays for, so if the runs are a fortnight apart, an advance for the week between them is pay for a week before this one.
+- Someone who has only pay for other weeks is neither a starter nor a leaver.
 - The amount is what counts. If it's more than a cent from hours × rate, the line is flagged and the excess is under Rates.
 - Workers, clients, branches and kinds are matched ignoring case and the spaces around them. The ids 007 and 7 are different workers.
 - A file with any line that can't be read is refused whole, and so are a file with no lines and two files for the same week. Runs that aren't seven days apart get a warning.

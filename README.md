@@ -56,10 +56,13 @@ Each run is a comma-separated file in UTF-8, with a heading. The two files can b
 
 ## The causes
 
-- **Starters** and **Leavers** are the pay of workers who were paid for only one of the two weeks, anywhere in the agency.
-- **Hours** is the change in hours, at last week's rate. A worker who moves takes their hours from one client to the other.
+- **Starters** is this week's pay of workers whom neither run pays for an earlier week, at any client. A late timesheet is enough to show that someone isn't new.
+- **Leavers** is last week's pay of workers whom neither run pays for this week or a later one. Holiday pay in advance keeps someone on the books, but back pay doesn't.
+- **Hours** is the change in hours, at last week's rate. A worker who moves takes their hours from one client to the other, at the old rate.
 - **Rates** is the change in rate, on this week's hours, and any change in pay that has no hours.
-- **Corrections** is this run's pay for other weeks, less the last run's.
+- **Corrections** is this run's pay for other weeks, earlier or later, less the last run's.
+
+The program knows only these two runs. Someone who simply missed a week, with nothing in either file to show it, is counted as a starter or a leaver.
 
 NOTES.md has the finer rules, and the open questions.
 
@@ -69,7 +72,7 @@ These hold for any lines, once they've been read and the comparison has been acc
 
 - At every level, the five causes add up to the difference to the cent, and the rows under a cause add up to that cause.
 - At every level, the two totals are the sums of the two runs' lines there. Which lines belong to a branch, client or worker is only tested.
-- Someone with a line for each run's own week is never counted as a starter or a leaver, whatever their clients. Someone with such a line in only one run has nothing under Hours or Rates.
+- Someone with a line in either run for a week before this one has nothing under Starters, and someone with a line for this week or a later one has nothing under Leavers, whatever their clients. A real starter or leaver has nothing under Hours or Rates.
 - At every level, Corrections is exactly the change in pay for other weeks, and this week's hours worked leave those lines out.
 - A pair whose hours didn't change has nothing under Hours. One in which only the hours changed has nothing under Rates, if it was found to have one rate in both weeks. Finding that is only tested.
 
@@ -77,7 +80,7 @@ These hold for any lines, once they've been read and the comparison has been acc
 
 - Reading the files and matching names.
 - How a change is divided between Hours and Rates when both moved, and a mover's old rate.
-- That taking the back pay out of both runs changes none of the other four causes.
+- That pay for other weeks changes none of the other four causes, apart from showing who is on the books.
 - The screens, the keys and the chart.
 - That a bookmark is saved before it's shown, and survives a kill, a failing disk and a second window.
 - Two runs of 100,000 lines each, which open in about half a second and take about 250 MB.
@@ -86,4 +89,4 @@ The limits in package.stet are checked at run time. They let the program read th
 
 ## The code
 
-In src/, `pay_file` reads a run, `pairing` pairs the lines, `bridge` divides each pair's change, and `drill` adds those up. `browser` holds where the user is, the three views and `chart` draw it, and only `main` and `bookmarks` touch files.
+In src/, `pay_file` reads a run, `pairing` pairs the lines, `ties` finds who is on the books by their pay for other weeks, `bridge` divides each pair's change, and `drill` adds those up. `browser` holds where the user is, the three views and `chart` draw it, and only `main` and `bookmarks` touch files.

@@ -3,12 +3,14 @@ import ./bridge { Bridge, Standing }
 import ./moves { Places }
 import ./pay { Address, Line, Run, Trail }
 import ./side { Side }
+import ./ties { Tie, Ties }
 
 // The lines that one worker has for one client and kind of pay. Either side may be empty. The
 // branch is in the address too, so that each branch's totals are those of the files.
 pub data Pair {
   address: Address,
   standing: Standing,
+  tie: Tie?,
   last: Side,
   this: Side,
   move: Move?,
@@ -73,20 +75,12 @@ spec fn was_paid(lines: [Frozen<Line>], worker: Text) -> Bool {
 
 // Whether either run pays the worker for a week before this one.
 spec fn was_paid_before(last: Run, this: Run, worker: Text) -> Bool {
-  was_paid(last.lines, worker) or any line in last.lines + this.lines {
-    line.address.worker == worker
-      and line.period is :earlier(day) | :later(day)
-      and day.day_number() <= this.week.day_number() - 7
-  }
+  was_paid(last.lines, worker) or ties.corrects_before(last.lines + this.lines, worker, this.week)
 }
 
 // Whether either run pays the worker for this week or a later one.
 spec fn is_paid_onward(last: Run, this: Run, worker: Text) -> Bool {
-  was_paid(this.lines, worker) or any line in last.lines + this.lines {
-    line.address.worker == worker
-      and line.period is :earlier(day) | :later(day)
-      and day.day_number() > this.week.day_number() - 7
-  }
+  was_paid(this.lines, worker) or ties.corrects_onward(last.lines + this.lines, worker, this.week)
 }
 
 pub fn pair_up(last: Run, this: Run) -> List<Pair> {
@@ -126,6 +120,7 @@ pub fn pair_up(last: Run, this: Run) -> List<Pair> {
 
   last_workers = workers_in(last.lines)
   this_workers = workers_in(this.lines)
+  other_weeks = Ties.new(last.lines + this.lines, this.week)
   groups = by_address(last.lines, this.lines)
   shifts = shifts_in(groups)
   var pairs = List<Pair>()
@@ -142,14 +137,22 @@ pub fn pair_up(last: Run, this: Run) -> List<Pair> {
     }
 
     (address, sides) = (group.key, group.value)
-    standing = standing_of(last_workers.has(address.worker), this_workers.has(address.worker))
-    pairs.push(explain(address, sides, standing, shifts.move_at(address, sides)))
+    apparent = standing_of(last_workers.has(address.worker), this_workers.has(address.worker))
+    tie = other_weeks.find(address.worker, apparent)
+    standing = if tie is none { apparent } else { :stayer }
+    pairs.push(explain(address, sides, standing, tie, shifts.move_at(address, sides)))
   }
 
   pairs
 }
 
-fn explain(address: Address, sides: Sides, standing: Standing, take move: Move?) -> Pair {
+fn explain(
+  address: Address,
+  sides: Sides,
+  standing: Standing,
+  take tie: Tie?,
+  take move: Move?,
+) -> Pair {
   causes = match move {
     some(:came_from(elsewhere)) => Bridge.between(sides.last, sides.this, standing, elsewhere.value)
     else => Bridge.between(sides.last, sides.this, standing, sides.last)
@@ -157,7 +160,7 @@ fn explain(address: Address, sides: Sides, standing: Standing, take move: Move?)
     fail RateTooHigh { worker: address.worker }
   }
 
-  Pair { address, standing, last: sides.last, this: sides.this, move, bridge: causes }
+  Pair { address, standing, tie, last: sides.last, this: sides.this, move, bridge: causes }
 }
 
 fn shifts_in(groups: [Group]) -> Shifts {
@@ -208,7 +211,7 @@ spec fn holds_lines(groups: [Group], last: [Frozen<Line>], this: [Frozen<Line>])
   }
 }
 
-// Back pay doesn't count, or a leaver who was owed some would have their hours counted differently.
+// Returns the workers who have a line for the run's own week.
 fn workers_in(lines: [Frozen<Line>]) -> Set<Text> {
   claim every worker: Text { result.has(worker) == was_paid(lines, worker) }
 
@@ -220,7 +223,7 @@ fn workers_in(lines: [Frozen<Line>]) -> Set<Text> {
   workers
 }
 
-// Someone who has only back pay is neither a starter nor a leaver.
+// Someone who has only pay for other weeks is neither a starter nor a leaver.
 table standing_of(worked_last_week: Bool, worked_this_week: Bool) -> Standing {
   false | true  => :starter
   true  | false => :leaver

@@ -1,4 +1,5 @@
 import ./bridge { Cause }
+import ./pay_file
 import ./samples { earlier_week, last_week, this_week }
 
 // Describes each pair by its address and the causes that aren't zero.
@@ -87,6 +88,25 @@ test "someone who was paid for this week in advance isn't a leaver" {
       "north acme w2 basic: hours -600.00",
       "north acme w2 holiday: corrections -600.00",
     ]
+}
+
+test "back pay gives no old rate" {
+  expect paired(
+    [w1, "North,Acme,W2,Basic,{earlier_week},8,10,80"],
+    [w1, "North,Acme,W2,Basic,,40,15,600", "North,Acme,W2,Bonus,,,,50"],
+  )[1..]
+    == ["north acme w2 basic: hours 600.00, corrections -80.00", "north acme w2 bonus: rates 50.00"]
+}
+
+test "an advance counts by the week that it's for, when the runs are a fortnight apart" {
+  last = pay_file.parse("last.csv", samples.csv_text(earlier_week, [
+    "North,Acme,Ann,Basic,,1,15,15", "North,Acme,Ann,Basic,2026-12-27,1,15,15",
+    "North,Acme,Bo,Basic,,1,15,15", "North,Acme,Bo,Basic,2026-12-28,1,15,15",
+    "North,Acme,Cy,Basic,2026-12-27,1,15,15",
+    "North,Acme,Di,Basic,2026-12-28,1,15,15",
+  ]))
+  this = samples.this_run(["North,Acme,Cy,Basic,,1,15,15", "North,Acme,Di,Basic,,1,15,15"])
+  expect pair_up(last, this).map(pair => pair.standing) == [:leaver, :stayer, :stayer, :starter]
 }
 
 test "a leaver with back pay is still a leaver, and a starter's mistyped amount is all starters" {

@@ -71,6 +71,14 @@ pub data Line {
 
 pub fn Line.is_correction(self) -> Bool { @period is not :current }
 
+// Returns a day in the week that the line pays for, if that isn't its run's own.
+pub fn Line.other_week(self) -> Date? {
+  match @period {
+    :current => none
+    :earlier(day) | :later(day) => day
+  }
+}
+
 // Returns what the line's hours come to at its rate, if it has both.
 pub fn Line.hours_at_rate(self) -> Money? {
   if @hours == 0 { return none }

@@ -1,7 +1,7 @@
 // A Session runs the view with no terminal.
 import extra/tui { Frame }
 import ./bookmarks
-import ./samples { earlier_week }
+import ./samples { earlier_week, last_week, this_week }
 import ./pay
 import ./pay_file
 
@@ -149,6 +149,37 @@ test "a starter and a leaver have just one line" {
   expect screen_after("1\r\r\r\r").contains("A starter")
   expect screen_after("1\r\r\r\r").contains("Last week, no line here in last.csv\nThis week, in")
   expect screen_after("2\r\r\r\r").contains("A leaver")
+}
+
+// Returns the screen on one line, so that it doesn't matter where a sentence wraps.
+fn prose_after(keys: Str, last: [Text], this: [Text]) -> Text {
+  browser = Browser.new(samples.last_run(last), samples.this_run(this))
+  squeezed(frame_after(keys, browser).text()).replace("\n", " ")
+}
+
+test "the lines say why someone with a late timesheet isn't a starter" {
+  last: List<Text> = ["North,Acme,W1,Basic,,40,15,600"]
+  this = last + ["North,Acme,W2,Basic,{last_week},40,15,600", "North,Bolt,W2,Basic,,30,16,480"]
+  why = "Not a starter, since the files show pay for 2026-12-27 at North › Acme › Basic."
+  expect prose_after("", last, this).contains("Hours 40 → 70")
+  expect prose_after("3\r\r\r\r", last, this).contains("{why} Hours 0 → 30. Last week")
+  expect prose_after("5\r\r\r\r", last, this).contains("{why} Pay for other weeks 0.00 → 600.00.")
+}
+
+test "the lines say why someone who was paid in advance isn't a leaver" {
+  this: List<Text> = ["North,Acme,W1,Basic,,40,15,600"]
+  last = this + ["North,Acme,W2,Basic,,40,15,600", "North,Acme,W2,Holiday,{this_week},40,15,600"]
+  expect prose_after("3\r\r\r\r", last, this).contains(
+    "Not a leaver, since the files show pay for 2027-01-03 at North › Acme › Holiday. Hours 40 → 0."
+  )
+}
+
+test "someone who has only back pay isn't called a starter or a leaver" {
+  last: List<Text> = ["North,Acme,W1,Basic,,40,15,600"]
+  this = last + ["North,Acme,W2,Basic,{last_week},2,15,30"]
+  screen = prose_after("5\r\r\r\r", last, this)
+  expect screen.contains("Pay for other weeks 0.00 → 30.00.")
+  expect not screen.contains("starter") and not screen.contains("leaver")
 }
 
 test "a line whose amount isn't its hours at its rate is pointed out" {

@@ -5,6 +5,7 @@ import ./figures
 import ./pairing { Pair }
 import ./pay { Line, Money }
 import ./side { Side }
+import ./ties { Tie }
 
 // Returns the pair's branch, client, worker or kind.
 pub fn title(pair: Pair, level: Level) -> Text {
@@ -22,8 +23,8 @@ pub fn largest_cause(causes: Bridge) -> Str {
 
 pub table meaning(cause: Cause?) -> Str {
   none               => "all five causes together"
-  some(:starters)    => "paid for this week, and nowhere for last week"
-  some(:leavers)     => "paid for last week, and nowhere for this week"
+  some(:starters)    => "paid for this week, and for no earlier one"
+  some(:leavers)     => "paid for last week, and not for this week or later"
   some(:hours)       => "more or fewer hours, at last week's rates"
   some(:rates)       => "new rates on this week's hours, and flat pay"
   some(:corrections) => "back pay in this run, less that in the last"
@@ -42,6 +43,7 @@ pub fn story(pair: Pair) -> Text {
 }
 
 fn coming_or_going(pair: Pair) -> Text {
+  if pair.tie is some(tie) { return still_on_the_books(tie) }
   match (pair.standing, pair.move, has_own_week(pair.last), has_own_week(pair.this)) {
     (:starter, _, _, _) => "A starter, with no pay anywhere in the last run for its week."
     (:leaver, _, _, _) => "A leaver, with no pay anywhere in this run for its week."
@@ -51,6 +53,19 @@ fn coming_or_going(pair: Pair) -> Text {
     (_, _, true, false) => "Ended here, but has other pay this week, so not a leaver."
     else => ""
   }
+}
+
+fn still_on_the_books(tie: Tie) -> Text {
+  match tie {
+    :paid_before(line) => "Not a starter, since the files show {other_pay(line.value)}."
+    :paid_onward(line) => "Not a leaver, since the files show {other_pay(line.value)}."
+  }
+}
+
+// The line may be under another client or kind of pay, so this says where to find it.
+fn other_pay(line: Line) -> Text {
+  day = line.other_week() else panic("a tie is pay for another week")
+  "pay for {day} at {line.written.branch} › {line.written.client} › {line.written.kind}"
 }
 
 fn has_own_week(side: Side) -> Bool { side.lines.any(line => not line.is_correction()) }
