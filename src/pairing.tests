@@ -121,6 +121,25 @@ test "a leaver with back pay is still a leaver, and a starter's mistyped amount 
     ]
 }
 
+const w1_mistyped = "North,Acme,W1,Basic,,40,15,6000"
+
+test "a mistyped amount for new work is under rates" {
+  expect paired([w1], [w1, "North,Acme,W1,Overtime,,4,22.50,900"])
+    == ["north acme w1 basic:", "north acme w1 overtime: hours 90.00, rates 810.00"]
+}
+
+test "last week's mistyped amount doesn't price the hours that were lost" {
+  expect paired([w1_mistyped], ["North,Acme,W1,Basic,,20,15,300"])
+    == ["north acme w1 basic: hours -300.00, rates -5400.00"]
+}
+
+test "nor does it price either end of a move" {
+  expect paired([w1_mistyped], ["North,Bolt,W1,Basic,,40,16,640"]) == [
+    "north acme w1 basic: hours -600.00, rates -5400.00",
+    "north bolt w1 basic: hours 600.00, rates 40.00",
+  ]
+}
+
 test "an absurd rate is refused with the worker's id" {
   expect paired(
     ["North,Acme,W7,Basic,,0.0001,,1000000000"],
