@@ -39,6 +39,7 @@ test "a cause lists only where it's at work, even if it nets to zero there" {
 // The tests below check the spec's rules against the rows of the files, in a world so small that
 // addresses often meet.
 type Few = Int where 0 <= it <= 1
+type Cents = Int where -60_000 <= it <= 60_000
 
 // How many days before this run the last one was.
 table Gap   | days: Int {
@@ -57,8 +58,9 @@ type Entry {
   has_work_day: Bool,
   quarter_hours: i8,
   rate: Int where 0 <= it <= 3,
+  omits_rate: Bool,
   // If this is none, the amount is the hours at the rate, rounded down.
-  odd_cents: i16?,
+  odd_cents: Cents?,
 }
 
 fn Entry.trail(self) -> List<Text> { ["b{@branch}", "c{@client}", "w{@worker}", "k{@kind}"] }
@@ -69,14 +71,23 @@ fn Entry.rate_cents(self) -> Int { 1533 + 101 * @rate }
 
 fn Entry.amount(self) -> Money {
   Money.units(
-    if @odd_cents is some(cents) { Int(cents) } else { Int(@quarter_hours) * @rate_cents() / 4 }
+    if @odd_cents is some(cents) { cents } else { Int(@quarter_hours) * @rate_cents() / 4 }
   )
 }
 
 fn Entry.row(self, pay_week: Date) -> Text {
   week = if @has_work_day { days_after(pay_week, @work_day).text() } else { "" }
   hours = Money.units(Int(@quarter_hours) * 25)
-  "{@trail().join(",")},{week},{hours},{Money.units(@rate_cents())},{@amount()}"
+  rate = if @omits_rate { "" } else { Money.units(@rate_cents()).text() }
+  "{@trail().join(",")},{week},{hours},{rate},{@amount()}"
+}
+
+// If the line would be flagged, returns it with its hours × rate as its amount.
+fn Entry.put_right(self) -> Entry {
+  quarter_cents = Int(@quarter_hours) * @rate_cents()
+  due = quarter_cents.sign() * ((quarter_cents.abs() + 2) / 4)
+  is_flagged = not @omits_rate and @quarter_hours != 0 and (@amount().units - due).abs() > 1
+  if is_flagged { Entry { ..self, odd_cents: due } } else { self }
 }
 
 fn days_after(day: Date, days: Int) -> Date { day.plus_days(days) else panic("it's near 2027") }
@@ -176,6 +187,14 @@ test "pay for other weeks only shows who's on the books" (
     (a, b) = (total(with_corrections, trail), total(without, trail))
     expect (a.starters, a.leavers, a.hours, a.rates, a.last_hours, a.this_hours)
       == (b.starters, b.leavers, b.hours, b.rates, b.last_hours, b.this_hours)
+  }
+}
+
+test "mistyped amounts leave Hours as if they'd been right" (last: List<Entry>, this: List<Entry>) {
+  as_paid = pairs_of(last, this)
+  as_due = pairs_of(last.map(entry => entry.put_right()), this.map(entry => entry.put_right()))
+  for trail in every_trail(last + this) {
+    expect total(as_paid, trail).hours == total(as_due, trail).hours
   }
 }
 
