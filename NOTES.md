@@ -1,23 +1,24 @@
 # Notes
 
 ## Open questions
-None.
+- **Is a single cent always rounding?** Here a line that's one cent from hours × rate isn't flagged, so that cent is part of the old rate. If the hours and the rate both change, it's scaled with the hours: 0.5 hours last week and 40 this week make it 0.80 under Hours. Pricing by the stated rate would stop that, but would move cents between Hours and Rates in runs with no mistake in them.
 
 ## Rules that must always hold
 1. At every level, the causes add up to the difference to the cent.
 2. No pay line is lost or counted twice: the totals at every level are those of the two files.
 3. A worker who moved between clients is never counted as an agency starter or leaver. Nobody whom the files show working before this week is a starter, and nobody whom they show paid for this week or later is a leaver.
 4. Pay for another week is wholly a correction. It never adds to the hours worked or gives an old rate, and apart from showing who is on the books it changes no other cause.
-5. If a pair's hours didn't change, nothing in it is blamed on hours. If only its hours changed, at one stated rate, nothing is blamed on rates.
-6. A bookmark that I can see is saved, and my pay files are never changed.
+5. If a pair's hours didn't change, nothing in it is blamed on hours. If only its hours changed, at one stated rate, nothing is blamed on rates but a mistyped amount.
+6. Mistyping the amount on a line with hours and a rate never moves Hours by more than rounding.
+7. A bookmark that I can see is saved, and my pay files are never changed.
 
 ## Other rules
 - A pair's several lines in one run are added up, and reversals are netted. If they have different rates, the pair's rate is their average, so a shift of hours between those rates shows under Rates.
 - The branch is part of a pair too, so that each branch's totals match the files. A client that goes to another branch looks like a move, and keeps its own old rate.
-- A mover's old rate is the average of their work of the same kind that lost hours. New work that replaces none, such as a first overtime line, is all Hours.
+- A mover's old rate is the average of their work of the same kind that lost hours. New work that replaces none, such as a first overtime line, is all Hours unless it's flagged.
 - Any line for another week shows that a worker is on the books then, even a reversal or a line for nothing. It counts by the week that it pays for, so if the runs are a fortnight apart, an advance for the week between them is pay for a week before this one.
 - Someone who has only pay for other weeks is neither a starter nor a leaver.
-- The amount is what counts. If it's more than a cent from hours × rate, the line is flagged and the excess is under Rates.
+- The totals use the amounts as paid. A line whose amount is more than a cent from hours × rate is flagged. Hours is what it would be if that line had paid hours × rate, rounded to the cent, and the rest is under Rates. A starter's or leaver's flagged line is wholly under Starters or Leavers, and flagged pay for another week under Corrections.
 - Workers, clients, branches and kinds are matched ignoring case and the spaces around them. The ids 007 and 7 are different workers.
 - A file with any line that can't be read is refused whole, and so are a file with no lines and two files for the same week. Runs that aren't seven days apart get a warning.
 - An amount must be within a billion, and hours and rates within a million. A comparison is refused if a pair's hours come to over a billion at its old rate.

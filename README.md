@@ -59,7 +59,7 @@ Each run is a comma-separated file in UTF-8, with a heading. The two files can b
 - **Starters** is this week's pay of workers whom neither run pays for an earlier week, at any client. A late timesheet is enough to show that someone isn't new.
 - **Leavers** is last week's pay of workers whom neither run pays for this week or a later one. Holiday pay in advance keeps someone on the books, but back pay doesn't.
 - **Hours** is the change in hours, at last week's rate. A worker who moves takes their hours from one client to the other, at the old rate.
-- **Rates** is the change in rate, on this week's hours, and any change in pay that has no hours.
+- **Rates** is the change in rate, on this week's hours, any change in pay that has no hours, and whatever a mistyped amount paid over or under its hours × rate.
 - **Corrections** is this run's pay for other weeks, earlier or later, less the last run's.
 
 The program knows only these two runs. Someone who simply missed a week, with nothing in either file to show it, is counted as a starter or a leaver.
@@ -74,12 +74,13 @@ These hold for any lines, once they've been read and the comparison has been acc
 - At every level, the two totals are the sums of the two runs' lines there. Which lines belong to a branch, client or worker is only tested.
 - Someone with a line in either run for a week before this one has nothing under Starters, and someone with a line for this week or a later one has nothing under Leavers, whatever their clients. A real starter or leaver has nothing under Hours or Rates.
 - At every level, Corrections is exactly the change in pay for other weeks, and this week's hours worked leave those lines out.
-- A pair whose hours didn't change has nothing under Hours. One in which only the hours changed has nothing under Rates, if it was found to have one rate in both weeks. Finding that is only tested.
+- A pair whose hours didn't change has nothing under Hours. One in which only the hours changed has nothing under Rates but what its flagged lines paid over or under, if it was found to have one rate in both weeks. Finding that is only tested.
 
 ## What's only tested
 
 - Reading the files and matching names.
 - How a change is divided between Hours and Rates when both moved, and a mover's old rate.
+- That at every level, Hours is what it would be if each flagged line had paid its hours × rate.
 - That pay for other weeks changes none of the other four causes, apart from showing who is on the books.
 - The screens, the keys and the chart.
 - That a bookmark is saved before it's shown, and survives a kill, a failing disk and a second window.

@@ -74,13 +74,18 @@ pub fn Bridge.between(last: Side, this: Side, standing: Standing, basis: Side) -
   claim if succeeds and standing is not :leaver { result.leavers == 0 }
   claim if succeeds and standing is not :stayer { result.hours == 0 and result.rates == 0 }
 
-  // Hours that didn't change aren't blamed, and nor is a rate that didn't.
+  // Hours that didn't change aren't blamed, and nor is a rate that didn't, beyond any mistyping.
   claim if succeeds and this.hours == last.hours { result.hours == 0 }
-  claim if succeeds and this.hours != last.hours and this.flat_pay == last.flat_pay {
-    if basis.rates is :steady(_) and basis.rates == this.rates { result.rates == 0 }
+  claim if succeeds
+      and standing is :stayer
+      and this.hours != last.hours
+      and this.flat_pay == last.flat_pay {
+    if basis.rates is :steady(_) and basis.rates == this.rates {
+      result.rates == this.overpaid - last.overpaid
+    }
   }
 
-  own_week = this.hourly_pay + this.flat_pay - last.hourly_pay - last.flat_pay
+  own_week = this.own_week() - last.own_week()
   hours: Money = if standing is :stayer {
     at_old_rate(last, this, basis) - last.hourly_pay
   } else {

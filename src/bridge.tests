@@ -45,6 +45,20 @@ test "several lines on a side are added up" {
 
 test "a mistyped amount shows up under rates" {
   expect causes([",40,15,600"], [",41,15,6150"]) == "hours 15.00, rates 5535.00"
+  expect causes([",40,15,60"], []) == "hours -600.00, rates 540.00"
+  expect causes([",20,15,3000", ",20,17,340"], [",10,16,160"]) == "hours -480.00, rates -2700.00"
+}
+
+test "a line that's one cent out, or states no rate, is taken as paid" {
+  expect causes([], [",4,22.5,90.01"]) == "hours 90.01"
+  expect causes([], [",4,22.5,90.02"]) == "hours 90.00, rates 0.02"
+  expect causes([",40,,6000"], [",20,15,300"]) == "hours -3000.00, rates -2700.00"
+}
+
+test "a mistyped amount stays whole for a starter, a leaver or back pay" {
+  expect causes([], [",10,15,1500"], :starter) == "starters 1500.00"
+  expect causes([",10,15,1500"], [], :leaver) == "leavers -1500.00"
+  expect causes([], ["{earlier_week},10,15,1500"]) == "corrections 1500.00"
 }
 
 test "pay without hours is under rates, and doesn't distort the hourly rate" {

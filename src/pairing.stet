@@ -47,7 +47,8 @@ spec fn Measure.of_line(self, line: Line) -> Int {
 
 spec fn Measure.of_side(self, side: Side) -> Int {
   match self {
-    :pay => side.hourly_pay.units + side.flat_pay.units + side.corrections.units
+    :pay =>
+      side.hourly_pay.units + side.overpaid.units + side.flat_pay.units + side.corrections.units
     :corrections => side.corrections.units
     :hours => side.hours.units
   }

@@ -94,5 +94,10 @@ pub fn Line.is_miscalculated(self) -> Bool {
   @hours_at_rate() is some(expected) and (expected - @amount).abs() > 0.01
 }
 
+// Returns the line's amount, or if that's miscalculated, what it should have been.
+pub fn Line.due(self) -> Money {
+  if @is_miscalculated() and @hours_at_rate() is some(expected) { expected } else { @amount }
+}
+
 // `week` is the last day of the week that the run pays for.
 pub data Run { file_name: Text, week: Date, lines: List<Frozen<Line>> }

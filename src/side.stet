@@ -1,15 +1,17 @@
 // Some lines from one run, and what they add up to.
 import ./pay { Hours, Line, LineRate, Money }
 
-// Whether every line with hours was paid at one and the same rate.
+// Whether every line with hours states one and the same rate.
 pub type Rates = no_hours | steady(LineRate) | mixed
 
-// `hours`, `hourly_pay` and `flat_pay` are for the run's own week. Pay for any other week is only
-// in `corrections`.
+// Pay for any week but the run's own is only in `corrections`.
 pub type Side {
   pub readonly lines: List<Frozen<Line>> = [],
   pub readonly hours: Hours = 0,
+  // What's due for those hours. A mistyped amount is kept out of it, so that it can't price hours.
   pub readonly hourly_pay: Money = 0,
+  // What was paid for them beyond that, which is negative if it was less.
+  pub readonly overpaid: Money = 0,
   pub readonly flat_pay: Money = 0,
   pub readonly corrections: Money = 0,
   pub readonly rates: Rates = :no_hours,
@@ -19,8 +21,8 @@ pub fn Side.new() -> Side { Side {} }
 
 pub fn Side.add(edit self, take line: Frozen<Line>) {
   claim @lines == old @lines + [old line]
-  claim @hourly_pay + @flat_pay + @corrections
-    == old @hourly_pay + old @flat_pay + old @corrections + (old line).amount
+  claim @hourly_pay + @overpaid + @flat_pay + @corrections
+    == old @hourly_pay + old @overpaid + old @flat_pay + old @corrections + (old line).amount
 
   // Back pay changes the corrections and nothing else.
   claim if (old line).period is not :current {
@@ -29,25 +31,33 @@ pub fn Side.add(edit self, take line: Frozen<Line>) {
     @corrections == old @corrections and @hours == old @hours + (old line).hours
   }
 
+  // A flagged line's hours are worth their stated rate, whatever was paid.
+  claim if (old line).period is :current and (old line).is_miscalculated() {
+    (old line).hours_at_rate() is some(worth) and @hourly_pay == old @hourly_pay + worth
+  } else {
+    @overpaid == old @overpaid
+  }
+
   if line.is_correction() {
     @corrections += line.amount
   } else if line.hours == 0 {
     @flat_pay += line.amount
   } else {
     @hours += line.hours
-    @hourly_pay += line.amount
+    due = line.due()
+    @hourly_pay += due
+    @overpaid += line.amount - due
     @rates = @rates.with_line(line)
   }
 
   @lines.push(line)
 }
 
-pub fn Side.total(self) -> Money { @hourly_pay + @flat_pay + @corrections }
+pub fn Side.own_week(self) -> Money { @hourly_pay + @overpaid + @flat_pay }
 
-// A rate that doesn't explain its line's amount isn't believed, so that a mistyped amount shows up
-// as a change of rate.
+pub fn Side.total(self) -> Money { @own_week() + @corrections }
+
 fn Rates.with_line(self, line: Line) -> Rates {
   rate = line.rate else return :mixed
-  if line.is_miscalculated() { return :mixed }
   if self is :no_hours or self == :steady(rate) { :steady(rate) } else { :mixed }
 }

@@ -188,7 +188,7 @@ test "a line whose amount isn't its hours at its rate is pointed out" {
     samples.this_run(["N,Acme,Ann,Basic,,40,15,6000", "N,Acme,Ann,Basic,2027-01-10,,,50"]),
   )
   screen = squeezed(frame_after("\r\r\r\r", browser).text())
-  expect screen.contains("rate 15.00 → about 150.00")
+  expect screen.contains("rate 15.00 → 15.00")
   expect screen.contains("40 h × 15.00 ≠ 6,000.00 hours × rate is 600.00")
   expect screen.contains("Line 3: 50.00 advance for 2027-01-10")
 }
