@@ -151,10 +151,11 @@ test "a starter and a leaver have just one line" {
   expect screen_after("2\r\r\r\r").contains("A leaver")
 }
 
-// Returns the screen on one line, so that it doesn't matter where a sentence wraps.
+// Returns the screen on one line, so that it doesn't matter where a sentence wraps. It's tall
+// enough to need no scroll bar.
 fn prose_after(keys: Str, last: [Text], this: [Text]) -> Text {
   browser = Browser.new(samples.last_run(last), samples.this_run(this))
-  squeezed(frame_after(keys, browser).text()).replace("\n", " ")
+  squeezed(frame_after(keys, browser, (80, 40)).text()).replace("\n", " ")
 }
 
 test "the lines say why someone with a late timesheet isn't a starter" {
@@ -191,6 +192,29 @@ test "a line whose amount isn't its hours at its rate is pointed out" {
   expect screen.contains("rate 15.00 → 15.00")
   expect screen.contains("40 h × 15.00 ≠ 6,000.00 hours × rate is 600.00")
   expect screen.contains("Line 3: 50.00 advance for 2027-01-10")
+}
+
+test "the sentence gives a flagged line's stated rate, and how far over or under it was" {
+  (right, over) = ("N,Acme,W1,Basic,,40,15,600", "N,Acme,W1,Basic,,40,15,6000")
+  rates = "4\r\r\r\r"
+  expect prose_after(rates, [over], ["N,Acme,W1,Basic,,20,15,300"]).contains(
+    "Hours 40 → 20, rate 15.00 → 15.00. Last week's pay at 15.00 was 5,400.00 over. Last week,"
+  )
+  expect prose_after(rates, [right], [right, "N,Acme,W1,Overtime,,4,22.50,900"])
+    .contains("Hours 0 → 4. This week's pay at 22.50 was 810.00 over. Last week,")
+  expect prose_after(rates, [right], ["N,Acme,W1,Basic,,20,15,30", "N,Acme,W1,Basic,,20,17,350"])
+    .contains("This week's pay at 15.00 was 270.00 under. This week's pay at 17.00 was 10.00 over.")
+  expect prose_after("\r\r\r\r", [right], [over, "N,Acme,W1,Basic,,-40,15,-6000", right])
+    .contains("rate 15.00 → 15.00. This week's pay at 15.00 had slips that cancel out.")
+}
+
+test "both ends of a move tell of a mistyped amount" {
+  last: List<Text> = ["N,Acme,W1,Basic,,40,15,6000"]
+  this: List<Text> = ["N,Bolt,W1,Basic,,40,16,640"]
+  expect prose_after("\r\r\r\r", last, this)
+    .contains("Hours 40 → 0. Last week's pay at 15.00 was 5,400.00 over.")
+  expect prose_after("\r{down}\r\r\r", last, this)
+    .contains("rate 15.00 → 16.00. Elsewhere, last week's pay at 15.00 was 5,400.00 over.")
 }
 
 test "many lines scroll" {

@@ -2,8 +2,8 @@
 import ./bridge { Bridge, Cause }
 import ./drill { Level }
 import ./figures
-import ./pairing { Pair }
-import ./pay { Line, Money }
+import ./pairing { Move, Pair }
+import ./pay { Line, Money, Rate }
 import ./side { Side }
 import ./ties { Tie }
 
@@ -35,6 +35,9 @@ pub fn story(pair: Pair) -> Text {
   sentences = [
     coming_or_going(pair),
     hours_and_rate(pair),
+    slips("Last week's pay", pair.last),
+    slips("This week's pay", pair.this),
+    slips_elsewhere(pair.move),
     from_and_to("Flat pay", pair.last.flat_pay, pair.this.flat_pay),
     from_and_to("Pay for other weeks", pair.last.corrections, pair.this.corrections),
   ]
@@ -90,6 +93,33 @@ fn hours_and_rate(pair: Pair) -> Text {
 fn rate_of(side: Side) -> Text? {
   average = try side.hourly_pay.mul_div(10_000, side.hours.units, :half_up)
   if side.rates is :steady(rate) { figures.rate(rate) } else { "about {figures.money(average)}" }
+}
+
+// Says how far over or under the flagged lines were, at each rate that they state.
+fn slips(what: Str, side: Side) -> Text {
+  var overpaid = Map<Rate, Money>()
+  for line in side.lines {
+    if not line.is_correction() and line.is_miscalculated() and line.rate is some(rate) {
+      overpaid.get_or_insert(rate, 0) += line.amount - line.due()
+    }
+  }
+
+  overpaid
+    .map((rate, excess) => "{what} at {figures.rate(rate)} {over_or_under(excess)}.")
+    .join(" ")
+}
+
+fn slips_elsewhere(move: Move?) -> Text {
+  match move {
+    some(:came_from(from)) => slips("Elsewhere, last week's pay", from.value)
+    some(:went_to(to)) => slips("Elsewhere, this week's pay", to.value)
+    none => ""
+  }
+}
+
+fn over_or_under(excess: Money) -> Text {
+  if excess == 0 { return "had slips that cancel out" }
+  "was {figures.money(excess.abs())} {if excess > 0 { "over" } else { "under" }}"
 }
 
 fn from_and_to(what: Str, last: Money, this: Money) -> Text {
