@@ -22,6 +22,6 @@
 - The sentence above a pair's lines says how much its flagged lines for each run's own week were over or under, netted for each stated rate. It gives a rate as "about" so much only for an average of several rates, or where a line states none.
 - Workers, clients, branches and kinds are matched ignoring case and the spaces around them. The ids 007 and 7 are different workers.
 - A file with any line that can't be read is refused whole, and so are a file with no lines and two files for the same week. Runs that aren't seven days apart get a warning.
-- An amount must be within a billion, and hours and rates within a million. A comparison is refused if a pair's hours come to over a billion at its old rate.
+- An amount must be within a billion, and hours and rates within a million. A comparison is refused if a pair's hours come to over a billion at its old rate, or if hours × rate over all the lines is too much to add up (ten quadrillion).
 - A cause lists every row in which it's at work, even if it nets to zero there, with the largest first.
 - A bookmark whose lines have gone from the files stays in the call list until it's removed. Another window's bookmarks appear when this one next saves or starts.

@@ -1,7 +1,7 @@
 // Pairs the lines of two runs, and finds the causes for each pair.
 import ./bridge { Bridge, Standing }
 import ./moves { Places }
-import ./pay { Address, Line, Run, Trail }
+import ./pay { Address, Line, Money, Run, Trail }
 import ./side { Side }
 import ./ties { Tie, Ties }
 
@@ -31,6 +31,9 @@ type Sides { last: Side = Side.new(), this: Side = Side.new() }
 type Shifts { fallen: Places = Places.new(), risen: Places = Places.new() }
 
 pub data RateTooHigh { worker: Text }
+
+// Ten quadrillion, which is about a ninth of what Money can hold.
+const max_due: Money = 10_000_000_000_000_000
 
 type Group = MapEntry<Address, Sides>
 
@@ -119,9 +122,11 @@ pub fn pair_up(last: Run, this: Run) -> List<Pair> {
     }
   }
 
+  all_lines = last.lines + this.lines
+  check_sums_fit(all_lines)
   last_workers = workers_in(last.lines)
   this_workers = workers_in(this.lines)
-  other_weeks = Ties.new(last.lines + this.lines, this.week)
+  other_weeks = Ties.new(all_lines, this.week)
   groups = by_address(last.lines, this.lines)
   shifts = shifts_in(groups)
   var pairs = List<Pair>()
@@ -145,6 +150,15 @@ pub fn pair_up(last: Run, this: Run) -> List<Pair> {
   }
 
   pairs
+}
+
+// Hours × rate can be a thousand times the largest amount, so a file of such lines would overflow.
+fn check_sums_fit(lines: [Frozen<Line>]) {
+  var due: Money = 0
+  for line in lines {
+    due += line.due().abs()
+    if due > max_due { fail RateTooHigh { worker: line.address.worker } }
+  }
 }
 
 fn explain(

@@ -147,6 +147,16 @@ test "an absurd rate is refused with the worker's id" {
   ) fails RateTooHigh { worker: "w7" }
 }
 
+test "flagged lines are refused only once their hours × rate is too much to add up" {
+  line = samples.this_run(["North,Acme,W1,Basic,,1000000,1000000,1"]).lines[0]
+  last = samples.last_run(["North,Acme,W1,Basic,,,,0"])
+  this = Run { ..samples.this_run([w1]), lines: List.filled(10_000, line) }
+  expect pair_up(last, this)[0].bridge.hours == 10_000_000_000_000_000
+  expect pair_up(last, Run { ..this, lines: List.filled(100_000, line) }) fails RateTooHigh {
+    worker: "w1",
+  }
+}
+
 test "a mover's hours arrive at the old rate, and the rest is under rates" {
   expect paired(["North,Acme,Ann,Basic,,40,15,600"], ["North,Bolt,Ann,Basic,,40,20,800"])
     == ["north acme ann basic: hours -600.00", "north bolt ann basic: hours 600.00, rates 200.00"]
