@@ -1,7 +1,7 @@
 # Notes
 
 ## Open questions
-- **Is a single cent always rounding?** Here a line that's one cent from hours × rate isn't flagged, so that cent is part of the old rate. If the hours and the rate both change, it's scaled with the hours: 0.5 hours last week and 40 this week make it 0.80 under Hours. Pricing by the stated rate would stop that, but would move cents between Hours and Rates in runs with no mistake in them.
+- **Is a single cent always rounding?** Here a line that's one cent from hours × rate isn't flagged, so that cent is part of the old rate. If the hours and the rate both change, it's scaled with the hours: 0.5 hours last week and 40 this week make it 0.79 under Hours. Pricing by the stated rate would stop that, but would move cents between Hours and Rates in runs with no mistake in them.
 
 ## Rules that must always hold
 1. At every level, the causes add up to the difference to the cent.
