@@ -10,6 +10,9 @@ const down = "\x1b[B"
 const left = "\x1b[D"
 const shift_tab = "\x1b[Z"
 
+const example_last_week: Str = embed "../examples/last-week.csv"
+const example_this_week: Str = embed "../examples/this-week.csv"
+
 fn agency() -> Browser {
   Browser.new(
     samples.last_run([
@@ -265,4 +268,82 @@ test "a call has the worker's name and phone number, if the file does" {
   this = pay_file.parse("this.csv", heading + "2027-01-03,N,Acme,W1,Ann Lee,555-0101,Basic,,2,9,18")
   browser = Browser.new(samples.last_run(["N,Acme,W1,Basic,,1,9,9"]), this)
   expect squeezed(frame_after("\r\r\rbc", browser).text()).contains("★ Ann Lee (W1) 555-0101 +9.00")
+}
+
+fn browser_of(last: [Text], this: [Text]) -> Browser {
+  Browser.new(samples.last_run(last), samples.this_run(this))
+}
+
+// Returns the lines below the table's heading, whose last column has to be Mostly.
+fn rows_after(keys: Str, browser: Browser) -> List<Text> {
+  (_, below) = squeezed(frame_after(keys, browser).text()).cut_text("This week Mostly\n")
+  lines = (below else panic("there's no Mostly column")).lines()
+  lines[..lines.size - 1].filter(line => not line.is_empty()).map(line => Text(line))
+}
+
+test "a row that went up names the cause that added the most" {
+  browser = browser_of(
+    ["North,Acme,W1,Basic,,20,15,300", "North,Acme,W2,Basic,,40,15,600"],
+    ["North,Acme,W1,Basic,,40,15,600", "North,Acme,W3,Basic,,30,15,450"],
+  )
+  expect rows_after("", browser) == ["North +150.00 900.00 1,050.00 Starters"]
+  expect rows_after("\r", browser) == ["Acme +150.00 900.00 1,050.00 Starters"]
+}
+
+test "a row that went down names the cause that took away the most" {
+  browser = browser_of(
+    ["North,Acme,W1,Basic,,40,15,600", "North,Acme,W2,Basic,,30,15,450"],
+    ["North,Acme,W1,Basic,,20,15,300", "North,Acme,W3,Basic,,40,15,600"],
+  )
+  expect rows_after("", browser) == ["North -150.00 1,050.00 900.00 Leavers"]
+}
+
+test "every level and the call name a cause that went the way of the change" {
+  browser = browser_of(
+    ["North,Acme,W1,Basic,,40,15,600"],
+    ["North,Acme,W1,Basic,,30,18,540", "North,Acme,W1,Basic,{last_week},8,15,120"],
+  )
+  for depth, name in ["North", "Acme", "W1", "Basic"] {
+    expect rows_after("\r".repeat(depth), browser) == ["{name} +60.00 600.00 660.00 Corrections"]
+  }
+
+  expect squeezed(frame_after("\r\r\rbc", browser).text())
+    .contains("★ W1 +60.00\nNorth › Acme › Basic Corrections\n")
+}
+
+test "a row whose causes cancel out says so" {
+  browser = browser_of(["North,Acme,W1,Basic,,40,15,600"], ["North,Acme,W2,Basic,,40,15,600"])
+  expect rows_after("", browser) == ["North 0.00 600.00 600.00 Cancels out"]
+  expect rows_after("\r", browser) == ["Acme 0.00 600.00 600.00 Cancels out"]
+  expect rows_after("\r\r", browser)
+    == ["W1 -600.00 600.00 0.00 Leavers", "W2 +600.00 0.00 600.00 Starters"]
+}
+
+test "a call whose causes cancel out says so" {
+  browser = browser_of(["North,Acme,W1,Basic,,40,15,600"], ["North,Acme,W1,Basic,,30,20,600"])
+  expect squeezed(frame_after("\r\r\rbc", browser).text())
+    .contains("★ W1 0.00\nNorth › Acme › Basic Cancels out\n")
+}
+
+test "a row whose five causes are all zero names none" {
+  browser = browser_of(["North,Acme,W1,Basic,,40,15,600"], ["North,Bolt,W1,Basic,,40,15,600"])
+  expect rows_after("", browser) == ["North 0.00 600.00 600.00"]
+  expect rows_after("\r", browser)
+    == ["Acme -600.00 600.00 0.00 Hours", "Bolt +600.00 0.00 600.00 Hours"]
+}
+
+test "on a tie, a row names the cause that's first in the chart" {
+  low: List<Text> = ["North,Acme,W1,Basic,,20,15,300"]
+  expect rows_after("", browser_of(low, ["North,Acme,W1,Basic,,30,20,600"]))
+    == ["North +300.00 300.00 600.00 Hours"]
+  expect rows_after("", browser_of(low, ["North,Acme,W1,Basic,,15,10,150"]))
+    == ["North -150.00 300.00 150.00 Hours"]
+}
+
+test "the example files put Coastal Packing's fall down to hours" {
+  browser = Browser.new(
+    pay_file.parse("last-week.csv", example_last_week),
+    pay_file.parse("this-week.csv", example_this_week),
+  )
+  expect rows_after("{down}\r", browser).has("Coastal Packing -177.20 3,318.00 3,140.80 Hours")
 }
