@@ -17,6 +17,30 @@ pub fn title(pair: Pair, level: Level) -> Text {
 pub fn cause_title(cause: Cause?) -> Str { cause?.title else "Change" }
 
 pub fn largest_cause(causes: Bridge) -> Str {
+  // Whatever changed names a cause, and never one that's zero or that went the other way.
+  claim causes.change() == 0 or any cause: Cause { result == cause.title }
+  claim every cause: Cause {
+    if result == cause.title {
+      (causes.change() > 0 and causes.amount(cause) > 0)
+        or (causes.change() < 0 and causes.amount(cause) < 0)
+    }
+  }
+
+  // No other cause went further that way, or as far if it's earlier in the chart.
+  claim every named: Cause {
+    every other: Cause {
+      if result == named.title {
+        (ours, theirs) = (causes.amount(named), causes.amount(other))
+        (if causes.change() > 0 { ours >= theirs } else { ours <= theirs })
+          and (ours != theirs or Int(named) <= Int(other))
+      }
+    }
+  }
+
+  claim if causes.change() == 0 {
+    result == if every cause: Cause { causes.amount(cause) == 0 } { "" } else { "Cancels out" }
+  }
+
   cause = Cause.all.max_by(each => causes.amount(each).abs()) else panic("there are five")
   if causes.amount(cause) == 0 { "" } else { cause.title }
 }
