@@ -11,6 +11,8 @@
 5. If a pair's hours didn't change, nothing in it is blamed on hours. If only its hours changed, at one stated rate, nothing is blamed on rates but a mistyped amount.
 6. Mistyping the amount on a line with hours and a rate never moves Hours by more than rounding.
 7. A bookmark that I can see is saved, and my pay files are never changed.
+8. A row or a call never names a cause that's 0.00 there, or that went the other way from its change.
+9. Every row or call that changed names a cause.
 
 ## Other rules
 - A pair's several lines in one run are added up, and reversals are netted. If they have different rates, the pair's rate is their average, so a shift of hours between those rates shows under Rates.

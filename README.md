@@ -64,6 +64,14 @@ Each run is a comma-separated file in UTF-8, with a heading. The two files can b
 
 The program knows only these two runs. Someone who simply missed a week, with nothing in either file to show it, is counted as a starter or a leaver.
 
+### The Mostly column
+
+Mostly names the cause that explains the way that a row moved. If the row went up, it's the cause that added the most, and if it went down, the one that took away the most. A larger cause may have gone the other way. On a tie, it's the one that comes first in the chart.
+
+A row that didn't change says "Cancels out" if any of its five causes isn't 0.00, and is blank if they all are. The cause beside each call in the call list follows the same rule.
+
+The column is shown when all five causes are chosen (`0`), on a screen at least 70 columns wide.
+
 NOTES.md has the finer rules, and the open questions.
 
 ## What's proved
@@ -75,6 +83,7 @@ These hold for any lines, once they've been read and the comparison has been acc
 - Someone with a line in either run for a week before this one has nothing under Starters, and someone with a line for this week or a later one has nothing under Leavers, whatever their clients. A real starter or leaver has nothing under Hours or Rates.
 - At every level, Corrections is exactly the change in pay for other weeks, and this week's hours worked leave those lines out.
 - A pair whose hours didn't change has nothing under Hours. One in which only the hours changed has nothing under Rates but what its flagged lines paid over or under, if it was found to have one rate in both weeks. Finding that is only tested.
+- Given the five causes of a row or a call, the word for Mostly is just as described above. So whatever changed names a cause, and never one that's 0.00 there or that went the other way. Putting that word beside the right row or call is only tested.
 
 ## What's only tested
 

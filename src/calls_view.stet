@@ -36,7 +36,7 @@ fn show_call(browser: Browser, call: Call) {
     " ★ {wording.title(pair, :worker)}  {pair.latest_line().phone}",
     figures.signed(pair.bridge.change()),
   )
-  two_ends("   {place}", wording.largest_cause(pair.bridge))
+  two_ends("   {place}", wording.mostly(pair.bridge))
 }
 
 fn two_ends(left: Str, right: Str) {

@@ -163,7 +163,7 @@ fn cell(browser: Browser, row: Row, level: Level, column: Size) -> Text {
     1 => figures.signed(drill.share(row.bridge, browser.cause))
     2 => figures.money(row.bridge.last)
     3 => figures.money(row.bridge.this)
-    _ if browser.cause is none => wording.largest_cause(row.bridge)
+    _ if browser.cause is none => wording.mostly(row.bridge)
     else => figures.signed(row.bridge.change())
   }
 }

@@ -16,7 +16,8 @@ pub fn title(pair: Pair, level: Level) -> Text {
 
 pub fn cause_title(cause: Cause?) -> Str { cause?.title else "Change" }
 
-pub fn largest_cause(causes: Bridge) -> Str {
+// Returns what the Mostly column says of a row, which is also the cause beside a call.
+pub fn mostly(causes: Bridge) -> Str {
   // Whatever changed names a cause, and never one that's zero or that went the other way.
   claim causes.change() == 0 or any cause: Cause { result == cause.title }
   claim every cause: Cause {
@@ -41,8 +42,18 @@ pub fn largest_cause(causes: Bridge) -> Str {
     result == if every cause: Cause { causes.amount(cause) == 0 } { "" } else { "Cancels out" }
   }
 
-  cause = Cause.all.max_by(each => causes.amount(each).abs()) else panic("there are five")
-  if causes.amount(cause) == 0 { "" } else { cause.title }
+  if causes.change() == 0 {
+    return if Cause.all.all(cause => causes.amount(cause) == 0) { "" } else { "Cancels out" }
+  }
+
+  // Each of these returns the first on a tie.
+  furthest = if causes.change() > 0 {
+    Cause.all.max_by(cause => causes.amount(cause))
+  } else {
+    Cause.all.min_by(cause => causes.amount(cause))
+  }
+
+  furthest?.title else panic("there are five")
 }
 
 pub table meaning(cause: Cause?) -> Str {
