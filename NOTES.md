@@ -1,7 +1,7 @@
 # Notes
 
 ## Open questions
-- **Is a single cent always rounding?** Here a line that's one cent from hours × rate isn't flagged, so that cent is part of the old rate. If the hours and the rate both change, it's scaled with the hours: 0.5 hours last week and 40 this week make it 0.79 under Hours. Pricing by the stated rate would stop that, but would move cents between Hours and Rates in runs with no mistake in them.
+None.
 
 ## Rules that must always hold
 1. At every level, the causes add up to the difference to the cent.
@@ -21,6 +21,7 @@
 - Any line for another week shows that a worker is on the books then, even a reversal or a line for nothing. It counts by the week that it pays for, so if the runs are a fortnight apart, an advance for the week between them is pay for a week before this one.
 - Someone who has only pay for other weeks is neither a starter nor a leaver.
 - The totals use the amounts as paid. A line whose amount is more than a cent from hours × rate is flagged. Hours is what it would be if that line had paid hours × rate, rounded to the cent, and the rest is under Rates. A starter's or leaver's flagged line is wholly under Starters or Leavers, and flagged pay for another week under Corrections.
+- A line within a cent of hours × rate isn't mistyped. It's taken as paid, so its cent is part of the old rate, and is scaled with the hours if they and the rate both change.
 - The sentence above a pair's lines says how much its flagged lines for each run's own week were over or under, netted for each stated rate. It gives a rate as "about" so much only for an average of several rates, or where a line states none.
 - Workers, clients, branches and kinds are matched ignoring case and the spaces around them. The ids 007 and 7 are different workers.
 - A file with any line that can't be read is refused whole, and so are a file with no lines and two files for the same week. Runs that aren't seven days apart get a warning.

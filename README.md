@@ -72,7 +72,7 @@ A row that didn't change says "Cancels out" if any of its five causes isn't 0.00
 
 The column is shown when all five causes are chosen (`0`), on a screen at least 70 columns wide.
 
-NOTES.md has the finer rules, and the open questions.
+NOTES.md has the finer rules.
 
 ## What's proved
 

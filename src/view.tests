@@ -340,6 +340,15 @@ test "on a tie, a row names the cause that's first in the chart" {
     == ["North -150.00 300.00 150.00 Hours"]
 }
 
+test "a line that's a cent out is taken as paid, even where that cent is scaled" {
+  browser = browser_of(["North,Acme,W1,Basic,,0.5,15,7.51"], ["North,Acme,W1,Basic,,40,16,640"])
+  expect rows_after("", browser) == ["North +632.49 7.51 640.00 Hours"]
+
+  screen = squeezed(frame_after("\r\r\r\r", browser).text())
+  expect screen.contains("3 Hours +593.29") and screen.contains("4 Rates +39.20")
+  expect screen.contains("Line 2: 0.5 h × 15.00 = 7.51\n")
+}
+
 test "the example files put Coastal Packing's fall down to hours" {
   browser = Browser.new(
     pay_file.parse("last-week.csv", example_last_week),
