@@ -33,23 +33,16 @@ spec fn cents_under(bridge: Bridge, cause: Cause?) -> Int {
 }
 
 spec fn cents_within(pairs: [Pair], trail: Trail, cause: Cause?) -> Int {
-  pairs.sum(pair => if pay.is_within(pair.address, trail) {
-    cents_under(pair.bridge, cause)
-  } else {
-    0
-  })
+  pairs.sum(pair => if pair.address.is_under(trail) { cents_under(pair.bridge, cause) } else { 0 })
 }
 
 pub fn total(pairs: [Pair], trail: Trail) -> Bridge {
   claim result.last
-    == pairs.sum(pair => if pay.is_within(pair.address, trail) { pair.bridge.last } else { 0 })
+    == pairs.sum(pair => if pair.address.is_under(trail) { pair.bridge.last } else { 0 })
   claim result.this
-    == pairs.sum(pair => if pay.is_within(pair.address, trail) { pair.bridge.this } else { 0 })
-  claim result.this_hours == pairs.sum(pair => if pay.is_within(pair.address, trail) {
-    pair.bridge.this_hours
-  } else {
-    0
-  })
+    == pairs.sum(pair => if pair.address.is_under(trail) { pair.bridge.this } else { 0 })
+  claim result.this_hours
+    == pairs.sum(pair => if pair.address.is_under(trail) { pair.bridge.this_hours } else { 0 })
 
   claim every cause: Cause? {
     cents_under(result, cause) == cents_within(pairs, trail, cause)

@@ -58,7 +58,7 @@ spec fn Measure.of_side(self, side: Side) -> Int {
 }
 
 spec fn within(address: Address, trail: Trail, count: Int) -> Int {
-  if pay.is_within(address, trail) { count } else { 0 }
+  if address.is_under(trail) { count } else { 0 }
 }
 
 spec fn in_lines(lines: [Frozen<Line>], trail: Trail, measure: Measure) -> Int {

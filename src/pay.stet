@@ -28,7 +28,15 @@ pub fn Address.key(self) -> Address {
 // whole agency, and a full one leads to a single pair.
 pub type Trail = List<Text> where it.size <= 4
 
+// What the claims mean by a level's lines. The code has its own test, `is_within`.
+pub spec fn Address.is_under(self, trail: [Text]) -> Bool {
+  opaque
+  trail.is_prefix_of([@branch, @client, @worker, @kind])
+}
+
 pub fn is_within(address: Address, trail: Trail) -> Bool {
+  claim result == address.is_under(trail)
+
   (trail.size < 1 or trail[0] == address.branch)
     and (trail.size < 2 or trail[1] == address.client)
     and (trail.size < 3 or trail[2] == address.worker)
