@@ -41,6 +41,8 @@ pub fn total(pairs: [Pair], trail: Trail) -> Bridge {
     == pairs.sum(pair => if pair.address.is_under(trail) { pair.bridge.last } else { 0 })
   claim result.this
     == pairs.sum(pair => if pair.address.is_under(trail) { pair.bridge.this } else { 0 })
+  claim result.last_hours
+    == pairs.sum(pair => if pair.address.is_under(trail) { pair.bridge.last_hours } else { 0 })
   claim result.this_hours
     == pairs.sum(pair => if pair.address.is_under(trail) { pair.bridge.this_hours } else { 0 })
 

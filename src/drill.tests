@@ -128,6 +128,12 @@ fn paid(entries: [Entry], trail: [Text], counts: fn(Entry) -> Bool) -> Money {
     .sum(entry => entry.amount())
 }
 
+fn worked(entries: [Entry], trail: [Text]) -> pay.Hours {
+  entries
+    .filter(entry => entry.trail()[..trail.size] == trail and not entry.is_correction())
+    .sum(entry => pay.Hours.units(Int(entry.quarter_hours) * 2500))
+}
+
 // Returns the workers who are paid for a week before this one, and those who are paid for this
 // week or a later one.
 fn on_the_books(last: [Entry], this: [Entry], gap: Gap) -> (List<Int>, List<Int>) {
@@ -151,6 +157,7 @@ test "every level agrees with the files" (last: List<Entry>, this: List<Entry>, 
   for trail in every_trail(last + this) {
     found = total(pairs, trail)
     expect found.last == paid(last, trail, _ => true) and found.this == paid(this, trail, _ => true)
+    expect found.last_hours == worked(last, trail) and found.this_hours == worked(this, trail)
     expect Cause.all.sum(cause => found.amount(cause)) == found.this - found.last
     expect found.starters
       == paid(this, trail, entry => not entry.is_correction() and not before.has(entry.worker))

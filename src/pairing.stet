@@ -89,7 +89,7 @@ spec fn is_paid_onward(last: Run, this: Run, worker: Text) -> Bool {
 
 pub fn pair_up(last: Run, this: Run) -> List<Pair> {
   // At every level the totals are those of the files. The corrections are the files' pay for other
-  // weeks, and the hours worked leave that out.
+  // weeks, and both weeks' hours worked leave that out.
   claim if succeeds {
     every trail: Trail {
       result.sum(pair => within(pair.address, trail, pair.bridge.last.units))
@@ -98,6 +98,8 @@ pub fn pair_up(last: Run, this: Run) -> List<Pair> {
           == in_lines(this.lines, trail, :pay)
         and result.sum(pair => within(pair.address, trail, pair.bridge.corrections.units))
           == in_lines(this.lines, trail, :corrections) - in_lines(last.lines, trail, :corrections)
+        and result.sum(pair => within(pair.address, trail, pair.bridge.last_hours.units))
+          == in_lines(last.lines, trail, :hours)
         and result.sum(pair => within(pair.address, trail, pair.bridge.this_hours.units))
           == in_lines(this.lines, trail, :hours)
     }
@@ -138,6 +140,8 @@ pub fn pair_up(last: Run, this: Run) -> List<Pair> {
           == in_this(groups[..at], trail, :pay)
         and pairs.sum(pair => within(pair.address, trail, pair.bridge.corrections.units))
           == in_this(groups[..at], trail, :corrections) - in_last(groups[..at], trail, :corrections)
+        and pairs.sum(pair => within(pair.address, trail, pair.bridge.last_hours.units))
+          == in_last(groups[..at], trail, :hours)
         and pairs.sum(pair => within(pair.address, trail, pair.bridge.this_hours.units))
           == in_this(groups[..at], trail, :hours)
     }
