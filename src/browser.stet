@@ -19,10 +19,10 @@ pub type Browser {
   pub readonly trail: pay.Trail = [],
   // This is none for the whole change.
   pub readonly cause: Cause? = none,
-  // `refresh` works out these three from the trail and the cause.
-  pub readonly first_pair: Size = 0,
-  pub readonly total: Bridge = Bridge.zero(),
-  pub readonly rows: Frozen<List<Row>> = Frozen.of([]),
+  // `go_to` works out these three from the trail and the cause.
+  pub readonly first_pair: Size,
+  pub readonly total: Bridge,
+  pub readonly rows: Frozen<List<Row>>,
   pub selected: Size = 0,
   // These are the bookmarks that are saved. A change waits in `unsaved` for main to make it.
   pub readonly calls: Frozen<List<Call>> = Frozen.of([]),
@@ -32,25 +32,51 @@ pub type Browser {
   // A message that stays until the next key.
   pub notice: Text = "",
 }
-
-pub fn Browser.new(last: Run, this: Run) -> Browser {
-  var browser = Browser {
-    last: Source { file_name: last.file_name, week: last.week },
-    this: Source { file_name: this.file_name, week: this.week },
-    pairs: Frozen.of(pairing.pair_up(last, this)),
+  // The totals and the rows are those of the level and the cause that are open, and never stale.
+  claim drill.is_total(@total, @pairs.value, @trail)
+  claim @first_pair < @pairs.size and @pairs[@first_pair].address.is_under(@trail)
+  claim if drill.next_level(@trail) is some(level) {
+    @rows.value == drill.rows(@pairs.value, @trail, level, @cause)
+  } else {
+    @rows.is_empty()
   }
 
-  browser.refresh(none)
-  browser
+  // A call has its own pair, and is only said to have gone if there's none.
+  claim every call in @calls.value {
+    if call.pair is some(at) {
+      at < @pairs.size and @pairs[at].address == call.key
+    } else {
+      every pair in @pairs.value { pair.address != call.key }
+    }
+  }
+
+pub fn Browser.new(last: Run, this: Run) -> Browser {
+  claim if succeeds { result.pairs.value == pairing.pair_up(last, this) }
+
+  pairs = pairing.pair_up(last, this)
+  Browser {
+    last: Source { file_name: last.file_name, week: last.week },
+    this: Source { file_name: this.file_name, week: this.week },
+    first_pair: first_within(pairs, []),
+    total: drill.total(pairs, []),
+    rows: Frozen.of(rows_within(pairs, [], none)),
+    pairs: Frozen.of(pairs),
+  }
 }
 
 // Returns what the rows are, or none at the bottom, where there's just one pair.
 pub fn Browser.level(self) -> Level? { drill.next_level(@trail) }
 
 pub fn Browser.open(edit self) {
+  // The level that opens has the figures of the row that was selected.
+  claim if (old @rows).get(old @selected) is some(row) {
+    @trail == old @trail + [row.key]
+      and every figure: drill.Figure { figure.of(@total) == figure.of(row.bridge) }
+  }
+
   row = @rows.get(@selected) else return
-  @trail = @trail + [row.key]
-  @refresh(none)
+  prove drill.is_total(row.bridge, @pairs.value, @trail + [row.key])
+  @go_to(@trail + [row.key], @cause)
 }
 
 pub fn Browser.back(edit self) {
@@ -60,14 +86,10 @@ pub fn Browser.back(edit self) {
   }
 
   came_from = @trail.last() else return
-  @trail = copy @trail[..@trail.size - 1]
-  @refresh(came_from)
+  @go_to(copy @trail[..@trail.size - 1], @cause, came_from)
 }
 
-pub fn Browser.choose(edit self, cause: Cause?) {
-  @cause = cause
-  @refresh(none)
-}
+pub fn Browser.choose(edit self, cause: Cause?) { @go_to(@trail, cause) }
 
 // Moves through the whole change and the five causes, and goes round at the ends.
 pub fn Browser.step_cause(edit self, steps: Int) {
@@ -111,9 +133,8 @@ pub fn Browser.open_call(edit self) {
     return
   }
 
-  @trail = [call.key.branch, call.key.client, call.key.worker, call.key.kind]
   @is_listing_calls = false
-  @choose(none)
+  @go_to([call.key.branch, call.key.client, call.key.worker, call.key.kind], none)
 }
 
 pub fn Browser.remove_call(edit self) {
@@ -131,12 +152,20 @@ fn Browser.pair_in_hand(self) -> Size? {
 }
 
 // Selects the row that has this key, or else the first.
-fn Browser.refresh(edit self, key: Str?) {
-  @first_pair = @pairs.find_where(pair => pay.is_within(pair.address, @trail))
-    else panic("a run has lines, and a trail comes from a pair")
+fn Browser.go_to(edit self, take trail: pay.Trail, cause: Cause?, key: Str? = none) {
+  @trail = trail
+  @cause = cause
+  @first_pair = first_within(@pairs.value, @trail)
   @total = drill.total(@pairs.value, @trail)
-  @rows = Frozen.of(
-    if @level() is some(level) { drill.rows(@pairs.value, @trail, level, @cause) } else { [] }
-  )
+  @rows = Frozen.of(rows_within(@pairs.value, @trail, @cause))
   @selected = @rows.find_where(row => row.key == key) else 0
+}
+
+fn first_within(pairs: [Pair], trail: pay.Trail) -> Size {
+  pairs.find_where(pair => pay.is_within(pair.address, trail))
+    else panic("a run has lines, and a trail comes from a pair")
+}
+
+fn rows_within(pairs: [Pair], trail: pay.Trail, cause: Cause?) -> List<Row> {
+  if drill.next_level(trail) is some(level) { drill.rows(pairs, trail, level, cause) } else { [] }
 }
