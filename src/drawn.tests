@@ -1,4 +1,5 @@
 // Pay runs for generated tests, in a world so small that addresses often meet.
+import random
 import time { Date }
 import ./pairing { Pair }
 import ./pay { Money, Run }
@@ -55,6 +56,34 @@ pub fn Entry.put_right(self) -> Entry {
   due = quarter_cents.sign() * ((quarter_cents.abs() + 2) / 4)
   is_flagged = not @omits_rate and @quarter_hours != 0 and (@amount().units - due).abs() > 1
   if is_flagged { Entry { ..self, odd_cents: due } } else { self }
+}
+
+// Generated entries are mostly odd ones. These are mostly plain work, in few sizes, so that moves,
+// equal hours and whole reversals are common. There's always at least one.
+pub fn busy_run(edit rng: random.Rng) -> List<Entry> {
+  var entries = List<Entry>()
+  for _ in 0..=rng.below(16) {
+    entry = Entry {
+      branch: rng.below(2),
+      client: rng.below(2),
+      worker: if rng.below(8) == 0 { 2 } else { rng.below(2) },
+      kind: if rng.below(5) == 0 { 1 } else { 0 },
+      work_day: rng.below(31) - 15,
+      has_work_day: rng.below(5) == 0,
+      quarter_hours: i8([0, 1, 2, 30, 30, -30, 81, 127][rng.below(8)]),
+      rate: if rng.below(2) == 0 { 0 } else { rng.below(4) },
+      omits_rate: rng.below(10) == 0,
+      odd_cents: none,
+    }
+
+    entries.push(match rng.below(6) {
+      0 => Entry { ..entry, odd_cents: rng.below(120_001) - 60_000 }
+      1 => Entry { ..entry, odd_cents: entry.amount().units + rng.below(7) - 3 }
+      else => entry
+    })
+  }
+
+  entries
 }
 
 fn days_after(day: Date, days: Int) -> Date { day.plus_days(days) else panic("it's near 2027") }

@@ -1,4 +1,6 @@
+import random
 import ./drawn { Entry, Gap, every_trail, on_the_books, pairs_of }
+import ./model
 import ./pairing
 import ./samples
 
@@ -105,4 +107,28 @@ test "the same lines in another order have no causes" (entries: List<Entry>) {
   for pair in pairs_of(entries, entries.reversed()) {
     expect Cause.all.all(cause => pair.bridge.amount(cause) == 0)
   }
+}
+
+fn expect_model_agrees(runs: model.Runs) {
+  pairs = pairs_of(runs.last, runs.this, runs.gap)
+  for trail in every_trail(runs.last + runs.this) {
+    found = total(pairs, trail)
+    expect runs.totals(trail) == model.Totals {
+      last: found.last.units,
+      this: found.this.units,
+      causes: Cause.all.map(cause => found.amount(cause).units),
+      last_quarters: found.last_hours.units / 2500,
+      this_quarters: found.this_hours.units / 2500,
+    }
+  }
+}
+
+test "every cause at every level is the plain model's" (runs: model.Runs) {
+  expect_model_agrees(runs)
+}
+
+test "and so it is on busy runs, where workers often move" (seed: u64, gap: Gap) {
+  var rng = random.new(seed)
+  last = drawn.busy_run(edit rng)
+  expect_model_agrees(model.Runs { last, this: drawn.busy_run(edit rng), gap })
 }

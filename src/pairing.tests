@@ -195,6 +195,23 @@ test "a client that goes to another branch keeps its own old rate" {
     ]
 }
 
+test "a client with no hours last week gives no old rate, even if hours are now taken back there" {
+  expect paired(
+    [
+      "North,Bolt,Ann,Basic,,20,30,600", "North,Acme,Ann,Basic,,5,15,75",
+      "North,Acme,Ann,Basic,,-5,15,-75",
+    ],
+    ["North,Acme,Ann,Basic,,-2,15,-30", "South,Acme,Ann,Basic,,10,31,310"],
+  ).last() == "south acme ann basic: hours 300.00, rates 10.00"
+}
+
+test "hours that were taken back give an old rate too" {
+  expect paired(
+    ["North,Acme,Ann,Basic,,-5,15,-75"],
+    ["North,Acme,Ann,Basic,,-10,15,-150", "North,Bolt,Ann,Basic,,10,20,200"],
+  ).last() == "north bolt ann basic: hours 150.00, rates 50.00"
+}
+
 test "each end of a move has the line at the other end, and no back pay" {
   pairs = pair_up(
     samples.last_run([
