@@ -88,13 +88,18 @@ pub fn busy_run(edit rng: random.Rng) -> List<Entry> {
 
 fn days_after(day: Date, days: Int) -> Date { day.plus_days(days) else panic("it's near 2027") }
 
-// A run can't be empty, so each gets a line for nothing, as does each of `also_listed`.
-fn run_of(week: Date, entries: [Entry], also_listed: [Int]) -> Run {
-  rows = ([9] + also_listed).map(worker => "b9,c9,w{worker},k9,,,,0")
-    + entries.map(entry => entry.row(week))
+// A run can't be empty, so this takes at least one entry or other row.
+pub fn run_of(days_ago: Int, entries: [Entry], other_rows: [Text] = []) -> Run {
+  week = days_after(Date.parse(samples.this_week) else panic("it's a date"), -days_ago)
+  rows = other_rows + entries.map(entry => entry.row(week))
   pay_file.parse("pay.csv", samples.csv_text(week.text(), rows))
 }
 
+fn lines_for_nothing(workers: [Int]) -> List<Text> {
+  workers.map(worker => "b9,c9,w{worker},k9,,,,0")
+}
+
+// Each run gets a line for nothing, so that it isn't empty, as does each worker who's also in it.
 pub fn pairs_of(
   last: [Entry],
   this: [Entry],
@@ -102,10 +107,9 @@ pub fn pairs_of(
   also_in_last: [Int] = [],
   also_in_this: [Int] = [],
 ) -> List<Pair> {
-  week = Date.parse(samples.this_week) else panic("it's a date")
   pairing.pair_up(
-    run_of(days_after(week, -gap.days), last, also_in_last),
-    run_of(week, this, also_in_this),
+    run_of(gap.days, last, lines_for_nothing([9] + also_in_last)),
+    run_of(0, this, lines_for_nothing([9] + also_in_this)),
   )
 }
 

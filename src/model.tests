@@ -7,6 +7,36 @@ pub data Runs { last: List<Entry>, this: List<Entry>, gap: Gap }
 // `causes` are in the order of the chart.
 pub data Totals { last: Int, this: Int, causes: List<Int>, last_quarters: Int, this_quarters: Int }
 
+// `cause` is a position in the chart, or none for the whole change.
+pub fn Totals.share(self, cause: Int?) -> Int {
+  if cause is some(at) { @causes[at] } else { @this - @last }
+}
+
+pub const cause_titles: List<Text> = ["Starters", "Leavers", "Hours", "Rates", "Corrections"]
+
+pub fn Totals.mostly(self) -> Text {
+  way = (@this - @last).sign()
+  if way == 0 {
+    return if @causes == [0, 0, 0, 0, 0] { "" } else { "Cancels out" }
+  }
+
+  var best = 0
+  for at, amount in @causes {
+    if amount * way > @causes[best] * way { best = at }
+  }
+
+  cause_titles[best]
+}
+
+// Returns the names of a level's rows, in order.
+pub fn Runs.rows(self, trail: [Text], cause: Int?) -> List<Text> {
+  if trail.size == 4 { return [] }
+  listed = @addresses(trail).filter(address => cause is none or @totals(address).share(cause) != 0)
+  Set.of(listed.map(address => address[trail.size]))
+    .keys()
+    .sorted_by(name => (-@totals(trail + [name]).share(cause).abs(), name[..]))
+}
+
 pub fn Runs.totals(self, trail: [Text]) -> Totals {
   (last, this) = (under(@last, trail), under(@this, trail))
   each_pair = @addresses(trail).map(address => @causes_at(address))
@@ -19,7 +49,7 @@ pub fn Runs.totals(self, trail: [Text]) -> Totals {
   }
 }
 
-pub fn Runs.addresses(self, trail: [Text]) -> List<List<Text>> {
+fn Runs.addresses(self, trail: [Text]) -> List<List<Text>> {
   Set.of(under(@last + @this, trail).map(entry => entry.trail())).keys()
 }
 

@@ -1,9 +1,8 @@
-// A Session runs the view with no terminal.
 import extra/tui { Frame }
-import ./bookmarks
 import ./samples { earlier_week, last_week, this_week }
 import ./pay
 import ./pay_file
+import ./session { render, squeezed }
 
 const up = "\x1b[A"
 const down = "\x1b[B"
@@ -31,29 +30,10 @@ fn agency() -> Browser {
   )
 }
 
-fn render(edit session: ui.Session, edit browser: Browser) -> Frame {
-  session.render((edit provider) => with ui.View = edit provider {
-    show(edit browser)
-    pretend_to_save(edit browser)
-  })
-}
-
-fn pretend_to_save(edit browser: Browser) {
-  change = browser.unsaved.take() else return
-  var marked = browser.calls.map(call => call.written)
-  bookmarks.apply(edit marked, change)
-  browser.set_bookmarks(marked)
-}
-
 fn frame_after(keys: Str, take browser: Browser = agency(), size: (Int, Int) = (80, 24)) -> Frame {
   var session = ui.Session.new(size)
   session.send_keys(keys)
   render(edit session, edit browser)
-}
-
-// Each run of spaces becomes one space.
-fn squeezed(text: Str) -> Text {
-  text.lines().map(line => line.words().list().join(" ")).join("\n")
 }
 
 fn screen_after(keys: Str) -> Text { squeezed(frame_after(keys).text()) }
@@ -355,4 +335,27 @@ test "the example files put Coastal Packing's fall down to hours" {
     pay_file.parse("this-week.csv", example_this_week),
   )
   expect rows_after("{down}\r", browser).has("Coastal Packing -177.20 3,318.00 3,140.80 Hours")
+}
+
+test "a row keeps its own figures, in full, as a long list scrolls" {
+  // The last row's totals are far wider than any that the list opens with.
+  last = List.filled_by(
+    40,
+    at => Text("B{at},Acme,W{at},Bonus,,,,{if at == 0 { 999_999_999 } else { 0 }}"),
+  )
+  this = List.filled_by(
+    40,
+    at => Text("B{at},Acme,W{at},Bonus,,,,{if at == 0 { 999_999_999 } else { at }}"),
+  )
+  var browser = browser_of(last, this), session = ui.Session.new((70, 24))
+  for at in reverse 0..40 {
+    expect squeezed(ui.highlighted_text(render(edit session, edit browser)))
+      == if at == 0 {
+        "B0 0.00 999,999,999.00 999,999,999.00"
+      } else {
+        "B{at} +{at}.00 0.00 {at}.00 Rates"
+      }
+
+    session.send_keys(down)
+  }
 }
