@@ -1,6 +1,7 @@
 // Divides the difference between two sides among the five causes.
 import ./pay { Amount, Hours, Money }
 import ./side { Side }
+import ./work { work_in }
 
 pub table Cause | title: Str {
   starters      | "Starters"
@@ -74,6 +75,12 @@ pub fn Bridge.between(last: Side, this: Side, standing: Standing, basis: Side) -
   claim if succeeds and standing is not :leaver { result.leavers == 0 }
   claim if succeeds and standing is not :stayer { result.hours == 0 and result.rates == 0 }
 
+  // Hours is just what the rule gives, even when the hours and the rate both moved.
+  claim if succeeds and standing is :stayer {
+    result.hours.units
+      == work.under_hours(work_in(last.lines), work_in(this.lines), work_in(basis.lines))
+  }
+
   // Hours that didn't change aren't blamed, and nor is a rate that didn't, beyond any mistyping.
   claim if succeeds and this.hours == last.hours { result.hours == 0 }
   claim if succeeds
@@ -108,13 +115,31 @@ pub fn Bridge.between(last: Side, this: Side, standing: Standing, basis: Side) -
 // Returns what this week's hours would have cost at the old rate. The first two cases keep the
 // payroll's own rounding from leaving a stray cent under a cause that didn't change.
 fn at_old_rate(last: Side, this: Side, basis: Side) -> Money {
+  claim if succeeds {
+    result.units - last.hourly_pay.units
+      == work.under_hours(work_in(last.lines), work_in(this.lines), work_in(basis.lines))
+  }
+
   if this.hours == last.hours { return last.hourly_pay }
   if basis.rates is :steady(_) and basis.rates == this.rates { return this.hourly_pay }
 
   // With no old rate to compare, new work is all hours.
   if basis.hours == 0 { return this.hourly_pay }
 
-  cost = basis.hourly_pay.mul_div(this.hours.units, basis.hours.units, :half_up)
+  Amount.of(scaled(basis.hourly_pay, this.hours, basis.hours) else fail RateTooHigh {})
     else fail RateTooHigh {}
-  Amount.of(cost) else fail RateTooHigh {}
+}
+
+// Returns `cost` × `to` / `from`, to the nearest cent.
+fn scaled(cost: Money, to: Hours, from: Hours) -> Money? {
+  claim if result is some(cents) {
+    cents.units == pay.rounded(cost.units * to.units, from.units)
+  }
+
+  // Reversals can make `from` negative, and the prover only knows `mul_div` for a positive divisor.
+  (top, bottom) = if from < 0 { (-to.units, -from.units) } else { (to.units, from.units) }
+  found = try cost.mul_div(top, bottom, :half_up)
+  proof pay.is_rounded(cost.units * top, bottom, found.units)
+  prove pay.rounded(cost.units * top, bottom) == pay.rounded(cost.units * to.units, from.units)
+  found
 }

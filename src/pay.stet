@@ -87,6 +87,39 @@ pub fn Line.other_week(self) -> Date? {
   }
 }
 
+// The nearest whole number to `top` / `bottom`. A half goes away from zero.
+pub spec fn rounded(top: Int, bottom: Int) -> Int {
+  if bottom == 0 { return 0 }
+  size = (2 * top.abs() + bottom.abs()) / (2 * bottom.abs())
+  if (top < 0) == (bottom < 0) { size } else { -size }
+}
+
+pub proof fn is_rounded(top: Int, bottom: Int, nearest: Int) {
+  require bottom > 0
+  require if top >= 0 {
+    -bottom <= 2 * (top - nearest * bottom) < bottom
+  } else {
+    -bottom < 2 * (top - nearest * bottom) <= bottom
+  }
+
+  claim nearest == rounded(top, bottom)
+
+  size = if top >= 0 { nearest } else { -nearest }
+  division_is_unique(
+    2 * top.abs() + bottom,
+    2 * bottom,
+    size,
+    2 * top.abs() + bottom - size * 2 * bottom,
+  )
+}
+
+// What the claims take a line to be worth: its hours × rate if it's more than a cent from that.
+pub spec fn cents_due(hours: Int, rate: LineRate?, cents: Int) -> Int {
+  stated = rate else return cents
+  worth = rounded(hours * stated.units, 1_000_000)
+  if hours != 0 and (worth - cents).abs() > 1 { worth } else { cents }
+}
+
 // Returns what the line's hours come to at its rate, if it has both.
 pub fn Line.hours_at_rate(self) -> Money? {
   if @hours == 0 { return none }
@@ -99,11 +132,15 @@ pub fn Line.hours_at_rate(self) -> Money? {
 
 // Payroll systems round in different ways, so a line may be one cent out.
 pub fn Line.is_miscalculated(self) -> Bool {
+  claim result == (cents_due(@hours.units, @rate, @amount.units) != @amount.units)
+
   @hours_at_rate() is some(expected) and (expected - @amount).abs() > 0.01
 }
 
 // Returns the line's amount, or if that's miscalculated, what it should have been.
 pub fn Line.due(self) -> Money {
+  claim result.units == cents_due(@hours.units, @rate, @amount.units)
+
   if @is_miscalculated() and @hours_at_rate() is some(expected) { expected } else { @amount }
 }
 

@@ -1,5 +1,6 @@
 // Some lines from one run, and what they add up to.
 import ./pay { Hours, Line, LineRate, Money }
+import ./work { is_all_at, own_week, tally, work_in }
 
 // Whether every line with hours states one and the same rate.
 pub type Rates = no_hours | steady(LineRate) | mixed
@@ -16,6 +17,14 @@ pub type Side {
   pub readonly corrections: Money = 0,
   pub readonly rates: Rates = :no_hours,
 }
+  // Every figure is what the lines give.
+  claim @hours.units == tally(work_in(@lines), :hours)
+  claim @hourly_pay.units == tally(work_in(@lines), :cents)
+  claim @hourly_pay.units + @overpaid.units + @flat_pay.units == tally(own_week(@lines), :cents)
+  claim (@rates is :no_hours) == (tally(work_in(@lines), :lines) == 0)
+  claim every rate: LineRate {
+    (@rates == :steady(rate)) == is_all_at(work_in(@lines), rate)
+  }
 
 pub fn Side.new() -> Side { Side {} }
 
@@ -38,6 +47,7 @@ pub fn Side.add(edit self, take line: Frozen<Line>) {
     @overpaid == old @overpaid
   }
 
+  proof work.one_more_line(@lines, line)
   if line.is_correction() {
     @corrections += line.amount
   } else if line.hours == 0 {
