@@ -87,7 +87,29 @@ spec fn is_paid_onward(last: Run, this: Run, worker: Text) -> Bool {
   was_paid(this.lines, worker) or ties.corrects_onward(last.lines + this.lines, worker, this.week)
 }
 
+spec fn lines_at(lines: [Frozen<Line>], address: Address) -> [Frozen<Line>] {
+  lines.filter(line => line.address == address)
+}
+
+spec fn has_line(last: [Frozen<Line>], this: [Frozen<Line>], address: Address) -> Bool {
+  last.any(line => line.address == address) or this.any(line => line.address == address)
+}
+
 pub fn pair_up(last: Run, this: Run) -> List<Pair> {
+  // Each address in the files has just one pair, which has all of its lines, in order.
+  claim if succeeds {
+    result.all_distinct(pair => pair.address) and every address: Address {
+      result.any(pair => pair.address == address) == has_line(last.lines, this.lines, address)
+    }
+  }
+
+  claim if succeeds {
+    every pair in result {
+      pair.last.lines == lines_at(last.lines, pair.address)
+        and pair.this.lines == lines_at(this.lines, pair.address)
+    }
+  }
+
   // At every level the totals are those of the files. The corrections are the files' pay for other
   // weeks, and both weeks' hours worked leave that out.
   claim if succeeds {
@@ -133,6 +155,7 @@ pub fn pair_up(last: Run, this: Run) -> List<Pair> {
   shifts = shifts_in(groups)
   var pairs = List<Pair>()
   for at, group in groups {
+    invariant pairs.size == at and every i in 0..at { pairs[i].address == groups[i].key }
     invariant every trail: Trail {
       pairs.sum(pair => within(pair.address, trail, pair.bridge.last.units))
           == in_last(groups[..at], trail, :pay)
@@ -204,21 +227,44 @@ fn Shifts.move_at(self, address: Address, sides: Sides) -> Move? {
 
 fn by_address(last: [Frozen<Line>], this: [Frozen<Line>]) -> List<Group> {
   claim holds_lines(result, last, this)
+  claim are_groups_of(result, last, this)
 
   var found = Map<Address, Sides>()
   for at, line in last {
     invariant holds_lines(found.entry_list(), last[..at], [])
+    invariant is_grouped(found, last[..at], [])
 
     found.get_or_insert(line.address, Sides {}).last.add(line)
   }
 
   for at, line in this {
     invariant holds_lines(found.entry_list(), last, this[..at])
+    invariant is_grouped(found, last, this[..at])
 
     found.get_or_insert(line.address, Sides {}).this.add(line)
   }
 
   found.entry_list()
+}
+
+spec fn is_grouped(found: Map<Address, Sides>, last: [Frozen<Line>], this: [Frozen<Line>]) -> Bool {
+  every address: Address {
+    found.has(address) == has_line(last, this, address)
+      and if found.get(address) is some(sides) {
+        sides.last.lines == lines_at(last, address) and sides.this.lines == lines_at(this, address)
+      }
+  }
+}
+
+spec fn are_groups_of(groups: [Group], last: [Frozen<Line>], this: [Frozen<Line>]) -> Bool {
+  groups.all_distinct(group => group.key)
+    and (every address: Address {
+      groups.any(group => group.key == address) == has_line(last, this, address)
+    })
+    and every group in groups {
+      group.value.last.lines == lines_at(last, group.key)
+        and group.value.this.lines == lines_at(this, group.key)
+    }
 }
 
 spec fn holds_lines(groups: [Group], last: [Frozen<Line>], this: [Frozen<Line>]) -> Bool {
