@@ -1,9 +1,12 @@
 // Pairs the lines of two runs, and finds the causes for each pair.
+part pairing_proofs
+
 import ./bridge { Bridge, Standing }
 import ./moves { Places }
 import ./pay { Address, Line, Money, Run, Trail }
 import ./side { Side }
 import ./ties { Tie, Ties }
+import ./work { Pay, Reach, Tally, own_week, tally, work_in }
 
 // The lines that one worker has for one client and kind of pay. Either side may be empty. The
 // branch is in the address too, so that each branch's totals are those of the files.
@@ -95,6 +98,34 @@ spec fn has_line(last: [Frozen<Line>], this: [Frozen<Line>], address: Address) -
   last.any(line => line.address == address) or this.any(line => line.address == address)
 }
 
+// The cents under the four causes that come from the runs' own weeks.
+pub spec data Split { starters: Int, leavers: Int, hours: Int, rates: Int }
+
+pub spec fn split_of(causes: Bridge) -> Split {
+  Split {
+    starters: causes.starters.units,
+    leavers: causes.leavers.units,
+    hours: causes.hours.units,
+    rates: causes.rates.units,
+  }
+}
+
+// What the files give for the pair at this address.
+pub spec fn split_at(last: Run, this: Run, address: Address) -> Split {
+  opaque
+  worker = address.worker
+  change = tally(work.at(own_week(this.lines), address), :cents)
+    - tally(work.at(own_week(last.lines), address), :cents)
+  if was_paid(this.lines, worker) and not was_paid_before(last, this, worker) {
+    Split { starters: change, leavers: 0, hours: 0, rates: 0 }
+  } else if was_paid(last.lines, worker) and not is_paid_onward(last, this, worker) {
+    Split { starters: 0, leavers: change, hours: 0, rates: 0 }
+  } else {
+    hours = work.under_hours_at(work_in(last.lines), work_in(this.lines), address)
+    Split { starters: 0, leavers: 0, hours, rates: change - hours }
+  }
+}
+
 pub fn pair_up(last: Run, this: Run) -> List<Pair> {
   // Each address in the files has just one pair, which has all of its lines, in order.
   claim if succeeds {
@@ -146,6 +177,11 @@ pub fn pair_up(last: Run, this: Run) -> List<Pair> {
     }
   }
 
+  // Every cause is just what the rules give, a mover's old rate included.
+  claim if succeeds {
+    every pair in result { split_of(pair.bridge) == split_at(last, this, pair.address) }
+  }
+
   all_lines = last.lines + this.lines
   check_sums_fit(all_lines)
   last_workers = workers_in(last.lines)
@@ -155,6 +191,7 @@ pub fn pair_up(last: Run, this: Run) -> List<Pair> {
   shifts = shifts_in(groups)
   var pairs = List<Pair>()
   for at, group in groups {
+    invariant every pair in pairs { split_of(pair.bridge) == split_at(last, this, pair.address) }
     invariant pairs.size == at and every i in 0..at { pairs[i].address == groups[i].key }
     invariant every trail: Trail {
       pairs.sum(pair => within(pair.address, trail, pair.bridge.last.units))
@@ -173,7 +210,13 @@ pub fn pair_up(last: Run, this: Run) -> List<Pair> {
     apparent = standing_of(last_workers.has(address.worker), this_workers.has(address.worker))
     tie = other_weeks.find(address.worker, apparent)
     standing = if tie is none { apparent } else { :stayer }
-    pairs.push(explain(address, sides, standing, tie, shifts.move_at(address, sides)))
+    pair = explain(address, sides, standing, tie, shifts.move_at(address, sides))
+    proof group_is_priced_by_the_files(groups, at, shifts, last.lines, this.lines)
+    prove split_of(pair.bridge) == split_at(last, this, address) by {
+      unfold split_at(last, this, address)
+    }
+
+    pairs.push(pair)
   }
 
   pairs
@@ -206,8 +249,12 @@ fn explain(
 }
 
 fn shifts_in(groups: [Group]) -> Shifts {
+  claim result.has_fallen_work_of(groups)
+
   var shifts = Shifts {}
-  for group in groups {
+  for at, group in groups {
+    invariant shifts.has_fallen_work_of(groups[..at])
+
     (address, sides) = (group.key, group.value)
     if sides.this.hours < sides.last.hours { shifts.fallen.add(address, sides.last) }
     if sides.this.hours > sides.last.hours { shifts.risen.add(address, sides.this) }
@@ -217,6 +264,9 @@ fn shifts_in(groups: [Group]) -> Shifts {
 }
 
 fn Shifts.move_at(self, address: Address, sides: Sides) -> Move? {
+  claim @old_work(address, sides)
+    == work_in(if result is some(:came_from(from)) { from.lines } else { sides.last.lines })
+
   if sides.last.hours == 0 and sides.this.hours > 0 {
     return :came_from(try @fallen.nearest(address))
   }

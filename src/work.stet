@@ -56,6 +56,49 @@ pub spec fn under_hours(last: [Pay], this: [Pay], basis: [Pay]) -> Int {
   at_old_rate - tally(last, :cents)
 }
 
+pub spec fn at(work: [Pay], address: Address) -> [Pay] {
+  work.filter(each => each.address == address)
+}
+
+// Where a mover's old work is looked for.
+pub type Reach = same_client | any_client
+
+pub spec fn Reach.joins(self, a: Address, b: Address) -> Bool {
+  a.worker == b.worker and a.kind == b.kind and (self is :any_client or a.client == b.client)
+}
+
+pub spec fn lost_hours(last: [Pay], this: [Pay], address: Address) -> Bool {
+  tally(at(this, address), :hours) < tally(at(last, address), :hours)
+}
+
+// The worker's work of the same kind last week, wherever its hours have since fallen.
+pub spec fn replaced(last: [Pay], this: [Pay], address: Address, reach: Reach) -> [Pay] {
+  last.filter(each => reach.joins(each.address, address) and lost_hours(last, this, each.address))
+}
+
+// The work that gives a pair its old rate. `last` and `this` are the whole of both weeks' work.
+pub spec fn old_work(last: [Pay], this: [Pay], address: Address) -> [Pay] {
+  is_new = tally(at(last, address), :hours) == 0 and tally(at(this, address), :hours) > 0
+  nearby = replaced(last, this, address, :same_client)
+  anywhere = replaced(last, this, address, :any_client)
+  if is_new and tally(nearby, :hours) != 0 {
+    nearby
+  } else if is_new and tally(anywhere, :hours) != 0 {
+    anywhere
+  } else {
+    at(last, address)
+  }
+}
+
+pub spec fn under_hours_at(last: [Pay], this: [Pay], address: Address) -> Int {
+  opaque
+  under_hours(at(last, address), at(this, address), old_work(last, this, address))
+}
+
+pub spec fn tally_alike(a: [Pay], b: [Pay]) -> Bool {
+  every what: Tally { tally(a, what) == tally(b, what) }
+}
+
 pub proof fn one_more_line(lines: [Frozen<Line>], line: Frozen<Line>) {
   spec is_work = line.period is :current and line.hours != 0
   claim work_in(lines + [line])
