@@ -76,17 +76,17 @@ spec fn in_this(groups: [Group], trail: Trail, measure: Measure) -> Int {
   groups.sum(group => within(group.key, trail, measure.of_side(group.value.this)))
 }
 
-spec fn was_paid(lines: [Frozen<Line>], worker: Text) -> Bool {
+pub spec fn was_paid(lines: [Frozen<Line>], worker: Text) -> Bool {
   any line in lines { line.address.worker == worker and line.period is :current }
 }
 
 // Whether either run pays the worker for a week before this one.
-spec fn was_paid_before(last: Run, this: Run, worker: Text) -> Bool {
+pub spec fn was_paid_before(last: Run, this: Run, worker: Text) -> Bool {
   was_paid(last.lines, worker) or ties.corrects_before(last.lines + this.lines, worker, this.week)
 }
 
 // Whether either run pays the worker for this week or a later one.
-spec fn is_paid_onward(last: Run, this: Run, worker: Text) -> Bool {
+pub spec fn is_paid_onward(last: Run, this: Run, worker: Text) -> Bool {
   was_paid(this.lines, worker) or ties.corrects_onward(last.lines + this.lines, worker, this.week)
 }
 
@@ -94,7 +94,7 @@ spec fn lines_at(lines: [Frozen<Line>], address: Address) -> [Frozen<Line>] {
   lines.filter(line => line.address == address)
 }
 
-spec fn has_line(last: [Frozen<Line>], this: [Frozen<Line>], address: Address) -> Bool {
+pub spec fn has_line(last: [Frozen<Line>], this: [Frozen<Line>], address: Address) -> Bool {
   last.any(line => line.address == address) or this.any(line => line.address == address)
 }
 

@@ -1,0 +1,121 @@
+// The lemmas that carry a fact about each address up to every level.
+part of harms
+
+proof fn paid_by_own_week(lines: [Frozen<Line>]) {
+  claim every worker: Text {
+    was_paid(lines, worker) == own_week(lines).any(each => each.address.worker == worker)
+  }
+}
+
+spec fn cents_of(split: Split, cause: Cause) -> Int {
+  match cause {
+    :starters => split.starters
+    :leavers => split.leavers
+    :hours => split.hours
+    :rates => split.rates
+    :corrections => 0
+  }
+}
+
+// If a cause is the same at every address, it's the same at every level, though the two
+// comparisons may not have the same pairs.
+proof fn levels_agree(last: Run, this: Run, last_2: Run, this_2: Run, trail: [Text], cause: Cause) {
+  require cause is not :corrections
+  require every address: Address {
+    cents_of(split_at(last, this, address), cause)
+      == cents_of(split_at(last_2, this_2, address), cause)
+  }
+
+  claim if pair_up(last, this) returns pairs {
+    if pair_up(last_2, this_2) returns pairs_2 {
+      Figure.under(cause).within(pairs, trail) == Figure.under(cause).within(pairs_2, trail)
+    }
+  }
+
+  if pair_up(last, this) returns pairs {
+    if pair_up(last_2, this_2) returns pairs_2 {
+      prove every address: Address {
+        has_pair(pairs, address) or cents_at(last, this, trail, cause, address) == 0
+      } by {
+        nothing_without_lines(last, this, address)
+      }
+
+      prove every address: Address {
+        has_pair(pairs_2, address) or cents_at(last, this, trail, cause, address) == 0
+      } by {
+        nothing_without_lines(last_2, this_2, address)
+      }
+
+      sum_over_other(pairs, pairs_2, address => cents_at(last, this, trail, cause, address))
+      prove Figure.under(cause).within(pairs, trail)
+        == pairs.sum(pair => cents_at(last, this, trail, cause, pair.address))
+      prove Figure.under(cause).within(pairs_2, trail)
+        == pairs_2.sum(pair => cents_at(last, this, trail, cause, pair.address))
+      prove pairs_2.sum(pair => if has_pair(pairs, pair.address) {
+        cents_at(last, this, trail, cause, pair.address)
+      } else {
+        0
+      }) == pairs_2.sum(pair => cents_at(last, this, trail, cause, pair.address))
+    }
+  }
+}
+
+spec fn cents_at(last: Run, this: Run, trail: [Text], cause: Cause, address: Address) -> Int {
+  if address.is_under(trail) { cents_of(split_at(last, this, address), cause) } else { 0 }
+}
+
+proof fn nothing_without_lines(last: Run, this: Run, address: Address) {
+  claim pairing.has_line(last.lines, this.lines, address)
+    or split_at(last, this, address) == Split { starters: 0, leavers: 0, hours: 0, rates: 0 }
+
+  if not pairing.has_line(last.lines, this.lines, address) {
+    nothing_at(last.lines, address)
+    nothing_at(this.lines, address)
+  }
+}
+
+proof fn nothing_at(lines: [Frozen<Line>], address: Address) {
+  require every line in lines { line.address != address }
+  claim work.at(own_week(lines), address) == [] and work.at(work_in(lines), address) == []
+
+  if lines.last() is some(line) {
+    before = lines[..lines.size - 1]
+    nothing_at(before, address)
+    prove lines == before + [line]
+    work.one_more_line(before, line)
+  }
+}
+
+spec fn has_pair(pairs: [Pair], address: Address) -> Bool {
+  pairs.any(pair => pair.address == address)
+}
+
+proof fn sum_over_other(a: [Pair], b: [Pair], cents: fn(Address) -> Int) {
+  require a.all_distinct(pair => pair.address), b.all_distinct(pair => pair.address)
+  require every pair in a { has_pair(b, pair.address) or cents(pair.address) == 0 }
+  claim a.sum(pair => cents(pair.address))
+    == b.sum(pair => if has_pair(a, pair.address) { cents(pair.address) } else { 0 })
+
+  if a.last() is some(newest) {
+    before = a[..a.size - 1]
+    sum_over_other(before, b, cents)
+    sum_of_one(b, newest.address, cents(newest.address))
+    prove not has_pair(before, newest.address)
+    prove every address: Address {
+      has_pair(a, address) == (has_pair(before, address) or address == newest.address)
+    }
+
+    prove b.sum(pair => if has_pair(a, pair.address) { cents(pair.address) } else { 0 })
+      == b.sum(pair => if has_pair(before, pair.address) { cents(pair.address) } else { 0 })
+        + b.sum(pair => if pair.address == newest.address { cents(newest.address) } else { 0 })
+    prove a == before + [newest]
+  }
+}
+
+proof fn sum_of_one(pairs: [Pair], address: Address, cents: Int) {
+  require pairs.all_distinct(pair => pair.address)
+  claim pairs.sum(pair => if pair.address == address { cents } else { 0 })
+    == if has_pair(pairs, address) { cents } else { 0 }
+
+  if pairs.size > 0 { sum_of_one(pairs[..pairs.size - 1], address, cents) }
+}
