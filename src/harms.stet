@@ -1,10 +1,12 @@
 // What must never happen to the figures, proved by comparing two comparisons. Nothing here runs.
 part harms_proofs
 
+import time { Date }
 import ./bridge { Cause }
 import ./drill { Figure }
 import ./pairing { Pair, Split, is_paid_onward, pair_up, split_at, was_paid, was_paid_before }
 import ./pay { Address, Line, Run }
+import ./ties
 import ./work { own_week, work_in }
 
 // Rule 4 in NOTES.md. The second two runs have the same lines for their own weeks, and show the
@@ -45,4 +47,52 @@ spec fn has_same_people(last: Run, this: Run, last_2: Run, this_2: Run) -> Bool 
     was_paid_before(last, this, worker) == was_paid_before(last_2, this_2, worker)
       and is_paid_onward(last, this, worker) == is_paid_onward(last_2, this_2, worker)
   }
+}
+
+// Rule 6. `typed_last` and `typed_this` are the same runs with any number of amounts mistyped.
+pub proof fn mistyped_amounts_leave_hours_alone(
+  last: Run,
+  this: Run,
+  typed_last: Run,
+  typed_this: Run,
+  trail: [Text],
+) {
+  require is_typed_from(typed_last.lines, last.lines), is_typed_from(typed_this.lines, this.lines)
+  require typed_this.week == this.week
+  claim if pair_up(last, this) returns pairs {
+    if pair_up(typed_last, typed_this) returns typed {
+      Figure.under(:hours).within(pairs, trail) == Figure.under(:hours).within(typed, trail)
+    }
+  }
+
+  typing_keeps_the_work(typed_last.lines, last.lines)
+  typing_keeps_the_work(typed_this.lines, this.lines)
+  prove is_typed_from(typed_last.lines + typed_this.lines, last.lines + this.lines)
+  typing_keeps_the_people(typed_last.lines, last.lines, this.week)
+  typing_keeps_the_people(typed_this.lines, this.lines, this.week)
+  typing_keeps_the_people(typed_last.lines + typed_this.lines, last.lines + this.lines, this.week)
+  prove has_same_people(last, this, typed_last, typed_this)
+  prove every address: Address {
+    split_at(last, this, address).hours == split_at(typed_last, typed_this, address).hours
+  }
+
+  levels_agree(last, this, typed_last, typed_this, trail, :hours)
+}
+
+spec fn is_typed_from(typed: [Frozen<Line>], right: [Frozen<Line>]) -> Bool {
+  typed.size == right.size
+    and every at in 0..right.size { is_copy_or_slip(typed[at].value, right[at].value) }
+}
+
+// A slip is an amount that should be hours × rate, and is more than a cent from it.
+spec fn is_copy_or_slip(typed: Line, right: Line) -> Bool {
+  is_slip = right.hours != 0
+    and right.rate is some(rate)
+    and right.amount.units == pay.rounded(right.hours.units * rate.units, 1_000_000)
+    and (typed.amount.units - right.amount.units).abs() > 1
+  typed.address == right.address
+    and typed.period == right.period
+    and typed.hours == right.hours
+    and typed.rate == right.rate
+    and (typed.amount == right.amount or is_slip)
 }

@@ -7,6 +7,29 @@ proof fn paid_by_own_week(lines: [Frozen<Line>]) {
   }
 }
 
+proof fn typing_keeps_the_work(typed: [Frozen<Line>], right: [Frozen<Line>]) {
+  require is_typed_from(typed, right)
+  claim work_in(typed) == work_in(right)
+
+  if right.size > 0 {
+    end = right.size - 1
+    typing_keeps_the_work(typed[..end], right[..end])
+    prove typed == typed[..end] + [typed[end]] and right == right[..end] + [right[end]]
+    prove work.pay_of(typed[end].value).put_right() == work.pay_of(right[end].value).put_right()
+    work.one_more_line(typed[..end], typed[end])
+    work.one_more_line(right[..end], right[end])
+  }
+}
+
+proof fn typing_keeps_the_people(typed: [Frozen<Line>], right: [Frozen<Line>], week: Date) {
+  require is_typed_from(typed, right)
+  claim every worker: Text {
+    was_paid(typed, worker) == was_paid(right, worker)
+      and ties.corrects_before(typed, worker, week) == ties.corrects_before(right, worker, week)
+      and ties.corrects_onward(typed, worker, week) == ties.corrects_onward(right, worker, week)
+  }
+}
+
 spec fn cents_of(split: Split, cause: Cause) -> Int {
   match cause {
     :starters => split.starters
