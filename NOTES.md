@@ -1,7 +1,7 @@
 # Notes
 
 ## Open questions
-None.
+- Is a pair whose hours were all reversed last week new work? Say that last week Ann has 40 hours at 15.00 at Acme, their reversal, and 40 at 20.00 at Bolt, and this week just 40 at 15.00 at Acme. Reversals are netted, so the program sees a move from 20.00 to 15.00, and puts -200.00 under Rates. But Acme's lines all state one rate, so by rule 5 alone that would be 0.00. I've kept the move, since it's what the files would show without the booking and its reversal.
 
 ## Rules that must always hold
 1. At every level, the causes add up to the difference to the cent.

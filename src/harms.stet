@@ -5,9 +5,9 @@ import time { Date }
 import ./bridge { Cause }
 import ./drill { Figure }
 import ./pairing { Pair, Split, is_paid_onward, pair_up, split_at, was_paid, was_paid_before }
-import ./pay { Address, Line, Run }
+import ./pay { Address, Line, LineRate, Run }
 import ./ties
-import ./work { own_week, work_in }
+import ./work { Pay, own_week, tally, work_in }
 
 // Rule 4 in NOTES.md. The second two runs have the same lines for their own weeks, and show the
 // same people on the books, but may have any other pay for other weeks.
@@ -47,6 +47,31 @@ spec fn has_same_people(last: Run, this: Run, last_2: Run, this_2: Run) -> Bool 
     was_paid_before(last, this, worker) == was_paid_before(last_2, this_2, worker)
       and is_paid_onward(last, this, worker) == is_paid_onward(last_2, this_2, worker)
   }
+}
+
+// Rule 5, from the files' lines. A pair with no hours last week may be a move, which is priced at
+// the rate of the work that it replaced.
+pub proof fn only_what_changed_is_blamed(last: Run, this: Run, address: Address, rate: LineRate) {
+  spec before = work.at(work_in(last.lines), address)
+  spec after = work.at(work_in(this.lines), address)
+  spec split = split_at(last, this, address)
+  claim if tally(before, :hours) == tally(after, :hours) { split.hours == 0 }
+  claim if tally(before, :hours) != tally(after, :hours)
+      and tally(before, :hours) != 0
+      and (every each in before + after { each.rate == rate }) {
+    split.rates == 0 or split.rates == beyond_work(this, address) - beyond_work(last, address)
+  }
+
+  if every each in before + after { each.rate == rate } {
+    all_at(before, rate)
+    all_at(after, rate)
+  }
+}
+
+// What the run's own week paid that wasn't due for hours, which is flat pay and mistyping.
+spec fn beyond_work(run: Run, address: Address) -> Int {
+  tally(work.at(own_week(run.lines), address), :cents)
+    - tally(work.at(work_in(run.lines), address), :cents)
 }
 
 // Rule 6. `typed_last` and `typed_this` are the same runs with any number of amounts mistyped.

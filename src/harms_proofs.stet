@@ -7,6 +7,11 @@ proof fn paid_by_own_week(lines: [Frozen<Line>]) {
   }
 }
 
+proof fn all_at(all: [Pay], rate: LineRate) {
+  require every each in all { each.rate == rate }
+  claim all.size == 0 or work.is_all_at(all, rate)
+}
+
 proof fn typing_keeps_the_work(typed: [Frozen<Line>], right: [Frozen<Line>]) {
   require is_typed_from(typed, right)
   claim work_in(typed) == work_in(right)

@@ -212,6 +212,16 @@ test "hours that were taken back give an old rate too" {
   ).last() == "north bolt ann basic: hours 150.00, rates 50.00"
 }
 
+test "a pair whose hours were all reversed last week is new work, and may be a move" {
+  expect paired(
+    [
+      "North,Acme,Ann,Basic,,40,15,600", "North,Acme,Ann,Basic,,-40,15,-600",
+      "North,Bolt,Ann,Basic,,40,20,800",
+    ],
+    ["North,Acme,Ann,Basic,,40,15,600"],
+  ) == ["north acme ann basic: hours 800.00, rates -200.00", "north bolt ann basic: hours -800.00"]
+}
+
 test "each end of a move has the line at the other end, and no back pay" {
   pairs = pair_up(
     samples.last_run([
