@@ -24,6 +24,8 @@ pub fn load(path: Path) -> List<Address> {
 
 // Makes the change to what the file holds now, and returns all of its bookmarks once it's saved.
 pub fn save(path: Path, change: Change) -> List<Address> {
+  claim if succeeds { io.update returned _ }
+
   var marked = List<Address>()
   io.update(path, wait: 2s, contents => {
     marked = if contents is some(saved) { decode(saved) } else { [] }
@@ -35,6 +37,13 @@ pub fn save(path: Path, change: Change) -> List<Address> {
 }
 
 pub fn apply(edit marked: List<Address>, change: Change) {
+  spec changed = change.address.key()
+  claim marked.any(address => address.key() == changed) == change.is_marked
+
+  // No other bookmark is lost, added or moved.
+  claim marked.filter(address => address.key() != changed)
+    == (old marked).filter(address => address.key() != changed)
+
   key = change.address.key()
   if not change.is_marked {
     marked.retain(address => address.key() != key)

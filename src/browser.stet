@@ -98,6 +98,9 @@ pub fn Browser.step_cause(edit self, steps: Int) {
 }
 
 pub fn Browser.set_bookmarks(edit self, marked: [Address]) {
+  claim @calls.map(call => call.written) == marked
+  claim every call in @calls.value { call.key == call.written.key() }
+
   keys = Set.of(marked.map(written => written.key()))
   var positions = Map<Address, Size>()
   for at, pair in @pairs.value {

@@ -23,6 +23,12 @@ data Options {
 
 Options is cli.Cli { last as "LAST", this as "THIS" }
 
+// Only the bookmarks module writes a file.
+claim never uses files except [io.read_text, io.make_folders, bookmarks.load, bookmarks.save]
+
+// What's shown comes from that file, at the start and after each save, and never from a key.
+claim never uses Browser.set_bookmarks except [load_bookmarks, save_bookmark]
+
 // How long the program has to finish after a signal such as SIGTERM.
 const time_to_stop = 5s
 
@@ -44,8 +50,26 @@ fn load_both(options: Options) -> (Run, Run) {
   if first.week < second.week { (first, second) } else { (second, first) }
 }
 
+fn load_bookmarks(path: Path, edit browser: Browser) {
+  claim before Browser.set_bookmarks(_, marked) {
+    last bookmarks.load returned saved and saved == marked
+  }
+
+  marked = bookmarks.load(path) catch e {
+    fail Failure { message: "can't read the bookmarks in {path.display()}: {e}" }
+  }
+
+  browser.set_bookmarks(marked)
+}
+
 // Saves the bookmark that the last key asked for. It's shown only once it's saved.
 fn save_bookmark(path: Path, is_default_path: Bool, edit browser: Browser) {
+  claim before Browser.set_bookmarks(_, marked) {
+    last bookmarks.save returned saved and saved == marked
+  }
+
+  claim browser.calls == old browser.calls or bookmarks.save returned _
+
   change = browser.unsaved.take() else return
   {
     if is_default_path { io.make_folders("bookmarks") }
@@ -67,11 +91,7 @@ fn run(options: Options) -> ui.Ending {
     "bookmarks/{this.week}.json"
   }
 
-  marked = bookmarks.load(path) catch e {
-    fail Failure { message: "can't read the bookmarks in {path.display()}: {e}" }
-  }
-
-  browser.set_bookmarks(marked)
+  load_bookmarks(path, edit browser)
   is_default_path = options.bookmarks is none
 
   // No key uses Alt, so Esc and a quick second key are two keys.
