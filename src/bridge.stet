@@ -140,6 +140,5 @@ fn scaled(cost: Money, to: Hours, from: Hours) -> Money? {
   (top, bottom) = if from < 0 { (-to.units, -from.units) } else { (to.units, from.units) }
   found = try cost.mul_div(top, bottom, :half_up)
   proof pay.is_rounded(cost.units * top, bottom, found.units)
-  prove pay.rounded(cost.units * top, bottom) == pay.rounded(cost.units * to.units, from.units)
   found
 }

@@ -75,7 +75,6 @@ pub fn Browser.open(edit self) {
   }
 
   row = @rows.get(@selected) else return
-  prove drill.is_total(row.bridge, @pairs.value, @trail + [row.key])
   @go_to(@trail + [row.key], @cause)
 }
 

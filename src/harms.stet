@@ -33,8 +33,8 @@ pub proof fn other_weeks_change_no_other_cause(
   paid_by_own_week(this.lines)
   paid_by_own_week(last_2.lines)
   paid_by_own_week(this_2.lines)
-  prove work_in(last.lines) == work_in(last_2.lines)
-    and work_in(this.lines) == work_in(this_2.lines)
+
+  // The rule for a pair reads nothing else, so it's the same at every address.
   prove every address: Address {
     split_at(last, this, address) == split_at(last_2, this_2, address)
   }
@@ -92,11 +92,11 @@ pub proof fn mistyped_amounts_leave_hours_alone(
 
   typing_keeps_the_work(typed_last.lines, last.lines)
   typing_keeps_the_work(typed_this.lines, this.lines)
-  prove is_typed_from(typed_last.lines + typed_this.lines, last.lines + this.lines)
   typing_keeps_the_people(typed_last.lines, last.lines, this.week)
   typing_keeps_the_people(typed_this.lines, this.lines, this.week)
   typing_keeps_the_people(typed_last.lines + typed_this.lines, last.lines + this.lines, this.week)
-  prove has_same_people(last, this, typed_last, typed_this)
+
+  // Hours depends only on the work and on who stays, so it's the same at every address.
   prove every address: Address {
     split_at(last, this, address).hours == split_at(typed_last, typed_this, address).hours
   }

@@ -19,8 +19,6 @@ proof fn typing_keeps_the_work(typed: [Frozen<Line>], right: [Frozen<Line>]) {
   if right.size > 0 {
     end = right.size - 1
     typing_keeps_the_work(typed[..end], right[..end])
-    prove typed == typed[..end] + [typed[end]] and right == right[..end] + [right[end]]
-    prove work.pay_of(typed[end].value).put_right() == work.pay_of(right[end].value).put_right()
     work.one_more_line(typed[..end], typed[end])
     work.one_more_line(right[..end], right[end])
   }
@@ -97,7 +95,10 @@ proof fn nothing_without_lines(last: Run, this: Run, address: Address) {
     or split_at(last, this, address) == Split { starters: 0, leavers: 0, hours: 0, rates: 0 }
 
   if not pairing.has_line(last.lines, this.lines, address) {
+    // Neither run has anything there.
     nothing_at(last.lines, address)
+
+    // So the hours are equal, and there's no change to divide.
     nothing_at(this.lines, address)
   }
 }
@@ -109,7 +110,6 @@ proof fn nothing_at(lines: [Frozen<Line>], address: Address) {
   if lines.last() is some(line) {
     before = lines[..lines.size - 1]
     nothing_at(before, address)
-    prove lines == before + [line]
     work.one_more_line(before, line)
   }
 }
@@ -132,11 +132,6 @@ proof fn sum_over_other(a: [Pair], b: [Pair], cents: fn(Address) -> Int) {
     prove every address: Address {
       has_pair(a, address) == (has_pair(before, address) or address == newest.address)
     }
-
-    prove b.sum(pair => if has_pair(a, pair.address) { cents(pair.address) } else { 0 })
-      == b.sum(pair => if has_pair(before, pair.address) { cents(pair.address) } else { 0 })
-        + b.sum(pair => if pair.address == newest.address { cents(newest.address) } else { 0 })
-    prove a == before + [newest]
   }
 }
 

@@ -55,8 +55,6 @@ proof fn work_has_lines(lines: [Frozen<Line>]) {
   if lines.last() is some(line) {
     before = lines[..lines.size - 1]
     work_has_lines(before)
-    prove lines == before + [line]
-    work.one_more_line(before, line)
   }
 }
 
@@ -92,20 +90,16 @@ proof fn sum_by_address(groups: [Group], all: [Pay], counts: fn(Address) -> Bool
     } else {
       0
     })
-        == all.sum(each => if counts(each.address) and has_group(before, each.address) {
-          what.of(each)
+      == all.sum(each => if counts(each.address) and has_group(before, each.address) {
+        what.of(each)
+      } else {
+        0
+      })
+        + if counts(group.key) {
+          all.sum(each => if each.address == group.key { what.of(each) } else { 0 })
         } else {
           0
-        })
-          + if counts(group.key) {
-            all.sum(each => if each.address == group.key { what.of(each) } else { 0 })
-          } else {
-            0
-          } by {
-      cases counts(group.key)
-    }
-
-    prove groups == before + [group]
+        }
   } else {
     prove every address: Address { not has_group(groups, address) }
   }

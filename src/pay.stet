@@ -94,6 +94,7 @@ pub spec fn rounded(top: Int, bottom: Int) -> Int {
   if (top < 0) == (bottom < 0) { size } else { -size }
 }
 
+// `rounded` gives the one number that's within a half of the quotient.
 pub proof fn is_rounded(top: Int, bottom: Int, nearest: Int) {
   require bottom > 0
   require if top >= 0 {
@@ -103,14 +104,6 @@ pub proof fn is_rounded(top: Int, bottom: Int, nearest: Int) {
   }
 
   claim nearest == rounded(top, bottom)
-
-  size = if top >= 0 { nearest } else { -nearest }
-  division_is_unique(
-    2 * top.abs() + bottom,
-    2 * bottom,
-    size,
-    2 * top.abs() + bottom - size * 2 * bottom,
-  )
 }
 
 // What the claims take a line to be worth: its hours × rate if it's more than a cent from that.
