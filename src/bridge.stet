@@ -35,9 +35,16 @@ pub data RateTooHigh {}
 
 pub fn Bridge.zero() -> Bridge { Bridge {} }
 
-pub fn Bridge.change(self) -> Money { @this - @last }
+// Other claims call these two, so each has a claim that doesn't follow its code.
+pub fn Bridge.change(self) -> Money {
+  claim result == @starters + @leavers + @hours + @rates + @corrections
+
+  @this - @last
+}
 
 pub fn Bridge.amount(self, cause: Cause) -> Money {
+  claim result == [@starters, @leavers, @hours, @rates, @corrections][Int(cause)]
+
   match cause {
     :starters => @starters
     :leavers => @leavers

@@ -41,6 +41,9 @@ pub type Browser {
     @rows.is_empty()
   }
 
+  // Browsing never changes the comparison.
+  claim every method { @pairs.value == old @pairs.value }
+
   // A call has its own pair, and is only said to have gone if there's none.
   claim every call in @calls.value {
     if call.pair is some(at) {
