@@ -76,23 +76,28 @@ NOTES.md has the finer rules.
 
 ## What's proved
 
-These hold for any lines, once they've been read and the comparison has been accepted.
+These hold for any lines, once they've been read and the comparison has been accepted. They say nothing of a run of the program that stops with a panic.
 
-- At every level, the five causes add up to the difference to the cent, and the rows under a cause add up to that cause.
-- At every level, the two totals are the sums of the two runs' lines there. Which lines belong to a branch, client or worker is only tested.
-- Someone with a line in either run for a week before this one has nothing under Starters, and someone with a line for this week or a later one has nothing under Leavers, whatever their clients. A real starter or leaver has nothing under Hours or Rates.
-- At every level, Corrections is exactly the change in pay for other weeks, and this week's hours worked leave those lines out.
-- A pair whose hours didn't change has nothing under Hours. One in which only the hours changed has nothing under Rates but what its flagged lines paid over or under, if it was found to have one rate in both weeks. Finding that is only tested.
+- At every level, the five causes add up to the difference to the cent.
+- At every level, the two totals are the sums of the two runs' lines there. Corrections is exactly the change in pay for other weeks, and both weeks' hours worked leave those lines out.
+- Each branch, client, worker and kind of pay that's on a line makes just one pair, which has exactly the lines for it.
+- Someone with a line in either run for a week before this one has nothing under Starters, and someone with a line for this week or a later one has nothing under Leavers, whatever their clients. A real starter's or leaver's pay for the run's own week is all under that cause.
+- Everyone else's change is divided between Hours and Rates, to the cent, by the rule in src/work.stet. That covers which lines are flagged, hours and a rate that both moved, and a mover's old rate.
+- A pair whose hours didn't change has nothing under Hours. If they did, it had hours last week, and its hours in both weeks all state one rate, Rates has nothing but its flat pay and what its flagged lines paid over or under.
+- If amounts that should be hours × rate are mistyped by more than a cent, Hours doesn't move at any level. That leaves out a line that's just a cent out, which is taken as paid.
+- Adding, removing or changing pay for other weeks moves none of the other four causes at any level, as long as the files still show the same people on the books.
+- Every figure of a row is the total of the level that it opens. A cause lists exactly the rows in which it's at work, each once and the largest first, and they add up to that cause.
+- The totals and rows that are kept for the screen are always those of the level and the cause that are open, and each call has its own pair. Drawing them is only tested.
 - Given the five causes of a row or a call, the word for Mostly is just as described above. So whatever changed names a cause, and never one that's 0.00 there or that went the other way. Putting that word beside the right row or call is only tested.
+- The bookmarks on the screen are only ever set to what a load or a successful save has returned, and adding or removing one leaves the rest of the list alone. That the file really holds them is only tested.
 
 ## What's only tested
 
-- Reading the files and matching names.
-- How a change is divided between Hours and Rates when both moved, and a mover's old rate.
-- That at every level, Hours is what it would be if each flagged line had paid its hours × rate.
-- That pay for other weeks changes none of the other four causes, apart from showing who is on the books.
-- The screens, the keys and the chart.
-- That a bookmark is saved before it's shown, and survives a kill, a failing disk and a second window.
+- Reading the files and matching names, and that ordinary runs are accepted.
+- That the rule for Hours and Rates is the one described here. Every cause at every level is compared with a plain model, on drawn runs.
+- The screen and the keys. After each key of a drawn walk, the heading, the chart's figures, the rows, the calls and the numbers of a pair's lines are compared with that model.
+- The chart's bars, the sentence above a pair's lines, and the lines that are shown from the other end of a move.
+- That a saved bookmark survives a kill, a failing disk and a second window, and that a pay file is refused as a bookmarks file.
 - Two runs of 100,000 lines each, which open in about half a second and take about 250 MB.
 
 The limits in package.stet are checked at run time. They let the program read the two pay files and write only its bookmarks. Sums are checked for overflow at run time too.
@@ -100,3 +105,5 @@ The limits in package.stet are checked at run time. They let the program read th
 ## The code
 
 In src/, `pay_file` reads a run, `pairing` pairs the lines, `ties` finds who is on the books by their pay for other weeks, `bridge` divides each pair's change, and `drill` adds those up. `browser` holds where the user is, the three views and `chart` draw it, and only `main` and `bookmarks` touch files.
+
+`work` states the rule for Hours and `harms` what must never happen, and neither of them runs. The plain model is model.tests, and the drawn walk is screen.tests.
