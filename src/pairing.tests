@@ -222,6 +222,15 @@ test "a pair whose hours were all reversed last week is new work, and may be a m
   ) == ["north acme ann basic: hours 800.00, rates -200.00", "north bolt ann basic: hours -800.00"]
 }
 
+test "pay for hours that cancel out is under rates, in either run" {
+  repriced: List<Text> = ["North,Acme,Ann,Basic,,-40,15,-600", "North,Acme,Ann,Basic,,40,20,800"]
+  worked: List<Text> = ["North,Acme,Ann,Basic,,5,20,100"]
+  expect paired(worked, repriced) == ["north acme ann basic: hours -100.00, rates 200.00"]
+  expect paired(repriced, worked) == ["north acme ann basic: hours 100.00, rates -200.00"]
+  expect paired(repriced + ["North,Bolt,Ann,Basic,,5,20,100"], worked)
+    == ["north acme ann basic: hours 100.00, rates -200.00", "north bolt ann basic: hours -100.00"]
+}
+
 test "each end of a move has the line at the other end, and no back pay" {
   pairs = pair_up(
     samples.last_run([
