@@ -13,6 +13,7 @@
 7. A bookmark that I can see is saved, and my pay files are never changed.
 8. A row or a call never names a cause that's 0.00 there, or that went the other way from its change.
 9. Every row or call that changed names a cause.
+10. More hours in a pair never take pay away under Hours, and fewer never add any, beyond payroll's own rounding or unless its rate is negative.
 
 ## Other rules
 - A pair's several lines in one run are added up, and reversals are netted. If they have different rates, the pair's rate is their average, so a shift of hours between those rates shows under Rates.

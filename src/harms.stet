@@ -74,6 +74,25 @@ spec fn beyond_work(run: Run, address: Address) -> Int {
     - tally(work.at(work_in(run.lines), address), :cents)
 }
 
+// Rule 10. Hours that all state one rate are left out, since they keep payroll's own rounding.
+pub proof fn hours_goes_the_way_of_the_hours(last: Run, this: Run, address: Address) {
+  spec before = work.at(work_in(last.lines), address)
+  spec after = work.at(work_in(this.lines), address)
+  spec basis = work.old_work(work_in(last.lines), work_in(this.lines), address)
+
+  require not has_negative_rate(basis), not has_negative_rate(after)
+  require not any rate: LineRate { work.is_all_at(before, rate) and work.is_all_at(after, rate) }
+
+  spec split = split_at(last, this, address)
+  claim if tally(after, :hours) > tally(before, :hours) { split.hours >= 0 }
+  claim if tally(after, :hours) < tally(before, :hours) { split.hours <= 0 }
+}
+
+spec fn has_negative_rate(all: [Pay]) -> Bool {
+  (hours, cents) = (tally(all, :hours), tally(all, :cents))
+  (hours > 0 and cents < 0) or (hours < 0 and cents > 0)
+}
+
 // Rule 6. `typed_last` and `typed_this` are the same runs with any number of amounts mistyped.
 pub proof fn mistyped_amounts_leave_hours_alone(
   last: Run,
