@@ -16,7 +16,7 @@
 10. More hours in a pair never take pay away under Hours, and fewer never add any, beyond payroll's own rounding or unless its rate is negative.
 
 ## Other rules
-- A pair's several lines in one run are added up, and reversals are netted. If they have different rates, the pair's rate is their average, so a shift of hours between those rates shows under Rates.
+- A pair's several lines in one run are added up, and reversals are netted. If they have different rates, the pair's rate is their average, so a shift of hours between those rates shows under Rates. If their hours cancel out, whatever pay is left is under Rates, in either run.
 - The branch is part of a pair too, so that each branch's totals match the files. A client that goes to another branch looks like a move, and keeps its own old rate.
 - A mover's old rate is the average of their work of the same kind that lost hours. New work that replaces none, such as a first overtime line, is all Hours unless it's flagged.
 - Hours at the old rate, and a line's hours × rate, are rounded to the nearest cent, with a half going away from zero. If the old work and this week's all state one rate, the hours are worth what was due for them, so payroll's own rounding stays under Hours.

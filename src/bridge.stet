@@ -88,23 +88,26 @@ pub fn Bridge.between(last: Side, this: Side, standing: Standing, basis: Side) -
       == work.under_hours(work_in(last.lines), work_in(this.lines), work_in(basis.lines))
   }
 
-  // Hours that didn't change aren't blamed, and nor is a rate that didn't, beyond any mistyping.
+  // Hours that didn't change aren't blamed, and nor is a rate that didn't, beyond any mistyping
+  // and last week's pay for hours that cancel out.
   claim if succeeds and this.hours == last.hours { result.hours == 0 }
   claim if succeeds
       and standing is :stayer
       and this.hours != last.hours
       and this.flat_pay == last.flat_pay {
     if basis.rates is :steady(_) and basis.rates == this.rates {
-      result.rates == this.overpaid - last.overpaid
+      repriced: Money = if last.hours == 0 and last.rates != this.rates {
+        last.hourly_pay
+      } else {
+        0
+      }
+
+      result.rates == this.overpaid - last.overpaid - repriced
     }
   }
 
   own_week = this.own_week() - last.own_week()
-  hours: Money = if standing is :stayer {
-    at_old_rate(last, this, basis) - last.hourly_pay
-  } else {
-    0
-  }
+  hours: Money = if standing is :stayer { change_from_hours(last, this, basis) } else { 0 }
 
   Bridge {
     last: last.total(),
@@ -119,16 +122,29 @@ pub fn Bridge.between(last: Side, this: Side, standing: Standing, basis: Side) -
   }
 }
 
-// Returns what this week's hours would have cost at the old rate. The first two cases keep the
-// payroll's own rounding from leaving a stray cent under a cause that didn't change.
-fn at_old_rate(last: Side, this: Side, basis: Side) -> Money {
+// Returns what goes under Hours for someone who stays.
+fn change_from_hours(last: Side, this: Side, basis: Side) -> Money {
   claim if succeeds {
-    result.units - last.hourly_pay.units
-      == work.under_hours(work_in(last.lines), work_in(this.lines), work_in(basis.lines))
+    result.units == work.under_hours(work_in(last.lines), work_in(this.lines), work_in(basis.lines))
   }
 
-  if this.hours == last.hours { return last.hourly_pay }
-  if basis.rates is :steady(_) and basis.rates == this.rates { return this.hourly_pay }
+  if this.hours == last.hours { return 0 }
+
+  // Hours that were reversed and booked at another rate leave pay that isn't for any hours.
+  is_repricing = last.hours == 0 and not have_one_rate(last, this)
+  at_old_rate(this, basis) - if is_repricing { 0 } else { last.hourly_pay }
+}
+
+// If so, payroll's own rounding stays under Hours, and leaves no stray cent under Rates.
+fn have_one_rate(a: Side, b: Side) -> Bool { a.rates is :steady(_) and a.rates == b.rates }
+
+// Returns what this week's hours would have cost at the old rate.
+fn at_old_rate(this: Side, basis: Side) -> Money {
+  claim if succeeds {
+    result.units == work.at_old_rate(work_in(this.lines), work_in(basis.lines))
+  }
+
+  if have_one_rate(basis, this) { return this.hourly_pay }
 
   // With no old rate to compare, new work is all hours.
   if basis.hours == 0 { return this.hourly_pay }

@@ -30,6 +30,7 @@ test "extra hours are priced at the old rate, and the rest is the rate" {
 
 test "rounding leaves no stray cent under a cause that didn't change" {
   expect causes([",0.5,15.33,7.67"], [",40,15.33,613.20"]) == "hours 605.53"
+  expect causes([",0.5,15.33,7.67", ",-0.5,15.33,-7.66"], [",40,15.33,613.20"]) == "hours 613.19"
   expect causes([",37.5,15.33,574.87"], [",37.5,16,600"]) == "rates 25.13"
 }
 

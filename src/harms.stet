@@ -81,11 +81,17 @@ pub proof fn hours_goes_the_way_of_the_hours(last: Run, this: Run, address: Addr
   spec basis = work.old_work(work_in(last.lines), work_in(this.lines), address)
 
   require not has_negative_rate(basis), not has_negative_rate(after)
-  require not any rate: LineRate { work.is_all_at(before, rate) and work.is_all_at(after, rate) }
+  require not work.is_one_rate(before, after)
 
   spec split = split_at(last, this, address)
   claim if tally(after, :hours) > tally(before, :hours) { split.hours >= 0 }
   claim if tally(after, :hours) < tally(before, :hours) { split.hours <= 0 }
+
+  unfold split_at(last, this, address)
+  unfold work.under_hours_at(work_in(last.lines), work_in(this.lines), address)
+  if tally(basis, :hours) != 0 {
+    scaling_keeps_order(tally(basis, :cents), tally(basis, :hours), tally(after, :hours))
+  }
 }
 
 spec fn has_negative_rate(all: [Pay]) -> Bool {

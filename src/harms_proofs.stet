@@ -12,6 +12,15 @@ proof fn all_at(all: [Pay], rate: LineRate) {
   claim all.size == 0 or work.is_all_at(all, rate)
 }
 
+// At a rate that isn't negative, rounding never makes more hours cost less.
+proof fn scaling_keeps_order(cents: Int, from: Int, to: Int) {
+  require (from > 0 and cents >= 0) or (from < 0 and cents <= 0)
+
+  spec scaled = pay.rounded(cents * to, from)
+  claim if to >= from { scaled >= cents } else { scaled <= cents }
+  claim if to >= 0 { scaled >= 0 }
+}
+
 proof fn typing_keeps_the_work(typed: [Frozen<Line>], right: [Frozen<Line>]) {
   require is_typed_from(typed, right)
   claim work_in(typed) == work_in(right)

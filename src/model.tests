@@ -64,6 +64,8 @@ fn Runs.causes_at(self, address: [Text]) -> List<Int> {
 
   hours = if quarters(this) == quarters(last) {
     0
+  } else if quarters(last) == 0 and not is_one_rate(work(last + this)) {
+    at_old_rate(work(this), @old_work(address))
   } else {
     at_old_rate(work(this), @old_work(address)) - due(work(last))
   }
@@ -86,10 +88,14 @@ fn Runs.old_work(self, address: [Text]) -> List<Entry> {
   if quarters(at_client) != 0 { at_client } else if quarters(lost) != 0 { lost } else { own }
 }
 
+fn is_one_rate(entries: [Entry]) -> Bool {
+  entries.all(entry => not entry.omits_rate and entry.rate == entries[0].rate)
+}
+
 fn at_old_rate(this: [Entry], before: [Entry]) -> Int {
-  is_one_rate = not this.is_empty()
-    and (this + before).all(entry => not entry.omits_rate and entry.rate == this[0].rate)
-  if is_one_rate or quarters(before) == 0 { return due(this) }
+  if (not this.is_empty() and is_one_rate(this + before)) or quarters(before) == 0 {
+    return due(this)
+  }
 
   (top, bottom) = (due(before) * quarters(this), quarters(before))
   top.sign() * bottom.sign() * ((2 * top.abs() + bottom.abs()) / (2 * bottom.abs()))

@@ -43,17 +43,24 @@ pub spec fn is_all_at(work: [Pay], rate: LineRate) -> Bool {
   tally(work, :lines) > 0 and tally(work, :lines_not_at(rate)) == 0
 }
 
-// The cents under Hours for someone who stays. `basis` is the work that gives the old rate.
-pub spec fn under_hours(last: [Pay], this: [Pay], basis: [Pay]) -> Int {
-  if tally(this, :hours) == tally(last, :hours) { return 0 }
-  is_one_rate = any rate: LineRate { is_all_at(basis, rate) and is_all_at(this, rate) }
-  at_old_rate = if is_one_rate or tally(basis, :hours) == 0 {
+pub spec fn is_one_rate(a: [Pay], b: [Pay]) -> Bool {
+  any rate: LineRate { is_all_at(a, rate) and is_all_at(b, rate) }
+}
+
+// `basis` is the work that gives the old rate.
+pub spec fn at_old_rate(this: [Pay], basis: [Pay]) -> Int {
+  if is_one_rate(basis, this) or tally(basis, :hours) == 0 {
     tally(this, :cents)
   } else {
     pay.rounded(tally(basis, :cents) * tally(this, :hours), tally(basis, :hours))
   }
+}
 
-  at_old_rate - tally(last, :cents)
+// The cents under Hours for someone who stays.
+pub spec fn under_hours(last: [Pay], this: [Pay], basis: [Pay]) -> Int {
+  if tally(this, :hours) == tally(last, :hours) { return 0 }
+  was_for_hours = tally(last, :hours) != 0 or is_one_rate(last, this)
+  at_old_rate(this, basis) - if was_for_hours { tally(last, :cents) } else { 0 }
 }
 
 pub spec fn at(work: [Pay], address: Address) -> [Pay] {
