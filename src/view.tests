@@ -200,6 +200,14 @@ test "both ends of a move tell of a mistyped amount" {
     .contains("rate 15.00 → 16.00. Elsewhere, last week's pay at 15.00 was 5,400.00 over.")
 }
 
+test "the sentence tells of pay for hours that cancel out" {
+  repriced: List<Text> = ["N,Acme,W1,Basic,,-40,15,-600", "N,Acme,W1,Basic,,40,20,800"]
+  expect prose_after("4\r\r\r\r", repriced, ["N,Acme,W1,Basic,,5,20,100"])
+    .contains("Hours 0 → 5. Pay for hours that cancel out 200.00 → 0.00. Last week,")
+  expect prose_after("4\r\r\r\r", ["N,Acme,W1,Basic,,,,0"], repriced)
+    .contains("Pay for hours that cancel out 0.00 → 200.00. Last week,")
+}
+
 test "many lines scroll" {
   daily = List.filled(20, Text("N,Acme,Ann,Basic,,1,15,15"))
   browser = Browser.new(samples.last_run(daily), samples.this_run(daily))
