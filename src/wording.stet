@@ -73,6 +73,7 @@ pub fn story(pair: Pair) -> Text {
     slips("Last week's pay", pair.last),
     slips("This week's pay", pair.this),
     slips_elsewhere(pair.move),
+    from_and_to("Pay for hours that cancel out", left_over(pair.last), left_over(pair.this)),
     from_and_to("Flat pay", pair.last.flat_pay, pair.this.flat_pay),
     from_and_to("Pay for other weeks", pair.last.corrections, pair.this.corrections),
   ]
@@ -155,6 +156,10 @@ fn slips_elsewhere(move: Move?) -> Text {
 fn over_or_under(excess: Money) -> Text {
   if excess == 0 { return "had slips that cancel out" }
   "was {figures.money(excess.abs())} {if excess > 0 { "over" } else { "under" }}"
+}
+
+fn left_over(side: Side) -> Money {
+  if side.hours == 0 { side.hourly_pay } else { 0 }
 }
 
 fn from_and_to(what: Str, last: Money, this: Money) -> Text {
