@@ -34,6 +34,11 @@ test "columns are found by name, as a spreadsheet writes them" {
   }
 }
 
+test "two other columns may have the same name" {
+  expect refusal("{heading.trim()},Notes,Notes\n2027-01-03,North,Acme,W1,Basic,,1,1,1,a,b")
+    == "accepted"
+}
+
 test "a row with a line break in it is kept whole" {
   run = parse_rows(
     "2027-01-03,North,\"Acme\nLtd\",W1,Basic,,,,1\n2027-01-03,North,Acme,W2,Basic,,,,2"
