@@ -39,6 +39,34 @@ test "two other columns may have the same name" {
     == "accepted"
 }
 
+type OtherColumn { name: Int where 0 <= it <= 4, position: u8 }
+
+test "other columns change nothing, whatever they're called and wherever they are" (
+  others: List<OtherColumn>,
+) {
+  row = "2027-01-03,North,Acme,W1,Basic,2026-12-20,2,15,30"
+  var names = heading.trim().split(',').list(), cells = row.split(',').list()
+  for other in others {
+    at = other.position % (names.size + 1)
+    names.insert(at, ["", "Notes", "notes", "Cost code", "cost_code"][other.name])
+    cells.insert(at, "9")
+  }
+
+  line = parse("pay.csv", "{names.join(",")}\n{cells.join(",")}").lines[0].value
+  expect Line { ..line, original: row } == parse_rows(row).lines[0].value
+}
+
+test "a column that's read can't be there twice" {
+  name = each("Amount", "Work Week", "phone")
+  expect refusal("{heading.trim()},phone,{name}\n2027-01-03,North,Acme,W1,Basic,,1,1,1,,")
+    == "two columns have the same name, on line 1"
+}
+
+test "a row with a cell too many or too few is refused" {
+  expect refusal("{heading}2027-01-03,North,Acme,W1,Basic,{each(",,,1,250.00", ",,1")}")
+    == "a row has a different number of cells than the header, on line 2"
+}
+
 test "a row with a line break in it is kept whole" {
   run = parse_rows(
     "2027-01-03,North,\"Acme\nLtd\",W1,Basic,,,,1\n2027-01-03,North,Acme,W2,Basic,,,,2"
