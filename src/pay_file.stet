@@ -11,6 +11,8 @@ const required_columns: List<Text> = [
   "pay_week", "branch", "client", "worker", "kind", "work_week", "hours", "rate", "amount",
 ]
 
+const optional_columns: List<Text> = ["name", "phone"]
+
 pub table Expected | words: Str {
   filled           | "can't be blank"
   date             | "should be a date such as 2027-01-03"
@@ -34,46 +36,72 @@ Problem is Shown {
   }
 }
 
-pub fn parse(file_name: Str, text: Str) -> Run {
-  var reader = csv.named_reader(text, ',')
-  reader.rename_columns(name => unicode.name_key(name).replace(" ", "_"))
-  for name in required_columns {
-    if not reader.names.has(name) { fail Problem.missing_column(name) }
+// `csv.named_reader` would refuse two other columns that have the same name.
+type Sheet { reader: csv.Reader, width: Size, positions: Map<Text, Size> }
+
+fn Sheet.new(text: Str) -> Sheet {
+  var reader = csv.reader(text, ','), positions = Map<Text, Size>()
+  _ = reader.next()
+  for at, title in reader.row {
+    name = unicode.name_key(title).replace(" ", "_")
+    if positions.has(name) {
+      fail csv.ParseError { line: reader.line, kind: :duplicate_column }
+    }
+
+    if required_columns.has(name) or optional_columns.has(name) { positions[name] = at }
   }
 
+  for name in required_columns {
+    if not positions.has(name) { fail Problem.missing_column(name) }
+  }
+
+  Sheet { width: reader.row.size, reader, positions }
+}
+
+fn Sheet.next(edit self) -> Bool {
+  if not @reader.next() { return false }
+  if @reader.row.size != @width {
+    fail csv.ParseError { line: @reader.line, kind: :wrong_cell_count }
+  }
+
+  true
+}
+
+pub fn parse(file_name: Str, text: Str) -> Run {
+  var sheet = Sheet.new(text)
   file_lines = text.lines()
   var lines = List<Frozen<Line>>(), first_week: Date? = none
-  while reader.next() {
-    if reader.row.all(value => value.is_blank()) { continue }
-    week = date(reader, "pay_week")
-    if first_week is not none and first_week != week { fail bad(reader, "pay_week", :same_week) }
+  while sheet.next() {
+    if sheet.reader.row.all(value => value.is_blank()) { continue }
+    week = date(sheet, "pay_week")
+    if first_week is not none and first_week != week { fail bad(sheet, "pay_week", :same_week) }
     first_week = week
-    lines.push(Frozen.of(read_line(reader, week, original_text(reader, file_lines))))
+    lines.push(Frozen.of(read_line(sheet, week, original_text(sheet.reader, file_lines))))
   }
 
   Run { file_name, week: first_week else fail Problem.no_lines, lines }
 }
 
-fn read_line(reader: csv.Reader, week: Date, take original: Text) -> Line {
+fn read_line(sheet: Sheet, week: Date, take original: Text) -> Line {
   written = Address {
-    branch: filled(reader, "branch"),
-    client: filled(reader, "client"),
-    worker: filled(reader, "worker"),
-    kind: filled(reader, "kind"),
+    branch: filled(sheet, "branch"),
+    client: filled(sheet, "client"),
+    worker: filled(sheet, "worker"),
+    kind: filled(sheet, "kind"),
   }
 
-  worked = if cell(reader, "work_week").is_empty() { week } else { date(reader, "work_week") }
+  worked = if cell(sheet, "work_week").is_empty() { week } else { date(sheet, "work_week") }
   Line {
-    number: reader.line,
+    number: sheet.reader.line,
     original,
     address: written.key(),
     written,
-    name: cell(reader, "name"),
-    phone: cell(reader, "phone"),
+    name: cell(sheet, "name"),
+    phone: cell(sheet, "phone"),
     period: pay.period_of(worked, week),
-    hours: read_hours(cell(reader, "hours")) else fail bad(reader, "hours", :quantity),
-    rate: read_rate(reader),
-    amount: read_amount(cell(reader, "amount")) else fail bad(reader, "amount", :money),
+    hours: read_hours(cell(sheet, "hours")) else fail bad(sheet, "hours", :quantity),
+    rate: read_rate(sheet),
+    amount: read_amount(cell(sheet, "amount")) else fail bad(sheet, "amount", :money),
   }
 }
 
@@ -83,32 +111,35 @@ fn original_text(reader: csv.Reader, file_lines: [Str]) -> Text {
   file_lines[reader.line - 1..reader.line + line_breaks].join(" ")
 }
 
-fn bad(reader: csv.Reader, column: Str, expected: Expected) -> Problem {
-  :bad_cell(reader.line, column, expected)
+fn bad(sheet: Sheet, column: Str, expected: Expected) -> Problem {
+  :bad_cell(sheet.reader.line, column, expected)
 }
 
 // An optional column that's left out reads as blank.
-fn cell(reader: csv.Reader, column: Str) -> Text { unicode.trim(reader.get(column) else "") }
+fn cell(sheet: Sheet, column: Str) -> Text {
+  at = sheet.positions.get(column) else return ""
+  unicode.trim(sheet.reader.row[at])
+}
 
-fn filled(reader: csv.Reader, column: Str) -> Text {
-  value = cell(reader, column)
-  if value.is_empty() { fail bad(reader, column, :filled) }
+fn filled(sheet: Sheet, column: Str) -> Text {
+  value = cell(sheet, column)
+  if value.is_empty() { fail bad(sheet, column, :filled) }
   value
 }
 
-fn date(reader: csv.Reader, column: Str) -> Date {
-  Date.parse(cell(reader, column)) else fail bad(reader, column, :date)
+fn date(sheet: Sheet, column: Str) -> Date {
+  Date.parse(cell(sheet, column)) else fail bad(sheet, column, :date)
 }
 
 fn read_hours(text: Str) -> LineHours? {
   if text.is_empty() { 0 } else { LineHours.of(try read_number<Hours>(text)) }
 }
 
-fn read_rate(reader: csv.Reader) -> LineRate? {
-  text = cell(reader, "rate")
+fn read_rate(sheet: Sheet) -> LineRate? {
+  text = cell(sheet, "rate")
   if text.is_empty() { return none }
-  rate = read_number<Rate>(text) else fail bad(reader, "rate", :quantity)
-  checked = LineRate.of(rate) else fail bad(reader, "rate", :quantity)
+  rate = read_number<Rate>(text) else fail bad(sheet, "rate", :quantity)
+  checked = LineRate.of(rate) else fail bad(sheet, "rate", :quantity)
   checked
 }
 
