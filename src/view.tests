@@ -258,6 +258,31 @@ test "a call has the worker's name and phone number, if the file does" {
   expect squeezed(frame_after("\r\r\rbc", browser).text()).contains("★ Ann Lee (W1) 555-0101 +9.00")
 }
 
+// Each row ends with a name and a phone number.
+fn named_run(week: Str, rows: [Text]) -> pay.Run {
+  pay_file.parse("pay.csv", samples.csv_text(week, rows).replace("amount", "amount,name,phone"))
+}
+
+test "a line with no name or number doesn't hide those on the worker's other lines" {
+  basic = "N,Acme,W1,Basic,,40,15,600,Ann Lee,555-0101"
+  browser = Browser.new(
+    named_run(last_week, [basic]),
+    named_run(this_week, ["N,Acme,W1,Basic,{last_week},1,15,15,,", basic]),
+  )
+  expect rows_after("\r\r", browser) == ["Ann Lee (W1) +15.00 600.00 615.00 Corrections"]
+  expect squeezed(frame_after("\r\r\rbc", browser).text())
+    .contains("★ Ann Lee (W1) 555-0101 +15.00")
+}
+
+test "a call about work that has ended has this week's number" {
+  browser = Browser.new(
+    named_run(last_week, ["N,Acme,W1,Basic,,40,15,600,Ann Lee,555-0101"]),
+    named_run(this_week, ["N,Bolt,W1,Basic,,20,15,300,Ann Lee,555-0202"]),
+  )
+  expect squeezed(frame_after("\r\r\rbc", browser).text())
+    .contains("★ Ann Lee (W1) 555-0202 -600.00")
+}
+
 fn browser_of(last: [Text], this: [Text]) -> Browser {
   Browser.new(samples.last_run(last), samples.this_run(this))
 }
