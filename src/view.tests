@@ -283,6 +283,41 @@ test "a call about work that has ended has this week's number" {
     .contains("★ Ann Lee (W1) 555-0202 -600.00")
 }
 
+type Detail = Int where 0 <= it <= 2
+
+// A detail of 0 is left blank.
+type NamedLine { client: Detail, worker: Detail, name: Detail, phone: Detail }
+
+fn NamedLine.row(self) -> Text {
+  "N,C{@client},W{@worker},Basic,,,,0,{["", "Ann", "Bo"][@name]},{["", "555-1", "555-2"][@phone]}"
+}
+
+test "a call has this run's first name and number for its worker, or else the last run's" (
+  called: NamedLine,
+  others_last: List<NamedLine>,
+  this: List<NamedLine>,
+) {
+  last = others_last + [called]
+  var browser = Browser.new(
+    named_run(last_week, last.map(line => line.row())),
+    named_run(this_week, this.map(line => line.row()) + ["N,C9,W9,Basic,,,,0,Cy,555-9"]),
+  )
+  browser.set_bookmarks([
+    pay.Address {
+      branch: "N",
+      client: "C{called.client}",
+      worker: "W{called.worker}",
+      kind: "Basic",
+    },
+  ])
+
+  own = (this + last).filter(line => line.worker == called.worker)
+  id = "W{called.worker}"
+  name = [id, "Ann ({id})", "Bo ({id})"][own.first_where(line => line.name != 0)?.name else 0]
+  phone = ["", " 555-1", " 555-2"][own.first_where(line => line.phone != 0)?.phone else 0]
+  expect squeezed(frame_after("c", browser).text()).lines()[2] == "★ {name}{phone} 0.00"
+}
+
 fn browser_of(last: [Text], this: [Text]) -> Browser {
   Browser.new(samples.last_run(last), samples.this_run(this))
 }
