@@ -26,6 +26,7 @@
 - A line within a cent of hours × rate isn't mistyped. It's taken as paid, so its cent is part of the old rate, and is scaled with the hours if they and the rate both change.
 - The sentence above a pair's lines says how much its flagged lines for each run's own week were over or under, netted for each stated rate. It gives a rate as "about" so much only for an average of several rates, or where a line states none.
 - Workers, clients, branches and kinds are matched ignoring case and the spaces around them. The ids 007 and 7 are different workers.
+- A worker's name and phone number each come from the first of their lines in this run that gives one, at any client, or else from the last run.
 - A file with any line that can't be read is refused whole, and so are a file with no lines and two files for the same week. Runs that aren't seven days apart get a warning.
 - An amount must be within a billion, and hours and rates within a million. A comparison is refused if a pair's hours come to over a billion at its old rate, or if hours × rate over all the lines is too much to add up (ten quadrillion).
 - A cause lists every row in which it's at work, even if it nets to zero there, with the largest first.

@@ -2,6 +2,7 @@
 import time { Date }
 import ./bookmarks
 import ./bridge { Bridge, Cause }
+import ./contacts { Contacts }
 import ./drill { Level, Row }
 import ./pairing { Pair }
 import ./pay { Address, Run }
@@ -16,6 +17,7 @@ pub type Browser {
   pub readonly last: Source,
   pub readonly this: Source,
   pub readonly pairs: Frozen<List<Pair>>,
+  pub readonly contacts: Frozen<Contacts>,
   pub readonly trail: pay.Trail = [],
   // This is none for the whole change.
   pub readonly cause: Cause? = none,
@@ -60,6 +62,7 @@ pub fn Browser.new(last: Run, this: Run) -> Browser {
   Browser {
     last: Source { file_name: last.file_name, week: last.week },
     this: Source { file_name: this.file_name, week: this.week },
+    contacts: Frozen.of(Contacts.new(last, this)),
     first_pair: first_within(pairs, []),
     total: drill.total(pairs, []),
     rows: Frozen.of(rows_within(pairs, [], none)),

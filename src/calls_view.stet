@@ -32,10 +32,9 @@ fn show_call(browser: Browser, call: Call) {
   }
 
   pair = browser.pairs[at]
-  two_ends(
-    " ★ {wording.title(pair, :worker)}  {pair.latest_line().phone}",
-    figures.signed(pair.bridge.change()),
-  )
+  worker = wording.title(pair, :worker, browser.contacts.value)
+  phone = browser.contacts.phone(pair.address.worker) else ""
+  two_ends(" ★ {worker}  {phone}", figures.signed(pair.bridge.change()))
   two_ends("   {place}", wording.mostly(pair.bridge))
 }
 

@@ -99,7 +99,9 @@ fn title_bar(browser: Browser) {
 
 fn heading(browser: Browser) {
   pair = browser.pairs[browser.first_pair]
-  opened = Level.all[..browser.trail.size].map(level => " › {wording.title(pair, level)}")
+  opened = Level.all[..browser.trail.size].map(
+    level => " › {wording.title(pair, level, browser.contacts.value)}"
+  )
   ui.label(" {stars(browser, browser.trail)}Agency{opened.join("")}", style: styles.bold)
 
   total = browser.total
@@ -159,7 +161,10 @@ fn row_list(edit browser: Browser, level: Level, screen_columns: Size) {
 
 fn cell(browser: Browser, row: Row, level: Level, column: Size) -> Text {
   match column {
-    0 => " {stars(browser, browser.trail + [row.key])}{wording.title(browser.pairs[row.first_pair], level)}"
+    0 => {
+      title = wording.title(browser.pairs[row.first_pair], level, browser.contacts.value)
+      " {stars(browser, browser.trail + [row.key])}{title}"
+    }
     1 => figures.signed(drill.share(row.bridge, browser.cause))
     2 => figures.money(row.bridge.last)
     3 => figures.money(row.bridge.this)

@@ -1,5 +1,6 @@
 // The names and sentences on the screen.
 import ./bridge { Bridge, Cause }
+import ./contacts { Contacts }
 import ./drill { Level }
 import ./figures
 import ./pairing { Move, Pair }
@@ -8,10 +9,14 @@ import ./side { Side }
 import ./ties { Tie }
 
 // Returns the pair's branch, client, worker or kind.
-pub fn title(pair: Pair, level: Level) -> Text {
+pub fn title(pair: Pair, level: Level, contacts: Contacts) -> Text {
   line = pair.latest_line()
   written = drill.part(line.written, level)
-  if level is :worker and not line.name.is_empty() { "{line.name} ({written})" } else { written }
+  if level is :worker and contacts.name(pair.address.worker) is some(name) {
+    "{name} ({written})"
+  } else {
+    written
+  }
 }
 
 pub fn cause_title(cause: Cause?) -> Str { cause?.title else "Change" }
