@@ -1,7 +1,8 @@
 // These tests run the real main on a simulated machine.
 import extra/tui
 import server/scenarios {
-  CommandResult, HostProcess, becomes_true, read_file, run_command, start_command, write_file,
+  CommandResult, HostProcess, becomes_true, main_host, read_file, run_command, start_command,
+  write_file,
 }
 
 const heading = "pay_week,branch,client,worker,kind,work_week,hours,rate,amount\n"
@@ -114,6 +115,23 @@ test "a bookmark that can't be saved isn't shown" with scenarios {
     write_file("bookmarks/2027-01-03.json", "damaged")
     press(app, "\r\r\rb", "The bookmark wasn't saved: it isn't a bookmarks file")
     expect not screen(app).contains("★")
+  })
+}
+
+test "a bookmark isn't shown once a removal that failed has taken it from the file" with scenarios {
+  good_changes = each(0..8)
+  scenarios.run(main, autostart: false, () => {
+    write_runs()
+    app = start()
+    press(app, "4\r\r\rb", "★ Basic")
+    main_host().edit_disk(disk => { disk.failing_changes = [good_changes] })
+    app.type_text("b")
+    expect becomes_true(
+      5s,
+      () => screen(app).contains("The bookmark") or not screen(app).contains("★"),
+    )
+    saved = read_file("bookmarks/2027-01-03.json") else panic("it was saved")
+    expect screen(app).contains("★") == saved.contains("W1")
   })
 }
 
