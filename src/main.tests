@@ -135,6 +135,27 @@ test "a bookmark isn't shown once a removal that failed has taken it from the fi
   })
 }
 
+// b is pressed on one of two workers, and the disk fails after so many changes, if it makes them.
+type Toggle { is_first_worker: Bool, good_changes: Int where 0 <= it <= 12 }
+
+test "every call that's listed is in the file, wherever the disk fails" (toggles: [Toggle; 6])
+    with scenarios {
+  scenarios.run(main, autostart: false, () => {
+    write_runs()
+    app = start()
+    for toggle in toggles {
+      main_host().edit_disk(disk => { disk.failing_changes = [toggle.good_changes] })
+      press(app, "{if toggle.is_first_worker { 4 } else { 3 }}\r\r\rbc", "to make")
+      saved = read_file("bookmarks/2027-01-03.json") else ""
+      for worker in ["W1", "W2"] {
+        expect saved.contains(worker) or not screen(app).contains("★ {worker}")
+      }
+
+      press(app, "\x7f".repeat(4), "by branch")
+    }
+  })
+}
+
 test "a pay file can't be used for bookmarks" with scenarios {
   scenarios.run(main, autostart: false, () => {
     write_runs()
