@@ -30,4 +30,5 @@
 - A file with any line that can't be read is refused whole, and so are a file with no lines and two files for the same week. Runs that aren't seven days apart get a warning.
 - An amount must be within a billion, and hours and rates within a million. A comparison is refused if a pair's hours come to over a billion at its old rate, or if hours × rate over all the lines is too much to add up (ten quadrillion).
 - A cause lists every row in which it's at work, even if it nets to zero there, with the largest first.
-- A bookmark whose lines have gone from the files stays in the call list until it's removed. Another window's bookmarks appear when this one next saves or starts.
+- A bookmark whose lines have gone from the files stays in the call list until it's removed. What another window adds or removes shows when this one next saves or starts.
+- If removing a bookmark fails, a notice says so, and the file is read again to see whether it has gone. If that fails too, the list stays as it was.

@@ -65,17 +65,27 @@ fn load_bookmarks(path: Path, edit browser: Browser) {
 // Saves the bookmark that the last key asked for. It's shown only once it's saved.
 fn save_bookmark(path: Path, is_default_path: Bool, edit browser: Browser) {
   claim before Browser.set_bookmarks(_, marked) {
-    last bookmarks.save returned saved and saved == marked
+    (last bookmarks.save returned saved and saved == marked)
+      or (last bookmarks.load returned loaded and loaded == marked)
   }
 
-  claim browser.calls == old browser.calls or bookmarks.save returned _
+  claim browser.calls == old browser.calls
+    or bookmarks.save returned _
+    or (old browser.unsaved is some(asked) and not asked.is_marked and bookmarks.load returned _)
 
   change = browser.unsaved.take() else return
   {
     if is_default_path { io.make_folders("bookmarks") }
     browser.set_bookmarks(bookmarks.save(path, change))
   } catch e {
-    browser.notice = "The bookmark wasn't saved: {e}"
+    if change.is_marked {
+      browser.notice = "The bookmark wasn't saved: {e}"
+    } else {
+      browser.notice = "The bookmark may not have been removed: {e}"
+
+      // A save can fail after it has replaced the file.
+      browser.set_bookmarks(bookmarks.load(path) catch _ { return })
+    }
   }
 }
 
