@@ -49,22 +49,37 @@ spec fn has_same_people(last: Run, this: Run, last_2: Run, this_2: Run) -> Bool 
   }
 }
 
-// Rule 5, from the files' lines. A pair with no hours last week may be a move, which is priced at
-// the rate of the work that it replaced.
+// Rule 5, from the files' lines. A move is priced at the rate of the work that it replaced.
 pub proof fn only_what_changed_is_blamed(last: Run, this: Run, address: Address, rate: LineRate) {
   spec before = work.at(work_in(last.lines), address)
   spec after = work.at(work_in(this.lines), address)
   spec split = split_at(last, this, address)
+  spec stays =
+    was_paid_before(last, this, address.worker) and is_paid_onward(last, this, address.worker)
   claim if tally(before, :hours) == tally(after, :hours) { split.hours == 0 }
   claim if tally(before, :hours) != tally(after, :hours)
-      and tally(before, :hours) != 0
+      and (tally(before, :hours) != 0 or replaces_no_hours(last, this, address))
+      and stays
       and (every each in before + after { each.rate == rate }) {
-    split.rates == 0 or split.rates == beyond_work(this, address) - beyond_work(last, address)
+    split.rates == beyond_work(this, address) - beyond_work(last, address)
   }
+
+  claim if not stays { split.rates == 0 }
 
   if every each in before + after { each.rate == rate } {
     all_at(before, rate)
     all_at(after, rate)
+  }
+
+  if not was_paid(last.lines, address.worker) and not was_paid(this.lines, address.worker) {
+    nothing_at(last.lines, address)
+    nothing_at(this.lines, address)
+  }
+}
+
+spec fn replaces_no_hours(last: Run, this: Run, address: Address) -> Bool {
+  every reach: work.Reach {
+    tally(work.replaced(work_in(last.lines), work_in(this.lines), address, reach), :hours) == 0
   }
 }
 

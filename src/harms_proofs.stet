@@ -113,7 +113,7 @@ proof fn nothing_without_lines(last: Run, this: Run, address: Address) {
 }
 
 proof fn nothing_at(lines: [Frozen<Line>], address: Address) {
-  require every line in lines { line.address != address }
+  require every line in lines { line.address != address or line.period is not :current }
   claim work.at(own_week(lines), address) == [] and work.at(work_in(lines), address) == []
 
   if lines.last() is some(line) {

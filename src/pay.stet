@@ -50,6 +50,7 @@ pub type Period = current | earlier(Date) | later(Date)
 pub fn period_of(worked: Date, pay_week: Date) -> Period {
   claim (result is :earlier(_)) == (worked.day_number() <= pay_week.day_number() - 7)
   claim (result is :later(_)) == (worked.day_number() > pay_week.day_number())
+  claim if result is :earlier(day) | :later(day) { day == worked }
 
   days_before = time.days_between(worked, pay_week)
   if days_before < 0 {
