@@ -17,6 +17,25 @@ test "a bookmark is saved once, however it's spelled, until it's removed" {
   expect mark("bo", is_marked: false) == ["Ann"] and saved_workers() == ["Ann"]
 }
 
+// Two of each part, so that addresses often differ in just one.
+type Step { parts: [Bool; 4], is_marked: Bool }
+
+test "a save changes just its own bookmark in the file" (steps: List<Step>) {
+  var wanted = List<Address>()
+  for step in steps {
+    [branch, client, worker, kind] = step.parts
+    address = Address { branch: "{branch}", client: "{client}", worker: "{worker}", kind: "{kind}" }
+    if step.is_marked {
+      wanted.push_unique(address)
+    } else {
+      wanted.retain(other => other != address)
+    }
+
+    expect save("marks.json", Change { address, is_marked: step.is_marked }) == wanted
+    expect load("marks.json") == wanted
+  }
+}
+
 test "a file that holds something else is left alone" {
   Fs.files["marks.json"] = copy "pay_week,branch".bytes
   expect saved_workers() fails Unreadable {}

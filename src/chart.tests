@@ -45,6 +45,12 @@ test "negative totals run left from zero, and a cent can still be seen" {
     ]
 }
 
+test "the axis reaches zero when both totals are below it" {
+  lines = drawn(["N,Acme,Ann,Bonus,,,,-50"], ["N,Acme,Ann,Bonus,,,,-100"])
+  expect lines[7].contains("└-100.00 ") and lines[7].ends_with(" 0.00┘")
+  expect lines[6].count("█") == 2 * lines[0].count("█")
+}
+
 test "any amounts can be drawn at any width" (
   last: pay.Amount,
   this: pay.Amount,

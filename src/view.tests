@@ -208,6 +208,13 @@ test "the sentence tells of pay for hours that cancel out" {
     .contains("Pay for hours that cancel out 0.00 → 200.00. Last week,")
 }
 
+test "each end of a move shows all of the other end's lines" {
+  last: List<Text> = ["N,Acme,W1,Basic,,8,15,120", "N,Acme,W1,Basic,,7,15,105"]
+  this: List<Text> = ["N,Bolt,W1,Basic,,6,15,90", "N,Bolt,W1,Basic,,5,15,75"]
+  screen = prose_after("\r{each("", down)}\r\r\r", last, this)
+  for row in last + this { expect screen.contains(row) }
+}
+
 test "many lines scroll" {
   daily = List.filled(20, Text("N,Acme,Ann,Basic,,1,15,15"))
   browser = Browser.new(samples.last_run(daily), samples.this_run(daily))

@@ -1,5 +1,34 @@
 import random
-import ./drawn { Entry }
+import ./drawn
+import ./samples { earlier_week }
+
+fn stories(last: [Text], this: [Text]) -> List<Text> {
+  pairing.pair_up(samples.last_run(last), samples.this_run(this)).map(pair => story(pair))
+}
+
+const basic = "N,Acme,W1,Basic,,40,15,600"
+
+test "neither end of a move is called a starter or a leaver" {
+  expect stories([basic], ["N,Bolt,W1,Basic,,40,16,650"]) == [
+    "Moved to other work, so not a leaver. Hours 40 → 0. "
+      + "Elsewhere, this week's pay at 16.00 was 10.00 over.",
+    "Moved here from other work, so not a starter. Hours 0 → 40, rate 15.00 → 16.00. "
+      + "This week's pay at 16.00 was 10.00 over.",
+  ]
+}
+
+test "the sentence gives an average rate and flat pay, and keeps mistyped back pay apart" {
+  this: List<Text> = [
+    basic,
+    "N,Acme,W1,Basic,,10,20,200",
+    "N,Acme,W1,Basic,,,,50",
+    "N,Acme,W1,Basic,{earlier_week},1,15,150",
+  ]
+  expect stories([basic], this) == [
+    "Hours 40 → 50, rate 15.00 → about 16.00. Flat pay 0.00 → 50.00. "
+      + "Pay for other weeks 0.00 → 150.00.",
+  ]
+}
 
 test "the sentence gives a reason for every cause that's at work in a pair" (seed: u64) {
   var rng = random.new(seed)
