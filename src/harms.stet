@@ -72,7 +72,10 @@ pub proof fn only_what_changed_is_blamed(last: Run, this: Run, address: Address,
   }
 
   if not was_paid(last.lines, address.worker) and not was_paid(this.lines, address.worker) {
+    // Someone with only pay for other weeks has nothing to divide in the last run.
     nothing_at(last.lines, address)
+
+    // Nor have they in this one.
     nothing_at(this.lines, address)
   }
 }
@@ -102,7 +105,6 @@ pub proof fn hours_goes_the_way_of_the_hours(last: Run, this: Run, address: Addr
   claim if tally(after, :hours) > tally(before, :hours) { split.hours >= 0 }
   claim if tally(after, :hours) < tally(before, :hours) { split.hours <= 0 }
 
-  unfold split_at(last, this, address)
   unfold work.under_hours_at(work_in(last.lines), work_in(this.lines), address)
   if tally(basis, :hours) != 0 {
     scaling_keeps_order(tally(basis, :cents), tally(basis, :hours), tally(after, :hours))

@@ -119,7 +119,6 @@ proof fn nothing_at(lines: [Frozen<Line>], address: Address) {
   if lines.last() is some(line) {
     before = lines[..lines.size - 1]
     nothing_at(before, address)
-    work.one_more_line(before, line)
   }
 }
 
