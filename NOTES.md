@@ -2,6 +2,8 @@
 
 ## Open questions
 - Is a pair whose hours were all reversed last week new work? Say that last week Ann has 40 hours at 15.00 at Acme, their reversal, and 40 at 20.00 at Bolt, and this week just 40 at 15.00 at Acme. Reversals are netted, so the program sees a move from 20.00 to 15.00, and puts -200.00 under Rates. But Acme's lines all state one rate, so by rule 5 alone that would be 0.00. I've kept the move, since it's what the files would show without the booking and its reversal.
+- Should a move cover just the hours that moved? Ann goes from 40 to 39.75 hours at 30.00 at Acme, and starts 20 hours at 15.00 at Bolt. All 20 are priced as a move, so Rates has -300.00, where with 40 hours at Acme it has 0.00. The other way round, if she takes all of her 40 hours at 15.00 to a client where she already had one hour at 20.00, the 200.00 is under Hours, though her hours haven't changed. The alternative is to match the hours that she lost with those that she gained, and price only those at the old rate.
+- What's the old rate when a reversal is at another rate than the hours that remain? Last week's -40 hours at 15.00 and 41 at 20.00 average 220.00 an hour, so this week's 40 at 20.00 show Hours +8,580.00 and Rates -8,000.00. Such an average can even be negative. The alternative is to average only the hours that were booked, and put the rest under Rates.
 
 ## Rules that must always hold
 1. At every level, the causes add up to the difference to the cent.
@@ -13,7 +15,7 @@
 7. A bookmark that I can see is saved, and my pay files are never changed.
 8. A row or a call never names a cause that's 0.00 there, or that went the other way from its change.
 9. Every row or call that changed names a cause.
-10. More hours in a pair never take pay away under Hours, and fewer never add any, beyond payroll's own rounding or unless its rate is negative.
+10. Unless a pair's old or new rate is negative, more hours never take pay away under Hours, and fewer never add any, beyond payroll's own rounding.
 
 ## Other rules
 - A pair's several lines in one run are added up, and reversals are netted. If they have different rates, the pair's rate is their average, so a shift of hours between those rates shows under Rates. If their hours cancel out, whatever pay is left is under Rates, in either run.

@@ -83,27 +83,28 @@ These hold for any lines, once they've been read and the comparison has been acc
 - Each branch, client, worker and kind of pay that's on a line makes just one pair, which has exactly the lines for it.
 - Someone with a line in either run for a week before this one has nothing under Starters, and someone with a line for this week or a later one has nothing under Leavers, whatever their clients. A real starter's or leaver's pay for the run's own week is all under that cause.
 - Everyone else's change is divided between Hours and Rates, to the cent, by the rule in src/work.stet. That covers which lines are flagged, hours and a rate that both moved, and a mover's old rate.
-- A pair whose hours didn't change has nothing under Hours. If they did, it had hours last week, and its hours in both weeks all state one rate, Rates has nothing but its flat pay and what its flagged lines paid over or under.
+- A pair whose hours didn't change has nothing under Hours. If they did, it isn't where a worker moved to, and its hours in both weeks all state one rate, Rates is just the change in its flat pay and in what its flagged lines paid over or under. A starter or a leaver has nothing under Rates.
+- A pair's Hours is never negative if its hours rose, or positive if they fell. That leaves out a pair whose old or new rate averages less than zero, and one whose hours in both weeks all state one rate, which keeps payroll's own rounding.
 - If amounts that should be hours × rate are mistyped by more than a cent, Hours doesn't move at any level. That leaves out a line that's just a cent out, which is taken as paid.
 - Adding, removing or changing pay for other weeks moves none of the other four causes at any level, as long as the files still show the same people on the books.
 - Every figure of a row is the total of the level that it opens. A cause lists exactly the rows in which it's at work, each once and the largest first, and they add up to that cause.
-- The totals and rows that are kept for the screen are always those of the level and the cause that are open, and each call has its own pair. Drawing them is only tested.
+- The totals and rows that are kept for the screen are always those of the level and the cause that are open, and each call has its own pair. Drawing them, and which level or cause a key leads to, are only tested.
 - Given the five causes of a row or a call, the word for Mostly is just as described above. So whatever changed names a cause, and never one that's 0.00 there or that went the other way. Putting that word beside the right row or call is only tested.
 - The bookmarks on the screen are only ever set to what a load or a successful save has returned, and adding or removing one leaves the rest of the list alone. That the file really holds them is only tested.
 
 ## What's only tested
 
-- Reading the files and matching names, and that ordinary runs are accepted.
+- Reading the files, matching names, finding a worker's name and phone number, and that ordinary runs are accepted.
 - That the rule for Hours and Rates is the one described here. Every cause at every level is compared with a plain model, on drawn runs.
 - The screen and the keys. After each key of a drawn walk, the heading, the chart's figures, the rows, the calls and the numbers of a pair's lines are compared with that model.
 - The chart's bars, the sentence above a pair's lines, and the lines that are shown from the other end of a move.
-- That a saved bookmark survives a kill, a failing disk and a second window, and that a pay file is refused as a bookmarks file.
-- Two runs of 100,000 lines each, which open in about half a second and take about 250 MB.
+- That a saved bookmark survives a kill, a failing disk and a second window, that a save changes no other bookmark in the file, that one isn't still shown after a failed removal has taken it from the file, and that a pay file is refused as a bookmarks file.
+- Two runs of 100,000 lines each. Measured by hand, they open in under a second and take about 220 MB, or 400 MB if every worker has a name and has moved.
 
 The limits in package.stet are checked at run time. They let the program read the two pay files and write only its bookmarks. Sums are checked for overflow at run time too.
 
 ## The code
 
-In src/, `pay_file` reads a run, `pairing` pairs the lines, `ties` finds who is on the books by their pay for other weeks, `bridge` divides each pair's change, and `drill` adds those up. `browser` holds where the user is, the three views and `chart` draw it, and only `main` and `bookmarks` touch files.
+In src/, `pay_file` reads a run, `pairing` pairs the lines, `ties` finds who is on the books by their pay for other weeks, `bridge` divides each pair's change, and `drill` adds those up. `browser` holds where the user is, the three views and `chart` draw it, `contacts` finds each worker's name and number, and only `main` and `bookmarks` touch files.
 
 `work` states the rule for Hours and `harms` what must never happen, and neither of them runs. The plain model is model.tests, and the drawn walk is screen.tests.
