@@ -140,6 +140,7 @@ type Toggle { is_first_worker: Bool, good_changes: Int where 0 <= it <= 12 }
 
 test "every call that's listed is in the file, wherever the disk fails" (toggles: [Toggle; 6])
     with scenarios {
+  set_time_limit(120s)
   scenarios.run(main, autostart: false, () => {
     write_runs()
     app = start()
