@@ -242,3 +242,17 @@ test "each end of a move has the line at the other end, and no back pay" {
   expect pairs[0].move is some(:went_to(to)) and to.lines.map(line => line.amount) == [800]
   expect pairs[1].move is some(:came_from(from)) and from.lines.map(line => line.amount) == [600]
 }
+
+test "a reversal at another rate leaves the rate that was booked" {
+  expect paired(
+    ["North,Acme,W1,Basic,,-40,15,-600", "North,Acme,W1,Basic,,41,20,820"],
+    [
+      "North,Acme,W1,Basic,,40,20,800", "North,Acme,W1,Overtime,,-40,20,-800",
+      "North,Acme,W1,Overtime,,41,15,615",
+    ],
+  )
+    == [
+      "north acme w1 basic: hours 780.00, rates -200.00",
+      "north acme w1 overtime: hours 15.00, rates -200.00",
+    ]
+}
