@@ -3,7 +3,6 @@
 ## Open questions
 - Is a pair whose hours were all reversed last week new work? Say that last week Ann has 40 hours at 15.00 at Acme, their reversal, and 40 at 20.00 at Bolt, and this week just 40 at 15.00 at Acme. Reversals are netted, so the program sees a move from 20.00 to 15.00, and puts -200.00 under Rates. But Acme's lines all state one rate, so by rule 5 alone that would be 0.00. I've kept the move, since it's what the files would show without the booking and its reversal.
 - Should a move cover just the hours that moved? Ann goes from 40 to 39.75 hours at 30.00 at Acme, and starts 20 hours at 15.00 at Bolt. All 20 are priced as a move, so Rates has -300.00, where with 40 hours at Acme it has 0.00. The other way round, if she takes all of her 40 hours at 15.00 to a client where she already had one hour at 20.00, the 200.00 is under Hours, though her hours haven't changed. The alternative is to match the hours that she lost with those that she gained, and price only those at the old rate.
-- What's the old rate when a reversal is at another rate than the hours that remain? Last week's -40 hours at 15.00 and 41 at 20.00 average 220.00 an hour, so this week's 40 at 20.00 show Hours +8,580.00 and Rates -8,000.00. Such an average can even be negative. The alternative is to average only the hours that were booked, and put the rest under Rates.
 
 ## Rules that must always hold
 1. At every level, the causes add up to the difference to the cent.
@@ -16,21 +15,24 @@
 8. A row or a call never names a cause that's 0.00 there, or that went the other way from its change.
 9. Every row or call that changed names a cause.
 10. Unless a pair's old or new rate is negative, more hours never take pay away under Hours, and fewer never add any, beyond payroll's own rounding.
+11. If a worker's lines all state rates, no hour of theirs is priced above the highest or below the lowest, but for rounding.
 
 ## Other rules
-- A pair's several lines in one run are added up, and reversals are netted. If they have different rates, the pair's rate is their average, so a shift of hours between those rates shows under Rates. If their hours cancel out, whatever pay is left is under Rates, in either run.
+- A pair's hours in one run are netted at each stated rate. Its rate is the average over the rates that still have positive hours, and the lines with positive hours that state none, so a shift of hours between those rates shows under Rates. If there are none, it's the average of the reversals that are left.
+- Apart from a move, Hours is the change in net hours at the old rate, or at this week's if the pair's net hours last week were 0. What's due beyond the net hours at the pair's rate is under Rates, in either run, and the sentence calls it pay for hours that cancel out.
 - The branch is part of a pair too, so that each branch's totals match the files. A client that goes to another branch looks like a move, and keeps its own old rate.
 - A mover's old rate is the average of their work of the same kind that lost hours. New work that replaces none, such as a first overtime line, is all Hours unless it's flagged.
 - Hours at the old rate, and a line's hours × rate, are rounded to the nearest cent, with a half going away from zero. If the old work and this week's all state one rate, the hours are worth what was due for them, so payroll's own rounding stays under Hours.
+- A pair with a reversal in either week is priced by its stated rates exactly, and any other by what was due over its hours. Work that begins or ends is worth what was due for it, unless a reversal is left at another rate.
 - Any line for another week shows that a worker is on the books then, even a reversal or a line for nothing. It counts by the week that it pays for, so if the runs are a fortnight apart, an advance for the week between them is pay for a week before this one.
 - Someone who has only pay for other weeks is neither a starter nor a leaver.
 - The totals use the amounts as paid. A line whose amount is more than a cent from hours × rate is flagged. Hours is what it would be if that line had paid hours × rate, rounded to the cent, and the rest is under Rates. A starter's or leaver's flagged line is wholly under Starters or Leavers, and flagged pay for another week under Corrections.
-- A line within a cent of hours × rate isn't mistyped. It's taken as paid, so its cent is part of the old rate, and is scaled with the hours if they and the rate both change.
+- A line within a cent of hours × rate isn't mistyped. It's taken as paid, so unless the pair has a reversal its cent is part of the old rate, and is scaled with the hours if they and the rate both change.
 - The sentence above a pair's lines says how much its flagged lines for each run's own week were over or under, netted for each stated rate. It gives a rate as "about" so much only for an average of several rates, or where a line states none.
 - Workers, clients, branches and kinds are matched ignoring case and the spaces around them. The ids 007 and 7 are different workers.
 - A worker's name and phone number each come from the first of their lines in this run that gives one, at any client, or else from the last run.
 - A file with any line that can't be read is refused whole, and so are a file with no lines and two files for the same week. Runs that aren't seven days apart get a warning.
-- An amount must be within a billion, and hours and rates within a million. A comparison is refused if a pair's hours come to over a billion at its old rate, or if hours × rate over all the lines is too much to add up (ten quadrillion).
+- An amount must be within a billion, and hours and rates within a million. A comparison is refused if a pair's hours come to over a billion at the rate that prices them, or if hours × rate over all the lines is too much to add up (ten quadrillion).
 - A cause lists every row in which it's at work, even if it nets to zero there, with the largest first.
 - A bookmark whose lines have gone from the files stays in the call list until it's removed. What another window adds or removes shows when this one next saves or starts.
 - If removing a bookmark fails, a notice says so, and the file is read again to see whether it has gone. If that fails too, the list stays as it was.

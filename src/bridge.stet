@@ -130,38 +130,26 @@ fn change_from_hours(last: Side, this: Side, basis: Side) -> Money {
 
   if this.hours == last.hours { return 0 }
 
-  // Hours that were reversed and booked at another rate leave pay that isn't for any hours.
-  is_repricing = last.hours == 0 and not have_one_rate(last, this)
-  at_old_rate(this, basis) - if is_repricing { 0 } else { last.hourly_pay }
-}
-
-// If so, payroll's own rounding stays under Hours, and leaves no stray cent under Rates.
-fn have_one_rate(a: Side, b: Side) -> Bool { a.rates is :steady(_) and a.rates == b.rates }
-
-// Returns what this week's hours would have cost at the old rate.
-fn at_old_rate(this: Side, basis: Side) -> Money {
-  claim if succeeds {
-    result.units == work.at_old_rate(work_in(this.lines), work_in(basis.lines))
+  // At one stated rate, payroll's own rounding stays under Hours, and leaves no stray cent.
+  is_move = last.hours == 0 and basis.hours != 0
+  if last.rates.plus(this.rates).plus(basis.rates) is :steady(_) {
+    return this.hourly_pay - last.hourly_pay
   }
 
-  if have_one_rate(basis, this) { return this.hourly_pay }
-
-  // With no old rate to compare, new work is all hours.
-  if basis.hours == 0 { return this.hourly_pay }
-
-  Amount.of(scaled(basis.hourly_pay, this.hours, basis.hours) else fail RateTooHigh {})
-    else fail RateTooHigh {}
+  cents: Money? = if is_move { basis.rate().cost_of(this.hours) } else { at_own_rate(last, this) }
+  cents else fail RateTooHigh {}
 }
 
-// Returns `cost` × `to` / `from`, to the nearest cent.
-fn scaled(cost: Money, to: Hours, from: Hours) -> Money? {
-  claim if result is some(cents) {
-    cents.units == pay.rounded(cost.units * to.units, from.units)
+// Returns the change in hours at the old rate, or at this week's if there were no hours last week.
+fn at_own_rate(last: Side, this: Side) -> Money? {
+  if last.hours == 0 or this.hours == 0 {
+    return (try this.pay_for_net_hours()) - (try last.pay_for_net_hours())
   }
 
-  // Reversals can make `from` negative, and the prover only knows `mul_div` for a positive divisor.
-  (top, bottom) = if from < 0 { (-to.units, -from.units) } else { (to.units, from.units) }
-  found = try cost.mul_div(top, bottom, :half_up)
-  proof pay.is_rounded(cost.units * top, bottom, found.units)
-  found
+  if last.has_reversal() or this.has_reversal() {
+    return try last.rate().cost_of(this.hours - last.hours)
+  }
+
+  at_old_rate = try Amount.of(try pay.pro_rata(last.hourly_pay, this.hours, last.hours))
+  at_old_rate - last.hourly_pay
 }

@@ -44,6 +44,26 @@ test "several lines on a side are added up" {
   expect causes([",40,15,600"], [",40,15,600", ",-40,15,-600", ",38,15,570"]) == "hours -30.00"
 }
 
+test "the rate is the average of the rates that still have hours, once each is netted" {
+  expect causes([",40,15,600", ",-40,15,-600", ",40,20,800"], [",30,20,600"]) == "hours -200.00"
+  expect causes([",30,15,450", ",-20,15,-300", ",10,21,210", ",-5,30,-150"], [",25,18,450"])
+    == "hours 180.00, rates 60.00"
+  expect causes([",-40,15,-600", ",10,20,200"], []) == "hours 600.00, rates -200.00"
+}
+
+test "a line that states no rate counts if its own hours are positive" {
+  expect causes([",-40,,-600", ",41,,820"], [",40,20,800"]) == "hours 780.00, rates -200.00"
+}
+
+test "if no hours are still booked, the rate is the average of the reversals" {
+  expect causes([",-10,15,-150", ",-10,,-210"], [",5,30,150"]) == "hours 450.00, rates 60.00"
+}
+
+test "payroll's rounding isn't a rate, however little a reversal leaves" {
+  expect causes([",40,15.33,613.20", ",-39.99,15.33,-613.05"], [",40.01,16,640.16"])
+    == "hours 613.20, rates 26.81"
+}
+
 test "a mistyped amount shows up under rates" {
   expect causes([",40,15,600"], [",41,15,6150"]) == "hours 15.00, rates 5535.00"
   expect causes([",40,15,60"], []) == "hours -600.00, rates 540.00"
@@ -77,4 +97,5 @@ test "back pay is a correction, even for a starter or a leaver" {
 
 test "an absurd rate is refused" {
   expect causes([",0.0001,,1000000000"], [",{each(1, 1000000)},,1"]) fails RateTooHigh {}
+  expect causes([], [",0.0001,,1000000000", ",-1000000,15,-15000000"]) fails RateTooHigh {}
 }

@@ -62,12 +62,13 @@ fn Runs.causes_at(self, address: [Text]) -> List<Int> {
   if not before.has(worker) { return [own_week, 0, 0, 0, corrections] }
   if not onward.has(worker) { return [0, own_week, 0, 0, corrections] }
 
-  hours = if quarters(this) == quarters(last) {
-    0
-  } else if quarters(last) == 0 and not is_one_rate(work(last + this)) {
-    at_old_rate(work(this), @old_work(address))
+  basis = @old_work(address)
+  hours = if quarters(last) == 0
+      and quarters(basis) != 0
+      and not is_one_rate(work(last + this) + basis) {
+    at_rate_of(basis, quarters(this))
   } else {
-    at_old_rate(work(this), @old_work(address)) - due(work(last))
+    at_own_rate(work(last), work(this))
   }
 
   [0, 0, hours, own_week - hours, corrections]
@@ -92,12 +93,49 @@ fn is_one_rate(entries: [Entry]) -> Bool {
   entries.all(entry => not entry.omits_rate and entry.rate == entries[0].rate)
 }
 
-fn at_old_rate(this: [Entry], before: [Entry]) -> Int {
-  if (not this.is_empty() and is_one_rate(this + before)) or quarters(before) == 0 {
-    return due(this)
+// Returns Hours for a pair with this work, apart from any move.
+fn at_own_rate(last: [Entry], this: [Entry]) -> Int {
+  if quarters(this) == quarters(last) { return 0 }
+  if is_one_rate(last + this) { return due(this) - due(last) }
+  if quarters(last) == 0 { return for_net_hours(this) }
+  if quarters(this) == 0 { return -for_net_hours(last) }
+  if (last + this).any(entry => entry.quarter_hours < 0) {
+    at_rate_of(last, quarters(this) - quarters(last))
+  } else {
+    nearest(due(last) * quarters(this), quarters(last)) - due(last)
   }
+}
 
-  (top, bottom) = (due(before) * quarters(this), quarters(before))
+fn for_net_hours(week: [Entry]) -> Int {
+  if quarters(counted(week)) == quarters(week) {
+    due(week)
+  } else {
+    at_rate_of(week, quarters(week))
+  }
+}
+
+// Returns the lines of one week's work that its rate is the average of.
+fn counted(week: [Entry]) -> List<Entry> {
+  booked = week.filter(entry => net_quarters(week, entry) > 0)
+  if booked.is_empty() { week.filter(entry => net_quarters(week, entry) < 0) } else { booked }
+}
+
+fn net_quarters(week: [Entry], entry: Entry) -> Int {
+  if entry.omits_rate { return entry.quarter_hours }
+  quarters(week.filter(other => is_one_rate([entry, other])))
+}
+
+fn at_rate_of(week: [Entry], quarter_hours: Int) -> Int {
+  quarter_cents = counted(week).sum(entry => if entry.omits_rate {
+    4 * entry.amount().units
+  } else {
+    Int(entry.quarter_hours) * entry.rate_cents()
+  })
+
+  nearest(quarter_cents * quarter_hours, 4 * quarters(counted(week)))
+}
+
+fn nearest(top: Int, bottom: Int) -> Int {
   top.sign() * bottom.sign() * ((2 * top.abs() + bottom.abs()) / (2 * bottom.abs()))
 }
 

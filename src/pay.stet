@@ -80,6 +80,9 @@ pub data Line {
 
 pub fn Line.is_correction(self) -> Bool { @period is not :current }
 
+// Whether the line has hours for its run's own week.
+pub fn Line.is_work(self) -> Bool { @period is :current and @hours != 0 }
+
 // Returns a day in the week that the line pays for, if that isn't its run's own.
 pub fn Line.other_week(self) -> Date? {
   match @period {
@@ -105,6 +108,22 @@ pub proof fn is_rounded(top: Int, bottom: Int, nearest: Int) {
   }
 
   claim nearest == rounded(top, bottom)
+}
+
+// Returns `value` × `to` / `from`, to the nearest whole number.
+pub fn scaled(value: i128, to: i128, from: i128) -> i128? {
+  claim if result is some(found) { found == rounded(value * to, from) }
+
+  // Reversals can make `from` negative, and the prover only knows `mul_div` for a positive divisor.
+  (top, bottom) = if from < 0 { (-to, -from) } else { (to, from) }
+  found = try value.mul_div(top, bottom, :half_up)
+  proof is_rounded(value * top, bottom, found)
+  found
+}
+
+// Returns what `to` hours cost, to the nearest cent, if `from` hours cost `cost`.
+pub fn pro_rata(cost: Money, to: Hours, from: Hours) -> Money? {
+  Money.units(try Int.of(try scaled(cost.units, to.units, from.units)))
 }
 
 // What the claims take a line to be worth: its hours × rate if it's more than a cent from that.

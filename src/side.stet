@@ -1,9 +1,7 @@
 // Some lines from one run, and what they add up to.
-import ./pay { Hours, Line, LineRate, Money }
+import ./blend { Blend, Rates }
+import ./pay { Hours, Line, LineRate, Money, Rate }
 import ./work { is_all_at, own_week, tally, work_in }
-
-// Whether every line with hours states one and the same rate.
-pub type Rates = no_hours | steady(LineRate) | mixed
 
 // Pay for any week but the run's own is only in `corrections`.
 pub type Side {
@@ -57,7 +55,7 @@ pub fn Side.add(edit self, take line: Frozen<Line>) {
     due = line.due()
     @hourly_pay += due
     @overpaid += line.amount - due
-    @rates = @rates.with_line(line)
+    @rates = @rates.plus(Rates.of_line(line))
   }
 
   @lines.push(line)
@@ -67,7 +65,36 @@ pub fn Side.own_week(self) -> Money { @hourly_pay + @overpaid + @flat_pay }
 
 pub fn Side.total(self) -> Money { @own_week() + @corrections }
 
-fn Rates.with_line(self, line: Line) -> Rates {
-  rate = line.rate else return :mixed
-  if self is :no_hours or self == :steady(rate) { :steady(rate) } else { :mixed }
+pub fn Side.has_reversal(self) -> Bool { @lines.any(line => line.is_work() and line.hours < 0) }
+
+// Returns the hours that give the side its rate. They're those that are still booked once each
+// stated rate's reversals are netted, or if there are none, the reversals.
+pub fn Side.rate(self) -> Blend {
+  var net_hours = Map<Rate, Hours>()
+  for line in @lines {
+    if line.is_work() and line.rate is some(rate) { net_hours.get_or_insert(rate, 0) += line.hours }
+  }
+
+  var booked = Blend {}, reversed = Blend {}
+  for line in @lines {
+    if not line.is_work() { continue }
+    net: Hours = if line.rate is some(rate) {
+      net_hours.get(rate) else panic("it was added above")
+    } else {
+      line.hours
+    }
+
+    if net > 0 { booked = booked.plus(Blend.of_line(line.value)) }
+    if net < 0 { reversed = reversed.plus(Blend.of_line(line.value)) }
+  }
+
+  if booked.hours > 0 { booked } else { reversed }
+}
+
+// Returns the part of `hourly_pay` that's for the net hours. The rest comes of reversing hours at
+// one rate and booking them at another. It's none if the rate is absurd.
+pub fn Side.pay_for_net_hours(self) -> Money? {
+  if @hours == 0 { return 0 }
+  rate = @rate()
+  if rate.hours == @hours { @hourly_pay } else { try rate.cost_of(@hours) }
 }

@@ -1,4 +1,5 @@
 // The names and sentences on the screen.
+import ./blend { Blend }
 import ./bridge { Bridge, Cause }
 import ./contacts { Contacts }
 import ./drill { Level }
@@ -78,7 +79,7 @@ pub fn story(pair: Pair) -> Text {
     slips("Last week's pay", pair.last),
     slips("This week's pay", pair.this),
     slips_elsewhere(pair.move),
-    from_and_to("Pay for hours that cancel out", left_over(pair.last), left_over(pair.this)),
+    cancelled_hours(pair),
     from_and_to("Flat pay", pair.last.flat_pay, pair.this.flat_pay),
     from_and_to("Pay for other weeks", pair.last.corrections, pair.this.corrections),
   ]
@@ -132,8 +133,15 @@ fn hours_and_rate(pair: Pair) -> Text {
 
 // Returns none if there are no hours.
 fn rate_of(side: Side) -> Text? {
-  average = try side.hourly_pay.mul_div(10_000, side.hours.units, :half_up)
-  if side.rates is :steady(rate) { figures.rate(rate) } else { "about {figures.money(average)}" }
+  if side.hours == 0 { return none }
+  rate = side.rate()
+  as_paid = Blend { ..rate, worth: i128(side.hourly_pay.units) * 1_000_000 }
+  rate_text(if side.has_reversal() { rate } else { as_paid })
+}
+
+fn rate_text(blend: Blend) -> Text {
+  if blend.rates is :steady(rate) { return figures.rate(rate) }
+  "about {figures.money(blend.per_hour())}"
 }
 
 // Says how far over or under the flagged lines were, at each rate that they state.
@@ -163,9 +171,15 @@ fn over_or_under(excess: Money) -> Text {
   "was {figures.money(excess.abs())} {if excess > 0 { "over" } else { "under" }}"
 }
 
-fn left_over(side: Side) -> Money {
-  if side.hours == 0 { side.hourly_pay } else { 0 }
+fn cancelled_hours(pair: Pair) -> Text {
+  what = "Pay for hours that cancel out"
+  (some(last), some(this)) = (left_over(pair.last), left_over(pair.this))
+    else return "{what} is at a rate that's too high to be real."
+
+  from_and_to(what, last, this)
 }
+
+fn left_over(side: Side) -> Money? { side.hourly_pay - (try side.pay_for_net_hours()) }
 
 fn from_and_to(what: Str, last: Money, this: Money) -> Text {
   if last == 0 and this == 0 { "" } else { "{what} {figures.money(last)} → {figures.money(this)}." }

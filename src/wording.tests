@@ -30,6 +30,28 @@ test "the sentence gives an average rate and flat pay, and keeps mistyped back p
   ]
 }
 
+test "the sentence gives the rate that was booked, and what a reversal at another rate left" {
+  expect stories(
+    ["N,Acme,W1,Basic,,-40,15,-600", "N,Acme,W1,Basic,,41,20,820"],
+    [
+      "N,Acme,W1,Basic,,40,20,800", "N,Acme,W1,Overtime,,-40,20,-800",
+      "N,Acme,W1,Overtime,,41,15,615",
+    ],
+  )
+    == [
+      "Hours 1 → 40, rate 20.00 → 20.00. Pay for hours that cancel out 200.00 → 0.00.",
+      "New here, but had other pay last week, so not a starter. Hours 0 → 1. "
+        + "Pay for hours that cancel out 0.00 → -200.00.",
+    ]
+}
+
+test "an absurd rate that prices no hours still gets a sentence" {
+  absurd: List<Text> = [
+    "N,Acme,W1,Basic,,0.0001,,1000000000", "N,Acme,W1,Basic,,-1000000,1,-1000000",
+  ]
+  expect stories(absurd, absurd)[0].ends_with("cancel out is at a rate that's too high to be real.")
+}
+
 test "the sentence gives a reason for every cause that's at work in a pair" (seed: u64) {
   var rng = random.new(seed)
   last = drawn.busy_run(edit rng)
