@@ -256,3 +256,17 @@ test "a reversal at another rate leaves the rate that was booked" {
       "north acme w1 overtime: hours 15.00, rates -200.00",
     ]
 }
+
+test "hours move to a client that the worker already had" {
+  expect paired(
+    ["North,Acme,W1,Basic,,24,15,360", "North,Bolt,W1,Basic,,16,20,320"],
+    ["North,Bolt,W1,Basic,,40,20,800"],
+  ) == ["north acme w1 basic: hours -360.00", "north bolt w1 basic: hours 360.00, rates 120.00"]
+}
+
+test "only the hours that were lost move" {
+  expect paired(
+    ["North,Acme,W1,Basic,,40,30,1200"],
+    ["North,Acme,W1,Basic,,39.75,30,1192.50", "North,Bolt,W1,Basic,,20,15,300"],
+  ) == ["north acme w1 basic: hours -7.50", "north bolt w1 basic: hours 303.75, rates -3.75"]
+}
