@@ -38,3 +38,39 @@ test "no hour is priced above a worker's highest rate or below their lowest" (se
     expect_prices_were_paid(last, drawn.busy_run(edit rng))
   }
 }
+
+// Adds lines to this run, so that each worker has last week's hours of each kind.
+fn with_same_hours(last: [Entry], this: [Entry], edit rng: random.Rng) -> List<Entry> {
+  var all = copy this
+  for entry in last + this {
+    (worker, kind) = (entry.trail()[2], entry.trail()[3])
+    loop {
+      missing = quarters(work_of(last, worker, kind)) - quarters(work_of(all, worker, kind))
+      if missing == 0 { break }
+      all.push(Entry {
+        ..drawn.busy_run(edit rng)[0],
+        worker: entry.worker,
+        kind: entry.kind,
+        has_work_day: false,
+        quarter_hours: i8(missing.clamp(-127, 127)),
+        odd_cents: none,
+      })
+    }
+  }
+
+  all
+}
+
+fn quarters(entries: [Entry]) -> Int { entries.sum(entry => Int(entry.quarter_hours)) }
+
+test "a worker whose total hours didn't change has nothing under Hours" (seed: u64) {
+  var rng = random.new(seed)
+  last = drawn.busy_run(edit rng)
+  unbalanced = drawn.busy_run(edit rng)
+  this = with_same_hours(last, unbalanced, edit rng)
+  pairs = drawn.pairs_of(last, this)
+  for (worker, kind), own in pairs.group_by(pair => (pair.address.worker, pair.address.kind)) {
+    rounding = cents_per_line * work_of(last + this, worker, kind).size
+    expect own.sum(pair => pair.bridge.hours.units).abs() <= rounding
+  }
+}
