@@ -1,28 +1,31 @@
 # Notes
 
 ## Open questions
-- Is a pair whose hours were all reversed last week new work? Say that last week Ann has 40 hours at 15.00 at Acme, their reversal, and 40 at 20.00 at Bolt, and this week just 40 at 15.00 at Acme. Reversals are netted, so the program sees a move from 20.00 to 15.00, and puts -200.00 under Rates. But Acme's lines all state one rate, so by rule 5 alone that would be 0.00. I've kept the move, since it's what the files would show without the booking and its reversal.
-- Should a move cover just the hours that moved? Ann goes from 40 to 39.75 hours at 30.00 at Acme, and starts 20 hours at 15.00 at Bolt. All 20 are priced as a move, so Rates has -300.00, where with 40 hours at Acme it has 0.00. The other way round, if she takes all of her 40 hours at 15.00 to a client where she already had one hour at 20.00, the 200.00 is under Hours, though her hours haven't changed. The alternative is to match the hours that she lost with those that she gained, and price only those at the old rate.
+- Does a pair have an old rate if last week's hours were reversed at one rate and booked again at another? With -40 hours at 15.00 and 40 at 20.00, one rate still has positive hours, but the net hours are 0. I've taken it that the pair had no hours, so this week's 5 at 22.00 are Hours +110.00, and not +100.00.
 
 ## Rules that must always hold
 1. At every level, the causes add up to the difference to the cent.
 2. No pay line is lost or counted twice: the totals at every level are those of the two files.
 3. A worker who moved between clients is never counted as an agency starter or leaver. Nobody whom the files show working before this week is a starter, and nobody whom they show paid for this week or later is a leaver.
 4. Pay for another week is wholly a correction. It never adds to the hours worked or gives an old rate, and apart from showing who is on the books it changes no other cause.
-5. If a pair's hours didn't change, nothing in it is blamed on hours. If only its hours changed, at one stated rate, nothing is blamed on rates but a mistyped amount.
+5. If a pair's hours didn't change, nothing in it is blamed on hours. If only its hours changed, at one stated rate, and none moved in from another rate, nothing is blamed on rates but a mistyped amount.
 6. Mistyping the amount on a line with hours and a rate never moves Hours by more than rounding.
 7. A bookmark that I can see is saved, and my pay files are never changed.
 8. A row or a call never names a cause that's 0.00 there, or that went the other way from its change.
 9. Every row or call that changed names a cause.
-10. Unless a pair's old or new rate is negative, more hours never take pay away under Hours, and fewer never add any, beyond payroll's own rounding.
+10. Unless a pair's old or new rate is negative, more hours never take pay away under Hours, and fewer never add any, beyond payroll's own rounding. The old rate of hours that moved in is their givers'.
 11. If a worker's lines all state rates, no hour of theirs is priced above the highest or below the lowest, but for rounding.
+12. If a worker's total hours of one kind of pay didn't change, their Hours for it adds up to 0.00, but for rounding, whatever their clients.
 
 ## Other rules
 - A pair's hours in one run are netted at each stated rate. Its rate is the average over the rates that still have positive hours, and the lines with positive hours that state none, so a shift of hours between those rates shows under Rates. If there are none, it's the average of the reversals that are left.
 - Apart from a move, Hours is the change in net hours at the old rate, or at this week's if the pair's net hours last week were 0. What's due beyond the net hours at the pair's rate is under Rates, in either run, and the sentence calls it pay for hours that cancel out.
 - The branch is part of a pair too, so that each branch's totals match the files. A client that goes to another branch looks like a move, and keeps its own old rate.
-- A mover's old rate is the average of their work of the same kind that lost hours. New work that replaces none, such as a first overtime line, is all Hours unless it's flagged.
-- Hours at the old rate, and a line's hours × rate, are rounded to the nearest cent, with a half going away from zero. If the old work and this week's all state one rate, the hours are worth what was due for them, so payroll's own rounding stays under Hours.
+- A move covers just the hours that moved. For one worker and one kind of pay, the hours that pairs lost are matched with those that others gained, first within each client and then across clients, and the smaller total has moved. Several pairs give or take in proportion to their unmatched hours. A starter's or a leaver's hours don't move.
+- Hours that moved in are priced at the givers' old rates, averaged by the hours given, and the rest of a gain as if there were no move. A pair that fell is priced as if there were no move, so one that fell from 0 gives its hours at this week's rate. New work that replaces none, such as a first overtime line, is all Hours unless it's flagged.
+- Hours that move bring their share of the cents that the givers lost under Hours. Each client's share, and then each pair's, is rounded to a ten-thousandth of an hour and to the cent, so the order of the lines doesn't matter.
+- Every pair with a move shows the lines at its other ends: last week's where the hours came from, and this week's where they went. If an end has no hours in that week, it shows the other week's reversal.
+- Hours at the old rate, and a line's hours × rate, are rounded to the nearest cent, with a half going away from zero. If a pair's work in both weeks, and any hours that moved in, are all at one stated rate, the hours are worth what was due for them, so payroll's own rounding stays under Hours.
 - A pair with a reversal in either week is priced by its stated rates exactly, and any other by what was due over its hours. Work that begins or ends is worth what was due for it, unless a reversal is left at another rate.
 - Any line for another week shows that a worker is on the books then, even a reversal or a line for nothing. It counts by the week that it pays for, so if the runs are a fortnight apart, an advance for the week between them is pay for a week before this one.
 - Someone who has only pay for other weeks is neither a starter nor a leaver.

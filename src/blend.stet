@@ -36,6 +36,12 @@ pub fn Blend.plus(self, other: Blend) -> Blend {
   }
 }
 
+// Returns that many hours at the same rate.
+pub fn Blend.resized(self, hours: Hours) -> Blend {
+  worth = pay.scaled(@worth, hours.units, @hours.units) else panic("a rate has hours, and a range")
+  Blend { hours, worth, rates: @rates }
+}
+
 // Returns what `hours` come to at this rate, to the nearest cent, or none if that's over a billion.
 pub fn Blend.cost_of(self, hours: Hours) -> Amount? {
   require @hours != 0

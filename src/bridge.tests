@@ -13,7 +13,7 @@ fn side_of(lines: [Text]) -> Side {
 
 // Names the causes that aren't zero.
 fn causes(last: [Text], this: [Text], standing: Standing = :stayer) -> Text {
-  found = Bridge.between(side_of(last), side_of(this), standing, side_of(last))
+  found = Bridge.between(side_of(last), side_of(this), standing, Lot {})
   Cause.all
     .filter(cause => found.amount(cause) != 0)
     .map(cause => "{cause.name} {found.amount(cause)}")

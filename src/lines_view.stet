@@ -2,7 +2,7 @@
 import extra/term_ui as ui
 import extra/tui
 import ./browser { Browser }
-import ./pairing { Pair }
+import ./pairing { Pair, Sides }
 import ./pay { Line }
 import ./side { Side }
 import ./styles
@@ -12,11 +12,12 @@ type Item = story | heading(Text) | line(Frozen<Line>) | line_elsewhere(Frozen<L
 
 pub fn show(browser: Browser) {
   pair = browser.pairs[browser.first_pair]
-  items = items_of(pair, browser.last.file_name, browser.this.file_name)
+  elsewhere = pairing.other_ends(browser.pairs.value, pair)
+  items = items_of(pair, elsewhere, browser.last.file_name, browser.this.file_name)
   name = "lines {browser.first_pair}"
   ui.scroll_list(name, items.size, takes_focus: false, at => ui.column(padding: (1, 0), () => {
     match items[at] {
-      :story => ui.text(wording.story(pair))
+      :story => ui.text(wording.story(pair, elsewhere))
       :heading(title) => ui.label(title, style: styles.heading)
       :line(line) => show_line(line.value, "")
       :line_elsewhere(line) =>
@@ -29,22 +30,19 @@ pub fn show(browser: Browser) {
 }
 
 // A mover's other line is under another client, so it's brought here.
-fn items_of(pair: Pair, last_file: Str, this_file: Str) -> List<Item> {
-  var items: List<Item> = [:story]
-  items += section("Last week", last_file, pair.last)
-  if pair.move is some(:came_from(from)) {
-    items += from.lines.map(line => Item.line_elsewhere(line))
-  }
-
-  items += section("This week", this_file, pair.this)
-  if pair.move is some(:went_to(to)) { items += to.lines.map(line => Item.line_elsewhere(line)) }
-  items
+fn items_of(pair: Pair, elsewhere: Sides, last_file: Str, this_file: Str) -> List<Item> {
+  story: List<Item> = [:story]
+  story
+    + section("Last week", last_file, pair.last, elsewhere.last)
+    + section("This week", this_file, pair.this, elsewhere.this)
 }
 
-fn section(week: Str, file_name: Str, side: Side) -> List<Item> {
+fn section(week: Str, file_name: Str, side: Side, elsewhere: Side) -> List<Item> {
   absence = if side.lines.is_empty() { "no line here " } else { "" }
   heading: List<Item> = [:heading("{week}, {absence}in {file_name}")]
-  heading + side.lines.map(line => Item.line(line))
+  heading
+    + side.lines.map(line => Item.line(line))
+    + elsewhere.lines.map(line => Item.line_elsewhere(line))
 }
 
 fn show_line(line: Line, place: Str) {

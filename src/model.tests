@@ -62,31 +62,61 @@ fn Runs.causes_at(self, address: [Text]) -> List<Int> {
   if not before.has(worker) { return [own_week, 0, 0, 0, corrections] }
   if not onward.has(worker) { return [0, own_week, 0, 0, corrections] }
 
-  basis = @old_work(address)
-  hours = if quarters(last) == 0
-      and quarters(basis) != 0
-      and not is_one_rate(work(last + this) + basis) {
-    at_rate_of(basis, quarters(this))
-  } else {
-    at_own_rate(work(last), work(this))
-  }
-
+  hours = @under_hours(address)
   [0, 0, hours, own_week - hours, corrections]
 }
 
-// Returns the lines that give the old rate. For new work, they're the worker's lines of that kind
-// where hours were lost, at the same client or else at any.
-fn Runs.old_work(self, address: [Text]) -> List<Entry> {
-  own = work(under(@last, address))
-  if quarters(own) != 0 or quarters(under(@this, address)) <= 0 { return own }
+// A pair's change in hours, in ten-thousandths, with its Hours apart from any move, and the lines
+// whose rate that's at.
+data Shift { client: Text, hours: Int, cents: Int, basis: List<Entry> }
 
-  lost = work(@last).filter(entry => {
-    place = entry.trail()
-    place[2..] == address[2..] and quarters(under(@this, place)) < quarters(under(@last, place))
-  })
+fn Runs.shift_at(self, address: [Text]) -> Shift {
+  (last, this) = (work(under(@last, address)), work(under(@this, address)))
+  Shift {
+    client: address[1],
+    hours: (quarters(this) - quarters(last)) * 2500,
+    cents: at_own_rate(last, this),
+    basis: counted(if quarters(last) == 0 { this } else { last }),
+  }
+}
 
-  at_client = lost.filter(entry => entry.trail()[1] == address[1])
-  if quarters(at_client) != 0 { at_client } else if quarters(lost) != 0 { lost } else { own }
+fn Runs.under_hours(self, address: [Text]) -> Int {
+  own = @shift_at(address)
+  if own.hours <= 0 { return own.cents }
+
+  shifts = @addresses([]).filter(other => other[2..] == address[2..]).map(other => @shift_at(other))
+  near = shifts.filter(shift => shift.client == own.client)
+  far = shifts.group_by(shift => shift.client).values().map(at_client => netted(at_client))
+  within = min(lost(near), gained(near))
+  across = nearest(min(lost(far), gained(far)) * (gained(near) - within), gained(far))
+  moved = nearest((within + across) * own.hours, gained(near))
+
+  givers = fallen(if across > 0 { near + far } else { near })
+  lines = work(under(@last + @this, address)) + givers.flat_map(giver => giver.basis)
+  if is_one_rate(lines) { return own.cents }
+  nearest((price(near, within) + price(far, across)) * moved, within + across)
+    + nearest(own.cents * (own.hours - moved), own.hours)
+}
+
+// Returns what a client still has to give or take, once its own pairs have been matched.
+fn netted(at_client: [Shift]) -> Shift {
+  hours = at_client.sum(shift => shift.hours)
+  Shift {
+    client: at_client[0].client,
+    hours,
+    cents: price(at_client, hours),
+    basis: fallen(at_client).flat_map(shift => shift.basis),
+  }
+}
+
+fn fallen(shifts: [Shift]) -> List<Shift> { shifts.filter(shift => shift.hours < 0) }
+
+fn lost(shifts: [Shift]) -> Int { shifts.sum(shift => max(-shift.hours, 0)) }
+
+fn gained(shifts: [Shift]) -> Int { shifts.sum(shift => max(shift.hours, 0)) }
+
+fn price(shifts: [Shift], hours: Int) -> Int {
+  nearest(fallen(shifts).sum(shift => -shift.cents) * hours, lost(shifts))
 }
 
 fn is_one_rate(entries: [Entry]) -> Bool {
@@ -136,6 +166,7 @@ fn at_rate_of(week: [Entry], quarter_hours: Int) -> Int {
 }
 
 fn nearest(top: Int, bottom: Int) -> Int {
+  if top == 0 { return 0 }
   top.sign() * bottom.sign() * ((2 * top.abs() + bottom.abs()) / (2 * bottom.abs()))
 }
 

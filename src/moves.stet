@@ -1,89 +1,77 @@
-// Finds the other end of a move: where a worker's hours came from, or where they went.
-//
-// Work that's new this week has no old rate of its own. Comparing it with the work that it replaced
-// keeps a move to a better paid client from looking like extra hours.
-import ./pay { Address }
+// Matches the hours that a worker's pairs lost with those that others of the same kind gained,
+// first within each client, and then across clients.
+import ./pay { Address, Hours, Job, Placement }
+import ./pricing { Lot }
 import ./side { Side }
-import ./work { Pay, Reach, tally, work_in }
 
-// `client` is none for the worker's lines of this kind at any client.
-type Key { worker: Text, kind: Text, client: Text? }
+pub type Flow = inward(Lot) | outward(Hours)
 
-// Lines for the run's own week that have hours, to be looked up by worker and kind of pay.
-pub type Places { sides: Map<Key, Frozen<Side>> = Map() }
+// A pair's part in a move, and whether any of its other ends are at another client.
+pub data Move { flow: Flow, crosses_clients: Bool }
 
-// The work that a pair at this address would find.
-pub spec fn Places.work_near(self, address: Address, reach: Reach) -> [Pay] {
-  client: Text? = if reach is :same_client { address.client } else { none }
-  @work_under(Key { worker: address.worker, kind: address.kind, client })
-}
+// What some pairs lost, and what others gained.
+pub data Pool { lost: Lot = Lot {}, gained: Hours = 0 }
 
-spec fn Places.work_under(self, key: Key) -> [Pay] {
-  if @sides.get(key) is some(found) { work_in(found.lines) } else { [] }
-}
-
-pub fn Places.new() -> Places {
-  claim every address: Address {
-    every reach: Reach { result.work_near(address, reach) == [] }
-  }
-
-  Places {}
-}
-
-pub fn Places.add(edit self, address: Address, side: Side) {
-  claim every other: Address {
-    every reach: Reach {
-      @work_near(other, reach)
-        == (old self).work_near(other, reach)
-          + if reach.joins(address, other) { work_in(side.lines) } else { [] }
-    }
-  }
-
-  [at_client, anywhere] = keys(address)
-  @add_under(at_client, side)
-  @add_under(anywhere, side)
-}
-
-fn Places.add_under(edit self, key: Key, side: Side) {
-  claim @work_under(key) == (old self).work_under(key) + work_in(side.lines)
-  claim every other: Key {
-    other == key or @work_under(other) == (old self).work_under(other)
-  }
-
-  @sides.get_or_insert(key, Frozen.of(Side.new())).edit_value(found => add_work(edit found, side))
-}
-
-fn add_work(edit found: Side, side: Side) {
-  claim work_in(found.lines) == work_in(old found.lines) + work_in(side.lines)
-
-  for at, line in side.lines {
-    invariant work_in(found.lines) == work_in(old found.lines) + work_in(side.lines[..at])
-
-    proof work.one_more_line(found.lines, line)
-    proof work.one_more_line(side.lines[..at], line)
-    if not line.is_correction() and line.hours != 0 { found.add(line) }
+// Returns none if the lost hours are at an absurd rate.
+pub fn Pool.of_pair(last: Side, this: Side) -> Pool? {
+  if this.hours < last.hours {
+    Pool { lost: try Lot.lost(last, this) }
+  } else {
+    Pool { gained: this.hours - last.hours }
   }
 }
 
-// Prefers the same client, so that its lines still pair up if it has gone to another branch.
-pub fn Places.nearest(self, address: Address) -> Frozen<Side>? {
-  spec nearby = @work_near(address, :same_client)
-  spec anywhere = @work_near(address, :any_client)
-  claim (result is none) == (tally(nearby, :hours) == 0 and tally(anywhere, :hours) == 0)
-  claim if result is some(side) {
-    work_in(side.lines) == if tally(nearby, :hours) != 0 { nearby } else { anywhere }
-  }
-
-  for key in keys(address) {
-    if @sides.get(key) is some(found) and found.hours != 0 { return found }
-  }
-
-  none
+pub fn Pool.add(edit self, other: Pool) {
+  @lost = @lost.plus(other.lost)
+  @gained += other.gained
 }
 
-fn keys(address: Address) -> [Key; 2] {
-  [
-    Key { worker: address.worker, kind: address.kind, client: address.client },
-    Key { worker: address.worker, kind: address.kind, client: none },
-  ]
+fn Pool.matched(self) -> Hours { min(@lost.hours(), @gained) }
+
+fn Pool.unmatched(self) -> Pool {
+  Pool { lost: @lost.part(@lost.hours() - @matched()), gained: @gained - @matched() }
+}
+
+pub type Moves { at_client: Map<Placement, Pool>, across_clients: Map<Job, Pool> }
+
+pub fn Moves.new(take at_client: Map<Placement, Pool>) -> Moves {
+  var across_clients = Map<Job, Pool>()
+  for placement, pool in at_client {
+    across_clients.get_or_insert(placement.job, Pool {}).add(pool.unmatched())
+  }
+
+  Moves { at_client, across_clients }
+}
+
+// `change` is the change in hours of the pair at this address.
+pub fn Moves.find(self, address: Address, change: Hours) -> Move? {
+  if change == 0 { return none }
+  placement = address.placement()
+  near = try @at_client.get(placement)
+  far = try @across_clients.get(placement.job)
+  if change > 0 { move_in(change, near, far) } else { move_out(-change, near, far) }
+}
+
+// A client takes its share of what moved across clients, and each pair its share of the client's.
+fn move_in(gain: Hours, near: Pool, far: Pool) -> Move? {
+  across = share(far.matched(), near.unmatched().gained, far.gained)
+  arrived = near.lost.part(near.matched()).plus(far.lost.part(across))
+  hours = share(arrived.hours(), gain, near.gained)
+  if hours == 0 { return none }
+  Move { flow: :inward(arrived.part(hours)), crosses_clients: across > 0 }
+}
+
+fn move_out(loss: Hours, near: Pool, far: Pool) -> Move? {
+  across = share(far.matched(), near.unmatched().lost.hours(), far.lost.hours())
+  hours = share(near.matched() + across, loss, near.lost.hours())
+  if hours == 0 { return none }
+  Move { flow: :outward(hours), crosses_clients: across > 0 }
+}
+
+// Returns `hours` × `part` / `whole`, to the nearest ten-thousandth.
+fn share(hours: Hours, part: Hours, whole: Hours) -> Hours {
+  if part == 0 { return 0 }
+  Hours.units(
+    Int(pay.scaled(hours.units, part.units, whole.units) else panic("the whole has the part"))
+  )
 }

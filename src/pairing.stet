@@ -2,11 +2,12 @@
 part pairing_proofs
 
 import ./bridge { Bridge, Standing }
-import ./moves { Places }
-import ./pay { Address, Line, Money, Run, Trail }
+import ./moves { Move, Moves, Pool }
+import ./pay { Address, Line, Money, Placement, Run, Trail }
+import ./pricing { Lot }
 import ./side { Side }
 import ./ties { Tie, Ties }
-import ./work { Pay, Reach, Tally, own_week, tally, work_in }
+import ./work { own_week, tally, work_in }
 
 // The lines that one worker has for one client and kind of pay. Either side may be empty. The
 // branch is in the address too, so that each branch's totals are those of the files.
@@ -25,13 +26,44 @@ pub fn Pair.latest_line(self) -> Frozen<Line> {
   @this.lines.first() else @last.lines.first() else panic("a pair has a line")
 }
 
-// For a pair that has hours in only one week, the worker's lines elsewhere in the other week.
-pub type Move = came_from(Frozen<Side>) | went_to(Frozen<Side>)
+pub data Sides { last: Side = Side.new(), this: Side = Side.new() }
 
-type Sides { last: Side = Side.new(), this: Side = Side.new() }
+// Returns the lines at the other ends of the pair's move: those that the hours left, or those that
+// they went to. If an end has no hours in that week, it's the other week's reversal that moved
+// them.
+pub fn other_ends(pairs: [Pair], pair: Pair) -> Sides {
+  var found = Sides {}
+  if pair.move is none { return found }
+  for other in pairs {
+    if gives_to(other, pair) {
+      found.add_work(other, is_last_week: other.last.hours != 0)
+    } else if gives_to(pair, other) {
+      found.add_work(other, is_last_week: other.this.hours == 0)
+    }
+  }
 
-// Last week's lines where hours have since fallen, and this week's where they've risen.
-type Shifts { fallen: Places = Places.new(), risen: Places = Places.new() }
+  found
+}
+
+fn gives_to(giver: Pair, taker: Pair) -> Bool {
+  (from, to) = (giver.address, taker.address)
+  giver.move is some(Move { flow: :outward(_), crosses_clients: leaves })
+    and taker.move is some(Move { flow: :inward(_), crosses_clients: arrives })
+    and from.worker == to.worker
+    and from.kind == to.kind
+    and (from.client == to.client or (leaves and arrives))
+}
+
+fn Sides.add_work(edit self, pair: Pair, is_last_week: Bool) {
+  edit found = if is_last_week { @last } else { @this }
+  side = if is_last_week { pair.last } else { pair.this }
+  for line in side.lines {
+    if line.is_work() { found.add(line) }
+  }
+}
+
+// Whom each run pays for its own week, and whom they pay for other weeks.
+type Books { last_workers: Set<Text>, this_workers: Set<Text>, other_weeks: Ties }
 
 pub data RateTooHigh { worker: Text }
 
@@ -184,11 +216,14 @@ pub fn pair_up(last: Run, this: Run) -> List<Pair> {
 
   all_lines = last.lines + this.lines
   check_sums_fit(all_lines)
-  last_workers = workers_in(last.lines)
-  this_workers = workers_in(this.lines)
-  other_weeks = Ties.new(all_lines, this.week)
+  books = Books {
+    last_workers: workers_in(last.lines),
+    this_workers: workers_in(this.lines),
+    other_weeks: Ties.new(all_lines, this.week),
+  }
+
   groups = by_address(last.lines, this.lines)
-  shifts = shifts_in(groups)
+  moves = Moves.new(pools_in(groups, books))
   var pairs = List<Pair>()
   for at, group in groups {
     invariant every pair in pairs { split_of(pair.bridge) == split_at(last, this, pair.address) }
@@ -207,11 +242,9 @@ pub fn pair_up(last: Run, this: Run) -> List<Pair> {
     }
 
     (address, sides) = (group.key, group.value)
-    apparent = standing_of(last_workers.has(address.worker), this_workers.has(address.worker))
-    tie = other_weeks.find(address.worker, apparent)
-    standing = if tie is none { apparent } else { :stayer }
-    pair = explain(address, sides, standing, tie, shifts.move_at(address, sides))
-    proof group_is_priced_by_the_files(groups, at, shifts, last.lines, this.lines)
+    (standing, tie) = books.standing(address.worker)
+    move = moves.find(address, sides.this.hours - sides.last.hours)
+    pair = explain(address, sides, standing, tie, move)
     prove split_of(pair.bridge) == split_at(last, this, address) by {
       unfold split_at(last, this, address)
     }
@@ -238,41 +271,26 @@ fn explain(
   take tie: Tie?,
   take move: Move?,
 ) -> Pair {
-  causes = match move {
-    some(:came_from(elsewhere)) => Bridge.between(sides.last, sides.this, standing, elsewhere.value)
-    else => Bridge.between(sides.last, sides.this, standing, sides.last)
-  } catch _ {
+  moved_in = if move?.flow is some(:inward(lot)) { lot } else { Lot {} }
+  causes = Bridge.between(sides.last, sides.this, standing, moved_in) catch _ {
     fail RateTooHigh { worker: address.worker }
   }
 
   Pair { address, standing, tie, last: sides.last, this: sides.this, move, bridge: causes }
 }
 
-fn shifts_in(groups: [Group]) -> Shifts {
-  claim result.has_fallen_work_of(groups)
-
-  var shifts = Shifts {}
-  for at, group in groups {
-    invariant shifts.has_fallen_work_of(groups[..at])
-
+// A starter's or a leaver's hours aren't priced, so they don't move.
+fn pools_in(groups: [Group], books: Books) -> Map<Placement, Pool> {
+  var pools = Map<Placement, Pool>()
+  for group in groups {
     (address, sides) = (group.key, group.value)
-    if sides.this.hours < sides.last.hours { shifts.fallen.add(address, sides.last) }
-    if sides.this.hours > sides.last.hours { shifts.risen.add(address, sides.this) }
+    if sides.this.hours == sides.last.hours { continue }
+    if books.standing(address.worker).0 is not :stayer { continue }
+    pool = Pool.of_pair(sides.last, sides.this) else fail RateTooHigh { worker: address.worker }
+    pools.get_or_insert(address.placement(), Pool {}).add(pool)
   }
 
-  shifts
-}
-
-fn Shifts.move_at(self, address: Address, sides: Sides) -> Move? {
-  claim @old_work(address, sides)
-    == work_in(if result is some(:came_from(from)) { from.lines } else { sides.last.lines })
-
-  if sides.last.hours == 0 and sides.this.hours > 0 {
-    return :came_from(try @fallen.nearest(address))
-  }
-
-  if sides.this.hours == 0 and sides.last.hours > 0 { return :went_to(try @risen.nearest(address)) }
-  none
+  pools
 }
 
 fn by_address(last: [Frozen<Line>], this: [Frozen<Line>]) -> List<Group> {
@@ -336,6 +354,12 @@ fn workers_in(lines: [Frozen<Line>]) -> Set<Text> {
   }
 
   workers
+}
+
+fn Books.standing(self, worker: Text) -> (Standing, Tie?) {
+  apparent = standing_of(@last_workers.has(worker), @this_workers.has(worker))
+  tie = @other_weeks.find(worker, apparent)
+  (if tie is none { apparent } else { :stayer }, tie)
 }
 
 // Someone who has only pay for other weeks is neither a starter nor a leaver.

@@ -195,21 +195,21 @@ test "a client that goes to another branch keeps its own old rate" {
     ]
 }
 
-test "a client with no hours last week gives no old rate, even if hours are now taken back there" {
+test "a pair with no hours last week gives those that are now taken back, at this week's rate" {
   expect paired(
     [
       "North,Bolt,Ann,Basic,,20,30,600", "North,Acme,Ann,Basic,,5,15,75",
       "North,Acme,Ann,Basic,,-5,15,-75",
     ],
     ["North,Acme,Ann,Basic,,-2,15,-30", "South,Acme,Ann,Basic,,10,31,310"],
-  ).last() == "south acme ann basic: hours 300.00, rates 10.00"
+  ).last() == "south acme ann basic: hours 270.00, rates 40.00"
 }
 
 test "hours that were taken back give an old rate too" {
   expect paired(
     ["North,Acme,Ann,Basic,,-5,15,-75"],
     ["North,Acme,Ann,Basic,,-10,15,-150", "North,Bolt,Ann,Basic,,10,20,200"],
-  ).last() == "north bolt ann basic: hours 150.00, rates 50.00"
+  ).last() == "north bolt ann basic: hours 175.00, rates 25.00"
 }
 
 test "a pair whose hours were all reversed last week is new work, and may be a move" {
@@ -239,8 +239,9 @@ test "each end of a move has the line at the other end, and no back pay" {
     ]),
     samples.this_run(["North,Bolt,Ann,Basic,,40,20,800"]),
   )
-  expect pairs[0].move is some(:went_to(to)) and to.lines.map(line => line.amount) == [800]
-  expect pairs[1].move is some(:came_from(from)) and from.lines.map(line => line.amount) == [600]
+  (to, from) = (other_ends(pairs, pairs[0]), other_ends(pairs, pairs[1]))
+  expect to.last.lines.is_empty() and to.this.lines.map(line => line.amount) == [800]
+  expect from.this.lines.is_empty() and from.last.lines.map(line => line.amount) == [600]
 }
 
 test "a reversal at another rate leaves the rate that was booked" {
@@ -269,4 +270,50 @@ test "only the hours that were lost move" {
     ["North,Acme,W1,Basic,,40,30,1200"],
     ["North,Acme,W1,Basic,,39.75,30,1192.50", "North,Bolt,W1,Basic,,20,15,300"],
   ) == ["north acme w1 basic: hours -7.50", "north bolt w1 basic: hours 303.75, rates -3.75"]
+}
+
+test "several pairs give and take in proportion" {
+  expect paired(
+    ["North,Acme,W1,Basic,,30,15,450", "North,Bolt,W1,Basic,,20,21,420"],
+    [
+      "North,Acme,W1,Basic,,10,15,150", "North,Bolt,W1,Basic,,10,21,210",
+      "North,Cove,W1,Basic,,24,18,432", "North,Dale,W1,Basic,,16,16,256",
+    ],
+  )
+    == [
+      "north acme w1 basic: hours -300.00",
+      "north bolt w1 basic: hours -210.00",
+      "north cove w1 basic: hours 414.00, rates 18.00",
+      "north dale w1 basic: hours 268.00, rates -12.00",
+    ]
+}
+
+test "hours are matched within each client first" {
+  expect paired(
+    ["North,Acme,W1,Basic,,20,15,300", "North,Bolt,W1,Basic,,20,20,400"],
+    ["South,Acme,W1,Basic,,30,15,450", "North,Cove,W1,Basic,,10,22,220"],
+  )
+    == [
+      "north acme w1 basic: hours -300.00",
+      "north bolt w1 basic: hours -400.00",
+      "south acme w1 basic: hours 500.00, rates -50.00",
+      "north cove w1 basic: hours 200.00, rates 20.00",
+    ]
+}
+
+test "a move at one stated rate leaves no stray cent under rates" {
+  expect paired(
+    ["North,Acme,W1,Basic,,37.5,15.33,574.87"],
+    ["North,Bolt,W1,Basic,,0.5,15.33,7.67", "North,Cove,W1,Basic,,37.5,15.33,574.88"],
+  )
+    == [
+      "north acme w1 basic: hours -574.87",
+      "north bolt w1 basic: hours 7.67",
+      "north cove w1 basic: hours 574.88",
+    ]
+}
+
+test "hours that move to another rate bring the very cents that they took" {
+  expect paired(["North,Acme,W1,Basic,,37.5,15.33,574.87"], ["North,Bolt,W1,Basic,,37.5,16,600"])
+    == ["north acme w1 basic: hours -574.87", "north bolt w1 basic: hours 574.87, rates 25.13"]
 }

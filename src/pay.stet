@@ -24,6 +24,16 @@ pub fn Address.key(self) -> Address {
   }
 }
 
+// One worker's pay of one kind. Hours only move within a job.
+pub data Job { worker: Text, kind: Text }
+
+// A job at one client, through any of the branches.
+pub data Placement { job: Job, client: Text }
+
+pub fn Address.placement(self) -> Placement {
+  Placement { job: Job { worker: @worker, kind: @kind }, client: @client }
+}
+
 // The parts of an address that have been opened, in the order of the levels. It's empty for the
 // whole agency, and a full one leads to a single pair.
 pub type Trail = List<Text> where it.size <= 4

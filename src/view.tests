@@ -121,7 +121,7 @@ test "the drill ends at the original lines" {
 test "a mover's two lines are shown together, from either end" {
   expect screen_after("4\r\r\r\r").contains("""
     Moved here from other work, so not a starter. Hours 0 → 20, rate 15.00 →
-    18.00.
+    18.00. 20 hours moved in at 15.00.
     Last week, no line here in last.csv
     Line 3: 20 h × 15.00 = 300.00 at North › Acme
     """)
@@ -195,9 +195,11 @@ test "both ends of a move tell of a mistyped amount" {
   last: List<Text> = ["N,Acme,W1,Basic,,40,15,6000"]
   this: List<Text> = ["N,Bolt,W1,Basic,,40,16,640"]
   expect prose_after("\r\r\r\r", last, this)
-    .contains("Hours 40 → 0. Last week's pay at 15.00 was 5,400.00 over.")
-  expect prose_after("\r{down}\r\r\r", last, this)
-    .contains("rate 15.00 → 16.00. Elsewhere, last week's pay at 15.00 was 5,400.00 over.")
+    .contains("Hours 40 → 0. 40 hours moved out. Last week's pay at 15.00 was 5,400.00 over.")
+  expect prose_after("\r{down}\r\r\r", last, this).contains(
+    "rate 15.00 → 16.00. 40 hours moved in at 15.00. "
+      + "Elsewhere, last week's pay at 15.00 was 5,400.00 over."
+  )
 }
 
 test "the sentence tells of pay for hours that cancel out" {

@@ -4,8 +4,9 @@ import ./bridge { Bridge, Cause }
 import ./contacts { Contacts }
 import ./drill { Level }
 import ./figures
-import ./pairing { Move, Pair }
-import ./pay { Line, Money, Rate }
+import ./moves { Move }
+import ./pairing { Pair, Sides }
+import ./pay { Hours, Line, Money, Rate }
 import ./side { Side }
 import ./ties { Tie }
 
@@ -71,14 +72,16 @@ pub table meaning(cause: Cause?) -> Str {
   some(:corrections) => "back pay in this run, less that in the last"
 }
 
-// Says in a sentence or two what happened to a pair.
-pub fn story(pair: Pair) -> Text {
+// Says in a sentence or two what happened to a pair. `elsewhere` has the other ends of its move.
+pub fn story(pair: Pair, elsewhere: Sides) -> Text {
   sentences = [
     coming_or_going(pair),
     hours_and_rate(pair),
+    moved_hours(pair.move),
     slips("Last week's pay", pair.last),
     slips("This week's pay", pair.this),
-    slips_elsewhere(pair.move),
+    slips("Elsewhere, last week's pay", elsewhere.last),
+    slips("Elsewhere, this week's pay", elsewhere.this),
     cancelled_hours(pair),
     from_and_to("Flat pay", pair.last.flat_pay, pair.this.flat_pay),
     from_and_to("Pay for other weeks", pair.last.corrections, pair.this.corrections),
@@ -89,11 +92,12 @@ pub fn story(pair: Pair) -> Text {
 
 fn coming_or_going(pair: Pair) -> Text {
   if pair.tie is some(tie) { return still_on_the_books(tie) }
-  match (pair.standing, pair.move, has_own_week(pair.last), has_own_week(pair.this)) {
+  match (pair.standing, pair.move?.flow, has_own_week(pair.last), has_own_week(pair.this)) {
     (:starter, _, _, _) => "A starter, with no pay anywhere in the last run for its week."
     (:leaver, _, _, _) => "A leaver, with no pay anywhere in this run for its week."
-    (_, some(:came_from(_)), _, _) => "Moved here from other work, so not a starter."
-    (_, some(:went_to(_)), _, _) => "Moved to other work, so not a leaver."
+    (_, some(:inward(_)), _, _) if pair.last.hours == 0 =>
+      "Moved here from other work, so not a starter."
+    (_, some(:outward(_)), _, _) if pair.this.hours == 0 => "Moved to other work, so not a leaver."
     (_, _, false, true) => "New here, but had other pay last week, so not a starter."
     (_, _, true, false) => "Ended here, but has other pay this week, so not a leaver."
     else => ""
@@ -118,17 +122,35 @@ fn has_own_week(side: Side) -> Bool { side.lines.any(line => not line.is_correct
 fn hours_and_rate(pair: Pair) -> Text {
   if pair.last.hours == 0 and pair.this.hours == 0 { return "" }
   hours = "Hours {figures.hours(pair.last.hours)} → {figures.hours(pair.this.hours)}"
-  old_rate = if pair.move is some(:came_from(from)) {
-    rate_of(from.value)
-  } else {
-    rate_of(pair.last)
+  match (old_rate(pair), rate_of(pair.this)) {
+    (some(before), some(after)) => "{hours}, rate {before} → {after}."
+    (some(only), none) | (none, some(only)) if pair.move?.flow is some(:inward(_)) =>
+      "{hours}, rate {only}."
+    else => "{hours}."
+  }
+}
+
+// New work has an old rate only if all of its hours moved in.
+fn old_rate(pair: Pair) -> Text? {
+  if pair.last.hours == 0
+      and pair.move?.flow is some(:inward(lot))
+      and lot.hours() == pair.this.hours {
+    return rate_text(lot.blend)
   }
 
-  if old_rate is some(before) and rate_of(pair.this) is some(after) {
-    "{hours}, rate {before} → {after}."
-  } else {
-    "{hours}."
+  rate_of(pair.last)
+}
+
+fn moved_hours(move: Move?) -> Text {
+  match move?.flow {
+    some(:inward(lot)) => "{count_of(lot.hours())} moved in at {rate_text(lot.blend)}."
+    some(:outward(hours)) => "{count_of(hours)} moved out."
+    none => ""
   }
+}
+
+fn count_of(hours: Hours) -> Text {
+  if hours == 1 { "1 hour" } else { "{figures.hours(hours)} hours" }
 }
 
 // Returns none if there are no hours.
@@ -156,14 +178,6 @@ fn slips(what: Str, side: Side) -> Text {
   overpaid
     .map((rate, excess) => "{what} at {figures.rate(rate)} {over_or_under(excess)}.")
     .join(" ")
-}
-
-fn slips_elsewhere(move: Move?) -> Text {
-  match move {
-    some(:came_from(from)) => slips("Elsewhere, last week's pay", from.value)
-    some(:went_to(to)) => slips("Elsewhere, this week's pay", to.value)
-    none => ""
-  }
 }
 
 fn over_or_under(excess: Money) -> Text {

@@ -3,17 +3,37 @@ import ./drawn
 import ./samples { earlier_week }
 
 fn stories(last: [Text], this: [Text]) -> List<Text> {
-  pairing.pair_up(samples.last_run(last), samples.this_run(this)).map(pair => story(pair))
+  pairs = pairing.pair_up(samples.last_run(last), samples.this_run(this))
+  pairs.map(pair => story(pair, pairing.other_ends(pairs, pair)))
 }
 
 const basic = "N,Acme,W1,Basic,,40,15,600"
 
 test "neither end of a move is called a starter or a leaver" {
   expect stories([basic], ["N,Bolt,W1,Basic,,40,16,650"]) == [
-    "Moved to other work, so not a leaver. Hours 40 → 0. "
+    "Moved to other work, so not a leaver. Hours 40 → 0. 40 hours moved out. "
       + "Elsewhere, this week's pay at 16.00 was 10.00 over.",
     "Moved here from other work, so not a starter. Hours 0 → 40, rate 15.00 → 16.00. "
-      + "This week's pay at 16.00 was 10.00 over.",
+      + "40 hours moved in at 15.00. This week's pay at 16.00 was 10.00 over.",
+  ]
+}
+
+test "the sentence says how many hours moved, and the rate at which they came in" {
+  expect stories(
+    ["N,Acme,W1,Basic,,24,15,360", "N,Bolt,W1,Basic,,16,20,320"],
+    ["N,Bolt,W1,Basic,,40,20,800"],
+  )
+    == [
+      "Moved to other work, so not a leaver. Hours 24 → 0. 24 hours moved out.",
+      "Hours 16 → 40, rate 20.00 → 20.00. 24 hours moved in at 15.00.",
+    ]
+}
+
+test "new work that only took a few hours doesn't look like a pay cut" {
+  expect stories([basic], ["N,Acme,W1,Basic,,39,15,585", "N,Bolt,W1,Basic,,20,12,240"]) == [
+    "Hours 40 → 39, rate 15.00 → 15.00. 1 hour moved out.",
+    "Moved here from other work, so not a starter. Hours 0 → 20, rate 12.00. "
+      + "1 hour moved in at 15.00.",
   ]
 }
 
@@ -55,7 +75,9 @@ test "an absurd rate that prices no hours still gets a sentence" {
 test "the sentence gives a reason for every cause that's at work in a pair" (seed: u64) {
   var rng = random.new(seed)
   last = drawn.busy_run(edit rng)
-  for pair in drawn.pairs_of(last, drawn.busy_run(edit rng)) {
+  pairs = drawn.pairs_of(last, drawn.busy_run(edit rng))
+  for pair in pairs {
+    told = story(pair, pairing.other_ends(pairs, pair))
     for cause in Cause.all {
       reasons: List<Text> = match cause {
         :starters => ["A starter"]
@@ -65,7 +87,7 @@ test "the sentence gives a reason for every cause that's at work in a pair" (see
         :corrections => ["Pay for other weeks"]
       }
 
-      expect pair.bridge.amount(cause) == 0 or reasons.any(reason => story(pair).contains(reason))
+      expect pair.bridge.amount(cause) == 0 or reasons.any(reason => told.contains(reason))
     }
   }
 }

@@ -1,0 +1,61 @@
+// Prices the change in a pair's hours. Each price is none if it takes an absurd rate.
+import ./blend { Blend }
+import ./pay { Amount, Hours, Money }
+import ./side { Side }
+
+// Hours that pairs have lost, at their old rates. `pay` is what that took off their Hours, so those
+// that take the hours get the same cents.
+pub data Lot { blend: Blend = Blend {}, pay: Money = 0 }
+
+pub fn Lot.lost(last: Side, this: Side) -> Lot? {
+  require this.hours < last.hours
+
+  cost = -(try at_own_rate(last, this))
+  rate = if last.hours == 0 { this.rate() } else { last.rate() }
+  Lot { blend: rate.resized(last.hours - this.hours), pay: cost }
+}
+
+pub fn Lot.hours(self) -> Hours { @blend.hours }
+
+pub fn Lot.plus(self, other: Lot) -> Lot {
+  Lot { blend: @blend.plus(other.blend), pay: @pay + other.pay }
+}
+
+pub fn Lot.part(self, hours: Hours) -> Lot {
+  require 0 <= hours <= @blend.hours
+
+  if hours == 0 { return Lot {} }
+  Lot {
+    blend: @blend.resized(hours),
+    pay: pay.pro_rata(@pay, hours, @hours()) else panic("a part is no more than the whole"),
+  }
+}
+
+// Returns what goes under Hours for someone who stays.
+pub fn under_hours(last: Side, this: Side, moved_in: Lot) -> Money? {
+  own = try at_own_rate(last, this)
+  rates = last.rates.plus(this.rates).plus(moved_in.blend.rates)
+  if moved_in.hours() == 0 or rates is :steady(_) { return own }
+
+  gain = this.hours - last.hours
+  moved_in.pay + (try pay.pro_rata(own, gain - moved_in.hours(), gain))
+}
+
+// Returns the change in hours at the old rate, or at this week's if there were no hours last week.
+fn at_own_rate(last: Side, this: Side) -> Money? {
+  if this.hours == last.hours { return 0 }
+
+  // At one stated rate, payroll's own rounding stays under Hours, and leaves no stray cent.
+  if last.rates.plus(this.rates) is :steady(_) { return this.hourly_pay - last.hourly_pay }
+
+  if last.hours == 0 or this.hours == 0 {
+    return (try this.pay_for_net_hours()) - (try last.pay_for_net_hours())
+  }
+
+  if last.has_reversal() or this.has_reversal() {
+    return try last.rate().cost_of(this.hours - last.hours)
+  }
+
+  at_old_rate = try Amount.of(try pay.pro_rata(last.hourly_pay, this.hours, last.hours))
+  at_old_rate - last.hourly_pay
+}
