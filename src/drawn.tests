@@ -18,7 +18,7 @@ pub table Gap | days: Int {
 
 pub data Entry {
   branch: Few,
-  client: Few,
+  client: Int where 0 <= it <= 3,
   worker: Int where 0 <= it <= 2,
   kind: Few,
   // The line's work_week, in days after the end of its run's week.
@@ -61,11 +61,13 @@ pub fn Entry.put_right(self) -> Entry {
 // Generated entries are mostly odd ones. These are mostly plain work, in few sizes, so that moves,
 // equal hours and whole reversals are common. There's always at least one.
 pub fn busy_run(edit rng: random.Rng) -> List<Entry> {
+  // It takes three clients for several to share the hours that move between clients.
+  clients = 2 + rng.below(3)
   var entries = List<Entry>()
   for _ in 0..=rng.below(16) {
     entry = Entry {
       branch: rng.below(2),
-      client: rng.below(2),
+      client: rng.below(clients),
       worker: if rng.below(8) == 0 { 2 } else { rng.below(2) },
       kind: if rng.below(5) == 0 { 1 } else { 0 },
       work_day: rng.below(31) - 15,

@@ -29,6 +29,12 @@ test "the sentence says how many hours moved, and the rate at which they came in
     ]
 }
 
+test "hours from several rates come in at their average, however few they are" {
+  last: List<Text> = ["N,Acme,W1,Basic,,20,15,300", "N,Acme,W1,Basic,,20,20,400"]
+  expect stories(last, ["N,Acme,W1,Basic,,39.75,20,795", "N,Bolt,W1,Basic,,8,12,96"])[1]
+    .ends_with(" 0.25 hours moved in at about 17.50.")
+}
+
 test "new work that only took a few hours doesn't look like a pay cut" {
   expect stories([basic], ["N,Acme,W1,Basic,,39,15,585", "N,Bolt,W1,Basic,,20,12,240"]) == [
     "Hours 40 → 39, rate 15.00 → 15.00. 1 hour moved out.",
