@@ -1,8 +1,13 @@
 // Hours at one or more rates, which give an average rate.
 import ./pay { Amount, Hours, Line, LineRate, Money }
+import ./work { Pay, tally }
 
 // Whether all of some hours state one and the same rate.
 pub type Rates = no_hours | steady(LineRate) | mixed
+
+pub spec fn Rates.has_only(self, rate: LineRate) -> Bool {
+  self is :no_hours or self == :steady(rate)
+}
 
 pub fn Rates.of_line(line: Line) -> Rates {
   if line.rate is some(rate) { :steady(rate) } else { :mixed }
@@ -17,15 +22,25 @@ pub fn Rates.plus(self, other: Rates) -> Rates {
 // how payroll rounded, however few hours are left after a reversal.
 pub data Blend { hours: Hours = 0, worth: i128 = 0, rates: Rates = :no_hours }
 
+pub spec fn Blend.is_of(self, lines: [Pay]) -> Bool {
+  @hours.units == tally(lines, :hours) and @worth == tally(lines, :worth) and every rate: LineRate {
+    @rates.has_only(rate) == (tally(lines, :lines_not_at(rate)) == 0)
+  }
+}
+
 // A line that states no rate is worth what it paid.
-pub fn Blend.of_line(line: Line) -> Blend {
-  worth = if line.rate is some(rate) {
+pub fn Blend.add(edit self, line: Line) {
+  claim every lines: [Pay] {
+    if (old self).is_of(lines) { @is_of(lines + [work.pay_of(line).put_right()]) }
+  }
+
+  @hours += line.hours
+  @rates = @rates.plus(Rates.of_line(line))
+  @worth += if line.rate is some(rate) {
     i128(line.hours.units) * rate.units
   } else {
     i128(line.amount.units) * 1_000_000
   }
-
-  Blend { hours: line.hours, worth, rates: Rates.of_line(line) }
 }
 
 pub fn Blend.plus(self, other: Blend) -> Blend {
@@ -45,6 +60,9 @@ pub fn Blend.resized(self, hours: Hours) -> Blend {
 // Returns what `hours` come to at this rate, to the nearest cent, or none if that's over a billion.
 pub fn Blend.cost_of(self, hours: Hours) -> Amount? {
   require @hours != 0
+  claim if result is some(cost) {
+    cost.units == pay.rounded(@worth * hours.units, @hours.units * 1_000_000)
+  }
 
   cents = try pay.scaled(@worth, hours.units, i128(@hours.units) * 1_000_000)
   Amount.of(Money.units(try Int.of(cents)))

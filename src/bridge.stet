@@ -1,5 +1,6 @@
 // Divides the difference between two sides among the five causes.
-import ./pay { Hours, Money }
+import ./matching { Weeks }
+import ./pay { Address, Hours, Money }
 import ./pricing { Lot }
 import ./side { Side }
 
@@ -81,6 +82,17 @@ pub fn Bridge.between(last: Side, this: Side, standing: Standing, moved_in: Lot)
   claim if succeeds and standing is not :starter { result.starters == 0 }
   claim if succeeds and standing is not :leaver { result.leavers == 0 }
   claim if succeeds and standing is not :stayer { result.hours == 0 and result.rates == 0 }
+
+  // Hours is just what the rule gives, even when the hours and the rate both moved.
+  claim if succeeds and standing is :stayer {
+    every weeks: Weeks {
+      every address: Address {
+        if pricing.is_pair_of(weeks, address, last, this, moved_in) {
+          result.hours.units == weeks.under_hours(address)
+        }
+      }
+    }
+  }
 
   // Hours that didn't change aren't blamed, and nor is a rate that didn't, beyond any mistyping.
   claim if succeeds and this.hours == last.hours { result.hours == 0 }

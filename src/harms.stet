@@ -4,6 +4,7 @@ part harms_proofs
 import time { Date }
 import ./bridge { Cause }
 import ./drill { Figure }
+import ./matching { weeks_of }
 import ./pairing { Pair, Split, is_paid_onward, pair_up, split_at, was_paid, was_paid_before }
 import ./pay { Address, Line, LineRate, Run }
 import ./ties
@@ -49,7 +50,7 @@ spec fn has_same_people(last: Run, this: Run, last_2: Run, this_2: Run) -> Bool 
   }
 }
 
-// Rule 5, from the files' lines. A move is priced at the rate of the work that it replaced.
+// Rule 5, from the files' lines. It leaves out a pair that hours moved into from another rate.
 pub proof fn only_what_changed_is_blamed(last: Run, this: Run, address: Address, rate: LineRate) {
   spec before = work.at(work_in(last.lines), address)
   spec after = work.at(work_in(this.lines), address)
@@ -58,7 +59,7 @@ pub proof fn only_what_changed_is_blamed(last: Run, this: Run, address: Address,
     was_paid_before(last, this, address.worker) and is_paid_onward(last, this, address.worker)
   claim if tally(before, :hours) == tally(after, :hours) { split.hours == 0 }
   claim if tally(before, :hours) != tally(after, :hours)
-      and (tally(before, :hours) != 0 or replaces_no_hours(last, this, address))
+      and weeks_of(last.lines, this.lines).moved_in(address, :is_off_rate(rate)) == 0
       and stays
       and (every each in before + after { each.rate == rate }) {
     split.rates == beyond_work(this, address) - beyond_work(last, address)
@@ -80,12 +81,6 @@ pub proof fn only_what_changed_is_blamed(last: Run, this: Run, address: Address,
   }
 }
 
-spec fn replaces_no_hours(last: Run, this: Run, address: Address) -> Bool {
-  every reach: work.Reach {
-    tally(work.replaced(work_in(last.lines), work_in(this.lines), address, reach), :hours) == 0
-  }
-}
-
 // What the run's own week paid that wasn't due for hours, which is flat pay and mistyping.
 spec fn beyond_work(run: Run, address: Address) -> Int {
   tally(work.at(own_week(run.lines), address), :cents)
@@ -96,25 +91,39 @@ spec fn beyond_work(run: Run, address: Address) -> Int {
 pub proof fn hours_goes_the_way_of_the_hours(last: Run, this: Run, address: Address) {
   spec before = work.at(work_in(last.lines), address)
   spec after = work.at(work_in(this.lines), address)
-  spec basis = work.old_work(work_in(last.lines), work_in(this.lines), address)
 
-  require not has_negative_rate(basis), not has_negative_rate(after)
+  require not has_negative_rate(before), not has_negative_rate(after)
+  require weeks_of(last.lines, this.lines).moved_in(address, :cents) >= 0
   require not work.is_one_rate(before, after)
 
   spec split = split_at(last, this, address)
   claim if tally(after, :hours) > tally(before, :hours) { split.hours >= 0 }
   claim if tally(after, :hours) < tally(before, :hours) { split.hours <= 0 }
 
-  unfold work.under_hours_at(work_in(last.lines), work_in(this.lines), address)
-  if tally(basis, :hours) != 0 {
-    scaling_keeps_order(tally(basis, :cents), tally(basis, :hours), tally(after, :hours))
+  weeks = weeks_of(last.lines, this.lines)
+  unfold weeks.under_hours(address)
+  own_rate_keeps_order(before, after)
+  no_more_moves_than_was_gained(weeks, address)
+  gain = tally(after, :hours) - tally(before, :hours)
+  if gain > 0 {
+    scaling_keeps_order(
+      work.at_own_rate(before, after),
+      gain,
+      gain - weeks.moved_in(address, :lost),
+    )
   }
 }
 
+// If no reversal is left at another rate, what was due over the hours is the rate too.
 spec fn has_negative_rate(all: [Pay]) -> Bool {
-  (hours, cents) = (tally(all, :hours), tally(all, :cents))
-  (hours > 0 and cents < 0) or (hours < 0 and cents > 0)
+  (hours, counted) = (tally(all, :hours), work.counted(all))
+  is_plain = tally(counted, :hours) == hours
+  hours != 0
+    and (are_opposed(tally(counted, :hours), tally(counted, :worth))
+      or (is_plain and are_opposed(hours, tally(all, :cents))))
 }
+
+spec fn are_opposed(a: Int, b: Int) -> Bool { (a > 0 and b < 0) or (a < 0 and b > 0) }
 
 // Rule 6. `typed_last` and `typed_this` are the same runs with any number of amounts mistyped.
 pub proof fn mistyped_amounts_leave_hours_alone(

@@ -18,7 +18,84 @@ proof fn scaling_keeps_order(cents: Int, from: Int, to: Int) {
 
   spec scaled = pay.rounded(cents * to, from)
   claim if to >= from { scaled >= cents } else { scaled <= cents }
-  claim if to >= 0 { scaled >= 0 }
+  claim if to >= 0 { scaled >= 0 } else { scaled <= 0 }
+}
+
+proof fn own_rate_keeps_order(before: [Pay], after: [Pay]) {
+  require not has_negative_rate(before), not has_negative_rate(after)
+  require not work.is_one_rate(before, after)
+
+  spec change = tally(after, :hours) - tally(before, :hours)
+  claim if change >= 0 {
+    work.at_own_rate(before, after) >= 0
+  } else {
+    work.at_own_rate(before, after) <= 0
+  }
+
+  unfold work.at_own_rate(before, after)
+  all_counts(before)
+  all_counts(after)
+  if tally(before, :hours) != 0 {
+    rate_keeps_order(before, change)
+    rate_keeps_order(before, tally(before, :hours))
+    if tally(before, :reversals) <= 0 {
+      scaling_keeps_order(tally(before, :cents), tally(before, :hours), tally(after, :hours))
+    }
+  } else if change != 0 {
+    rate_keeps_order(after, change)
+  }
+}
+
+proof fn rate_keeps_order(all: [Pay], hours: Int) {
+  require tally(all, :hours) != 0, not has_negative_rate(all)
+  claim if hours >= 0 { work.at_rate_of(all, hours) >= 0 } else { work.at_rate_of(all, hours) <= 0 }
+
+  counted = work.counted(all)
+  if tally(counted, :hours) != 0 {
+    scaling_keeps_order(tally(counted, :worth), tally(counted, :hours) * 1_000_000, hours)
+  }
+}
+
+// With no reversal, or just one stated rate, all of the hours count toward the rate.
+proof fn all_counts(all: [Pay]) {
+  spec is_plain = tally(all, :hours) == 0 or tally(work.counted(all), :hours) == tally(all, :hours)
+  claim tally(all, :lines) != 0 or tally(all, :hours) == 0
+  claim if tally(all, :reversals) <= 0 { is_plain } by {
+    prove every each in all { each.hours >= 0 }
+    prove every each in all { work.net_hours(all, each) >= each.hours }
+    filter_sum(all, each => work.net_hours(all, each) > 0, each => each.hours)
+  }
+
+  claim every rate: LineRate {
+    if work.is_all_at(all, rate) { is_plain }
+  } by {
+    prove every each in all { each.rate == rate }
+    prove tally(all, :hours_at(rate)) == tally(all, :hours)
+    prove every each in all { work.net_hours(all, each) == tally(all, :hours) }
+  }
+}
+
+proof fn no_more_moves_than_was_gained(weeks: matching.Weeks, address: Address) {
+  spec gain = weeks.at_pair(address, :gained)
+  claim weeks.moved_in(address, :lost) <= gain
+
+  near = weeks.near(address.placement(), :lost)
+  far = weeks.far(address.placement().job, :lost)
+  prove near.lost >= 0 and near.gained >= 0
+  prove every placement: pay.Placement {
+    weeks.unmatched(placement, :lost) >= 0 and weeks.unmatched(placement, :gained) >= 0
+  }
+
+  prove far.lost >= 0 and far.gained >= 0
+  within = min(near.lost, near.gained)
+  share_fits(min(far.lost, far.gained), near.gained - within, far.gained)
+  across = pay.rounded(min(far.lost, far.gained) * (near.gained - within), far.gained)
+  share_fits(within + across, gain, near.gained)
+}
+
+proof fn share_fits(part: Int, hours: Int, whole: Int) {
+  require 0 <= part <= whole, hours >= 0
+  claim 0 <= pay.rounded(part * hours, whole) <= hours
 }
 
 proof fn typing_keeps_the_work(typed: [Frozen<Line>], right: [Frozen<Line>]) {

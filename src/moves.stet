@@ -1,19 +1,43 @@
 // Matches the hours that a worker's pairs lost with those that others of the same kind gained,
 // first within each client, and then across clients.
+import ./matching { Figure, Totals }
 import ./pay { Address, Hours, Job, Placement }
 import ./pricing { Lot }
 import ./side { Side }
+import ./work { work_in }
 
 pub type Flow = inward(Lot) | outward(Hours)
 
 // A pair's part in a move, and whether any of its other ends are at another client.
 pub data Move { flow: Flow, crosses_clients: Bool }
 
+pub fn moved_in(move: Move?) -> Lot {
+  if move?.flow is some(:inward(lot)) { lot } else { Lot {} }
+}
+
 // What some pairs lost, and what others gained.
 pub data Pool { lost: Lot = Lot {}, gained: Hours = 0 }
 
+// A pool that's missing has nothing in it.
+pub spec fn figure_of(found: Pool?, figure: Figure) -> Int {
+  pool = found else return 0
+  if figure is :gained { pool.gained.units } else { pool.lost.figure(figure) }
+}
+
+pub spec fn totals(pool: Pool?, figure: Figure) -> Totals {
+  Totals {
+    lost: figure_of(pool, :lost),
+    gained: figure_of(pool, :gained),
+    figure: figure_of(pool, figure),
+  }
+}
+
 // Returns none if the lost hours are at an absurd rate.
 pub fn Pool.of_pair(last: Side, this: Side) -> Pool? {
+  claim result is none or every figure: Figure {
+    figure_of(result, figure) == figure.of_pair(work_in(last.lines), work_in(this.lines))
+  }
+
   if this.hours < last.hours {
     Pool { lost: try Lot.lost(last, this) }
   } else {
@@ -22,6 +46,10 @@ pub fn Pool.of_pair(last: Side, this: Side) -> Pool? {
 }
 
 pub fn Pool.add(edit self, other: Pool) {
+  claim every figure: Figure {
+    figure_of(self, figure) == figure.of_sum(figure_of(old self, figure) + figure_of(other, figure))
+  }
+
   @lost = @lost.plus(other.lost)
   @gained += other.gained
 }
@@ -29,15 +57,45 @@ pub fn Pool.add(edit self, other: Pool) {
 fn Pool.matched(self) -> Hours { min(@lost.hours(), @gained) }
 
 fn Pool.unmatched(self) -> Pool {
+  claim every figure: Figure {
+    figure_of(result, figure) == figure.unmatched(totals(self, figure))
+  }
+
   Pool { lost: @lost.part(@lost.hours() - @matched()), gained: @gained - @matched() }
 }
 
-pub type Moves { at_client: Map<Placement, Pool>, across_clients: Map<Job, Pool> }
+pub type Moves {
+  pub readonly at_client: Map<Placement, Pool>,
+  pub readonly across_clients: Map<Job, Pool>,
+}
+  claim adds_up(@across_clients, @at_client.entry_list())
+
+spec fn adds_up(across_clients: Map<Job, Pool>, clients: [MapEntry<Placement, Pool>]) -> Bool {
+  every job: Job {
+    every figure: Figure {
+      figure_of(across_clients.get(job), figure)
+        == figure.of_sum(unmatched_in(clients, job, figure))
+    }
+  }
+}
+
+pub spec fn unmatched_in(clients: [MapEntry<Placement, Pool>], job: Job, figure: Figure) -> Int {
+  clients.sum(client => if client.key.job == job {
+    figure.unmatched(totals(client.value, figure))
+  } else {
+    0
+  })
+}
 
 pub fn Moves.new(take at_client: Map<Placement, Pool>) -> Moves {
+  claim identical(result.at_client, old at_client)
+
   var across_clients = Map<Job, Pool>()
-  for placement, pool in at_client {
-    across_clients.get_or_insert(placement.job, Pool {}).add(pool.unmatched())
+  clients = at_client.entry_list()
+  for at, client in clients {
+    invariant adds_up(across_clients, clients[..at])
+
+    across_clients.get_or_insert(client.key.job, Pool {}).add(client.value.unmatched())
   }
 
   Moves { at_client, across_clients }
@@ -45,15 +103,33 @@ pub fn Moves.new(take at_client: Map<Placement, Pool>) -> Moves {
 
 // `change` is the change in hours of the pair at this address.
 pub fn Moves.find(self, address: Address, change: Hours) -> Move? {
+  claim every figure: Figure {
+    moved_in(result).figure(figure)
+      == if change <= 0 {
+        0
+      } else {
+        figure.taken(
+          change.units,
+          totals(@at_client.get(address.placement()), figure),
+          totals(@across_clients.get(address.placement().job), figure),
+        )
+      }
+  }
+
   if change == 0 { return none }
   placement = address.placement()
   near = try @at_client.get(placement)
-  far = try @across_clients.get(placement.job)
+  far = @across_clients.get(placement.job) else panic("every client was added")
   if change > 0 { move_in(change, near, far) } else { move_out(-change, near, far) }
 }
 
 // A client takes its share of what moved across clients, and each pair its share of the client's.
 fn move_in(gain: Hours, near: Pool, far: Pool) -> Move? {
+  claim every figure: Figure {
+    moved_in(result).figure(figure)
+      == figure.taken(gain.units, totals(near, figure), totals(far, figure))
+  }
+
   across = share(far.matched(), near.unmatched().gained, far.gained)
   arrived = near.lost.part(near.matched()).plus(far.lost.part(across))
   hours = share(arrived.hours(), gain, near.gained)
@@ -70,6 +146,8 @@ fn move_out(loss: Hours, near: Pool, far: Pool) -> Move? {
 
 // Returns `hours` × `part` / `whole`, to the nearest ten-thousandth.
 fn share(hours: Hours, part: Hours, whole: Hours) -> Hours {
+  claim result.units == pay.rounded(hours.units * part.units, whole.units)
+
   if part == 0 { return 0 }
   Hours.units(
     Int(pay.scaled(hours.units, part.units, whole.units) else panic("the whole has the part"))

@@ -2,10 +2,12 @@
 part pairing_proofs
 
 import ./bridge { Bridge, Standing }
+import ./matching { Figure, Weeks, weeks_of }
 import ./moves { Move, Moves, Pool }
-import ./pay { Address, Line, Money, Placement, Run, Trail }
+import ./pay { Address, Job, Line, Money, Placement, Run, Trail }
 import ./pricing { Lot }
 import ./side { Side }
+import ./sums
 import ./ties { Tie, Ties }
 import ./work { own_week, tally, work_in }
 
@@ -153,7 +155,7 @@ pub spec fn split_at(last: Run, this: Run, address: Address) -> Split {
   } else if was_paid(last.lines, worker) and not is_paid_onward(last, this, worker) {
     Split { starters: 0, leavers: change, hours: 0, rates: 0 }
   } else {
-    hours = work.under_hours_at(work_in(last.lines), work_in(this.lines), address)
+    hours = weeks_of(last.lines, this.lines).under_hours(address)
     Split { starters: 0, leavers: 0, hours, rates: change - hours }
   }
 }
@@ -223,7 +225,7 @@ pub fn pair_up(last: Run, this: Run) -> List<Pair> {
   }
 
   groups = by_address(last.lines, this.lines)
-  moves = Moves.new(pools_in(groups, books))
+  all_moves = Moves.new(pools_in(groups, books))
   var pairs = List<Pair>()
   for at, group in groups {
     invariant every pair in pairs { split_of(pair.bridge) == split_at(last, this, pair.address) }
@@ -243,8 +245,23 @@ pub fn pair_up(last: Run, this: Run) -> List<Pair> {
 
     (address, sides) = (group.key, group.value)
     (standing, tie) = books.standing(address.worker)
-    move = moves.find(address, sides.this.hours - sides.last.hours)
+    move = all_moves.find(address, sides.this.hours - sides.last.hours)
     pair = explain(address, sides, standing, tie, move)
+    proof work_at(last.lines, address)
+    proof work_at(this.lines, address)
+    prove every figure: Figure {
+      if standing is :stayer {
+        moves.moved_in(move).figure(figure)
+          == weeks_of(last.lines, this.lines).moved_in(address, figure)
+      }
+    } by {
+      pools_are_the_files(groups, all_moves, last.lines, this.lines, address.placement(), figure)
+    }
+
+    prove if standing is :stayer {
+      pair.bridge.hours.units == weeks_of(last.lines, this.lines).under_hours(address)
+    }
+
     prove split_of(pair.bridge) == split_at(last, this, address) by {
       unfold split_at(last, this, address)
     }
@@ -271,8 +288,7 @@ fn explain(
   take tie: Tie?,
   take move: Move?,
 ) -> Pair {
-  moved_in = if move?.flow is some(:inward(lot)) { lot } else { Lot {} }
-  causes = Bridge.between(sides.last, sides.this, standing, moved_in) catch _ {
+  causes = Bridge.between(sides.last, sides.this, standing, moves.moved_in(move)) catch _ {
     fail RateTooHigh { worker: address.worker }
   }
 
@@ -281,8 +297,16 @@ fn explain(
 
 // A starter's or a leaver's hours aren't priced, so they don't move.
 fn pools_in(groups: [Group], books: Books) -> Map<Placement, Pool> {
+  claim every placement: Placement {
+    if succeeds and books.stays(placement.job.worker) { is_pooled(result, groups, placement) }
+  }
+
   var pools = Map<Placement, Pool>()
-  for group in groups {
+  for at, group in groups {
+    invariant every placement: Placement {
+      if books.stays(placement.job.worker) { is_pooled(pools, groups[..at], placement) }
+    }
+
     (address, sides) = (group.key, group.value)
     if sides.this.hours == sides.last.hours { continue }
     if books.standing(address.worker).0 is not :stayer { continue }
@@ -356,7 +380,16 @@ fn workers_in(lines: [Frozen<Line>]) -> Set<Text> {
   workers
 }
 
+spec fn Books.stays(self, worker: Text) -> Bool {
+  (was_here, is_here) = (@last_workers.has(worker), @this_workers.has(worker))
+  was_here == is_here
+    or (is_here and @other_weeks.before.has(worker))
+    or (was_here and @other_weeks.onward.has(worker))
+}
+
 fn Books.standing(self, worker: Text) -> (Standing, Tie?) {
+  claim (result.0 is :stayer) == @stays(worker)
+
   apparent = standing_of(@last_workers.has(worker), @this_workers.has(worker))
   tie = @other_weeks.find(worker, apparent)
   (if tie is none { apparent } else { :stayer }, tie)

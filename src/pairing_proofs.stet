@@ -1,4 +1,4 @@
-// Why adding up the groups gives the old rate that the rules find in the files.
+// Why adding up the groups gives the moves that the rules find in the files.
 part of pairing
 
 proof fn work_at(lines: [Frozen<Line>], address: Address) {
@@ -21,4 +21,127 @@ proof fn work_has_lines(lines: [Frozen<Line>]) {
     before = lines[..lines.size - 1]
     work_has_lines(before)
   }
+}
+
+spec fn pooled(groups: [Group], placement: Placement, figure: Figure) -> Int {
+  groups.sum(group => if group.key.placement() == placement {
+    figure.of_pair(work_in(group.value.last.lines), work_in(group.value.this.lines))
+  } else {
+    0
+  })
+}
+
+spec fn is_pooled(pools: Map<Placement, Pool>, groups: [Group], placement: Placement) -> Bool {
+  every figure: Figure {
+    moves.figure_of(pools.get(placement), figure)
+      == figure.of_sum(pooled(groups, placement, figure))
+  }
+}
+
+proof fn client_is_the_files(
+  groups: [Group],
+  last: [Frozen<Line>],
+  this: [Frozen<Line>],
+  placement: Placement,
+  figure: Figure,
+) {
+  require are_groups_of(groups, last, this)
+
+  spec weeks = weeks_of(last, this)
+  claim figure.of_sum(pooled(groups, placement, figure)) == weeks.at_client(placement, figure)
+
+  prove every group in groups {
+    figure.of_pair(work_in(group.value.last.lines), work_in(group.value.this.lines))
+      == weeks.at_pair(group.key, figure)
+  } by {
+    work_at(last, group.key)
+    work_at(this, group.key)
+  }
+
+  work_has_lines(last)
+  work_has_lines(this)
+  prove every address in weeks.addresses() { has_line(last, this, address) }
+  prove every address: Address {
+    weeks.addresses().has(address) or weeks.at_pair(address, figure) == 0
+  } by {
+    matching.nothing_at_other_pairs(weeks, address, figure)
+  }
+
+  sums.agree(
+    groups,
+    group => group.key,
+    weeks.addresses(),
+    address => address,
+    address => if address.placement() == placement { weeks.at_pair(address, figure) } else { 0 },
+  )
+}
+
+proof fn job_is_the_files(all: Moves, weeks: Weeks, job: Job, figure: Figure) {
+  require every placement: Placement {
+    if placement.job == job {
+      moves.totals(all.at_client.get(placement), figure) == weeks.near(placement, figure)
+    }
+  }
+
+  claim moves.figure_of(all.across_clients.get(job), figure) == weeks.across_clients(job, figure)
+
+  clients = all.at_client.entry_list()
+  prove every placement: Placement {
+    weeks.placements().has(placement) or weeks.unmatched(placement, figure) == 0
+  } by {
+    matching.nothing_at_other_clients(weeks, placement, figure)
+  }
+
+  prove every placement: Placement {
+    if placement.job == job {
+      weeks.unmatched(placement, figure)
+        == figure.unmatched(moves.totals(all.at_client.get(placement), figure))
+    }
+  }
+
+  sums.agree(
+    clients,
+    client => client.key,
+    weeks.placements(),
+    placement => placement,
+    placement => if placement.job == job { weeks.unmatched(placement, figure) } else { 0 },
+  )
+  prove moves.unmatched_in(clients, job, figure) == clients.sum(client => if client.key.job == job {
+    weeks.unmatched(client.key, figure)
+  } else {
+    0
+  })
+}
+
+proof fn pools_are_the_files(
+  groups: [Group],
+  all: Moves,
+  last: [Frozen<Line>],
+  this: [Frozen<Line>],
+  placement: Placement,
+  figure: Figure,
+) {
+  require are_groups_of(groups, last, this)
+  require every other: Placement {
+    if other.job == placement.job { is_pooled(all.at_client, groups, other) }
+  }
+
+  spec weeks = weeks_of(last, this)
+  claim moves.totals(all.at_client.get(placement), figure) == weeks.near(placement, figure)
+  claim moves.totals(all.across_clients.get(placement.job), figure)
+    == weeks.far(placement.job, figure)
+
+  prove every other: Placement {
+    every each: Figure {
+      if other.job == placement.job {
+        moves.figure_of(all.at_client.get(other), each) == weeks.at_client(other, each)
+      }
+    }
+  } by {
+    client_is_the_files(groups, last, this, other, each)
+  }
+
+  job_is_the_files(all, weeks, placement.job, :lost)
+  job_is_the_files(all, weeks, placement.job, :gained)
+  job_is_the_files(all, weeks, placement.job, figure)
 }

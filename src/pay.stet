@@ -133,6 +133,8 @@ pub fn scaled(value: i128, to: i128, from: i128) -> i128? {
 
 // Returns what `to` hours cost, to the nearest cent, if `from` hours cost `cost`.
 pub fn pro_rata(cost: Money, to: Hours, from: Hours) -> Money? {
+  claim if result is some(found) { found.units == rounded(cost.units * to.units, from.units) }
+
   Money.units(try Int.of(try scaled(cost.units, to.units, from.units)))
 }
 

@@ -1,14 +1,30 @@
 // Prices the change in a pair's hours. Each price is none if it takes an absurd rate.
 import ./blend { Blend }
-import ./pay { Amount, Hours, Money }
+import ./matching { Figure, Weeks }
+import ./pay { Address, Amount, Hours, Money }
 import ./side { Side }
+import ./work { work_in }
 
 // Hours that pairs have lost, at their old rates. `pay` is what that took off their Hours, so those
 // that take the hours get the same cents.
 pub data Lot { blend: Blend = Blend {}, pay: Money = 0 }
 
+pub spec fn Lot.figure(self, figure: Figure) -> Int {
+  match figure {
+    :lost => @blend.hours.units
+    :cents => @pay.units
+    :is_off_rate(rate) => if @blend.rates.has_only(rate) { 0 } else { 1 }
+    :gained => 0
+  }
+}
+
 pub fn Lot.lost(last: Side, this: Side) -> Lot? {
   require this.hours < last.hours
+  claim if result is some(lot) {
+    every figure: Figure {
+      lot.figure(figure) == figure.of_pair(work_in(last.lines), work_in(this.lines))
+    }
+  }
 
   cost = -(try at_own_rate(last, this))
   rate = if last.hours == 0 { this.rate() } else { last.rate() }
@@ -18,11 +34,18 @@ pub fn Lot.lost(last: Side, this: Side) -> Lot? {
 pub fn Lot.hours(self) -> Hours { @blend.hours }
 
 pub fn Lot.plus(self, other: Lot) -> Lot {
+  claim every figure: Figure {
+    result.figure(figure) == figure.of_sum(@figure(figure) + other.figure(figure))
+  }
+
   Lot { blend: @blend.plus(other.blend), pay: @pay + other.pay }
 }
 
 pub fn Lot.part(self, hours: Hours) -> Lot {
   require 0 <= hours <= @blend.hours
+  claim every figure: Figure {
+    result.figure(figure) == figure.of_part(@figure(figure), hours.units, @blend.hours.units)
+  }
 
   if hours == 0 { return Lot {} }
   Lot {
@@ -31,10 +54,37 @@ pub fn Lot.part(self, hours: Hours) -> Lot {
   }
 }
 
+// Whether these are the work of the pair at this address, and the hours that the rule moves into
+// it.
+pub spec fn is_pair_of(
+  weeks: Weeks,
+  address: Address,
+  last: Side,
+  this: Side,
+  moved_in: Lot,
+) -> Bool {
+  work_in(last.lines) == work.at(weeks.last, address)
+    and work_in(this.lines) == work.at(weeks.this, address)
+    and every figure: Figure { moved_in.figure(figure) == weeks.moved_in(address, figure) }
+}
+
 // Returns what goes under Hours for someone who stays.
 pub fn under_hours(last: Side, this: Side, moved_in: Lot) -> Money? {
+  claim every weeks: Weeks {
+    every address: Address {
+      if result is some(found) and is_pair_of(weeks, address, last, this, moved_in) {
+        found.units == weeks.under_hours(address)
+      }
+    }
+  }
+
   own = try at_own_rate(last, this)
   rates = last.rates.plus(this.rates).plus(moved_in.blend.rates)
+  prove if rates is :steady(rate) {
+    work.are_all_at(work_in(last.lines), work_in(this.lines), rate)
+      and moved_in.figure(:is_off_rate(rate)) == 0
+  }
+
   if moved_in.hours() == 0 or rates is :steady(_) { return own }
 
   gain = this.hours - last.hours
@@ -43,6 +93,10 @@ pub fn under_hours(last: Side, this: Side, moved_in: Lot) -> Money? {
 
 // Returns the change in hours at the old rate, or at this week's if there were no hours last week.
 fn at_own_rate(last: Side, this: Side) -> Money? {
+  claim if result is some(found) {
+    found.units == work.at_own_rate(work_in(last.lines), work_in(this.lines))
+  }
+
   if this.hours == last.hours { return 0 }
 
   // At one stated rate, payroll's own rounding stays under Hours, and leaves no stray cent.

@@ -65,35 +65,62 @@ pub fn Side.own_week(self) -> Money { @hourly_pay + @overpaid + @flat_pay }
 
 pub fn Side.total(self) -> Money { @own_week() + @corrections }
 
-pub fn Side.has_reversal(self) -> Bool { @lines.any(line => line.is_work() and line.hours < 0) }
+pub fn Side.has_reversal(self) -> Bool {
+  claim result == (tally(work_in(@lines), :reversals) > 0)
+
+  @lines.any(line => line.is_work() and line.hours < 0)
+}
 
 // Returns the hours that give the side its rate. They're those that are still booked once each
 // stated rate's reversals are netted, or if there are none, the reversals.
 pub fn Side.rate(self) -> Blend {
-  var net_hours = Map<Rate, Hours>()
-  for line in @lines {
-    if line.is_work() and line.rate is some(rate) { net_hours.get_or_insert(rate, 0) += line.hours }
-  }
+  spec all = work_in(@lines)
+  claim result.is_of(work.counted(all))
 
+  by_rate = @hours_by_rate()
   var booked = Blend {}, reversed = Blend {}
-  for line in @lines {
+  for at, line in @lines {
+    invariant booked.is_of(work_in(@lines[..at]).filter(each => work.net_hours(all, each) > 0))
+    invariant reversed.is_of(work_in(@lines[..at]).filter(each => work.net_hours(all, each) < 0))
+
+    proof work.one_more_line(@lines[..at], line)
     if not line.is_work() { continue }
     net: Hours = if line.rate is some(rate) {
-      net_hours.get(rate) else panic("it was added above")
+      by_rate.get(rate) else panic("it has every line's rate")
     } else {
       line.hours
     }
 
-    if net > 0 { booked = booked.plus(Blend.of_line(line.value)) }
-    if net < 0 { reversed = reversed.plus(Blend.of_line(line.value)) }
+    if net > 0 { booked.add(line.value) }
+    if net < 0 { reversed.add(line.value) }
   }
 
   if booked.hours > 0 { booked } else { reversed }
 }
 
+fn Side.hours_by_rate(self) -> Map<Rate, Hours> {
+  claim every rate: LineRate {
+    (result.get(rate)?.units else 0) == tally(work_in(@lines), :hours_at(rate))
+  }
+
+  var found = Map<Rate, Hours>()
+  for at, line in @lines {
+    invariant every rate: LineRate {
+      (found.get(rate)?.units else 0) == tally(work_in(@lines[..at]), :hours_at(rate))
+    }
+
+    proof work.one_more_line(@lines[..at], line)
+    if line.is_work() and line.rate is some(rate) { found.get_or_insert(rate, 0) += line.hours }
+  }
+
+  found
+}
+
 // Returns the part of `hourly_pay` that's for the net hours. The rest comes of reversing hours at
 // one rate and booking them at another. It's none if the rate is absurd.
 pub fn Side.pay_for_net_hours(self) -> Money? {
+  claim if result is some(found) { found.units == work.for_net_hours(work_in(@lines)) }
+
   if @hours == 0 { return 0 }
   rate = @rate()
   if rate.hours == @hours { @hourly_pay } else { try rate.cost_of(@hours) }

@@ -1,4 +1,4 @@
-// The rules for Hours, as the claims state them. Nothing here runs.
+// The rules for Hours apart from a move, as the claims state them. Nothing here runs.
 //
 // They're all in terms of `work_in`, which has no pay for other weeks and no mistyped amount. So
 // neither of those can price an hour. Hours and rates are in ten-thousandths.
@@ -25,14 +25,24 @@ pub spec fn work_in(lines: [Frozen<Line>]) -> [Pay] {
   own_week(lines).filter(each => each.hours != 0).map(each => each.put_right())
 }
 
-pub type Tally = hours | cents | lines | lines_not_at(LineRate)
+pub type Tally =
+  | hours
+  | hours_at(LineRate)
+  | cents
+  | worth
+  | lines
+  | lines_not_at(LineRate)
+  | reversals
 
 pub spec fn Tally.of(self, each: Pay) -> Int {
   match self {
     :hours => each.hours
+    :hours_at(rate) => if each.rate == rate { each.hours } else { 0 }
     :cents => each.cents
+    :worth => if each.rate is some(rate) { each.hours * rate.units } else { each.cents * 1_000_000 }
     :lines => 1
     :lines_not_at(rate) => if each.rate == rate { 0 } else { 1 }
+    :reversals => if each.hours < 0 { 1 } else { 0 }
   }
 }
 
@@ -47,63 +57,52 @@ pub spec fn is_one_rate(a: [Pay], b: [Pay]) -> Bool {
   any rate: LineRate { is_all_at(a, rate) and is_all_at(b, rate) }
 }
 
-// `basis` is the work that gives the old rate.
-pub spec fn at_old_rate(this: [Pay], basis: [Pay]) -> Int {
-  if is_one_rate(basis, this) or tally(basis, :hours) == 0 {
-    tally(this, :cents)
-  } else {
-    pay.rounded(tally(basis, :cents) * tally(this, :hours), tally(basis, :hours))
-  }
+// One of the two may have no work.
+pub spec fn are_all_at(a: [Pay], b: [Pay], rate: LineRate) -> Bool {
+  (is_all_at(a, rate) or tally(a, :lines) == 0) and (is_all_at(b, rate) or tally(b, :lines) == 0)
 }
 
-// The cents under Hours for someone who stays.
-pub spec fn under_hours(last: [Pay], this: [Pay], basis: [Pay]) -> Int {
-  if tally(this, :hours) == tally(last, :hours) { return 0 }
-  was_for_hours = tally(last, :hours) != 0 or is_one_rate(last, this)
-  at_old_rate(this, basis) - if was_for_hours { tally(last, :cents) } else { 0 }
+// The net hours at this line's rate, or its own if it states none.
+pub spec fn net_hours(work: [Pay], each: Pay) -> Int {
+  if each.rate is some(rate) { tally(work, :hours_at(rate)) } else { each.hours }
+}
+
+// The lines of one week's work that its rate is the average of.
+pub spec fn counted(work: [Pay]) -> [Pay] {
+  opaque
+  booked = work.filter(each => net_hours(work, each) > 0)
+  if tally(booked, :hours) > 0 { booked } else { work.filter(each => net_hours(work, each) < 0) }
+}
+
+pub spec fn at_rate_of(work: [Pay], hours: Int) -> Int {
+  pay.rounded(tally(counted(work), :worth) * hours, tally(counted(work), :hours) * 1_000_000)
+}
+
+pub spec fn for_net_hours(work: [Pay]) -> Int {
+  hours = tally(work, :hours)
+  if hours == 0 { return 0 }
+  if tally(counted(work), :hours) == hours { tally(work, :cents) } else { at_rate_of(work, hours) }
+}
+
+// The cents under Hours for someone who stays, if no hours move in.
+pub spec fn at_own_rate(last: [Pay], this: [Pay]) -> Int {
+  opaque
+  (from, to) = (tally(last, :hours), tally(this, :hours))
+  if to == from {
+    0
+  } else if (any rate: LineRate { are_all_at(last, this, rate) }) {
+    tally(this, :cents) - tally(last, :cents)
+  } else if from == 0 or to == 0 {
+    for_net_hours(this) - for_net_hours(last)
+  } else if tally(last, :reversals) > 0 or tally(this, :reversals) > 0 {
+    at_rate_of(last, to - from)
+  } else {
+    pay.rounded(tally(last, :cents) * to, from) - tally(last, :cents)
+  }
 }
 
 pub spec fn at(work: [Pay], address: Address) -> [Pay] {
   work.filter(each => each.address == address)
-}
-
-// Where a mover's old work is looked for.
-pub type Reach = same_client | any_client
-
-pub spec fn Reach.joins(self, a: Address, b: Address) -> Bool {
-  a.worker == b.worker and a.kind == b.kind and (self is :any_client or a.client == b.client)
-}
-
-pub spec fn lost_hours(last: [Pay], this: [Pay], address: Address) -> Bool {
-  tally(at(this, address), :hours) < tally(at(last, address), :hours)
-}
-
-// The worker's work of the same kind last week, wherever its hours have since fallen.
-pub spec fn replaced(last: [Pay], this: [Pay], address: Address, reach: Reach) -> [Pay] {
-  last.filter(each => reach.joins(each.address, address) and lost_hours(last, this, each.address))
-}
-
-// The work that gives a pair its old rate. `last` and `this` are the whole of both weeks' work.
-pub spec fn old_work(last: [Pay], this: [Pay], address: Address) -> [Pay] {
-  is_new = tally(at(last, address), :hours) == 0 and tally(at(this, address), :hours) > 0
-  nearby = replaced(last, this, address, :same_client)
-  anywhere = replaced(last, this, address, :any_client)
-  if is_new and tally(nearby, :hours) != 0 {
-    nearby
-  } else if is_new and tally(anywhere, :hours) != 0 {
-    anywhere
-  } else {
-    at(last, address)
-  }
-}
-
-pub spec fn under_hours_at(last: [Pay], this: [Pay], address: Address) -> Int {
-  opaque
-  under_hours(at(last, address), at(this, address), old_work(last, this, address))
-}
-
-pub spec fn tally_alike(a: [Pay], b: [Pay]) -> Bool {
-  every what: Tally { tally(a, what) == tally(b, what) }
 }
 
 pub proof fn one_more_line(lines: [Frozen<Line>], line: Frozen<Line>) {
