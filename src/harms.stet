@@ -1,12 +1,13 @@
 // What must never happen to the figures, proved by comparing two comparisons. Nothing here runs.
-part harms_proofs
+part harms_proofs, balance_proofs
 
 import time { Date }
 import ./bridge { Cause }
 import ./drill { Figure }
-import ./matching { weeks_of }
+import ./matching { Weeks, weeks_of }
 import ./pairing { Pair, Split, is_paid_onward, pair_up, split_at, was_paid, was_paid_before }
-import ./pay { Address, Line, LineRate, Run }
+import ./pay { Address, Job, Line, LineRate, Placement, Run }
+import ./sums
 import ./ties
 import ./work { Pay, own_week, tally, work_in }
 
@@ -70,6 +71,9 @@ pub proof fn only_what_changed_is_blamed(last: Run, this: Run, address: Address,
   if every each in before + after { each.rate == rate } {
     all_at(before, rate)
     all_at(after, rate)
+    prove work.are_all_at(before, after, rate)
+    unfold work.at_own_rate(before, after)
+    unfold weeks_of(last.lines, this.lines).under_hours(address)
   }
 
   if not was_paid(last.lines, address.worker) and not was_paid(this.lines, address.worker) {
@@ -124,6 +128,60 @@ spec fn has_negative_rate(all: [Pay]) -> Bool {
 }
 
 spec fn are_opposed(a: Int, b: Int) -> Bool { (a > 0 and b < 0) or (a < 0 and b > 0) }
+
+// Part of rule 11. Whatever is reversed, the rate of a week's work is within those that it states.
+pub proof fn a_rate_is_within_those_stated(week: [Pay], lowest: Int, highest: Int) {
+  require every each in week { each.rate is some(rate) and lowest <= rate.units <= highest }
+
+  spec hours = tally(work.counted(week), :hours)
+  claim min(lowest * hours, highest * hours)
+    <= tally(work.counted(week), :worth)
+    <= max(lowest * hours, highest * hours)
+
+  one_way_is_within(week, 1, lowest, highest)
+  one_way_is_within(week, -1, lowest, highest)
+  unfold work.counted(week)
+}
+
+// Rule 12, to within two cents a pair. A move at one stated rate is left out, since it keeps
+// payroll's own rounding.
+pub proof fn the_same_hours_cost_the_same(last: Run, this: Run, job: Job) {
+  spec weeks = weeks_of(last.lines, this.lines)
+  spec pairs = weeks.addresses().filter(address => address.placement().job == job)
+
+  require hours_in(weeks.last, job) == hours_in(weeks.this, job)
+  require every address in pairs { not weeks.moves_at_one_rate(address) }
+
+  claim pairs.sum(address => split_at(last, this, address).hours).abs() <= 2 * pairs.size
+
+  job_keeps_its_cents(weeks, job)
+  filter_sum(
+    weeks.addresses(),
+    address => address.placement().job == job,
+    address => weeks.under_hours(address),
+  )
+  filter_sum(weeks.addresses(), address => address.placement().job == job, _ => 1)
+  prove pairs.sum(address => weeks.under_hours(address)).abs() <= 2 * pairs.size
+  is_starter = was_paid(this.lines, job.worker) and not was_paid_before(last, this, job.worker)
+  is_leaver = was_paid(last.lines, job.worker) and not is_paid_onward(last, this, job.worker)
+  if is_starter or is_leaver {
+    prove every address in pairs { split_at(last, this, address).hours == 0 }
+  } else {
+    sum_same(
+      pairs,
+      address => split_at(last, this, address).hours,
+      address => weeks.under_hours(address),
+    )
+  }
+}
+
+spec fn hours_in(week: [Pay], job: Job) -> Int {
+  week.sum(each => if each.address.worker == job.worker and each.address.kind == job.kind {
+    each.hours
+  } else {
+    0
+  })
+}
 
 // Rule 6. `typed_last` and `typed_this` are the same runs with any number of amounts mistyped.
 pub proof fn mistyped_amounts_leave_hours_alone(

@@ -75,14 +75,73 @@ proof fn all_counts(all: [Pay]) {
   }
 }
 
-proof fn no_more_moves_than_was_gained(weeks: matching.Weeks, address: Address) {
+// `way` is 1 for the hours that are still booked, and -1 for the reversals that are left.
+proof fn one_way_is_within(week: [Pay], way: Int, lowest: Int, highest: Int) {
+  require way == 1 or way == -1
+  require every each in week { each.rate is some(rate) and lowest <= rate.units <= highest }
+
+  spec left = week.filter(each => way * work.net_hours(week, each) > 0)
+  claim way * lowest * tally(left, :hours)
+    <= way * tally(left, :worth)
+    <= way * highest * tally(left, :hours)
+
+  rates = sums.distinct(left.map(each => each.rate))
+  prove every each in week {
+    rates.has(each.rate) == (way * work.net_hours(week, each) > 0)
+  }
+
+  prove left == at_rates(week, rates)
+  rates_are_within(week, rates, way, lowest, highest)
+}
+
+spec fn at_rates(week: [Pay], rates: [LineRate?]) -> [Pay] {
+  week.filter(each => rates.has(each.rate))
+}
+
+proof fn rates_are_within(week: [Pay], rates: [LineRate?], way: Int, lowest: Int, highest: Int) {
+  require way == 1 or way == -1, rates.all_distinct(rate => rate)
+  require every stated in rates {
+    stated is some(rate)
+      and lowest <= rate.units <= highest
+      and way * tally(week, :hours_at(rate)) > 0
+  }
+
+  spec left = at_rates(week, rates)
+  claim way * lowest * tally(left, :hours)
+    <= way * tally(left, :worth)
+    <= way * highest * tally(left, :hours)
+
+  if rates.size > 0 and rates[rates.size - 1] is some(rate) {
+    before = rates[..rates.size - 1]
+    rates_are_within(week, before, way, lowest, highest)
+    one_more_rate(week, before, rates, rate)
+    hours = tally(week, :hours_at(rate))
+    prove way * lowest * hours <= way * rate.units * hours <= way * highest * hours
+  }
+}
+
+proof fn one_more_rate(week: [Pay], before: [LineRate?], rates: [LineRate?], rate: LineRate) {
+  require not before.has(rate)
+  require every each in week {
+    rates.has(each.rate) == (before.has(each.rate) or each.rate == rate)
+  }
+
+  spec hours = tally(week, :hours_at(rate))
+  claim tally(at_rates(week, rates), :hours) == tally(at_rates(week, before), :hours) + hours
+  claim tally(at_rates(week, rates), :worth)
+    == tally(at_rates(week, before), :worth) + rate.units * hours
+
+  if week.size > 0 { one_more_rate(week[..week.size - 1], before, rates, rate) }
+}
+
+proof fn no_more_moves_than_was_gained(weeks: Weeks, address: Address) {
   spec gain = weeks.at_pair(address, :gained)
   claim weeks.moved_in(address, :lost) <= gain
 
   near = weeks.near(address.placement(), :lost)
   far = weeks.far(address.placement().job, :lost)
   prove near.lost >= 0 and near.gained >= 0
-  prove every placement: pay.Placement {
+  prove every placement: Placement {
     weeks.unmatched(placement, :lost) >= 0 and weeks.unmatched(placement, :gained) >= 0
   }
 

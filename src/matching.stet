@@ -118,17 +118,21 @@ pub spec fn Weeks.moved_in(self, address: Address, figure: Figure) -> Int {
   }
 }
 
+// Whether hours moved into this pair, all at the one rate that its own lines state.
+pub spec fn Weeks.moves_at_one_rate(self, address: Address) -> Bool {
+  @moved_in(address, :lost) != 0 and any rate: LineRate {
+    work.are_all_at(work.at(@last, address), work.at(@this, address), rate)
+      and @moved_in(address, :is_off_rate(rate)) == 0
+  }
+}
+
 // The cents under Hours for someone who stays.
 pub spec fn Weeks.under_hours(self, address: Address) -> Int {
   opaque
   (last, this) = (work.at(@last, address), work.at(@this, address))
   own = work.at_own_rate(last, this)
   moved = @moved_in(address, :lost)
-  is_one_rate = any rate: LineRate {
-    work.are_all_at(last, this, rate) and @moved_in(address, :is_off_rate(rate)) == 0
-  }
-
-  if moved == 0 or is_one_rate { return own }
+  if moved == 0 or @moves_at_one_rate(address) { return own }
 
   gain = tally(this, :hours) - tally(last, :hours)
   @moved_in(address, :cents) + rounded(own * (gain - moved), gain)
