@@ -436,3 +436,18 @@ test "a row keeps its own figures, in full, as a long list scrolls" {
     session.send_keys(down)
   }
 }
+
+test "long names give way to the id, the kind, the number and the change" {
+  place = "Northside Industrial,Consolidated Harbor Logistics Inc.,W10482,Basic"
+  contact = "Maria Guadalupe Hernandez-Villanueva de la Cruz,+1 (555) 010-0199"
+  browser = Browser.new(
+    named_run(last_week, ["{place},,40,15,600,{contact}"]),
+    named_run(this_week, ["{place},,40,15,6000,{contact}"]),
+  )
+  expect squeezed(frame_after("\r\r\r\r", browser).text())
+    .lines()[1]
+    .ends_with("… (W10482) › Basic")
+  expect squeezed(frame_after("\r\r\r\rbc", browser).text())
+    .lines()[2]
+    .ends_with("… (W10482) +1 (555) 010-0199 +5,400.00")
+}
