@@ -1,0 +1,79 @@
+// Draws names of any length, and reads the heading and the calls back from the screen.
+import random
+import unicode
+import extra/term_ui as ui
+import ./browser { Browser }
+import ./figures
+import ./pay { Amount }
+import ./pay_file
+import ./samples
+import ./session { render }
+
+const plain: List<Text> = ["a", "B", "7", "-"]
+
+// These take two columns, or more than one character, or can't be printed.
+const odd: List<Text> = ["a", "漢", "e\u{301}", "x y", "x\ny"]
+
+fn drawn_text(edit rng: random.Rng, letters: [Text], longest: Int) -> Text {
+  size = if rng.below(3) == 0 { longest } else { 1 + rng.below(longest) }
+  List.filled_by(size, _ => letters[rng.below(letters.size)]).join("")
+}
+
+fn drawn_name(edit rng: random.Rng) -> Text {
+  letters = if rng.below(2) == 0 { plain } else { odd }
+  longest = 1 + rng.below(60)
+  drawn_text(edit rng, letters, longest)
+}
+
+fn lines_after(keys: Str, take browser: Browser, columns: Int) -> List<Text> {
+  var session = ui.Session.new((columns, 24))
+  session.send_keys(keys)
+  render(edit session, edit browser).text().lines().map(line => Text(line))
+}
+
+fn expect_whole_if_it_fits(line: Str, text: Str, columns: Int) {
+  whole = text.replace("\n", "?")
+  if unicode.display_width(whole) <= columns { expect line.starts_with(whole) }
+}
+
+test "however long the names are, what's needed is whole, and what fits is untouched" (
+  seed: u64,
+  more_columns: u8,
+  change: Amount,
+  has_scroll_bar: Bool,
+) {
+  var rng = random.new(seed)
+  columns = 80 + Int(more_columns) / 4
+  branch = drawn_name(edit rng)
+  client = drawn_name(edit rng)
+  name = drawn_name(edit rng)
+  id = drawn_text(edit rng, plain, 20)
+  phone = drawn_text(edit rng, plain, 20)
+  kind = drawn_text(edit rng, ["k", "漢"], 20)
+
+  kinds = [kind] + List.filled_by(if has_scroll_bar { 15 } else { 0 }, at => Text("Other {at}"))
+  rows = kinds.map(each => "\"{branch}\",\"{client}\",{id},{each},,,,{change},\"{name}\",{phone}")
+  text = samples.csv_text(samples.this_week, rows).replace("amount", "amount,name,phone")
+  this = pay_file.parse("this.csv", text)
+  var browser = Browser.new(samples.last_run(["N,Acme,W0,Basic,,,,0"]), this)
+  browser.set_bookmarks(this.lines.map(line => line.written))
+
+  heading = lines_after("c\r", browser, columns)[1]
+  expect heading.contains("({id}) › {kind}")
+  expect_whole_if_it_fits(
+    heading,
+    " ★ Agency › {branch} › {client} › {name} ({id}) › {kind}",
+    columns,
+  )
+  expect lines_after("c\r\x1b[D", browser, columns)[1].contains("({id})")
+
+  calls = lines_after("c", browser, columns)
+  amount = figures.signed(change)
+  expect calls[2].contains("({id})  {phone} ") and calls[2].contains(" {amount}")
+  expect calls[3].contains(" › {kind}")
+
+  room = columns - 3 - if has_scroll_bar { 1 } else { 0 }
+  cause = if change == 0 { "" } else { "Starters" }
+  expect_whole_if_it_fits(calls[2], " ★ {name} ({id})  {phone}", room - amount.size)
+  expect_whole_if_it_fits(calls[3], "   {branch} › {client} › {kind}", room - cause.size)
+}
