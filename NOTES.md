@@ -39,3 +39,4 @@
 - A cause lists every row in which it's at work, even if it nets to zero there, with the largest first.
 - A bookmark whose lines have gone from the files stays in the call list until it's removed. What another window adds or removes shows when this one next saves or starts.
 - If removing a bookmark fails, a notice says so, and the file is read again to see whether it has gone. If that fails too, the list stays as it was.
+- At 80 columns or more, a heading or a call that doesn't fit has its worker's name, client and branch shortened, the longest first. The id, the kind of pay, the phone number and the change stay whole, except that an id, a kind or a number of over 20 characters is shortened as a name is. A narrower screen cuts the line at its end.

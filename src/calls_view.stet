@@ -2,6 +2,7 @@
 import extra/term_ui as ui
 import ./browser { Browser, Call }
 import ./figures
+import ./fitting { Piece }
 import ./styles
 import ./wording
 
@@ -11,36 +12,53 @@ pub fn show(edit browser: Browser) {
     ui.text(" Open a worker, and press b on a kind of pay to put it here.")
     ui.spacer()
   } else {
-    browser.selected_call = ui.list(
-      "calls",
-      browser.calls.size,
-      browser.selected_call,
-      takes_focus: false,
-      at => { show_call(browser, browser.calls[at]) },
-    )
+    ui.with_size((columns, _) => {
+      browser.selected_call = ui.list(
+        "calls",
+        browser.calls.size,
+        browser.selected_call,
+        takes_focus: false,
+        at => { show_call(browser, browser.calls[at], columns) },
+      )
+    })
   }
 
   if ui.is_pressed(:enter) or ui.is_pressed(:right) { browser.open_call() }
   if ui.is_pressed(:char('b')) { browser.remove_call() }
 }
 
-fn show_call(browser: Browser, call: Call) {
-  place = "{call.written.branch} › {call.written.client} › {call.written.kind}"
+fn show_call(browser: Browser, call: Call, screen_columns: Size) {
+  place: List<Piece> = [
+    :whole("   "),
+    :name(call.written.branch),
+    :whole(" › "),
+    :name(call.written.client),
+    :whole(" › "),
+    fitting.detail(call.written.kind),
+  ]
+  var worker: List<Piece> = [:whole(" ★ ")]
   at = call.pair else {
-    two_ends(" ★ {call.written.worker}", "no longer in these runs")
-    return two_ends("   {place}", "")
+    two_ends(
+      worker + [fitting.detail(call.written.worker)],
+      "no longer in these runs",
+      screen_columns,
+    )
+    return two_ends(place, "", screen_columns)
   }
 
   pair = browser.pairs[at]
-  worker = wording.title(pair, :worker, browser.contacts.value)
-  phone = browser.contacts.phone(pair.address.worker) else ""
-  two_ends(" ★ {worker}  {phone}", figures.signed(pair.bridge.change()))
-  two_ends("   {place}", wording.mostly(pair.bridge))
+  worker += wording.title(pair, :worker, browser.contacts.value)
+  if browser.contacts.phone(pair.address.worker) is some(phone) {
+    worker += [:whole("  "), fitting.detail(phone)]
+  }
+
+  two_ends(worker, figures.signed(pair.bridge.change()), screen_columns)
+  two_ends(place, wording.mostly(pair.bridge), screen_columns)
 }
 
-fn two_ends(left: Str, right: Str) {
+fn two_ends(left: [Piece], right: Str, screen_columns: Size) {
   ui.row(gap: 2, () => {
-    ui.label(left, width: :fill)
+    fitting.label(left, screen_columns)
     ui.label("{right} ")
   })
 }

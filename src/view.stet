@@ -8,6 +8,7 @@ import ./calls_view
 import ./chart
 import ./drill { Level, Row }
 import ./figures
+import ./fitting { Piece }
 import ./lines_view
 import ./styles
 import ./wording
@@ -99,10 +100,13 @@ fn title_bar(browser: Browser) {
 
 fn heading(browser: Browser) {
   pair = browser.pairs[browser.first_pair]
-  opened = Level.all[..browser.trail.size].map(
-    level => " › {wording.title(pair, level, browser.contacts.value)}"
-  )
-  ui.label(" {stars(browser, browser.trail)}Agency{opened.join("")}", style: styles.bold)
+  var opened: List<Piece> = [:whole(" {stars(browser, browser.trail)}Agency")]
+  for level in Level.all[..browser.trail.size] {
+    opened.push(:whole(" › "))
+    opened += wording.title(pair, level, browser.contacts.value)
+  }
+
+  ui.with_size(height: :fixed(1), (columns, _) => fitting.label(opened, columns, styles.bold))
 
   total = browser.total
   ui.row(gap: 2, () => {
@@ -163,7 +167,7 @@ fn cell(browser: Browser, row: Row, level: Level, column: Size) -> Text {
   match column {
     0 => {
       title = wording.title(browser.pairs[row.first_pair], level, browser.contacts.value)
-      " {stars(browser, browser.trail + [row.key])}{title}"
+      " {stars(browser, browser.trail + [row.key])}{fitting.joined(title)}"
     }
     1 => figures.signed(drill.share(row.bridge, browser.cause))
     2 => figures.money(row.bridge.last)

@@ -4,6 +4,7 @@ import ./bridge { Bridge, Cause }
 import ./contacts { Contacts }
 import ./drill { Level }
 import ./figures
+import ./fitting { Piece }
 import ./moves { Move }
 import ./pairing { Pair, Sides }
 import ./pay { Hours, Line, Money, Rate }
@@ -11,13 +12,18 @@ import ./side { Side }
 import ./ties { Tie }
 
 // Returns the pair's branch, client, worker or kind.
-pub fn title(pair: Pair, level: Level, contacts: Contacts) -> Text {
+pub fn title(pair: Pair, level: Level, contacts: Contacts) -> List<Piece> {
   line = pair.latest_line()
   written = drill.part(line.written, level)
-  if level is :worker and contacts.name(pair.address.worker) is some(name) {
-    "{name} ({written})"
-  } else {
-    written
+  match level {
+    :branch | :client => [:name(written)]
+    :worker if contacts.name(pair.address.worker) is some(name) => [
+      :name(name),
+      :whole(" ("),
+      fitting.detail(written),
+      :whole(")"),
+    ]
+    :worker | :kind => [fitting.detail(written)]
   }
 }
 
