@@ -9,12 +9,14 @@ import extra/tui
 const workers = 100_000
 
 // Every worker has 40 hours at 15. This week the first is paid 16, and each tenth works 44 hours.
+// Every second worker moves to the next client.
 fn run_text(week: Str, is_this_week: Bool) -> Text {
   var text = "pay_week,branch,client,worker,kind,work_week,hours,rate,amount\n"
   for worker in 1..=workers {
     hours = if is_this_week and worker % 10 == 0 { 44 } else { 40 }
     rate = if is_this_week and worker == 1 { 16 } else { 15 }
-    place = "Branch {worker % 7},Client {worker % 70}"
+    client = worker % 70 + if is_this_week and worker % 2 == 0 { 1 } else { 0 }
+    place = "Branch {worker % 7},Client {client}"
     text.add("{week},{place},W{worker},Basic,,{hours},{rate},{hours * rate}\n")
   }
 
