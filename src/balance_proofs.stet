@@ -42,16 +42,6 @@ proof fn hours_by_address(weeks: Weeks, all: [Pay], job: Job) {
     == hours_in(all, job)
 
   prove every each in all { weeks.addresses().has(each.address) }
-  prove every address in weeks.addresses() {
-    in_job(address.placement(), job, tally(work.at(all, address), :hours))
-      == all.sum(each => if each.address == address {
-        in_job(each.address.placement(), job, each.hours)
-      } else {
-        0
-      })
-  } by {
-    filter_sum(all, each => each.address == address, each => each.hours)
-  }
 
   sums.by_key(
     all,
@@ -104,13 +94,6 @@ proof fn clients_balance(weeks: Weeks, job: Job) {
     address => in_job(address.placement(), job, tally(work.at(weeks.this, address), :hours)),
     address => in_job(address.placement(), job, tally(work.at(weeks.last, address), :hours)),
   )
-  prove weeks.addresses().sum(
-    address => in_job(
-      address.placement(),
-      job,
-      weeks.at_pair(address, :gained) - weeks.at_pair(address, :lost),
-    )
-  ) == 0
   prove every placement in weeks.placements() {
     weeks.unmatched(placement, :gained) - weeks.unmatched(placement, :lost)
       == weeks.at_client(placement, :gained) - weeks.at_client(placement, :lost)
@@ -176,9 +159,6 @@ proof fn parts_add_up(cents: Int, kept: Int, lost: Int) {
   require lost > 0
   claim (pay.rounded(cents * kept, lost) + pay.rounded(cents * (lost - kept), lost) - cents).abs()
     <= 1
-
-  sums.within_a_half(cents * kept, lost)
-  sums.within_a_half(cents * (lost - kept), lost)
 }
 
 // How far a client's Hours is from what it took from other clients, less what it gave them.
@@ -233,7 +213,6 @@ proof fn client_keeps_its_cents(weeks: Weeks, placement: Placement) {
     prove shares == 0 and cents == 0
   }
 
-  prove 2 * (shares - cents).abs() <= client_pairs(weeks, placement)
   if near.lost > 0 {
     parts_add_up(near.figure, min(near.lost, near.gained), near.lost)
   }

@@ -70,6 +70,8 @@ pub proof fn only_what_changed_is_blamed(last: Run, this: Run, address: Address,
 
   if every each in before + after { each.rate == rate } {
     all_at(before, rate)
+
+    // The same goes for this week.
     all_at(after, rate)
     prove work.are_all_at(before, after, rate)
     unfold work.at_own_rate(before, after)
@@ -108,14 +110,6 @@ pub proof fn hours_goes_the_way_of_the_hours(last: Run, this: Run, address: Addr
   unfold weeks.under_hours(address)
   own_rate_keeps_order(before, after)
   no_more_moves_than_was_gained(weeks, address)
-  gain = tally(after, :hours) - tally(before, :hours)
-  if gain > 0 {
-    scaling_keeps_order(
-      work.at_own_rate(before, after),
-      gain,
-      gain - weeks.moved_in(address, :lost),
-    )
-  }
 }
 
 // If no reversal is left at another rate, what was due over the hours is the rate too.
@@ -140,7 +134,6 @@ pub proof fn a_rate_is_within_those_stated(week: [Pay], lowest: Int, highest: In
 
   one_way_is_within(week, 1, lowest, highest)
   one_way_is_within(week, -1, lowest, highest)
-  unfold work.counted(week)
 }
 
 // Rule 12, to within two cents a pair. A move at one stated rate is left out, since it keeps

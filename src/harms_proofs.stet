@@ -37,23 +37,15 @@ proof fn own_rate_keeps_order(before: [Pay], after: [Pay]) {
   all_counts(after)
   if tally(before, :hours) != 0 {
     rate_keeps_order(before, change)
-    rate_keeps_order(before, tally(before, :hours))
     if tally(before, :reversals) <= 0 {
       scaling_keeps_order(tally(before, :cents), tally(before, :hours), tally(after, :hours))
     }
-  } else if change != 0 {
-    rate_keeps_order(after, change)
   }
 }
 
 proof fn rate_keeps_order(all: [Pay], hours: Int) {
   require tally(all, :hours) != 0, not has_negative_rate(all)
   claim if hours >= 0 { work.at_rate_of(all, hours) >= 0 } else { work.at_rate_of(all, hours) <= 0 }
-
-  counted = work.counted(all)
-  if tally(counted, :hours) != 0 {
-    scaling_keeps_order(tally(counted, :worth), tally(counted, :hours) * 1_000_000, hours)
-  }
 }
 
 // With no reversal, or just one stated rate, all of the hours count toward the rate.
@@ -61,16 +53,13 @@ proof fn all_counts(all: [Pay]) {
   spec is_plain = tally(all, :hours) == 0 or tally(work.counted(all), :hours) == tally(all, :hours)
   claim tally(all, :lines) != 0 or tally(all, :hours) == 0
   claim if tally(all, :reversals) <= 0 { is_plain } by {
-    prove every each in all { each.hours >= 0 }
     prove every each in all { work.net_hours(all, each) >= each.hours }
-    filter_sum(all, each => work.net_hours(all, each) > 0, each => each.hours)
   }
 
   claim every rate: LineRate {
     if work.is_all_at(all, rate) { is_plain }
   } by {
     prove every each in all { each.rate == rate }
-    prove tally(all, :hours_at(rate)) == tally(all, :hours)
     prove every each in all { work.net_hours(all, each) == tally(all, :hours) }
   }
 }
@@ -90,7 +79,6 @@ proof fn one_way_is_within(week: [Pay], way: Int, lowest: Int, highest: Int) {
     rates.has(each.rate) == (way * work.net_hours(week, each) > 0)
   }
 
-  prove left == at_rates(week, rates)
   rates_are_within(week, rates, way, lowest, highest)
 }
 
@@ -145,9 +133,7 @@ proof fn no_more_moves_than_was_gained(weeks: Weeks, address: Address) {
     weeks.unmatched(placement, :lost) >= 0 and weeks.unmatched(placement, :gained) >= 0
   }
 
-  prove far.lost >= 0 and far.gained >= 0
   within = min(near.lost, near.gained)
-  share_fits(min(far.lost, far.gained), near.gained - within, far.gained)
   across = pay.rounded(min(far.lost, far.gained) * (near.gained - within), far.gained)
   share_fits(within + across, gain, near.gained)
 }

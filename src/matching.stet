@@ -140,11 +140,6 @@ pub spec fn Weeks.under_hours(self, address: Address) -> Int {
 
 pub proof fn nothing_at_other_pairs(weeks: Weeks, address: Address, figure: Figure) {
   claim weeks.addresses().has(address) or weeks.at_pair(address, figure) == 0
-
-  if not weeks.addresses().has(address) {
-    prove every each in weeks.last + weeks.this { each.address != address }
-    prove work.at(weeks.last, address) == [] and work.at(weeks.this, address) == []
-  }
 }
 
 pub proof fn nothing_at_other_clients(weeks: Weeks, placement: Placement, figure: Figure) {
@@ -152,6 +147,5 @@ pub proof fn nothing_at_other_clients(weeks: Weeks, placement: Placement, figure
 
   if not weeks.placements().has(placement) {
     prove every address in weeks.addresses() { address.placement() != placement }
-    prove weeks.at_client(placement, :lost) == 0 and weeks.at_client(placement, :gained) == 0
   }
 }

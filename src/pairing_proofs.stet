@@ -59,8 +59,9 @@ proof fn client_is_the_files(
   }
 
   work_has_lines(last)
+
+  // So every address that has work in either week has a group.
   work_has_lines(this)
-  prove every address in weeks.addresses() { has_line(last, this, address) }
   prove every address: Address {
     weeks.addresses().has(address) or weeks.at_pair(address, figure) == 0
   } by {

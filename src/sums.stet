@@ -28,8 +28,6 @@ pub proof fn agree<A: Exact, B: Exact, K: Exact>(
   if a.last() is some(newest) {
     before = a[..a.size - 1]
     if b.find_where(y => b_key(y) == a_key(newest)) is some(at) {
-      distinct_without(b, at, b_key)
-      sum_without(b, at, y => value(b_key(y)))
       agree(before, a_key, b.without(at), b_key, value)
     } else {
       agree(before, a_key, b, b_key, value)
@@ -96,7 +94,7 @@ proof fn shares_so_far<T: Exact>(items: [T], weight: fn(T) -> Int, amount: Int, 
   }
 }
 
-pub proof fn within_a_half(top: Int, bottom: Int) {
+proof fn within_a_half(top: Int, bottom: Int) {
   require bottom > 0
   claim -bottom <= 2 * (rounded(top, bottom) * bottom - top) <= bottom
 }
