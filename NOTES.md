@@ -1,6 +1,7 @@
 # Notes
 
 ## Open questions
+- May hours that move in from a negative rate take pay away? Say that 24 hours at -15.00 move to a pair that's on 20.00 in both weeks. The rule for moves gives that pair Hours -360.00, which rule 10 forbids. I've kept rule 10, so its Hours stops at 0.00, and the worker has Hours +360.00 for the same total hours. New work isn't stopped, since its old rate is the givers'.
 - Does a pair have an old rate if last week's hours were reversed at one rate and booked again at another? With -40 hours at 15.00 and 40 at 20.00, one rate still has positive hours, but the net hours are 0. I've taken it that the pair had no hours, so this week's 5 at 22.00 are Hours +110.00, and not +100.00.
 
 ## Rules that must always hold
@@ -13,9 +14,9 @@
 7. A bookmark that I can see is saved, and my pay files are never changed.
 8. A row or a call never names a cause that's 0.00 there, or that went the other way from its change.
 9. Every row or call that changed names a cause.
-10. Unless a pair's old or new rate is negative, more hours never take pay away under Hours, and fewer never add any, beyond payroll's own rounding. The old rate of hours that moved in is their givers'.
+10. Unless a pair's old or new rate is negative, more hours never take pay away under Hours, and fewer never add any, beyond payroll's own rounding.
 11. If a worker's lines all state rates, no hour of theirs is priced above the highest or below the lowest, but for rounding.
-12. If a worker's total hours of one kind of pay didn't change, their Hours for it adds up to 0.00, but for rounding, whatever their clients.
+12. If a worker's total hours of one kind of pay didn't change, their Hours for it adds up to 0.00, but for rounding, whatever their clients. Rule 10 comes first where a negative rate makes them clash.
 
 ## Other rules
 - A pair's hours in one run are netted at each stated rate. Its rate is the average over the rates that still have positive hours, and the lines with positive hours that state none, so a shift of hours between those rates shows under Rates. If there are none, it's the average of the reversals that are left.

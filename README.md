@@ -58,8 +58,8 @@ Each run is a comma-separated file in UTF-8, with a heading. The two files can b
 
 - **Starters** is this week's pay of workers whom neither run pays for an earlier week, at any client. A late timesheet is enough to show that someone isn't new.
 - **Leavers** is last week's pay of workers whom neither run pays for this week or a later one. Holiday pay in advance keeps someone on the books, but back pay doesn't.
-- **Hours** is the change in hours, at last week's rate. A worker who moves takes their hours from one client to the other, at the old rate.
-- **Rates** is the change in rate, on this week's hours, any change in pay that has no hours, and whatever a mistyped amount paid over or under its hours × rate.
+- **Hours** is the change in hours, at last week's rate. Hours that a worker lost in one place and gained in another have moved, and arrive at the rate that they left. A week's rate is the average over the hours that are still booked once reversals are netted.
+- **Rates** is the change in rate, on this week's hours, any change in pay that has no hours or is for hours that cancel out, and whatever a mistyped amount paid over or under its hours × rate.
 - **Corrections** is this run's pay for other weeks, earlier or later, less the last run's.
 
 The program knows only these two runs. Someone who simply missed a week, with nothing in either file to show it, is counted as a starter or a leaver.
@@ -82,9 +82,11 @@ These hold for any lines, once they've been read and the comparison has been acc
 - At every level, the two totals are the sums of the two runs' lines there. Corrections is exactly the change in pay for other weeks, and both weeks' hours worked leave those lines out.
 - Each branch, client, worker and kind of pay that's on a line makes just one pair, which has exactly the lines for it.
 - Someone with a line in either run for a week before this one has nothing under Starters, and someone with a line for this week or a later one has nothing under Leavers, whatever their clients. A real starter's or leaver's pay for the run's own week is all under that cause.
-- Everyone else's change is divided between Hours and Rates, to the cent, by the rule in src/work.stet. That covers which lines are flagged, hours and a rate that both moved, and a mover's old rate.
-- A pair whose hours didn't change has nothing under Hours. If they did, it isn't where a worker moved to, and its hours in both weeks all state one rate, Rates is just the change in its flat pay and in what its flagged lines paid over or under. A starter or a leaver has nothing under Rates.
-- A pair's Hours is never negative if its hours rose, or positive if they fell. That leaves out a pair whose old or new rate averages less than zero, and one whose hours in both weeks all state one rate, which keeps payroll's own rounding.
+- Everyone else's change is divided between Hours and Rates, to the cent, by the rules in src/work.stet and src/matching.stet. That covers which lines are flagged, hours and a rate that both changed, the rate after a reversal, and how many hours move into a pair and what they cost.
+- A pair whose hours didn't change has nothing under Hours. If they did, none moved in from another rate, and its hours in both weeks all state one rate, Rates is just the change in its flat pay and in what its flagged lines paid over or under. A starter or a leaver has nothing under Rates.
+- A pair's Hours is never negative if its hours rose, or positive if they fell. That leaves out a pair whose old or new rate averages less than zero, new work whose hours moved in for less than nothing, and a pair whose hours in both weeks all state one rate, which keeps payroll's own rounding.
+- If a worker's total hours of one kind of pay didn't change, their Hours for it adds up to 0.00, within two cents for each of those pairs. That leaves out a kind of pay in which hours moved at a negative rate, or into work that's all at the same stated rate as they were.
+- If a pair's hours in one run all state rates, its rate is between the lowest and the highest of them, whatever was reversed. That every hour is then priced within the worker's rates, moves included, is only tested.
 - If amounts that should be hours × rate are mistyped by more than a cent, Hours doesn't move at any level. That leaves out a line that's just a cent out, which is taken as paid.
 - Adding, removing or changing pay for other weeks moves none of the other four causes at any level, as long as the files still show the same people on the books.
 - Every figure of a row is the total of the level that it opens. A cause lists exactly the rows in which it's at work, each once and the largest first, and they add up to that cause.
@@ -96,15 +98,17 @@ These hold for any lines, once they've been read and the comparison has been acc
 
 - Reading the files, matching names, finding a worker's name and phone number, and that ordinary runs are accepted.
 - That the rule for Hours and Rates is the one described here. Every cause at every level is compared with a plain model, on drawn runs.
+- That the same total hours leave only rounding under Hours when they move at one stated rate.
 - The screen and the keys. After each key of a drawn walk, the heading, the chart's figures, the rows, the calls and the numbers of a pair's lines are compared with that model.
-- The chart's bars, the sentence above a pair's lines, and the lines that are shown from the other end of a move.
+- The chart's bars and their colors, the sentence above a pair's lines with the hours and the rate that it gives for a move, and the lines that are shown from a move's other ends.
+- That at 80 columns or more, long names leave a call's id, number and change whole, and the heading's id and kind.
 - That a saved bookmark survives a kill, a failing disk and a second window, that a save changes no other bookmark in the file, that one isn't still shown after a failed removal has taken it from the file, and that a pay file is refused as a bookmarks file.
-- Two runs of 100,000 lines each. Measured by hand, they open in under a second and take about 220 MB, or 400 MB if every worker has a name and has moved.
+- Two runs of 100,000 lines each. Measured by hand, they open in under a second and take about 220 MB, or 350 MB if every worker has a name and has moved.
 
 The limits in package.stet are checked at run time. They let the program read the two pay files and write only its bookmarks. Sums are checked for overflow at run time too.
 
 ## The code
 
-In src/, `pay_file` reads a run, `pairing` pairs the lines, `ties` finds who is on the books by their pay for other weeks, `bridge` divides each pair's change, and `drill` adds those up. `browser` holds where the user is, the three views and `chart` draw it, `contacts` finds each worker's name and number, and only `main` and `bookmarks` touch files.
+In src/, `pay_file` reads a run, `pairing` pairs the lines, `ties` finds who is on the books by their pay for other weeks, `side` and `blend` find a week's rate, `moves` matches the hours that moved, `pricing` prices hours, `bridge` divides each pair's change, and `drill` adds those up. `browser` holds where the user is, the three views and `chart` draw it, `fitting` shortens names, `contacts` finds each worker's name and number, and only `main` and `bookmarks` touch files.
 
-`work` states the rule for Hours and `harms` what must never happen, and neither of them runs. The plain model is model.tests, and the drawn walk is screen.tests.
+`work` and `matching` state the rules for Hours, `harms` says what must never happen, and `sums` has lemmas for them. None of those runs. The plain model is model.tests, and the drawn walk is screen.tests.

@@ -139,7 +139,7 @@ proof fn whole_gain_moves(weeks: Weeks, address: Address) {
   spec gain = weeks.at_pair(address, :gained)
   spec near = weeks.near(placement, :cents)
 
-  require is_balanced(weeks, placement), gain <= near.gained, not weeks.moves_at_one_rate(address)
+  require is_balanced(weeks, placement), gain <= near.gained, not is_left_out(weeks, address)
 
   claim weeks.under_hours(address)
     == pay.rounded(arrived(weeks, placement) * gain, near.gained) - weeks.at_pair(address, :cents)
@@ -171,7 +171,7 @@ spec fn client_error(weeks: Weeks, placement: Placement) -> Int {
 proof fn client_keeps_its_cents(weeks: Weeks, placement: Placement) {
   require is_balanced(weeks, placement)
   require every address in weeks.addresses() {
-    address.placement() != placement or not weeks.moves_at_one_rate(address)
+    address.placement() != placement or not is_left_out(weeks, address)
   }
 
   claim 2 * client_error(weeks, placement).abs() <= client_pairs(weeks, placement) + 2
@@ -274,7 +274,7 @@ proof fn clients_keep_their_cents(weeks: Weeks, job: Job) {
 proof fn job_keeps_its_cents(weeks: Weeks, job: Job) {
   require hours_in(weeks.last, job) == hours_in(weeks.this, job)
   require every address in weeks.addresses() {
-    address.placement().job != job or not weeks.moves_at_one_rate(address)
+    address.placement().job != job or not is_left_out(weeks, address)
   }
 
   claim weeks.addresses()

@@ -99,7 +99,8 @@ pub proof fn hours_goes_the_way_of_the_hours(last: Run, this: Run, address: Addr
   spec after = work.at(work_in(this.lines), address)
 
   require not has_negative_rate(before), not has_negative_rate(after)
-  require weeks_of(last.lines, this.lines).moved_in(address, :cents) >= 0
+  require tally(before, :hours) != 0
+    or weeks_of(last.lines, this.lines).moved_in(address, :cents) >= 0
   require not work.is_one_rate(before, after)
 
   spec split = split_at(last, this, address)
@@ -114,14 +115,10 @@ pub proof fn hours_goes_the_way_of_the_hours(last: Run, this: Run, address: Addr
 
 // If no reversal is left at another rate, what was due over the hours is the rate too.
 spec fn has_negative_rate(all: [Pay]) -> Bool {
-  (hours, counted) = (tally(all, :hours), work.counted(all))
-  is_plain = tally(counted, :hours) == hours
-  hours != 0
-    and (are_opposed(tally(counted, :hours), tally(counted, :worth))
-      or (is_plain and are_opposed(hours, tally(all, :cents))))
+  hours = tally(all, :hours)
+  is_plain = tally(work.counted(all), :hours) == hours
+  work.has_negative_rate(all) or (is_plain and work.are_opposed(hours, tally(all, :cents)))
 }
-
-spec fn are_opposed(a: Int, b: Int) -> Bool { (a > 0 and b < 0) or (a < 0 and b > 0) }
 
 // Part of rule 11. Whatever is reversed, the rate of a week's work is within those that it states.
 pub proof fn a_rate_is_within_those_stated(week: [Pay], lowest: Int, highest: Int) {
@@ -136,14 +133,13 @@ pub proof fn a_rate_is_within_those_stated(week: [Pay], lowest: Int, highest: In
   one_way_is_within(week, -1, lowest, highest)
 }
 
-// Rule 12, to within two cents a pair. A move at one stated rate is left out, since it keeps
-// payroll's own rounding.
+// Rule 12, to within two cents a pair.
 pub proof fn the_same_hours_cost_the_same(last: Run, this: Run, job: Job) {
   spec weeks = weeks_of(last.lines, this.lines)
   spec pairs = weeks.addresses().filter(address => address.placement().job == job)
 
   require hours_in(weeks.last, job) == hours_in(weeks.this, job)
-  require every address in pairs { not weeks.moves_at_one_rate(address) }
+  require every address in pairs { not is_left_out(weeks, address) }
 
   claim pairs.sum(address => split_at(last, this, address).hours).abs() <= 2 * pairs.size
 
@@ -166,6 +162,11 @@ pub proof fn the_same_hours_cost_the_same(last: Run, this: Run, job: Job) {
       address => weeks.under_hours(address),
     )
   }
+}
+
+// A move at one stated rate keeps payroll's own rounding, and one at a negative rate keeps rule 10.
+spec fn is_left_out(weeks: Weeks, address: Address) -> Bool {
+  weeks.moves_at_one_rate(address) or weeks.moved_in(address, :cents) < 0
 }
 
 spec fn hours_in(week: [Pay], job: Job) -> Int {

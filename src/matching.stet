@@ -135,7 +135,10 @@ pub spec fn Weeks.under_hours(self, address: Address) -> Int {
   if moved == 0 or @moves_at_one_rate(address) { return own }
 
   gain = tally(this, :hours) - tally(last, :hours)
-  @moved_in(address, :cents) + rounded(own * (gain - moved), gain)
+  with_move = @moved_in(address, :cents) + rounded(own * (gain - moved), gain)
+  may_fall =
+    tally(last, :hours) == 0 or work.has_negative_rate(last) or work.has_negative_rate(this)
+  if may_fall { with_move } else { max(with_move, 0) }
 }
 
 pub proof fn nothing_at_other_pairs(weeks: Weeks, address: Address, figure: Figure) {

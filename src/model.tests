@@ -94,8 +94,21 @@ fn Runs.under_hours(self, address: [Text]) -> Int {
   givers = fallen(if across > 0 { near + far } else { near })
   lines = work(under(@last + @this, address)) + givers.flat_map(giver => giver.basis)
   if is_one_rate(lines) { return own.cents }
-  nearest((price(near, within) + price(far, across)) * moved, within + across)
+  with_move = nearest((price(near, within) + price(far, across)) * moved, within + across)
     + nearest(own.cents * (own.hours - moved), own.hours)
+
+  // This is rule 10.
+  (last, this) = (work(under(@last, address)), work(under(@this, address)))
+  if quarters(last) == 0 or is_negative(last) or is_negative(this) {
+    with_move
+  } else {
+    max(with_move, 0)
+  }
+}
+
+// It prices so many hours that no rate rounds to nothing.
+fn is_negative(week: [Entry]) -> Bool {
+  quarters(week) != 0 and at_rate_of(week, 1_000_000_000) < 0
 }
 
 // Returns what a client still has to give or take, once its own pairs have been matched.

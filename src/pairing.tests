@@ -317,3 +317,17 @@ test "hours that move to another rate bring the very cents that they took" {
   expect paired(["North,Acme,W1,Basic,,37.5,15.33,574.87"], ["North,Bolt,W1,Basic,,37.5,16,600"])
     == ["north acme w1 basic: hours -574.87", "north bolt w1 basic: hours 574.87, rates 25.13"]
 }
+
+test "hours from a negative rate take no pay from a pair that has an old rate of its own" {
+  (acme, bolt) = ("North,Acme,W1,Basic,,24,-15,-360", "North,Bolt,W1,Basic,,16,20,320")
+  expect paired([acme, bolt], ["North,Bolt,W1,Basic,,40,20,800"])
+    == ["north acme w1 basic: hours 360.00", "north bolt w1 basic: rates 480.00"]
+
+  // Wherever rule 10 allows it, the move is priced as usual.
+  expect paired([acme, bolt], ["North,Bolt,W1,Basic,,60,20,1200"])[1]
+    == "north bolt w1 basic: hours 40.00, rates 840.00"
+  expect paired([acme, bolt], ["North,Bolt,W1,Basic,,40,-1,-40"])[1]
+    == "north bolt w1 basic: hours -360.00"
+  expect paired([acme], ["North,Bolt,W1,Basic,,24,20,480"])[1]
+    == "north bolt w1 basic: hours -360.00, rates 840.00"
+}

@@ -2,6 +2,7 @@
 // hours are priced, so they don't share the mistakes of the rule or of its model.
 import random
 import ./drawn { Entry }
+import ./pairing { Pair }
 
 // A line is rounded to the cent, and may be a cent out besides.
 const cents_per_line = 2
@@ -63,6 +64,12 @@ fn with_same_hours(last: [Entry], this: [Entry], edit rng: random.Rng) -> List<E
 
 fn quarters(entries: [Entry]) -> Int { entries.sum(entry => Int(entry.quarter_hours)) }
 
+// Returns what hours from a negative rate would have taken away, if rule 10 stopped them.
+fn stopped_cents(pair: Pair) -> Int {
+  some(:inward(lot)) = pair.move?.flow else return 0
+  if lot.pay < 0 and pair.last.hours != 0 and pair.bridge.hours == 0 { lot.pay.units } else { 0 }
+}
+
 test "a worker whose total hours didn't change has nothing under Hours" (seed: u64) {
   var rng = random.new(seed)
   last = drawn.busy_run(edit rng)
@@ -71,6 +78,6 @@ test "a worker whose total hours didn't change has nothing under Hours" (seed: u
   pairs = drawn.pairs_of(last, this)
   for (worker, kind), own in pairs.group_by(pair => (pair.address.worker, pair.address.kind)) {
     rounding = cents_per_line * work_of(last + this, worker, kind).size
-    expect own.sum(pair => pair.bridge.hours.units).abs() <= rounding
+    expect own.sum(pair => pair.bridge.hours.units + stopped_cents(pair)).abs() <= rounding
   }
 }

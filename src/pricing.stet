@@ -88,7 +88,14 @@ pub fn under_hours(last: Side, this: Side, moved_in: Lot) -> Money? {
   if moved_in.hours() == 0 or rates is :steady(_) { return own }
 
   gain = this.hours - last.hours
-  moved_in.pay + (try pay.pro_rata(own, gain - moved_in.hours(), gain))
+  with_move = moved_in.pay + (try pay.pro_rata(own, gain - moved_in.hours(), gain))
+
+  // Hours can move in from a negative rate, and rule 10 in NOTES.md outranks the rule for moves.
+  breaks_rule = with_move < 0
+    and last.hours != 0
+    and not last.has_negative_rate()
+    and not this.has_negative_rate()
+  if breaks_rule { 0 } else { with_move }
 }
 
 // Returns the change in hours at the old rate, or at this week's if there were no hours last week.

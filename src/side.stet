@@ -116,6 +116,13 @@ fn Side.hours_by_rate(self) -> Map<Rate, Hours> {
   found
 }
 
+pub fn Side.has_negative_rate(self) -> Bool {
+  claim result == work.has_negative_rate(work_in(@lines))
+
+  rate = @rate()
+  @hours != 0 and ((rate.hours > 0 and rate.worth < 0) or (rate.hours < 0 and rate.worth > 0))
+}
+
 // Returns the part of `hourly_pay` that's for the net hours. The rest comes of reversing hours at
 // one rate and booking them at another. It's none if the rate is absurd.
 pub fn Side.pay_for_net_hours(self) -> Money? {

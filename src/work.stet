@@ -74,6 +74,13 @@ pub spec fn counted(work: [Pay]) -> [Pay] {
   if tally(booked, :hours) > 0 { booked } else { work.filter(each => net_hours(work, each) < 0) }
 }
 
+pub spec fn are_opposed(a: Int, b: Int) -> Bool { (a > 0 and b < 0) or (a < 0 and b > 0) }
+
+pub spec fn has_negative_rate(work: [Pay]) -> Bool {
+  tally(work, :hours) != 0
+    and are_opposed(tally(counted(work), :hours), tally(counted(work), :worth))
+}
+
 pub spec fn at_rate_of(work: [Pay], hours: Int) -> Int {
   pay.rounded(tally(counted(work), :worth) * hours, tally(counted(work), :hours) * 1_000_000)
 }
