@@ -72,7 +72,9 @@ test "however long the names are, what's needed is whole, and what fits is untou
   expect calls[2].contains("({id})  {phone} ") and calls[2].contains(" {amount}")
   expect calls[3].contains(" › {kind}")
 
-  room = columns - 3 - if has_scroll_bar { 1 } else { 0 }
+  // There's a gap of two and a margin, and a list keeps a column for its scroll bar even if it has
+  // none.
+  room = columns - 4
   cause = if change == 0 { "" } else { "Starters" }
   expect_whole_if_it_fits(calls[2], " ★ {name} ({id})  {phone}", room - amount.size)
   expect_whole_if_it_fits(calls[3], "   {branch} › {client} › {kind}", room - cause.size)
