@@ -54,7 +54,13 @@ test "a move has the hours, the rate and the lines of its other ends" (seed: u64
       some(:inward(lot)) => {
         rate = own.sum(each => each.hours * old_rate_cents(pairs[each.giver])) / hours
         expect (F64(lot.hours().units) - hours).abs() <= 1.0
-        expect (F64(lot.blend.per_hour().units) - rate).abs() <= 1.0
+
+        // A client's share is rounded by up to half a unit, which weights its givers a little
+        // differently.
+        furthest =
+          own.map(each => (old_rate_cents(pairs[each.giver]) - rate).abs()).max_by(gap => gap)
+        rounding = 1.0 + 0.5 * (furthest else panic("a move has a giver")) / (hours - 0.5)
+        expect (F64(lot.blend.per_hour().units) - rate).abs() <= rounding
       }
     }
 
