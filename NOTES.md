@@ -1,8 +1,7 @@
 # Notes
 
 ## Open questions
-- May hours that move in from a negative rate take pay away? Say that 24 hours at -15.00 move to a pair that's on 20.00 in both weeks. The rule for moves gives that pair Hours -360.00, which rule 10 forbids. I've kept rule 10, so its Hours stops at 0.00, and the worker has Hours +360.00 for the same total hours. New work isn't stopped, since its old rate is the givers'.
-- Does a pair have an old rate if last week's hours were reversed at one rate and booked again at another? With -40 hours at 15.00 and 40 at 20.00, one rate still has positive hours, but the net hours are 0. I've taken it that the pair had no hours, so this week's 5 at 22.00 are Hours +110.00, and not +100.00.
+- Is a line paid twice if this run also reverses it, but the last run had already paid it twice? With two copies in the last run, and a copy and a reversal in this one, two copies are left. I've read "no more than this run has" as this run's copies before its reversals, so one is at stake: without it, the reversal would have put the last run right.
 
 ## Rules that must always hold
 1. At every level, the causes add up to the difference to the cent.
@@ -17,13 +16,18 @@
 10. Unless a pair's old or new rate is negative, more hours never take pay away under Hours, and fewer never add any, beyond payroll's own rounding.
 11. If a worker's lines all state rates, no hour of theirs is priced above the highest or below the lowest, but for rounding.
 12. If a worker's total hours of one kind of pay didn't change, their Hours for it adds up to 0.00, but for rounding, whatever their clients. Rule 10 comes first where a negative rate makes them clash.
+13. No cent is at stake twice, and every level's count and totals are just those of its open findings.
+14. A tick that I can see is saved, and never covers pay that has changed since I ticked it.
+15. Findings and ticks change no cause, total or bookmark.
 
 ## Other rules
 - A pair's hours in one run are netted at each stated rate. Its rate is the average over the rates that still have positive hours, and the lines with positive hours that state none, so a shift of hours between those rates shows under Rates. If there are none, it's the average of the reversals that are left.
 - Apart from a move, Hours is the change in net hours at the old rate, or at this week's if the pair's net hours last week were 0. What's due beyond the net hours at the pair's rate is under Rates, in either run, and the sentence calls it pay for hours that cancel out.
+- A pair whose hours last week were all reversed at one rate and booked again at another had no hours, so it has no old rate. After -40 hours at 15.00 and 40 at 20.00, this week's 5 at 22.00 are Hours +110.00.
 - The branch is part of a pair too, so that each branch's totals match the files. A client that goes to another branch looks like a move, and keeps its own old rate.
 - A move covers just the hours that moved. For one worker and one kind of pay, the hours that pairs lost are matched with those that others gained, first within each client and then across clients, and the smaller total has moved. Several pairs give or take in proportion to their unmatched hours. A starter's or a leaver's hours don't move.
 - Hours that moved in are priced at the givers' old rates, averaged by the hours given, and the rest of a gain as if there were no move. A pair that fell is priced as if there were no move, so one that fell from 0 gives its hours at this week's rate. New work that replaces none, such as a first overtime line, is all Hours unless it's flagged.
+- Hours that move in from a negative rate don't take pay away: the pair's Hours stops at 0.00, by rule 10. New work isn't stopped, since its old rate is the givers'.
 - Hours that move bring their share of the cents that the givers lost under Hours. Each client's share, and then each pair's, is rounded to a ten-thousandth of an hour and to the cent, so the order of the lines doesn't matter.
 - Every pair with a move shows the lines at its other ends: last week's where the hours came from, and this week's where they went. If an end has no hours in that week, it shows the other week's reversal.
 - Hours at the old rate, and a line's hours × rate, are rounded to the nearest cent, with a half going away from zero. If a pair's work in both weeks, and any hours that moved in, are all at one stated rate, the hours are worth what was due for them, so payroll's own rounding stays under Hours.
@@ -36,8 +40,19 @@
 - Workers, clients, branches and kinds are matched ignoring case and the spaces around them. The ids 007 and 7 are different workers.
 - A worker's name and phone number each come from the first of their lines in this run that gives one, at any client, or else from the last run.
 - A file with any line that can't be read is refused whole, and so are a file with no lines and two files for the same week. Runs that aren't seven days apart get a warning.
-- An amount must be within a billion, and hours and rates within a million. A comparison is refused if a pair's hours come to over a billion at the rate that prices them, or if hours × rate over all the lines is too much to add up (ten quadrillion).
+- An amount must be within a billion, and hours and rates within a million. A comparison is refused if a pair's hours come to over a billion at the rate that prices them, or if hours × rate over all the lines is too much to add up (ten quadrillion). So is one whose findings are too much to add up.
 - A cause lists every row in which it's at work, even if it nets to zero there, with the largest first.
 - A bookmark whose lines have gone from the files stays in the call list until it's removed. What another window adds or removes shows when this one next saves or starts.
 - If removing a bookmark fails, a notice says so, and the file is read again to see whether it has gone. If that fails too, the list stays as it was.
-- At 80 columns or more, a heading or a call that doesn't fit has its worker's name, client and branch shortened, the longest first. The id, the kind of pay, the phone number and the change stay whole, except that an id, a kind or a number of over 20 characters is shortened as a name is. A narrower screen cuts the line at its end.
+- At 80 columns or more, a heading, a call or a finding that doesn't fit has its worker's name, client and branch shortened, the longest first. The id, the kind of pay, the phone number, the reason and the amount stay whole, except that an id, a kind or a number of over 20 characters is shortened as a name is. A narrower screen cuts the line at its end.
+- An exact reversal has the same day and rate as the line, and the opposite hours and amount. A blank rate matches only a blank one, and blank hours are 0.
+- Putting Paid twice right takes this run's later copies out, so a copy that's at stake isn't also mistyped, and gives no hours and no rate. The last run is taken as it was paid.
+- A rate jump compares the pair's own two rates exactly, with no rounding, and whatever hours moved in. At stake is this week's hours at the new rate less the same hours at the old one, each rounded to the nearest cent.
+- A long week counts this run's lines for its own week, through all branches, and not an advance in the last run. A pair's share of the excess is priced at its old rate if it has a rate jump, or else at this week's, and is rounded to the nearest cent.
+- `--max-hours` may have decimals, and is rounded to a ten-thousandth of an hour.
+- A finding of 0.00 counts as open, and is neither over nor under.
+- Findings of the same size go by worker id, and then by branch, client, kind and reason. Names and ids are ordered as text, ignoring case, so W10 comes before W2.
+- Esc or `f` leaves the list of findings for the level, cause and row that were open. Opening a call forgets the way back to that list.
+- A tick is for one reason, in one week's run. A blank day and the run's `pay_week` are the same day to it.
+- A tick that no longer holds stays in the file, and holds again if the pay goes back to what was ticked. What another window ticks or unticks shows when this one next saves or starts.
+- If unticking fails, a notice says so, and the tick is only shown again if the file can be read and still has it.
