@@ -81,11 +81,20 @@ pub data Line {
   address: Address,
   name: Text,
   phone: Text,
+  // The line's work_week, or its run's pay_week if that's blank.
+  day: Date,
   period: Period,
   // This is 0 for a flat amount, such as a bonus.
   hours: LineHours,
   rate: LineRate?,
   amount: Amount,
+}
+
+// What a line pays, and for when.
+pub data Payment { day: Date, hours: LineHours, rate: LineRate?, amount: Amount }
+
+pub fn Line.payment(self) -> Payment {
+  Payment { day: @day, hours: @hours, rate: @rate, amount: @amount }
 }
 
 pub fn Line.is_correction(self) -> Bool { @period is not :current }

@@ -98,6 +98,7 @@ fn read_line(sheet: Sheet, week: Date, take original: Text) -> Line {
     written,
     name: cell(sheet, "name"),
     phone: cell(sheet, "phone"),
+    day: worked,
     period: pay.period_of(worked, week),
     hours: read_hours(cell(sheet, "hours")) else fail bad(sheet, "hours", :quantity),
     rate: read_rate(sheet),

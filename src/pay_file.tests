@@ -27,6 +27,7 @@ test "columns are found by name, as a spreadsheet writes them" {
     address: Address { branch: "north", client: "acme", worker: "w1", kind: "basic" },
     name: "Lee, Ann",
     phone: "555-0101",
+    day: run.week,
     period: :current,
     hours: 100,
     rate: 12.345,
