@@ -64,8 +64,18 @@ pub fn Blend.cost_of(self, hours: Hours) -> Amount? {
     cost.units == pay.rounded(@worth * hours.units, @hours.units * 1_000_000)
   }
 
+  Amount.of(try @worth_of(hours))
+}
+
+// The same, for any sum that Money can hold.
+pub fn Blend.worth_of(self, hours: Hours) -> Money? {
+  require @hours != 0
+  claim if result is some(cost) {
+    cost.units == pay.rounded(@worth * hours.units, @hours.units * 1_000_000)
+  }
+
   cents = try pay.scaled(@worth, hours.units, i128(@hours.units) * 1_000_000)
-  Amount.of(Money.units(try Int.of(cents)))
+  Money.units(try Int.of(cents))
 }
 
 // Returns the rate to the nearest cent.

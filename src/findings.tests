@@ -17,6 +17,70 @@ fn basic(hours_rate_and_amount: Str, day: Str = "") -> Text {
 
 const usual = basic("40,15,600")
 
+test "a mistyped amount is found, for a starter too, and the largest comes first" {
+  expect found([usual], [basic("40,15,60"), "South,Bolt,W2,Basic,,40,15,6000"])
+    == ["W2 Bolt Mistyped +5,400.00", "W1 Acme Mistyped -540.00"]
+}
+
+test "this run's flagged lines count for any week, even if they net to nothing" {
+  expect found([basic("40,15,6000")], [basic("40,15,600.01")]) == []
+  expect found([usual], [basic("40,15,600.02")]) == ["W1 Acme Mistyped +0.02"]
+  expect found([usual], [basic("40,15,610"), basic("1,15,5", earlier_week)])
+    == ["W1 Acme Mistyped 0.00"]
+}
+
+test "a copy that's at stake isn't also mistyped, and gives no rate" {
+  expect found([basic("40,15,6000")], [usual, basic("40,15,6000", last_week)])
+    == ["W1 Acme Paid twice +6,000.00"]
+  dear = basic("20,24,480")
+  expect found([usual], [usual, dear, dear]) == ["W1 Acme Paid twice +480.00"]
+}
+
+test "a rate jumps if it moves by more than a quarter, either way" {
+  last = ["W1", "W2", "W3", "W4"].map(worker => "North,Acme,{worker},Basic,,40,16,640")
+  this: List<Text> = [
+    "North,Acme,W1,Basic,,40,20,800", "North,Acme,W2,Basic,,40,20.01,800.40",
+    "North,Acme,W3,Basic,,30,1.60,48", "North,Acme,W4,Basic,,40,12,480",
+  ]
+  expect found(last, this) == ["W3 Acme Rate jump -432.00", "W2 Acme Rate jump +160.40"]
+}
+
+test "payroll's rounding doesn't make a rate jump, or hide one" {
+  expect found([basic("0.5,16,7.99")], [basic("0.5,20,10.01")]) == []
+  expect found([basic("0.5,16,8.01")], [basic("40,20.0001,800")]) == ["W1 Acme Rate jump +160.00"]
+  expect found([basic("40,16,640")], [basic("40,11.9999,480")]) == ["W1 Acme Rate jump -160.00"]
+}
+
+test "a rate jump needs hours in both weeks, and an old rate above zero" {
+  dear = basic("40,30,1200")
+  before = each(basic("40,0,0"), basic("40,-15,-600"), basic("-40,15,-600"), basic(",,600"))
+  expect found([before], [dear]) == []
+  expect found([usual], [basic("-40,30,-1200")]) == []
+  expect found([usual], [dear.replace("Acme", "Bolt")]) == []
+}
+
+test "a rate is the average of what's still booked, stated or not" {
+  expect found([usual], [basic("20,15,300"), basic("20,,700")]) == ["W1 Acme Rate jump +400.00"]
+  expect found([usual], [basic("40,51,2040"), basic("-40,51,-2040"), usual]) == []
+}
+
+test "findings of one size go by worker id" {
+  this = ["South,Bolt,w3", "West,Cray,W1", "North,Acme,W2"].map(at => "{at},Basic,,1,15,25")
+  expect found([usual], this + ["East,Dale,W2,Basic,,1,15,5"]) == [
+    "W1 Cray Mistyped +10.00",
+    "W2 Dale Mistyped -10.00",
+    "W2 Acme Mistyped +10.00",
+    "w3 Bolt Mistyped +10.00",
+  ]
+}
+
+test "findings that are too much to add up are refused, and don't overflow" {
+  // Both weeks have a ten-thousandth of an hour until the copy is taken out.
+  last: List<Text> = [basic("0.0001,,1000000000")]
+  this = [basic("1000000,,1"), basic("1000000,,2")] + last + List.filled(2, basic("-1000000,,1"))
+  expect found(last, this) fails RateTooHigh { worker: "w1" }
+}
+
 test "a timesheet that the last run paid is paid twice, unless it's reversed" {
   again = basic("40,15,600", last_week)
   reversal = basic("-40,15,-600", last_week)
