@@ -1,5 +1,6 @@
 // Finds the pay in this run that looks wrong.
 import ./blend { Blend }
+import ./long_weeks { Excess, Limit, Stint }
 import ./pairing { Pair, RateTooHigh }
 import ./pay { Hours, Money }
 import ./repeats { Copies, Repeats }
@@ -10,12 +11,14 @@ pub table Reason | title: Str {
   paid_twice     | "Paid twice"
   mistyped       | "Mistyped"
   rate_jump      | "Rate jump"
+  long_week      | "Long week"
 }
 
 pub type Evidence =
   | paid_twice(List<Copies>)
   | mistyped(line_numbers: List<Size>)
   | rate_jump(from: Blend, to: Blend)
+  | long_week(Excess)
 
 // `pair` is a position, and `amount` is what's at stake, which is negative if too little was paid.
 pub data Finding { pair: Size, amount: Money, evidence: Evidence }
@@ -25,13 +28,24 @@ pub fn Finding.reason(self) -> Reason {
     :paid_twice(_) => :paid_twice
     :mistyped(_) => :mistyped
     :rate_jump(_, _) => :rate_jump
+    :long_week(_) => :long_week
   }
 }
 
 // Returns the largest in size first.
-pub fn find(pairs: [Pair]) -> List<Finding> {
-  var found = List<Finding>()
-  for at, pair in pairs { found += in_pair(at, pair) }
+pub fn find(pairs: [Pair], max_hours: Limit) -> List<Finding> {
+  var found = List<Finding>(), stints = List<Stint>()
+  for at, pair in pairs {
+    (own, stint) = in_pair(at, pair)
+    found += own
+    if stint.hours != 0 { stints.push(stint) }
+  }
+
+  for excess in long_weeks.find(stints, pairs, max_hours) {
+    stint = excess.stint
+    amount = worth(excess.hours, stint.rate, pairs[stint.pair])
+    found.push(Finding { pair: stint.pair, amount, evidence: :long_week(excess) })
+  }
 
   check_sums_fit(found, pairs)
   found.sort_by(finding => {
@@ -43,7 +57,9 @@ pub fn find(pairs: [Pair]) -> List<Finding> {
   found
 }
 
-fn in_pair(at: Size, pair: Pair) -> List<Finding> {
+// Returns the findings for the first three reasons, and the work that's left once they're put
+// right.
+fn in_pair(at: Size, pair: Pair) -> (List<Finding>, Stint) {
   var found = List<Finding>()
   Repeats { kept, repeated } = repeats.find(pair.last, pair.this)
   if not repeated.is_empty() {
@@ -57,16 +73,15 @@ fn in_pair(at: Size, pair: Pair) -> List<Finding> {
     found.push(Finding { pair: at, amount, evidence: :mistyped(flagged.map(line => line.number)) })
   }
 
-  if pair.last.hours > 0 and kept.hours > 0 {
-    (from, to) = (pair.last.rate(), kept.rate())
-    if is_jump(from, to) {
-      amount = worth(kept.hours, to, pair).checked_sub(worth(kept.hours, from, pair))
-        else fail RateTooHigh { worker: pair.address.worker }
-      found.push(Finding { pair: at, amount, evidence: :rate_jump(from, to) })
-    }
+  (from, to) = (pair.last.rate(), kept.rate())
+  has_jumped = pair.last.hours > 0 and kept.hours > 0 and is_jump(from, to)
+  if has_jumped {
+    amount = worth(kept.hours, to, pair).checked_sub(worth(kept.hours, from, pair))
+      else fail RateTooHigh { worker: pair.address.worker }
+    found.push(Finding { pair: at, amount, evidence: :rate_jump(from, to) })
   }
 
-  found
+  (found, Stint { pair: at, hours: kept.hours, rate: if has_jumped { from } else { to } })
 }
 
 // Whether a positive rate rose or fell by more than a quarter.

@@ -2,9 +2,9 @@ import ./figures
 import ./samples { earlier_week, last_week, this_week }
 
 // Writes each finding as its worker, client, reason and amount.
-fn found(last: [Text], this: [Text]) -> List<Text> {
+fn found(last: [Text], this: [Text], max_hours: Limit = long_weeks.usual_limit) -> List<Text> {
   pairs = pairing.pair_up(samples.last_run(last), samples.this_run(this))
-  find(pairs).map(finding => {
+  find(pairs, max_hours).map(finding => {
     place = pairs[finding.pair].latest_line().written
     "{place.worker} {place.client} {finding.reason().title} {figures.signed(finding.amount)}"
   })
@@ -62,6 +62,39 @@ test "a rate jump needs hours in both weeks, and an old rate above zero" {
 test "a rate is the average of what's still booked, stated or not" {
   expect found([usual], [basic("20,15,300"), basic("20,,700")]) == ["W1 Acme Rate jump +400.00"]
   expect found([usual], [basic("40,51,2040"), basic("-40,51,-2040"), usual]) == []
+}
+
+test "a long week's excess comes from the pair with the most hours, and then the next" {
+  this: List<Text> = [
+    usual,
+    "North,Bolt,W1,Basic,,32,20,640",
+    "North,Acme,W1,Overtime,,10,22.50,225",
+    basic("8,15,120", earlier_week),
+  ]
+  expect found([usual], this) == ["W1 Acme Long week +180.00"]
+  expect found([usual], this, 72) == []
+  expect found([usual], this, 71.5) == ["W1 Acme Long week +7.50"]
+  expect found([usual], this, 30) == ["W1 Acme Long week +600.00", "W1 Bolt Long week +40.00"]
+}
+
+test "equal hours give way by branch and then client, and a reversal elsewhere is netted" {
+  this = ["South,Acme", "North,Cray", "North,bolt"].map(at => "{at},W2,Basic,,25,10,250")
+  expect found([usual], this, 45) == ["W2 bolt Long week +250.00", "W2 Cray Long week +50.00"]
+  expect found([usual], this + ["West,Dale,W2,Basic,,-14,10,-140"]) == ["W2 bolt Long week +10.00"]
+}
+
+test "each reason is worked out as if those before it had been put right" {
+  expect found([usual], List.filled(2, basic("70,51,3750"))) == [
+    "W1 Acme Paid twice +3,750.00",
+    "W1 Acme Rate jump +2,520.00",
+    "W1 Acme Mistyped +180.00",
+    "W1 Acme Long week +150.00",
+  ]
+}
+
+test "a starter's line at the limits of a file is found, and not refused" {
+  expect found([usual], ["North,Acme,W2,Basic,,1000000,1000000,0"])
+    == ["W2 Acme Mistyped -1,000,000,000,000.00", "W2 Acme Long week +999,940,000,000.00"]
 }
 
 test "findings of one size go by worker id" {
