@@ -1,4 +1,6 @@
+import random
 import ./figures
+import ./findings_model as model { Found, Runs }
 import ./samples { earlier_week, last_week, this_week }
 
 // Writes each finding as its worker, client, reason and amount.
@@ -166,4 +168,80 @@ test "a pair's repeats are one finding, with flat pay but not deductions" {
   (bonus, deduction, nothing) = (basic(",,50"), basic(",,-20"), basic(",,0"))
   expect found([usual], [usual, bonus, deduction, nothing, usual, bonus, deduction, nothing])
     == ["W1 Acme Paid twice +650.00"]
+}
+
+fn found_in(runs: Runs) -> List<Found> {
+  pairs = pairing.pair_up(runs.last_run(), runs.this_run())
+  find(pairs, Hours.units(runs.max_hours * 10_000)).map(finding => {
+    at = pairs[finding.pair].address
+    Found {
+      address: [at.branch, at.client, at.worker, at.kind],
+      reason: Int(finding.reason()),
+      cents: finding.amount.units,
+    }
+  })
+}
+
+test "the findings are the plain model's, in its order, whatever the order of the lines" (
+  seed: u64,
+) {
+  var rng = random.new(seed)
+  for _ in 0..10 {
+    var runs = model.drawn_runs(edit rng)
+    wanted = runs.findings()
+    expect found_in(runs) == wanted
+    rng.shuffle(edit runs.last)
+    rng.shuffle(edit runs.this)
+    expect found_in(runs) == wanted
+  }
+}
+
+type Quarters = Int where 1 <= it <= 400
+
+// Whole units, so that nothing is rounded.
+type Price = Int where 1 <= it <= 60
+
+type Timesheet {
+  quarters: Quarters,
+  old_rate: Price,
+  rate: Price,
+  slip: u16,
+  copies: Int where 1 <= it <= 3,
+}
+
+test "no cent is at stake twice: what's left is the allowed hours at the right rates" (
+  first: Timesheet,
+  others: List<Timesheet>,
+  max_hours: Price,
+) {
+  var runs = Runs { last: [], this: [], max_hours }
+  sheets = [first] + others.first_items(3)
+  for client, sheet in sheets {
+    address: List<Text> = ["b", "c{client}", "w", "k"]
+    due = sheet.quarters * sheet.rate * 25
+    (last_rate, rate) = (sheet.old_rate * 100, sheet.rate * 100)
+    runs.last.push(model.Row { address, day: -7, quarters: 4, rate: last_rate, cents: last_rate })
+    cents = due + 2 * Int(sheet.slip)
+    runs.this += List.filled(sheet.copies, model.Row {
+      address,
+      day: 0,
+      quarters: sheet.quarters,
+      rate,
+      cents,
+    })
+  }
+
+  findings = found_in(runs)
+  var quarters_left = 0
+  for client, sheet in sheets {
+    own = findings.filter(finding => finding.address[1] == "c{client}")
+    left = model.paid(model.at(runs.this, ["b", "c{client}", "w", "k"]))
+      - own.sum(finding => finding.cents)
+    per_quarter = 25
+      * if own.any(finding => finding.reason == 2) { sheet.old_rate } else { sheet.rate }
+    expect left >= 0 and left % per_quarter == 0
+    quarters_left += left / per_quarter
+  }
+
+  expect quarters_left == min(sheets.sum(sheet => sheet.quarters), 4 * max_hours)
 }
