@@ -4,8 +4,11 @@ import ./bookmarks
 import ./bridge { Bridge, Cause }
 import ./contacts { Contacts }
 import ./drill { Level, Row }
+import ./findings { Finding }
+import ./long_weeks { Limit }
 import ./pairing { Pair }
 import ./pay { Address, Run }
+import ./stakes { Stakes }
 
 pub data Source { file_name: Text, week: Date }
 
@@ -18,13 +21,16 @@ pub type Browser {
   pub readonly this: Source,
   pub readonly pairs: Frozen<List<Pair>>,
   pub readonly contacts: Frozen<Contacts>,
+  pub readonly findings: Frozen<List<Finding>>,
   pub readonly trail: pay.Trail = [],
   // This is none for the whole change.
   pub readonly cause: Cause? = none,
-  // `go_to` works out these three from the trail and the cause.
+  // `go_to` works out these five from the trail and the cause.
   pub readonly first_pair: Size,
   pub readonly total: Bridge,
   pub readonly rows: Frozen<List<Row>>,
+  pub readonly listed: Frozen<List<Size>>,
+  pub readonly stakes: Stakes,
   pub selected: Size = 0,
   // These are the bookmarks that are saved. A change waits in `unsaved` for main to make it.
   pub readonly calls: Frozen<List<Call>> = Frozen.of([]),
@@ -55,10 +61,12 @@ pub type Browser {
     }
   }
 
-pub fn Browser.new(last: Run, this: Run) -> Browser {
+pub fn Browser.new(last: Run, this: Run, max_hours: Limit = long_weeks.usual_limit) -> Browser {
   claim if succeeds { result.pairs.value == pairing.pair_up(last, this) }
 
   pairs = pairing.pair_up(last, this)
+  found = findings.find(pairs, max_hours)
+  listed = stakes.within(found, pairs, [])
   Browser {
     last: Source { file_name: last.file_name, week: last.week },
     this: Source { file_name: this.file_name, week: this.week },
@@ -66,6 +74,9 @@ pub fn Browser.new(last: Run, this: Run) -> Browser {
     first_pair: first_within(pairs, []),
     total: drill.total(pairs, []),
     rows: Frozen.of(rows_within(pairs, [], none)),
+    stakes: stakes.total(found, listed),
+    listed: Frozen.of(listed),
+    findings: Frozen.of(found),
     pairs: Frozen.of(pairs),
   }
 }
@@ -166,6 +177,8 @@ fn Browser.go_to(edit self, take trail: pay.Trail, cause: Cause?, key: Str? = no
   @first_pair = first_within(@pairs.value, @trail)
   @total = drill.total(@pairs.value, @trail)
   @rows = Frozen.of(rows_within(@pairs.value, @trail, @cause))
+  @listed = Frozen.of(stakes.within(@findings.value, @pairs.value, @trail))
+  @stakes = stakes.total(@findings.value, @listed.value)
   @selected = @rows.find_where(row => row.key == key) else 0
 }
 

@@ -9,7 +9,8 @@ import terminal
 import extra/term_ui as ui
 import ./bookmarks
 import ./browser { Browser }
-import ./pay { Run }
+import ./long_weeks { Limit }
+import ./pay { Hours, Run }
 import ./pay_file
 import ./view
 
@@ -19,9 +20,19 @@ data Options {
   last: cli.File,
   this: cli.File,
   bookmarks: cli.File?,  // keep bookmarks here, and not in bookmarks/WEEK.json
+  max_hours: MaxHours?,  // a week of one kind of pay is long above N hours, and not 60
 }
 
-Options is cli.Cli { last as "LAST", this as "THIS" }
+type MaxHours = F64 where 0.0 < it < F64.infinity(), "must be a positive number"
+
+Options is cli.Cli { last as "LAST", this as "THIS", max_hours as "--max-hours N" }
+
+fn Options.hours_limit(self) -> Limit {
+  given = @max_hours else return long_weeks.usual_limit
+
+  // No week can be over a limit that's too large for Hours.
+  Hours.from_float(given, :half_up) else Hours.units(Int.max_value())
+}
 
 // Only the bookmarks module writes a file.
 claim never uses files except [io.read_text, io.make_folders, bookmarks.load, bookmarks.save]
@@ -91,7 +102,7 @@ fn save_bookmark(path: Path, is_default_path: Bool, edit browser: Browser) {
 
 fn run(options: Options) -> ui.Ending {
   (last, this) = load_both(options)
-  var browser = Browser.new(last, this) catch e {
+  var browser = Browser.new(last, this, options.hours_limit()) catch e {
     fail Failure { message: "worker {e.worker} has an hourly rate that's too high to be real" }
   }
 

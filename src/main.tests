@@ -4,6 +4,7 @@ import server/scenarios {
   CommandResult, HostProcess, becomes_true, main_host, read_file, run_command, start_command,
   write_file,
 }
+import ./samples
 
 const heading = "pay_week,branch,client,worker,kind,work_week,hours,rate,amount\n"
 
@@ -18,6 +19,10 @@ const this_week = heading
 fn write_runs() {
   write_file("last.csv", last_week)
   write_file("this.csv", this_week)
+}
+
+fn write_this(rows: [Text]) {
+  write_file("this.csv", samples.csv_text(samples.this_week, rows))
 }
 
 fn screen(app: HostProcess) -> Text {
@@ -76,6 +81,31 @@ fn start(arguments: Str = "") -> HostProcess {
 fn press(app: HostProcess, keys: Str, expected: Str) {
   app.type_text(keys)
   wait_for(app, expected)
+}
+
+test "--max-hours sets the limit of a week" with scenarios {
+  (option, summary) = each(
+    ("", "Findings: 1 open, 180.00 over"),
+    (" --max-hours 72", "Findings: none"),
+    (" --max-hours 1000000000000000000000", "Findings: none"),
+    (" --max-hours 30", "Findings: 2 open, 640.00 over"),
+    (" --max-hours 70.1", "Findings: 1 open, 28.50 over"),
+    (" --max-hours 0.00001", "Findings: 2 open, 1,240.00 over"),
+  )
+  scenarios.run(main, autostart: false, () => {
+    write_runs()
+    write_this(["North,Acme,W1,Basic,,40,15,600", "North,Bolt,W1,Basic,,32,20,640"])
+    wait_for(start(option), summary)
+  })
+}
+
+test "--max-hours has to be a positive number" with scenarios {
+  value = each("0", "-1", "-0.0", "many", "nan", "inf", "")
+  scenarios.run(main, autostart: false, () => {
+    write_runs()
+    ended = run_command("last.csv this.csv --max-hours={value}")
+    expect ended.exit_code == 2 and ended.stderr.contains("--max-hours")
+  })
 }
 
 test "a bookmark that's shown survives a kill, and the pay files are untouched" with scenarios {

@@ -8,6 +8,7 @@ import ./calls_view
 import ./chart
 import ./drill { Level, Row }
 import ./figures
+import ./findings_view
 import ./fitting { Piece }
 import ./lines_view
 import ./styles
@@ -41,11 +42,12 @@ fn show_level(edit browser: Browser) {
   ui.with_size((columns, rows) => {
     if rows >= min_rows_for_chart {
       ui.canvas(
-        height: :fixed(chart.height + 1),
+        height: :fixed(chart.height),
         (edit frame) => chart.draw(edit frame, browser.total, browser.cause),
       )
     }
 
+    findings_view.summary(browser)
     if browser.level() is some(level) {
       row_list(edit browser, level, columns)
     } else {
