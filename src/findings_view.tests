@@ -45,3 +45,49 @@ test "a level with no findings says so" {
 test "the findings are summed up on a screen that's too low for the chart" {
   expect frame_after("", two_slips(), (80, each(10, 19, 20))).text().contains("Findings: 2 open")
 }
+
+// Returns the screen on one line, so that it doesn't matter where a sentence wraps.
+fn prose_after(keys: Str, browser: Browser) -> Text {
+  squeezed(frame_after(keys, browser, (80, 50)).text()).replace("\n", " ")
+}
+
+const to_lines = "\r\r\r\r"
+
+test "the sentence names the lines that repeat" {
+  again = "North,Acme,W1,Basic,{last_week},40,15,600"
+  expect screen_after(to_lines, browser_of([usual, again]))
+    .contains("\nPaid twice +600.00: line 3 of this run and line 2 of the last are the same.")
+
+  (day, bonus) = ("North,Acme,W1,Basic,,8,15,120", "North,Acme,W1,Basic,,,,50")
+  reversal = "North,Acme,W1,Basic,,-8,15,-120"
+  expect prose_after(to_lines, browser_of([day, bonus, day, reversal, day, bonus])).contains(
+    "Paid twice +170.00: lines 2, 4 and 6 of this run are the same, with only 1 reversed; "
+      + "lines 3 and 7 of this run are the same."
+  )
+}
+
+test "the sentence gives the worker's hours at all clients, and the limit" {
+  browser = browser_of([usual, "North,Bolt,W1,Basic,,32,20,640"])
+  expect prose_after("\r{down}\r\r\r", browser).contains(
+    "Long week +180.00: 72 hours at all clients, and the limit is 60. "
+      + "The excess here is 12 hours at 15.00."
+  )
+  expect not prose_after(to_lines, browser).contains("Long week")
+}
+
+fn four_reasons() -> Browser {
+  browser_of(List.filled(2, Text("North,Acme,W1,Basic,,70,51,3750")))
+}
+
+test "the sentence gives every finding, from a call as well as from the rows" {
+  screen = screen_after(each(to_lines, "\r\r\rbc\r"), four_reasons())
+  expect screen.contains("Findings: 4 open, 6,600.00 over and nothing under")
+  for sentence in [
+    "Paid twice +3,750.00: lines 2 and 3 of this run are the same.",
+    "Mistyped +180.00: line 2 of this run didn't pay hours × rate.",
+    "Rate jump +2,520.00: the rate went from 15.00 to 51.00.",
+    "Long week +150.00: 70 hours at all clients, and the limit is 60.",
+  ] {
+    expect screen.contains(sentence)
+  }
+}

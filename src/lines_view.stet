@@ -8,15 +8,23 @@ import ./side { Side }
 import ./styles
 import ./wording
 
-type Item = story | heading(Text) | line(Frozen<Line>) | line_elsewhere(Frozen<Line>)
+type Item =
+  | finding(Size)
+  | story
+  | heading(Text)
+  | line(Frozen<Line>)
+  | line_elsewhere(Frozen<Line>)
 
 pub fn show(browser: Browser) {
   pair = browser.pairs[browser.first_pair]
   elsewhere = pairing.other_ends(browser.pairs.value, pair)
-  items = items_of(pair, elsewhere, browser.last.file_name, browser.this.file_name)
+  in_order = browser.listed.sorted_by(at => Int(browser.findings[at].reason()))
+  items = in_order.map(at => Item.finding(at))
+    + items_of(pair, elsewhere, browser.last.file_name, browser.this.file_name)
   name = "lines {browser.first_pair}"
   ui.scroll_list(name, items.size, takes_focus: false, at => ui.column(padding: (1, 0), () => {
     match items[at] {
+      :finding(found) => ui.text(wording.finding(browser.findings[found]), style: styles.warning)
       :story => ui.text(wording.story(pair, elsewhere))
       :heading(title) => ui.label(title, style: styles.heading)
       :line(line) => show_line(line.value, "")

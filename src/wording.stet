@@ -4,10 +4,12 @@ import ./bridge { Bridge, Cause }
 import ./contacts { Contacts }
 import ./drill { Level }
 import ./figures
+import ./findings { Evidence, Finding }
 import ./fitting { Piece }
 import ./moves { Move }
 import ./pairing { Pair, Sides }
 import ./pay { Hours, Line, Money, Rate }
+import ./repeats { Copies }
 import ./side { Side }
 import ./ties { Tie }
 
@@ -203,6 +205,33 @@ fn left_over(side: Side) -> Money? { side.hourly_pay - (try side.pay_for_net_hou
 
 fn from_and_to(what: Str, last: Money, this: Money) -> Text {
   if last == 0 and this == 0 { "" } else { "{what} {figures.money(last)} → {figures.money(this)}." }
+}
+
+pub fn finding(found: Finding) -> Text {
+  "{found.reason().title} {figures.signed(found.amount)}: {evidence(found.evidence)}."
+}
+
+fn evidence(given: Evidence) -> Text {
+  match given {
+    :paid_twice(repeated) => repeated.map(copies => same_lines(copies)).join("; ")
+    :mistyped(numbers) => "{numbered_lines(numbers)} of this run didn't pay hours × rate"
+    :rate_jump(from, to) => "the rate went from {rate_text(from)} to {rate_text(to)}"
+    :long_week(excess) =>
+      "{count_of(excess.week)} at all clients, and the limit is {figures.hours(excess.limit)}. "
+        + "The excess here is {count_of(excess.hours)} at {rate_text(excess.stint.rate)}"
+  }
+}
+
+fn same_lines(copies: Copies) -> Text {
+  last = if copies.last.is_empty() { "" } else { " and {numbered_lines(copies.last)} of the last" }
+  reversed = if copies.reversals == 0 { "" } else { ", with only {copies.reversals} reversed" }
+  "{numbered_lines(copies.this)} of this run{last} are the same{reversed}"
+}
+
+fn numbered_lines(numbers: [Size]) -> Text {
+  final = numbers.last() else panic("evidence has a line")
+  if numbers.size == 1 { return "line {final}" }
+  "lines {numbers[..numbers.size - 1].map(number => "{number}").join(", ")} and {final}"
 }
 
 // Writes a line as a sum, such as "40 h × 15.00 = 600.00".
