@@ -15,6 +15,9 @@ pub data Source { file_name: Text, week: Date }
 // A bookmark. `pair` is its position, or none if the files have changed and no longer have it.
 pub data Call { written: Address, key: Address, pair: Size? }
 
+// A place in the list of findings, and in the level behind it. `top` is the first on the screen.
+data Place { trail: pay.Trail, cause: Cause?, selected: Size, selected_finding: Size, top: Size }
+
 // The state is copied for each key, so what can be large is Frozen.
 pub type Browser {
   pub readonly last: Source,
@@ -37,6 +40,12 @@ pub type Browser {
   pub unsaved: bookmarks.Change? = none,
   pub is_listing_calls: Bool = false,
   pub selected_call: Size = 0,
+  pub is_listing_findings: Bool = false,
+  // These two are positions in `listed`.
+  pub selected_finding: Size = 0,
+  pub top_finding: Size = 0,
+  // Where Esc returns to from a finding's lines. A pair's own list can be opened from those.
+  ways_back: List<Place> = [],
   // A message that stays until the next key.
   pub notice: Text = "",
 }
@@ -101,6 +110,12 @@ pub fn Browser.back(edit self) {
     return
   }
 
+  if @is_listing_findings {
+    @is_listing_findings = false
+    return
+  }
+
+  if @ways_back.pop() is some(place) { return @return_to(place) }
   came_from = @trail.last() else return
   @go_to(copy @trail[..@trail.size - 1], @cause, came_from)
 }
@@ -140,9 +155,13 @@ pub fn Browser.toggle_bookmark(edit self) {
   }
 
   pair = @pairs[at]
-  is_marked = not @calls.any(call => call.key == pair.address)
-  @unsaved = bookmarks.Change { address: pair.latest_line().written, is_marked }
+  @unsaved = bookmarks.Change {
+    address: pair.latest_line().written,
+    is_marked: not @has_call(pair),
+  }
 }
+
+pub fn Browser.has_call(self, pair: Pair) -> Bool { @calls.any(call => call.key == pair.address) }
 
 // Goes from the list of calls to the selected one's lines.
 pub fn Browser.open_call(edit self) {
@@ -153,7 +172,9 @@ pub fn Browser.open_call(edit self) {
   }
 
   @is_listing_calls = false
-  @go_to([call.key.branch, call.key.client, call.key.worker, call.key.kind], none)
+  @is_listing_findings = false
+  @ways_back.clear()
+  @go_to(call.key.trail(), none)
 }
 
 pub fn Browser.remove_call(edit self) {
@@ -161,8 +182,39 @@ pub fn Browser.remove_call(edit self) {
   @unsaved = bookmarks.Change { address: call.written, is_marked: false }
 }
 
+// From the list of calls, this always shows the findings.
+pub fn Browser.toggle_findings(edit self) {
+  if not @is_listing_findings { (@selected_finding, @top_finding) = (0, 0) }
+  @is_listing_findings = @is_listing_calls or not @is_listing_findings
+  @is_listing_calls = false
+}
+
+// Goes from the list of findings to the selected one's lines.
+pub fn Browser.open_finding(edit self) {
+  at = @pair_in_hand() else return
+  @ways_back.push(Place {
+    trail: @trail,
+    cause: @cause,
+    selected: @selected,
+    selected_finding: @selected_finding,
+    top: @top_finding,
+  })
+
+  @is_listing_findings = false
+  @go_to(@pairs[at].address.trail(), none)
+}
+
+fn Browser.return_to(edit self, place: Place) {
+  @go_to(place.trail, place.cause)
+  @selected = place.selected
+  @selected_finding = place.selected_finding
+  @top_finding = place.top
+  @is_listing_findings = true
+}
+
 // Returns the position of the pair that's open or selected.
 fn Browser.pair_in_hand(self) -> Size? {
+  if @is_listing_findings { return @findings[try @listed.get(@selected_finding)].pair }
   match @level() {
     none => @first_pair
     some(:kind) => @rows.get(@selected)?.first_pair

@@ -2,7 +2,7 @@
 import extra/term_ui as ui
 import ./browser { Browser, Call }
 import ./figures
-import ./fitting { Piece }
+import ./fitting { Piece, two_ends }
 import ./styles
 import ./wording
 
@@ -28,14 +28,7 @@ pub fn show(edit browser: Browser) {
 }
 
 fn show_call(browser: Browser, call: Call, screen_columns: Size) {
-  place: List<Piece> = [
-    :whole("   "),
-    :name(call.written.branch),
-    :whole(" › "),
-    :name(call.written.client),
-    :whole(" › "),
-    fitting.detail(call.written.kind),
-  ]
+  place: List<Piece> = [:whole("   ")] + wording.place(call.written)
   var worker: List<Piece> = [:whole(" ★ ")]
   at = call.pair else {
     two_ends(
@@ -54,11 +47,4 @@ fn show_call(browser: Browser, call: Call, screen_columns: Size) {
 
   two_ends(worker, figures.signed(pair.bridge.change()), screen_columns)
   two_ends(place, wording.mostly(pair.bridge), screen_columns)
-}
-
-fn two_ends(left: [Piece], right: Str, screen_columns: Size) {
-  ui.row(gap: 2, () => {
-    fitting.label(left, screen_columns)
-    ui.label("{right} ")
-  })
 }

@@ -91,3 +91,65 @@ test "the sentence gives every finding, from a call as well as from the rows" {
     expect screen.contains(sentence)
   }
 }
+
+const escape = "\x1b"
+
+// Returns what's between the summary and the footer.
+fn list_after(keys: Str, browser: Browser = two_slips()) -> List<Text> {
+  lines = screen_after(keys, browser).lines().map(line => Text(line))
+  lines[4..lines.size - 1].filter(line => not line.is_empty())
+}
+
+test "f lists the findings within the level, whatever cause is chosen" {
+  w1: List<Text> = ["W1 -540.00", "North › Acme › Basic Mistyped"]
+  expect list_after("f") == ["W2 +5,400.00", "South › Bolt › Basic Mistyped"] + w1
+  expect list_after("{down}\r1f") == w1
+  expect list_after("cf") == list_after("f")
+  expect screen_after("{down}\r1f{each("f", escape)}") == screen_after("{down}\r1")
+}
+
+test "the keys do nothing in a list with no findings" {
+  screen = screen_after("f\rb {down}", browser_of([usual]))
+  expect screen == screen_after("f", browser_of([usual])) and screen.contains("Findings: none")
+}
+
+test "b bookmarks the finding's pair, which shows on each of its findings" {
+  expect list_after("f{down}b")[2] == "★ W1 -540.00" and list_after("f{down}b")[0] == "W2 +5,400.00"
+  expect screen_after("f{down}bc").contains("1 call to make\n★ W1")
+  expect screen_after("f{down}bb") == screen_after("f")
+  expect list_after("fb", four_reasons()).count(line => line.starts_with("★")) == 4
+}
+
+fn forty_slips() -> Browser {
+  browser_of(List.filled_by(40, at => Text("B{at % 2},Acme,W{at},Basic,,1,15,{100 + at}")))
+}
+
+test "Enter opens a finding's lines, and Esc returns to the same place in the list" {
+  browser = forty_slips()
+  level = "1{down}"
+  listing = "{level}f{down.repeat(each(0, 3, 20, 39))}{"\x1b[A".repeat(each(0, 4))}"
+  list = frame_after(listing, browser)
+  expect screen_after("{listing}\r", browser).contains("of this run didn't pay hours × rate")
+
+  detour = each("", "4", "c{escape}", "f\r{escape}{escape}")
+  back = frame_after("{listing}\r{detour}{escape}", browser)
+  expect back.text() == list.text() and ui.highlighted_text(back) == ui.highlighted_text(list)
+  expect frame_after("{listing}c{escape}", browser).text() == list.text()
+
+  left = frame_after("{listing}\r{escape}{escape}", browser)
+  expect left.text() == frame_after(level, browser).text()
+  expect ui.highlighted_text(left) == ui.highlighted_text(frame_after(level, browser))
+}
+
+test "Esc from a call's lines goes up a level, however the calls were reached" {
+  expect screen_after("fb{each("", "\r")}c\r{escape}").contains("Change by kind of pay")
+}
+
+test "the finding that was opened is in view again, though the screen has shrunk" {
+  var browser = forty_slips(), session = ui.Session.new((80, 60))
+  session.send_keys("f{down.repeat(20)}\r")
+  _ = render(edit session, edit browser)
+  session.resize((80, 24))
+  session.send_keys("\x1b[D")
+  expect ui.highlighted_text(render(edit session, edit browser)).contains("W19 ")
+}

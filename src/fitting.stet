@@ -24,6 +24,13 @@ pub fn label(pieces: [Piece], screen_columns: Size, style: Style = Style {}) {
   })
 }
 
+pub fn two_ends(left: [Piece], right: Str, screen_columns: Size) {
+  ui.row(gap: 2, () => {
+    label(left, screen_columns)
+    ui.label("{right} ")
+  })
+}
+
 // The longest names give way first.
 fn fitted(pieces: [Piece], columns: Size) -> Text {
   for name_columns in reverse 1..=columns {

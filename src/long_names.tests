@@ -79,3 +79,30 @@ test "however long the names are, what's needed is whole, and what fits is untou
   expect_whole_if_it_fits(calls[2], " ★ {name} ({id})  {phone}", room - amount.size)
   expect_whole_if_it_fits(calls[3], "   {branch} › {client} › {kind}", room - cause.size)
 }
+
+test "however long the names are, a finding's id, kind, reason and amount are whole" (
+  seed: u64,
+  more_columns: u8,
+  paid: Amount,
+) {
+  var rng = random.new(seed)
+  columns = 80 + Int(more_columns) / 4
+  branch = drawn_name(edit rng)
+  client = drawn_name(edit rng)
+  name = drawn_name(edit rng)
+  id = drawn_text(edit rng, plain, 20)
+  kind = drawn_text(edit rng, ["k", "漢"], 20)
+
+  // Hours × rate is beyond any amount, so the line is always flagged.
+  row = "\"{branch}\",\"{client}\",{id},{kind},{samples.last_week},2000,1000000,{paid},\"{name}\""
+  text = samples.csv_text(samples.this_week, [row]).replace("amount", "amount,name")
+  browser =
+    Browser.new(samples.last_run(["N,Acme,W0,Basic,,,,0"]), pay_file.parse("this.csv", text))
+
+  list = lines_after("fb", browser, columns)
+  amount = figures.signed(paid - 2_000_000_000)
+  expect list[4].contains("({id}) ") and list[4].contains(" {amount}")
+  expect list[5].contains(" › {kind} ") and list[5].contains(" Mistyped")
+  expect_whole_if_it_fits(list[4], "   ★ {name} ({id})", columns - 4 - amount.size)
+  expect_whole_if_it_fits(list[5], "     {branch} › {client} › {kind}", columns - 12)
+}

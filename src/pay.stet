@@ -38,6 +38,8 @@ pub fn Address.placement(self) -> Placement {
 // whole agency, and a full one leads to a single pair.
 pub type Trail = List<Text> where it.size <= 4
 
+pub fn Address.trail(self) -> Trail { [@branch, @client, @worker, @kind] }
+
 // What the claims mean by a level's lines. The code has its own test, `is_within`.
 pub spec fn Address.is_under(self, trail: [Text]) -> Bool {
   opaque

@@ -29,10 +29,19 @@ pub fn show(edit browser: Browser) {
   })
 
   title_bar(browser)
-  if browser.is_listing_calls { calls_view.show(edit browser) } else { show_level(edit browser) }
+  if browser.is_listing_calls {
+    calls_view.show(edit browser)
+  } else if browser.is_listing_findings {
+    heading(browser)
+    findings_view.show(edit browser)
+  } else {
+    show_level(edit browser)
+  }
+
   footer(browser)
 
   if ui.is_pressed(:char('c')) { browser.is_listing_calls = not browser.is_listing_calls }
+  if ui.is_pressed(:char('f')) { browser.toggle_findings() }
   if ui.is_pressed(:escape) or ui.is_pressed(:left) or ui.is_pressed(:backspace) { browser.back() }
   if ui.is_pressed(:char('q')) { ui.quit() }
 }
@@ -70,9 +79,10 @@ fn footer(browser: Browser) {
   if not browser.notice.is_empty() { return ui.text(" {browser.notice}", style: styles.warning) }
   keys = match browser.level() {
     _ if browser.is_listing_calls => "↑↓ Enter open  Esc back  b remove"
-    none => "↑↓ scroll  Esc back  b bookmark  c calls"
-    some(:kind) => "↑↓ Enter open  Esc back  1-5 cause  0 all  b bookmark  c calls"
-    else => "↑↓ Enter open  Esc back  1-5 cause  0 all  c calls"
+    _ if browser.is_listing_findings => "↑↓ Enter open  Esc back  b bookmark  c calls"
+    none => "↑↓ scroll  Esc back  b bookmark  c calls  f findings"
+    some(:kind) => "↑↓ Enter open  Esc back  0-5 cause  b bookmark  c calls  f findings"
+    else => "↑↓ Enter open  Esc back  1-5 cause  0 all  c calls  f findings"
   }
 
   ui.label(" {keys}  q quit", style: styles.dim)

@@ -8,7 +8,7 @@ import ./findings { Evidence, Finding }
 import ./fitting { Piece }
 import ./moves { Move }
 import ./pairing { Pair, Sides }
-import ./pay { Hours, Line, Money, Rate }
+import ./pay { Address, Hours, Line, Money, Rate }
 import ./repeats { Copies }
 import ./side { Side }
 import ./ties { Tie }
@@ -27,6 +27,16 @@ pub fn title(pair: Pair, level: Level, contacts: Contacts) -> List<Piece> {
     ]
     :worker | :kind => [fitting.detail(written)]
   }
+}
+
+pub fn place(written: Address) -> List<Piece> {
+  [
+    :name(written.branch),
+    :whole(" › "),
+    :name(written.client),
+    :whole(" › "),
+    fitting.detail(written.kind),
+  ]
 }
 
 pub fn cause_title(cause: Cause?) -> Str { cause?.title else "Change" }
