@@ -1,15 +1,24 @@
-// The pairs that need a phone call, and the file that keeps them.
+// The pairs that need a phone call, the findings that are ticked, and the file that keeps them.
 import io
 import json { Json }
 import ./pay { Address }
+import ./ticks { Tick }
 
-// Each address is as a pay file wrote it, and they're in the order in which they were marked.
-data Saved { bookmarks: List<Address> }
+// Each bookmark is as a pay file wrote it, and they're in the order in which they were marked. A
+// tick is kept when the pay changes, since another window may still be showing the run that it's
+// for.
+pub data Saved { bookmarks: List<Address>, ticks: List<Tick> = [] }
 
-Saved is Json { is_saved = true }
+// A file with no ticks is just as it was before there were any.
+Saved is Json {
+  is_saved = true
+  omits_defaults = true
+}
+
+pub type Mark = bookmark(Address) | tick(Tick)
 
 // It says what the result should be, and isn't a toggle, in case another window got there first.
-pub data Change { address: Address, is_marked: Bool }
+pub data Change { mark: Mark, is_marked: Bool }
 
 pub data Unreadable {}
 
@@ -17,42 +26,61 @@ Unreadable is Shown {
   fn text(self) -> Text { "it isn't a bookmarks file" }
 }
 
-pub fn load(path: Path) -> List<Address> {
-  contents = io.read(path) catch io.Error { reason: :missing, .. } { return [] }
+pub fn load(path: Path) -> Saved {
+  contents = io.read(path) catch io.Error { reason: :missing, .. } {
+    return Saved { bookmarks: [] }
+  }
+
   decode(contents)
 }
 
-// Makes the change to what the file holds now, and returns all of its bookmarks once it's saved.
-pub fn save(path: Path, change: Change) -> List<Address> {
+// Makes the change to what the file holds now, and returns all of that once it's saved.
+pub fn save(path: Path, change: Change) -> Saved {
   claim if succeeds { io.update returned _ }
 
-  var marked = List<Address>()
+  var saved = Saved { bookmarks: [] }
   io.update(path, wait: 2s, contents => {
-    marked = if contents is some(saved) { decode(saved) } else { [] }
-    apply(edit marked, change)
-    json.encode(Saved { bookmarks: marked }).into_bytes()
+    saved = if contents is some(held) { decode(held) } else { Saved { bookmarks: [] } }
+    saved.apply(change)
+    json.encode(saved).into_bytes()
   })
 
-  marked
+  saved
 }
 
-pub fn apply(edit marked: List<Address>, change: Change) {
-  spec changed = change.address.key()
-  claim marked.any(address => address.key() == changed) == change.is_marked
+pub fn Saved.apply(edit self, change: Change) {
+  claim change.mark is :bookmark(_) or @bookmarks == old @bookmarks
+  claim change.mark is :tick(_) or @ticks == old @ticks
+
+  match change.mark {
+    :bookmark(address) => set_bookmark(edit @bookmarks, address, change.is_marked)
+    :tick(tick) => set_tick(edit @ticks, tick, change.is_marked)
+  }
+}
+
+fn set_bookmark(edit marked: List<Address>, written: Address, is_marked: Bool) {
+  spec changed = written.key()
+  claim marked.any(address => address.key() == changed) == is_marked
 
   // No other bookmark is lost, added or moved.
   claim marked.filter(address => address.key() != changed)
     == (old marked).filter(address => address.key() != changed)
 
-  key = change.address.key()
-  if not change.is_marked {
+  key = written.key()
+  if not is_marked {
     marked.retain(address => address.key() != key)
   } else if not marked.any(address => address.key() == key) {
-    marked.push(change.address)
+    marked.push(written)
   }
 }
 
-fn decode(contents: [u8]) -> List<Address> {
-  saved = json.decode_saved<Saved>(contents) catch _ { fail Unreadable {} }
-  saved.bookmarks
+fn set_tick(edit ticked: List<Tick>, tick: Tick, is_ticked: Bool) {
+  claim ticked.has(tick) == is_ticked
+  claim ticked.filter(other => other != tick) == (old ticked).filter(other => other != tick)
+
+  if is_ticked { ticked.push_unique(tick) } else { ticked.retain(other => other != tick) }
+}
+
+fn decode(contents: [u8]) -> Saved {
+  json.decode_saved<Saved>(contents) catch _ { fail Unreadable {} }
 }

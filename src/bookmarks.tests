@@ -1,15 +1,17 @@
 import sim
 import system { FakeDisk }
 import tasks
+import time
 
 with Fs, Disk, FileInfo, FileControl = FakeDisk.new()
 
 fn mark(worker: Str, is_marked: Bool = true) -> List<Text> {
   address = Address { branch: "North", client: "Acme", worker, kind: "Basic" }
-  save("marks.json", Change { address, is_marked }).map(each => each.worker)
+  save("marks.json", Change { mark: :bookmark(address), is_marked }).bookmarks
+    .map(each => each.worker)
 }
 
-fn saved_workers() -> List<Text> { load("marks.json").map(each => each.worker) }
+fn saved_workers() -> List<Text> { load("marks.json").bookmarks.map(each => each.worker) }
 
 test "a bookmark is saved once, however it's spelled, until it's removed" {
   expect saved_workers() == []
@@ -17,23 +19,54 @@ test "a bookmark is saved once, however it's spelled, until it's removed" {
   expect mark("bo", is_marked: false) == ["Ann"] and saved_workers() == ["Ann"]
 }
 
-// Two of each part, so that addresses often differ in just one.
-type Step { parts: [Bool; 4], is_marked: Bool }
+fn tick_at(address: Address) -> Tick {
+  day = time.Date.of(2027, 1, 3) else panic("it's a date")
+  payments: List<pay.Payment> = [
+    pay.Payment { day, hours: 37.5001, rate: 15.125, amount: 60 },
+    pay.Payment { day, hours: 0, rate: none, amount: -1_000_000_000 },
+  ]
+  Tick { week: day, address, reason: :mistyped, amount: -507.19, payments }
+}
 
-test "a save changes just its own bookmark in the file" (steps: List<Step>) {
-  var wanted = List<Address>()
+// Two of each part, so that addresses often differ in just one.
+type Step { parts: [Bool; 4], is_tick: Bool, is_marked: Bool }
+
+fn set<T: Equal + Copy>(edit items: List<T>, item: T, is_there: Bool) {
+  from item
+
+  if is_there { items.push_unique(item) } else { items.retain(other => other != item) }
+}
+
+test "a save changes just its own bookmark or tick in the file" (steps: List<Step>) {
+  var wanted = Saved { bookmarks: [] }
   for step in steps {
     [branch, client, worker, kind] = step.parts
     address = Address { branch: "{branch}", client: "{client}", worker: "{worker}", kind: "{kind}" }
-    if step.is_marked {
-      wanted.push_unique(address)
+    if step.is_tick {
+      set(edit wanted.ticks, tick_at(address), step.is_marked)
     } else {
-      wanted.retain(other => other != address)
+      set(edit wanted.bookmarks, address, step.is_marked)
     }
 
-    expect save("marks.json", Change { address, is_marked: step.is_marked }) == wanted
+    changed: Mark = if step.is_tick { :tick(tick_at(address)) } else { :bookmark(address) }
+    expect save("marks.json", Change { mark: changed, is_marked: step.is_marked }) == wanted
     expect load("marks.json") == wanted
   }
+}
+
+fn tick(worker: Str) {
+  address = Address { branch: "north", client: "acme", worker, kind: "basic" }
+  _ = save("marks.json", Change { mark: :tick(tick_at(address)), is_marked: true })
+}
+
+fn ticked_workers() -> List<Text> { load("marks.json").ticks.map(each => each.address.worker) }
+
+test "a file from before there were ticks opens, and keeps its bookmarks" {
+  before = `{"bookmarks":[{"branch":"North","client":"Acme","worker":"W1","kind":"Basic"}]}`
+  Fs.files["marks.json"] = copy before.bytes
+  expect saved_workers() == ["W1"] and ticked_workers() == []
+  tick("w2")
+  expect saved_workers() == ["W1"] and ticked_workers() == ["w2"]
 }
 
 test "a file that holds something else is left alone" {
@@ -60,5 +93,30 @@ test "a bookmark that was reported as saved survives disk faults and a power cut
 
   Disk.restart(Sim.below(9))
   kept = saved_workers()
+  expect confirmed.all(worker => kept.has(worker))
+}
+
+test "windows that tick and bookmark at the same time lose nothing" {
+  workers: List<Text> = ["Ann", "Bo", "Cy", "Di"]
+  _ = tasks.map(workers, worker => {
+    if worker < "C" { tick(worker) }
+    _ = mark(worker)
+    tick(worker)
+  })
+
+  expect ticked_workers().sorted() == workers and saved_workers().sorted() == workers
+}
+
+test "a tick that was reported as saved survives disk faults and a power cut" {
+  var confirmed = List<Text>()
+  simulate(() => {
+    for worker in ["ann", "bo", "cy"] {
+      tick(worker) catch _ { continue }
+      confirmed.push(worker)
+    }
+  })
+
+  Disk.restart(Sim.below(9))
+  kept = ticked_workers()
   expect confirmed.all(worker => kept.has(worker))
 }

@@ -156,7 +156,7 @@ pub fn Browser.toggle_bookmark(edit self) {
 
   pair = @pairs[at]
   @unsaved = bookmarks.Change {
-    address: pair.latest_line().written,
+    mark: :bookmark(pair.latest_line().written),
     is_marked: not @has_call(pair),
   }
 }
@@ -179,7 +179,7 @@ pub fn Browser.open_call(edit self) {
 
 pub fn Browser.remove_call(edit self) {
   call = @calls.get(@selected_call) else return
-  @unsaved = bookmarks.Change { address: call.written, is_marked: false }
+  @unsaved = bookmarks.Change { mark: :bookmark(call.written), is_marked: false }
 }
 
 // From the list of calls, this always shows the findings.

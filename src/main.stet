@@ -63,21 +63,21 @@ fn load_both(options: Options) -> (Run, Run) {
 
 fn load_bookmarks(path: Path, edit browser: Browser) {
   claim before Browser.set_bookmarks(_, marked) {
-    last bookmarks.load returned saved and saved == marked
+    last bookmarks.load returned saved and saved.bookmarks == marked
   }
 
-  marked = bookmarks.load(path) catch e {
+  held = bookmarks.load(path) catch e {
     fail Failure { message: "can't read the bookmarks in {path.display()}: {e}" }
   }
 
-  browser.set_bookmarks(marked)
+  browser.set_bookmarks(held.bookmarks)
 }
 
 // Saves the bookmark that the last key asked for. It's shown only once it's saved.
 fn save_bookmark(path: Path, is_default_path: Bool, edit browser: Browser) {
   claim before Browser.set_bookmarks(_, marked) {
-    (last bookmarks.save returned saved and saved == marked)
-      or (last bookmarks.load returned loaded and loaded == marked)
+    (last bookmarks.save returned saved and saved.bookmarks == marked)
+      or (last bookmarks.load returned loaded and loaded.bookmarks == marked)
   }
 
   claim browser.calls == old browser.calls
@@ -87,7 +87,7 @@ fn save_bookmark(path: Path, is_default_path: Bool, edit browser: Browser) {
   change = browser.unsaved.take() else return
   {
     if is_default_path { io.make_folders("bookmarks") }
-    browser.set_bookmarks(bookmarks.save(path, change))
+    browser.set_bookmarks(bookmarks.save(path, change).bookmarks)
   } catch e {
     if change.is_marked {
       browser.notice = "The bookmark wasn't saved: {e}"
@@ -95,7 +95,7 @@ fn save_bookmark(path: Path, is_default_path: Bool, edit browser: Browser) {
       browser.notice = "The bookmark may not have been removed: {e}"
 
       // A save can fail after it has replaced the file.
-      browser.set_bookmarks(bookmarks.load(path) catch _ { return })
+      browser.set_bookmarks(bookmarks.load(path).bookmarks catch _ { return })
     }
   }
 }

@@ -14,9 +14,9 @@ pub fn render(edit session: ui.Session, edit browser: Browser) -> Frame {
 
 fn pretend_to_save(edit browser: Browser) {
   change = browser.unsaved.take() else return
-  var marked = browser.calls.map(call => call.written)
-  bookmarks.apply(edit marked, change)
-  browser.set_bookmarks(marked)
+  var saved = bookmarks.Saved { bookmarks: browser.calls.map(call => call.written) }
+  saved.apply(change)
+  browser.set_bookmarks(saved.bookmarks)
 }
 
 // Each run of spaces becomes one space.

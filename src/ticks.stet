@@ -1,0 +1,21 @@
+// A tick says that a finding is right as paid.
+import time { Date }
+import ./findings { Finding, Reason }
+import ./pairing { Pair }
+import ./pay { Address, Money, Payment }
+
+// A tick has all that the user looked at, so it only matches a finding whose pay is still the same.
+// `address` is a key, and `payments` are the pair's in this run, sorted.
+pub data Tick {
+  week: Date,
+  address: Address,
+  reason: Reason,
+  amount: Money,
+  payments: List<Payment>,
+}
+
+pub fn tick_for(finding: Finding, pair: Pair, week: Date) -> Tick {
+  var payments = pair.this.lines.map(line => line.payment())
+  payments.sort_by(each => (each.day, each.hours, each.amount, each.rate is none, each.rate else 0))
+  Tick { week, address: pair.address, reason: finding.reason(), amount: finding.amount, payments }
+}
