@@ -17,6 +17,13 @@ Saved is Json {
 
 pub type Mark = bookmark(Address) | tick(Tick)
 
+pub fn Mark.noun(self) -> Str {
+  match self {
+    :bookmark(_) => "bookmark"
+    :tick(_) => "tick"
+  }
+}
+
 // It says what the result should be, and isn't a toggle, in case another window got there first.
 pub data Change { mark: Mark, is_marked: Bool }
 

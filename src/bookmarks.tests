@@ -31,9 +31,7 @@ fn tick_at(address: Address) -> Tick {
 // Two of each part, so that addresses often differ in just one.
 type Step { parts: [Bool; 4], is_tick: Bool, is_marked: Bool }
 
-fn set<T: Equal + Copy>(edit items: List<T>, item: T, is_there: Bool) {
-  from item
-
+fn set<T: Equal + Copy + Owned>(edit items: List<T>, item: T, is_there: Bool) {
   if is_there { items.push_unique(item) } else { items.retain(other => other != item) }
 }
 

@@ -9,6 +9,7 @@ import ./long_weeks { Limit }
 import ./pairing { Pair }
 import ./pay { Address, Run }
 import ./stakes { Stakes }
+import ./ticks { Tick }
 
 pub data Source { file_name: Text, week: Date }
 
@@ -35,8 +36,12 @@ pub type Browser {
   pub readonly listed: Frozen<List<Size>>,
   pub readonly stakes: Stakes,
   pub selected: Size = 0,
-  // These are the bookmarks that are saved. A change waits in `unsaved` for main to make it.
+  // These are the bookmarks and ticks that are saved. A change waits in `unsaved` for main to make
+  // it.
   pub readonly calls: Frozen<List<Call>> = Frozen.of([]),
+  pub readonly ticks: Frozen<List<Tick>> = Frozen.of([]),
+  // The positions of the findings that those ticks hold for.
+  pub readonly ticked: Frozen<Set<Size>> = Frozen.of(Set()),
   pub unsaved: bookmarks.Change? = none,
   pub is_listing_calls: Bool = false,
   pub selected_call: Size = 0,
@@ -83,7 +88,7 @@ pub fn Browser.new(last: Run, this: Run, max_hours: Limit = long_weeks.usual_lim
     first_pair: first_within(pairs, []),
     total: drill.total(pairs, []),
     rows: Frozen.of(rows_within(pairs, [], none)),
-    stakes: stakes.total(found, listed),
+    stakes: stakes.total(found, listed, Set()),
     listed: Frozen.of(listed),
     findings: Frozen.of(found),
     pairs: Frozen.of(pairs),
@@ -142,6 +147,26 @@ pub fn Browser.set_bookmarks(edit self, marked: [Address]) {
     key = written.key()
     Call { written, pair: positions.get(key), key }
   }))
+}
+
+pub fn Browser.set_ticks(edit self, saved: [Tick]) { @show_ticks(saved) }
+
+// Stops showing a tick that may no longer be saved.
+pub fn Browser.withdraw_tick(edit self, tick: Tick) {
+  @show_ticks(@ticks.filter(other => other != tick))
+}
+
+fn Browser.show_ticks(edit self, shown: [Tick]) {
+  @ticks = Frozen.of(copy shown)
+  @ticked = Frozen.of(ticks.holding(shown, @findings.value, @pairs.value, @this.week))
+  @stakes = stakes.total(@findings.value, @listed.value, @ticked.value)
+}
+
+pub fn Browser.toggle_tick(edit self) {
+  at = @listed.get(@selected_finding) else return
+  finding = @findings[at]
+  tick = ticks.tick_for(finding, @pairs[finding.pair], @this.week)
+  @unsaved = bookmarks.Change { mark: :tick(tick), is_marked: not @ticked.has(at) }
 }
 
 pub fn Browser.calls_within(self, trail: pay.Trail) -> Size {
@@ -230,7 +255,7 @@ fn Browser.go_to(edit self, take trail: pay.Trail, cause: Cause?, key: Str? = no
   @total = drill.total(@pairs.value, @trail)
   @rows = Frozen.of(rows_within(@pairs.value, @trail, @cause))
   @listed = Frozen.of(stakes.within(@findings.value, @pairs.value, @trail))
-  @stakes = stakes.total(@findings.value, @listed.value)
+  @stakes = stakes.total(@findings.value, @listed.value, @ticked.value)
   @selected = @rows.find_where(row => row.key == key) else 0
 }
 

@@ -11,7 +11,14 @@ const rows_per_finding = 2
 
 pub fn summary(browser: Browser) {
   stakes = browser.stakes
-  if stakes.open == 0 { return ui.label(" Findings: none", style: styles.dim) }
+  if browser.listed.is_empty() { return ui.label(" Findings: none", style: styles.dim) }
+  if stakes.open == 0 {
+    return ui.label(
+      " Findings: none open, {browser.listed.size.with_commas()} ticked",
+      style: styles.dim,
+    )
+  }
+
   totals = "{sum_or_nothing(stakes.over)} over and {sum_or_nothing(stakes.under)} under"
   ui.text(" Findings: {stakes.open.with_commas()} open, {totals}", style: styles.warning)
 }
@@ -50,14 +57,16 @@ pub fn show(edit browser: Browser) {
 
   if ui.is_pressed(:enter) or ui.is_pressed(:right) { browser.open_finding() }
   if ui.is_pressed(:char('b')) { browser.toggle_bookmark() }
+  if ui.is_pressed(:char(' ')) { browser.toggle_tick() }
 }
 
 fn show_finding(browser: Browser, at: Size, screen_columns: Size) {
   finding = browser.findings[at]
   pair = browser.pairs[finding.pair]
+  tick = if browser.ticked.has(at) { "✓" } else { " " }
   star = if browser.has_call(pair) { "★" } else { " " }
   worker: List<Piece> =
-    [:whole("   {star} ")] + wording.title(pair, :worker, browser.contacts.value)
+    [:whole(" {tick} {star} ")] + wording.title(pair, :worker, browser.contacts.value)
   place: List<Piece> = [:whole("     ")] + wording.place(pair.latest_line().written)
   two_ends(worker, figures.signed(finding.amount), screen_columns)
   two_ends(place, finding.reason().title, screen_columns)

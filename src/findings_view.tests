@@ -153,3 +153,17 @@ test "the finding that was opened is in view again, though the screen has shrunk
   session.send_keys("\x1b[D")
   expect ui.highlighted_text(render(edit session, edit browser)).contains("W19 ")
 }
+
+test "Space ticks a finding, which stays in its place and changes no other" {
+  expect list_after("f ", four_reasons()).filter(line => line.contains("W1"))
+    == ["✓ W1 +3,750.00", "W1 +2,520.00", "W1 +180.00", "W1 +150.00"]
+  expect screen_after("f {escape}", four_reasons())
+    .contains("\nFindings: 3 open, 2,850.00 over and nothing under\n")
+  expect screen_after("f \r", four_reasons()).contains("\n✓ Paid twice +3,750.00: lines 2 and 3")
+  expect screen_after("f  ", four_reasons()) == screen_after("f", four_reasons())
+}
+
+test "a level whose findings are all ticked says that none are open" {
+  expect screen_after("f {escape}\r").contains("\nFindings: none open, 1 ticked\n")
+  expect screen_after("f {escape}{down}\r").contains("\nFindings: 1 open, nothing over and 540.00")
+}

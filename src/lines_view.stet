@@ -24,7 +24,7 @@ pub fn show(browser: Browser) {
   name = "lines {browser.first_pair}"
   ui.scroll_list(name, items.size, takes_focus: false, at => ui.column(padding: (1, 0), () => {
     match items[at] {
-      :finding(found) => ui.text(wording.finding(browser.findings[found]), style: styles.warning)
+      :finding(found) => show_finding(browser, found)
       :story => ui.text(wording.story(pair, elsewhere))
       :heading(title) => ui.label(title, style: styles.heading)
       :line(line) => show_line(line.value, "")
@@ -51,6 +51,15 @@ fn section(week: Str, file_name: Str, side: Side, elsewhere: Side) -> List<Item>
   heading
     + side.lines.map(line => Item.line(line))
     + elsewhere.lines.map(line => Item.line_elsewhere(line))
+}
+
+fn show_finding(browser: Browser, at: Size) {
+  sentence = wording.finding(browser.findings[at])
+  if browser.ticked.has(at) {
+    ui.text("✓ {sentence}")
+  } else {
+    ui.text(sentence, style: styles.warning)
+  }
 }
 
 fn show_line(line: Line, place: Str) {

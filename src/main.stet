@@ -7,7 +7,7 @@ import screen_io { ScreenIo }
 import system
 import terminal
 import extra/term_ui as ui
-import ./bookmarks
+import ./bookmarks { Saved }
 import ./browser { Browser }
 import ./long_weeks { Limit }
 import ./pay { Hours, Run }
@@ -19,7 +19,7 @@ import ./view
 data Options {
   last: cli.File,
   this: cli.File,
-  bookmarks: cli.File?,  // keep bookmarks here, and not in bookmarks/WEEK.json
+  bookmarks: cli.File?,  // keep bookmarks and ticks here, and not in bookmarks/WEEK.json
   max_hours: MaxHours?,  // a week of one kind of pay is long above N hours, and not 60
 }
 
@@ -38,7 +38,9 @@ fn Options.hours_limit(self) -> Limit {
 claim never uses files except [io.read_text, io.make_folders, bookmarks.load, bookmarks.save]
 
 // What's shown comes from that file, at the start and after each save, and never from a key.
-claim never uses Browser.set_bookmarks except [load_bookmarks, save_bookmark]
+claim never uses show_saved except [load_marks, save_mark]
+claim never uses Browser.set_bookmarks except [show_saved]
+claim never uses Browser.set_ticks except [show_saved]
 
 // How long the program has to finish after a signal such as SIGTERM.
 const time_to_stop = 5s
@@ -61,23 +63,21 @@ fn load_both(options: Options) -> (Run, Run) {
   if first.week < second.week { (first, second) } else { (second, first) }
 }
 
-fn load_bookmarks(path: Path, edit browser: Browser) {
-  claim before Browser.set_bookmarks(_, marked) {
-    last bookmarks.load returned saved and saved.bookmarks == marked
-  }
+fn load_marks(path: Path, edit browser: Browser) {
+  claim before show_saved(shown, _) { last bookmarks.load returned saved and saved == shown }
 
   held = bookmarks.load(path) catch e {
     fail Failure { message: "can't read the bookmarks in {path.display()}: {e}" }
   }
 
-  browser.set_bookmarks(held.bookmarks)
+  show_saved(held, edit browser)
 }
 
-// Saves the bookmark that the last key asked for. It's shown only once it's saved.
-fn save_bookmark(path: Path, is_default_path: Bool, edit browser: Browser) {
-  claim before Browser.set_bookmarks(_, marked) {
-    (last bookmarks.save returned saved and saved.bookmarks == marked)
-      or (last bookmarks.load returned loaded and loaded.bookmarks == marked)
+// Saves the bookmark or tick that the last key asked for. It's shown only once it's saved.
+fn save_mark(path: Path, is_default_path: Bool, edit browser: Browser) {
+  claim before show_saved(shown, _) {
+    (last bookmarks.save returned saved and saved == shown)
+      or (last bookmarks.load returned loaded and loaded == shown)
   }
 
   claim browser.calls == old browser.calls
@@ -87,17 +87,26 @@ fn save_bookmark(path: Path, is_default_path: Bool, edit browser: Browser) {
   change = browser.unsaved.take() else return
   {
     if is_default_path { io.make_folders("bookmarks") }
-    browser.set_bookmarks(bookmarks.save(path, change).bookmarks)
+    show_saved(bookmarks.save(path, change), edit browser)
   } catch e {
     if change.is_marked {
-      browser.notice = "The bookmark wasn't saved: {e}"
+      browser.notice = "The {change.mark.noun()} wasn't saved: {e}"
     } else {
-      browser.notice = "The bookmark may not have been removed: {e}"
+      browser.notice = "The {change.mark.noun()} may not have been removed: {e}"
 
       // A save can fail after it has replaced the file.
-      browser.set_bookmarks(bookmarks.load(path).bookmarks catch _ { return })
+      if change.mark is :tick(tick) { browser.withdraw_tick(tick) }
+      show_saved(bookmarks.load(path) catch _ { return }, edit browser)
     }
   }
+}
+
+fn show_saved(saved: Saved, edit browser: Browser) {
+  claim browser.calls.map(call => call.written) == saved.bookmarks
+  claim browser.ticks.value == saved.ticks
+
+  browser.set_bookmarks(saved.bookmarks)
+  browser.set_ticks(saved.ticks)
 }
 
 fn run(options: Options) -> ui.Ending {
@@ -112,7 +121,7 @@ fn run(options: Options) -> ui.Ending {
     "bookmarks/{this.week}.json"
   }
 
-  load_bookmarks(path, edit browser)
+  load_marks(path, edit browser)
   is_default_path = options.bookmarks is none
 
   // No key uses Alt, so Esc and a quick second key are two keys.
@@ -123,7 +132,7 @@ fn run(options: Options) -> ui.Ending {
       screen_options,
       (edit draft, edit provider) => with ui.View = edit provider {
         view.show(edit draft)
-        save_bookmark(path, is_default_path, edit draft)
+        save_mark(path, is_default_path, edit draft)
       },
     )
   }) catch e {

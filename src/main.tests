@@ -194,3 +194,97 @@ test "a pay file can't be used for bookmarks" with scenarios {
       == refused("can't read the bookmarks in this.csv: it isn't a bookmarks file")
   })
 }
+
+const w1_slip = "North,Acme,W1,Basic,,40,15,60"
+const w2_slip = "South,Bolt,W2,Basic,,40,15,6000"
+const marks_file = "bookmarks/2027-01-03.json"
+
+fn write_slips() {
+  write_file("last.csv", samples.csv_text(samples.last_week, ["North,Acme,W1,Basic,,40,15,600"]))
+  write_this([w1_slip, w2_slip])
+}
+
+test "a tick survives a kill and a new order, but not a change in the pay" with scenarios {
+  scenarios.run(main, autostart: false, () => {
+    write_slips()
+    first = start()
+    press(first, "f \x1b[Bb", "★ W1")
+    first.signal(:kill)
+
+    write_this([w2_slip, w1_slip])
+    second = start()
+    wait_for(second, "Findings: 1 open, nothing over and 540.00 under")
+    press(second, "f", "✓   W2")
+    press(second, "c", "1 call to make\n ★ W1")
+    second.signal(:kill)
+
+    write_this([w1_slip, "South,Bolt,W2,Basic,,20,15,5700"])
+    third = start()
+    wait_for(third, "Findings: 2 open, 5,400.00 over and 540.00 under")
+    press(third, "f", "+5,400.00")
+    expect not screen(third).contains("✓")
+  })
+}
+
+test "two windows keep each other's ticks, and an older file's bookmarks" with scenarios {
+  scenarios.run(main, autostart: false, () => {
+    write_slips()
+    write_file(
+      marks_file,
+      `{"bookmarks":[{"branch":"North","client":"Acme","worker":"W1","kind":"Basic"}]}`,
+    )
+    (first, second) = (start(), start())
+    press(first, "f ", "✓   W2")
+    press(second, "f\x1b[B ", "✓ ★ W1")
+
+    third = start()
+    wait_for(third, "Findings: none open, 2 ticked")
+    press(third, "c", "1 call to make\n ★ W1")
+  })
+}
+
+test "a tick on a corrected run leaves the one that another window shows" with scenarios {
+  scenarios.run(main, autostart: false, () => {
+    write_slips()
+    press(start(), "f ", "✓   W2")
+    write_this([w1_slip, "South,Bolt,W2,Basic,,20,15,5700"])
+    press(start(), "f ", "✓   W2")
+    write_slips()
+    press(start(), "f", "✓   W2")
+  })
+}
+
+test "a tick that can't be saved isn't shown" with scenarios {
+  scenarios.run(main, autostart: false, () => {
+    write_slips()
+    app = start()
+    main_host().edit_disk(disk => { disk.failing_changes = [0] })
+    press(app, "f ", "The tick wasn't saved: ")
+    expect not screen(app).contains("✓") and screen(app).contains("Findings: 2 open")
+  })
+}
+
+test "a tick is shown just if it's still in the file, wherever unticking fails" with scenarios {
+  good_changes = each(0..8)
+  scenarios.run(main, autostart: false, () => {
+    write_slips()
+    app = start()
+    press(app, "f ", "✓")
+    main_host().edit_disk(disk => { disk.failing_changes = [good_changes] })
+    app.type_text(" ")
+    expect becomes_true(5s, () => screen(app).contains("The tick") or not screen(app).contains("✓"))
+    saved = read_file(marks_file) else panic("it was saved")
+    expect screen(app).contains("✓") == saved.contains("w2")
+  })
+}
+
+test "a tick isn't shown if unticking fails and the file can't be read" with scenarios {
+  scenarios.run(main, autostart: false, () => {
+    write_slips()
+    app = start()
+    press(app, "f ", "✓")
+    write_file(marks_file, "damaged")
+    press(app, " ", "The tick may not have been removed: it isn't a bookmarks file")
+    expect not screen(app).contains("✓")
+  })
+}

@@ -14,9 +14,14 @@ pub fn render(edit session: ui.Session, edit browser: Browser) -> Frame {
 
 fn pretend_to_save(edit browser: Browser) {
   change = browser.unsaved.take() else return
-  var saved = bookmarks.Saved { bookmarks: browser.calls.map(call => call.written) }
+  var saved = bookmarks.Saved {
+    bookmarks: browser.calls.map(call => call.written),
+    ticks: browser.ticks.value,
+  }
+
   saved.apply(change)
   browser.set_bookmarks(saved.bookmarks)
+  browser.set_ticks(saved.ticks)
 }
 
 // Each run of spaces becomes one space.

@@ -1,4 +1,4 @@
-// Picks out the findings within a level, and adds them up.
+// Picks out the findings within a level, and adds up those that are open.
 import ./findings { Finding }
 import ./pairing { Pair }
 import ./pay { Money, Trail }
@@ -16,9 +16,10 @@ pub fn within(found: [Finding], pairs: [Pair], trail: Trail) -> List<Size> {
   listed
 }
 
-pub fn total(found: [Finding], listed: [Size]) -> Stakes {
+pub fn total(found: [Finding], listed: [Size], ticked: Set<Size>) -> Stakes {
   var sum = Stakes {}
   for at in listed {
+    if ticked.has(at) { continue }
     amount = found[at].amount
     sum.open += 1
     if amount > 0 { sum.over += amount } else { sum.under -= amount }

@@ -19,3 +19,17 @@ pub fn tick_for(finding: Finding, pair: Pair, week: Date) -> Tick {
   payments.sort_by(each => (each.day, each.hours, each.amount, each.rate is none, each.rate else 0))
   Tick { week, address: pair.address, reason: finding.reason(), amount: finding.amount, payments }
 }
+
+// Returns the positions of the findings that the ticks hold for.
+pub fn holding(ticks: [Tick], found: [Finding], pairs: [Pair], week: Date) -> Set<Size> {
+  (all_ticks, addresses) = (Set.of(ticks), Set.of(ticks.map(tick => tick.address)))
+  var ticked = Set<Size>()
+  for at, finding in found {
+    pair = pairs[finding.pair]
+    if addresses.has(pair.address) and all_ticks.has(tick_for(finding, pair, week)) {
+      ticked.add(at)
+    }
+  }
+
+  ticked
+}

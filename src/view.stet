@@ -79,7 +79,7 @@ fn footer(browser: Browser) {
   if not browser.notice.is_empty() { return ui.text(" {browser.notice}", style: styles.warning) }
   keys = match browser.level() {
     _ if browser.is_listing_calls => "↑↓ Enter open  Esc back  b remove"
-    _ if browser.is_listing_findings => "↑↓ Enter open  Esc back  b bookmark  c calls"
+    _ if browser.is_listing_findings => "↑↓ Enter open  Esc back  Space tick  b bookmark  c calls"
     none => "↑↓ scroll  Esc back  b bookmark  c calls  f findings"
     some(:kind) => "↑↓ Enter open  Esc back  0-5 cause  b bookmark  c calls  f findings"
     else => "↑↓ Enter open  Esc back  1-5 cause  0 all  c calls  f findings"
