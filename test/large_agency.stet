@@ -8,12 +8,12 @@ import extra/tui
 
 const workers = 100_000
 
-// Every worker has 40 hours at 15. This week the first is paid 16, and each tenth works 44 hours.
+// Every worker has 40 hours at 15. This week the first is paid 16, and each tenth works 64 hours.
 // Every second worker moves to the next client.
 fn run_text(week: Str, is_this_week: Bool) -> Text {
   var text = "pay_week,branch,client,worker,kind,work_week,hours,rate,amount\n"
   for worker in 1..=workers {
-    hours = if is_this_week and worker % 10 == 0 { 44 } else { 40 }
+    hours = if is_this_week and worker % 10 == 0 { 64 } else { 40 }
     rate = if is_this_week and worker == 1 { 16 } else { 15 }
     client = worker % 70 + if is_this_week and worker % 2 == 0 { 1 } else { 0 }
     place = "Branch {worker % 7},Client {client}"
@@ -47,7 +47,13 @@ fn main() {
   :started(child) = exec.start("{program} last.csv this.csv", options) else panic("it didn't start")
   terminal = Exec.stream(child, :input) else panic("it has no terminal")
   var screen = tui.Pane.new(80, 24, 0)
-  press(terminal, edit screen, "", "Up 600,040.00 (1.0%)")
+  press(terminal, edit screen, "", "Up 3,600,040.00 (6.0%)")
+
+  // The long weeks are all the same size, so W10's is first.
+  press(terminal, edit screen, "", "10,000 open, 600,000.00 over and nothing under")
+  press(terminal, edit screen, "f ", "9,999 open, 599,940.00 over")
+  press(terminal, edit screen, "\r", "✓ Long week +60.00: 64 hours at all clients")
+  press(terminal, edit screen, "\x7f\x7f", "by branch")
   press(terminal, edit screen, "4\r\r\r\r", "Line 2:  40 h × 16.00 = 640.00")
   press(terminal, edit screen, "bc", "1 call to make")
   terminal.add("q".bytes)
@@ -55,5 +61,7 @@ fn main() {
   // Read to the end, since it can't end while the terminal's buffer is full.
   while tasks.limit_waits(10s, () => terminal.next()) is not none {}
   if not exec.wait_for_end(child) is :exited(0) { panic("it didn't end cleanly") }
-  if not io.read_text("bookmarks/2027-01-03.json").contains("W1") { panic("no bookmark was saved") }
+  saved = io.read_text("bookmarks/2027-01-03.json")
+  if not saved.contains("W1") { panic("no bookmark was saved") }
+  if not saved.contains("w10") { panic("no tick was saved") }
 }
