@@ -63,8 +63,21 @@ pub type Browser {
     @rows.is_empty()
   }
 
-  // Browsing never changes the comparison.
-  claim every method { @pairs.value == old @pairs.value }
+  // So are the findings that are listed, and the count and the totals of those that aren't ticked.
+  claim stakes.is_listing(@listed.value, @findings.value, @pairs.value, @trail)
+  claim stakes.is_total(@stakes, @findings.value, @listed.value, @ticked.value)
+
+  // A finding is ticked just if there's a tick for its pay as that is now.
+  claim every finding in @findings.value { finding.pair < @pairs.size }
+  claim every at in 0..@findings.size {
+    finding = @findings[at]
+    @ticked.has(at) == @ticks.has(ticks.tick_for(finding, @pairs[finding.pair], @this.week))
+  }
+
+  // Neither browsing nor a tick ever changes the comparison or a finding.
+  claim every method {
+    @pairs.value == old @pairs.value and @findings.value == old @findings.value
+  }
 
   // A call has its own pair, and is only said to have gone if there's none.
   claim every call in @calls.value {
@@ -77,6 +90,9 @@ pub type Browser {
 
 pub fn Browser.new(last: Run, this: Run, max_hours: Limit = long_weeks.usual_limit) -> Browser {
   claim if succeeds { result.pairs.value == pairing.pair_up(last, this) }
+  claim if succeeds {
+    result.findings.value == findings.find(result.pairs.value, max_hours)
+  }
 
   pairs = pairing.pair_up(last, this)
   found = findings.find(pairs, max_hours)
@@ -153,10 +169,14 @@ pub fn Browser.set_ticks(edit self, saved: [Tick]) { @show_ticks(saved) }
 
 // Stops showing a tick that may no longer be saved.
 pub fn Browser.withdraw_tick(edit self, tick: Tick) {
+  claim @ticks.value == (old @ticks).filter(other => other != tick)
+
   @show_ticks(@ticks.filter(other => other != tick))
 }
 
 fn Browser.show_ticks(edit self, shown: [Tick]) {
+  claim @ticks.value == shown and @calls == old @calls and @total == old @total
+
   @ticks = Frozen.of(copy shown)
   @ticked = Frozen.of(ticks.holding(shown, @findings.value, @pairs.value, @this.week))
   @stakes = stakes.total(@findings.value, @listed.value, @ticked.value)

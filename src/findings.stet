@@ -34,6 +34,14 @@ pub fn Finding.reason(self) -> Reason {
 
 // Returns the largest in size first.
 pub fn find(pairs: [Pair], max_hours: Limit) -> List<Finding> {
+  claim if succeeds {
+    every finding in result { finding.pair < pairs.size }
+  }
+
+  claim if succeeds {
+    every at in 1..result.size { result[at - 1].amount.abs() >= result[at].amount.abs() }
+  }
+
   var found = List<Finding>(), stints = List<Stint>()
   for at, pair in pairs {
     (own, stint) = in_pair(at, pair)
@@ -60,6 +68,18 @@ pub fn find(pairs: [Pair], max_hours: Limit) -> List<Finding> {
 // Returns the findings for the first three reasons, and the work that's left once they're put
 // right.
 fn in_pair(at: Size, pair: Pair) -> (List<Finding>, Stint) {
+  // Each cent that was paid is at stake once, or else is left. What's left is what's due for the
+  // lines that are kept, with their hours taken from this week's rate to the stint's.
+  claim if succeeds {
+    (own, stint) = result
+    kept = repeats.find(pair.last, pair.this).kept
+    left = cents_due(kept) - priced(kept.hours, kept.rate()) + priced(kept.hours, stint.rate)
+    own.sum(finding => finding.amount.units) + left == pair.this.total().units
+      and stint.hours == kept.hours
+  }
+
+  claim if succeeds { result.0.all_distinct(finding => finding.reason()) }
+
   var found = List<Finding>()
   Repeats { kept, repeated } = repeats.find(pair.last, pair.this)
   if not repeated.is_empty() {
@@ -67,31 +87,93 @@ fn in_pair(at: Size, pair: Pair) -> (List<Finding>, Stint) {
     found.push(Finding { pair: at, amount, evidence: :paid_twice(repeated) })
   }
 
-  flagged = kept.lines.filter(line => line.is_miscalculated())
-  if not flagged.is_empty() {
-    amount = flagged.sum(line => line.amount - line.due())
-    found.push(Finding { pair: at, amount, evidence: :mistyped(flagged.map(line => line.number)) })
+  if mistyped(at, kept) is some(finding) { found.push(finding) }
+
+  var stint = Stint { pair: at, hours: kept.hours, rate: kept.rate() }
+  if pair.last.hours > 0 and kept.hours > 0 {
+    old_rate = pair.last.rate()
+    if is_jump(old_rate, stint.rate) {
+      found.push(rate_jump(stint, old_rate, pair))
+      stint.rate = old_rate
+    }
   }
 
-  (from, to) = (pair.last.rate(), kept.rate())
-  has_jumped = pair.last.hours > 0 and kept.hours > 0 and is_jump(from, to)
-  if has_jumped {
-    amount = worth(kept.hours, to, pair).checked_sub(worth(kept.hours, from, pair))
-      else fail RateTooHigh { worker: pair.address.worker }
-    found.push(Finding { pair: at, amount, evidence: :rate_jump(from, to) })
-  }
-
-  (found, Stint { pair: at, hours: kept.hours, rate: if has_jumped { from } else { to } })
+  (found, stint)
 }
+
+spec fn cents_due(side: Side) -> Int {
+  side.lines.sum(line => pay.cents_due(line.hours.units, line.rate, line.amount.units))
+}
+
+fn mistyped(at: Size, kept: Side) -> Finding? {
+  claim (result is none) == every line in kept.lines { not line.is_miscalculated() }
+  claim (result?.amount.units else 0) == kept.total().units - cents_due(kept)
+
+  var amount: Money = 0, numbers = List<Size>()
+  for done, line in kept.lines {
+    invariant amount.units
+      == kept.lines[..done].sum(each => each.amount.units) - kept.lines[..done].sum(
+        each => pay.cents_due(each.hours.units, each.rate, each.amount.units)
+      )
+    invariant amount == 0 or not numbers.is_empty()
+
+    if line.is_miscalculated() {
+      amount += line.amount - line.due()
+      numbers.push(line.number)
+    }
+  }
+
+  if numbers.is_empty() { none } else { Finding { pair: at, amount, evidence: :mistyped(numbers) } }
+}
+
+spec fn priced(hours: Hours, rate: Blend) -> Int {
+  pay.rounded(rate.worth * hours.units, rate.hours.units * 1_000_000)
+}
+
+fn rate_jump(stint: Stint, old_rate: Blend, pair: Pair) -> Finding {
+  claim if succeeds {
+    result.amount.units == priced(stint.hours, stint.rate) - priced(stint.hours, old_rate)
+  }
+
+  amount = worth(stint.hours, stint.rate, pair).checked_sub(worth(stint.hours, old_rate, pair))
+    else fail RateTooHigh { worker: pair.address.worker }
+  Finding { pair: stint.pair, amount, evidence: :rate_jump(old_rate, stint.rate) }
+}
+
+// Both rates are multiplied by both weeks' hours, so that nothing is rounded.
+spec fn is_beyond_a_quarter(from: Blend, to: Blend) -> Bool {
+  (before, after) = (times(from.worth, to.hours.units), times(to.worth, from.hours.units))
+  before > 0 and 4 * (after - before).abs() > before
+}
+
+spec fn times(a: Int, b: Int) -> Int { a * b }
 
 // Whether a positive rate rose or fell by more than a quarter.
 fn is_jump(from: Blend, to: Blend) -> Bool {
   require from.hours > 0, to.hours > 0
+  claim result == is_beyond_a_quarter(from, to)
 
   (hours, whole) = (i128(to.hours.units), 4 * i128(from.hours.units))
   most = from.worth.mul_div(5 * hours, whole, :floor) else panic("hours and rates have ranges")
   least = from.worth.mul_div(3 * hours, whole, :ceiling) else panic("it's less than the most")
+  proof bounds_are_exact(from.worth, from.hours.units, to.worth, to.hours.units, least, most)
   from.worth > 0 and not (least <= to.worth <= most)
+}
+
+proof fn bounds_are_exact(
+  from: Int,
+  from_hours: Int,
+  to: Int,
+  to_hours: Int,
+  least: Int,
+  most: Int,
+) {
+  require from_hours > 0, to_hours > 0
+  require most * (4 * from_hours) <= from * (5 * to_hours) < (most + 1) * (4 * from_hours)
+  require (least - 1) * (4 * from_hours) < from * (3 * to_hours) <= least * (4 * from_hours)
+  claim (to > most) == (4 * times(to, from_hours) > 5 * times(from, to_hours))
+  claim (to < least) == (4 * times(to, from_hours) < 3 * times(from, to_hours))
+  claim (from > 0) == (times(from, to_hours) > 0)
 }
 
 fn worth(hours: Hours, rate: Blend, pair: Pair) -> Money {

@@ -31,9 +31,22 @@ pub fn find(stints: [Stint], pairs: [Pair], limit: Limit) -> List<Excess> {
 
 // Takes the excess from each stint in turn.
 fn share_out(stints: [Stint], limit: Limit) -> List<Excess> {
+  spec total = stints.sum(stint => stint.hours.units)
+
+  // The shares come to just the excess, and none is more than its own pair's hours.
+  claim result.sum(excess => excess.hours.units) == max(total - limit.units, 0)
+  claim every excess in result {
+    0 < excess.hours <= excess.stint.hours and stints.has(excess.stint)
+  }
+
   week = stints.sum(stint => stint.hours)
   var found = List<Excess>(), left = week - limit
-  for stint in stints {
+  for at, stint in stints {
+    invariant found.sum(excess => excess.hours.units) + left.units == total - limit.units
+    invariant left >= 0 or found.is_empty()
+    invariant left <= 0
+      or left.units <= total - limit.units - stints[..at].sum(each => each.hours.units)
+
     hours = min(left, stint.hours)
     if hours > 0 {
       found.push(Excess { stint, hours, week, limit })

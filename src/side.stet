@@ -19,6 +19,8 @@ pub type Side {
   claim @hours.units == tally(work_in(@lines), :hours)
   claim @hourly_pay.units == tally(work_in(@lines), :cents)
   claim @hourly_pay.units + @overpaid.units + @flat_pay.units == tally(own_week(@lines), :cents)
+  claim @hourly_pay.units + @overpaid.units + @flat_pay.units + @corrections.units
+    == @lines.sum(line => line.amount.units)
   claim (@rates is :no_hours) == (tally(work_in(@lines), :lines) == 0)
   claim every rate: LineRate {
     (@rates == :steady(rate)) == is_all_at(work_in(@lines), rate)

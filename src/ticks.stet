@@ -15,6 +15,15 @@ pub data Tick {
 }
 
 pub fn tick_for(finding: Finding, pair: Pair, week: Date) -> Tick {
+  claim result.week == week and result.address == pair.address
+  claim result.reason == finding.reason() and result.amount == finding.amount
+  claim is_permutation(result.payments, pair.this.lines.map(line => Payment {
+    day: line.day,
+    hours: line.hours,
+    rate: line.rate,
+    amount: line.amount,
+  }))
+
   var payments = pair.this.lines.map(line => line.payment())
   payments.sort_by(each => (each.day, each.hours, each.amount, each.rate is none, each.rate else 0))
   Tick { week, address: pair.address, reason: finding.reason(), amount: finding.amount, payments }
@@ -22,9 +31,18 @@ pub fn tick_for(finding: Finding, pair: Pair, week: Date) -> Tick {
 
 // Returns the positions of the findings that the ticks hold for.
 pub fn holding(ticks: [Tick], found: [Finding], pairs: [Pair], week: Date) -> Set<Size> {
+  claim every at in 0..found.size {
+    result.has(at) == ticks.has(tick_for(found[at], pairs[found[at].pair], week))
+  }
+
   (all_ticks, addresses) = (Set.of(ticks), Set.of(ticks.map(tick => tick.address)))
   var ticked = Set<Size>()
   for at, finding in found {
+    invariant every done in ticked { done < at }
+    invariant every done in 0..at {
+      ticked.has(done) == ticks.has(tick_for(found[done], pairs[found[done].pair], week))
+    }
+
     pair = pairs[finding.pair]
     if addresses.has(pair.address) and all_ticks.has(tick_for(finding, pair, week)) {
       ticked.add(at)
