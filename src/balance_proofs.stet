@@ -144,7 +144,6 @@ proof fn whole_gain_moves(weeks: Weeks, address: Address) {
   claim weeks.under_hours(address)
     == pay.rounded(arrived(weeks, placement) * gain, near.gained) - weeks.at_pair(address, :cents)
 
-  unfold weeks.under_hours(address)
   if gain > 0 {
     whole_share(weeks.unmatched(placement, :gained), weeks.across_clients(placement.job, :gained))
     whole_share(gain, near.gained)

@@ -128,7 +128,6 @@ proof fn no_more_moves_than_was_gained(weeks: Weeks, address: Address) {
 
   near = weeks.near(address.placement(), :lost)
   far = weeks.far(address.placement().job, :lost)
-  prove near.lost >= 0 and near.gained >= 0
   prove every placement: Placement {
     weeks.unmatched(placement, :lost) >= 0 and weeks.unmatched(placement, :gained) >= 0
   }

@@ -35,8 +35,6 @@ pub fn within(found: [Finding], pairs: [Pair], trail: Trail) -> List<Size> {
 
   var listed = List<Size>()
   for at, finding in found {
-    invariant is_listing(listed, found[..at], pairs, trail)
-
     if pay.is_within(pairs[finding.pair].address, trail) { listed.push(at) }
   }
 

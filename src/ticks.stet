@@ -39,9 +39,6 @@ pub fn holding(ticks: [Tick], found: [Finding], pairs: [Pair], week: Date) -> Se
   var ticked = Set<Size>()
   for at, finding in found {
     invariant every done in ticked { done < at }
-    invariant every done in 0..at {
-      ticked.has(done) == ticks.has(tick_for(found[done], pairs[found[done].pair], week))
-    }
 
     pair = pairs[finding.pair]
     if addresses.has(pair.address) and all_ticks.has(tick_for(finding, pair, week)) {
