@@ -56,36 +56,33 @@ pub fn save(path: Path, change: Change) -> Saved {
 }
 
 pub fn Saved.apply(edit self, change: Change) {
-  claim change.mark is :bookmark(_) or @bookmarks == old @bookmarks
-  claim change.mark is :tick(_) or @ticks == old @ticks
+  // No other bookmark or tick is lost, added or moved.
+  claim if change.mark is :bookmark(written) {
+    changed = written.key()
+    @bookmarks.any(address => address.key() == changed) == change.is_marked
+      and @bookmarks.filter(address => address.key() != changed)
+        == (old @bookmarks).filter(address => address.key() != changed)
+      and @ticks == old @ticks
+  }
+
+  claim if change.mark is :tick(tick) {
+    @ticks.has(tick) == change.is_marked
+      and @ticks.filter(other => other != tick) == (old @ticks).filter(other => other != tick)
+      and @bookmarks == old @bookmarks
+  }
 
   match change.mark {
-    :bookmark(address) => set_bookmark(edit @bookmarks, address, change.is_marked)
-    :tick(tick) => set_tick(edit @ticks, tick, change.is_marked)
+    :bookmark(written) => {
+      key = written.key()
+      if not change.is_marked {
+        @bookmarks.retain(address => address.key() != key)
+      } else if not @bookmarks.any(address => address.key() == key) {
+        @bookmarks.push(written)
+      }
+    }
+    :tick(tick) if change.is_marked => @ticks.push_unique(tick)
+    :tick(tick) => @ticks.retain(other => other != tick)
   }
-}
-
-fn set_bookmark(edit marked: List<Address>, written: Address, is_marked: Bool) {
-  spec changed = written.key()
-  claim marked.any(address => address.key() == changed) == is_marked
-
-  // No other bookmark is lost, added or moved.
-  claim marked.filter(address => address.key() != changed)
-    == (old marked).filter(address => address.key() != changed)
-
-  key = written.key()
-  if not is_marked {
-    marked.retain(address => address.key() != key)
-  } else if not marked.any(address => address.key() == key) {
-    marked.push(written)
-  }
-}
-
-fn set_tick(edit ticked: List<Tick>, tick: Tick, is_ticked: Bool) {
-  claim ticked.has(tick) == is_ticked
-  claim ticked.filter(other => other != tick) == (old ticked).filter(other => other != tick)
-
-  if is_ticked { ticked.push_unique(tick) } else { ticked.retain(other => other != tick) }
 }
 
 fn decode(contents: [u8]) -> Saved {
