@@ -1,6 +1,6 @@
 # Why Payroll Moved
 
-A full-screen terminal program that explains the difference between two weekly pay runs. It divides the change among starters, leavers, hours, rates and corrections. You can open any of them by branch, client, worker and kind of pay, down to the original lines, and bookmark those that need a phone call.
+A full-screen terminal program that explains the difference between two weekly pay runs. It divides the change among starters, leavers, hours, rates and corrections. You can open any of them by branch, client, worker and kind of pay, down to the original lines, and bookmark those that need a phone call. It also finds the pay that looks wrong, for you to tick off before you release the run.
 
 ```
  Why payroll moved                         Weeks ending 2026-12-27 → 2027-01-03
@@ -14,7 +14,7 @@ A full-screen terminal program that explains the difference between two weekly p
  5 Corrections   +212.00                                                   ▐████
    This week   22,642.94  █≈████████████████████████████████████████████████████
                           └20,069.64 ──────────────────────────────── 22,642.94┘
-
+ Findings: 1 open, 662.80 over and nothing under
  Change by branch  all five causes together
  Branch                                Change    Last week    This week  Mostly
  Northside                          +1,733.14     7,205.00     8,938.14   Hours
@@ -26,7 +26,7 @@ A full-screen terminal program that explains the difference between two weekly p
     stet build
     tmp/main examples/last-week.csv examples/this-week.csv
 
-Press `4` and then Enter four times to find a mistyped amount, `b` to bookmark it, and `c` to see whom to call.
+Press `f` to find a mistyped amount, Enter to see its lines, `b` to bookmark it, and `c` to see whom to call.
 
 | Key | What it does |
 |-|-|
@@ -34,11 +34,13 @@ Press `4` and then Enter four times to find a mistyped amount, `b` to bookmark i
 | ↑ ↓, Page Up, Page Down | Choose a row, or scroll the lines |
 | Enter or → | Open the row |
 | Esc, ← or Backspace | Go back |
-| `b` | Add or remove a bookmark, on a kind of pay or its lines |
+| `b` | Add or remove a bookmark, on a kind of pay, its lines or a finding |
 | `c` | List the calls to make |
+| `f` | List the findings within the level that's open |
+| Space | In that list, tick a finding as right as paid, or untick it |
 | `q` | Quit |
 
-Bookmarks are saved at once, in `bookmarks/WEEK.json` in the working folder, or in the file that `--bookmarks FILE` names.
+Bookmarks and ticks are saved at once, in `bookmarks/WEEK.json` in the working folder, or in the file that `--bookmarks FILE` names.
 
 ## The pay files
 
@@ -72,7 +74,20 @@ A row that didn't change says "Cancels out" if any of its five causes isn't 0.00
 
 The column is shown when all five causes are chosen (`0`), on a screen at least 70 columns wide.
 
-NOTES.md has the finer rules.
+## Findings
+
+A finding is a pair, a reason and the amount at stake in this run, which is negative if too little was paid. Each reason is worked out as if those above it had been put right. Starters count too.
+
+1. **Paid twice.** A line with a positive amount has the same hours, rate, amount and `work_week` day as another of its pair, in either run. A blank day is its run's `pay_week`, so **equal daily lines need their own days**. Each exact reversal for that day cancels one copy. At stake are the copies that are left beyond the first, but no more than this run has.
+2. **Mistyped.** Lines in this run, for any week, are more than a cent from hours × rate. At stake is what they paid beyond that, even if it nets to 0.00.
+3. **Rate jump.** The pair has positive hours in both weeks and a positive old rate, and its rate rose or fell by more than a quarter. At stake is the difference, on this week's hours.
+4. **Long week.** A worker's net hours of one kind of pay for this run's week, at all clients together, are over 60, or over the limit that `--max-hours N` sets. The excess comes from the pair with the most hours, and then the next, with ties by branch and then client. At stake are those hours at that pair's rate.
+
+Every level says how many of its findings are open, and their totals over and under. The list has the largest first, and the evidence is above each pair's lines.
+
+A finding that's ticked (✓) stays listed, but isn't open. When you load a corrected run, a tick holds only if its amount at stake is the same, and so are the days, hours, rates and amounts of its pair's lines in this run, in any order.
+
+NOTES.md has the finer rules, of both the causes and the findings.
 
 ## What's proved
 
@@ -92,7 +107,11 @@ These hold for any lines, once they've been read and the comparison has been acc
 - Every figure of a row is the total of the level that it opens. A cause lists exactly the rows in which it's at work, each once and the largest first, and they add up to that cause.
 - The totals and rows that are kept for the screen are always those of the level and the cause that are open, and each call has its own pair. Drawing them, and which level or cause a key leads to, are only tested.
 - Given the five causes of a row or a call, the word for Mostly is just as described above. So whatever changed names a cause, and never one that's 0.00 there or that went the other way. Putting that word beside the right row or call is only tested.
-- The bookmarks on the screen are only ever set to what a load or a successful save has returned, and adding or removing one leaves the rest of the list alone. That the file really holds them is only tested.
+- The bookmarks and ticks on the screen are only ever set to what a load or a successful save has returned, except that a tick is withdrawn if unticking it fails. Adding or removing one leaves all the other bookmarks and ticks alone. That the file really holds them is only tested.
+- Given the findings, those that are kept for the screen are just the open level's, each once and the largest first. Its count and its totals over and under are just those of the ones that aren't ticked. No key or tick changes a finding or a pair's causes.
+- A finding is only ticked if there's a tick with its week, pair, reason and amount, and with just the days, hours, rates and amounts of its pair's lines in this run. That a tick still holds when those lines come in another order is only tested.
+- Paid twice takes out just the copies that its rule gives. A pair's amounts for Paid twice, Mistyped and Rate jump, with the pay that's left once they're put right, add up to what it was paid, to the cent. The test of two rates for a change of more than a quarter is exact.
+- The shares of a long week come to just the hours over the limit, and none is more than its pair's hours. Finding a worker's pairs, their order, and the price of each share are only tested.
 
 ## What's only tested
 
@@ -100,15 +119,16 @@ These hold for any lines, once they've been read and the comparison has been acc
 - That the rule for Hours and Rates is the one described here. Every cause at every level is compared with a plain model, on drawn runs.
 - That the same total hours leave only rounding under Hours when they move at one stated rate.
 - The screen and the keys. After each key of a drawn walk, the heading, the chart's figures, the rows, the calls and the numbers of a pair's lines are compared with that model.
+- That the findings are the ones described here, with no cent at stake twice over all four reasons. They're compared with a plain model on drawn runs, and so are the summary, the list and the sentences' amounts after each key of a drawn walk. The evidence in the sentences, and Esc's return to the list, are tested by examples.
 - The chart's bars and their colors, the sentence above a pair's lines with the hours and the rate that it gives for a move, and the lines that are shown from a move's other ends.
-- That at 80 columns or more, long names leave a call's id, number and change whole, and the heading's id and kind.
-- That a saved bookmark survives a kill, a failing disk and a second window, that a save changes no other bookmark in the file, that one isn't still shown after a failed removal has taken it from the file, and that a pay file is refused as a bookmarks file.
-- Two runs of 100,000 lines each. Measured by hand, they open in under a second and take about 220 MB, or 350 MB if every worker has a name and has moved.
+- That at 80 columns or more, long names leave a call's id, number and change whole, a finding's id, kind, reason and amount, and the heading's id and kind.
+- That a saved bookmark or tick survives a kill, a failing disk and a second window, that a save changes no other in the file, that one isn't still shown after a failed removal has taken it from the file, that a file from before there were ticks opens, and that a pay file is refused as a bookmarks file.
+- Two runs of 100,000 lines each. Measured by hand, they open in under a second and take about 220 MB, or 350 MB if every worker has a name and has moved. With 300,000 findings, a tick takes about 20 ms.
 
-The limits in package.stet are checked at run time. They let the program read the two pay files and write only its bookmarks. Sums are checked for overflow at run time too.
+The limits in package.stet are checked at run time. They let the program read the two pay files and write only its bookmarks file. Sums are checked for overflow at run time too.
 
 ## The code
 
-In src/, `pay_file` reads a run, `pairing` pairs the lines, `ties` finds who is on the books by their pay for other weeks, `side` and `blend` find a week's rate, `moves` matches the hours that moved, `pricing` prices hours, `bridge` divides each pair's change, and `drill` adds those up. `browser` holds where the user is, the three views and `chart` draw it, `fitting` shortens names, `contacts` finds each worker's name and number, and only `main` and `bookmarks` touch files.
+In src/, `pay_file` reads a run, `pairing` pairs the lines, `ties` finds who is on the books by their pay for other weeks, `side` and `blend` find a week's rate, `moves` matches the hours that moved, `pricing` prices hours, `bridge` divides each pair's change, and `drill` adds those up. `findings` finds the pay that looks wrong, with `repeats` and `long_weeks`, `stakes` adds it up for a level, and `ticks` says what a tick holds for. `browser` holds where the user is, the four views and `chart` draw it, `fitting` shortens names, `contacts` finds each worker's name and number, and only `main` and `bookmarks` touch files.
 
-`work` and `matching` state the rules for Hours, `harms` says what must never happen, and `sums` has lemmas for them. None of those runs. The plain model is model.tests, and the drawn walk is screen.tests.
+`work` and `matching` state the rules for Hours, `harms` says what must never happen, and `sums` has lemmas for them. None of those runs. The plain models are model.tests and findings_model.tests, and the drawn walks are screen.tests and findings_screen.tests.
