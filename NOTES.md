@@ -1,7 +1,7 @@
 # Notes
 
 ## Open questions
-- Is a line paid twice if this run also reverses it, but the last run had already paid it twice? With two copies in the last run, and a copy and a reversal in this one, two copies are left. I've read "no more than this run has" as this run's copies before its reversals, so one is at stake: without it, the reversal would have put the last run right.
+None.
 
 ## Rules that must always hold
 1. At every level, the causes add up to the difference to the cent.
@@ -19,6 +19,8 @@
 13. No cent is at stake twice, and every level's count and totals are just those of its open findings.
 14. A tick that I can see is saved, and never covers pay that has changed since I ticked it.
 15. Findings and ticks change no cause, total or bookmark.
+16. Every figure in a report is the one that the screen gives for that level, to the cent.
+17. A report that's said to be written is all there, with nothing left of an earlier one.
 
 ## Other rules
 - A pair's hours in one run are netted at each stated rate. Its rate is the average over the rates that still have positive hours, and the lines with positive hours that state none, so a shift of hours between those rates shows under Rates. If there are none, it's the average of the reversals that are left.
@@ -46,6 +48,7 @@
 - If removing a bookmark fails, a notice says so, and the file is read again to see whether it has gone. If that fails too, the list stays as it was.
 - At 80 columns or more, a heading, a call or a finding that doesn't fit has its worker's name, client and branch shortened, the longest first. The id, the kind of pay, the phone number, the reason and the amount stay whole, except that an id, a kind or a number of over 20 characters is shortened as a name is. A narrower screen cuts the line at its end.
 - An exact reversal has the same day and rate as the line, and the opposite hours and amount. A blank rate matches only a blank one, and blank hours are 0.
+- Paid twice's "no more than this run has" counts this run's copies before its reversals. With two copies in the last run, and a copy and a reversal in this one, one copy is at stake.
 - Putting Paid twice right takes this run's later copies out, so a copy that's at stake isn't also mistyped, and gives no hours and no rate. The last run is taken as it was paid.
 - A rate jump compares the pair's own two rates exactly, with no rounding, and whatever hours moved in. At stake is this week's hours at the new rate less the same hours at the old one, each rounded to the nearest cent.
 - A long week counts this run's lines for its own week, through all branches, and not an advance in the last run. A pair's share of the excess is priced at its old rate if it has a rate jump, or else at this week's, and is rounded to the nearest cent.
@@ -56,3 +59,9 @@
 - A tick is for one reason, in one week's run. A blank day and the run's `pay_week` are the same day to it.
 - A tick that no longer holds stays in the file, and holds again if the pay goes back to what was ticked. What another window ticks or unticks shows when this one next saves or starts.
 - If unticking fails, a notice says so, and the tick is only shown again if the file can be read and still has it.
+- A report never replaces either pay file or the bookmarks file, by rules 7 and 14, under any name and even before there are bookmarks. Nor does it go to a folder, a pipe or a device. `w` says why, and no folder is made for it.
+- If the disk fails once the whole report has taken the file's place, the notice says that it was written but may not survive a power cut. If the file can't then be read to find out, it says that the report may not have been written.
+- `w` works at every level, even in a window that's too low for the chart.
+- A report has the heading's hours and the warning for runs that aren't seven days apart, but no bookmark stars. At a pair's lines, its sentences include each finding's, with ✓ if that's ticked.
+- In a report, a line break or another control character in a name becomes a space.
+- With `--report`, the footer at the kinds of pay says "Enter" for "Enter open", to make room for `w`. The footers of the two lists leave `w` out.
