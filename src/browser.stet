@@ -114,6 +114,11 @@ pub fn Browser.new(last: Run, this: Run, max_hours: Limit = long_weeks.usual_lim
 // Returns what the rows are, or none at the bottom, where there's just one pair.
 pub fn Browser.level(self) -> Level? { drill.next_level(@trail) }
 
+// Returns the level's findings in the order in which they're given above a pair's lines.
+pub fn Browser.listed_by_reason(self) -> List<Size> {
+  @listed.sorted_by(at => Int(@findings[at].reason()))
+}
+
 pub fn Browser.open(edit self) {
   // The level that opens has the figures of the row that was selected.
   claim if (old @rows).get(old @selected) is some(row) {

@@ -3,28 +3,18 @@ import extra/term_ui as ui
 import ./browser { Browser }
 import ./figures
 import ./fitting { Piece, two_ends }
-import ./pay { Money }
 import ./styles
 import ./wording
 
 const rows_per_finding = 2
 
 pub fn summary(browser: Browser) {
-  stakes = browser.stakes
-  if browser.listed.is_empty() { return ui.label(" Findings: none", style: styles.dim) }
-  if stakes.open == 0 {
-    return ui.label(
-      " Findings: none open, {browser.listed.size.with_commas()} ticked",
-      style: styles.dim,
-    )
+  line = " {wording.findings_summary(browser.listed.size, browser.stakes)}"
+  if browser.stakes.open == 0 {
+    ui.label(line, style: styles.dim)
+  } else {
+    ui.text(line, style: styles.warning)
   }
-
-  totals = "{sum_or_nothing(stakes.over)} over and {sum_or_nothing(stakes.under)} under"
-  ui.text(" Findings: {stakes.open.with_commas()} open, {totals}", style: styles.warning)
-}
-
-fn sum_or_nothing(sum: Money) -> Text {
-  if sum == 0 { "nothing" } else { figures.money(sum) }
 }
 
 pub fn show(edit browser: Browser) {

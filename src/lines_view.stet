@@ -18,8 +18,7 @@ type Item =
 pub fn show(browser: Browser) {
   pair = browser.pairs[browser.first_pair]
   elsewhere = pairing.other_ends(browser.pairs.value, pair)
-  in_order = browser.listed.sorted_by(at => Int(browser.findings[at].reason()))
-  items = in_order.map(at => Item.finding(at))
+  items = browser.listed_by_reason().map(at => Item.finding(at))
     + items_of(pair, elsewhere, browser.last.file_name, browser.this.file_name)
   name = "lines {browser.first_pair}"
   ui.scroll_list(name, items.size, takes_focus: false, at => ui.column(padding: (1, 0), () => {
@@ -54,12 +53,9 @@ fn section(week: Str, file_name: Str, side: Side, elsewhere: Side) -> List<Item>
 }
 
 fn show_finding(browser: Browser, at: Size) {
-  sentence = wording.finding(browser.findings[at])
-  if browser.ticked.has(at) {
-    ui.text("✓ {sentence}")
-  } else {
-    ui.text(sentence, style: styles.warning)
-  }
+  is_ticked = browser.ticked.has(at)
+  sentence = wording.finding(browser.findings[at], is_ticked)
+  if is_ticked { ui.text(sentence) } else { ui.text(sentence, style: styles.warning) }
 }
 
 fn show_line(line: Line, place: Str) {

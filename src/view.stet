@@ -1,5 +1,4 @@
 // What the screen shows, and what each key does.
-import time
 import extra/term_ui as ui
 import extra/tui { Style }
 import ./bridge { Cause }
@@ -98,36 +97,26 @@ fn stars(browser: Browser, trail: pay.Trail) -> Text {
 }
 
 fn title_bar(browser: Browser) {
-  days = time.days_between(browser.last.week, browser.this.week)
+  (last, this) = (browser.last.week, browser.this.week)
   ui.row(gap: 2, style: Style { background: :blue, color: :white }, () => {
     ui.label(" Why payroll moved", style: styles.bold)
     ui.spacer()
-    if days != 7 {
-      ui.label("{days.with_noun("day", "days")} apart!", style: styles.warning)
-    }
-
-    ui.label("Weeks ending {browser.last.week} → {browser.this.week} ")
+    if wording.gap_warning(last, this) is some(warning) { ui.label(warning, style: styles.warning) }
+    ui.label("{wording.weeks(last, this)} ")
   })
 }
 
 fn heading(browser: Browser) {
   pair = browser.pairs[browser.first_pair]
-  var opened: List<Piece> = [:whole(" {stars(browser, browser.trail)}Agency")]
-  for level in Level.all[..browser.trail.size] {
-    opened.push(:whole(" › "))
-    opened += wording.title(pair, level, browser.contacts.value)
-  }
-
+  var opened: List<Piece> = [:whole(" {stars(browser, browser.trail)}")]
+  opened += wording.heading(pair, browser.trail.size, browser.contacts.value)
   ui.with_size(height: :fixed(1), (columns, _) => fitting.label(opened, columns, styles.bold))
 
   total = browser.total
   ui.row(gap: 2, () => {
     ui.label(" {figures.movement(total.last, total.this)}")
     ui.spacer()
-    ui.label(
-      "Hours {figures.hours(total.last_hours)} → {figures.hours(total.this_hours)} ",
-      style: styles.dim,
-    )
+    ui.label("{wording.hours_worked(total)} ", style: styles.dim)
   })
 }
 
@@ -176,15 +165,10 @@ fn row_list(edit browser: Browser, level: Level, screen_columns: Size) {
 }
 
 fn cell(browser: Browser, row: Row, level: Level, column: Size) -> Text {
-  match column {
-    0 => {
-      title = wording.title(browser.pairs[row.first_pair], level, browser.contacts.value)
-      " {stars(browser, browser.trail + [row.key])}{fitting.joined(title)}"
-    }
-    1 => figures.signed(drill.share(row.bridge, browser.cause))
-    2 => figures.money(row.bridge.last)
-    3 => figures.money(row.bridge.this)
-    _ if browser.cause is none => wording.mostly(row.bridge)
-    else => figures.signed(row.bridge.change())
+  if column > 0 {
+    return wording.row_figures(row.bridge, browser.cause)[column - 1]
   }
+
+  title = wording.title(browser.pairs[row.first_pair], level, browser.contacts.value)
+  " {stars(browser, browser.trail + [row.key])}{fitting.joined(title)}"
 }

@@ -1,3 +1,4 @@
+import time
 import extra/tui { Frame }
 import ./samples { earlier_week, last_week, this_week }
 import ./pay

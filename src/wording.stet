@@ -1,4 +1,5 @@
 // The names and sentences on the screen.
+import time { Date }
 import ./blend { Blend }
 import ./bridge { Bridge, Cause }
 import ./contacts { Contacts }
@@ -11,7 +12,30 @@ import ./pairing { Pair, Sides }
 import ./pay { Address, Hours, Line, Money, Rate }
 import ./repeats { Copies }
 import ./side { Side }
+import ./stakes { Stakes }
 import ./ties { Tie }
+
+pub fn weeks(last: Date, this: Date) -> Text { "Weeks ending {last} → {this}" }
+
+pub fn gap_warning(last: Date, this: Date) -> Text? {
+  days = time.days_between(last, this)
+  if days == 7 { none } else { "{days.with_noun("day", "days")} apart!" }
+}
+
+// Names the level that has this pair, and is `depth` below the agency.
+pub fn heading(pair: Pair, depth: Size, contacts: Contacts) -> List<Piece> {
+  var opened: List<Piece> = [:whole("Agency")]
+  for level in Level.all[..depth] {
+    opened.push(:whole(" › "))
+    opened += title(pair, level, contacts)
+  }
+
+  opened
+}
+
+pub fn hours_worked(total: Bridge) -> Text {
+  "Hours {figures.hours(total.last_hours)} → {figures.hours(total.this_hours)}"
+}
 
 // Returns the pair's branch, client, worker or kind.
 pub fn title(pair: Pair, level: Level, contacts: Contacts) -> List<Piece> {
@@ -40,6 +64,16 @@ pub fn place(written: Address) -> List<Piece> {
 }
 
 pub fn cause_title(cause: Cause?) -> Str { cause?.title else "Change" }
+
+// Returns the four columns that follow a row's name.
+pub fn row_figures(causes: Bridge, cause: Cause?) -> List<Text> {
+  [
+    figures.signed(drill.share(causes, cause)),
+    figures.money(causes.last),
+    figures.money(causes.this),
+    if cause is none { mostly(causes) } else { figures.signed(causes.change()) },
+  ]
+}
 
 // Returns what the Mostly column says of a row, which is also the cause beside a call.
 pub fn mostly(causes: Bridge) -> Str {
@@ -217,8 +251,21 @@ fn from_and_to(what: Str, last: Money, this: Money) -> Text {
   if last == 0 and this == 0 { "" } else { "{what} {figures.money(last)} → {figures.money(this)}." }
 }
 
-pub fn finding(found: Finding) -> Text {
-  "{found.reason().title} {figures.signed(found.amount)}: {evidence(found.evidence)}."
+// `count` includes the findings that are ticked.
+pub fn findings_summary(count: Size, at_stake: Stakes) -> Text {
+  if count == 0 { return "Findings: none" }
+  if at_stake.open == 0 { return "Findings: none open, {count.with_commas()} ticked" }
+  totals = "{sum_or_nothing(at_stake.over)} over and {sum_or_nothing(at_stake.under)} under"
+  "Findings: {at_stake.open.with_commas()} open, {totals}"
+}
+
+fn sum_or_nothing(total: Money) -> Text {
+  if total == 0 { "nothing" } else { figures.money(total) }
+}
+
+pub fn finding(found: Finding, is_ticked: Bool) -> Text {
+  tick = if is_ticked { "✓ " } else { "" }
+  "{tick}{found.reason().title} {figures.signed(found.amount)}: {evidence(found.evidence)}."
 }
 
 fn evidence(given: Evidence) -> Text {
