@@ -16,3 +16,15 @@ pub fn csv_text(week: Str, rows: [Text]) -> Text {
 pub fn last_run(rows: [Text]) -> Run { pay_file.parse("last.csv", csv_text(last_week, rows)) }
 
 pub fn this_run(rows: [Text]) -> Run { pay_file.parse("this.csv", csv_text(this_week, rows)) }
+
+// These two runs have all five causes, and one mistyped amount.
+pub const mixed_last: List<Text> = [
+  "North,Acme,W1,Basic,,40,15,600",
+  "South,Bolt,W2,Basic,,40,20,800",
+]
+
+pub const mixed_this: List<Text> = [
+  "North,Acme,W1,Basic,,44,16,704",
+  "North,Acme,W1,Basic,2026-12-20,2,15,30",
+  "South,Bolt,W3,Basic,,10,20,2000",
+]
