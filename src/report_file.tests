@@ -1,0 +1,106 @@
+import file_details
+import sim
+import system { FakeDisk }
+import tasks
+
+with Fs, Disk, FileInfo, FileControl = FakeDisk.new()
+
+const earlier = "an earlier report, which is longer"
+
+fn held() -> Text? {
+  io.read_text("why.txt") catch io.Error { reason: :missing, .. } { return none }
+}
+
+test "nothing is left of an earlier report" {
+  expect save("why.txt", earlier, []) is :written and held() == earlier
+  expect save("why.txt", "new", []) is :written and held() == "new"
+}
+
+test "a kept file isn't replaced, under any name" {
+  io.make_folders("runs")
+  io.save("runs/this.csv", "pay")
+  file_details.make_symlink("runs/this.csv", "link")
+  file_details.make_symlink("runs", "folder")
+  Fs.ignores_case = true
+  names: List<Path> = [
+    "runs/this.csv", "runs/../runs/this.csv", "/here/runs/this.csv", "link", "folder/this.csv",
+    "runs/THIS.CSV",
+  ]
+  path = names[each(0..6)]
+  expect save(path, "new", ["last.csv", "runs/this.csv"]) is :in_use
+  expect save("runs/this.csv", "new", [path]) is :in_use
+  expect io.read_text("runs/this.csv") == "pay"
+}
+
+test "a kept file's place isn't taken before it's made" {
+  expect save("why.txt", "new", ["why.txt"]) is :in_use
+  expect save("why.txt", "new", ["why.txt/marks.json"]) is :in_use
+  expect held() is none
+}
+
+test "a report only goes to a file, in a folder that's there" {
+  io.make_folders("folder")
+  expect save("missing/why.txt", "new", []) is :not_written(io.Error { reason: :missing, .. })
+  expect save("folder", "new", []) is :not_written(io.Error { reason: :is_folder, .. })
+  expect save("/dev/null", "new", []) is :not_written(io.Error { reason: :not_file, .. })
+}
+
+test "a full disk leaves the file as it was, even if that's the same report" {
+  io.save("why.txt", earlier)
+  Fs.free_bytes = 1
+  expect save("why.txt", each("new", earlier), []) is :not_written(io.Error { reason: :full, .. })
+  expect held() == earlier
+}
+
+test "wherever the disk fails, the report is all there or the file is as it was, as is said" {
+  if each(false, true) { io.save("why.txt", earlier) }
+  before = held()
+  good_calls = each(0..=60)
+  Fs.failing_calls = [good_calls]
+  outcome = save("why.txt", "new", ["this.csv"])
+
+  // Sixty is enough to try every call.
+  expect good_calls < 60 or not Fs.failing_calls.is_empty()
+  Fs.failing_calls = []
+  expect outcome is not :unknown(_) and outcome is not :in_use
+  expect held() == if outcome is :not_written(_) { before } else { "new" }
+}
+
+test "a save that fails at its last sync is said to be written, unless it can't be read back" {
+  io.save("why.txt", earlier)
+  Fs.syncs_before_failure = 1
+  can_be_read = each(true, false)
+  if not can_be_read { Fs.read.answer_next(:failed(:other)) }
+  expect save("why.txt", "new", [])
+    .notice("why.txt")
+    .starts_with(
+      if can_be_read {
+        "The report was written to why.txt, but may not survive a power cut: "
+      } else {
+        "The report may not have been written: "
+      }
+    )
+}
+
+test "a power cut leaves a whole report, and the new one if that was written" {
+  io.save("why.txt", earlier)
+  Disk.power_loss_after = each(0..10)
+  outcome = save("why.txt", "new", [])
+  Disk.restart(each(0..10))
+  expect held() == "new" or (held() == earlier and outcome is not :written)
+}
+
+test "two windows that write at once leave one whole report" {
+  reports: List<Text> = [earlier, "new"]
+  var outcomes = List<Outcome>()
+  simulate(() => {
+    outcomes = tasks.map(reports, report => save("why.txt", report, []))
+  })
+
+  if held() is some(report) {
+    at = reports.find(report) else panic("it's a mixture: {report}")
+    expect outcomes[at] is not :not_written(_)
+  } else {
+    expect outcomes.all(outcome => outcome is :not_written(_) | :unknown(_))
+  }
+}
