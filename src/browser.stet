@@ -43,6 +43,9 @@ pub type Browser {
   // The positions of the findings that those ticks hold for.
   pub readonly ticked: Frozen<Set<Size>> = Frozen.of(Set()),
   pub unsaved: bookmarks.Change? = none,
+  // Whether there's a file for reports, and whether main has yet to write one that was asked for.
+  pub can_report: Bool = false,
+  pub wants_report: Bool = false,
   pub is_listing_calls: Bool = false,
   pub selected_call: Size = 0,
   pub is_listing_findings: Bool = false,

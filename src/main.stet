@@ -12,6 +12,8 @@ import ./browser { Browser }
 import ./long_weeks { Limit }
 import ./pay { Hours, Run }
 import ./pay_file
+import ./report
+import ./report_file
 import ./view
 
 // Explains the difference between two weekly pay runs. Each is a CSV file with the columns
@@ -21,11 +23,14 @@ data Options {
   this: cli.File,
   bookmarks: cli.File?,  // keep bookmarks and ticks here, and not in bookmarks/WEEK.json
   max_hours: MaxHours?,  // a week of one kind of pay is long above N hours, and not 60
+  report: cli.File?,     // when w is pressed, write the open level here as plain text
 }
 
 type MaxHours = F64 where 0.0 < it < F64.infinity(), "must be a positive number"
 
-Options is cli.Cli { last as "LAST", this as "THIS", max_hours as "--max-hours N" }
+Options is cli.Cli {
+  last as "LAST", this as "THIS", max_hours as "--max-hours N", report as "--report FILE"
+}
 
 fn Options.hours_limit(self) -> Limit {
   given = @max_hours else return long_weeks.usual_limit
@@ -34,10 +39,17 @@ fn Options.hours_limit(self) -> Limit {
   Hours.from_float(given, :half_up) else Hours.units(Int.max_value())
 }
 
-// Only the bookmarks module writes a file.
-claim never uses files except [io.read_text, io.make_folders, bookmarks.load, bookmarks.save]
+// Only the bookmarks and report_file modules write a file.
+claim never uses files except [
+  io.read_text,
+  io.make_folders,
+  bookmarks.load,
+  bookmarks.save,
+  report_file.save,
+]
 
-// What's shown comes from that file, at the start and after each save, and never from a key.
+// The marks that are shown come from their file, at the start and after each save, and never from a
+// key.
 claim never uses show_saved except [load_marks, save_mark]
 claim never uses Browser.set_bookmarks except [show_saved]
 claim never uses Browser.set_ticks except [show_saved]
@@ -47,15 +59,15 @@ const time_to_stop = 5s
 
 type Failure { message: Text }
 
-fn load(file: cli.File) -> Run {
-  text = io.read_text(file.path()) catch e { fail Failure { message: "{e.unquoted()}" } }
-  pay_file.parse(file.text(), text) catch e { fail Failure { message: "{file.text()}: {e}" } }
+fn load(path: Path, file_name: Str) -> Run {
+  text = io.read_text(path) catch e { fail Failure { message: "{e.unquoted()}" } }
+  pay_file.parse(file_name, text) catch e { fail Failure { message: "{file_name}: {e}" } }
 }
 
 // Returns the earlier run first, whichever way round the files were given.
 fn load_both(options: Options) -> (Run, Run) {
-  first = load(options.last)
-  second = load(options.this)
+  first = load(options.last.path(), options.last.text())
+  second = load(options.this.path(), options.this.text())
   if first.week == second.week {
     fail Failure { message: "both files are for the week ending {first.week}" }
   }
@@ -109,6 +121,23 @@ fn show_saved(saved: Saved, edit browser: Browser) {
   browser.set_ticks(saved.ticks)
 }
 
+// Writes the report, if the last key asked for it.
+fn write_report(options: Options, marks_path: Path, edit browser: Browser) {
+  if not replace(edit browser.wants_report, false) { return }
+  file = options.report else {
+    browser.notice = "To write a report, start the program with --report FILE."
+    return
+  }
+
+  kept = report_file.Kept {
+    last: options.last.path(),
+    this: options.this.path(),
+    marks: marks_path,
+  }
+
+  browser.notice = report_file.save(file.path(), report.text(browser), kept).notice(file.text())
+}
+
 fn run(options: Options) -> ui.Ending {
   (last, this) = load_both(options)
   var browser = Browser.new(last, this, options.hours_limit()) catch e {
@@ -123,6 +152,7 @@ fn run(options: Options) -> ui.Ending {
 
   load_marks(path, edit browser)
   is_default_path = options.bookmarks is none
+  browser.can_report = options.report is not none
 
   // No key uses Alt, so Esc and a quick second key are two keys.
   screen_options = ui.Options { uses_alt: false }
@@ -133,6 +163,7 @@ fn run(options: Options) -> ui.Ending {
       (edit draft, edit provider) => with ui.View = edit provider {
         view.show(edit draft)
         save_mark(path, is_default_path, edit draft)
+        write_report(options, path, edit draft)
       },
     )
   }) catch e {

@@ -5,6 +5,7 @@ import server/scenarios {
   write_file,
 }
 import ./samples
+import ./session { squeezed }
 
 const heading = "pay_week,branch,client,worker,kind,work_week,hours,rate,amount\n"
 
@@ -286,5 +287,185 @@ test "a tick isn't shown if unticking fails and the file can't be read" with sce
     write_file(marks_file, "damaged")
     press(app, " ", "The tick may not have been removed: it isn't a bookmarks file")
     expect not screen(app).contains("✓")
+  })
+}
+
+const with_report = " --report why.txt"
+const written = "The report was written to why.txt."
+
+fn write_mixed() {
+  write_file("last.csv", samples.csv_text(samples.last_week, samples.mixed_last))
+  write_this(samples.mixed_this)
+}
+
+fn saved_report() -> Text {
+  squeezed(read_file("why.txt") else panic("there's no report"))
+}
+
+fn above_footer(app: HostProcess) -> Text { screen(app).lines()[..23].join("\n") }
+
+const mixed_chart = "Weeks ending 2026-12-27 → 2027-01-03\nAgency\n"
+  + "Up 1,334.00 (95.3%) Hours 80 → 54\n\n"
+  + "Last week 1,400.00\nStarters +2,000.00\nLeavers -800.00\nHours +60.00\nRates +44.00\n"
+  + "Corrections +30.00\nThis week 2,734.00\n\n"
+
+const mixed_finding = "Findings: 1 open, 1,800.00 over and nothing under\n\n"
+
+const mixed_rows = "Chosen: all five causes together\nBranch Change Last week This week Mostly\n"
+  + "South +1,200.00 800.00 2,000.00 Starters\nNorth +134.00 600.00 734.00 Hours"
+
+test "w writes the open level, in place of the last report" with scenarios {
+  scenarios.run(main, autostart: false, () => {
+    write_mixed()
+    app = start(with_report)
+    wait_for(app, "w write")
+    press(app, "w", written)
+    expect saved_report() == mixed_chart + mixed_finding + mixed_rows
+
+    press(app, "4", "Rates by branch")
+    expect saved_report().contains("South")
+    press(app, "w", written)
+    expect saved_report()
+      == mixed_chart
+        + mixed_finding
+        + "Chosen: Rates (new rates on this week's hours, and flat pay)\n"
+        + "Branch Rates Last week This week Change\nNorth +44.00 600.00 734.00 +134.00"
+  })
+}
+
+test "w at a pair's lines writes its sentences, and leaves the lines on the screen" with scenarios {
+  scenarios.run(main, autostart: false, () => {
+    write_mixed()
+    app = start(with_report)
+    press(app, "\x1b[B\r\r\r\r", "Line 2:  44 h × 16.00")
+    before = above_footer(app)
+    press(app, "w", written)
+    expect saved_report().contains("\nAgency › North › Acme › W1 › Basic\nUp 134.00")
+    expect saved_report()
+      .ends_with("\nHours 40 → 44, rate 15.00 → 16.00. Pay for other weeks 0.00 → 30.00.")
+    expect above_footer(app) == before
+  })
+}
+
+test "w writes the level that was open when it was pressed, however fast the next key"
+    with scenarios {
+  scenarios.run(main, autostart: false, () => {
+    write_mixed()
+    press(start(with_report), "w\r", "Agency › South")
+    expect saved_report() == mixed_chart + mixed_finding + mixed_rows
+  })
+}
+
+test "w does nothing in the lists, and a report counts the ticks" with scenarios {
+  scenarios.run(main, autostart: false, () => {
+    write_mixed()
+    app = start(with_report)
+    press(app, "cwcf w", "✓")
+    press(app, "\x1b", "Change by branch")
+    expect read_file("why.txt") is none
+    press(app, "w", written)
+    expect saved_report() == mixed_chart + "Findings: none open, 1 ticked\n\n" + mixed_rows
+  })
+}
+
+test "a report that can't be written says why, and the program goes on" with scenarios {
+  scenarios.run(main, autostart: false, () => {
+    write_mixed()
+    app = start(" --report missing/why.txt")
+    press(app, "w", "The report wasn't written: ")
+    expect screen(app).contains("missing/why.txt")
+      and screen(app).contains("no such file or folder")
+    press(app, "\r", "Agency › South")
+  })
+}
+
+test "without --report, w names the option and changes no file" with scenarios {
+  scenarios.run(main, autostart: false, () => {
+    write_mixed()
+    app = start()
+    expect not screen(app).contains("w write")
+    main_host().edit_disk(disk => { disk.failing_changes = [0] })
+    press(app, "w", "--report FILE")
+    main_host().edit_disk(disk => { expect disk.failing_changes == [0] })
+    expect run_command("--help").stdout.contains("--report FILE")
+  })
+}
+
+test "starting and quitting leave an earlier report as it was" with scenarios {
+  scenarios.run(main, autostart: false, () => {
+    write_mixed()
+    write_file("why.txt", "earlier")
+    app = start(with_report)
+    app.type_text("\r4q")
+    expect app.wait_for_exit(1s) == 0 and read_file("why.txt") == "earlier"
+  })
+}
+
+test "a report never replaces a pay file or the bookmarks" with scenarios {
+  option =
+    each("last.csv", "./this.csv", "bookmarks/2027-01-03.json", "mine.json --bookmarks mine.json")
+  scenarios.run(main, autostart: false, () => {
+    write_runs()
+    app = start(" --report {option}")
+    refusal = "The report wasn't written: {option.cut(' ').0} is for a pay run"
+    press(app, "w", refusal)
+    press(app, "4\r\r\rb", "★ Basic")
+    press(app, "w", refusal)
+    expect read_file("last.csv") == last_week and read_file("this.csv") == this_week
+    wait_for(start(" --report {option}"), "★ North")
+  })
+}
+
+// Each of sixty workers gains an hour of overtime, at a rate that's their number.
+fn write_sixty(long_name: Str) {
+  named = heading.replace("\n", ",name\n")
+  var last = copy named, this = copy named
+  for number in 1..=60 {
+    name = if number == 60 { long_name } else { "" }
+    last.add("2026-12-27,North,Acme,W{number},Basic,,40,15,600,{name}\n")
+    this.add("2027-01-03,North,Acme,W{number},Basic,,40,15,600,{name}\n")
+    this.add("2027-01-03,North,Acme,W{number},Overtime,,1,{number},{number},{name}\n")
+  }
+
+  write_file("last.csv", last)
+  write_file("this.csv", this)
+}
+
+test "a report has every row and whole names, whatever the window's size" with scenarios {
+  (columns, rows) = each((140, 50), (60, 12))
+  scenarios.run(main, autostart: false, () => {
+    long_name = "n".repeat(90)
+    write_sixty(long_name)
+    to_last_row = "\r\r" + "\x1b[B".repeat(59)
+    app = start(with_report)
+    press(app, to_last_row, " W1 ")
+    before = above_footer(app)
+    press(app, "w", written)
+    expect above_footer(app) == before
+    press(app, "\r", "Acme › W1\n")
+
+    wanted = List.filled_by(60, at => {
+      number = 60 - at
+      title = if number == 60 { "{long_name} (W60)" } else { "W{number}" }
+      "{title} +{number}.00 600.00 {600 + number}.00 Hours"
+    })
+
+    expect saved_report().contains("\nHours +1,830.00\n")
+    expect saved_report().ends_with(" Mostly\n{wanted.join("\n")}")
+
+    other = start(" --report other.txt")
+    other.resize(columns, rows)
+    other.type_text("{to_last_row}wq")
+    expect other.wait_for_exit(1s) == 0 and read_file("other.txt") == read_file("why.txt")
+  })
+}
+
+test "a report doesn't take the place of the bookmarks' folder" with scenarios {
+  scenarios.run(main, autostart: false, () => {
+    write_runs()
+    app = start(" --report bookmarks")
+    press(app, "w", "The report wasn't written: bookmarks is for a pay run or your bookmarks.")
+    press(app, "4\r\r\rb", "★ Basic")
+    press(app, "w", "it's a folder")
   })
 }

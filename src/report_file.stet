@@ -4,22 +4,19 @@ import io
 // `unsynced` is all there, but the disk failed before it was safe from a power cut.
 pub type Outcome = written | unsynced(io.Error) | in_use | not_written(io.Error) | unknown(io.Error)
 
-// `kept` has the files that a report must never replace.
-pub fn save(path: Path, report: Str, kept: [Path]) -> Outcome {
-  before = {
-    for other in kept {
-      if would_replace(path, other) { return :in_use }
-    }
+// The files that a report must never replace.
+pub data Kept { last: Path, this: Path, marks: Path }
 
-    io.stat(path)
-  } catch e {
-    return :not_written(e)
-  }
+pub fn save(path: Path, report: Str, kept: Kept) -> Outcome {
+  before = io.stat(path) catch e { return :not_written(e) }
 
   // A device would take the report and not hold it.
   if before is some(found) and found.kind is not :file {
     return :not_written(io.error(path, if found.kind is :folder { :is_folder } else { :not_file }))
   }
+
+  is_kept = would_replace(path, kept) catch e { return :not_written(e) }
+  if is_kept { return :in_use }
 
   io.save(path, report) catch e {
     // A save can fail after it has replaced the file.
@@ -30,9 +27,13 @@ pub fn save(path: Path, report: Str, kept: [Path]) -> Outcome {
   :written
 }
 
-// The bookmarks file, and its folder, may not have been made yet.
-fn would_replace(path: Path, other: Path) -> Bool {
-  io.is_same_file(other, path) or io.is_within(other, path)
+fn would_replace(path: Path, kept: Kept) -> Bool {
+  for other in [kept.last, kept.this, kept.marks] {
+    if io.is_same_file(other, path) { return true }
+  }
+
+  // The bookmarks file, and its folder, may not have been made yet.
+  io.is_within(kept.marks, path)
 }
 
 fn has_become(path: Path, before: io.Stat?, report: Str) -> Bool {

@@ -7,13 +7,25 @@ with Fs, Disk, FileInfo, FileControl = FakeDisk.new()
 
 const earlier = "an earlier report, which is longer"
 
+fn others() -> Kept {
+  Kept { last: "last.csv", this: "this.csv", marks: "marks.json" }
+}
+
+fn keeping(path: Path) -> Kept {
+  match each(0..3) {
+    0 => Kept { ..others(), last: path }
+    1 => Kept { ..others(), this: path }
+    else => Kept { ..others(), marks: path }
+  }
+}
+
 fn held() -> Text? {
   io.read_text("why.txt") catch io.Error { reason: :missing, .. } { return none }
 }
 
 test "nothing is left of an earlier report" {
-  expect save("why.txt", earlier, []) is :written and held() == earlier
-  expect save("why.txt", "new", []) is :written and held() == "new"
+  expect save("why.txt", earlier, others()) is :written and held() == earlier
+  expect save("why.txt", "new", others()) is :written and held() == "new"
 }
 
 test "a kept file isn't replaced, under any name" {
@@ -27,28 +39,29 @@ test "a kept file isn't replaced, under any name" {
     "runs/THIS.CSV",
   ]
   path = names[each(0..6)]
-  expect save(path, "new", ["last.csv", "runs/this.csv"]) is :in_use
-  expect save("runs/this.csv", "new", [path]) is :in_use
+  expect save(path, "new", keeping("runs/this.csv")) is :in_use
+  expect save("runs/this.csv", "new", keeping(path)) is :in_use
   expect io.read_text("runs/this.csv") == "pay"
 }
 
-test "a kept file's place isn't taken before it's made" {
-  expect save("why.txt", "new", ["why.txt"]) is :in_use
-  expect save("why.txt", "new", ["why.txt/marks.json"]) is :in_use
+test "the bookmarks file's place isn't taken before it's made" {
+  expect save("why.txt", "new", Kept { ..others(), marks: "why.txt" }) is :in_use
+  expect save("why.txt", "new", Kept { ..others(), marks: "why.txt/marks.json" }) is :in_use
   expect held() is none
 }
 
 test "a report only goes to a file, in a folder that's there" {
   io.make_folders("folder")
-  expect save("missing/why.txt", "new", []) is :not_written(io.Error { reason: :missing, .. })
-  expect save("folder", "new", []) is :not_written(io.Error { reason: :is_folder, .. })
-  expect save("/dev/null", "new", []) is :not_written(io.Error { reason: :not_file, .. })
+  expect save("missing/why.txt", "new", others()) is :not_written(io.Error { reason: :missing, .. })
+  expect save("folder", "new", others()) is :not_written(io.Error { reason: :is_folder, .. })
+  expect save("/dev/null", "new", others()) is :not_written(io.Error { reason: :not_file, .. })
 }
 
 test "a full disk leaves the file as it was, even if that's the same report" {
   io.save("why.txt", earlier)
   Fs.free_bytes = 1
-  expect save("why.txt", each("new", earlier), []) is :not_written(io.Error { reason: :full, .. })
+  expect save("why.txt", each("new", earlier), others())
+    is :not_written(io.Error { reason: :full, .. })
   expect held() == earlier
 }
 
@@ -57,7 +70,7 @@ test "wherever the disk fails, the report is all there or the file is as it was,
   before = held()
   good_calls = each(0..=60)
   Fs.failing_calls = [good_calls]
-  outcome = save("why.txt", "new", ["this.csv"])
+  outcome = save("why.txt", "new", others())
 
   // Sixty is enough to try every call.
   expect good_calls < 60 or not Fs.failing_calls.is_empty()
@@ -71,7 +84,7 @@ test "a save that fails at its last sync is said to be written, unless it can't 
   Fs.syncs_before_failure = 1
   can_be_read = each(true, false)
   if not can_be_read { Fs.read.answer_next(:failed(:other)) }
-  expect save("why.txt", "new", [])
+  expect save("why.txt", "new", others())
     .notice("why.txt")
     .starts_with(
       if can_be_read {
@@ -85,7 +98,7 @@ test "a save that fails at its last sync is said to be written, unless it can't 
 test "a power cut leaves a whole report, and the new one if that was written" {
   io.save("why.txt", earlier)
   Disk.power_loss_after = each(0..10)
-  outcome = save("why.txt", "new", [])
+  outcome = save("why.txt", "new", others())
   Disk.restart(each(0..10))
   expect held() == "new" or (held() == earlier and outcome is not :written)
 }
@@ -94,7 +107,7 @@ test "two windows that write at once leave one whole report" {
   reports: List<Text> = [earlier, "new"]
   var outcomes = List<Outcome>()
   simulate(() => {
-    outcomes = tasks.map(reports, report => save("why.txt", report, []))
+    outcomes = tasks.map(reports, report => save("why.txt", report, others()))
   })
 
   if held() is some(report) {

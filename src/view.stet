@@ -65,6 +65,7 @@ fn show_level(edit browser: Browser) {
 
   if ui.is_pressed(:enter) or ui.is_pressed(:right) { browser.open() }
   if ui.is_pressed(:char('b')) { browser.toggle_bookmark() }
+  if ui.is_pressed(:char('w')) { browser.wants_report = true }
   if ui.is_pressed(:char('0')) { browser.choose(none) }
   for at, digit in "12345".char_list() {
     if ui.is_pressed(:char(digit)) { browser.choose(Cause.all[at]) }
@@ -76,12 +77,15 @@ fn show_level(edit browser: Browser) {
 
 fn footer(browser: Browser) {
   if not browser.notice.is_empty() { return ui.text(" {browser.notice}", style: styles.warning) }
+  write = if browser.can_report { "  w write" } else { "" }
   keys = match browser.level() {
     _ if browser.is_listing_calls => "↑↓ Enter open  Esc back  b remove"
     _ if browser.is_listing_findings => "↑↓ Enter open  Esc back  Space tick  b bookmark  c calls"
-    none => "↑↓ scroll  Esc back  b bookmark  c calls  f findings"
+    none => "↑↓ scroll  Esc back  b bookmark  c calls  f findings{write}"
+    some(:kind) if browser.can_report =>
+      "↑↓ Enter  Esc back  0-5 cause  b bookmark  c calls  f findings{write}"
     some(:kind) => "↑↓ Enter open  Esc back  0-5 cause  b bookmark  c calls  f findings"
-    else => "↑↓ Enter open  Esc back  1-5 cause  0 all  c calls  f findings"
+    else => "↑↓ Enter open  Esc back  1-5 cause  0 all  c calls  f findings{write}"
   }
 
   ui.label(" {keys}  q quit", style: styles.dim)

@@ -452,3 +452,17 @@ test "long names give way to the id, the kind, the number and the change" {
     .lines()[2]
     .ends_with("… (W10482) +1 (555) 010-0199 +5,400.00")
 }
+
+fn footer_after(keys: Str, can_report: Bool) -> Text {
+  var browser = agency()
+  browser.can_report = can_report
+  frame_after(keys, browser).text().lines()[23].trim_end()
+}
+
+test "the footer has w wherever it writes a report, and fits in 80 columns" {
+  opened = "\r".repeat(each(0..=4))
+  expect footer_after(opened, can_report: true).ends_with("f findings  w write  q quit")
+  expect footer_after(opened, can_report: false).ends_with("f findings  q quit")
+  listing = opened + each("c", "f")
+  expect footer_after(listing, can_report: true) == footer_after(listing, can_report: false)
+}
