@@ -7,6 +7,7 @@ import ./browser { Browser }
 import ./figures
 import ./findings_model { Found, reason_titles }
 import ./pay { Hours, Money }
+import ./report
 import ./session { render, squeezed }
 
 // `row` is none at a level, and otherwise the finding that's selected in its list.
@@ -97,6 +98,18 @@ fn Walk.expect_shown(self, frame: Frame) {
   }
 }
 
+// A report has the screen's line about the findings, and all that's between that and a pair's
+// lines.
+fn Walk.expect_reported(self, text: Str, frame: Frame) {
+  lines = text.lines()
+  expect lines[12] == @summary()
+  if @spot.trail.size < 4 or @spot.row is not none { return }
+
+  // Spaces are left out, so that it doesn't matter where the screen wraps.
+  wanted = "{lines[12]}{lines[15..].join("")}Last week,".words().list().join("")
+  expect squeezed(frame.text()).words().list().join("").contains(wanted)
+}
+
 test "each level's count, totals, list and sentences are those of its findings" (seed: u64) {
   var rng = random.new(seed)
   runs = findings_model.drawn_runs(edit rng)
@@ -109,5 +122,6 @@ test "each level's count, totals, list and sentences are those of its findings" 
     walk.press(key, ui.highlighted_text(frame))
     frame = render(edit session, edit browser)
     walk.expect_shown(frame)
+    walk.expect_reported(report.text(browser), frame)
   }
 }

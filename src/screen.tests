@@ -8,6 +8,7 @@ import ./drawn { Gap }
 import ./figures
 import ./model { Runs, cause_titles }
 import ./pay { Address, Hours, Money }
+import ./report
 import ./session { render, squeezed }
 
 type Key = open | back | down | up | choose(Int?) | tab | bookmark | calls
@@ -198,7 +199,23 @@ fn Walk.expect_shown(self, frame: Frame) {
   }
 }
 
-test "the screen has the figures of the level that's open, each on its own row" (
+// A report has the same lines with no stars or keys, and all the columns of a wide screen.
+fn Walk.expect_reported(self, text: Str) {
+  lines = squeezed(text).lines().filter(line => not line.is_empty()).map(line => Text(line))
+  bare = Walk { ..self, marked: [] }
+  var top = bare.top_lines()
+  for edit line in top[3..8] { line = line.words().list()[1..].join(" ") }
+  expect lines[1..10] == top
+  expect lines[11].starts_with(
+    "Chosen: {if @cause is some(at) { cause_titles[at] } else { "all" }} "
+  )
+  if @trail.size < 4 {
+    expect lines[12..]
+      == bare.table_lines(is_wide: true).map(line => Text(line.cut_text(" Press 0").0))
+  }
+}
+
+test "the screen and the report have the figures of the level that's open, each on its own row" (
   seed: u64,
   gap: Gap,
   is_wide: Bool,
@@ -225,5 +242,6 @@ test "the screen has the figures of the level that's open, each on its own row" 
     session.send_keys(key.typed())
     walk.press(key)
     walk.expect_shown(render(edit session, edit browser))
+    walk.expect_reported(report.text(browser))
   }
 }
