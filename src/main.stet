@@ -48,6 +48,8 @@ claim never uses files except [
   report_file.save,
 ]
 
+claim never uses report_file.save except [write_report]
+
 // The marks that are shown come from their file, at the start and after each save, and never from a
 // key.
 claim never uses show_saved except [load_marks, save_mark]
@@ -123,6 +125,14 @@ fn show_saved(saved: Saved, edit browser: Browser) {
 
 // Writes the report, if the last key asked for it.
 fn write_report(options: Options, marks_path: Path, edit browser: Browser) {
+  claim if not old browser.wants_report { report_file.save never called }
+  claim not browser.wants_report
+
+  // The user stays just where they were.
+  claim browser.trail == old browser.trail
+    and browser.cause == old browser.cause
+    and browser.selected == old browser.selected
+
   if not replace(edit browser.wants_report, false) { return }
   file = options.report else {
     browser.notice = "To write a report, start the program with --report FILE."

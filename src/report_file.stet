@@ -8,6 +8,25 @@ pub type Outcome = written | unsynced(io.Error) | in_use | not_written(io.Error)
 pub data Kept { last: Path, this: Path, marks: Path }
 
 pub fn save(path: Path, report: Str, kept: Kept) -> Outcome {
+  claim never uses files except [files.read, io.save]
+
+  // Just this report is saved, and only to a file that's none of those that are kept.
+  claim before io.save(target, contents, is_durable) {
+    target == path
+      and contents == report.bytes
+      and is_durable
+      and io.is_same_file(kept.last, path) returned false
+      and io.is_same_file(kept.this, path) returned false
+      and io.is_same_file(kept.marks, path) returned false
+      and io.is_within(kept.marks, path) returned false
+  }
+
+  // It's only said to be written if the save succeeded, or if all of it was read back.
+  claim (result is :written) == (io.save returned _)
+  claim if result is :unsynced(_) {
+    any io.read(source, _) returned contents { source == path and contents == report.bytes }
+  }
+
   before = io.stat(path) catch e { return :not_written(e) }
 
   // A device would take the report and not hold it.
