@@ -38,6 +38,7 @@ Press `f` to find a mistyped amount, Enter to see its lines, `b` to bookmark it,
 | `c` | List the calls to make |
 | `f` | List the findings within the level that's open |
 | Space | In that list, tick a finding as right as paid, or untick it |
+| `w` | Write the level that's open to the file that `--report FILE` names |
 | `q` | Quit |
 
 Bookmarks and ticks are saved at once, in `bookmarks/WEEK.json` in the working folder, or in the file that `--bookmarks FILE` names.
@@ -89,6 +90,36 @@ A finding that's ticked (✓) stays listed, but isn't open. When you load a corr
 
 NOTES.md has the finer rules, of both the causes and the findings.
 
+## Reports
+
+    tmp/main examples/last-week.csv examples/this-week.csv --report why.txt
+
+At any level, `w` writes what you're looking at to that file as plain UTF-8 text, in place of what it held. It does nothing in the lists of calls and findings.
+
+```
+Weeks ending 2026-12-27 → 2027-01-03
+Agency
+Up 2,058.64 (10.0%)  Hours 1,113 → 1,130
+
+Last week    20,584.30
+Starters     +1,050.00
+Leavers      -1,033.20
+Hours          +562.64
+Rates        +1,267.20
+Corrections    +212.00
+This week    22,642.94
+
+Findings: 1 open, 662.80 over and nothing under
+
+Chosen: all five causes together
+Branch        Change  Last week  This week  Mostly
+Northside  +1,733.14   7,205.00   8,938.14   Hours
+Harbor       +988.30   7,024.50   8,012.80   Rates
+Downtown     -662.80   6,354.80   5,692.00   Hours
+```
+
+Every row is there, with its whole name, whatever the size of the window. At a pair's lines, the sentences above them take the rows' place. A notice says where the report was written, or why it wasn't, and then the file is as it was. A report won't replace either pay file or the bookmarks file.
+
 ## What's proved
 
 These hold for any lines, once they've been read and the comparison has been accepted. They say nothing of a run of the program that stops with a panic.
@@ -112,6 +143,7 @@ These hold for any lines, once they've been read and the comparison has been acc
 - A finding is only ticked if there's a tick with its week, pair, reason and amount, and with just the days, hours, rates and amounts of its pair's lines in this run. That a tick still holds when those lines come in another order is only tested.
 - Paid twice takes out just the copies that its rule gives. A pair's amounts for Paid twice, Mistyped and Rate jump, with the pay that's left once they're put right, add up to what it was paid, to the cent. The test of two rates for a change of more than a quarter is exact.
 - The shares of a long week come to just the hours over the limit, and none is more than its pair's hours. Finding a worker's pairs, their order, and the price of each share are only tested.
+- A report is only saved to a file that has just been found not to be either pay file or the bookmarks file. It only counts as written if saving all of its text succeeded, or if just that text was then read back from the file. Writing one leaves the level, the cause and the selected row alone. What a report says, the notice's words, and that main names the right files are only tested.
 
 ## What's only tested
 
@@ -123,12 +155,14 @@ These hold for any lines, once they've been read and the comparison has been acc
 - The chart's bars and their colors, the sentence above a pair's lines with the hours and the rate that it gives for a move, and the lines that are shown from a move's other ends.
 - That at 80 columns or more, long names leave a call's id, number and change whole, a finding's id, kind, reason and amount, and the heading's id and kind.
 - That a saved bookmark or tick survives a kill, a failing disk and a second window, that a save changes no other in the file, that one isn't still shown after a failed removal has taken it from the file, that a file from before there were ticks opens, and that a pay file is refused as a bookmarks file.
-- Two runs of 100,000 lines each. Measured by hand, they open in under a second and take about 220 MB, or 350 MB if every worker has a name and has moved. With 300,000 findings, a tick takes about 20 ms.
+- That a report has the screen's figures, rows and sentences. They're compared with the plain models or the screen after each key of the drawn walks. Whole names, the window's size, and that only `w` writes one are tested by examples.
+- That a report is all there or the file is as it was, as the notice says, wherever the disk fails, and that a power cut or a second window leaves a whole report.
+- Two runs of 100,000 lines each. Measured by hand, they open in under a second and take about 220 MB, or 350 MB if every worker has a name and has moved. With 300,000 findings, a tick takes about 20 ms. A report of 100,000 rows takes about 0.1 s.
 
-The limits in package.stet are checked at run time. They let the program read the two pay files and write only its bookmarks file. Sums are checked for overflow at run time too.
+The limits in package.stet are checked at run time. They let the program read the two pay files and write only its bookmarks file and its report. Sums are checked for overflow at run time too.
 
 ## The code
 
-In src/, `pay_file` reads a run, `pairing` pairs the lines, `ties` finds who is on the books by their pay for other weeks, `side` and `blend` find a week's rate, `moves` matches the hours that moved, `pricing` prices hours, `bridge` divides each pair's change, and `drill` adds those up. `findings` finds the pay that looks wrong, with `repeats` and `long_weeks`, `stakes` adds it up for a level, and `ticks` says what a tick holds for. `browser` holds where the user is, the four views and `chart` draw it, `fitting` shortens names, `contacts` finds each worker's name and number, and only `main` and `bookmarks` touch files.
+In src/, `pay_file` reads a run, `pairing` pairs the lines, `ties` finds who is on the books by their pay for other weeks, `side` and `blend` find a week's rate, `moves` matches the hours that moved, `pricing` prices hours, `bridge` divides each pair's change, and `drill` adds those up. `findings` finds the pay that looks wrong, with `repeats` and `long_weeks`, `stakes` adds it up for a level, and `ticks` says what a tick holds for. `browser` holds where the user is, the four views and `chart` draw it, `fitting` shortens names, `contacts` finds each worker's name and number, `report` puts a level into plain text, and only `main`, `bookmarks` and `report_file` touch files.
 
 `work` and `matching` state the rules for Hours, `harms` says what must never happen, and `sums` has lemmas for them. None of those runs. The plain models are model.tests and findings_model.tests, and the drawn walks are screen.tests and findings_screen.tests.
