@@ -122,28 +122,51 @@ Every row is there, with its whole name, whatever the size of the window. At a p
 
 ## What's proved
 
-These hold for any lines, once they've been read and the comparison has been accepted. They say nothing of a run of the program that stops with a panic.
+These hold for any lines, once they've been read and the comparison has been accepted. They say nothing of a run of the program that stops with a panic. What each key does, and how the figures are drawn or written in a report, are only tested.
+
+A *pair* is one worker's lines of one kind of pay, at one branch and client, in both runs. A line is *mistyped* if its amount is more than a cent from hours × rate.
+
+**Totals and rows**
 
 - At every level, the five causes add up to the difference to the cent.
-- At every level, the two totals are the sums of the two runs' lines there. Corrections is exactly the change in pay for other weeks, and both weeks' hours worked leave those lines out.
-- Each branch, client, worker and kind of pay that's on a line makes just one pair, which has exactly the lines for it.
-- Someone with a line in either run for a week before this one has nothing under Starters, and someone with a line for this week or a later one has nothing under Leavers, whatever their clients. A real starter's or leaver's pay for the run's own week is all under that cause.
-- Everyone else's change is divided between Hours and Rates, to the cent, by the rules in src/work.stet and src/matching.stet. That covers which lines are flagged, hours and a rate that both changed, the rate after a reversal, and how many hours move into a pair and what they cost.
-- A pair whose hours didn't change has nothing under Hours. If they did, none moved in from another rate, and its hours in both weeks all state one rate, Rates is just the change in its flat pay and in what its flagged lines paid over or under. A starter or a leaver has nothing under Rates.
-- A pair's Hours is never negative if its hours rose, or positive if they fell. That leaves out a pair whose old or new rate averages less than zero, new work whose hours moved in for less than nothing, and a pair whose hours in both weeks all state one rate, which keeps payroll's own rounding.
-- If a worker's total hours of one kind of pay didn't change, their Hours for it adds up to 0.00, within two cents for each of those pairs. That leaves out a kind of pay in which hours moved at a negative rate, or into work that's all at the same stated rate as they were.
-- If a pair's hours in one run all state rates, its rate is between the lowest and the highest of them, whatever was reversed. That every hour is then priced within the worker's rates, moves included, is only tested.
-- If amounts that should be hours × rate are mistyped by more than a cent, Hours doesn't move at any level. That leaves out a line that's just a cent out, which is taken as paid.
-- Adding, removing or changing pay for other weeks moves none of the other four causes at any level, as long as the files still show the same people on the books.
-- Every figure of a row is the total of the level that it opens. A cause lists exactly the rows in which it's at work, each once and the largest first, and they add up to that cause.
-- The totals and rows that are kept for the screen are always those of the level and the cause that are open, and each call has its own pair. Drawing them, and which level or cause a key leads to, are only tested.
-- Given the five causes of a row or a call, the word for Mostly is just as described above. So whatever changed names a cause, and never one that's 0.00 there or that went the other way. Putting that word beside the right row or call is only tested.
-- The bookmarks and ticks on the screen are only ever set to what a load or a successful save has returned, except that a tick is withdrawn if unticking it fails. Adding or removing one leaves all the other bookmarks and ticks alone. That the file really holds them is only tested.
-- Given the findings, those that are kept for the screen are just the open level's, each once and the largest first. Its count and its totals over and under are just those of the ones that aren't ticked. No key or tick changes a finding or a pair's causes.
-- A finding is only ticked if there's a tick with its week, pair, reason and amount, and with just the days, hours, rates and amounts of its pair's lines in this run. That a tick still holds when those lines come in another order is only tested.
-- Paid twice takes out just the copies that its rule gives. A pair's amounts for Paid twice, Mistyped and Rate jump, with the pay that's left once they're put right, add up to what it was paid, to the cent. The test of two rates for a change of more than a quarter is exact.
-- The shares of a long week come to just the hours over the limit, and none is more than its pair's hours. Finding a worker's pairs, their order, and the price of each share are only tested.
-- A report is only saved to a file that has just been found not to be either pay file or the bookmarks file. It only counts as written if saving all of its text succeeded, or if just that text was then read back from the file. Writing one leaves the level, the cause and the selected row alone. What a report says, the notice's words, and that main names the right files are only tested.
+- At every level, the two totals are the sums of the two runs' lines there. Corrections is exactly the change in pay for other weeks, and the hours worked leave those lines out.
+- Every line is in just one pair, with all the others for its branch, client, worker and kind of pay.
+- Every figure of a row is the total of the level that it opens. A cause lists just the rows in which it's at work, each once and the largest first, and they add up to that cause.
+- The totals and rows that are kept for the screen are always those of the level and the cause that are open. Each call has its own pair.
+- Given the five causes of a row or a call, the word for Mostly is just as described above.
+
+**The causes**
+
+- Someone whom either run pays for a week before this one has nothing under Starters. Someone whom either pays for this week or a later one has nothing under Leavers. That's so whatever their clients.
+- A starter's or a leaver's pay for the run's own week is all under that cause. Everyone else's change in it is divided between Hours and Rates, to the cent, by the rules in src/work.stet and src/matching.stet.
+- Adding, removing or changing pay for other weeks moves none of the other four causes, as long as the files still show the same people on the books.
+- Mistyping an amount that should be hours × rate doesn't move Hours at any level. An amount that's just a cent out is taken as paid, and can move it.
+- A pair whose hours didn't change has nothing under Hours.
+- If a pair's hours changed but all state one rate, and none moved in from another rate, Rates has only its change in mistyping and in pay that has no hours.
+- More hours never make a pair's Hours negative, and fewer never make it positive. The proof leaves out negative rates, and a pair whose hours in both weeks all state one rate, since that keeps payroll's own rounding.
+- If a worker's total hours of one kind of pay didn't change, their Hours for it adds up to 0.00, within two cents a pair. The proof leaves out hours that moved at a negative rate, or into work that's all at the rate that they left.
+- If a pair's hours in one run all state rates, their average is between the lowest and the highest, whatever was reversed. That hours are then priced within the worker's rates is only tested, and isn't exact: payroll's rounding of a very short week grows with the new hours.
+
+**Findings and ticks**
+
+It isn't proved that pay which looks wrong gets a finding, or that sound pay gets none. That's only tested, and so is what a long week costs. These steps of the search are proved:
+
+- Paid twice picks out just the copies that its rule gives.
+- A pair's amounts for Paid twice, Mistyped and Rate jump, with the pay that's left once they're put right, add up to what it was paid, to the cent.
+- Given two rates, the test for a change of more than a quarter is exact.
+- Given the pairs of a long week, their shares come to just the hours over the limit, and none is more than its pair's hours.
+
+Once the findings have been found:
+
+- A level's list has just its own findings, each once and the largest first. Its count and its totals over and under are just those of the ones that aren't ticked.
+- Browsing and ticking change no finding and no pair's causes.
+- A finding only shows as ticked if a tick has its week, pair, reason and amount, and just the days, hours, rates and amounts of its pair's lines in this run. That a tick still holds when those lines come in another order is only tested.
+
+**Saving**
+
+- The bookmarks and ticks on the screen come only from a load or a successful save, except that a tick is withdrawn if unticking it fails. Adding one to those that were loaded, or removing one, leaves the others alone. That the file then really holds them all is only tested.
+- A report only counts as written if saving all of its text succeeded, or if just that text was then read back from the file. Saving it leaves the level, the cause and the selected row alone. The notice's words are only tested.
+- Before each report is saved, its file is checked against the two pay files and the bookmarks file. That the check is given those three files, and knows them under other names, is only tested. It misses a link to a bookmarks file that hasn't been made yet (see REVIEWS.md).
 
 ## What's only tested
 
@@ -159,7 +182,7 @@ These hold for any lines, once they've been read and the comparison has been acc
 - That a report is all there or the file is as it was, as the notice says, wherever the disk fails, and that a power cut or a second window leaves a whole report.
 - Two runs of 100,000 lines each. Measured by hand, they open in under a second and take about 220 MB, or 350 MB if every worker has a name and has moved. With 300,000 findings, a tick takes about 20 ms. A report of 100,000 rows takes about 0.1 s.
 
-The limits in package.stet are checked at run time. They let the program read the two pay files and write only its bookmarks file and its report. Sums are checked for overflow at run time too.
+The limits in package.stet are checked at run time. They let the program read the two pay files, and write only its bookmarks file, the bookmarks folder and its report. Sums are checked for overflow at run time too.
 
 ## The code
 
