@@ -99,3 +99,33 @@ test "an absurd rate is refused" {
   expect causes([",0.0001,,1000000000"], [",{each(1, 1000000)},,1"]) fails RateTooHigh {}
   expect causes([], [",0.0001,,1000000000", ",-1000000,15,-15000000"]) fails RateTooHigh {}
 }
+
+const slip = ",40,,6000"
+const reversal = ",-40,,-6000"
+
+test "a line that states no rate and its exact reversal give no rate" {
+  last: List<Text> = [slip, reversal, ",40,,600"]
+  expect causes(last, [",45,,675"]) == "hours 75.00"
+  expect causes(last, [",45,,900"]) == "hours 75.00, rates 225.00"
+  expect causes([",40,,600"], last) == ""
+}
+
+test "they cancel one for one" {
+  last: List<Text> = [",20,,500", ",20,,500", ",-20,,-500", ",20,,300"]
+  expect causes(last, [",41,,820"]) == "hours 20.00"
+  expect causes([",40,,600"], last) == "rates 200.00"
+  expect causes([slip, reversal, reversal], [",-39,,-5850"]) == "hours 150.00"
+}
+
+test "a reversal for another day, or of other hours or another amount, cancels nothing" {
+  expect causes([slip, "2027-01-02,-40,,-6000", ",40,,600"], [",45,,675"])
+    == "hours 412.50, rates -337.50"
+  expect causes([slip, ",-40,,-5999", ",40,,600"], [",45,,675"]) == "hours 412.50, rates -338.50"
+  expect causes([slip, ",-39,,-6000", ",40,,600"], [",45,,675"]) == "hours 330.00, rates -255.00"
+}
+
+test "lines that cancel don't even change the rounding" {
+  expect causes([",0.5,15.33,7.67", slip, reversal], [",40,15.33,613.20"]) == "hours 605.53"
+  expect causes([",0.25,15.02,3.76"], [",40,15.03,601.20", slip, reversal])
+    == causes([",0.25,15.02,3.76"], [",40,15.03,601.20"])
+}

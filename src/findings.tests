@@ -66,6 +66,16 @@ test "a rate is the average of what's still booked, stated or not" {
   expect found([usual], [basic("40,51,2040"), basic("-40,51,-2040"), usual]) == []
 }
 
+test "a slip that states no rate and was reversed makes no rate jump, and hides none" {
+  put_right = [basic("40,,6000"), basic("-40,,-6000"), basic("40,,600")]
+  expect found(put_right, [basic("45,,675")]) == []
+  expect found(put_right, [basic("45,,900")]) == ["W1 Acme Rate jump +225.00"]
+  expect found([basic("40,,600")], put_right) == []
+
+  one_left = ["20,,500", "20,,500", "-20,,-500", "20,,300"].map(line => basic(line))
+  expect found([basic("40,,600")], one_left) == ["W1 Acme Rate jump +200.00"]
+}
+
 test "a long week's excess comes from the pair with the most hours, and then the next" {
   this: List<Text> = [
     usual,

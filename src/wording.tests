@@ -71,6 +71,20 @@ test "the sentence gives the rate that was booked, and what a reversal at anothe
     ]
 }
 
+fn at_acme(lines: [Text]) -> List<Text> { lines.map(line => "N,Acme,W1,Basic,,{line}") }
+
+test "the sentence leaves out a line that states no rate and its exact reversal" {
+  expect stories(at_acme(["40,,6000", "-40,,-6000", "40,,600"]), at_acme(["45,,675"]))
+    == ["Hours 40 → 45, rate about 15.00 → about 15.00."]
+  expect stories(at_acme(["40,,600"]), at_acme(["20,,500", "20,,500", "-20,,-500", "20,,300"]))
+    == ["Hours 40 → 40, rate about 15.00 → about 20.00."]
+}
+
+test "nor does a reversed line that states a rate move the average that it gives" {
+  short = at_acme(["0.25,15.02,3.76", "0.25,16.02,4.01"])
+  expect stories(short + at_acme(["40,20,800", "-40,20,-800"]), [basic]) == stories(short, [basic])
+}
+
 test "an absurd rate that prices no hours still gets a sentence" {
   absurd: List<Text> = [
     "N,Acme,W1,Basic,,0.0001,,1000000000", "N,Acme,W1,Basic,,-1000000,1,-1000000",
