@@ -21,6 +21,7 @@ None.
 15. Findings and ticks change no cause, total or bookmark.
 16. Every figure in a report is the one that the screen gives for that level, to the cent.
 17. A report that's said to be written is all there, with nothing left of an earlier one.
+18. Adding a line and its exact reversal to a run never changes a pair's rate.
 
 ## Other rules
 - A pair's hours in one run are netted at each stated rate. Its rate is the average over the rates that still have positive hours, and the lines with positive hours that state none, so a shift of hours between those rates shows under Rates. If there are none, it's the average of the reversals that are left.

@@ -43,6 +43,15 @@ pub fn Entry.amount(self) -> Money {
   )
 }
 
+pub fn Entry.day(self) -> Int {
+  if @has_work_day { @work_day } else { 0 }
+}
+
+// An i8 has no opposite for -128, which `busy_run` never draws.
+pub fn Entry.reversed(self) -> Entry {
+  Entry { ..self, quarter_hours: -@quarter_hours, odd_cents: @odd_cents.map(cents => -cents) }
+}
+
 fn Entry.row(self, pay_week: Date) -> Text {
   week = if @has_work_day { days_after(pay_week, @work_day).text() } else { "" }
   hours = Money.units(Int(@quarter_hours) * 25)
@@ -83,6 +92,12 @@ pub fn busy_run(edit rng: random.Rng) -> List<Entry> {
       1 => Entry { ..entry, odd_cents: entry.amount().units + rng.below(7) - 3 }
       else => entry
     })
+
+    // The same line is often paid or reversed again.
+    while entry.omits_rate and rng.below(2) == 0 {
+      newest = entries[entries.size - 1]
+      entries.push(if rng.below(3) == 0 { newest } else { newest.reversed() })
+    }
   }
 
   entries

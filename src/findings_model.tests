@@ -35,8 +35,7 @@ pub fn Runs.kept(self, address: [Text]) -> List<Row> {
   (both, this) = (@last + @this, at(@this, address))
   var kept = copy this
   for row in Set.of(this.filter(each => each.cents > 0)) {
-    reversal = Row { ..row, quarters: -row.quarters, cents: -row.cents }
-    left = both.count(each => each == row) - both.count(each => each == reversal)
+    left = both.count(each => each == row) - both.count(each => each == row.reversed())
     for _ in 0..min(left - 1, this.count(each => each == row)) {
       kept.remove(kept.find(row) else panic("this run has it"))
     }
@@ -111,9 +110,23 @@ fn nearest(top: Int, bottom: Int) -> Int { top.sign() * ((2 * top.abs() + bottom
 
 pub fn at(rows: [Row], address: [Text]) -> List<Row> { rows.filter(row => row.address == address) }
 
+// A row that states no rate and its exact reversal cancel.
 fn work(rows: [Row], week: Int) -> List<Row> {
-  rows.filter(row => week - 7 < row.day <= week and row.quarters != 0)
+  worked = rows.filter(row => week - 7 < row.day <= week and row.quarters != 0)
+  worked.filter(row => row.rate is not none) + not_cancelled(worked.filter(row => row.rate is none))
 }
+
+// Takes out each row that has an exact reversal, along with that reversal.
+fn not_cancelled(rows: [Row]) -> List<Row> {
+  var left = List<Row>()
+  for row in rows {
+    if left.find(row.reversed()) is some(other) { left.remove(other) } else { left.push(row) }
+  }
+
+  left
+}
+
+pub fn Row.reversed(self) -> Row { Row { ..self, quarters: -@quarters, cents: -@cents } }
 
 pub fn quarters(rows: [Row]) -> Int { rows.sum(row => row.quarters) }
 
@@ -133,7 +146,7 @@ fn drawn_rows(edit rng: random.Rng, week: Int, earlier: [Row]) -> List<Row> {
     old_row = rng.choice(earlier + rows) else fresh
     rows.push(match rng.below(8) {
       0 | 1 => old_row
-      2 => Row { ..old_row, quarters: -old_row.quarters, cents: -old_row.cents }
+      2 => old_row.reversed()
       3 | 4 => Row { ..fresh, address: old_row.address }
       else => fresh
     })
@@ -151,7 +164,7 @@ fn drawn_row(edit rng: random.Rng, week: Int) -> Row {
     address: ["b{rng.below(2)}", "c{rng.below(2)}", "w{rng.below(2)}", "k{kind}"],
     day: week + [0, 0, 0, 0, 0, -1, -6, -7, 7][rng.below(9)],
     quarters: quarter_hours,
-    rate: if rng.below(8) == 0 { none } else { rate },
+    rate: if rng.below(4) == 0 { none } else { rate },
     cents: quarter_hours * rate / 4 + slip,
   }
 }

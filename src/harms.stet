@@ -7,6 +7,7 @@ import ./drill { Figure }
 import ./matching { Weeks, weeks_of }
 import ./pairing { Pair, Split, is_paid_onward, pair_up, split_at, was_paid, was_paid_before }
 import ./pay { Address, Job, Line, LineRate, Placement, Run }
+import ./side { Side }
 import ./sums
 import ./ties
 import ./work { Pay, own_week, tally, work_in }
@@ -131,6 +132,19 @@ pub proof fn a_rate_is_within_those_stated(week: [Pay], lowest: Int, highest: In
 
   one_way_is_within(week, 1, lowest, highest)
   one_way_is_within(week, -1, lowest, highest)
+}
+
+// Rule 18. The two lines may be anywhere among the others.
+pub proof fn a_reversed_line_leaves_the_rate_alone(
+  before: Side,
+  after: Side,
+  line: Frozen<Line>,
+  reversal: Frozen<Line>,
+) {
+  require is_permutation(after.lines, before.lines + [line, reversal])
+  require reversal.day == line.day and reversal.period == line.period and reversal.rate == line.rate
+  require reversal.hours.units == -line.hours.units and reversal.amount.units == -line.amount.units
+  claim after.rate() == before.rate()
 }
 
 // Rule 12, to within two cents a pair.

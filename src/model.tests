@@ -92,13 +92,12 @@ fn Runs.under_hours(self, address: [Text]) -> Int {
   moved = nearest((within + across) * own.hours, gained(near))
 
   givers = fallen(if across > 0 { near + far } else { near })
-  lines = work(under(@last + @this, address)) + givers.flat_map(giver => giver.basis)
-  if is_one_rate(lines) { return own.cents }
+  (last, this) = (work(under(@last, address)), work(under(@this, address)))
+  if is_one_rate(last + this + givers.flat_map(giver => giver.basis)) { return own.cents }
   with_move = nearest((price(near, within) + price(far, across)) * moved, within + across)
     + nearest(own.cents * (own.hours - moved), own.hours)
 
   // This is rule 10.
-  (last, this) = (work(under(@last, address)), work(under(@this, address)))
   if quarters(last) == 0 or is_negative(last) or is_negative(this) {
     with_move
   } else {
@@ -187,8 +186,25 @@ fn under(entries: [Entry], trail: [Text]) -> List<Entry> {
   entries.filter(entry => entry.trail()[..trail.size] == trail)
 }
 
+// `entries` are from one run. A line that states no rate and its exact reversal cancel.
 fn work(entries: [Entry]) -> List<Entry> {
-  entries.filter(entry => not entry.is_correction() and entry.quarter_hours != 0)
+  var left = List<Entry>()
+  for entry in entries {
+    if entry.is_correction() or entry.quarter_hours == 0 { continue }
+    cancelled = left.find_where(other => cancels(entry, other))
+    if cancelled is some(at) { left.remove(at) } else { left.push(entry) }
+  }
+
+  left
+}
+
+fn cancels(a: Entry, b: Entry) -> Bool {
+  a.omits_rate
+    and b.omits_rate
+    and a.trail() == b.trail()
+    and a.day() == b.day()
+    and Int(a.quarter_hours) + b.quarter_hours == 0
+    and a.amount() + b.amount() == 0
 }
 
 fn quarters(entries: [Entry]) -> Int { work(entries).sum(entry => Int(entry.quarter_hours)) }

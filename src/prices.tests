@@ -2,7 +2,8 @@
 // hours are priced, so they don't share the mistakes of the rule or of its model.
 import random
 import ./drawn { Entry }
-import ./pairing { Pair }
+import ./pairing { Pair, Sides }
+import ./wording
 
 // A line is rounded to the cent, and may be a cent out besides.
 const cents_per_line = 2
@@ -79,5 +80,46 @@ test "a worker whose total hours didn't change has nothing under Hours" (seed: u
   for (worker, kind), own in pairs.group_by(pair => (pair.address.worker, pair.address.kind)) {
     rounding = cents_per_line * work_of(last + this, worker, kind).size
     expect own.sum(pair => pair.bridge.hours.units + stopped_cents(pair)).abs() <= rounding
+  }
+}
+
+// Returns the sentence that gives a pair's hours and rates.
+fn hours_sentence(pair: Pair) -> Text? {
+  wording.story(pair, Sides {})
+    .split_text(". ")
+    .first_where(each => each.starts_with("Hours "))
+    .map(each => Text(each.trim_suffix(".")))
+}
+
+test "adding a line and its exact reversal changes no rate, and no cause if it states none" (
+  seed: u64,
+) {
+  var rng = random.new(seed)
+  for _ in 0..10 {
+    var runs = [drawn.busy_run(edit rng), drawn.busy_run(edit rng)]
+    before = drawn.pairs_of(runs[0], runs[1])
+
+    // The new line may be just like one that's there, or differ in what it pays.
+    edit run = runs[rng.below(2)]
+    (neighbor, other) = (run[rng.below(run.size)], drawn.busy_run(edit rng)[0])
+    line = if rng.below(3) == 0 {
+      neighbor
+    } else {
+      Entry {
+        ..neighbor,
+        quarter_hours: other.quarter_hours,
+        rate: other.rate,
+        omits_rate: rng.below(2) == 0,
+        odd_cents: other.odd_cents,
+      }
+    }
+
+    for added in [line, line.reversed()] { run.insert(rng.below(run.size + 1), added) }
+    for pair in drawn.pairs_of(runs[0], runs[1]) {
+      was = before.first_where(each => each.address == pair.address) else panic("it's no new pair")
+      expect pair.last.rate() == was.last.rate() and pair.this.rate() == was.this.rate()
+      expect hours_sentence(pair) == hours_sentence(was)
+      if line.omits_rate { expect pair.bridge == was.bridge }
+    }
   }
 }
