@@ -1,7 +1,7 @@
 # Notes
 
 ## Open questions
-None.
+- Should a line that states a rate and its exact reversal leave Hours the same to the cent? They leave the pair's rate alone, by rule 18. But such reversals are to be treated as they were, so the pair is then priced by its stated rates exactly, and payroll's rounding can move between Hours and Rates. From 0.25 × 15.02, paid as 3.76, to 40 × 15.03, Rates is -0.40 without the two lines and +0.39 with them.
 
 ## Rules that must always hold
 1. At every level, the causes add up to the difference to the cent.
@@ -24,7 +24,8 @@ None.
 18. Adding a line and its exact reversal to a run never changes a pair's rate.
 
 ## Other rules
-- A pair's hours in one run are netted at each stated rate. Its rate is the average over the rates that still have positive hours, and the lines with positive hours that state none, so a shift of hours between those rates shows under Rates. If there are none, it's the average of the reversals that are left.
+- A line that states no rate and its exact reversal in the same run cancel, one for one. Every cause and rate is what it would be without them, so they don't make "a pair with a reversal" below. They're still shown, and still show that the worker is on the books.
+- A pair's other hours in one run are netted at each stated rate. Its rate is the average over the rates that still have positive hours, and the lines with positive hours that state none, so a shift of hours between those rates shows under Rates. If there are none, it's the average of the reversals that are left.
 - Apart from a move, Hours is the change in net hours at the old rate, or at this week's if the pair's net hours last week were 0. What's due beyond the net hours at the pair's rate is under Rates, in either run, and the sentence calls it pay for hours that cancel out.
 - A pair whose hours last week were all reversed at one rate and booked again at another had no hours, so it has no old rate. After -40 hours at 15.00 and 40 at 20.00, this week's 5 at 22.00 are Hours +110.00.
 - The branch is part of a pair too, so that each branch's totals match the files. A client that goes to another branch looks like a move, and keeps its own old rate.

@@ -61,7 +61,7 @@ Each run is a comma-separated file in UTF-8, with a heading. The two files can b
 
 - **Starters** is this week's pay of workers whom neither run pays for an earlier week, at any client. A late timesheet is enough to show that someone isn't new.
 - **Leavers** is last week's pay of workers whom neither run pays for this week or a later one. Holiday pay in advance keeps someone on the books, but back pay doesn't.
-- **Hours** is the change in hours, at last week's rate. Hours that a worker lost in one place and gained in another have moved, and arrive at the rate that they left. A week's rate is the average over the hours that are still booked once reversals are netted.
+- **Hours** is the change in hours, at last week's rate. Hours that a worker lost in one place and gained in another have moved, and arrive at the rate that they left. A week's rate is the average over the hours that are still booked once reversals are netted. A line that states no rate is only netted with its exact reversal, one for one.
 - **Rates** is the change in rate, on this week's hours, any change in pay that has no hours or is for hours that cancel out, and whatever a mistyped amount paid over or under its hours × rate.
 - **Corrections** is this run's pay for other weeks, earlier or later, less the last run's.
 
@@ -143,8 +143,9 @@ A *pair* is one worker's lines of one kind of pay, at one branch and client, in 
 - Mistyping an amount that should be hours × rate doesn't move Hours at any level. An amount that's just a cent out is taken as paid, and can move it.
 - A pair whose hours didn't change has nothing under Hours.
 - If a pair's hours changed but all state one rate, and none moved in from another rate, Rates has only its change in mistyping and in pay that has no hours.
-- More hours never make a pair's Hours negative, and fewer never make it positive. The proof leaves out negative rates, and a pair whose hours in both weeks all state one rate, since that keeps payroll's own rounding.
+- More hours never make a pair's Hours negative, and fewer never make it positive. The proof leaves out negative rates, and a pair whose hours in both weeks all state one rate, apart from lines that cancel, since that keeps payroll's own rounding.
 - If a worker's total hours of one kind of pay didn't change, their Hours for it adds up to 0.00, within two cents a pair. The proof leaves out hours that moved at a negative rate, or into work that's all at the rate that they left.
+- Adding a line and its exact reversal to a pair's lines in one run, anywhere among them, leaves their average rate exactly as it was. That the sentence gives the same rate, and that no cause changes if the line states no rate, are only tested.
 - If a pair's hours in one run all state rates, their average is between the lowest and the highest, whatever was reversed. That hours are then priced within the worker's rates is only tested, and isn't exact: payroll's rounding of a very short week grows with the new hours.
 
 **Findings and ticks**
@@ -186,6 +187,6 @@ The limits in package.stet are checked at run time. They let the program read th
 
 ## The code
 
-In src/, `pay_file` reads a run, `pairing` pairs the lines, `ties` finds who is on the books by their pay for other weeks, `side` and `blend` find a week's rate, `moves` matches the hours that moved, `pricing` prices hours, `bridge` divides each pair's change, and `drill` adds those up. `findings` finds the pay that looks wrong, with `repeats` and `long_weeks`, `stakes` adds it up for a level, and `ticks` says what a tick holds for. `browser` holds where the user is, the four views and `chart` draw it, `fitting` shortens names, `contacts` finds each worker's name and number, `report` puts a level into plain text, and only `main`, `bookmarks` and `report_file` touch files.
+In src/, `pay_file` reads a run, `pairing` pairs the lines, `ties` finds who is on the books by their pay for other weeks, `side` and `blend` find a week's rate, `ledger` sets lines against their exact reversals, `moves` matches the hours that moved, `pricing` prices hours, `bridge` divides each pair's change, and `drill` adds those up. `findings` finds the pay that looks wrong, with `repeats` and `long_weeks`, `stakes` adds it up for a level, and `ticks` says what a tick holds for. `browser` holds where the user is, the four views and `chart` draw it, `fitting` shortens names, `contacts` finds each worker's name and number, `report` puts a level into plain text, and only `main`, `bookmarks` and `report_file` touch files.
 
 `work` and `matching` state the rules for Hours, `harms` says what must never happen, and `sums` has lemmas for them. None of those runs. The plain models are model.tests and findings_model.tests, and the drawn walks are screen.tests and findings_screen.tests.

@@ -9,6 +9,11 @@ pub spec fn Rates.has_only(self, rate: LineRate) -> Bool {
   self is :no_hours or self == :steady(rate)
 }
 
+pub spec fn Rates.are_of(self, lines: [Pay]) -> Bool {
+  (self is :no_hours) == (tally(lines, :lines) == 0)
+    and every rate: LineRate { @has_only(rate) == (tally(lines, :lines_not_at(rate)) == 0) }
+}
+
 pub fn Rates.of_line(line: Line) -> Rates {
   if line.rate is some(rate) { :steady(rate) } else { :mixed }
 }

@@ -100,7 +100,7 @@ pub fn Bridge.between(last: Side, this: Side, standing: Standing, moved_in: Lot)
       and standing is :stayer
       and this.hours != last.hours
       and this.flat_pay == last.flat_pay
-      and last.rates.plus(this.rates).plus(moved_in.blend.rates) is :steady(_) {
+      and last.rates().plus(this.rates()).plus(moved_in.blend.rates) is :steady(_) {
     result.rates == this.overpaid - last.overpaid
   }
 

@@ -129,3 +129,8 @@ test "lines that cancel don't even change the rounding" {
   expect causes([",0.25,15.02,3.76"], [",40,15.03,601.20", slip, reversal])
     == causes([",0.25,15.02,3.76"], [",40,15.03,601.20"])
 }
+
+test "a reversed line that states a rate still has the pair priced by its stated rates" {
+  expect causes([",0.25,15.02,3.76", ",1,9,9", ",-1,9,-9"], [",40,15.03,601.20"])
+    == "hours 597.05, rates 0.39"
+}

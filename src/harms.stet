@@ -2,6 +2,7 @@
 part harms_proofs, balance_proofs
 
 import time { Date }
+import ./blend { Blend }
 import ./bridge { Cause }
 import ./drill { Figure }
 import ./matching { Weeks, weeks_of }
@@ -10,7 +11,7 @@ import ./pay { Address, Job, Line, LineRate, Placement, Run }
 import ./side { Side }
 import ./sums
 import ./ties
-import ./work { Pay, own_week, tally, work_in }
+import ./work { Pay, Tally, own_week, tally, work_in }
 
 // Rule 4 in NOTES.md. The second two runs have the same lines for their own weeks, and show the
 // same people on the books, but may have any other pay for other weeks.
@@ -144,7 +145,34 @@ pub proof fn a_reversed_line_leaves_the_rate_alone(
   require is_permutation(after.lines, before.lines + [line, reversal])
   require reversal.day == line.day and reversal.period == line.period and reversal.rate == line.rate
   require reversal.hours.units == -line.hours.units and reversal.amount.units == -line.amount.units
-  claim after.rate() == before.rate()
+  claim if before.rate() returns was {
+    if after.rate() returns now { now == was }
+  }
+
+  (shuffled, in_order) = (work_in(after.lines), work_in(before.lines + [line, reversal]))
+  prove is_permutation(shuffled, in_order)
+  prove every what: Tally {
+    tally(work.counted(shuffled), what) == tally(work.counted(in_order), what)
+  } by {
+    order_is_ignored(shuffled, in_order, what)
+  }
+
+  all = work_in(before.lines)
+  work.one_more_line(before.lines, line)
+  work.one_more_line(before.lines + [line], reversal)
+  if line.period is :current and line.hours != 0 {
+    reversed_line_counts_for_nothing(
+      all,
+      work.pay_of(line.value).put_right(),
+      work.pay_of(reversal.value).put_right(),
+    )
+  }
+
+  if before.rate() returns was {
+    if after.rate() returns now {
+      one_blend(now, was, work.counted(shuffled), work.counted(all))
+    }
+  }
 }
 
 // Rule 12, to within two cents a pair.
@@ -233,6 +261,7 @@ spec fn is_copy_or_slip(typed: Line, right: Line) -> Bool {
     and right.amount.units == pay.rounded(right.hours.units * rate.units, 1_000_000)
     and (typed.amount.units - right.amount.units).abs() > 1
   typed.address == right.address
+    and typed.day == right.day
     and typed.period == right.period
     and typed.hours == right.hours
     and typed.rate == right.rate

@@ -35,9 +35,11 @@ proof fn own_rate_keeps_order(before: [Pay], after: [Pay]) {
   unfold work.at_own_rate(before, after)
   all_counts(before)
   all_counts(after)
+  work.what_stands(before)
+  work.what_stands(after)
   if tally(before, :hours) != 0 {
     rate_keeps_order(before, change)
-    if tally(before, :reversals) <= 0 {
+    if tally(work.standing(before), :reversals) <= 0 {
       scaling_keeps_order(tally(before, :cents), tally(before, :hours), tally(after, :hours))
     }
   }
@@ -51,17 +53,81 @@ proof fn rate_keeps_order(all: [Pay], hours: Int) {
 // With no reversal, or just one stated rate, all of the hours count toward the rate.
 proof fn all_counts(all: [Pay]) {
   spec is_plain = tally(all, :hours) == 0 or tally(work.counted(all), :hours) == tally(all, :hours)
-  claim tally(all, :lines) != 0 or tally(all, :hours) == 0
-  claim if tally(all, :reversals) <= 0 { is_plain } by {
-    prove every each in all { work.net_hours(all, each) >= each.hours }
+  claim if tally(work.standing(all), :reversals) <= 0 { is_plain } by {
+    prove every each in all { each.hours >= 0 or work.is_cancelled(all, each) }
+    prove every each in all { counts_or_cancels(all, each, is_booked: true) } by {
+      work.one_stands(all, each)
+    }
+
+    one_way_counts(all, is_booked: true)
+    work.no_hours_are_owed(all, all)
   }
 
   claim every rate: LineRate {
     if work.is_all_at(all, rate) { is_plain }
   } by {
-    prove every each in all { each.rate == rate }
-    prove every each in all { work.net_hours(all, each) == tally(all, :hours) }
+    one_rate_counts(all, rate)
   }
+}
+
+proof fn one_rate_counts(all: [Pay], rate: LineRate) {
+  require work.is_all_at(all, rate)
+  claim tally(all, :hours) == 0 or tally(work.counted(all), :hours) == tally(all, :hours)
+
+  unfold work.standing(all)
+  prove every each in all { each.rate == rate or work.is_cancelled(all, each) }
+  prove every each in all { each.rate == rate or work.nets_to_nothing(all, each) } by {
+    work.one_stands(all, each)
+  }
+
+  work.nothing_in_cancelled(all, all, :hours)
+  sums.difference(
+    all,
+    each => Tally.hours_at(rate).of(each),
+    each => Tally.hours.of(each),
+    each => if work.nets_to_nothing(all, each) { each.hours } else { 0 },
+  )
+  prove tally(all, :hours_at(rate)) == tally(all, :hours)
+  if tally(all, :hours) != 0 { one_way_counts(all, is_booked: tally(all, :hours) > 0) }
+}
+
+spec fn is_left(all: [Pay], each: Pay, is_booked: Bool) -> Bool {
+  if is_booked { work.net_hours(all, each) > 0 } else { work.net_hours(all, each) < 0 }
+}
+
+// Adds up those of `lines` whose hours in `all` are still booked, or those that are still reversed.
+spec fn left_in(all: [Pay], lines: [Pay], is_booked: Bool, what: Tally) -> Int {
+  lines.sum(each => if is_left(all, each, is_booked) { what.of(each) } else { 0 })
+}
+
+proof fn what_counts(all: [Pay], what: Tally) {
+  claim tally(work.counted(all), what)
+    == left_in(all, all, left_in(all, all, true, :hours) > 0, what)
+
+  unfold work.counted(all)
+  prove tally(all.filter(each => work.net_hours(all, each) > 0), :hours)
+    == left_in(all, all, true, :hours)
+  prove tally(all.filter(each => work.net_hours(all, each) > 0), what)
+    == left_in(all, all, true, what)
+  prove tally(all.filter(each => work.net_hours(all, each) < 0), what)
+    == left_in(all, all, false, what)
+}
+
+spec fn counts_or_cancels(all: [Pay], each: Pay, is_booked: Bool) -> Bool {
+  each.hours == 0 or work.nets_to_nothing(all, each) or is_left(all, each, is_booked)
+}
+
+proof fn one_way_counts(all: [Pay], is_booked: Bool) {
+  require every each in all { counts_or_cancels(all, each, is_booked) }
+  claim left_in(all, all, is_booked, :hours) == tally(all, :hours)
+  claim left_in(all, all, not is_booked, :hours) == 0
+  claim tally(work.counted(all), :hours)
+    == if is_booked and tally(all, :hours) <= 0 { 0 } else { tally(all, :hours) }
+
+  work.nothing_in_cancelled(all, all, :hours)
+  prove left_in(all, all, is_booked, :hours) + work.in_cancelled(all, all, :hours)
+    == tally(all, :hours)
+  what_counts(all, :hours)
 }
 
 // `way` is 1 for the hours that are still booked, and -1 for the reversals that are left.
@@ -120,6 +186,82 @@ proof fn one_more_rate(week: [Pay], before: [LineRate?], rates: [LineRate?], rat
     == tally(at_rates(week, before), :worth) + rate.units * hours
 
   if week.size > 0 { one_more_rate(week[..week.size - 1], before, rates, rate) }
+}
+
+spec fn have_one_average(a: [Pay], b: [Pay]) -> Bool {
+  tally(a, :hours) == tally(b, :hours)
+    and tally(a, :worth) == tally(b, :worth)
+    and every rate: LineRate {
+      (tally(a, :lines_not_at(rate)) == 0) == (tally(b, :lines_not_at(rate)) == 0)
+    }
+}
+
+proof fn one_blend(first: Blend, second: Blend, a: [Pay], b: [Pay]) {
+  require first.is_of(a), second.is_of(b), have_one_average(a, b)
+  claim first == second
+
+  prove first.rates.has_only(0) == second.rates.has_only(0)
+  prove first.rates.has_only(1) == second.rates.has_only(1)
+}
+
+proof fn order_is_ignored(a: [Pay], b: [Pay], what: Tally) {
+  require is_permutation(a, b)
+  claim tally(work.counted(a), what) == tally(work.counted(b), what)
+
+  prove every each: Pay { work.net_hours(a, each) == work.net_hours(b, each) }
+  prove left_in(a, a, true, :hours) == left_in(b, b, true, :hours)
+  prove left_in(a, a, true, what) == left_in(b, b, true, what)
+  prove left_in(a, a, false, what) == left_in(b, b, false, what)
+
+  what_counts(a, what)
+  what_counts(b, what)
+}
+
+spec fn are_opposite(each: Pay, other: Pay) -> Bool {
+  other.day == each.day
+    and other.rate == each.rate
+    and other.hours == -each.hours
+    and other.cents == -each.cents
+}
+
+proof fn two_more_left(all: [Pay], each: Pay, opposite: Pay, is_booked: Bool, what: Tally) {
+  require are_opposite(each, opposite)
+
+  spec more = all + [each, opposite]
+  spec (now, was) = (left_in(more, more, is_booked, what), left_in(all, all, is_booked, what))
+  claim if what is :hours | :worth { now == was }
+  claim if what is :lines_not_at(_) { (now == 0) == (was == 0) }
+
+  prove every other: Pay { work.net_hours(more, other) == work.net_hours(all, other) }
+  net = work.net_hours(all, each)
+  prove work.net_hours(all, opposite) == net
+  prove left_in(more, all, is_booked, what) == was
+  prove now
+    == was + if is_left(all, each, is_booked) { what.of(each) + what.of(opposite) } else { 0 }
+
+  // If the two lines count, so did another at their rate.
+  prove net == 0 or any other in all {
+    other.rate == each.rate and work.net_hours(all, other) == net
+  }
+}
+
+proof fn reversed_line_counts_for_nothing(all: [Pay], each: Pay, opposite: Pay) {
+  require are_opposite(each, opposite)
+
+  spec more = all + [each, opposite]
+  claim have_one_average(work.counted(more), work.counted(all))
+
+  two_more_left(all, each, opposite, true, :hours)
+  is_booked = left_in(all, all, true, :hours) > 0
+  prove every what: Tally {
+    (now, was) = (tally(work.counted(more), what), tally(work.counted(all), what))
+    (what is not :hours | :worth or now == was)
+      and (what is not :lines_not_at(_) or (now == 0) == (was == 0))
+  } by {
+    two_more_left(all, each, opposite, is_booked, what)
+    what_counts(all, what)
+    what_counts(more, what)
+  }
 }
 
 proof fn no_more_moves_than_was_gained(weeks: Weeks, address: Address) {

@@ -95,6 +95,9 @@ pub data Line {
 // What a line pays, and for when.
 pub data Payment { day: Date, hours: LineHours, rate: LineRate?, amount: Amount }
 
+// An exact reversal has the same day and rate, and the opposite hours and amount.
+pub fn Payment.reversed(self) -> Payment { Payment { ..self, hours: -@hours, amount: -@amount } }
+
 pub fn Line.payment(self) -> Payment {
   Payment { day: @day, hours: @hours, rate: @rate, amount: @amount }
 }

@@ -79,13 +79,27 @@ pub fn under_hours(last: Side, this: Side, moved_in: Lot) -> Money? {
   }
 
   own = try at_own_rate(last, this)
-  rates = last.rates.plus(this.rates).plus(moved_in.blend.rates)
+  if moved_in.hours() == 0 { return own }
+
+  rates = last.rates().plus(this.rates()).plus(moved_in.blend.rates)
   prove if rates is :steady(rate) {
     work.are_all_at(work_in(last.lines), work_in(this.lines), rate)
       and moved_in.figure(:is_off_rate(rate)) == 0
   }
 
-  if moved_in.hours() == 0 or rates is :steady(_) { return own }
+  proof work.what_stands(work_in(last.lines))
+  proof work.what_stands(work_in(this.lines))
+  prove rates is not :no_hours or this.hours == last.hours
+  if rates is :steady(_) { return own }
+  prove every weeks: Weeks {
+    every address: Address {
+      if is_pair_of(weeks, address, last, this, moved_in) {
+        this.hours > last.hours and not weeks.moves_at_one_rate(address)
+      }
+    }
+  } by {
+    unfold weeks.moved_in(address, :lost)
+  }
 
   gain = this.hours - last.hours
   with_move = moved_in.pay + (try pay.pro_rata(own, gain - moved_in.hours(), gain))
@@ -107,7 +121,9 @@ fn at_own_rate(last: Side, this: Side) -> Money? {
   if this.hours == last.hours { return 0 }
 
   // At one stated rate, payroll's own rounding stays under Hours, and leaves no stray cent.
-  if last.rates.plus(this.rates) is :steady(_) { return this.hourly_pay - last.hourly_pay }
+  proof work.what_stands(work_in(last.lines))
+  proof work.what_stands(work_in(this.lines))
+  if last.rates().plus(this.rates()) is :steady(_) { return this.hourly_pay - last.hourly_pay }
 
   if last.hours == 0 or this.hours == 0 {
     return (try this.pay_for_net_hours()) - (try last.pay_for_net_hours())

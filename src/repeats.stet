@@ -81,7 +81,7 @@ pub fn find(last: Side, this: Side) -> Repeats {
     }
 
     if line.amount < 0 {
-      by_payment.get_or_insert(reversed(line.value), Copies {}).reversals += 1
+      by_payment.get_or_insert(line.payment().reversed(), Copies {}).reversals += 1
     }
   }
 
@@ -114,8 +114,4 @@ pub fn find(last: Side, this: Side) -> Repeats {
   }
 
   Repeats { kept, repeated: by_payment.values().filter(copies => copies.is_at_stake) }
-}
-
-fn reversed(line: Line) -> Payment {
-  Payment { ..line.payment(), hours: -line.hours, amount: -line.amount }
 }

@@ -1,7 +1,7 @@
 // Some lines from one run, and what they add up to.
 import ./blend { Blend, Rates }
-import ./pay { Hours, Line, LineRate, Money, Rate }
-import ./work { is_all_at, own_week, tally, work_in }
+import ./pay { Hours, Line, LineRate, Money, Payment, Rate }
+import ./work { Pay, own_week, standing, tally, work_in }
 
 // Pay for any week but the run's own is only in `corrections`.
 pub type Side {
@@ -13,7 +13,6 @@ pub type Side {
   pub readonly overpaid: Money = 0,
   pub readonly flat_pay: Money = 0,
   pub readonly corrections: Money = 0,
-  pub readonly rates: Rates = :no_hours,
 }
   // Every figure is what the lines give.
   claim @hours.units == tally(work_in(@lines), :hours)
@@ -21,10 +20,6 @@ pub type Side {
   claim @hourly_pay.units + @overpaid.units + @flat_pay.units == tally(own_week(@lines), :cents)
   claim @hourly_pay.units + @overpaid.units + @flat_pay.units + @corrections.units
     == @lines.sum(line => line.amount.units)
-  claim (@rates is :no_hours) == (tally(work_in(@lines), :lines) == 0)
-  claim every rate: LineRate {
-    (@rates == :steady(rate)) == is_all_at(work_in(@lines), rate)
-  }
 
 pub fn Side.new() -> Side { Side {} }
 
@@ -57,7 +52,6 @@ pub fn Side.add(edit self, take line: Frozen<Line>) {
     due = line.due()
     @hourly_pay += due
     @overpaid += line.amount - due
-    @rates = @rates.plus(Rates.of_line(line))
   }
 
   @lines.push(line)
@@ -68,18 +62,55 @@ pub fn Side.own_week(self) -> Money { @hourly_pay + @overpaid + @flat_pay }
 pub fn Side.total(self) -> Money { @own_week() + @corrections }
 
 pub fn Side.has_reversal(self) -> Bool {
-  claim result == (tally(work_in(@lines), :reversals) > 0)
+  claim result == (tally(standing(work_in(@lines)), :reversals) > 0)
 
-  @lines.any(line => line.is_work() and line.hours < 0)
+  unrated = @unrated_hours()
+  var found = false
+  for at, line in @lines {
+    invariant found
+      == (tally(
+        work_in(@lines[..at]).filter(each => not work.is_cancelled(work_in(@lines), each)),
+        :reversals,
+      ) > 0)
+
+    proof work.one_more_line(@lines[..at], line)
+    if stands(line.value, unrated) and line.hours < 0 { found = true }
+  }
+
+  found
 }
 
-// Returns the hours that give the side its rate. They're those that are still booked once each
-// stated rate's reversals are netted, or if there are none, the reversals.
+pub fn Side.rates(self) -> Rates {
+  spec all = work_in(@lines)
+  claim result.are_of(standing(all))
+
+  unrated = @unrated_hours()
+  var found: Rates = :no_hours
+  for at, line in @lines {
+    invariant found.are_of(work_in(@lines[..at]).filter(each => not work.is_cancelled(all, each)))
+
+    proof work.one_more_line(@lines[..at], line)
+    if stands(line.value, unrated) { found = found.plus(Rates.of_line(line.value)) }
+  }
+
+  found
+}
+
+// Whether the line is work, and isn't among those that state no rate and have all been cancelled.
+fn stands(line: Line, unrated: Map<Payment, Hours>) -> Bool {
+  if not line.is_work() { return false }
+  if line.rate is not none { return true }
+  net = unrated.get(line.payment()) else panic("it has every such line")
+  if line.hours > 0 { net > 0 } else { net < 0 }
+}
+
+// Returns the hours that give the side its rate. They're those that are still booked once
+// reversals are netted, or if there are none, the reversals.
 pub fn Side.rate(self) -> Blend {
   spec all = work_in(@lines)
   claim result.is_of(work.counted(all))
 
-  by_rate = @hours_by_rate()
+  (by_rate, unrated) = (@hours_by_rate(), @unrated_hours())
   var booked = Blend {}, reversed = Blend {}
   for at, line in @lines {
     invariant booked.is_of(work_in(@lines[..at]).filter(each => work.net_hours(all, each) > 0))
@@ -90,7 +121,7 @@ pub fn Side.rate(self) -> Blend {
     net: Hours = if line.rate is some(rate) {
       by_rate.get(rate) else panic("it has every line's rate")
     } else {
-      line.hours
+      unrated.get(line.payment()) else panic("it has every other line")
     }
 
     if net > 0 { booked.add(line.value) }
@@ -116,6 +147,32 @@ fn Side.hours_by_rate(self) -> Map<Rate, Hours> {
   }
 
   found
+}
+
+// Returns, for each line that states no rate, the net hours of its copies and its exact reversals.
+fn Side.unrated_hours(self) -> Map<Payment, Hours> {
+  claim is_netted(result, work_in(@lines))
+
+  var found = Map<Payment, Hours>()
+  for at, line in @lines {
+    invariant is_netted(found, work_in(@lines[..at]))
+
+    proof work.one_more_line(@lines[..at], line)
+    if line.is_work() and line.rate is none {
+      found.get_or_insert(line.payment(), 0) += line.hours
+      found.get_or_insert(line.payment().reversed(), 0) += line.hours
+    }
+  }
+
+  found
+}
+
+spec fn is_netted(unrated: Map<Payment, Hours>, all: [Pay]) -> Bool {
+  every line: Line {
+    if line.hours != 0 and line.rate is none {
+      (unrated.get(line.payment())?.units else 0) == work.net_hours(all, work.pay_of(line))
+    }
+  }
 }
 
 pub fn Side.has_negative_rate(self) -> Bool {

@@ -11,6 +11,7 @@ import ./moves { Move }
 import ./pairing { Pair, Sides }
 import ./pay { Address, Hours, Line, Money, Rate }
 import ./repeats { Copies }
+import ./ledger { Ledger }
 import ./side { Side }
 import ./stakes { Stakes }
 import ./ties { Tie }
@@ -210,7 +211,12 @@ fn rate_of(side: Side) -> Text? {
   if side.hours == 0 { return none }
   rate = side.rate()
   as_paid = Blend { ..rate, worth: i128(side.hourly_pay.units) * 1_000_000 }
-  rate_text(if side.has_reversal() { rate } else { as_paid })
+
+  // By rule 18, a reversal that cancels a line mustn't even change how the average is rounded.
+  booked = Ledger.of(side.lines)
+  has_reversal =
+    side.lines.any(line => line.is_work() and line.hours < 0 and booked.left(line.payment()) > 0)
+  rate_text(if has_reversal { rate } else { as_paid })
 }
 
 fn rate_text(blend: Blend) -> Text {

@@ -2,13 +2,22 @@
 //
 // They're all in terms of `work_in`, which has no pay for other weeks and no mistyped amount. So
 // neither of those can price an hour. Hours and rates are in ten-thousandths.
+part work_proofs
+
+import time { Date }
 import ./pay { Address, Line, LineRate }
 
 // What a line says, without its period or its place in the file.
-pub spec data Pay { address: Address, hours: Int, rate: LineRate?, cents: Int }
+pub spec data Pay { address: Address, day: Date, hours: Int, rate: LineRate?, cents: Int }
 
 pub spec fn pay_of(line: Line) -> Pay {
-  Pay { address: line.address, hours: line.hours.units, rate: line.rate, cents: line.amount.units }
+  Pay {
+    address: line.address,
+    day: line.day,
+    hours: line.hours.units,
+    rate: line.rate,
+    cents: line.amount.units,
+  }
 }
 
 pub spec fn own_week(lines: [Frozen<Line>]) -> [Pay] {
@@ -50,7 +59,7 @@ pub spec fn tally(work: [Pay], what: Tally) -> Int { work.sum(each => what.of(ea
 
 // There's some work, and all of it states this rate.
 pub spec fn is_all_at(work: [Pay], rate: LineRate) -> Bool {
-  tally(work, :lines) > 0 and tally(work, :lines_not_at(rate)) == 0
+  tally(standing(work), :lines) > 0 and tally(standing(work), :lines_not_at(rate)) == 0
 }
 
 pub spec fn is_one_rate(a: [Pay], b: [Pay]) -> Bool {
@@ -59,12 +68,30 @@ pub spec fn is_one_rate(a: [Pay], b: [Pay]) -> Bool {
 
 // One of the two may have no work.
 pub spec fn are_all_at(a: [Pay], b: [Pay], rate: LineRate) -> Bool {
-  (is_all_at(a, rate) or tally(a, :lines) == 0) and (is_all_at(b, rate) or tally(b, :lines) == 0)
+  tally(standing(a), :lines_not_at(rate)) == 0 and tally(standing(b), :lines_not_at(rate)) == 0
 }
 
-// The net hours at this line's rate, or its own if it states none.
+pub spec fn Pay.is_copy_or_reversal(self, other: Pay) -> Bool {
+  is_copy = other.hours == @hours and other.cents == @cents
+  is_reversal = other.hours == -@hours and other.cents == -@cents
+  other.day == @day and other.rate == @rate and (is_copy or is_reversal)
+}
+
+// The net hours at this line's rate, or if it states none, those of its copies and exact reversals.
 pub spec fn net_hours(work: [Pay], each: Pay) -> Int {
-  if each.rate is some(rate) { tally(work, :hours_at(rate)) } else { each.hours }
+  if each.rate is some(rate) { return tally(work, :hours_at(rate)) }
+  work.sum(other => if each.is_copy_or_reversal(other) { other.hours } else { 0 })
+}
+
+// It states no rate, and there are enough exact reversals for it and all of its copies.
+pub spec fn is_cancelled(work: [Pay], each: Pay) -> Bool {
+  net = net_hours(work, each)
+  each.rate is none and ((each.hours > 0 and net <= 0) or (each.hours < 0 and net >= 0))
+}
+
+pub spec fn standing(work: [Pay]) -> [Pay] {
+  opaque
+  work.filter(each => not is_cancelled(work, each))
 }
 
 // The lines of one week's work that its rate is the average of.
@@ -101,7 +128,7 @@ pub spec fn at_own_rate(last: [Pay], this: [Pay]) -> Int {
     tally(this, :cents) - tally(last, :cents)
   } else if from == 0 or to == 0 {
     for_net_hours(this) - for_net_hours(last)
-  } else if tally(last, :reversals) > 0 or tally(this, :reversals) > 0 {
+  } else if tally(standing(last), :reversals) > 0 or tally(standing(this), :reversals) > 0 {
     at_rate_of(last, to - from)
   } else {
     pay.rounded(tally(last, :cents) * to, from) - tally(last, :cents)
