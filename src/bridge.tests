@@ -87,6 +87,11 @@ test "pay without hours is under rates, and doesn't distort the hourly rate" {
   expect causes([",10,15,150", ",,,100"], [",20,16,320"]) == "hours 150.00, rates -80.00"
 }
 
+test "so is pay for no hours at a stated rate, whether or not it's a flat fee" {
+  expect causes([",40,15,600"], [",0,15,600"]) == "hours -600.00, rates 600.00"
+  expect causes([], [",,,50", ",0,0,60", ",,75,75", ",0,80,-80"]) == "rates 105.00"
+}
+
 test "back pay is a correction, even for a starter or a leaver" {
   back_pay = "{earlier_week},8,15,120"
   expect causes([",40,15,600"], [",40,15,600", back_pay]) == "corrections 120.00"

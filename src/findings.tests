@@ -31,6 +31,27 @@ test "this run's flagged lines count for any week, even if they net to nothing" 
     == ["W1 Acme Mistyped 0.00"]
 }
 
+test "pay for no hours at a stated rate is mistyped, for any week" {
+  expect found([usual], [basic("0,15,600")]) == ["W1 Acme Mistyped +600.00"]
+  expect found([usual], [basic(",15,6000")]) == ["W1 Acme Mistyped +6,000.00"]
+  expect found([usual], [usual, basic(",15,-30", earlier_week)]) == ["W1 Acme Mistyped -30.00"]
+  expect found([usual], [basic(",75,75.01")]) == ["W1 Acme Mistyped +75.01"]
+}
+
+test "a flat fee isn't mistyped, and nor is pay for no hours at no rate" {
+  fees: List<Text> = [",,50", "0,0,60", ",75,75", "0,80,-80"]
+  expect found([usual], [usual] + fees.map(fee => "North,Acme,W1,Bonus,,{fee}")) == []
+  expect found(
+    [usual],
+    [basic(each(",-20,-20", ",-20,20", ",12.345,12.35", ",12.345,12.34", ",15,0", ",15,0.01"))],
+  ) == []
+}
+
+test "hours are checked even at a rate of 0, or if they pay just their rate" {
+  expect found([basic(",,1")], [basic("40,0,600")]) == ["W1 Acme Mistyped +600.00"]
+  expect found([usual], [basic("40,15,15")]) == ["W1 Acme Mistyped -585.00"]
+}
+
 test "a copy that's at stake isn't also mistyped, and gives no rate" {
   expect found([basic("40,15,6000")], [usual, basic("40,15,6000", last_week)])
     == ["W1 Acme Paid twice +6,000.00"]

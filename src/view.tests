@@ -178,6 +178,18 @@ test "a line whose amount isn't its hours at its rate is pointed out" {
   expect screen.contains("Line 3: 50.00 advance for 2027-01-10")
 }
 
+test "so is pay for no hours at a stated rate, unless it's a flat fee" {
+  screen = prose_after(
+    "\r\r\r\r",
+    ["N,Acme,W1,Basic,,40,15,600"],
+    ["N,Acme,W1,Basic,,0,15,600", "N,Acme,W1,Basic,,,75,75"],
+  )
+  expect screen.contains("Mistyped +600.00: line 2 of this run didn't pay hours × rate.")
+  expect screen.contains("This week's pay at 15.00 was 600.00 over. Flat pay 0.00 → 75.00.")
+  expect screen.contains("Line 2: 0 h × 15.00 ≠ 600.00 hours × rate is 0.00")
+  expect screen.contains("Line 3: 75.00 2027-01-03,")
+}
+
 test "the sentence gives a flagged line's stated rate, and how far over or under it was" {
   (right, over) = ("N,Acme,W1,Basic,,40,15,600", "N,Acme,W1,Basic,,40,15,6000")
   rates = "4\r\r\r\r"
