@@ -227,6 +227,25 @@ test "the findings are the plain model's, in its order, whatever the order of th
   }
 }
 
+type Paid { hours: i8, rate: Int where 1 <= it <= 60, amount: i16, is_back_pay: Bool }
+
+test "whatever its hours, a line at a stated rate pays for them or is one fee, or else is found" (
+  line: Paid,
+) {
+  beyond = line.amount - line.hours * line.rate
+  is_fee = line.hours == 0 and Int(line.amount).abs() == line.rate
+  row = basic(
+    "{line.hours},{line.rate},{line.amount}",
+    if line.is_back_pay { earlier_week } else { "" },
+  )
+  expect found([basic(",,0")], [row], 127)
+    == if beyond == 0 or is_fee {
+      []
+    } else {
+      ["W1 Acme Mistyped {figures.signed(Money.units(100 * beyond))}"]
+    }
+}
+
 type Quarters = Int where 1 <= it <= 400
 
 // Whole units, so that nothing is rounded.

@@ -81,7 +81,8 @@ pub fn Runs.this_work(self, address: [Text]) -> List<Row> { work(@kept(address),
 pub fn Row.due(self) -> Int {
   rate = @rate else return @cents
   worth = nearest(@quarters * rate, 4)
-  if @quarters != 0 and (worth - @cents).abs() > 1 { worth } else { @cents }
+  is_checked = @quarters != 0 or not [0, @cents, -@cents].has(rate)
+  if is_checked and (worth - @cents).abs() > 1 { worth } else { @cents }
 }
 
 // `worth` is in quarters of a cent.
@@ -159,7 +160,7 @@ fn drawn_row(edit rng: random.Rng, week: Int) -> Row {
   kind = if rng.below(5) == 0 { 1 } else { 0 }
   quarter_hours = [0, 1, 33, 120, 160, 160, 281, -33][rng.below(8)]
   rate = [1600, 1600, 1600, 2000, 2001, 1200, 1199, 5133, 0, -1500][rng.below(10)]
-  slip = [0, 0, 0, 0, 0, 1, -1, 2, -18_000, 18_000][rng.below(10)]
+  slip = [0, 0, 0, 0, 0, 1, -1, 2, -18_000, 18_000, rate, -rate][rng.below(12)]
   Row {
     address: ["b{rng.below(2)}", "c{rng.below(2)}", "w{rng.below(2)}", "k{kind}"],
     day: week + [0, 0, 0, 0, 0, -1, -6, -7, 7][rng.below(9)],

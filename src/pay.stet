@@ -156,7 +156,10 @@ pub fn pro_rata(cost: Money, to: Hours, from: Hours) -> Money? {
 pub spec fn cents_due(hours: Int, rate: LineRate?, cents: Int) -> Int {
   stated = rate else return cents
   worth = rounded(hours * stated.units, 1_000_000)
-  if hours != 0 and (worth - cents).abs() > 1 { worth } else { cents }
+
+  // Without hours, only a rate of 0 or a flat fee is let off. A rate is in hundredths of a cent.
+  is_let_off = hours == 0 and (stated == 0 or (100 * cents.abs() - stated.units.abs()).abs() < 100)
+  if not is_let_off and (worth - cents).abs() > 1 { worth } else { cents }
 }
 
 // Returns what the line's hours come to at its rate, if it has both.
