@@ -39,6 +39,7 @@
 - Any line for another week shows that a worker is on the books then, even a reversal or a line for nothing. It counts by the week that it pays for, so if the runs are a fortnight apart, an advance for the week between them is pay for a week before this one.
 - Someone who has only pay for other weeks is neither a starter nor a leaver.
 - The totals use the amounts as paid. A line whose amount is more than a cent from hours × rate is flagged. Hours is what it would be if that line had paid hours × rate, rounded to the cent, and the rest is under Rates. A starter's or leaver's flagged line is wholly under Starters or Leavers, and flagged pay for another week under Corrections.
+- A flat fee pays its rate exactly, or if that has a fraction of a cent, either cent beside it. So 75.01 for no hours at 75.00 is flagged in full. The sentence gives a flagged line with no hours as pay that was over or under, and not as flat pay. A line with hours is checked even at a rate of 0.
 - A line within a cent of hours × rate isn't mistyped. It's taken as paid, so unless the pair has a reversal its cent is part of the old rate, and is scaled with the hours if they and the rate both change.
 - The sentence above a pair's lines says how much its flagged lines for each run's own week were over or under, netted for each stated rate. It gives a rate as "about" so much only for an average of several rates, or where a line states none.
 - Workers, clients, branches and kinds are matched ignoring case and the spaces around them. The ids 007 and 7 are different workers.

@@ -80,7 +80,7 @@ The column is shown when all five causes are chosen (`0`), on a screen at least 
 A finding is a pair, a reason and the amount at stake in this run, which is negative if too little was paid. Each reason is worked out as if those above it had been put right. Starters count too.
 
 1. **Paid twice.** A line with a positive amount has the same hours, rate, amount and `work_week` day as another of its pair, in either run. A blank day is its run's `pay_week`, so **equal daily lines need their own days**. Each exact reversal for that day cancels one copy. At stake are the copies that are left beyond the first, but no more than this run has.
-2. **Mistyped.** Lines in this run, for any week, are more than a cent from hours × rate. At stake is what they paid beyond that, even if it nets to 0.00.
+2. **Mistyped.** Lines in this run, for any week, are more than a cent from hours × rate. At stake is what they paid beyond that, even if it nets to 0.00. A line with 0 or blank hours is checked too, unless its rate is 0 or blank, or it's a *flat fee*, which pays just its rate or takes just that back.
 3. **Rate jump.** The pair has positive hours in both weeks and a positive old rate, and its rate rose or fell by more than a quarter. At stake is the difference, on this week's hours.
 4. **Long week.** A worker's net hours of one kind of pay for this run's week, at all clients together, are over 60, or over the limit that `--max-hours N` sets. The excess comes from the pair with the most hours, and then the next, with ties by branch and then client. At stake are those hours at that pair's rate.
 
@@ -124,7 +124,7 @@ Every row is there, with its whole name, whatever the size of the window. At a p
 
 These hold for any lines, once they've been read and the comparison has been accepted. They say nothing of a run of the program that stops with a panic. What each key does, and how the figures are drawn or written in a report, are only tested.
 
-A *pair* is one worker's lines of one kind of pay, at one branch and client, in both runs. A line is *mistyped* if its amount is more than a cent from hours × rate.
+A *pair* is one worker's lines of one kind of pay, at one branch and client, in both runs. A line is *mistyped* if its amount is more than a cent from hours × rate, unless it has no hours and is a flat fee or has a rate of 0.
 
 **Totals and rows**
 
@@ -152,6 +152,7 @@ A *pair* is one worker's lines of one kind of pay, at one branch and client, in 
 
 It isn't proved that pay which looks wrong gets a finding, or that sound pay gets none. That's only tested, and so is what a long week costs. These steps of the search are proved:
 
+- A line is flagged just if it's mistyped.
 - Paid twice picks out just the copies that its rule gives.
 - A pair's amounts for Paid twice, Mistyped and Rate jump, with the pay that's left once they're put right, add up to what it was paid, to the cent.
 - Given two rates, the test for a change of more than a quarter is exact.

@@ -63,7 +63,8 @@ fn Entry.row(self, pay_week: Date) -> Text {
 pub fn Entry.put_right(self) -> Entry {
   quarter_cents = Int(@quarter_hours) * @rate_cents()
   due = quarter_cents.sign() * ((quarter_cents.abs() + 2) / 4)
-  is_flagged = not @omits_rate and @quarter_hours != 0 and (@amount().units - due).abs() > 1
+  is_fee = @quarter_hours == 0 and @amount().units.abs() == @rate_cents()
+  is_flagged = not @omits_rate and not is_fee and (@amount().units - due).abs() > 1
   if is_flagged { Entry { ..self, odd_cents: due } } else { self }
 }
 

@@ -162,10 +162,16 @@ pub spec fn cents_due(hours: Int, rate: LineRate?, cents: Int) -> Int {
   if not is_let_off and (worth - cents).abs() > 1 { worth } else { cents }
 }
 
-// Returns what the line's hours come to at its rate, if it has both.
+// Whether the line has no hours, and pays its rate or takes that back. A rate may have a fraction
+// of a cent, which payroll can round either way.
+fn Line.is_flat_fee(self, rate: LineRate) -> Bool {
+  @hours == 0 and (100 * @amount.units.abs() - rate.units.abs()).abs() < 100
+}
+
+// Returns what the line's hours come to at its rate, unless it isn't checked against that.
 pub fn Line.hours_at_rate(self) -> Money? {
-  if @hours == 0 { return none }
   rate = try @rate
+  if (@hours == 0 and rate == 0) or @is_flat_fee(rate) { return none }
 
   // Each has four places, and a cent has two.
   cents = @hours.units.mul_div(rate.units, 1_000_000, :half_up) else panic("both have a range")

@@ -9,7 +9,7 @@ pub type Side {
   pub readonly hours: Hours = 0,
   // What's due for those hours. A mistyped amount is kept out of it, so that it can't price hours.
   pub readonly hourly_pay: Money = 0,
-  // What was paid for them beyond that, which is negative if it was less.
+  // What flagged lines paid beyond their hours × rate, which is negative if it was less.
   pub readonly overpaid: Money = 0,
   pub readonly flat_pay: Money = 0,
   pub readonly corrections: Money = 0,
@@ -45,7 +45,7 @@ pub fn Side.add(edit self, take line: Frozen<Line>) {
   proof work.one_more_line(@lines, line)
   if line.is_correction() {
     @corrections += line.amount
-  } else if line.hours == 0 {
+  } else if line.hours == 0 and not line.is_miscalculated() {
     @flat_pay += line.amount
   } else {
     @hours += line.hours

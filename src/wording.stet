@@ -300,7 +300,7 @@ fn numbered_lines(numbers: [Size]) -> Text {
 // Writes a line as a sum, such as "40 h × 15.00 = 600.00".
 pub fn sum(line: Line) -> Text {
   amount = figures.money(line.amount)
-  if line.hours == 0 { return amount }
+  if line.hours == 0 and not line.is_miscalculated() { return amount }
   times_rate = if line.rate is some(rate) { " × {figures.rate(rate)}" } else { "" }
   "{figures.hours(line.hours)} h{times_rate} {if line.is_miscalculated() { "≠" } else { "=" }} {amount}"
 }
