@@ -100,6 +100,11 @@ test "back pay is a correction, even for a starter or a leaver" {
   expect causes([",40,15,600"], [back_pay], :leaver) == "leavers -600.00, corrections 120.00"
 }
 
+test "taking back last week's slip is a correction, and the slip stays under rates" {
+  this = [",40,15,600"] + ["-40,15,-6000", "40,15,600"].map(line => "{samples.last_week},{line}")
+  expect causes([",40,15,6000"], this) == "rates -5400.00, corrections -5400.00"
+}
+
 test "an absurd rate is refused" {
   expect causes([",0.0001,,1000000000"], [",{each(1, 1000000)},,1"]) fails RateTooHigh {}
   expect causes([], [",0.0001,,1000000000", ",-1000000,15,-15000000"]) fails RateTooHigh {}

@@ -52,6 +52,41 @@ test "hours are checked even at a rate of 0, or if they pay just their rate" {
   expect found([usual], [basic("40,15,15")]) == ["W1 Acme Mistyped -585.00"]
 }
 
+const slip = basic("40,15,6000")
+const slip_again = basic("40,15,6000", last_week)
+const taken_back = basic("-40,15,-6000", last_week)
+const paid_right = basic("40,15,600", last_week)
+
+test "taking back the last run's slip isn't mistyped, but only once, and only exactly" {
+  expect found([slip], [usual, taken_back, paid_right]) == []
+  expect found([slip], [usual, taken_back, taken_back, paid_right])
+    == ["W1 Acme Mistyped -5,400.00"]
+  expect found([slip], [usual, basic("-40,15,-5000", last_week), paid_right])
+    == ["W1 Acme Mistyped -4,400.00"]
+  expect found([slip], [usual, basic("-40,15,-6000", "2026-12-26")])
+    == ["W1 Acme Mistyped -5,400.00"]
+  expect found([slip], [usual, taken_back.replace("Acme", "Bolt")])
+    == ["W1 Bolt Mistyped -5,400.00"]
+}
+
+test "a slip that the last run reversed itself can't be taken back again" {
+  expect found([slip, basic("-40,15,-6000"), usual], [usual, taken_back])
+    == ["W1 Acme Mistyped -5,400.00"]
+  expect found([slip, slip, basic("-40,15,-6000")], [usual, taken_back]) == []
+}
+
+test "a reversal is set against this run's own lines first, once Paid twice is put right" {
+  expect found([slip], [usual, slip_again, taken_back]) == ["W1 Acme Mistyped 0.00"]
+  expect found([slip], [usual, slip_again, taken_back, taken_back]) == ["W1 Acme Mistyped 0.00"]
+  expect found([slip, slip], [usual, slip_again, taken_back]) == ["W1 Acme Paid twice +6,000.00"]
+}
+
+test "a slip of nothing, for no hours or in a deduction can be taken back too" {
+  (wrong, opposite) =
+    each(("40,15,0", "-40,15,0"), (",15,600", "0,15,-600"), ("-4,15,-600", "4,15,600"))
+  expect found([basic(wrong)], [basic(opposite, last_week)]) == []
+}
+
 test "a copy that's at stake isn't also mistyped, and gives no rate" {
   expect found([basic("40,15,6000")], [usual, basic("40,15,6000", last_week)])
     == ["W1 Acme Paid twice +6,000.00"]
