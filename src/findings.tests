@@ -262,6 +262,21 @@ test "the findings are the plain model's, in its order, whatever the order of th
   }
 }
 
+test "a run that only puts the last one's lines right has nothing mistyped" (seed: u64) {
+  var rng = random.new(seed)
+  runs = model.drawn_runs(edit rng)
+  var this: List<model.Row> = [model.Row { ..runs.this[0], cents: runs.this[0].due() }]
+  for row in model.not_cancelled(runs.last) {
+    if rng.below(4) > 0 {
+      this += [row.reversed(), model.Row { ..row, cents: row.due() }]
+    }
+  }
+
+  rng.shuffle(edit this)
+  expect found_in(Runs { ..runs, this })
+    .all(finding => model.reason_titles[finding.reason] != "Mistyped")
+}
+
 type Paid { hours: i8, rate: Int where 1 <= it <= 60, amount: i16, is_back_pay: Bool }
 
 test "whatever its hours, a line at a stated rate pays for them or is one fee, or else is found" (

@@ -50,7 +50,16 @@ fn Runs.paid_twice(self, address: [Text]) -> Int? {
 }
 
 fn Runs.mistyped(self, address: [Text]) -> Int? {
-  slips = @kept(address).map(row => row.cents - row.due()).filter(slip => slip != 0)
+  // Reversals are set against this run's own rows first, and then against the last run's.
+  var counted = @kept(address), unreversed = not_cancelled(at(@last, address))
+  for row in not_cancelled(@kept(address)) {
+    if unreversed.find(row.reversed()) is some(other) {
+      unreversed.remove(other)
+      counted.remove(counted.find(row) else panic("this run has it"))
+    }
+  }
+
+  slips = counted.map(row => row.cents - row.due()).filter(slip => slip != 0)
   if slips.is_empty() { none } else { slips.sum() }
 }
 
@@ -118,7 +127,7 @@ fn work(rows: [Row], week: Int) -> List<Row> {
 }
 
 // Takes out each row that has an exact reversal, along with that reversal.
-fn not_cancelled(rows: [Row]) -> List<Row> {
+pub fn not_cancelled(rows: [Row]) -> List<Row> {
   var left = List<Row>()
   for row in rows {
     if left.find(row.reversed()) is some(other) { left.remove(other) } else { left.push(row) }
