@@ -53,6 +53,7 @@
 - An exact reversal has the same day and rate as the line, and the opposite hours and amount. A blank rate matches only a blank one, and blank hours are 0.
 - Paid twice's "no more than this run has" counts this run's copies before its reversals. With two copies in the last run, and a copy and a reversal in this one, one copy is at stake.
 - Putting Paid twice right takes this run's later copies out, so a copy that's at stake isn't also mistyped, and gives no hours and no rate. The last run is taken as it was paid.
+- Mistyped sets a reversal against this run's lines once Paid twice has been put right. A slip and its reversal in this run are both still listed, and net to 0.00. A line that's left out is still marked among the pair's lines, and it may be a positive one that takes back a mistyped deduction.
 - A rate jump compares the pair's own two rates exactly, with no rounding, and whatever hours moved in. At stake is this week's hours at the new rate less the same hours at the old one, each rounded to the nearest cent.
 - A long week counts this run's lines for its own week, through all branches, and not an advance in the last run. A pair's share of the excess is priced at its old rate if it has a rate jump, or else at this week's, and is rounded to the nearest cent.
 - `--max-hours` may have decimals, and is rounded to a ten-thousandth of an hour.

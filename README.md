@@ -80,7 +80,7 @@ The column is shown when all five causes are chosen (`0`), on a screen at least 
 A finding is a pair, a reason and the amount at stake in this run, which is negative if too little was paid. Each reason is worked out as if those above it had been put right. Starters count too.
 
 1. **Paid twice.** A line with a positive amount has the same hours, rate, amount and `work_week` day as another of its pair, in either run. A blank day is its run's `pay_week`, so **equal daily lines need their own days**. Each exact reversal for that day cancels one copy. At stake are the copies that are left beyond the first, but no more than this run has.
-2. **Mistyped.** Lines in this run, for any week, are more than a cent from hours × rate. At stake is what they paid beyond that, even if it nets to 0.00. A line with 0 or blank hours is checked too, unless its rate is 0 or blank, or it's a *flat fee*, which pays just its rate or takes just that back.
+2. **Mistyped.** Lines in this run, for any week, are more than a cent from hours × rate. At stake is what they paid beyond that, even if it nets to 0.00. A line with 0 or blank hours is checked too, unless its rate is 0 or blank, or it's a *flat fee*, which pays just its rate or takes just that back. An exact reversal of a line that the last run paid and didn't itself reverse is left out, one for one, after reversals have been set against this run's own lines.
 3. **Rate jump.** The pair has positive hours in both weeks and a positive old rate, and its rate rose or fell by more than a quarter. At stake is the difference, on this week's hours.
 4. **Long week.** A worker's net hours of one kind of pay for this run's week, at all clients together, are over 60, or over the limit that `--max-hours N` sets. The excess comes from the pair with the most hours, and then the next, with ties by branch and then client. At stake are those hours at that pair's rate.
 
@@ -154,6 +154,7 @@ It isn't proved that pay which looks wrong gets a finding, or that sound pay get
 
 - A line is flagged just if it's mistyped.
 - Paid twice picks out just the copies that its rule gives.
+- Of the lines that are left, Mistyped picks out just the flagged ones that don't take back a line of the last run's.
 - A pair's amounts for Paid twice, Mistyped and Rate jump, with the pay that's left once they're put right, add up to what it was paid, to the cent.
 - Given two rates, the test for a change of more than a quarter is exact.
 - Given the pairs of a long week, their shares come to just the hours over the limit, and none is more than its pair's hours.
@@ -188,6 +189,6 @@ The limits in package.stet are checked at run time. They let the program read th
 
 ## The code
 
-In src/, `pay_file` reads a run, `pairing` pairs the lines, `ties` finds who is on the books by their pay for other weeks, `side` and `blend` find a week's rate, `ledger` sets lines against their exact reversals, `moves` matches the hours that moved, `pricing` prices hours, `bridge` divides each pair's change, and `drill` adds those up. `findings` finds the pay that looks wrong, with `repeats` and `long_weeks`, `stakes` adds it up for a level, and `ticks` says what a tick holds for. `browser` holds where the user is, the four views and `chart` draw it, `fitting` shortens names, `contacts` finds each worker's name and number, `report` puts a level into plain text, and only `main`, `bookmarks` and `report_file` touch files.
+In src/, `pay_file` reads a run, `pairing` pairs the lines, `ties` finds who is on the books by their pay for other weeks, `side` and `blend` find a week's rate, `ledger` sets lines against their exact reversals, `moves` matches the hours that moved, `pricing` prices hours, `bridge` divides each pair's change, and `drill` adds those up. `findings` finds the pay that looks wrong, with `repeats`, `slips` and `long_weeks`, `stakes` adds it up for a level, and `ticks` says what a tick holds for. `browser` holds where the user is, the four views and `chart` draw it, `fitting` shortens names, `contacts` finds each worker's name and number, `report` puts a level into plain text, and only `main`, `bookmarks` and `report_file` touch files.
 
 `work` and `matching` state the rules for Hours, `harms` says what must never happen, and `sums` has lemmas for them. None of those runs. The plain models are model.tests and findings_model.tests, and the drawn walks are screen.tests and findings_screen.tests.

@@ -2,9 +2,9 @@
 import ./blend { Blend }
 import ./long_weeks { Excess, Limit, Stint }
 import ./pairing { Pair, RateTooHigh }
-import ./pay { Hours, Money }
+import ./pay { Hours, Line, Money }
 import ./repeats { Copies, Repeats }
-import ./side { Side }
+import ./slips
 
 // Each is worked out as if those above it had been put right.
 pub table Reason | title: Str {
@@ -68,12 +68,14 @@ pub fn find(pairs: [Pair], max_hours: Limit) -> List<Finding> {
 // Returns the findings for the first three reasons, and the work that's left once they're put
 // right.
 fn in_pair(at: Size, pair: Pair) -> (List<Finding>, Stint) {
-  // Each cent that was paid is at stake once, or else is left. What's left is what's due for the
-  // lines that are kept, with their hours taken from this week's rate to the stint's.
+  // Each cent that was paid is at stake once, or else is left. What's left is the lines that are
+  // kept, less what their slips overpaid, with their hours taken from this week's rate to the
+  // stint's.
   claim if succeeds {
     (own, stint) = result
     kept = repeats.find(pair.last, pair.this).kept
-    left = cents_due(kept) - priced(kept.hours, kept.rate()) + priced(kept.hours, stint.rate)
+    due = kept.total().units - overpaid_in(slips.find(pair.last, kept))
+    left = due - priced(kept.hours, kept.rate()) + priced(kept.hours, stint.rate)
     own.sum(finding => finding.amount.units) + left == pair.this.total().units
       and stint.hours == kept.hours
   }
@@ -87,7 +89,7 @@ fn in_pair(at: Size, pair: Pair) -> (List<Finding>, Stint) {
     found.push(Finding { pair: at, amount, evidence: :paid_twice(repeated) })
   }
 
-  if mistyped(at, kept) is some(finding) { found.push(finding) }
+  if mistyped(at, slips.find(pair.last, kept)) is some(finding) { found.push(finding) }
 
   var stint = Stint { pair: at, hours: kept.hours, rate: kept.rate() }
   if pair.last.hours > 0 and kept.hours > 0 {
@@ -101,29 +103,25 @@ fn in_pair(at: Size, pair: Pair) -> (List<Finding>, Stint) {
   (found, stint)
 }
 
-spec fn cents_due(side: Side) -> Int {
-  side.lines.sum(line => pay.cents_due(line.hours.units, line.rate, line.amount.units))
+spec fn overpaid_in(lines: [Frozen<Line>]) -> Int {
+  lines.sum(
+    line => line.amount.units - pay.cents_due(line.hours.units, line.rate, line.amount.units)
+  )
 }
 
-fn mistyped(at: Size, kept: Side) -> Finding? {
-  claim (result is none) == every line in kept.lines { not line.is_miscalculated() }
-  claim (result?.amount.units else 0) == kept.total().units - cents_due(kept)
+fn mistyped(at: Size, lines: [Frozen<Line>]) -> Finding? {
+  claim (result is none) == lines.is_empty()
+  claim (result?.amount.units else 0) == overpaid_in(lines)
 
-  var amount: Money = 0, numbers = List<Size>()
-  for done, line in kept.lines {
-    invariant amount.units
-      == kept.lines[..done].sum(each => each.amount.units) - kept.lines[..done].sum(
-        each => pay.cents_due(each.hours.units, each.rate, each.amount.units)
-      )
-    invariant amount == 0 or not numbers.is_empty()
+  if lines.is_empty() { return none }
+  var amount: Money = 0
+  for done, line in lines {
+    invariant amount.units == overpaid_in(lines[..done])
 
-    if line.is_miscalculated() {
-      amount += line.amount - line.due()
-      numbers.push(line.number)
-    }
+    amount += line.amount - line.due()
   }
 
-  if numbers.is_empty() { none } else { Finding { pair: at, amount, evidence: :mistyped(numbers) } }
+  Finding { pair: at, amount, evidence: :mistyped(lines.map(line => line.number)) }
 }
 
 spec fn priced(hours: Hours, rate: Blend) -> Int {

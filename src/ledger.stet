@@ -1,11 +1,40 @@
 // Sets some lines against their exact reversals, one for one.
 import ./pay { Line, Payment }
 
-pub type Ledger { copies: Map<Payment, Int> }
+pub type Ledger { pub readonly copies: Map<Payment, Int> }
+
+pub spec fn copies_in(lines: [Frozen<Line>], payment: Payment) -> Int {
+  lines.count(
+    line => line.day == payment.day
+      and line.hours == payment.hours
+      and line.rate == payment.rate
+      and line.amount == payment.amount
+  )
+}
+
+pub spec fn reversals_in(lines: [Frozen<Line>], payment: Payment) -> Int {
+  lines.count(
+    line => line.day == payment.day
+      and line.hours.units == -payment.hours.units
+      and line.rate == payment.rate
+      and line.amount.units == -payment.amount.units
+  )
+}
 
 pub fn Ledger.of(lines: [Frozen<Line>]) -> Ledger {
+  claim every payment: Payment {
+    (result.copies.get(payment) else 0) == copies_in(lines, payment)
+  }
+
   var copies = Map<Payment, Int>()
-  for line in lines { copies.increment(line.payment()) }
+  for at, line in lines {
+    invariant every payment: Payment {
+      (copies.get(payment) else 0) == copies_in(lines[..at], payment)
+    }
+
+    copies.increment(line.payment())
+  }
+
   Ledger { copies }
 }
 

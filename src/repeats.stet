@@ -1,5 +1,6 @@
 // Finds the lines of this run that pay for something again.
-import ./pay { Line, Payment }
+import ./ledger { copies_in, reversals_in }
+import ./pay { Payment }
 import ./side { Side }
 
 // The numbers of a pair's lines that make one payment, and how many reversals of it there are.
@@ -12,24 +13,6 @@ pub data Copies {
 
 // `kept` is this run without the copies that are at stake, and `repeated` is the evidence for them.
 pub data Repeats { kept: Side, repeated: List<Copies> }
-
-spec fn copies_in(lines: [Frozen<Line>], payment: Payment) -> Int {
-  lines.count(
-    line => line.day == payment.day
-      and line.hours == payment.hours
-      and line.rate == payment.rate
-      and line.amount == payment.amount
-  )
-}
-
-spec fn reversals_in(lines: [Frozen<Line>], payment: Payment) -> Int {
-  lines.count(
-    line => line.day == payment.day
-      and line.hours.units == -payment.hours.units
-      and line.rate == payment.rate
-      and line.amount.units == -payment.amount.units
-  )
-}
 
 // The copies that are left beyond the first, but no more than this run has.
 spec fn at_stake(in_last: Int, in_this: Int, reversals: Int) -> Int {

@@ -1,0 +1,54 @@
+// Finds the lines of this run that are mistyped.
+import ./ledger { Ledger, copies_in, reversals_in }
+import ./pay { Line, Payment }
+import ./side { Side }
+
+spec fn is_flagged(payment: Payment) -> Bool {
+  pay.cents_due(payment.hours.units, payment.rate, payment.amount.units) != payment.amount.units
+}
+
+// How many of this run's lines with this payment reverse one that the last run paid and didn't
+// itself reverse. They're set against this run's own lines first.
+spec fn taking_back(last: Side, this: Side, payment: Payment) -> Int {
+  unmatched = copies_in(this.lines, payment) - reversals_in(this.lines, payment)
+  unreversed = reversals_in(last.lines, payment) - copies_in(last.lines, payment)
+  max(min(unmatched, unreversed), 0)
+}
+
+// Returns the flagged lines, apart from those that take back a slip of the last run's.
+pub fn find(last: Side, this: Side) -> List<Frozen<Line>> {
+  claim every payment: Payment {
+    copies_in(result, payment)
+      == if is_flagged(payment) {
+        copies_in(this.lines, payment) - taking_back(last, this, payment)
+      } else {
+        0
+      }
+  }
+
+  if not this.lines.any(line => line.is_miscalculated()) { return [] }
+  (before, now) = (Ledger.of(last.lines), Ledger.of(this.lines))
+  var found = List<Frozen<Line>>(), seen = Map<Payment, Int>()
+  for at, line in this.lines {
+    invariant every payment: Payment {
+      (seen.get(payment) else 0) == copies_in(this.lines[..at], payment)
+    }
+
+    invariant every payment: Payment {
+      copies_in(found, payment)
+        == if is_flagged(payment) {
+          max(copies_in(this.lines[..at], payment) - taking_back(last, this, payment), 0)
+        } else {
+          0
+        }
+    }
+
+    paid = line.payment()
+    edit count = seen.get_or_insert(paid, 0)
+    count += 1
+    let_off = min(now.left(paid), before.left(paid.reversed()))
+    if line.is_miscalculated() and count > let_off { found.push(line) }
+  }
+
+  found
+}
