@@ -1,4 +1,6 @@
 // These tests run the real main on a simulated machine.
+import file_details
+import system
 import extra/tui
 import server/scenarios {
   CommandResult, HostProcess, becomes_true, main_host, read_file, run_command, start_command,
@@ -467,5 +469,64 @@ test "a report doesn't take the place of the bookmarks' folder" with scenarios {
     press(app, "w", "The report wasn't written: bookmarks is for a pay run or your bookmarks.")
     press(app, "4\r\r\rb", "★ Basic")
     press(app, "w", "it's a folder")
+  })
+}
+
+// Each link is written as "name -> target".
+fn make_links(links: [Text]) {
+  main_host().edit_disk(disk => with Fs, Disk, FileInfo, FileControl = edit disk {
+    for link in links {
+      (name, some(target)) = link.cut_text(" -> ") else panic("it has an arrow")
+      file_details.make_symlink(system.any_path(target), system.any_path(name)) catch e {
+        panic("{e}")
+      }
+    }
+  })
+}
+
+const in_use = "The report wasn't written: why.txt is for a pay run or your bookmarks."
+const with_marks = " --bookmarks marks.json"
+
+test "a report doesn't take the bookmarks' place through links, before there are any"
+    with scenarios {
+  (option, links, has_folder) = each(
+    ("", "why.txt -> {marks_file}", true),
+    ("", "why.txt -> {marks_file}", false),
+    ("", "why.txt -> bookmarks", false),
+    (with_marks, "marks.json -> why.txt", false),
+    (with_marks, "why.txt -> other, other -> marks.json", false),
+    (with_marks, "why.txt -> other, marks.json -> other", false),
+  )
+  scenarios.run(main, autostart: false, () => {
+    write_slips()
+    if has_folder { write_file("bookmarks/2026-12-27.json", "") }
+    make_links(links.split_text(", ").map(link => Text(link)))
+    files = main_host().edit_disk(disk => disk.files.keys())
+    app = start(option + with_report)
+    press(app, "w", in_use)
+    expect main_host().edit_disk(disk => disk.files.keys()) == files
+    press(app, "f b", "✓ ★ W2")
+    press(start(option + with_report), "f", "✓ ★ W2")
+  })
+}
+
+test "nor does it if the usual bookmarks file or its folder is the link" with scenarios {
+  (link, file) =
+    each(("bookmarks -> why.txt", "why.txt"), ("{marks_file} -> why.txt", "bookmarks/why.txt"))
+  scenarios.run(main, autostart: false, () => {
+    write_slips()
+    if file != "why.txt" { write_file("bookmarks/2026-12-27.json", "") }
+    make_links([link])
+    press(start(" --report {file}"), "w", "The report wasn't written: {file} is for a pay run")
+    wait_for(start(), "Findings: 2 open")
+  })
+}
+
+test "a report goes through a link to anywhere else" with scenarios {
+  scenarios.run(main, autostart: false, () => {
+    write_mixed()
+    make_links(["why.txt -> other", "other -> sent.txt", "marks.json -> mine.json"])
+    press(start(each("", with_marks) + with_report), "w", written)
+    expect squeezed(read_file("sent.txt") else "") == mixed_chart + mixed_finding + mixed_rows
   })
 }
