@@ -22,6 +22,7 @@
 16. Every figure in a report is the one that the screen gives for that level, to the cent.
 17. A report that's said to be written is all there, with nothing left of an earlier one.
 18. Adding a line and its exact reversal to a run never changes a pair's rate.
+19. A report never takes the place of my bookmarks or my pay files, whether or not there are bookmarks yet.
 
 ## Other rules
 - A line that states no rate and its exact reversal in the same run cancel, one for one. Every cause and rate is what it would be without them, so they don't make "a pair with a reversal" below. They're still shown, and still show that the worker is on the books.

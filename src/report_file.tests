@@ -50,6 +50,57 @@ test "the bookmarks file's place isn't taken before it's made" {
   expect held() is none
 }
 
+type Place = Int where 0 <= it <= 4
+type Holds = nothing | file | link(Place, is_relative: Bool)
+
+// The last place is in a folder, which `shortcut` leads to.
+const places: List<Text> = ["a", "b", "c", "d", "shortcut/e"]
+
+fn lay_out(held_at: [Holds]) {
+  io.make_folders("folder")
+  file_details.make_symlink("folder", "shortcut")
+  for at, holds in held_at {
+    name = system.any_path(places[at])
+    match holds {
+      :nothing => {}
+      :file => io.save(name, "kept")
+      :link(to, is_relative) => {
+        start = if not is_relative { "/here/" } else if at == 4 { "../" } else { "" }
+        file_details.make_symlink(system.any_path(start + places[to]), name)
+      }
+    }
+  }
+}
+
+// Returns what the file holds, or why it can't be read.
+fn look(path: Path) -> Text {
+  io.read_text(path) catch e { "{e.reason}" }
+}
+
+// Every place is a file, a link to another or nothing, and a call may fail.
+test "whatever the links, a report is refused just if a kept name would lead to it" (
+  held_at: [Holds; 5],
+  kept_at: Place,
+  report_at: Place,
+  good_calls: u8?,
+) {
+  lay_out(held_at)
+  (kept, path) = (system.any_path(places[kept_at]), system.any_path(places[report_at]))
+  (before, all_kept) = (look(kept), keeping(kept))
+  if good_calls is some(count) { Fs.failing_calls = [count % 40] }
+  outcome = save(path, "new", all_kept)
+  Fs.failing_calls = []
+  expect look(kept) == before
+
+  if outcome is :written {
+    expect look(path) == "new"
+  } else if good_calls is none and before != "{system.FsError.invalid}" {
+    // It's only refused if saving it regardless fails, or does harm.
+    io.save(path, "new") catch _ { return }
+    expect outcome is :in_use and look(kept) == "new"
+  }
+}
+
 test "a report only goes to a file, in a folder that's there" {
   io.make_folders("folder")
   expect save("missing/why.txt", "new", others()) is :not_written(io.Error { reason: :missing, .. })
