@@ -118,7 +118,7 @@ Harbor       +988.30   7,024.50   8,012.80   Rates
 Downtown     -662.80   6,354.80   5,692.00   Hours
 ```
 
-Every row is there, with its whole name, whatever the size of the window. At a pair's lines, the sentences above them take the rows' place. A notice says where the report was written, or why it wasn't, and then the file is as it was. A report won't replace either pay file or the bookmarks file.
+Every row is there, with its whole name, whatever the size of the window. At a pair's lines, the sentences above them take the rows' place. A notice says where the report was written, or why it wasn't, and then the file is as it was. A report won't take the place of either pay file or the bookmarks file, through any chain of links, even before there are bookmarks.
 
 ## What's proved
 
@@ -169,7 +169,7 @@ Once the findings have been found:
 
 - The bookmarks and ticks on the screen come only from a load or a successful save, except that a tick is withdrawn if unticking it fails. Adding one to those that were loaded, or removing one, leaves the others alone. That the file then really holds them all is only tested.
 - A report only counts as written if saving all of its text succeeded, or if just that text was then read back from the file. Saving it leaves the level, the cause and the selected row alone. The notice's words are only tested.
-- Before each report is saved, its file is checked against the two pay files and the bookmarks file. That the check is given those three files, and knows them under other names, is only tested. It misses a link to a bookmarks file that hasn't been made yet (see REVIEWS.md).
+- Before each report is saved, its file is checked against the two pay files and the bookmarks file. That the check is given those three files, and knows them under other names and through links, is only tested, on drawn sets of links. While there's no bookmarks file, it can't see two things: a name that differs only in case, on a disk that ignores case, and a link that sends `--bookmarks` into a missing folder with the report's name, where no bookmark could be saved anyway.
 
 ## What's only tested
 

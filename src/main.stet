@@ -143,6 +143,7 @@ fn write_report(options: Options, marks_path: Path, edit browser: Browser) {
     last: options.last.path(),
     this: options.this.path(),
     marks: marks_path,
+    marks_folder: if options.bookmarks is none { "bookmarks" } else { none },
   }
 
   browser.notice = report_file.save(file.path(), report.text(browser), kept).notice(file.text())

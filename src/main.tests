@@ -522,6 +522,26 @@ test "nor does it if the usual bookmarks file or its folder is the link" with sc
   })
 }
 
+test "a pay file that has been moved away keeps its place, and stops no other report"
+    with scenarios {
+  (file, removed, notice) =
+    each(("runs/this.csv", "runs/this.csv", "is for a pay run"), ("why.txt", "runs", written))
+  scenarios.run(main, autostart: false, () => {
+    write_runs()
+    write_file("runs/this.csv", this_week)
+    app = start_command("last.csv runs/this.csv --report {file}", has_terminal: true)
+    wait_for(app, "Agency")
+    main_host().edit_disk(disk => {
+      disk.files.retain((name, _) => not name.ends_with("runs/this.csv"))
+      disk.folders.retain((name, _) => not name.ends_with(removed))
+      expect disk.is_folder("runs") == (removed != "runs")
+    })
+
+    press(app, "w", notice)
+    expect read_file("runs/this.csv") is none
+  })
+}
+
 test "a report goes through a link to anywhere else" with scenarios {
   scenarios.run(main, autostart: false, () => {
     write_mixed()

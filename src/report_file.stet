@@ -1,11 +1,12 @@
 // Saves a report, and finds out what became of it.
+import file_details
 import io
 
 // `unsynced` is all there, but the disk failed before it was safe from a power cut.
 pub type Outcome = written | unsynced(io.Error) | in_use | not_written(io.Error) | unknown(io.Error)
 
-// The files that a report must never replace.
-pub data Kept { last: Path, this: Path, marks: Path }
+// The files that a report must never replace, and any folder that will be made for the bookmarks.
+pub data Kept { last: Path, this: Path, marks: Path, marks_folder: Path? = none }
 
 pub fn save(path: Path, report: Str, kept: Kept) -> Outcome {
   claim never uses files except [files.read, io.save]
@@ -15,10 +16,12 @@ pub fn save(path: Path, report: Str, kept: Kept) -> Outcome {
     target == path
       and contents == report.bytes
       and is_durable
-      and io.is_same_file(kept.last, path) returned false
-      and io.is_same_file(kept.this, path) returned false
-      and io.is_same_file(kept.marks, path) returned false
-      and io.is_within(kept.marks, path) returned false
+      and any destination(name) returned place {
+        name == path
+          and takes_place(place, kept.last) returned false
+          and takes_place(place, kept.this) returned false
+          and takes_place(place, kept.marks) returned false
+      }
   }
 
   // It's only said to be written if the save succeeded, or if all of it was read back.
@@ -47,12 +50,46 @@ pub fn save(path: Path, report: Str, kept: Kept) -> Outcome {
 }
 
 fn would_replace(path: Path, kept: Kept) -> Bool {
-  for other in [kept.last, kept.this, kept.marks] {
-    if io.is_same_file(other, path) { return true }
+  target = destination(path) catch e {
+    // Nothing can be saved through a link into a missing folder, so this only picks the reason.
+    if e.reason is :denied and file_details.link_target(path) == kept.marks.display() {
+      return true
+    }
+
+    fail e
   }
 
-  // The bookmarks file, and its folder, may not have been made yet.
-  io.is_within(kept.marks, path)
+  takes_place(target, kept.last)
+    or takes_place(target, kept.this)
+    or takes_place(target, kept.marks)
+    or (kept.marks_folder is some(folder) and takes_place(target, folder))
+}
+
+// Returns where a name leads, even if there's nothing there yet. `io.is_within` can't tell that.
+fn destination(path: Path) -> Path {
+  // A disk's failure is reported as `denied` too, so that's only believed the second time.
+  name = path.any_links()
+  file_details.resolve_link(name) catch io.Error { reason: :denied, .. } {
+    file_details.resolve_link(name)
+  }
+}
+
+// Whether a file at `target` would be `other`, or be where a folder above it has to go.
+fn takes_place(target: Path, other: Path) -> Bool {
+  claim if succeeds and not result {
+    (io.stat(other) returned some(_) and io.is_same_file(other, target) returned false)
+      or destination(other) failed _
+      or io.is_within(_, target) failed _
+      or any io.is_within(place, folder) returned false {
+        folder == target
+          and any destination(name) returned found { name == other and found == place }
+      }
+  }
+
+  if io.stat(other) is not none { return io.is_same_file(other, target) }
+
+  // A name that leads into a missing folder, or outside the limits, doesn't lead to `target`.
+  io.is_within(destination(other), target) catch io.Error { reason: :denied, .. } { false }
 }
 
 fn has_become(path: Path, before: io.Stat?, report: Str) -> Bool {

@@ -101,6 +101,19 @@ test "whatever the links, a report is refused just if a kept name would lead to 
   }
 }
 
+test "a failing disk doesn't hide where a chain of links leads" {
+  lay_out([:nothing, :link(0, true), :link(1, true), :link(0, true), :link(3, false)])
+  Fs.failing_calls = [each(0..100)]
+  expect save("shortcut/e", "new", Kept { ..others(), marks: "c" }) is :in_use | :not_written(_)
+  expect not Fs.files.has("a")
+}
+
+test "a link into a missing folder only stops a report that has to go through it" {
+  file_details.make_symlink("missing/marks.json", "link")
+  expect save("link", "new", others()) is :not_written(io.Error { reason: :denied, .. })
+  expect save("why.txt", "new", keeping("link")) is :written
+}
+
 test "a report only goes to a file, in a folder that's there" {
   io.make_folders("folder")
   expect save("missing/why.txt", "new", others()) is :not_written(io.Error { reason: :missing, .. })
