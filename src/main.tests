@@ -267,6 +267,31 @@ test "a tick that can't be saved isn't shown" with scenarios {
   })
 }
 
+test "a mark may have been saved if the disk fails once it's in the file, and otherwise wasn't"
+    with scenarios {
+  (key, noun, sign) = each((" ", "tick", "✓"), ("b", "bookmark", "★"))
+  is_in_file = each(true, false)
+  scenarios.run(main, autostart: false, () => {
+    write_slips()
+    write_file(marks_file, `{"bookmarks":[]}`)
+    app = start()
+
+    // A save syncs the new folder, the new file, and then the folder once the file is in place.
+    main_host().edit_disk(disk => {
+      disk.syncs_before_failure = if is_in_file { 2 } else { 1 }
+    })
+
+    press(app, "f{key}", "The {noun} ")
+    expect read_file(marks_file)?.lower_ascii().contains("w2") == is_in_file
+    wait_for(app, "The {noun} {if is_in_file { "may have been" } else { "wasn't" }} saved: ")
+    expect not screen(app).contains(sign)
+
+    next = start()
+    press(next, "f", "+5,400.00")
+    expect screen(next).contains(sign) == is_in_file
+  })
+}
+
 test "a tick is shown just if it's still in the file, wherever unticking fails" with scenarios {
   good_changes = each(0..8)
   scenarios.run(main, autostart: false, () => {
