@@ -23,6 +23,7 @@
 17. A report that's said to be written is all there, with nothing left of an earlier one.
 18. Adding a line and its exact reversal to a run never changes a pair's rate.
 19. A report never takes the place of my bookmarks or my pay files, whether or not there are bookmarks yet.
+20. A tick or a bookmark that's said not to be saved isn't in the file.
 
 ## Other rules
 - A line that states no rate and its exact reversal in the same run cancel, one for one. Every cause and rate is what it would be without them, so they don't make "a pair with a reversal" below. They're still shown, and still show that the worker is on the books.

@@ -292,6 +292,43 @@ test "a mark may have been saved if the disk fails once it's in the file, and ot
   })
 }
 
+// Sixty is enough to try every call of a save.
+const most_calls = 60
+
+test "what's shown or said of a new mark is true of the file, whichever calls fail" with scenarios {
+  set_time_limit(120s)
+  (key, sign, in_file) = each((" ", "✓", `"w2"`), ("b", "★", `"W2"`))
+
+  // Another window may have marked the other finding, or the same one.
+  (other_keys, other_sees) = each(("", ""), ("f\x1b[B b", "✓ ★ W1"), ("f b", "✓ ★ W2"))
+
+  // One call fails, or that and the next ones too.
+  (good_calls, failures) = (each(0..=most_calls), each(1, 20))
+  scenarios.run(main, autostart: false, () => {
+    write_slips()
+    app = start()
+    if other_keys != "" { press(start(), other_keys, other_sees) }
+
+    main_host().edit_disk(disk => {
+      disk.failing_calls = [good_calls] + List.filled(failures - 1, 0)
+    })
+
+    app.type_text("f{key}")
+    expect becomes_true(5s, () => screen(app).contains(" saved: ") or screen(app).contains(sign))
+    unused = main_host().edit_disk(disk => replace(edit disk.failing_calls, []).size)
+    expect good_calls < most_calls or unused == failures
+
+    is_there = (read_file(marks_file) else "").contains(in_file)
+    if screen(app).contains("wasn't saved") {
+      expect not is_there and not screen(app).contains(sign)
+    } else if screen(app).contains("may have been saved") {
+      expect (is_there or failures > 1) and not screen(app).contains(sign)
+    } else {
+      expect is_there
+    }
+  })
+}
+
 test "a tick is shown just if it's still in the file, wherever unticking fails" with scenarios {
   good_changes = each(0..8)
   scenarios.run(main, autostart: false, () => {
