@@ -50,6 +50,7 @@
 - An amount must be within a billion, and hours and rates within a million. A comparison is refused if a pair's hours come to over a billion at the rate that prices them, or if hours × rate over all the lines is too much to add up (ten quadrillion). So is one whose findings are too much to add up.
 - A cause lists every row in which it's at work, even if it nets to zero there, with the largest first.
 - A bookmark whose lines have gone from the files stays in the call list until it's removed. What another window adds or removes shows when this one next saves or starts.
+- If adding a tick or a bookmark fails, the file is read again. If it has the mark, or can't be read, the notice says that the mark may have been saved. The mark isn't shown until a later save or start finds it, and its key tries again. A file that isn't a bookmarks file has no marks.
 - If removing a bookmark fails, a notice says so, and the file is read again to see whether it has gone. If that fails too, the list stays as it was.
 - At 80 columns or more, a heading, a call or a finding that doesn't fit has its worker's name, client and branch shortened, the longest first. The id, the kind of pay, the phone number, the reason and the amount stay whole, except that an id, a kind or a number of over 20 characters is shortened as a name is. A narrower screen cuts the line at its end.
 - An exact reversal has the same day and rate as the line, and the opposite hours and amount. A blank rate matches only a blank one, and blank hours are 0.

@@ -41,7 +41,7 @@ Press `f` to find a mistyped amount, Enter to see its lines, `b` to bookmark it,
 | `w` | Write the level that's open to the file that `--report FILE` names |
 | `q` | Quit |
 
-Bookmarks and ticks are saved at once, in `bookmarks/WEEK.json` in the working folder, or in the file that `--bookmarks FILE` names.
+Bookmarks and ticks are saved at once, in `bookmarks/WEEK.json` in the working folder, or in the file that `--bookmarks FILE` names. If that fails, a notice says whether the mark wasn't saved or may have been.
 
 ## The pay files
 
@@ -180,7 +180,7 @@ Once the findings have been found:
 - That the findings are the ones described here, with no cent at stake twice over all four reasons. They're compared with a plain model on drawn runs, and so are the summary, the list and the sentences' amounts after each key of a drawn walk. The evidence in the sentences, and Esc's return to the list, are tested by examples.
 - The chart's bars and their colors, the sentence above a pair's lines with the hours and the rate that it gives for a move, and the lines that are shown from a move's other ends.
 - That at 80 columns or more, long names leave a call's id, number and change whole, a finding's id, kind, reason and amount, and the heading's id and kind.
-- That a saved bookmark or tick survives a kill, a failing disk and a second window, that a save changes no other in the file, that one isn't still shown after a failed removal has taken it from the file, that a file from before there were ticks opens, and that a pay file is refused as a bookmarks file.
+- That a saved bookmark or tick survives a kill, a failing disk and a second window, that a save changes no other in the file, that one isn't still shown after a failed removal has taken it from the file, that one that's said not to be saved isn't in the file, that a file from before there were ticks opens, and that a pay file is refused as a bookmarks file.
 - That a report has the screen's figures, rows and sentences. They're compared with the plain models or the screen after each key of the drawn walks. Whole names, the window's size, and that only `w` writes one are tested by examples.
 - That a report is all there or the file is as it was, as the notice says, wherever the disk fails, and that a power cut or a second window leaves a whole report.
 - Two runs of 100,000 lines each. Measured by hand, they open in under a second and take about 220 MB, or 350 MB if every worker has a name and has moved. With 300,000 findings, a tick takes about 20 ms. A report of 100,000 rows takes about 0.1 s.

@@ -55,7 +55,28 @@ pub fn save(path: Path, change: Change) -> Saved {
   saved
 }
 
+// Returns false only if the file certainly doesn't have the mark.
+pub fn may_have(path: Path, mark: Mark) -> Bool {
+  saved = load(path) catch e {
+    return match e {
+      Unreadable(_) => false
+      io.Error(failure) => failure.reason is not :is_folder | :not_folder
+    }
+  }
+
+  saved.has(mark)
+}
+
+fn Saved.has(self, mark: Mark) -> Bool {
+  match mark {
+    :bookmark(written) => @bookmarks.any(address => address.key() == written.key())
+    :tick(tick) => @ticks.has(tick)
+  }
+}
+
 pub fn Saved.apply(edit self, change: Change) {
+  claim @has(change.mark) == change.is_marked
+
   // No other bookmark or tick is lost, added or moved.
   claim if change.mark is :bookmark(written) {
     changed = written.key()

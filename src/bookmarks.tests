@@ -74,6 +74,19 @@ test "a file that holds something else is left alone" {
   expect Fs.files["marks.json"] == "pay_week,branch"
 }
 
+test "a file may have a mark if it does, however that's spelled, or if it can't be read" {
+  ann: Mark = :bookmark(Address { branch: "NORTH", client: "acme", worker: "ann", kind: "basic" })
+  expect not may_have("marks.json", ann)
+  _ = mark("Bo")
+  expect not may_have("marks.json", ann)
+  _ = mark("Ann")
+  expect may_have("marks.json", ann)
+  expect not may_have("marks.json/below.json", ann) and not may_have(".", ann)
+
+  Fs.denied = ["other.json"]
+  expect may_have("other.json", ann)
+}
+
 test "windows that save at the same time keep each other's bookmarks" {
   workers: List<Text> = ["Ann", "Bo", "Cy"]
   _ = tasks.map(workers, worker => mark(worker))

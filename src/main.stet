@@ -103,12 +103,13 @@ fn save_mark(path: Path, is_default_path: Bool, edit browser: Browser) {
     if is_default_path { io.make_folders("bookmarks") }
     show_saved(bookmarks.save(path, change), edit browser)
   } catch e {
+    // A save can fail after it has replaced the file. A new mark still isn't shown, since it may
+    // not survive a power cut.
     if change.is_marked {
-      browser.notice = "The {change.mark.noun()} wasn't saved: {e}"
+      outcome = if bookmarks.may_have(path, change.mark) { "may have been" } else { "wasn't" }
+      browser.notice = "The {change.mark.noun()} {outcome} saved: {e}"
     } else {
       browser.notice = "The {change.mark.noun()} may not have been removed: {e}"
-
-      // A save can fail after it has replaced the file.
       if change.mark is :tick(tick) { browser.withdraw_tick(tick) }
       show_saved(bookmarks.load(path) catch _ { return }, edit browser)
     }
