@@ -51,7 +51,7 @@ Each run is a comma-separated file in UTF-8, with a heading. The two files can b
 |-|-|
 | `pay_week` | The last day of the week that the run pays, such as 2027-01-03. It's the same on every line |
 | `branch`, `client`, `kind` | Where the work was, and the kind of pay, such as Basic or Overtime |
-| `worker` | An id that's the same in both runs |
+| `worker` | An id that's the same in both runs. Invisible characters count, so an id with a zero-width space is another worker's |
 | `work_week` | Blank, or a day in the week that the line pays for. A day outside the run's week makes it a correction |
 | `hours`, `rate` | These may be blank, as for a bonus |
 | `amount` | What's paid, such as 612.50, with no fraction of a cent |
@@ -87,6 +87,17 @@ A finding is a pair, a reason and the amount at stake in this run, which is nega
 Every level says how many of its findings are open, and their totals over and under. The list has the largest first, and the evidence is above each pair's lines.
 
 A finding that's ticked (✓) stays listed, but isn't open. When you load a corrected run, a tick holds only if its amount at stake is the same, and so are the days, hours, rates and amounts of its pair's lines in this run, in any order.
+
+### What isn't found
+
+"Findings: none" doesn't mean that the run is right. This wrong pay gets no finding:
+
+- **A rate that jumps on a move.** 40 × 15.00 at one client and then 40 × 150.00 at another shows under Rates, but the new pair has no old rate of its own.
+- **A week that's paid again under another day or client.** Paid twice only compares one pair's lines for the same day.
+- **A reversal that's keyed twice.** Paid twice only looks at positive amounts.
+- **Flat pay or back pay that's simply too large,** such as a bonus of 60,000.00, or 400 × 150.00 for an earlier week.
+
+One slip can also give two findings. A rate keyed as 150.00, with the right amount for 15.00, is both Mistyped and a Rate jump.
 
 NOTES.md has the finer rules, of both the causes and the findings.
 

@@ -236,6 +236,17 @@ test "a pair's repeats are one finding, with flat pay but not deductions" {
     == ["W1 Acme Paid twice +650.00"]
 }
 
+test "the wrong pay that README.md lists gets no finding, and one slip can give two" {
+  reversal = basic("-40,15,-600", last_week)
+  expect found([usual], ["North,Bolt,W1,Basic,,40,150,6000"]) == []
+  expect found([usual], [usual, basic("40,15,600", "2026-12-21")]) == []
+  expect found([usual], [usual, paid_right.replace("Acme", "Bolt")]) == []
+  expect found([usual], [usual, reversal, reversal, basic("40,16,640", last_week)]) == []
+  expect found([usual], [usual, basic(",,60000"), basic("400,150,60000", earlier_week)]) == []
+  expect found([usual], [basic("40,150,600")])
+    == ["W1 Acme Mistyped -5,400.00", "W1 Acme Rate jump +5,400.00"]
+}
+
 fn found_in(runs: Runs) -> List<Found> {
   pairs = pairing.pair_up(runs.last_run(), runs.this_run())
   find(pairs, Hours.units(runs.max_hours * 10_000)).map(finding => {

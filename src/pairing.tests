@@ -36,6 +36,11 @@ test "starters and leavers are those who are in just one run" {
     == ["north acme ann basic: leavers -600.00", "north acme bo basic: starters 150.00"]
 }
 
+test "an invisible character counts in an id" {
+  pairs = pair_up(samples.last_run([w1]), samples.this_run([w1.replace("W1", "W1\u{200b}")]))
+  expect pairs.map(pair => pair.standing) == [:leaver, :starter]
+}
+
 test "a worker who moves between clients isn't a starter or a leaver" {
   expect paired(["North,Acme,Ann,Basic,,40,15,600"], ["South,Bolt,Ann,Basic,,30,15,450"])
     == ["north acme ann basic: hours -600.00", "south bolt ann basic: hours 450.00"]
