@@ -150,7 +150,6 @@ pub proof fn a_reversed_line_leaves_the_rate_alone(
   }
 
   (shuffled, in_order) = (work_in(after.lines), work_in(before.lines + [line, reversal]))
-  prove is_permutation(shuffled, in_order)
   prove every what: Tally {
     tally(work.counted(shuffled), what) == tally(work.counted(in_order), what)
   } by {

@@ -74,7 +74,6 @@ proof fn one_rate_counts(all: [Pay], rate: LineRate) {
   require work.is_all_at(all, rate)
   claim tally(all, :hours) == 0 or tally(work.counted(all), :hours) == tally(all, :hours)
 
-  unfold work.standing(all)
   prove every each in all { each.rate == rate or work.is_cancelled(all, each) }
   prove every each in all { each.rate == rate or work.nets_to_nothing(all, each) } by {
     work.one_stands(all, each)
@@ -104,13 +103,8 @@ proof fn what_counts(all: [Pay], what: Tally) {
   claim tally(work.counted(all), what)
     == left_in(all, all, left_in(all, all, true, :hours) > 0, what)
 
-  unfold work.counted(all)
   prove tally(all.filter(each => work.net_hours(all, each) > 0), :hours)
     == left_in(all, all, true, :hours)
-  prove tally(all.filter(each => work.net_hours(all, each) > 0), what)
-    == left_in(all, all, true, what)
-  prove tally(all.filter(each => work.net_hours(all, each) < 0), what)
-    == left_in(all, all, false, what)
 }
 
 spec fn counts_or_cancels(all: [Pay], each: Pay, is_booked: Bool) -> Bool {
@@ -199,9 +193,6 @@ spec fn have_one_average(a: [Pay], b: [Pay]) -> Bool {
 proof fn one_blend(first: Blend, second: Blend, a: [Pay], b: [Pay]) {
   require first.is_of(a), second.is_of(b), have_one_average(a, b)
   claim first == second
-
-  prove first.rates.has_only(0) == second.rates.has_only(0)
-  prove first.rates.has_only(1) == second.rates.has_only(1)
 }
 
 proof fn order_is_ignored(a: [Pay], b: [Pay], what: Tally) {
@@ -213,6 +204,7 @@ proof fn order_is_ignored(a: [Pay], b: [Pay], what: Tally) {
   prove left_in(a, a, true, what) == left_in(b, b, true, what)
   prove left_in(a, a, false, what) == left_in(b, b, false, what)
 
+  // Both lists count the same side, booked or reversed.
   what_counts(a, what)
   what_counts(b, what)
 }
@@ -259,6 +251,8 @@ proof fn reversed_line_counts_for_nothing(all: [Pay], each: Pay, opposite: Pay) 
       and (what is not :lines_not_at(_) or (now == 0) == (was == 0))
   } by {
     two_more_left(all, each, opposite, is_booked, what)
+
+    // The two lines don't change which side counts.
     what_counts(all, what)
     what_counts(more, what)
   }

@@ -87,10 +87,11 @@ pub fn under_hours(last: Side, this: Side, moved_in: Lot) -> Money? {
       and moved_in.figure(:is_off_rate(rate)) == 0
   }
 
+  if rates is :steady(_) { return own }
+
+  // Hours only move into a pair that gained some, so it has a line that isn't cancelled.
   proof work.what_stands(work_in(last.lines))
   proof work.what_stands(work_in(this.lines))
-  prove rates is not :no_hours or this.hours == last.hours
-  if rates is :steady(_) { return own }
   prove every weeks: Weeks {
     every address: Address {
       if is_pair_of(weeks, address, last, this, moved_in) {

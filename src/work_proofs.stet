@@ -8,8 +8,6 @@ pub proof fn what_stands(work: [Pay]) {
   }
 
   if tally(standing(work), :lines) <= 0 {
-    unfold standing(work)
-    prove every each in work { is_cancelled(work, each) }
     prove every each in work { nets_to_nothing(work, each) } by { one_stands(work, each) }
     nothing_in_cancelled(work, work, :hours)
     nothing_in_cancelled(work, work, :cents)
@@ -32,10 +30,6 @@ pub proof fn one_stands(work: [Pay], each: Pay) {
   if each.rate is none and net != 0 {
     prove any other in work {
       each.is_copy_or_reversal(other) and are_opposed(other.hours, -net)
-    }
-
-    prove every other in work {
-      if each.is_copy_or_reversal(other) { net_hours(work, other) == net }
     }
   }
 }
@@ -66,9 +60,6 @@ pub proof fn nothing_in_cancelled(work: [Pay], left: [Pay], what: Tally) {
     }
 
     nothing_in_cancelled(work, rest, what)
-    prove every each in left {
-      if first.is_copy_or_reversal(each) { nets_to_nothing(work, each) }
-    }
 
     without_its_like(work, left, first, what)
     in_proportion(left, first, what)
