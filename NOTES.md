@@ -66,7 +66,7 @@
 - A tick is for one reason, in one week's run. A blank day and the run's `pay_week` are the same day to it.
 - A tick that no longer holds stays in the file, and holds again if the pay goes back to what was ticked. What another window ticks or unticks shows when this one next saves or starts.
 - If unticking fails, a notice says so, and the tick is only shown again if the file can be read and still has it.
-- Rule 19 holds under any name and through any chain of links, and covers the usual bookmarks folder and a pay file that has been moved away. Nor does a report go to a folder, a pipe or a device, and no folder is made for it. In each case `w` says why.
+- For rule 19, a name counts by where it leads, through any chain of links. The rule also covers the usual bookmarks folder and a pay file that has been moved away. Nor does a report go to a folder, a pipe or a device, and no folder is made for it. In each case `w` says why.
 - If the disk fails once the whole report has taken the file's place, the notice says that it was written but may not survive a power cut. If the file can't then be read to find out, it says that the report may not have been written.
 - `w` works at every level, even in a window that's too low for the chart.
 - A report has the heading's hours and the warning for runs that aren't seven days apart, but no bookmark stars. At a pair's lines, its sentences include each finding's, with ✓ if that's ticked.

@@ -112,6 +112,7 @@ spec fn overpaid_in(lines: [Frozen<Line>]) -> Int {
 fn mistyped(at: Size, lines: [Frozen<Line>]) -> Finding? {
   claim (result is none) == lines.is_empty()
   claim (result?.amount.units else 0) == overpaid_in(lines)
+  claim if result is some(finding) { finding.evidence is :mistyped(_) }
 
   if lines.is_empty() { return none }
   var amount: Money = 0

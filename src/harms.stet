@@ -255,8 +255,7 @@ spec fn is_typed_from(typed: [Frozen<Line>], right: [Frozen<Line>]) -> Bool {
 
 // A slip is an amount that should be hours × rate, and is more than a cent from it.
 spec fn is_copy_or_slip(typed: Line, right: Line) -> Bool {
-  is_slip = right.hours != 0
-    and right.rate is some(rate)
+  is_slip = right.rate is some(rate)
     and right.amount.units == pay.rounded(right.hours.units * rate.units, 1_000_000)
     and (typed.amount.units - right.amount.units).abs() > 1
   typed.address == right.address

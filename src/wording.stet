@@ -7,11 +7,11 @@ import ./drill { Level }
 import ./figures
 import ./findings { Evidence, Finding }
 import ./fitting { Piece }
+import ./ledger { Ledger }
 import ./moves { Move }
 import ./pairing { Pair, Sides }
 import ./pay { Address, Hours, Line, Money, Rate }
 import ./repeats { Copies }
-import ./ledger { Ledger }
 import ./side { Side }
 import ./stakes { Stakes }
 import ./ties { Tie }
