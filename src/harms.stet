@@ -13,7 +13,7 @@ import ./sums
 import ./ties
 import ./work { Pay, Tally, own_week, tally, work_in }
 
-// Rule 4 in NOTES.md. The second two runs have the same lines for their own weeks, and show the
+// Rule 3 in NOTES.md. The second two runs have the same lines for their own weeks, and show the
 // same people on the books, but may have any other pay for other weeks.
 pub proof fn other_weeks_change_no_other_cause(
   last: Run,
@@ -53,7 +53,7 @@ spec fn has_same_people(last: Run, this: Run, last_2: Run, this_2: Run) -> Bool 
   }
 }
 
-// Rule 5, from the files' lines. It leaves out a pair that hours moved into from another rate.
+// Rule 4, from the files' lines. It leaves out a pair that hours moved into from another rate.
 pub proof fn only_what_changed_is_blamed(last: Run, this: Run, address: Address, rate: LineRate) {
   spec before = work.at(work_in(last.lines), address)
   spec after = work.at(work_in(this.lines), address)
@@ -95,7 +95,7 @@ spec fn beyond_work(run: Run, address: Address) -> Int {
     - tally(work.at(work_in(run.lines), address), :cents)
 }
 
-// Rule 10. Hours that all state one rate are left out, since they keep payroll's own rounding.
+// Rule 6. Hours that all state one rate are left out, since they keep payroll's own rounding.
 pub proof fn hours_goes_the_way_of_the_hours(last: Run, this: Run, address: Address) {
   spec before = work.at(work_in(last.lines), address)
   spec after = work.at(work_in(this.lines), address)
@@ -122,7 +122,7 @@ spec fn has_negative_rate(all: [Pay]) -> Bool {
   work.has_negative_rate(all) or (is_plain and work.are_opposed(hours, tally(all, :cents)))
 }
 
-// Part of rule 11. Whatever is reversed, the rate of a week's work is within those that it states.
+// Part of rule 7. Whatever is reversed, the rate of a week's work is within those that it states.
 pub proof fn a_rate_is_within_those_stated(week: [Pay], lowest: Int, highest: Int) {
   require every each in week { each.rate is some(rate) and lowest <= rate.units <= highest }
 
@@ -135,7 +135,7 @@ pub proof fn a_rate_is_within_those_stated(week: [Pay], lowest: Int, highest: In
   one_way_is_within(week, -1, lowest, highest)
 }
 
-// Rule 18. The two lines may be anywhere among the others.
+// Rule 9. The two lines may be anywhere among the others.
 pub proof fn a_reversed_line_leaves_the_rate_alone(
   before: Side,
   after: Side,
@@ -174,7 +174,7 @@ pub proof fn a_reversed_line_leaves_the_rate_alone(
   }
 }
 
-// Rule 12, to within two cents a pair.
+// Rule 8, to within two cents a pair.
 pub proof fn the_same_hours_cost_the_same(last: Run, this: Run, job: Job) {
   spec weeks = weeks_of(last.lines, this.lines)
   spec pairs = weeks.addresses().filter(address => address.placement().job == job)
@@ -205,7 +205,7 @@ pub proof fn the_same_hours_cost_the_same(last: Run, this: Run, job: Job) {
   }
 }
 
-// A move at one stated rate keeps payroll's own rounding, and one at a negative rate keeps rule 10.
+// A move at one stated rate keeps payroll's own rounding, and one at a negative rate keeps rule 6.
 spec fn is_left_out(weeks: Weeks, address: Address) -> Bool {
   weeks.moves_at_one_rate(address) or weeks.moved_in(address, :cents) < 0
 }
@@ -218,7 +218,7 @@ spec fn hours_in(week: [Pay], job: Job) -> Int {
   })
 }
 
-// Rule 6. `typed_last` and `typed_this` are the same runs with any number of amounts mistyped.
+// Rule 5. `typed_last` and `typed_this` are the same runs with any number of amounts mistyped.
 pub proof fn mistyped_amounts_leave_hours_alone(
   last: Run,
   this: Run,

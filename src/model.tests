@@ -97,7 +97,7 @@ fn Runs.under_hours(self, address: [Text]) -> Int {
   with_move = nearest((price(near, within) + price(far, across)) * moved, within + across)
     + nearest(own.cents * (own.hours - moved), own.hours)
 
-  // This is rule 10.
+  // This is rule 6.
   if quarters(last) == 0 or is_negative(last) or is_negative(this) {
     with_move
   } else {

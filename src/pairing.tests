@@ -328,7 +328,7 @@ test "hours from a negative rate take no pay from a pair that has an old rate of
   expect paired([acme, bolt], ["North,Bolt,W1,Basic,,40,20,800"])
     == ["north acme w1 basic: hours 360.00", "north bolt w1 basic: rates 480.00"]
 
-  // Wherever rule 10 allows it, the move is priced as usual.
+  // Wherever rule 6 allows it, the move is priced as usual.
   expect paired([acme, bolt], ["North,Bolt,W1,Basic,,60,20,1200"])[1]
     == "north bolt w1 basic: hours 40.00, rates 840.00"
   expect paired([acme, bolt], ["North,Bolt,W1,Basic,,40,-1,-40"])[1]

@@ -65,7 +65,7 @@ fn with_same_hours(last: [Entry], this: [Entry], edit rng: random.Rng) -> List<E
 
 fn quarters(entries: [Entry]) -> Int { entries.sum(entry => Int(entry.quarter_hours)) }
 
-// Returns what hours from a negative rate would have taken away, if rule 10 stopped them.
+// Returns what hours from a negative rate would have taken away, if rule 6 stopped them.
 fn stopped_cents(pair: Pair) -> Int {
   some(:inward(lot)) = pair.move?.flow else return 0
   if lot.pay < 0 and pair.last.hours != 0 and pair.bridge.hours == 0 { lot.pay.units } else { 0 }

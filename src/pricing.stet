@@ -105,7 +105,7 @@ pub fn under_hours(last: Side, this: Side, moved_in: Lot) -> Money? {
   gain = this.hours - last.hours
   with_move = moved_in.pay + (try pay.pro_rata(own, gain - moved_in.hours(), gain))
 
-  // Hours can move in from a negative rate, and rule 10 in NOTES.md outranks the rule for moves.
+  // Hours can move in from a negative rate, and rule 6 in NOTES.md outranks the rule for moves.
   breaks_rule = with_move < 0
     and last.hours != 0
     and not last.has_negative_rate()
