@@ -6,6 +6,7 @@ import extra/tui { Frame }
 import ./browser { Browser }
 import ./figures
 import ./findings_model { Found, reason_titles }
+import ./keys { down, enter, left }
 import ./pay { Hours, Money }
 import ./report
 import ./session { render, squeezed }
@@ -25,16 +26,16 @@ fn Walk.listed(self) -> List<Found> {
   @found.filter(each => each.address[..@spot.trail.size] == @spot.trail)
 }
 
-const keys: List<Text> = ["\r", "\r", "\x1b[D", "\x1b[D", "\x1b[B", "\x1b[B", " ", " ", "b", "f"]
+const drawn_keys: List<Text> = [enter, enter, left, left, down, down, " ", " ", "b", "f"]
 
 // screen.tests checks which row is highlighted at a level, so this just reads it.
 fn Walk.press(edit self, key: Str, highlighted: Str) {
   row = @spot.row else return @press_in_level(key, highlighted)
-  if key == "f" or key == "\x1b[D" { @spot.row = none }
+  if key == "f" or key == left { @spot.row = none }
   finding = @listed().get(row) else return
   match key {
-    "\r" => @ways_back.push(replace(edit @spot, Spot { trail: finding.address, row: none }))
-    "\x1b[B" => @spot.row = min(row + 1, @listed().size - 1)
+    keys.enter => @ways_back.push(replace(edit @spot, Spot { trail: finding.address, row: none }))
+    keys.down => @spot.row = min(row + 1, @listed().size - 1)
     " " => toggle(edit @ticked, finding)
     "b" => toggle(edit @marked, finding.address)
     else => {}
@@ -46,8 +47,8 @@ fn Walk.press_in_level(edit self, key: Str, highlighted: Str) {
   below = if name is some(part) { @spot.trail + [part] } else { @spot.trail }
   match key {
     "f" => @spot.row = 0
-    "\r" => @spot.trail = below
-    "\x1b[D" => if @ways_back.pop() is some(spot) { @spot = spot } else { _ = @spot.trail.pop() }
+    keys.enter => @spot.trail = below
+    keys.left => if @ways_back.pop() is some(spot) { @spot = spot } else { _ = @spot.trail.pop() }
     "b" if below.size == 4 => toggle(edit @marked, below)
     else => {}
   }
@@ -117,7 +118,7 @@ test "each level's count, totals, list and sentences are those of its findings" 
   var walk = Walk { found: runs.findings() }, session = ui.Session.new((80, 100))
   var frame = render(edit session, edit browser)
   for _ in 0..60 {
-    key = keys[rng.below(keys.size)]
+    key = drawn_keys[rng.below(drawn_keys.size)]
     session.send_keys(key)
     walk.press(key, ui.highlighted_text(frame))
     frame = render(edit session, edit browser)

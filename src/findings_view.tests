@@ -1,8 +1,7 @@
 import extra/tui { Frame }
+import ./keys { down, enter, escape, left, to_kinds, to_lines, up }
 import ./samples { last_week }
 import ./session { render, squeezed }
-
-const down = "\x1b[B"
 
 const usual = "North,Acme,W1,Basic,,40,15,600"
 
@@ -28,7 +27,7 @@ test "every level says what's at stake within it, and the causes are as they wer
   screen = screen_after("")
   expect screen.contains("\nFindings: 2 open, 5,400.00 over and 540.00 under\n")
   expect screen.contains("Starters +6,000.00") and screen.contains("Rates -540.00")
-  opened = "\r".repeat(each(1..=4))
+  opened = enter.repeat(each(1..=4))
   expect screen_after(opened).contains("\nFindings: 1 open, 5,400.00 over and nothing under\n")
   expect screen_after("{down}{opened}1")
     .contains("\nFindings: 1 open, nothing over and 540.00 under\n")
@@ -50,8 +49,6 @@ test "the findings are summed up on a screen that's too low for the chart" {
 fn prose_after(keys: Str, browser: Browser) -> Text {
   squeezed(frame_after(keys, browser, (80, 50)).text()).replace("\n", " ")
 }
-
-const to_lines = "\r\r\r\r"
 
 test "the sentence names the lines that repeat" {
   again = "North,Acme,W1,Basic,{last_week},40,15,600"
@@ -80,7 +77,7 @@ fn four_reasons() -> Browser {
 }
 
 test "the sentence gives every finding, from a call as well as from the rows" {
-  screen = screen_after(each(to_lines, "\r\r\rbc\r"), four_reasons())
+  screen = screen_after(each(to_lines, "{to_kinds}bc\r"), four_reasons())
   expect screen.contains("Findings: 4 open, 6,600.00 over and nothing under")
   for sentence in [
     "Paid twice +3,750.00: lines 2 and 3 of this run are the same.",
@@ -91,8 +88,6 @@ test "the sentence gives every finding, from a call as well as from the rows" {
     expect screen.contains(sentence)
   }
 }
-
-const escape = "\x1b"
 
 // Returns what's between the summary and the footer.
 fn list_after(keys: Str, browser: Browser = two_slips()) -> List<Text> {
@@ -127,7 +122,7 @@ fn forty_slips() -> Browser {
 test "Enter opens a finding's lines, and Esc returns to the same place in the list" {
   browser = forty_slips()
   level = "1{down}"
-  listing = "{level}f{down.repeat(each(0, 3, 20, 39))}{"\x1b[A".repeat(each(0, 4))}"
+  listing = "{level}f{down.repeat(each(0, 3, 20, 39))}{up.repeat(each(0, 4))}"
   list = frame_after(listing, browser)
   expect screen_after("{listing}\r", browser).contains("of this run didn't pay hours × rate")
 
@@ -136,13 +131,13 @@ test "Enter opens a finding's lines, and Esc returns to the same place in the li
   expect back.text() == list.text() and ui.highlighted_text(back) == ui.highlighted_text(list)
   expect frame_after("{listing}c{escape}", browser).text() == list.text()
 
-  left = frame_after("{listing}\r{escape}{escape}", browser)
-  expect left.text() == frame_after(level, browser).text()
-  expect ui.highlighted_text(left) == ui.highlighted_text(frame_after(level, browser))
+  behind = frame_after("{listing}\r{escape}{escape}", browser)
+  expect behind.text() == frame_after(level, browser).text()
+  expect ui.highlighted_text(behind) == ui.highlighted_text(frame_after(level, browser))
 }
 
 test "Esc from a call's lines goes up a level, however the calls were reached" {
-  expect screen_after("fb{each("", "\r")}c\r{escape}").contains("Change by kind of pay")
+  expect screen_after("fb{each("", enter)}c\r{escape}").contains("Change by kind of pay")
 }
 
 test "the finding that was opened is in view again, though the screen has shrunk" {
@@ -150,7 +145,7 @@ test "the finding that was opened is in view again, though the screen has shrunk
   session.send_keys("f{down.repeat(20)}\r")
   _ = render(edit session, edit browser)
   session.resize((80, 24))
-  session.send_keys("\x1b[D")
+  session.send_keys(left)
   expect ui.highlighted_text(render(edit session, edit browser)).contains("W19 ")
 }
 

@@ -4,6 +4,7 @@ import unicode
 import extra/term_ui as ui
 import ./browser { Browser }
 import ./figures
+import ./keys { left }
 import ./pay { Amount }
 import ./pay_file
 import ./samples
@@ -65,7 +66,7 @@ test "however long the names are, what's needed is whole, and what fits is untou
     " ★ Agency › {branch} › {client} › {name} ({id}) › {kind}",
     columns,
   )
-  expect lines_after("c\r\x1b[D", browser, columns)[1].contains("({id})")
+  expect lines_after("c\r{left}", browser, columns)[1].contains("({id})")
 
   calls = lines_after("c", browser, columns)
   amount = figures.signed(change)

@@ -6,6 +6,7 @@ import server/scenarios {
   CommandResult, HostProcess, becomes_true, main_host, read_file, run_command, start_command,
   write_file,
 }
+import ./keys { backspace, control_c, down, enter, escape, to_kinds, to_lines }
 import ./samples
 import ./session { squeezed }
 
@@ -58,7 +59,7 @@ test "Ctrl-C isn't a success" with scenarios {
     write_runs()
     app = start_command("last.csv this.csv", has_terminal: true)
     wait_for(app, "1,100.00")
-    app.type_text("\x03")
+    app.type_text(control_c)
     expect app.wait_for_exit(1s) == 130
   })
 }
@@ -116,14 +117,14 @@ test "a bookmark that's shown survives a kill, and the pay files are untouched" 
   scenarios.run(main, autostart: false, () => {
     write_runs()
     first = start(option)
-    press(first, "4\r\r\rb", "★ Basic")
+    press(first, "4{to_kinds}b", "★ Basic")
     first.signal(:kill)
     expect read_file(file)
       == `{"bookmarks":[{"branch":"North","client":"Acme","worker":"W1","kind":"Basic"}]}`
 
     second = start(option)
     wait_for(second, "★ North")
-    press(second, "4\r\r\r\rb", "\n Agency › North › Acme › W1 › Basic")
+    press(second, "4{to_lines}b", "\n Agency › North › Acme › W1 › Basic")
     expect read_file(file) == `{"bookmarks":[]}`
     expect read_file("last.csv") == last_week and read_file("this.csv") == this_week
   })
@@ -133,8 +134,8 @@ test "two windows keep each other's bookmarks" with scenarios {
   scenarios.run(main, autostart: false, () => {
     write_runs()
     (first, second) = (start(), start())
-    first.type_text("3\r\r\rb")
-    second.type_text("4\r\r\rb")
+    first.type_text("3{to_kinds}b")
+    second.type_text("4{to_kinds}b")
     wait_for(first, "★ Basic")
     wait_for(second, "★ Basic")
     wait_for(start(), "★2 North")
@@ -146,7 +147,7 @@ test "a bookmark that can't be saved isn't shown" with scenarios {
     write_runs()
     app = start()
     write_file("bookmarks/2027-01-03.json", "damaged")
-    press(app, "\r\r\rb", "The bookmark wasn't saved: it isn't a bookmarks file")
+    press(app, "{to_kinds}b", "The bookmark wasn't saved: it isn't a bookmarks file")
     expect not screen(app).contains("★")
   })
 }
@@ -156,7 +157,7 @@ test "a bookmark isn't shown once a removal that failed has taken it from the fi
   scenarios.run(main, autostart: false, () => {
     write_runs()
     app = start()
-    press(app, "4\r\r\rb", "★ Basic")
+    press(app, "4{to_kinds}b", "★ Basic")
     main_host().edit_disk(disk => { disk.failing_changes = [good_changes] })
     app.type_text("b")
     expect becomes_true(
@@ -179,13 +180,13 @@ test "every call that's listed is in the file, wherever the disk fails" (toggles
     app = start()
     for toggle in toggles {
       main_host().edit_disk(disk => { disk.failing_changes = [toggle.good_changes] })
-      press(app, "{if toggle.is_first_worker { 4 } else { 3 }}\r\r\rbc", "to make")
+      press(app, "{if toggle.is_first_worker { 4 } else { 3 }}{to_kinds}bc", "to make")
       saved = read_file("bookmarks/2027-01-03.json") else ""
       for worker in ["W1", "W2"] {
         expect saved.contains(worker) or not screen(app).contains("★ {worker}")
       }
 
-      press(app, "\x7f".repeat(4), "by branch")
+      press(app, backspace.repeat(4), "by branch")
     }
   })
 }
@@ -211,7 +212,7 @@ test "a tick survives a kill and a new order, but not a change in the pay" with 
   scenarios.run(main, autostart: false, () => {
     write_slips()
     first = start()
-    press(first, "f \x1b[Bb", "★ W1")
+    press(first, "f {down}b", "★ W1")
     first.signal(:kill)
 
     write_this([w2_slip, w1_slip])
@@ -238,7 +239,7 @@ test "two windows keep each other's ticks, and an older file's bookmarks" with s
     )
     (first, second) = (start(), start())
     press(first, "f ", "✓   W2")
-    press(second, "f\x1b[B ", "✓ ★ W1")
+    press(second, "f{down} ", "✓ ★ W1")
 
     third = start()
     wait_for(third, "Findings: none open, 2 ticked")
@@ -300,7 +301,7 @@ test "what's shown or said of a new mark is true of the file, whichever calls fa
   (key, sign, in_file) = each((" ", "✓", `"w2"`), ("b", "★", `"W2"`))
 
   // Another window may have marked the other finding, or the same one.
-  (other_keys, other_sees) = each(("", ""), ("f\x1b[B b", "✓ ★ W1"), ("f b", "✓ ★ W2"))
+  (other_keys, other_sees) = each(("", ""), ("f{down} b", "✓ ★ W1"), ("f b", "✓ ★ W2"))
 
   // One call fails, or that and the next ones too.
   (good_calls, failures) = (each(0..=most_calls), each(1, 20))
@@ -401,7 +402,7 @@ test "w at a pair's lines writes its sentences, and leaves the lines on the scre
   scenarios.run(main, autostart: false, () => {
     write_mixed()
     app = start(with_report)
-    press(app, "\x1b[B\r\r\r\r", "Line 2:  44 h × 16.00")
+    press(app, "{down}{to_lines}", "Line 2:  44 h × 16.00")
     before = above_footer(app)
     press(app, "w", written)
     expect saved_report().contains("\nAgency › North › Acme › W1 › Basic\nUp 134.00")
@@ -425,7 +426,7 @@ test "w does nothing in the lists, and a report counts the ticks" with scenarios
     write_mixed()
     app = start(with_report)
     press(app, "cwcf w", "✓")
-    press(app, "\x1b", "Change by branch")
+    press(app, escape, "Change by branch")
     expect read_file("why.txt") is none
     press(app, "w", written)
     expect saved_report() == mixed_chart + "Findings: none open, 1 ticked\n\n" + mixed_rows
@@ -439,7 +440,7 @@ test "a report that can't be written says why, and the program goes on" with sce
     press(app, "w", "The report wasn't written: ")
     expect screen(app).contains("missing/why.txt")
       and screen(app).contains("no such file or folder")
-    press(app, "\r", "Agency › South")
+    press(app, enter, "Agency › South")
   })
 }
 
@@ -473,7 +474,7 @@ test "a report never replaces a pay file or the bookmarks" with scenarios {
     app = start(" --report {option}")
     refusal = "The report wasn't written: {option.cut(' ').0} is for a pay run"
     press(app, "w", refusal)
-    press(app, "4\r\r\rb", "★ Basic")
+    press(app, "4{to_kinds}b", "★ Basic")
     press(app, "w", refusal)
     expect read_file("last.csv") == last_week and read_file("this.csv") == this_week
     wait_for(start(" --report {option}"), "★ North")
@@ -500,13 +501,13 @@ test "a report has every row and whole names, whatever the window's size" with s
   scenarios.run(main, autostart: false, () => {
     long_name = "n".repeat(90)
     write_sixty(long_name)
-    to_last_row = "\r\r" + "\x1b[B".repeat(59)
+    to_last_row = "\r\r" + down.repeat(59)
     app = start(with_report)
     press(app, to_last_row, " W1 ")
     before = above_footer(app)
     press(app, "w", written)
     expect above_footer(app) == before
-    press(app, "\r", "Acme › W1\n")
+    press(app, enter, "Acme › W1\n")
 
     wanted = List.filled_by(60, at => {
       number = 60 - at
@@ -529,7 +530,7 @@ test "a report doesn't take the place of the bookmarks' folder" with scenarios {
     write_runs()
     app = start(" --report bookmarks")
     press(app, "w", "The report wasn't written: bookmarks is for a pay run or your bookmarks.")
-    press(app, "4\r\r\rb", "★ Basic")
+    press(app, "4{to_kinds}b", "★ Basic")
     press(app, "w", "it's a folder")
   })
 }

@@ -1,10 +1,9 @@
 import time
 import extra/term_ui as ui
+import ./keys { down, enter, to_lines }
 import ./pay
 import ./samples
 import ./session { render, squeezed }
-
-const down = "\x1b[B"
 
 fn browser_of(last: [Text], this: [Text]) -> Browser {
   Browser.new(samples.last_run(last), samples.this_run(this))
@@ -62,7 +61,7 @@ test "a cause with no rows says so" {
 }
 
 test "at a pair's lines, the sentences take the rows' place" {
-  expect report_after("{down}\r\r\r\r") == """
+  expect report_after("{down}{to_lines}") == """
     Weeks ending 2026-12-27 → 2027-01-03
     Agency › North › Acme › W1 › Basic
     Up 134.00 (22.3%)  Hours 40 → 44
@@ -84,7 +83,7 @@ test "at a pair's lines, the sentences take the rows' place" {
 }
 
 test "the sentences start with the findings', and say which are ticked" {
-  (keys, tick) = each(("\r\r\r\r", ""), ("f \r", "✓ "))
+  (keys, tick) = each((to_lines, ""), ("f \r", "✓ "))
   expect report_after(keys).contains(
     "together\n{tick}Mistyped +1,800.00: line 4 of this run didn't pay hours × rate.\nA starter"
   )
@@ -112,12 +111,12 @@ test "a long name is whole, and leaves the other rows narrow" {
   expect text(browser).ends_with(
     "\n{long}   +7.00       0.00       7.00   Rates\n漢字     -5.00       5.00       0.00   Rates\n"
   )
-  expect report_after("\r", browser).contains("\nAgency › {long}\n")
+  expect report_after(enter, browser).contains("\nAgency › {long}\n")
 }
 
 test "a name can't break a line or start a color" {
   row: List<Text> = ["\"Far\nNorth\x1b[31m\",Acme,W1,Basic,,,,5"]
   expect squeezed(report_after("", browser_of(row, row)))
     .ends_with("\nFar North [31m 0.00 5.00 5.00")
-  expect report_after("\r", browser_of(row, row)).contains("\nAgency › Far North [31m\n")
+  expect report_after(enter, browser_of(row, row)).contains("\nAgency › Far North [31m\n")
 }

@@ -6,6 +6,7 @@ import extra/tui { Frame }
 import ./browser { Browser }
 import ./drawn { Gap }
 import ./figures
+import ./keys { down, enter, left, up }
 import ./model { Runs, cause_titles }
 import ./pay { Address, Hours, Money }
 import ./report
@@ -15,10 +16,10 @@ type Key = open | back | down | up | choose(Int?) | tab | bookmark | calls
 
 fn Key.typed(self) -> Text {
   match self {
-    :open => "\r"
-    :back => "\x1b[D"
-    :down => "\x1b[B"
-    :up => "\x1b[A"
+    :open => enter
+    :back => left
+    :down => down
+    :up => up
     :choose(cause) => "{(cause else -1) + 1}"
     :tab => "\t"
     :bookmark => "b"

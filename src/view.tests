@@ -1,14 +1,10 @@
 import time
 import extra/tui { Frame }
+import ./keys { down, enter, left, shift_tab, to_kinds, to_lines, up }
 import ./samples { earlier_week, last_week, this_week }
 import ./pay
 import ./pay_file
 import ./session { render, squeezed }
-
-const up = "\x1b[A"
-const down = "\x1b[B"
-const left = "\x1b[D"
-const shift_tab = "\x1b[Z"
 
 const example_last_week: Str = embed "../examples/last-week.csv"
 const example_this_week: Str = embed "../examples/this-week.csv"
@@ -120,7 +116,7 @@ test "the drill ends at the original lines" {
 }
 
 test "a mover's two lines are shown together, from either end" {
-  expect screen_after("4\r\r\r\r").contains("""
+  expect screen_after("4{to_lines}").contains("""
     Moved here from other work, so not a starter. Hours 0 → 20, rate 15.00 →
     18.00. 20 hours moved in at 15.00.
     Last week, no line here in last.csv
@@ -130,9 +126,9 @@ test "a mover's two lines are shown together, from either end" {
 }
 
 test "a starter and a leaver have just one line" {
-  expect screen_after("1\r\r\r\r").contains("A starter")
-  expect screen_after("1\r\r\r\r").contains("Last week, no line here in last.csv\nThis week, in")
-  expect screen_after("2\r\r\r\r").contains("A leaver")
+  expect screen_after("1{to_lines}").contains("A starter")
+  expect screen_after("1{to_lines}").contains("Last week, no line here in last.csv\nThis week, in")
+  expect screen_after("2{to_lines}").contains("A leaver")
 }
 
 // Returns the screen on one line, so that it doesn't matter where a sentence wraps. It's tall
@@ -147,14 +143,14 @@ test "the lines say why someone with a late timesheet isn't a starter" {
   this = last + ["North,Acme,W2,Basic,{last_week},40,15,600", "North,Bolt,W2,Basic,,30,16,480"]
   why = "Not a starter, since the files show pay for 2026-12-27 at North › Acme › Basic."
   expect prose_after("", last, this).contains("Hours 40 → 70")
-  expect prose_after("3\r\r\r\r", last, this).contains("{why} Hours 0 → 30. Last week")
-  expect prose_after("5\r\r\r\r", last, this).contains("{why} Pay for other weeks 0.00 → 600.00.")
+  expect prose_after("3{to_lines}", last, this).contains("{why} Hours 0 → 30. Last week")
+  expect prose_after("5{to_lines}", last, this).contains("{why} Pay for other weeks 0.00 → 600.00.")
 }
 
 test "the lines say why someone who was paid in advance isn't a leaver" {
   this: List<Text> = ["North,Acme,W1,Basic,,40,15,600"]
   last = this + ["North,Acme,W2,Basic,,40,15,600", "North,Acme,W2,Holiday,{this_week},40,15,600"]
-  expect prose_after("3\r\r\r\r", last, this).contains(
+  expect prose_after("3{to_lines}", last, this).contains(
     "Not a leaver, since the files show pay for 2027-01-03 at North › Acme › Holiday. Hours 40 → 0."
   )
 }
@@ -162,7 +158,7 @@ test "the lines say why someone who was paid in advance isn't a leaver" {
 test "someone who has only back pay isn't called a starter or a leaver" {
   last: List<Text> = ["North,Acme,W1,Basic,,40,15,600"]
   this = last + ["North,Acme,W2,Basic,{last_week},2,15,30"]
-  screen = prose_after("5\r\r\r\r", last, this)
+  screen = prose_after("5{to_lines}", last, this)
   expect screen.contains("Pay for other weeks 0.00 → 30.00.")
   expect not screen.contains("starter") and not screen.contains("leaver")
 }
@@ -172,7 +168,7 @@ test "a line whose amount isn't its hours at its rate is pointed out" {
     samples.last_run(["N,Acme,Ann,Basic,,40,15,600"]),
     samples.this_run(["N,Acme,Ann,Basic,,40,15,6000", "N,Acme,Ann,Basic,2027-01-10,,,50"]),
   )
-  screen = squeezed(frame_after("\r\r\r\r", browser).text())
+  screen = squeezed(frame_after(to_lines, browser).text())
   expect screen.contains("rate 15.00 → 15.00")
   expect screen.contains("40 h × 15.00 ≠ 6,000.00 hours × rate is 600.00")
   expect screen.contains("Line 3: 50.00 advance for 2027-01-10")
@@ -180,7 +176,7 @@ test "a line whose amount isn't its hours at its rate is pointed out" {
 
 test "so is pay for no hours at a stated rate, unless it's a flat fee" {
   screen = prose_after(
-    "\r\r\r\r",
+    to_lines,
     ["N,Acme,W1,Basic,,40,15,600"],
     ["N,Acme,W1,Basic,,0,15,600", "N,Acme,W1,Basic,,,75,75"],
   )
@@ -192,7 +188,7 @@ test "so is pay for no hours at a stated rate, unless it's a flat fee" {
 
 test "the sentence gives a flagged line's stated rate, and how far over or under it was" {
   (right, over) = ("N,Acme,W1,Basic,,40,15,600", "N,Acme,W1,Basic,,40,15,6000")
-  rates = "4\r\r\r\r"
+  rates = "4{to_lines}"
   expect prose_after(rates, [over], ["N,Acme,W1,Basic,,20,15,300"]).contains(
     "Hours 40 → 20, rate 15.00 → 15.00. Last week's pay at 15.00 was 5,400.00 over. Last week,"
   )
@@ -200,14 +196,14 @@ test "the sentence gives a flagged line's stated rate, and how far over or under
     .contains("Hours 0 → 4. This week's pay at 22.50 was 810.00 over. Last week,")
   expect prose_after(rates, [right], ["N,Acme,W1,Basic,,20,15,30", "N,Acme,W1,Basic,,20,17,350"])
     .contains("This week's pay at 15.00 was 270.00 under. This week's pay at 17.00 was 10.00 over.")
-  expect prose_after("\r\r\r\r", [right], [over, "N,Acme,W1,Basic,,-40,15,-6000", right])
+  expect prose_after(to_lines, [right], [over, "N,Acme,W1,Basic,,-40,15,-6000", right])
     .contains("rate 15.00 → 15.00. This week's pay at 15.00 had slips that cancel out.")
 }
 
 test "both ends of a move tell of a mistyped amount" {
   last: List<Text> = ["N,Acme,W1,Basic,,40,15,6000"]
   this: List<Text> = ["N,Bolt,W1,Basic,,40,16,640"]
-  expect prose_after("\r\r\r\r", last, this)
+  expect prose_after(to_lines, last, this)
     .contains("Hours 40 → 0. 40 hours moved out. Last week's pay at 15.00 was 5,400.00 over.")
   expect prose_after("\r{down}\r\r\r", last, this).contains(
     "rate 15.00 → 16.00. 40 hours moved in at 15.00. "
@@ -217,9 +213,9 @@ test "both ends of a move tell of a mistyped amount" {
 
 test "the sentence tells of pay for hours that cancel out" {
   repriced: List<Text> = ["N,Acme,W1,Basic,,-40,15,-600", "N,Acme,W1,Basic,,40,20,800"]
-  expect prose_after("4\r\r\r\r", repriced, ["N,Acme,W1,Basic,,5,20,100"])
+  expect prose_after("4{to_lines}", repriced, ["N,Acme,W1,Basic,,5,20,100"])
     .contains("Hours 0 → 5. Pay for hours that cancel out 200.00 → 0.00. Last week,")
-  expect prose_after("4\r\r\r\r", ["N,Acme,W1,Basic,,,,0"], repriced)
+  expect prose_after("4{to_lines}", ["N,Acme,W1,Basic,,,,0"], repriced)
     .contains("Pay for hours that cancel out 0.00 → 200.00. Last week,")
 }
 
@@ -233,8 +229,8 @@ test "each end of a move shows all of the other end's lines" {
 test "many lines scroll" {
   daily = List.filled(20, Text("N,Acme,Ann,Basic,,1,15,15"))
   browser = Browser.new(samples.last_run(daily), samples.this_run(daily))
-  expect not frame_after("\r\r\r\r", browser).text().contains("Line 21")
-  expect frame_after("\r\r\r\r{down.repeat(99)}{up}", browser).text().contains("Line 21")
+  expect not frame_after(to_lines, browser).text().contains("Line 21")
+  expect frame_after("{to_lines}{down.repeat(99)}{up}", browser).text().contains("Line 21")
 }
 
 test "b above a worker's kinds of pay explains itself, until the next key" {
@@ -243,7 +239,7 @@ test "b above a worker's kinds of pay explains itself, until the next key" {
 }
 
 // Bookmarks Bo's move to Bolt, and then Ed, and returns to the agency.
-const mark_two = "4\r\r\rb{left}{left}{left}1\r\r\r\rb{left}{left}{left}{left}"
+const mark_two = "4{to_kinds}b{left}{left}{left}1{to_lines}b{left}{left}{left}{left}"
 
 test "c lists the calls to make, and Enter goes to one's lines" {
   expect screen_after("c").contains("0 calls to make")
@@ -277,7 +273,8 @@ test "a call has the worker's name and phone number, if the file does" {
   heading = "pay_week,branch,client,worker,name,phone,kind,work_week,hours,rate,amount\n"
   this = pay_file.parse("this.csv", heading + "2027-01-03,N,Acme,W1,Ann Lee,555-0101,Basic,,2,9,18")
   browser = Browser.new(samples.last_run(["N,Acme,W1,Basic,,1,9,9"]), this)
-  expect squeezed(frame_after("\r\r\rbc", browser).text()).contains("★ Ann Lee (W1) 555-0101 +9.00")
+  expect squeezed(frame_after("{to_kinds}bc", browser).text())
+    .contains("★ Ann Lee (W1) 555-0101 +9.00")
 }
 
 // Each row ends with a name and a phone number.
@@ -292,7 +289,7 @@ test "a line with no name or number doesn't hide those on the worker's other lin
     named_run(this_week, ["N,Acme,W1,Basic,{last_week},1,15,15,,", basic]),
   )
   expect rows_after("\r\r", browser) == ["Ann Lee (W1) +15.00 600.00 615.00 Corrections"]
-  expect squeezed(frame_after("\r\r\rbc", browser).text())
+  expect squeezed(frame_after("{to_kinds}bc", browser).text())
     .contains("★ Ann Lee (W1) 555-0101 +15.00")
 }
 
@@ -301,7 +298,7 @@ test "a call about work that has ended has this week's number" {
     named_run(last_week, ["N,Acme,W1,Basic,,40,15,600,Ann Lee,555-0101"]),
     named_run(this_week, ["N,Bolt,W1,Basic,,20,15,300,Ann Lee,555-0202"]),
   )
-  expect squeezed(frame_after("\r\r\rbc", browser).text())
+  expect squeezed(frame_after("{to_kinds}bc", browser).text())
     .contains("★ Ann Lee (W1) 555-0202 -600.00")
 }
 
@@ -357,7 +354,7 @@ test "a row that went up names the cause that added the most" {
     ["North,Acme,W1,Basic,,40,15,600", "North,Acme,W3,Basic,,30,15,450"],
   )
   expect rows_after("", browser) == ["North +150.00 900.00 1,050.00 Starters"]
-  expect rows_after("\r", browser) == ["Acme +150.00 900.00 1,050.00 Starters"]
+  expect rows_after(enter, browser) == ["Acme +150.00 900.00 1,050.00 Starters"]
 }
 
 test "a row that went down names the cause that took away the most" {
@@ -374,31 +371,31 @@ test "every level and the call name a cause that went the way of the change" {
     ["North,Acme,W1,Basic,,30,18,540", "North,Acme,W1,Basic,{last_week},8,15,120"],
   )
   for depth, name in ["North", "Acme", "W1", "Basic"] {
-    expect rows_after("\r".repeat(depth), browser) == ["{name} +60.00 600.00 660.00 Corrections"]
+    expect rows_after(enter.repeat(depth), browser) == ["{name} +60.00 600.00 660.00 Corrections"]
   }
 
-  expect squeezed(frame_after("\r\r\rbc", browser).text())
+  expect squeezed(frame_after("{to_kinds}bc", browser).text())
     .contains("★ W1 +60.00\nNorth › Acme › Basic Corrections\n")
 }
 
 test "a row whose causes cancel out says so" {
   browser = browser_of(["North,Acme,W1,Basic,,40,15,600"], ["North,Acme,W2,Basic,,40,15,600"])
   expect rows_after("", browser) == ["North 0.00 600.00 600.00 Cancels out"]
-  expect rows_after("\r", browser) == ["Acme 0.00 600.00 600.00 Cancels out"]
+  expect rows_after(enter, browser) == ["Acme 0.00 600.00 600.00 Cancels out"]
   expect rows_after("\r\r", browser)
     == ["W1 -600.00 600.00 0.00 Leavers", "W2 +600.00 0.00 600.00 Starters"]
 }
 
 test "a call whose causes cancel out says so" {
   browser = browser_of(["North,Acme,W1,Basic,,40,15,600"], ["North,Acme,W1,Basic,,30,20,600"])
-  expect squeezed(frame_after("\r\r\rbc", browser).text())
+  expect squeezed(frame_after("{to_kinds}bc", browser).text())
     .contains("★ W1 0.00\nNorth › Acme › Basic Cancels out\n")
 }
 
 test "a row whose five causes are all zero names none" {
   browser = browser_of(["North,Acme,W1,Basic,,40,15,600"], ["North,Bolt,W1,Basic,,40,15,600"])
   expect rows_after("", browser) == ["North 0.00 600.00 600.00"]
-  expect rows_after("\r", browser)
+  expect rows_after(enter, browser)
     == ["Acme -600.00 600.00 0.00 Hours", "Bolt +600.00 0.00 600.00 Hours"]
 }
 
@@ -414,7 +411,7 @@ test "a line that's a cent out is taken as paid, even where that cent is scaled"
   browser = browser_of(["North,Acme,W1,Basic,,0.5,15,7.51"], ["North,Acme,W1,Basic,,40,16,640"])
   expect rows_after("", browser) == ["North +632.49 7.51 640.00 Hours"]
 
-  screen = squeezed(frame_after("\r\r\r\r", browser).text())
+  screen = squeezed(frame_after(to_lines, browser).text())
   expect screen.contains("3 Hours +593.29") and screen.contains("4 Rates +39.20")
   expect screen.contains("Line 2: 0.5 h × 15.00 = 7.51\n")
 }
@@ -457,10 +454,8 @@ test "long names give way to the id, the kind, the number and the change" {
     named_run(last_week, ["{place},,40,15,600,{contact}"]),
     named_run(this_week, ["{place},,40,15,6000,{contact}"]),
   )
-  expect squeezed(frame_after("\r\r\r\r", browser).text())
-    .lines()[1]
-    .ends_with("… (W10482) › Basic")
-  expect squeezed(frame_after("\r\r\r\rbc", browser).text())
+  expect squeezed(frame_after(to_lines, browser).text()).lines()[1].ends_with("… (W10482) › Basic")
+  expect squeezed(frame_after("{to_lines}bc", browser).text())
     .lines()[2]
     .ends_with("… (W10482) +1 (555) 010-0199 +5,400.00")
 }
@@ -472,7 +467,7 @@ fn footer_after(keys: Str, can_report: Bool) -> Text {
 }
 
 test "the footer has w wherever it writes a report, and fits in 80 columns" {
-  opened = "\r".repeat(each(0..=4))
+  opened = enter.repeat(each(0..=4))
   expect footer_after(opened, can_report: true).ends_with("f findings  w write  q quit")
   expect footer_after(opened, can_report: false).ends_with("f findings  q quit")
   listing = opened + each("c", "f")
