@@ -1,70 +1,54 @@
-import extra/tui { Frame }
 import ./keys { down, enter, escape, left, to_kinds, to_lines, up }
 import ./samples { last_week }
-import ./session { render, squeezed }
+import ./session { browser_of, frame_after, prose_after, render, screen_after }
 
 const usual = "North,Acme,W1,Basic,,40,15,600"
 
-fn browser_of(this: [Text], last: [Text] = [usual]) -> Browser {
-  Browser.new(samples.last_run(last), samples.this_run(this))
-}
-
 fn two_slips() -> Browser {
-  browser_of(["North,Acme,W1,Basic,,40,15,60", "South,Bolt,W2,Basic,,40,15,6000"])
-}
-
-fn frame_after(keys: Str, take browser: Browser, size: (Int, Int) = (80, 24)) -> Frame {
-  var session = ui.Session.new(size)
-  session.send_keys(keys, uses_alt: false)
-  render(edit session, edit browser)
-}
-
-fn screen_after(keys: Str, browser: Browser = two_slips()) -> Text {
-  squeezed(frame_after(keys, browser).text())
+  browser_of([usual], ["North,Acme,W1,Basic,,40,15,60", "South,Bolt,W2,Basic,,40,15,6000"])
 }
 
 test "every level says what's at stake within it, and the causes are as they were" {
-  screen = screen_after("")
+  screen = screen_after("", two_slips())
   expect screen.contains("\nFindings: 2 open, 5,400.00 over and 540.00 under\n")
   expect screen.contains("Starters +6,000.00") and screen.contains("Rates -540.00")
   opened = enter.repeat(each(1..=4))
-  expect screen_after(opened).contains("\nFindings: 1 open, 5,400.00 over and nothing under\n")
-  expect screen_after("{down}{opened}1")
+  expect screen_after(opened, two_slips())
+    .contains("\nFindings: 1 open, 5,400.00 over and nothing under\n")
+  expect screen_after("{down}{opened}1", two_slips())
     .contains("\nFindings: 1 open, nothing over and 540.00 under\n")
 }
 
 test "a level with no findings says so" {
   this: List<Text> = [usual, "North,Acme,W1,Basic,{last_week},40,15,600"]
-  expect screen_after("", browser_of(this)).contains("Corrections +600.00")
-  expect screen_after("", browser_of(this)).contains("Findings: 1 open, 600.00 over")
-  expect screen_after("", browser_of(this + ["North,Acme,W1,Basic,{last_week},-40,15,-600"]))
-    .contains("\nFindings: none\n")
+  expect screen_after("", browser_of([usual], this)).contains("Corrections +600.00")
+  expect screen_after("", browser_of([usual], this)).contains("Findings: 1 open, 600.00 over")
+  expect screen_after(
+    "",
+    browser_of([usual], this + ["North,Acme,W1,Basic,{last_week},-40,15,-600"]),
+  ).contains("\nFindings: none\n")
 }
 
 test "the findings are summed up on a screen that's too low for the chart" {
   expect frame_after("", two_slips(), (80, each(10, 19, 20))).text().contains("Findings: 2 open")
 }
 
-// Returns the screen on one line, so that it doesn't matter where a sentence wraps.
-fn prose_after(keys: Str, browser: Browser) -> Text {
-  squeezed(frame_after(keys, browser, (80, 50)).text()).replace("\n", " ")
-}
-
 test "the sentence names the lines that repeat" {
   again = "North,Acme,W1,Basic,{last_week},40,15,600"
-  expect screen_after(to_lines, browser_of([usual, again]))
+  expect screen_after(to_lines, browser_of([usual], [usual, again]))
     .contains("\nPaid twice +600.00: line 3 of this run and line 2 of the last are the same.")
 
   (day, bonus) = ("North,Acme,W1,Basic,,8,15,120", "North,Acme,W1,Basic,,,,50")
   reversal = "North,Acme,W1,Basic,,-8,15,-120"
-  expect prose_after(to_lines, browser_of([day, bonus, day, reversal, day, bonus])).contains(
-    "Paid twice +170.00: lines 2, 4 and 6 of this run are the same, with only 1 reversed; "
-      + "lines 3 and 7 of this run are the same."
-  )
+  expect prose_after(to_lines, browser_of([usual], [day, bonus, day, reversal, day, bonus]))
+    .contains(
+      "Paid twice +170.00: lines 2, 4 and 6 of this run are the same, with only 1 reversed; "
+        + "lines 3 and 7 of this run are the same."
+    )
 }
 
 test "the sentence gives the worker's hours at all clients, and the limit" {
-  browser = browser_of([usual, "North,Bolt,W1,Basic,,32,20,640"])
+  browser = browser_of([usual], [usual, "North,Bolt,W1,Basic,,32,20,640"])
   expect prose_after("\r{down}\r\r\r", browser).contains(
     "Long week +180.00: 72 hours at all clients, and the limit is 60. "
       + "The excess here is 12 hours at 15.00."
@@ -73,7 +57,7 @@ test "the sentence gives the worker's hours at all clients, and the limit" {
 }
 
 fn four_reasons() -> Browser {
-  browser_of(List.filled(2, Text("North,Acme,W1,Basic,,70,51,3750")))
+  browser_of([usual], List.filled(2, Text("North,Acme,W1,Basic,,70,51,3750")))
 }
 
 test "the sentence gives every finding, from a call as well as from the rows" {
@@ -100,23 +84,25 @@ test "f lists the findings within the level, whatever cause is chosen" {
   expect list_after("f") == ["W2 +5,400.00", "South › Bolt › Basic Mistyped"] + w1
   expect list_after("{down}\r1f") == w1
   expect list_after("cf") == list_after("f")
-  expect screen_after("{down}\r1f{each("f", escape)}") == screen_after("{down}\r1")
+  expect screen_after("{down}\r1f{each("f", escape)}", two_slips())
+    == screen_after("{down}\r1", two_slips())
 }
 
 test "the keys do nothing in a list with no findings" {
-  screen = screen_after("f\rb {down}", browser_of([usual]))
-  expect screen == screen_after("f", browser_of([usual])) and screen.contains("Findings: none")
+  screen = screen_after("f\rb {down}", browser_of([usual], [usual]))
+  expect screen == screen_after("f", browser_of([usual], [usual]))
+    and screen.contains("Findings: none")
 }
 
 test "b bookmarks the finding's pair, which shows on each of its findings" {
   expect list_after("f{down}b")[2] == "★ W1 -540.00" and list_after("f{down}b")[0] == "W2 +5,400.00"
-  expect screen_after("f{down}bc").contains("1 call to make\n★ W1")
-  expect screen_after("f{down}bb") == screen_after("f")
+  expect screen_after("f{down}bc", two_slips()).contains("1 call to make\n★ W1")
+  expect screen_after("f{down}bb", two_slips()) == screen_after("f", two_slips())
   expect list_after("fb", four_reasons()).count(line => line.starts_with("★")) == 4
 }
 
 fn forty_slips() -> Browser {
-  browser_of(List.filled_by(40, at => Text("B{at % 2},Acme,W{at},Basic,,1,15,{100 + at}")))
+  browser_of([usual], List.filled_by(40, at => Text("B{at % 2},Acme,W{at},Basic,,1,15,{100 + at}")))
 }
 
 test "Enter opens a finding's lines, and Esc returns to the same place in the list" {
@@ -137,7 +123,8 @@ test "Enter opens a finding's lines, and Esc returns to the same place in the li
 }
 
 test "Esc from a call's lines goes up a level, however the calls were reached" {
-  expect screen_after("fb{each("", enter)}c\r{escape}").contains("Change by kind of pay")
+  expect screen_after("fb{each("", enter)}c\r{escape}", two_slips())
+    .contains("Change by kind of pay")
 }
 
 test "the finding that was opened is in view again, though the screen has shrunk" {
@@ -159,6 +146,7 @@ test "Space ticks a finding, which stays in its place and changes no other" {
 }
 
 test "a level whose findings are all ticked says that none are open" {
-  expect screen_after("f {escape}\r").contains("\nFindings: none open, 1 ticked\n")
-  expect screen_after("f {escape}{down}\r").contains("\nFindings: 1 open, nothing over and 540.00")
+  expect screen_after("f {escape}\r", two_slips()).contains("\nFindings: none open, 1 ticked\n")
+  expect screen_after("f {escape}{down}\r", two_slips())
+    .contains("\nFindings: 1 open, nothing over and 540.00")
 }

@@ -1,14 +1,12 @@
 // Draws names of any length, and reads the heading and the calls back from the screen.
 import random
 import unicode
-import extra/term_ui as ui
 import ./browser { Browser }
 import ./figures
 import ./keys { left }
 import ./pay { Amount }
-import ./pay_file
 import ./samples
-import ./session { render }
+import ./session { frame_after }
 
 const plain: List<Text> = ["a", "B", "7", "-"]
 
@@ -26,10 +24,8 @@ fn drawn_name(edit rng: random.Rng) -> Text {
   drawn_text(edit rng, letters, longest)
 }
 
-fn lines_after(keys: Str, take browser: Browser, columns: Int) -> List<Text> {
-  var session = ui.Session.new((columns, 24))
-  session.send_keys(keys)
-  render(edit session, edit browser).text().lines().map(line => Text(line))
+fn lines_after(keys: Str, browser: Browser, columns: Int) -> List<Text> {
+  frame_after(keys, browser, (columns, 24)).text().lines().map(line => Text(line))
 }
 
 fn expect_whole_if_it_fits(line: Str, text: Str, columns: Int) {
@@ -54,8 +50,7 @@ test "however long the names are, what's needed is whole, and what fits is untou
 
   kinds = [kind] + List.filled_by(if has_scroll_bar { 15 } else { 0 }, at => Text("Other {at}"))
   rows = kinds.map(each => "\"{branch}\",\"{client}\",{id},{each},,,,{change},\"{name}\",{phone}")
-  text = samples.csv_text(samples.this_week, rows).replace("amount", "amount,name,phone")
-  this = pay_file.parse("this.csv", text)
+  this = samples.named_run(samples.this_week, rows)
   var browser = Browser.new(samples.last_run(["N,Acme,W0,Basic,,,,0"]), this)
   browser.set_bookmarks(this.lines.map(line => line.written))
 
@@ -95,10 +90,9 @@ test "however long the names are, a finding's id, kind, reason and amount are wh
   kind = drawn_text(edit rng, ["k", "漢"], 20)
 
   // Hours × rate is beyond any amount, so the line is always flagged.
-  row = "\"{branch}\",\"{client}\",{id},{kind},{samples.last_week},2000,1000000,{paid},\"{name}\""
-  text = samples.csv_text(samples.this_week, [row]).replace("amount", "amount,name")
-  browser =
-    Browser.new(samples.last_run(["N,Acme,W0,Basic,,,,0"]), pay_file.parse("this.csv", text))
+  row = "\"{branch}\",\"{client}\",{id},{kind},{samples.last_week},2000,1000000,{paid},\"{name}\","
+  this = samples.named_run(samples.this_week, [row])
+  browser = Browser.new(samples.last_run(["N,Acme,W0,Basic,,,,0"]), this)
 
   list = lines_after("fb", browser, columns)
   amount = figures.signed(paid - 2_000_000_000)

@@ -10,19 +10,17 @@ import ./keys { backspace, control_c, down, enter, escape, to_kinds, to_lines }
 import ./samples
 import ./session { squeezed }
 
-const heading = "pay_week,branch,client,worker,kind,work_week,hours,rate,amount\n"
+const last_csv = samples.csv_text(samples.last_week, [
+  "North,Acme,W1,Basic,,40,15,600", "North,Acme,W2,Basic,,20,20,400",
+])
 
-const last_week = heading
-  + "2026-12-27,North,Acme,W1,Basic,,40,15,600\n"
-  + "2026-12-27,North,Acme,W2,Basic,,20,20,400\n"
-
-const this_week = heading
-  + "2027-01-03,North,Acme,W1,Basic,,40,16,640\n"
-  + "2027-01-03,North,Acme,W2,Basic,,23,20,460\n"
+const this_csv = samples.csv_text(samples.this_week, [
+  "North,Acme,W1,Basic,,40,16,640", "North,Acme,W2,Basic,,23,20,460",
+])
 
 fn write_runs() {
-  write_file("last.csv", last_week)
-  write_file("this.csv", this_week)
+  write_file("last.csv", last_csv)
+  write_file("this.csv", this_csv)
 }
 
 fn write_this(rows: [Text]) {
@@ -67,7 +65,7 @@ test "Ctrl-C isn't a success" with scenarios {
 test "what can't be compared is refused before the screen opens" with scenarios {
   scenarios.run(main, autostart: false, () => {
     write_runs()
-    write_file("bad.csv", this_week.replace("W2", ""))
+    write_file("bad.csv", this_csv.replace("W2", ""))
     expect run_command("last.csv bad.csv") == refused("bad.csv: line 3: worker can't be blank")
     expect run_command("last.csv gone.csv") == refused("gone.csv: no such file or folder")
     expect run_command("last.csv last.csv")
@@ -126,7 +124,7 @@ test "a bookmark that's shown survives a kill, and the pay files are untouched" 
     wait_for(second, "★ North")
     press(second, "4{to_lines}b", "\n Agency › North › Acme › W1 › Basic")
     expect read_file(file) == `{"bookmarks":[]}`
-    expect read_file("last.csv") == last_week and read_file("this.csv") == this_week
+    expect read_file("last.csv") == last_csv and read_file("this.csv") == this_csv
   })
 }
 
@@ -476,24 +474,23 @@ test "a report never replaces a pay file or the bookmarks" with scenarios {
     press(app, "w", refusal)
     press(app, "4{to_kinds}b", "★ Basic")
     press(app, "w", refusal)
-    expect read_file("last.csv") == last_week and read_file("this.csv") == this_week
+    expect read_file("last.csv") == last_csv and read_file("this.csv") == this_csv
     wait_for(start(" --report {option}"), "★ North")
   })
 }
 
 // Each of sixty workers gains an hour of overtime, at a rate that's their number.
 fn write_sixty(long_name: Str) {
-  named = heading.replace("\n", ",name\n")
-  var last = copy named, this = copy named
+  var last = List<Text>(), this = List<Text>()
   for number in 1..=60 {
     name = if number == 60 { long_name } else { "" }
-    last.add("2026-12-27,North,Acme,W{number},Basic,,40,15,600,{name}\n")
-    this.add("2027-01-03,North,Acme,W{number},Basic,,40,15,600,{name}\n")
-    this.add("2027-01-03,North,Acme,W{number},Overtime,,1,{number},{number},{name}\n")
+    basic = "North,Acme,W{number},Basic,,40,15,600,{name},"
+    last.push(basic)
+    this += [basic, "North,Acme,W{number},Overtime,,1,{number},{number},{name},"]
   }
 
-  write_file("last.csv", last)
-  write_file("this.csv", this)
+  write_file("last.csv", samples.named_csv_text(samples.last_week, last))
+  write_file("this.csv", samples.named_csv_text(samples.this_week, this))
 }
 
 test "a report has every row and whole names, whatever the window's size" with scenarios {
@@ -591,7 +588,7 @@ test "a pay file that has been moved away keeps its place, and stops no other re
     each(("runs/this.csv", "runs/this.csv", "is for a pay run"), ("why.txt", "runs", written))
   scenarios.run(main, autostart: false, () => {
     write_runs()
-    write_file("runs/this.csv", this_week)
+    write_file("runs/this.csv", this_csv)
     app = start_command("last.csv runs/this.csv --report {file}", has_terminal: true)
     wait_for(app, "Agency")
     main_host().edit_disk(disk => {

@@ -1,20 +1,13 @@
 import time
-import extra/term_ui as ui
 import ./keys { down, enter, to_lines }
 import ./pay
 import ./samples
-import ./session { render, squeezed }
-
-fn browser_of(last: [Text], this: [Text]) -> Browser {
-  Browser.new(samples.last_run(last), samples.this_run(this))
-}
+import ./session { browser_of, squeezed, type_into }
 
 fn mixed() -> Browser { browser_of(samples.mixed_last, samples.mixed_this) }
 
 fn report_after(keys: Str, take browser: Browser = mixed()) -> Text {
-  var session = ui.Session.new((80, 24))
-  session.send_keys(keys, uses_alt: false)
-  _ = render(edit session, edit browser)
+  _ = type_into(edit browser, keys)
   text(browser)
 }
 

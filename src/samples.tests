@@ -8,9 +8,19 @@ pub const this_week = "2027-01-03"
 // Back pay in either run can be for this week.
 pub const earlier_week = "2026-12-20"
 
-pub fn csv_text(week: Str, rows: [Text]) -> Text {
-  "pay_week,branch,client,worker,kind,work_week,hours,rate,amount\n"
-    + rows.map(row => "{week},{row}\n").join("")
+const heading = "pay_week,branch,client,worker,kind,work_week,hours,rate,amount"
+
+pub fn csv_text(week: Str, rows: [Text], columns: Str = heading) -> Text {
+  "{columns}\n" + rows.map(row => "{week},{row}\n").join("")
+}
+
+// Each row ends with a name and a phone number.
+pub fn named_csv_text(week: Str, rows: [Text]) -> Text {
+  csv_text(week, rows, "{heading},name,phone")
+}
+
+pub fn named_run(week: Str, rows: [Text]) -> Run {
+  pay_file.parse("pay.csv", named_csv_text(week, rows))
 }
 
 pub fn last_run(rows: [Text]) -> Run { pay_file.parse("last.csv", csv_text(last_week, rows)) }
