@@ -187,7 +187,7 @@ fn run(options: Options) -> ui.Ending {
   ending
 }
 
-fn main() -> u8 {
+pub fn main() -> u8 {
   options = cli.read<Options>("why-payroll-moved") catch e { return cli.report(e) }
   ending = run(options) catch failure {
     return io.report(1, "why-payroll-moved: {system.unquoted_line(failure.message)}")
