@@ -1,4 +1,4 @@
-import ./keys { down, enter, escape, left, to_kinds, to_lines, up }
+import ./keys { down, enter, escape, left, right, to_kinds, to_lines, up }
 import ./samples { last_week }
 import ./session { browser_of, frame_after, prose_after, render, screen_after }
 
@@ -45,6 +45,17 @@ test "the sentence names the lines that repeat" {
       "Paid twice +170.00: lines 2, 4 and 6 of this run are the same, with only 1 reversed; "
         + "lines 3 and 7 of this run are the same."
     )
+}
+
+test "it names first the repeats that the last run paid, and then those with a reversal" {
+  (bonus, day) = ("North,Acme,W1,Basic,,,,50", "North,Acme,W1,Basic,,8,15,120")
+  again = "North,Acme,W1,Basic,{last_week},40,15,600"
+  this: List<Text> = [bonus, bonus, day, day, day, "North,Acme,W1,Basic,,-8,15,-120", again]
+  expect prose_after(to_lines, browser_of([usual], this)).contains(
+    ": line 8 of this run and line 2 of the last are the same; "
+      + "lines 4, 5 and 6 of this run are the same, with only 1 reversed; "
+      + "lines 2 and 3 of this run are the same."
+  )
 }
 
 test "the sentence gives the worker's hours at all clients, and the limit" {
@@ -120,6 +131,20 @@ test "Enter opens a finding's lines, and Esc returns to the same place in the li
   behind = frame_after("{listing}\r{escape}{escape}", browser)
   expect behind.text() == frame_after(level, browser).text()
   expect ui.highlighted_text(behind) == ui.highlighted_text(frame_after(level, browser))
+}
+
+fn heading_after(keys: Str) -> Text { screen_after(keys, two_slips()).lines()[1] }
+
+test "the findings keep their selection behind the calls, but not once they've been left" {
+  expect heading_after("f{down}c{each("f", "c", escape)}{right}")
+    == "Agency › North › Acme › W1 › Basic"
+  expect heading_after("f{down}fcf{right}") == "Agency › South › Bolt › W2 › Basic"
+}
+
+test "f leaves the calls behind for good, and opening a call leaves both lists" {
+  expect screen_after("cf{escape}", two_slips()) == screen_after("", two_slips())
+  expect heading_after("fbc{right}") == "★ Agency › South › Bolt › W2 › Basic"
+  expect screen_after("fbc{right}", two_slips()).contains("\nLine 3: 40 h × 15.00 ≠ 6,000.00")
 }
 
 test "Esc from a call's lines goes up a level, however the calls were reached" {

@@ -5,6 +5,9 @@ pub const backspace = "\x7f"
 pub const up = "\x1b[A"
 pub const down = "\x1b[B"
 pub const left = "\x1b[D"
+pub const right = "\x1b[C"
+pub const page_up = "\x1b[5~"
+pub const page_down = "\x1b[6~"
 pub const shift_tab = "\x1b[Z"
 pub const control_c = "\x03"
 

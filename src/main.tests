@@ -1,7 +1,8 @@
 // Starting up and quitting, with the real main on a simulated machine.
-import server/scenarios { run_command, start_command, write_file }
+import server/scenarios { main_host, run_command, start_command, write_file }
 import ./keys { control_c }
 import ./machine { refused, start, this_csv, wait_for, write_runs, write_this }
+import ./samples
 
 test "the files can come in either order, and q quits" with scenarios {
   arguments = each("last.csv this.csv", "this.csv last.csv")
@@ -33,6 +34,19 @@ test "what can't be compared is refused before the screen opens" with scenarios 
     expect run_command("last.csv last.csv")
       == refused("both files are for the week ending 2026-12-27")
     expect run_command("last.csv this.csv").stderr.contains("can't use the terminal")
+  })
+}
+
+test "an absurd rate is refused before the screen opens, and no file is made" with scenarios {
+  scenarios.run(main, autostart: false, () => {
+    write_file("last.csv", samples.csv_text(samples.last_week, [
+      "North,Acme,W7,Basic,,0.0001,,1000000000",
+    ]))
+    write_this(["North,Acme,W7,Basic,,40,15,600"])
+    names = main_host().edit_disk(disk => (disk.files.keys(), disk.folders.keys()))
+    expect run_command("last.csv this.csv")
+      == refused("worker w7 has an hourly rate that's too high to be real")
+    expect main_host().edit_disk(disk => (disk.files.keys(), disk.folders.keys())) == names
   })
 }
 

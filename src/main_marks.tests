@@ -1,11 +1,13 @@
 // Saving bookmarks and ticks, with the real main on a simulated machine.
 import server/scenarios { becomes_true, main_host, read_file, run_command, write_file }
-import ./keys { backspace, down, to_kinds, to_lines }
+import ./keys { backspace, down, enter, to_kinds, to_lines }
 import ./machine {
   last_csv, marks_file, press, refused, screen, start, this_csv, w1_slip, w2_slip, wait_for,
   write_runs, write_slips, write_this,
 }
 import ./main
+import ./samples
+import ./session { squeezed }
 
 test "a bookmark that's shown survives a kill, and the pay files are untouched" with scenarios {
   (option, file) = each(("", "bookmarks/2027-01-03.json"), (" --bookmarks mine.json", "mine.json"))
@@ -22,6 +24,26 @@ test "a bookmark that's shown survives a kill, and the pay files are untouched" 
     press(second, "4{to_lines}b", "\n Agency › North › Acme › W1 › Basic")
     expect read_file(file) == `{"bookmarks":[]}`
     expect read_file("last.csv") == last_csv and read_file("this.csv") == this_csv
+  })
+}
+
+test "a bookmark follows its pair into a corrected run that spells it another way" with scenarios {
+  scenarios.run(main.main, autostart: false, () => {
+    write_file("last.csv", samples.csv_text(samples.last_week, ["North,Acme,W1,Basic,,40,15,600"]))
+    write_this(["North,Acme,W1,Basic,,40,16,640"])
+    first = start()
+    press(first, "{to_kinds}b", "★ Basic")
+    first.type_text("q")
+    expect first.wait_for_exit(1s) == 0
+
+    write_this(["NORTH,ACME,w1,BASIC,,40,17,680"])
+    second = start()
+    wait_for(second, "★ NORTH")
+    press(second, "c", "1 call to make")
+    expect squeezed(screen(second)).contains("\n★ w1 +80.00\n")
+    press(second, enter, "★ Agency › NORTH › ACME › w1 › BASIC")
+    press(second, "b", "\n Agency › NORTH")
+    expect read_file(marks_file) == `{"bookmarks":[]}`
   })
 }
 

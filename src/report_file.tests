@@ -114,6 +114,13 @@ test "a link into a missing folder only stops a report that has to go through it
   expect save("why.txt", "new", keeping("link")) is :written
 }
 
+test "such a link is said to be for the bookmarks just if it spells their file's name" {
+  file_details.make_symlink("missing/marks.json", "link")
+  expect save("link", "new", Kept { ..others(), marks: "missing/marks.json" }) is :in_use
+  expect save("link", "new", Kept { ..others(), marks: "missing/other.json" })
+    is :not_written(io.Error { reason: :denied, .. })
+}
+
 test "a report only goes to a file, in a folder that's there" {
   io.make_folders("folder")
   expect save("missing/why.txt", "new", others()) is :not_written(io.Error { reason: :missing, .. })

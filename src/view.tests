@@ -1,5 +1,5 @@
 import time
-import ./keys { down, enter, left, shift_tab, to_kinds, to_lines, up }
+import ./keys { down, enter, left, page_down, page_up, shift_tab, to_kinds, to_lines, up }
 import ./samples { earlier_week, last_week, named_run, this_week }
 import ./pay
 import ./pay_file
@@ -79,6 +79,14 @@ test "runs that aren't a week apart get a warning" {
     .contains("14 days apart!")
 }
 
+test "the warning for a single day is in the singular" {
+  row: List<Text> = ["North,Acme,W1,Basic,,40,15,600"]
+  older = pay_file.parse("last.csv", samples.csv_text("2027-01-02", row))
+  expect screen_after("", Browser.new(older, samples.this_run(row)))
+    .lines()[0]
+    .contains(" 1 day apart! ")
+}
+
 test "any keys work on a screen of any size" (choices: List<u8>, columns: u8, rows: u8) {
   var browser = agency(), session = ui.Session.new((Int(columns), Int(rows)))
   _ = render(edit session, edit browser)
@@ -142,6 +150,15 @@ test "the lines say why someone who was paid in advance isn't a leaver" {
   last = this + ["North,Acme,W2,Basic,,40,15,600", "North,Acme,W2,Holiday,{this_week},40,15,600"]
   expect prose_after("3{to_lines}", browser_of(last, this)).contains(
     "Not a leaver, since the files show pay for 2027-01-03 at North › Acme › Holiday. Hours 40 → 0."
+  )
+}
+
+test "the lines say why someone whose overtime ended isn't a leaver" {
+  this: List<Text> = ["North,Acme,W1,Basic,,40,15,600"]
+  screen = prose_after(to_lines, browser_of(this + ["North,Acme,W1,Overtime,,4,22.50,90"], this))
+  expect screen.contains("3 Hours -90.00") and screen.contains("2 Leavers 0.00")
+  expect screen.contains(
+    "Ended here, but has other pay this week, so not a leaver. Hours 4 → 0. Last week,"
   )
 }
 
@@ -211,6 +228,19 @@ test "the sentence tells of pay for hours that cancel out" {
     .contains("Hours 0 → 5. Pay for hours that cancel out 200.00 → 0.00. Last week,")
   expect prose_after("4{to_lines}", browser_of(["N,Acme,W1,Basic,,,,0"], repriced))
     .contains("Pay for hours that cancel out 0.00 → 200.00. Last week,")
+}
+
+test "a reversed line that states a rate may move rounding, and if it's exact leaves the average" {
+  (more, hours, rates, average) = each(
+    ("", "613.83", "18.40", "15.54"),
+    (",40,20,800 ,-40,20,-800", "613.04", "19.19", "15.54"),
+    (",40,20,800 2026-12-26,-40,20,-800", "613.04", "19.19", "15.52"),
+  )
+  last =
+    ",0.25,15.02,3.76 ,0.25,16.02,4.01 {more}".words().map(line => "North,Acme,W1,Basic,{line}")
+  screen = prose_after(to_lines, browser_of(last, ["North,Acme,W1,Basic,,40,16,640"]))
+  expect screen.contains("3 Hours +{hours}") and screen.contains("4 Rates +{rates}")
+  expect screen.contains("rate about {average} → 16.00.")
 }
 
 test "each end of a move shows all of the other end's lines" {
@@ -369,6 +399,14 @@ test "a row whose causes cancel out says so" {
     == ["W1 -600.00 600.00 0.00 Leavers", "W2 +600.00 0.00 600.00 Starters"]
 }
 
+test "the ids 007 and 7 are different workers" {
+  browser = browser_of(["North,Acme,007,Basic,,40,15,600"], ["North,Acme,7,Basic,,40,15,600"])
+  screen = screen_after("", browser)
+  expect screen.contains("1 Starters +600.00") and screen.contains("2 Leavers -600.00")
+  expect rows_after("\r\r", browser)
+    == ["007 -600.00 600.00 0.00 Leavers", "7 +600.00 0.00 600.00 Starters"]
+}
+
 test "a call whose causes cancel out says so" {
   browser = browser_of(["North,Acme,W1,Basic,,40,15,600"], ["North,Acme,W1,Basic,,30,20,600"])
   expect screen_after("{to_kinds}bc", browser)
@@ -428,6 +466,15 @@ test "a row keeps its own figures, in full, as a long list scrolls" {
 
     session.send_keys(down)
   }
+}
+
+test "Page Down and Page Up go as far as the ends of the rows" {
+  last: List<Text> = ["B1,Acme,W0,Basic,,1,1,1"]
+  this = last + List.filled_by(40, at => Text("B{at + 1},Acme,W{at + 1},Basic,,,,{at + 1}"))
+  (browser, to_end) = (browser_of(last, this), page_down.repeat(9))
+  expect screen_after("{to_end}{keys.right}", browser).lines()[1] == "Agency › B1"
+  expect screen_after("{to_end}{page_up.repeat(9)}{keys.right}", browser).lines()[1]
+    == "Agency › B40"
 }
 
 test "long names give way to the id, the kind, the number and the change" {
