@@ -1,7 +1,24 @@
-// Sets some lines against their exact reversals, one for one.
+// Sets lines against their exact reversals, one for one. Every rule that does so counts them here.
+// The rules differ in which lines they set against each other, and these differences are meant:
+// - A pair's causes and its rate cancel only `unrated_work`, within each run.
+// - The average that a sentence quotes looks at `all_lines`, within each run.
+// - Paid twice takes both runs together, since it doesn't matter which of them reversed a copy.
+// - Mistyped sets a reversal against its own run first, and only then against the last.
 import ./pay { Line, Payment }
 
-pub type Ledger { pub readonly copies: Map<Payment, Int> }
+// Which lines can cancel. `unrated_work` is the hours for a run's own week that state no rate.
+// Those that state one are netted at that rate instead, whatever their days and amounts.
+pub type Scope = all_lines | unrated_work
+
+pub fn Scope.covers(self, line: Line) -> Bool {
+  match self {
+    :all_lines => true
+    :unrated_work => line.is_work() and line.rate is none
+  }
+}
+
+// How many lines make each payment.
+pub type Ledger { pub readonly counts: Map<Payment, Int> = Map() }
 
 pub spec fn copies_in(lines: [Frozen<Line>], payment: Payment) -> Int {
   lines.count(
@@ -21,24 +38,41 @@ pub spec fn reversals_in(lines: [Frozen<Line>], payment: Payment) -> Int {
   )
 }
 
-pub fn Ledger.of(lines: [Frozen<Line>]) -> Ledger {
+pub fn Ledger.new() -> Ledger { Ledger {} }
+
+pub fn Ledger.of(lines: [Frozen<Line>], scope: Scope) -> Ledger {
   claim every payment: Payment {
-    (result.copies.get(payment) else 0) == copies_in(lines, payment)
+    result.copies(payment) == copies_in(lines.filter(line => scope.covers(line.value)), payment)
   }
 
-  var copies = Map<Payment, Int>()
+  claim every payment: Payment {
+    if scope is :all_lines {
+      result.copies(payment) == copies_in(lines, payment)
+        and result.reversals(payment) == reversals_in(lines, payment)
+    }
+  }
+
+  var ledger = Ledger {}
   for at, line in lines {
     invariant every payment: Payment {
-      (copies.get(payment) else 0) == copies_in(lines[..at], payment)
+      ledger.copies(payment)
+        == copies_in(lines[..at].filter(each => scope.covers(each.value)), payment)
     }
 
-    copies.increment(line.payment())
+    if scope.covers(line.value) { ledger.add(line.payment()) }
   }
 
-  Ledger { copies }
+  ledger
 }
 
+pub fn Ledger.add(edit self, payment: Payment) { @counts.increment(payment) }
+
+pub fn Ledger.copies(self, payment: Payment) -> Int { @counts.get(payment) else 0 }
+
+pub fn Ledger.reversals(self, payment: Payment) -> Int { @copies(payment.reversed()) }
+
+// This is negative if there are more reversals than copies.
+pub fn Ledger.net(self, payment: Payment) -> Int { @copies(payment) - @reversals(payment) }
+
 // Returns how many of the lines that make this payment haven't been reversed.
-pub fn Ledger.left(self, payment: Payment) -> Int {
-  max((@copies.get(payment) else 0) - (@copies.get(payment.reversed()) else 0), 0)
-}
+pub fn Ledger.left(self, payment: Payment) -> Int { max(@net(payment), 0) }

@@ -1,6 +1,7 @@
 // Some lines from one run, and what they add up to.
 import ./blend { Blend, Rates }
-import ./pay { Hours, Line, LineRate, Money, Payment, Rate }
+import ./ledger { Ledger, Scope, copies_in }
+import ./pay { Hours, Line, LineRate, Money, Rate }
 import ./work { Pay, own_week, standing, tally, work_in }
 
 // Pay for any week but the run's own is only in `corrections`.
@@ -64,7 +65,7 @@ pub fn Side.total(self) -> Money { @own_week() + @corrections }
 pub fn Side.has_reversal(self) -> Bool {
   claim result == (tally(standing(work_in(@lines)), :reversals) > 0)
 
-  unrated = @unrated_hours()
+  unrated = @unrated_ledger()
   var found = false
   for at, line in @lines {
     invariant found
@@ -84,7 +85,7 @@ pub fn Side.rates(self) -> Rates {
   spec all = work_in(@lines)
   claim result.are_of(standing(all))
 
-  unrated = @unrated_hours()
+  unrated = @unrated_ledger()
   var found: Rates = :no_hours
   for at, line in @lines {
     invariant found.are_of(work_in(@lines[..at]).filter(each => not work.is_cancelled(all, each)))
@@ -97,11 +98,8 @@ pub fn Side.rates(self) -> Rates {
 }
 
 // Whether the line is work, and isn't among those that state no rate and have all been cancelled.
-fn stands(line: Line, unrated: Map<Payment, Hours>) -> Bool {
-  if not line.is_work() { return false }
-  if line.rate is not none { return true }
-  net = unrated.get(line.payment()) else panic("it has every such line")
-  if line.hours > 0 { net > 0 } else { net < 0 }
+fn stands(line: Line, unrated: Ledger) -> Bool {
+  line.is_work() and (line.rate is not none or unrated.left(line.payment()) > 0)
 }
 
 // Returns the hours that give the side its rate. They're those that are still booked once
@@ -110,7 +108,7 @@ pub fn Side.rate(self) -> Blend {
   spec all = work_in(@lines)
   claim result.is_of(work.counted(all))
 
-  (by_rate, unrated) = (@hours_by_rate(), @unrated_hours())
+  (by_rate, unrated) = (@hours_by_rate(), @unrated_ledger())
   var booked = Blend {}, reversed = Blend {}
   for at, line in @lines {
     invariant booked.is_of(work_in(@lines[..at]).filter(each => work.net_hours(all, each) > 0))
@@ -121,7 +119,7 @@ pub fn Side.rate(self) -> Blend {
     net: Hours = if line.rate is some(rate) {
       by_rate.get(rate) else panic("it has every line's rate")
     } else {
-      unrated.get(line.payment()) else panic("it has every other line")
+      line.hours * unrated.net(line.payment())
     }
 
     if net > 0 { booked.add(line.value) }
@@ -149,29 +147,31 @@ fn Side.hours_by_rate(self) -> Map<Rate, Hours> {
   found
 }
 
-// Returns, for each line that states no rate, the net hours of its copies and its exact reversals.
-fn Side.unrated_hours(self) -> Map<Payment, Hours> {
-  claim is_netted(result, work_in(@lines))
-
-  var found = Map<Payment, Hours>()
-  for at, line in @lines {
-    invariant is_netted(found, work_in(@lines[..at]))
-
-    proof work.one_more_line(@lines[..at], line)
-    if line.is_work() and line.rate is none {
-      found.get_or_insert(line.payment(), 0) += line.hours
-      found.get_or_insert(line.payment().reversed(), 0) += line.hours
+fn Side.unrated_ledger(self) -> Ledger {
+  claim every line: Line {
+    if line.hours != 0 and line.rate is none {
+      line.hours.units * result.net(line.payment())
+        == work.net_hours(work_in(@lines), work.pay_of(line))
     }
+  } by {
+    counts_give_net_hours(@lines, line)
   }
 
-  found
+  Ledger.of(@lines, :unrated_work)
 }
 
-spec fn is_netted(unrated: Map<Payment, Hours>, all: [Pay]) -> Bool {
-  every line: Line {
-    if line.hours != 0 and line.rate is none {
-      (unrated.get(line.payment())?.units else 0) == work.net_hours(all, work.pay_of(line))
-    }
+proof fn counts_give_net_hours(lines: [Frozen<Line>], line: Line) {
+  require line.hours != 0, line.rate is none
+
+  spec unrated = lines.filter(each => Scope.unrated_work.covers(each.value))
+  spec net = copies_in(unrated, line.payment()) - copies_in(unrated, line.payment().reversed())
+  claim line.hours.units * net == work.net_hours(work_in(lines), work.pay_of(line))
+
+  if lines.last() is some(newest) {
+    before = lines[..lines.size - 1]
+    counts_give_net_hours(before, line)
+    prove lines == before + [newest]
+    work.one_more_line(before, newest)
   }
 }
 

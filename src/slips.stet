@@ -27,11 +27,11 @@ pub fn find(last: Side, this: Side) -> List<Frozen<Line>> {
   }
 
   if not this.lines.any(line => line.is_miscalculated()) { return [] }
-  (before, now) = (Ledger.of(last.lines), Ledger.of(this.lines))
-  var found = List<Frozen<Line>>(), seen = Map<Payment, Int>()
+  (before, now) = (Ledger.of(last.lines, :all_lines), Ledger.of(this.lines, :all_lines))
+  var found = List<Frozen<Line>>(), seen = Ledger.new()
   for at, line in this.lines {
     invariant every payment: Payment {
-      (seen.get(payment) else 0) == copies_in(this.lines[..at], payment)
+      seen.copies(payment) == copies_in(this.lines[..at], payment)
     }
 
     invariant every payment: Payment {
@@ -44,10 +44,9 @@ pub fn find(last: Side, this: Side) -> List<Frozen<Line>> {
     }
 
     paid = line.payment()
-    edit count = seen.get_or_insert(paid, 0)
-    count += 1
+    seen.add(paid)
     let_off = min(now.left(paid), before.left(paid.reversed()))
-    if line.is_miscalculated() and count > let_off { found.push(line) }
+    if line.is_miscalculated() and seen.copies(paid) > let_off { found.push(line) }
   }
 
   found

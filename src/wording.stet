@@ -213,7 +213,7 @@ fn rate_of(side: Side) -> Text? {
   as_paid = Blend { ..rate, worth: i128(side.hourly_pay.units) * 1_000_000 }
 
   // By rule 9, a reversal that cancels a line mustn't even change how the average is rounded.
-  booked = Ledger.of(side.lines)
+  booked = Ledger.of(side.lines, :all_lines)
   has_reversal =
     side.lines.any(line => line.is_work() and line.hours < 0 and booked.left(line.payment()) > 0)
   rate_text(if has_reversal { rate } else { as_paid })
