@@ -62,6 +62,11 @@ pub fn Blend.resized(self, hours: Hours) -> Blend {
   Blend { hours, worth, rates: @rates }
 }
 
+// Returns the same hours, at the rate at which they come to `total`.
+pub fn Blend.costing(self, total: Money) -> Blend {
+  Blend { ..self, worth: i128(total.units) * 1_000_000 }
+}
+
 // Returns what `hours` come to at this rate, to the nearest cent, or none if that's over a billion.
 pub fn Blend.cost_of(self, hours: Hours) -> Amount? {
   require @hours != 0

@@ -17,8 +17,11 @@ pub fn Scope.covers(self, line: Line) -> Bool {
   }
 }
 
-// How many lines make each payment.
-pub type Ledger { pub readonly counts: Map<Payment, Int> = Map() }
+// How many of the lines within the scope make each payment.
+pub type Ledger {
+  pub readonly scope: Scope = :all_lines,
+  pub readonly counts: Map<Payment, Int> = Map(),
+}
 
 pub spec fn copies_in(lines: [Frozen<Line>], payment: Payment) -> Int {
   lines.count(
@@ -41,6 +44,7 @@ pub spec fn reversals_in(lines: [Frozen<Line>], payment: Payment) -> Int {
 pub fn Ledger.new() -> Ledger { Ledger {} }
 
 pub fn Ledger.of(lines: [Frozen<Line>], scope: Scope) -> Ledger {
+  claim result.scope == scope
   claim every payment: Payment {
     result.copies(payment) == copies_in(lines.filter(line => scope.covers(line.value)), payment)
   }
@@ -52,20 +56,22 @@ pub fn Ledger.of(lines: [Frozen<Line>], scope: Scope) -> Ledger {
     }
   }
 
-  var ledger = Ledger {}
+  var ledger = Ledger { scope }
   for at, line in lines {
     invariant every payment: Payment {
       ledger.copies(payment)
         == copies_in(lines[..at].filter(each => scope.covers(each.value)), payment)
     }
 
-    if scope.covers(line.value) { ledger.add(line.payment()) }
+    ledger.add(line.value)
   }
 
   ledger
 }
 
-pub fn Ledger.add(edit self, payment: Payment) { @counts.increment(payment) }
+pub fn Ledger.add(edit self, line: Line) {
+  if @scope.covers(line) { @counts.increment(line.payment()) }
+}
 
 pub fn Ledger.copies(self, payment: Payment) -> Int { @counts.get(payment) else 0 }
 
@@ -76,3 +82,8 @@ pub fn Ledger.net(self, payment: Payment) -> Int { @copies(payment) - @reversals
 
 // Returns how many of the lines that make this payment haven't been reversed.
 pub fn Ledger.left(self, payment: Payment) -> Int { max(@net(payment), 0) }
+
+// Whether there are enough exact reversals for this line and all of its copies.
+pub fn Ledger.cancels(self, line: Line) -> Bool {
+  @scope.covers(line) and @left(line.payment()) == 0
+}

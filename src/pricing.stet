@@ -130,7 +130,7 @@ fn at_own_rate(last: Side, this: Side) -> Money? {
     return (try this.pay_for_net_hours()) - (try last.pay_for_net_hours())
   }
 
-  if last.has_reversal() or this.has_reversal() {
+  if last.has_reversal(cancelling: :unrated_work) or this.has_reversal(cancelling: :unrated_work) {
     return try last.rate().cost_of(this.hours - last.hours)
   }
 

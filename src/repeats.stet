@@ -46,7 +46,7 @@ pub fn find(last: Side, this: Side) -> Repeats {
 
     payment = line.payment()
     if line.amount > 0 and paid.left(payment) > 0 { repeated.add(payment) } else { kept.add(line) }
-    if line.amount > 0 { paid.add(payment) }
+    if line.amount > 0 { paid.add(line.value) }
   }
 
   Repeats { kept, repeated: copies_of(repeated, last, this, paid) }
@@ -54,6 +54,7 @@ pub fn find(last: Side, this: Side) -> Repeats {
 
 // A reversal counts wherever it comes, so this run's are entered before any of its copies.
 fn opening_ledger(last: Side, this: Side) -> Ledger {
+  claim result.scope is :all_lines
   claim every payment: Payment {
     if payment.amount > 0 {
       result.copies(payment) == copies_in(last.lines, payment)
@@ -71,7 +72,7 @@ fn opening_ledger(last: Side, this: Side) -> Ledger {
       }
     }
 
-    if line.amount < 0 { paid.add(line.payment()) }
+    if line.amount < 0 { paid.add(line.value) }
   }
 
   paid

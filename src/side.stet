@@ -62,20 +62,24 @@ pub fn Side.own_week(self) -> Money { @hourly_pay + @overpaid + @flat_pay }
 
 pub fn Side.total(self) -> Money { @own_week() + @corrections }
 
-pub fn Side.has_reversal(self) -> Bool {
-  claim result == (tally(standing(work_in(@lines)), :reversals) > 0)
+// Whether any of the week's hours are taken back, once the lines in `cancelling` have cancelled.
+pub fn Side.has_reversal(self, cancelling: Scope) -> Bool {
+  claim if cancelling is :unrated_work {
+    result == (tally(standing(work_in(@lines)), :reversals) > 0)
+  }
 
-  unrated = @unrated_ledger()
+  booked = @ledger(cancelling)
   var found = false
   for at, line in @lines {
-    invariant found
-      == (tally(
-        work_in(@lines[..at]).filter(each => not work.is_cancelled(work_in(@lines), each)),
-        :reversals,
-      ) > 0)
+    invariant cancelling is not :unrated_work
+      or found
+        == (tally(
+          work_in(@lines[..at]).filter(each => not work.is_cancelled(work_in(@lines), each)),
+          :reversals,
+        ) > 0)
 
     proof work.one_more_line(@lines[..at], line)
-    if stands(line.value, unrated) and line.hours < 0 { found = true }
+    if line.is_work() and line.hours < 0 and not booked.cancels(line.value) { found = true }
   }
 
   found
@@ -85,21 +89,18 @@ pub fn Side.rates(self) -> Rates {
   spec all = work_in(@lines)
   claim result.are_of(standing(all))
 
-  unrated = @unrated_ledger()
+  unrated = @ledger(:unrated_work)
   var found: Rates = :no_hours
   for at, line in @lines {
     invariant found.are_of(work_in(@lines[..at]).filter(each => not work.is_cancelled(all, each)))
 
     proof work.one_more_line(@lines[..at], line)
-    if stands(line.value, unrated) { found = found.plus(Rates.of_line(line.value)) }
+    if line.is_work() and not unrated.cancels(line.value) {
+      found = found.plus(Rates.of_line(line.value))
+    }
   }
 
   found
-}
-
-// Whether the line is work, and isn't among those that state no rate and have all been cancelled.
-fn stands(line: Line, unrated: Ledger) -> Bool {
-  line.is_work() and (line.rate is not none or unrated.left(line.payment()) > 0)
 }
 
 // Returns the hours that give the side its rate. They're those that are still booked once
@@ -108,7 +109,7 @@ pub fn Side.rate(self) -> Blend {
   spec all = work_in(@lines)
   claim result.is_of(work.counted(all))
 
-  (by_rate, unrated) = (@hours_by_rate(), @unrated_ledger())
+  (by_rate, unrated) = (@hours_by_rate(), @ledger(:unrated_work))
   var booked = Blend {}, reversed = Blend {}
   for at, line in @lines {
     invariant booked.is_of(work_in(@lines[..at]).filter(each => work.net_hours(all, each) > 0))
@@ -129,6 +130,14 @@ pub fn Side.rate(self) -> Blend {
   if booked.hours > 0 { booked } else { reversed }
 }
 
+// Returns the rate that a sentence gives, or none if there are no hours. That's what was due over
+// the hours, unless a reversal is left. By rule 9, one that cancels a line mustn't even change how
+// the average is rounded, so here any line can cancel.
+pub fn Side.quoted_rate(self) -> Blend? {
+  if @hours == 0 { return none }
+  if @has_reversal(cancelling: :all_lines) { @rate() } else { @rate().costing(@hourly_pay) }
+}
+
 fn Side.hours_by_rate(self) -> Map<Rate, Hours> {
   claim every rate: LineRate {
     (result.get(rate)?.units else 0) == tally(work_in(@lines), :hours_at(rate))
@@ -147,9 +156,9 @@ fn Side.hours_by_rate(self) -> Map<Rate, Hours> {
   found
 }
 
-fn Side.unrated_ledger(self) -> Ledger {
+fn Side.ledger(self, scope: Scope) -> Ledger {
   claim every line: Line {
-    if line.hours != 0 and line.rate is none {
+    if scope is :unrated_work and line.hours != 0 and line.rate is none {
       line.hours.units * result.net(line.payment())
         == work.net_hours(work_in(@lines), work.pay_of(line))
     }
@@ -157,7 +166,15 @@ fn Side.unrated_ledger(self) -> Ledger {
     counts_give_net_hours(@lines, line)
   }
 
-  Ledger.of(@lines, :unrated_work)
+  claim every line: Line {
+    if scope is :unrated_work and line.is_work() {
+      result.cancels(line) == work.is_cancelled(work_in(@lines), work.pay_of(line).put_right())
+    }
+  } by {
+    if line.rate is none { counts_give_net_hours(@lines, line) }
+  }
+
+  Ledger.of(@lines, scope)
 }
 
 proof fn counts_give_net_hours(lines: [Frozen<Line>], line: Line) {
@@ -190,4 +207,19 @@ pub fn Side.pay_for_net_hours(self) -> Money? {
   if @hours == 0 { return 0 }
   rate = @rate()
   if rate.hours == @hours { @hourly_pay } else { try rate.cost_of(@hours) }
+}
+
+// Returns the rest of `hourly_pay`, which a sentence calls pay for hours that cancel out.
+pub fn Side.pay_beyond_net_hours(self) -> Money? { @hourly_pay - (try @pay_for_net_hours()) }
+
+// Returns `overpaid` for each rate that a flagged line states, in the order of the lines.
+pub fn Side.overpaid_by_rate(self) -> Map<Rate, Money> {
+  var found = Map<Rate, Money>()
+  for line in @lines {
+    if not line.is_correction() and line.is_miscalculated() and line.rate is some(rate) {
+      found.get_or_insert(rate, 0) += line.amount - line.due()
+    }
+  }
+
+  found
 }

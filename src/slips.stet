@@ -44,7 +44,7 @@ pub fn find(last: Side, this: Side) -> List<Frozen<Line>> {
     }
 
     paid = line.payment()
-    seen.add(paid)
+    seen.add(line.value)
     let_off = min(now.left(paid), before.left(paid.reversed()))
     if line.is_miscalculated() and seen.copies(paid) > let_off { found.push(line) }
   }

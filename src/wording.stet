@@ -7,10 +7,9 @@ import ./drill { Level }
 import ./figures
 import ./findings { Evidence, Finding }
 import ./fitting { Piece }
-import ./ledger { Ledger }
 import ./moves { Move }
 import ./pairing { Pair, Sides }
-import ./pay { Address, Hours, Line, Money, Rate }
+import ./pay { Address, Hours, Line, Money }
 import ./repeats { Copies }
 import ./side { Side }
 import ./stakes { Stakes }
@@ -207,17 +206,7 @@ fn count_of(hours: Hours) -> Text {
 }
 
 // Returns none if there are no hours.
-fn rate_of(side: Side) -> Text? {
-  if side.hours == 0 { return none }
-  rate = side.rate()
-  as_paid = Blend { ..rate, worth: i128(side.hourly_pay.units) * 1_000_000 }
-
-  // By rule 9, a reversal that cancels a line mustn't even change how the average is rounded.
-  booked = Ledger.of(side.lines, :all_lines)
-  has_reversal =
-    side.lines.any(line => line.is_work() and line.hours < 0 and booked.left(line.payment()) > 0)
-  rate_text(if has_reversal { rate } else { as_paid })
-}
+fn rate_of(side: Side) -> Text? { rate_text(try side.quoted_rate()) }
 
 fn rate_text(blend: Blend) -> Text {
   if blend.rates is :steady(rate) { return figures.rate(rate) }
@@ -226,14 +215,7 @@ fn rate_text(blend: Blend) -> Text {
 
 // Says how far over or under the flagged lines were, at each rate that they state.
 fn slips(what: Str, side: Side) -> Text {
-  var overpaid = Map<Rate, Money>()
-  for line in side.lines {
-    if not line.is_correction() and line.is_miscalculated() and line.rate is some(rate) {
-      overpaid.get_or_insert(rate, 0) += line.amount - line.due()
-    }
-  }
-
-  overpaid
+  side.overpaid_by_rate()
     .map((rate, excess) => "{what} at {figures.rate(rate)} {over_or_under(excess)}.")
     .join(" ")
 }
@@ -245,13 +227,11 @@ fn over_or_under(excess: Money) -> Text {
 
 fn cancelled_hours(pair: Pair) -> Text {
   what = "Pay for hours that cancel out"
-  (some(last), some(this)) = (left_over(pair.last), left_over(pair.this))
+  (some(last), some(this)) = (pair.last.pay_beyond_net_hours(), pair.this.pay_beyond_net_hours())
     else return "{what} is at a rate that's too high to be real."
 
   from_and_to(what, last, this)
 }
-
-fn left_over(side: Side) -> Money? { side.hourly_pay - (try side.pay_for_net_hours()) }
 
 fn from_and_to(what: Str, last: Money, this: Money) -> Text {
   if last == 0 and this == 0 { "" } else { "{what} {figures.money(last)} → {figures.money(this)}." }
