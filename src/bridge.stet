@@ -94,7 +94,8 @@ pub fn Bridge.between(last: Side, this: Side, standing: Standing, moved_in: Lot)
     }
   }
 
-  // Hours that didn't change aren't blamed, and nor is a rate that didn't, beyond any mistyping.
+  // Hours that didn't change aren't blamed, and nor is a rate that didn't, beyond any
+  // miscalculated amounts.
   claim if succeeds and this.hours == last.hours { result.hours == 0 }
   claim if succeeds
       and standing is :stayer

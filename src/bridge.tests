@@ -64,7 +64,7 @@ test "payroll's rounding isn't a rate, however little a reversal leaves" {
     == "hours 613.20, rates 26.81"
 }
 
-test "a mistyped amount shows up under rates" {
+test "a miscalculated amount shows up under rates" {
   expect causes([",40,15,600"], [",41,15,6150"]) == "hours 15.00, rates 5535.00"
   expect causes([",40,15,60"], []) == "hours -600.00, rates 540.00"
   expect causes([",20,15,3000", ",20,17,340"], [",10,16,160"]) == "hours -480.00, rates -2700.00"
@@ -76,7 +76,7 @@ test "a line that's one cent out, or states no rate, is taken as paid" {
   expect causes([",40,,6000"], [",20,15,300"]) == "hours -3000.00, rates -2700.00"
 }
 
-test "a mistyped amount stays whole for a starter, a leaver or back pay" {
+test "a miscalculated amount stays whole for a starter, a leaver or back pay" {
   expect causes([], [",10,15,1500"], :starter) == "starters 1500.00"
   expect causes([",10,15,1500"], [], :leaver) == "leavers -1500.00"
   expect causes([], ["{earlier_week},10,15,1500"]) == "corrections 1500.00"
@@ -100,7 +100,7 @@ test "back pay is a correction, even for a starter or a leaver" {
   expect causes([",40,15,600"], [back_pay], :leaver) == "leavers -600.00, corrections 120.00"
 }
 
-test "taking back last week's slip is a correction, and the slip stays under rates" {
+test "taking back a miscalculated line is a correction, and its excess stays under rates" {
   this = [",40,15,600"] + ["-40,15,-6000", "40,15,600"].map(line => "{samples.last_week},{line}")
   expect causes([",40,15,6000"], this) == "rates -5400.00, corrections -5400.00"
 }
@@ -110,11 +110,11 @@ test "an absurd rate is refused" {
   expect causes([], [",0.0001,,1000000000", ",-1000000,15,-15000000"]) fails RateTooHigh {}
 }
 
-const slip = ",40,,6000"
+const unrated = ",40,,6000"
 const reversal = ",-40,,-6000"
 
 test "a line that states no rate and its exact reversal give no rate" {
-  last: List<Text> = [slip, reversal, ",40,,600"]
+  last: List<Text> = [unrated, reversal, ",40,,600"]
   expect causes(last, [",45,,675"]) == "hours 75.00"
   expect causes(last, [",45,,900"]) == "hours 75.00, rates 225.00"
   expect causes([",40,,600"], last) == ""
@@ -124,19 +124,19 @@ test "they cancel one for one" {
   last: List<Text> = [",20,,500", ",20,,500", ",-20,,-500", ",20,,300"]
   expect causes(last, [",41,,820"]) == "hours 20.00"
   expect causes([",40,,600"], last) == "rates 200.00"
-  expect causes([slip, reversal, reversal], [",-39,,-5850"]) == "hours 150.00"
+  expect causes([unrated, reversal, reversal], [",-39,,-5850"]) == "hours 150.00"
 }
 
 test "a reversal for another day, or of other hours or another amount, cancels nothing" {
-  expect causes([slip, "2027-01-02,-40,,-6000", ",40,,600"], [",45,,675"])
+  expect causes([unrated, "2027-01-02,-40,,-6000", ",40,,600"], [",45,,675"])
     == "hours 412.50, rates -337.50"
-  expect causes([slip, ",-40,,-5999", ",40,,600"], [",45,,675"]) == "hours 412.50, rates -338.50"
-  expect causes([slip, ",-39,,-6000", ",40,,600"], [",45,,675"]) == "hours 330.00, rates -255.00"
+  expect causes([unrated, ",-40,,-5999", ",40,,600"], [",45,,675"]) == "hours 412.50, rates -338.50"
+  expect causes([unrated, ",-39,,-6000", ",40,,600"], [",45,,675"]) == "hours 330.00, rates -255.00"
 }
 
 test "lines that cancel don't even change the rounding" {
-  expect causes([",0.5,15.33,7.67", slip, reversal], [",40,15.33,613.20"]) == "hours 605.53"
-  expect causes([",0.25,15.02,3.76"], [",40,15.03,601.20", slip, reversal])
+  expect causes([",0.5,15.33,7.67", unrated, reversal], [",40,15.33,613.20"]) == "hours 605.53"
+  expect causes([",0.25,15.02,3.76"], [",40,15.03,601.20", unrated, reversal])
     == causes([",0.25,15.02,3.76"], [",40,15.03,601.20"])
 }
 

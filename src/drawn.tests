@@ -59,13 +59,13 @@ fn Entry.row(self, pay_week: Date) -> Text {
   "{@trail().join(",")},{week},{hours},{rate},{@amount()}"
 }
 
-// If the line would be flagged, returns it with its hours × rate as its amount.
+// If the line would be miscalculated, returns it with its hours × rate as its amount.
 pub fn Entry.put_right(self) -> Entry {
   quarter_cents = Int(@quarter_hours) * @rate_cents()
   due = quarter_cents.sign() * ((quarter_cents.abs() + 2) / 4)
   is_fee = @quarter_hours == 0 and @amount().units.abs() == @rate_cents()
-  is_flagged = not @omits_rate and not is_fee and (@amount().units - due).abs() > 1
-  if is_flagged { Entry { ..self, odd_cents: due } } else { self }
+  is_miscalculated = not @omits_rate and not is_fee and (@amount().units - due).abs() > 1
+  if is_miscalculated { Entry { ..self, odd_cents: due } } else { self }
 }
 
 // Generated entries are mostly odd ones. These are mostly plain work, in few sizes, so that moves,

@@ -95,7 +95,10 @@ test "pay for other weeks only shows who's on the books" (
   }
 }
 
-test "mistyped amounts leave Hours as if they'd been right" (last: List<Entry>, this: List<Entry>) {
+test "miscalculated amounts leave Hours as if they'd been right" (
+  last: List<Entry>,
+  this: List<Entry>,
+) {
   as_paid = pairs_of(last, this)
   as_due = pairs_of(last.map(entry => entry.put_right()), this.map(entry => entry.put_right()))
   for trail in every_trail(last + this) {

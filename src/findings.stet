@@ -1,10 +1,10 @@
 // Finds the pay in this run that looks wrong.
 import ./blend { Blend }
 import ./long_weeks { Excess, Limit, Stint }
+import ./mistyped
 import ./pairing { Pair, RateTooHigh }
 import ./pay { Hours, Line, Money }
 import ./repeats { Copies, Repeats }
-import ./slips
 
 // Each is worked out as if those above it had been put right.
 pub table Reason | title: Str {
@@ -69,12 +69,12 @@ pub fn find(pairs: [Pair], max_hours: Limit) -> List<Finding> {
 // right.
 fn in_pair(at: Size, pair: Pair) -> (List<Finding>, Stint) {
   // Each cent that was paid is at stake once, or else is left. What's left is the lines that are
-  // kept, less what their slips overpaid, with their hours taken from this week's rate to the
+  // kept, less what the Mistyped ones overpaid, with their hours taken from this week's rate to the
   // stint's.
   claim if succeeds {
     (own, stint) = result
     kept = repeats.find(pair.last, pair.this).kept
-    due = kept.total().units - overpaid_in(slips.find(pair.last, kept))
+    due = kept.total().units - overpaid_in(mistyped.find(pair.last, kept))
     left = due - priced(kept.hours, kept.rate()) + priced(kept.hours, stint.rate)
     own.sum(finding => finding.amount.units) + left == pair.this.total().units
       and stint.hours == kept.hours
@@ -89,7 +89,7 @@ fn in_pair(at: Size, pair: Pair) -> (List<Finding>, Stint) {
     found.push(Finding { pair: at, amount, evidence: :paid_twice(repeated) })
   }
 
-  if mistyped(at, slips.find(pair.last, kept)) is some(finding) { found.push(finding) }
+  if mistyped_finding(at, mistyped.find(pair.last, kept)) is some(finding) { found.push(finding) }
 
   var stint = Stint { pair: at, hours: kept.hours, rate: kept.rate() }
   if pair.last.hours > 0 and kept.hours > 0 {
@@ -109,7 +109,7 @@ spec fn overpaid_in(lines: [Frozen<Line>]) -> Int {
   )
 }
 
-fn mistyped(at: Size, lines: [Frozen<Line>]) -> Finding? {
+fn mistyped_finding(at: Size, lines: [Frozen<Line>]) -> Finding? {
   claim (result is none) == lines.is_empty()
   claim (result?.amount.units else 0) == overpaid_in(lines)
   claim if result is some(finding) { finding.evidence is :mistyped(_) }

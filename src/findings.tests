@@ -19,26 +19,26 @@ fn basic(hours_rate_and_amount: Str, day: Str = "") -> Text {
 
 const usual = basic("40,15,600")
 
-test "a mistyped amount is found, for a starter too, and the largest comes first" {
+test "a miscalculated amount is found, for a starter too, and the largest comes first" {
   expect found([usual], [basic("40,15,60"), "South,Bolt,W2,Basic,,40,15,6000"])
     == ["W2 Bolt Mistyped +5,400.00", "W1 Acme Mistyped -540.00"]
 }
 
-test "this run's flagged lines count for any week, even if they net to nothing" {
+test "this run's miscalculated lines count for any week, even if they net to nothing" {
   expect found([basic("40,15,6000")], [basic("40,15,600.01")]) == []
   expect found([usual], [basic("40,15,600.02")]) == ["W1 Acme Mistyped +0.02"]
   expect found([usual], [basic("40,15,610"), basic("1,15,5", earlier_week)])
     == ["W1 Acme Mistyped 0.00"]
 }
 
-test "pay for no hours at a stated rate is mistyped, for any week" {
+test "pay for no hours at a stated rate is Mistyped, for any week" {
   expect found([usual], [basic("0,15,600")]) == ["W1 Acme Mistyped +600.00"]
   expect found([usual], [basic(",15,6000")]) == ["W1 Acme Mistyped +6,000.00"]
   expect found([usual], [usual, basic(",15,-30", earlier_week)]) == ["W1 Acme Mistyped -30.00"]
   expect found([usual], [basic(",75,75.01")]) == ["W1 Acme Mistyped +75.01"]
 }
 
-test "a flat fee isn't mistyped, and nor is pay for no hours at no rate" {
+test "a flat fee isn't Mistyped, and nor is pay for no hours at no rate" {
   fees: List<Text> = [",,50", "0,0,60", ",75,75", "0,80,-80"]
   expect found([usual], [usual] + fees.map(fee => "North,Acme,W1,Bonus,,{fee}")) == []
   expect found(
@@ -52,42 +52,44 @@ test "hours are checked even at a rate of 0, or if they pay just their rate" {
   expect found([usual], [basic("40,15,15")]) == ["W1 Acme Mistyped -585.00"]
 }
 
-const slip = basic("40,15,6000")
-const slip_again = basic("40,15,6000", last_week)
+const overpaid = basic("40,15,6000")
+const overpaid_again = basic("40,15,6000", last_week)
 const taken_back = basic("-40,15,-6000", last_week)
 const paid_right = basic("40,15,600", last_week)
 
-test "taking back the last run's slip isn't mistyped, but only once, and only exactly" {
-  expect found([slip], [usual, taken_back, paid_right]) == []
-  expect found([slip], [usual, taken_back, taken_back, paid_right])
+test "taking back the last run's miscalculated line isn't Mistyped, if it's once and exact" {
+  expect found([overpaid], [usual, taken_back, paid_right]) == []
+  expect found([overpaid], [usual, taken_back, taken_back, paid_right])
     == ["W1 Acme Mistyped -5,400.00"]
-  expect found([slip], [usual, basic("-40,15,-5000", last_week), paid_right])
+  expect found([overpaid], [usual, basic("-40,15,-5000", last_week), paid_right])
     == ["W1 Acme Mistyped -4,400.00"]
-  expect found([slip], [usual, basic("-40,15,-6000", "2026-12-26")])
+  expect found([overpaid], [usual, basic("-40,15,-6000", "2026-12-26")])
     == ["W1 Acme Mistyped -5,400.00"]
-  expect found([slip], [usual, taken_back.replace("Acme", "Bolt")])
+  expect found([overpaid], [usual, taken_back.replace("Acme", "Bolt")])
     == ["W1 Bolt Mistyped -5,400.00"]
 }
 
-test "a slip that the last run reversed itself can't be taken back again" {
-  expect found([slip, basic("-40,15,-6000"), usual], [usual, taken_back])
+test "a miscalculated line that the last run reversed itself can't be taken back again" {
+  expect found([overpaid, basic("-40,15,-6000"), usual], [usual, taken_back])
     == ["W1 Acme Mistyped -5,400.00"]
-  expect found([slip, slip, basic("-40,15,-6000")], [usual, taken_back]) == []
+  expect found([overpaid, overpaid, basic("-40,15,-6000")], [usual, taken_back]) == []
 }
 
 test "a reversal is set against this run's own lines first, once Paid twice is put right" {
-  expect found([slip], [usual, slip_again, taken_back]) == ["W1 Acme Mistyped 0.00"]
-  expect found([slip], [usual, slip_again, taken_back, taken_back]) == ["W1 Acme Mistyped 0.00"]
-  expect found([slip, slip], [usual, slip_again, taken_back]) == ["W1 Acme Paid twice +6,000.00"]
+  expect found([overpaid], [usual, overpaid_again, taken_back]) == ["W1 Acme Mistyped 0.00"]
+  expect found([overpaid], [usual, overpaid_again, taken_back, taken_back])
+    == ["W1 Acme Mistyped 0.00"]
+  expect found([overpaid, overpaid], [usual, overpaid_again, taken_back])
+    == ["W1 Acme Paid twice +6,000.00"]
 }
 
-test "a slip of nothing, for no hours or in a deduction can be taken back too" {
+test "a miscalculated 0.00, line with no hours or deduction can be taken back too" {
   (wrong, opposite) =
     each(("40,15,0", "-40,15,0"), (",15,600", "0,15,-600"), ("-4,15,-600", "4,15,600"))
   expect found([basic(wrong)], [basic(opposite, last_week)]) == []
 }
 
-test "a copy that's at stake isn't also mistyped, and gives no rate" {
+test "a copy that's at stake isn't also Mistyped, and gives no rate" {
   expect found([basic("40,15,6000")], [usual, basic("40,15,6000", last_week)])
     == ["W1 Acme Paid twice +6,000.00"]
   dear = basic("20,24,480")
@@ -122,7 +124,7 @@ test "a rate is the average of what's still booked, stated or not" {
   expect found([usual], [basic("40,51,2040"), basic("-40,51,-2040"), usual]) == []
 }
 
-test "a slip that states no rate and was reversed makes no rate jump, and hides none" {
+test "a line that states no rate and was reversed makes no rate jump, and hides none" {
   put_right = [basic("40,,6000"), basic("-40,,-6000"), basic("40,,600")]
   expect found(put_right, [basic("45,,675")]) == []
   expect found(put_right, [basic("45,,900")]) == ["W1 Acme Rate jump +225.00"]
@@ -236,7 +238,7 @@ test "a pair's repeats are one finding, with flat pay but not deductions" {
     == ["W1 Acme Paid twice +650.00"]
 }
 
-test "the wrong pay that README.md lists gets no finding, and one slip can give two" {
+test "the wrong pay that README.md lists gets no finding, and one wrong rate can give two" {
   reversal = basic("-40,15,-600", last_week)
   expect found([usual], ["North,Bolt,W1,Basic,,40,150,6000"]) == []
   expect found([usual], [usual, basic("40,15,600", "2026-12-21")]) == []
@@ -273,7 +275,7 @@ test "the findings are the plain model's, in its order, whatever the order of th
   }
 }
 
-test "a run that only puts the last one's lines right has nothing mistyped" (seed: u64) {
+test "a run that only puts the last one's lines right has nothing Mistyped" (seed: u64) {
   var rng = random.new(seed)
   runs = model.drawn_runs(edit rng)
   var this: List<model.Row> = [model.Row { ..runs.this[0], cents: runs.this[0].due() }]
@@ -316,7 +318,7 @@ type Timesheet {
   quarters: Quarters,
   old_rate: Price,
   rate: Price,
-  slip: u16,
+  excess: u16,
   copies: Int where 1 <= it <= 3,
 }
 
@@ -332,7 +334,7 @@ test "no cent is at stake twice: what's left is the allowed hours at the right r
     due = sheet.quarters * sheet.rate * 25
     (last_rate, rate) = (sheet.old_rate * 100, sheet.rate * 100)
     runs.last.push(model.Row { address, day: -7, quarters: 4, rate: last_rate, cents: last_rate })
-    cents = due + 2 * Int(sheet.slip)
+    cents = due + 2 * Int(sheet.excess)
     runs.this += List.filled(sheet.copies, model.Row {
       address,
       day: 0,

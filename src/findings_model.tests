@@ -59,8 +59,8 @@ fn Runs.mistyped(self, address: [Text]) -> Int? {
     }
   }
 
-  slips = counted.map(row => row.cents - row.due()).filter(slip => slip != 0)
-  if slips.is_empty() { none } else { slips.sum() }
+  errors = counted.map(row => row.cents - row.due()).filter(error => error != 0)
+  if errors.is_empty() { none } else { errors.sum() }
 }
 
 fn Runs.jump(self, address: [Text]) -> Int? {
@@ -169,13 +169,13 @@ fn drawn_row(edit rng: random.Rng, week: Int) -> Row {
   kind = if rng.below(5) == 0 { 1 } else { 0 }
   quarter_hours = [0, 1, 33, 120, 160, 160, 281, -33][rng.below(8)]
   rate = [1600, 1600, 1600, 2000, 2001, 1200, 1199, 5133, 0, -1500][rng.below(10)]
-  slip = [0, 0, 0, 0, 0, 1, -1, 2, -18_000, 18_000, rate, -rate][rng.below(12)]
+  error = [0, 0, 0, 0, 0, 1, -1, 2, -18_000, 18_000, rate, -rate][rng.below(12)]
   Row {
     address: ["b{rng.below(2)}", "c{rng.below(2)}", "w{rng.below(2)}", "k{kind}"],
     day: week + [0, 0, 0, 0, 0, -1, -6, -7, 7][rng.below(9)],
     quarters: quarter_hours,
     rate: if rng.below(4) == 0 { none } else { rate },
-    cents: quarter_hours * rate / 4 + slip,
+    cents: quarter_hours * rate / 4 + error,
   }
 }
 

@@ -4,18 +4,18 @@ import ./session { browser_of, frame_after, prose_after, render, screen_after }
 
 const usual = "North,Acme,W1,Basic,,40,15,600"
 
-fn two_slips() -> Browser {
+fn two_findings() -> Browser {
   browser_of([usual], ["North,Acme,W1,Basic,,40,15,60", "South,Bolt,W2,Basic,,40,15,6000"])
 }
 
 test "every level says what's at stake within it, and the causes are as they were" {
-  screen = screen_after("", two_slips())
+  screen = screen_after("", two_findings())
   expect screen.contains("\nFindings: 2 open, 5,400.00 over and 540.00 under\n")
   expect screen.contains("Starters +6,000.00") and screen.contains("Rates -540.00")
   opened = enter.repeat(each(1..=4))
-  expect screen_after(opened, two_slips())
+  expect screen_after(opened, two_findings())
     .contains("\nFindings: 1 open, 5,400.00 over and nothing under\n")
-  expect screen_after("{down}{opened}1", two_slips())
+  expect screen_after("{down}{opened}1", two_findings())
     .contains("\nFindings: 1 open, nothing over and 540.00 under\n")
 }
 
@@ -30,7 +30,7 @@ test "a level with no findings says so" {
 }
 
 test "the findings are summed up on a screen that's too low for the chart" {
-  expect frame_after("", two_slips(), (80, each(10, 19, 20))).text().contains("Findings: 2 open")
+  expect frame_after("", two_findings(), (80, each(10, 19, 20))).text().contains("Findings: 2 open")
 }
 
 test "the sentence names the lines that repeat" {
@@ -85,7 +85,7 @@ test "the sentence gives every finding, from a call as well as from the rows" {
 }
 
 // Returns what's between the summary and the footer.
-fn list_after(keys: Str, browser: Browser = two_slips()) -> List<Text> {
+fn list_after(keys: Str, browser: Browser = two_findings()) -> List<Text> {
   lines = screen_after(keys, browser).lines().map(line => Text(line))
   lines[4..lines.size - 1].filter(line => not line.is_empty())
 }
@@ -95,8 +95,8 @@ test "f lists the findings within the level, whatever cause is chosen" {
   expect list_after("f") == ["W2 +5,400.00", "South › Bolt › Basic Mistyped"] + w1
   expect list_after("{down}\r1f") == w1
   expect list_after("cf") == list_after("f")
-  expect screen_after("{down}\r1f{each("f", escape)}", two_slips())
-    == screen_after("{down}\r1", two_slips())
+  expect screen_after("{down}\r1f{each("f", escape)}", two_findings())
+    == screen_after("{down}\r1", two_findings())
 }
 
 test "the keys do nothing in a list with no findings" {
@@ -107,17 +107,17 @@ test "the keys do nothing in a list with no findings" {
 
 test "b bookmarks the finding's pair, which shows on each of its findings" {
   expect list_after("f{down}b")[2] == "★ W1 -540.00" and list_after("f{down}b")[0] == "W2 +5,400.00"
-  expect screen_after("f{down}bc", two_slips()).contains("1 call to make\n★ W1")
-  expect screen_after("f{down}bb", two_slips()) == screen_after("f", two_slips())
+  expect screen_after("f{down}bc", two_findings()).contains("1 call to make\n★ W1")
+  expect screen_after("f{down}bb", two_findings()) == screen_after("f", two_findings())
   expect list_after("fb", four_reasons()).count(line => line.starts_with("★")) == 4
 }
 
-fn forty_slips() -> Browser {
+fn forty_findings() -> Browser {
   browser_of([usual], List.filled_by(40, at => Text("B{at % 2},Acme,W{at},Basic,,1,15,{100 + at}")))
 }
 
 test "Enter opens a finding's lines, and Esc returns to the same place in the list" {
-  browser = forty_slips()
+  browser = forty_findings()
   level = "1{down}"
   listing = "{level}f{down.repeat(each(0, 3, 20, 39))}{up.repeat(each(0, 4))}"
   list = frame_after(listing, browser)
@@ -133,7 +133,7 @@ test "Enter opens a finding's lines, and Esc returns to the same place in the li
   expect ui.highlighted_text(behind) == ui.highlighted_text(frame_after(level, browser))
 }
 
-fn heading_after(keys: Str) -> Text { screen_after(keys, two_slips()).lines()[1] }
+fn heading_after(keys: Str) -> Text { screen_after(keys, two_findings()).lines()[1] }
 
 test "the findings keep their selection behind the calls, but not once they've been left" {
   expect heading_after("f{down}c{each("f", "c", escape)}{right}")
@@ -142,18 +142,18 @@ test "the findings keep their selection behind the calls, but not once they've b
 }
 
 test "f leaves the calls behind for good, and opening a call leaves both lists" {
-  expect screen_after("cf{escape}", two_slips()) == screen_after("", two_slips())
+  expect screen_after("cf{escape}", two_findings()) == screen_after("", two_findings())
   expect heading_after("fbc{right}") == "★ Agency › South › Bolt › W2 › Basic"
-  expect screen_after("fbc{right}", two_slips()).contains("\nLine 3: 40 h × 15.00 ≠ 6,000.00")
+  expect screen_after("fbc{right}", two_findings()).contains("\nLine 3: 40 h × 15.00 ≠ 6,000.00")
 }
 
 test "Esc from a call's lines goes up a level, however the calls were reached" {
-  expect screen_after("fb{each("", enter)}c\r{escape}", two_slips())
+  expect screen_after("fb{each("", enter)}c\r{escape}", two_findings())
     .contains("Change by kind of pay")
 }
 
 test "the finding that was opened is in view again, though the screen has shrunk" {
-  var browser = forty_slips(), session = ui.Session.new((80, 60))
+  var browser = forty_findings(), session = ui.Session.new((80, 60))
   session.send_keys("f{down.repeat(20)}\r")
   _ = render(edit session, edit browser)
   session.resize((80, 24))
@@ -171,7 +171,7 @@ test "Space ticks a finding, which stays in its place and changes no other" {
 }
 
 test "a level whose findings are all ticked says that none are open" {
-  expect screen_after("f {escape}\r", two_slips()).contains("\nFindings: none open, 1 ticked\n")
-  expect screen_after("f {escape}{down}\r", two_slips())
+  expect screen_after("f {escape}\r", two_findings()).contains("\nFindings: none open, 1 ticked\n")
+  expect screen_after("f {escape}{down}\r", two_findings())
     .contains("\nFindings: 1 open, nothing over and 540.00")
 }

@@ -89,7 +89,7 @@ pub proof fn only_what_changed_is_blamed(last: Run, this: Run, address: Address,
   }
 }
 
-// What the run's own week paid that wasn't due for hours, which is flat pay and mistyping.
+// What the run's own week paid that wasn't due for hours, which is flat pay and miscalculations.
 spec fn beyond_work(run: Run, address: Address) -> Int {
   tally(work.at(own_week(run.lines), address), :cents)
     - tally(work.at(work_in(run.lines), address), :cents)
@@ -218,8 +218,8 @@ spec fn hours_in(week: [Pay], job: Job) -> Int {
   })
 }
 
-// Rule 5. `typed_last` and `typed_this` are the same runs with any number of amounts mistyped.
-pub proof fn mistyped_amounts_leave_hours_alone(
+// Rule 5. `typed_last` and `typed_this` are the same runs with any number of amounts miscalculated.
+pub proof fn miscalculated_amounts_leave_hours_alone(
   last: Run,
   this: Run,
   typed_last: Run,
@@ -250,12 +250,12 @@ pub proof fn mistyped_amounts_leave_hours_alone(
 
 spec fn is_typed_from(typed: [Frozen<Line>], right: [Frozen<Line>]) -> Bool {
   typed.size == right.size
-    and every at in 0..right.size { is_copy_or_slip(typed[at].value, right[at].value) }
+    and every at in 0..right.size { is_copy_or_miscalculated(typed[at].value, right[at].value) }
 }
 
-// A slip is an amount that should be hours × rate, and is more than a cent from it.
-spec fn is_copy_or_slip(typed: Line, right: Line) -> Bool {
-  is_slip = right.rate is some(rate)
+// A miscalculated amount should be hours × rate, and is more than a cent from it.
+spec fn is_copy_or_miscalculated(typed: Line, right: Line) -> Bool {
+  is_miscalculated = right.rate is some(rate)
     and right.amount.units == pay.rounded(right.hours.units * rate.units, 1_000_000)
     and (typed.amount.units - right.amount.units).abs() > 1
   typed.address == right.address
@@ -263,5 +263,5 @@ spec fn is_copy_or_slip(typed: Line, right: Line) -> Bool {
     and typed.period == right.period
     and typed.hours == right.hours
     and typed.rate == right.rate
-    and (typed.amount == right.amount or is_slip)
+    and (typed.amount == right.amount or is_miscalculated)
 }

@@ -89,7 +89,7 @@ test "however long the names are, a finding's id, kind, reason and amount are wh
   id = drawn_text(edit rng, plain, 20)
   kind = drawn_text(edit rng, ["k", "漢"], 20)
 
-  // Hours × rate is beyond any amount, so the line is always flagged.
+  // Hours × rate is beyond any amount, so the line is always miscalculated.
   row = "\"{branch}\",\"{client}\",{id},{kind},{samples.last_week},2000,1000000,{paid},\"{name}\","
   this = samples.named_run(samples.this_week, [row])
   browser = Browser.new(samples.last_run(["N,Acme,W0,Basic,,,,0"]), this)

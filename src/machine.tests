@@ -11,8 +11,8 @@ pub const this_csv = samples.csv_text(samples.this_week, [
   "North,Acme,W1,Basic,,40,16,640", "North,Acme,W2,Basic,,23,20,460",
 ])
 
-pub const w1_slip = "North,Acme,W1,Basic,,40,15,60"
-pub const w2_slip = "South,Bolt,W2,Basic,,40,15,6000"
+pub const w1_underpaid = "North,Acme,W1,Basic,,40,15,60"
+pub const w2_overpaid = "South,Bolt,W2,Basic,,40,15,6000"
 pub const marks_file = "bookmarks/2027-01-03.json"
 
 pub fn write_runs() {
@@ -24,9 +24,9 @@ pub fn write_this(rows: [Text]) {
   write_file("this.csv", samples.csv_text(samples.this_week, rows))
 }
 
-pub fn write_slips() {
+pub fn write_two_findings() {
   write_file("last.csv", samples.csv_text(samples.last_week, ["North,Acme,W1,Basic,,40,15,600"]))
-  write_this([w1_slip, w2_slip])
+  write_this([w1_underpaid, w2_overpaid])
 }
 
 pub fn screen(app: HostProcess) -> Text {

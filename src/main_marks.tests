@@ -2,8 +2,8 @@
 import server/scenarios { becomes_true, main_host, read_file, run_command, write_file }
 import ./keys { backspace, down, enter, to_kinds, to_lines }
 import ./machine {
-  last_csv, marks_file, press, refused, screen, start, this_csv, w1_slip, w2_slip, wait_for,
-  write_runs, write_slips, write_this,
+  last_csv, marks_file, press, refused, screen, start, this_csv, w1_underpaid, w2_overpaid,
+  wait_for, write_runs, write_two_findings, write_this,
 }
 import ./main
 import ./samples
@@ -118,19 +118,19 @@ test "a pay file can't be used for bookmarks" with scenarios {
 
 test "a tick survives a kill and a new order, but not a change in the pay" with scenarios {
   scenarios.run(main.main, autostart: false, () => {
-    write_slips()
+    write_two_findings()
     first = start()
     press(first, "f {down}b", "★ W1")
     first.signal(:kill)
 
-    write_this([w2_slip, w1_slip])
+    write_this([w2_overpaid, w1_underpaid])
     second = start()
     wait_for(second, "Findings: 1 open, nothing over and 540.00 under")
     press(second, "f", "✓   W2")
     press(second, "c", "1 call to make\n ★ W1")
     second.signal(:kill)
 
-    write_this([w1_slip, "South,Bolt,W2,Basic,,20,15,5700"])
+    write_this([w1_underpaid, "South,Bolt,W2,Basic,,20,15,5700"])
     third = start()
     wait_for(third, "Findings: 2 open, 5,400.00 over and 540.00 under")
     press(third, "f", "+5,400.00")
@@ -140,7 +140,7 @@ test "a tick survives a kill and a new order, but not a change in the pay" with 
 
 test "two windows keep each other's ticks, and an older file's bookmarks" with scenarios {
   scenarios.run(main.main, autostart: false, () => {
-    write_slips()
+    write_two_findings()
     write_file(
       marks_file,
       `{"bookmarks":[{"branch":"North","client":"Acme","worker":"W1","kind":"Basic"}]}`,
@@ -157,18 +157,18 @@ test "two windows keep each other's ticks, and an older file's bookmarks" with s
 
 test "a tick on a corrected run leaves the one that another window shows" with scenarios {
   scenarios.run(main.main, autostart: false, () => {
-    write_slips()
+    write_two_findings()
     press(start(), "f ", "✓   W2")
-    write_this([w1_slip, "South,Bolt,W2,Basic,,20,15,5700"])
+    write_this([w1_underpaid, "South,Bolt,W2,Basic,,20,15,5700"])
     press(start(), "f ", "✓   W2")
-    write_slips()
+    write_two_findings()
     press(start(), "f", "✓   W2")
   })
 }
 
 test "a tick that can't be saved isn't shown" with scenarios {
   scenarios.run(main.main, autostart: false, () => {
-    write_slips()
+    write_two_findings()
     app = start()
     main_host().edit_disk(disk => { disk.failing_changes = [0] })
     press(app, "f ", "The tick wasn't saved: ")
@@ -181,7 +181,7 @@ test "a mark may have been saved if the disk fails once it's in the file, and ot
   (key, noun, sign) = each((" ", "tick", "✓"), ("b", "bookmark", "★"))
   is_in_file = each(true, false)
   scenarios.run(main.main, autostart: false, () => {
-    write_slips()
+    write_two_findings()
     write_file(marks_file, `{"bookmarks":[]}`)
     app = start()
 
@@ -214,7 +214,7 @@ test "what's shown or said of a new mark is true of the file, whichever calls fa
   // One call fails, or that and the next ones too.
   (good_calls, failures) = (each(0..=most_calls), each(1, 20))
   scenarios.run(main.main, autostart: false, () => {
-    write_slips()
+    write_two_findings()
     app = start()
     if other_keys != "" { press(start(), other_keys, other_sees) }
 
@@ -241,7 +241,7 @@ test "what's shown or said of a new mark is true of the file, whichever calls fa
 test "a tick is shown just if it's still in the file, wherever unticking fails" with scenarios {
   good_changes = each(0..8)
   scenarios.run(main.main, autostart: false, () => {
-    write_slips()
+    write_two_findings()
     app = start()
     press(app, "f ", "✓")
     main_host().edit_disk(disk => { disk.failing_changes = [good_changes] })
@@ -254,7 +254,7 @@ test "a tick is shown just if it's still in the file, wherever unticking fails" 
 
 test "a tick isn't shown if unticking fails and the file can't be read" with scenarios {
   scenarios.run(main.main, autostart: false, () => {
-    write_slips()
+    write_two_findings()
     app = start()
     press(app, "f ", "✓")
     write_file(marks_file, "damaged")

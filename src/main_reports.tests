@@ -6,7 +6,7 @@ import server/scenarios {
 }
 import ./keys { down, enter, escape, to_kinds, to_lines }
 import ./machine {
-  last_csv, marks_file, press, screen, start, this_csv, wait_for, write_runs, write_slips,
+  last_csv, marks_file, press, screen, start, this_csv, wait_for, write_runs, write_two_findings,
   write_this,
 }
 import ./main
@@ -218,7 +218,7 @@ test "a report doesn't take the bookmarks' place through links, before there are
     (with_marks, "why.txt -> other, marks.json -> other", false),
   )
   scenarios.run(main.main, autostart: false, () => {
-    write_slips()
+    write_two_findings()
     if has_folder { write_file("bookmarks/2026-12-27.json", "") }
     make_links(links.split_text(", ").map(link => Text(link)))
     files = main_host().edit_disk(disk => disk.files.keys())
@@ -234,7 +234,7 @@ test "nor does it if the usual bookmarks file or its folder is the link" with sc
   (link, file) =
     each(("bookmarks -> why.txt", "why.txt"), ("{marks_file} -> why.txt", "bookmarks/why.txt"))
   scenarios.run(main.main, autostart: false, () => {
-    write_slips()
+    write_two_findings()
     if file != "why.txt" { write_file("bookmarks/2026-12-27.json", "") }
     make_links([link])
     press(start(" --report {file}"), "w", "The report wasn't written: {file} is for a pay run")

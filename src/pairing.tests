@@ -114,7 +114,7 @@ test "an advance counts by the week that it's for, when the runs are a fortnight
   expect pair_up(last, this).map(pair => pair.standing) == [:leaver, :stayer, :stayer, :starter]
 }
 
-test "a leaver with back pay is still a leaver, and a starter's mistyped amount is all starters" {
+test "a leaver with back pay is still one, and a starter's miscalculated amount is all starters" {
   expect paired(
     [w1, "North,Acme,W2,Basic,,40,15,600"],
     [w1, "North,Acme,W2,Basic,{last_week},2,15,30", "North,Acme,W3,Basic,,10,15,1500"],
@@ -126,20 +126,20 @@ test "a leaver with back pay is still a leaver, and a starter's mistyped amount 
     ]
 }
 
-const w1_mistyped = "North,Acme,W1,Basic,,40,15,6000"
+const w1_miscalculated = "North,Acme,W1,Basic,,40,15,6000"
 
-test "a mistyped amount for new work is under rates" {
+test "a miscalculated amount for new work is under rates" {
   expect paired([w1], [w1, "North,Acme,W1,Overtime,,4,22.50,900"])
     == ["north acme w1 basic:", "north acme w1 overtime: hours 90.00, rates 810.00"]
 }
 
-test "last week's mistyped amount doesn't price the hours that were lost" {
-  expect paired([w1_mistyped], ["North,Acme,W1,Basic,,20,15,300"])
+test "last week's miscalculated amount doesn't price the hours that were lost" {
+  expect paired([w1_miscalculated], ["North,Acme,W1,Basic,,20,15,300"])
     == ["north acme w1 basic: hours -300.00, rates -5400.00"]
 }
 
 test "nor does it price either end of a move" {
-  expect paired([w1_mistyped], ["North,Bolt,W1,Basic,,40,16,640"]) == [
+  expect paired([w1_miscalculated], ["North,Bolt,W1,Basic,,40,16,640"]) == [
     "north acme w1 basic: hours -600.00, rates -5400.00",
     "north bolt w1 basic: hours 600.00, rates 40.00",
   ]
@@ -152,7 +152,7 @@ test "an absurd rate is refused with the worker's id" {
   ) fails RateTooHigh { worker: "w7" }
 }
 
-test "flagged lines are refused only once their hours × rate is too much to add up" {
+test "miscalculated lines are refused only once their hours × rate is too much to add up" {
   line = samples.this_run(["North,Acme,W1,Basic,,1000000,1000000,1"]).lines[0]
   last = samples.last_run(["North,Acme,W1,Basic,,,,0"])
   this = Run { ..samples.this_run([w1]), lines: List.filled(10_000, line) }

@@ -178,7 +178,8 @@ pub fn Line.hours_at_rate(self) -> Money? {
   Money.units(cents)
 }
 
-// Payroll systems round in different ways, so a line may be one cent out.
+// Whether the line doesn't pay its hours × rate. Payroll systems round in different ways, so it may
+// be one cent out. Only the lines that `mistyped.find` picks from these make a finding.
 pub fn Line.is_miscalculated(self) -> Bool {
   claim result == (cents_due(@hours.units, @rate, @amount.units) != @amount.units)
 

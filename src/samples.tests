@@ -27,7 +27,7 @@ pub fn last_run(rows: [Text]) -> Run { pay_file.parse("last.csv", csv_text(last_
 
 pub fn this_run(rows: [Text]) -> Run { pay_file.parse("this.csv", csv_text(this_week, rows)) }
 
-// These two runs have all five causes, and one mistyped amount.
+// These two runs have all five causes, and one miscalculated amount.
 pub const mixed_last: List<Text> = [
   "North,Acme,W1,Basic,,40,15,600",
   "South,Bolt,W2,Basic,,40,20,800",

@@ -8,9 +8,10 @@ import ./work { Pay, own_week, standing, tally, work_in }
 pub type Side {
   pub readonly lines: List<Frozen<Line>> = [],
   pub readonly hours: Hours = 0,
-  // What's due for those hours. A mistyped amount is kept out of it, so that it can't price hours.
+  // What's due for those hours. A miscalculated amount is kept out of it, so that it can't price
+  // hours.
   pub readonly hourly_pay: Money = 0,
-  // What flagged lines paid beyond their hours × rate, which is negative if it was less.
+  // What miscalculated lines paid beyond their hours × rate, which is negative if it was less.
   pub readonly overpaid: Money = 0,
   pub readonly flat_pay: Money = 0,
   pub readonly corrections: Money = 0,
@@ -36,7 +37,7 @@ pub fn Side.add(edit self, take line: Frozen<Line>) {
     @corrections == old @corrections and @hours == old @hours + (old line).hours
   }
 
-  // A flagged line's hours are worth their stated rate, whatever was paid.
+  // A miscalculated line's hours are worth their stated rate, whatever was paid.
   claim if (old line).period is :current and (old line).is_miscalculated() {
     (old line).hours_at_rate() is some(worth) and @hourly_pay == old @hourly_pay + worth
   } else {
@@ -212,7 +213,7 @@ pub fn Side.pay_for_net_hours(self) -> Money? {
 // Returns the rest of `hourly_pay`, which a sentence calls pay for hours that cancel out.
 pub fn Side.pay_beyond_net_hours(self) -> Money? { @hourly_pay - (try @pay_for_net_hours()) }
 
-// Returns `overpaid` for each rate that a flagged line states, in the order of the lines.
+// Returns `overpaid` for each rate that a miscalculated line states, in the order of the lines.
 pub fn Side.overpaid_by_rate(self) -> Map<Rate, Money> {
   var found = Map<Rate, Money>()
   for line in @lines {

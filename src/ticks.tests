@@ -20,9 +20,9 @@ fn still_ticked(before: Checked, after: Checked) -> Size {
   holding([tick], after.found, after.pairs, after.week).size
 }
 
-const slip = "North,Acme,W1,Basic,,40,15,6000"
+const overpaid = "North,Acme,W1,Basic,,40,15,6000"
 
-// Each differs from the first in just one way, and none is flagged.
+// Each differs from the first in just one way, and none is miscalculated.
 const extras: List<Text> = [
   "North,Acme,W1,Basic,{earlier_week},1,0,0",
   "North,Acme,W1,Basic,2026-12-19,1,0,0",
@@ -37,14 +37,16 @@ test "a tick holds just while its pair has the same lines, in any order" (
   after: List<u8>,
 ) {
   (first, second) = (before.map(n => extras[n % 6]), after.first_items(4).map(n => extras[n % 6]))
-  ticked = checked([slip] + first)
-  expect still_ticked(ticked, checked(first.reversed() + [slip])) == 1
-  expect still_ticked(ticked, checked(second + [slip])) == Int(first.sorted() == second.sorted())
+  ticked = checked([overpaid] + first)
+  expect still_ticked(ticked, checked(first.reversed() + [overpaid])) == 1
+  expect still_ticked(ticked, checked(second + [overpaid]))
+    == Int(first.sorted() == second.sorted())
 }
 
 test "a change to any one line ends a tick, though the same amount is at stake" {
-  expect still_ticked(checked([slip, extras[0]]), checked([slip, extras[each(1..6)]])) == 0
-  expect still_ticked(checked([slip, extras[0]]), checked([slip, extras[0], extras[0]])) == 0
+  expect still_ticked(checked([overpaid, extras[0]]), checked([overpaid, extras[each(1..6)]])) == 0
+  expect still_ticked(checked([overpaid, extras[0]]), checked([overpaid, extras[0], extras[0]]))
+    == 0
 }
 
 test "a tick outlasts a new spelling, a day that's filled in and other pairs' changes" {
@@ -52,7 +54,7 @@ test "a tick outlasts a new spelling, a day that's filled in and other pairs' ch
     "South,Bolt,W2,Basic,,1,1,9000",
     "NORTH,acme,w1,basic,{this_week},40.0,15.00,6000",
   ]
-  expect still_ticked(checked([slip]), checked(this)) == 1
+  expect still_ticked(checked([overpaid]), checked(this)) == 1
 }
 
 test "a tick ends if its amount changes, though its own lines don't" {
@@ -63,7 +65,7 @@ test "a tick ends if its amount changes, though its own lines don't" {
 }
 
 test "a tick is for one pair, one reason and one week" {
-  expect still_ticked(checked([slip]), checked([slip.replace("W1", "W2")])) == 0
+  expect still_ticked(checked([overpaid]), checked([overpaid.replace("W1", "W2")])) == 0
 
   // Mistyped and Rate jump are both +600.00.
   both = checked(["North,Acme,W1,Basic,,40,30,1800"])

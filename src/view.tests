@@ -195,7 +195,7 @@ test "so is pay for no hours at a stated rate, unless it's a flat fee" {
   expect screen.contains("Line 3: 75.00 2027-01-03,")
 }
 
-test "the sentence gives a flagged line's stated rate, and how far over or under it was" {
+test "the sentence gives a miscalculated line's stated rate, and how far over or under it was" {
   (right, over) = ("N,Acme,W1,Basic,,40,15,600", "N,Acme,W1,Basic,,40,15,6000")
   rates = "4{to_lines}"
   expect prose_after(rates, browser_of([over], ["N,Acme,W1,Basic,,20,15,300"])).contains(
@@ -211,7 +211,7 @@ test "the sentence gives a flagged line's stated rate, and how far over or under
     .contains("rate 15.00 → 15.00. This week's pay at 15.00 had slips that cancel out.")
 }
 
-test "both ends of a move tell of a mistyped amount" {
+test "both ends of a move tell of a miscalculated amount" {
   last: List<Text> = ["N,Acme,W1,Basic,,40,15,6000"]
   this: List<Text> = ["N,Bolt,W1,Basic,,40,16,640"]
   expect prose_after(to_lines, browser_of(last, this))

@@ -130,10 +130,10 @@ pub fn story(pair: Pair, elsewhere: Sides) -> Text {
     coming_or_going(pair),
     hours_and_rate(pair),
     moved_hours(pair.move),
-    slips("Last week's pay", pair.last),
-    slips("This week's pay", pair.this),
-    slips("Elsewhere, last week's pay", elsewhere.last),
-    slips("Elsewhere, this week's pay", elsewhere.this),
+    miscalculated_pay("Last week's pay", pair.last),
+    miscalculated_pay("This week's pay", pair.this),
+    miscalculated_pay("Elsewhere, last week's pay", elsewhere.last),
+    miscalculated_pay("Elsewhere, this week's pay", elsewhere.this),
     cancelled_hours(pair),
     from_and_to("Flat pay", pair.last.flat_pay, pair.this.flat_pay),
     from_and_to("Pay for other weeks", pair.last.corrections, pair.this.corrections),
@@ -213,8 +213,8 @@ fn rate_text(blend: Blend) -> Text {
   "about {figures.money(blend.per_hour())}"
 }
 
-// Says how far over or under the flagged lines were, at each rate that they state.
-fn slips(what: Str, side: Side) -> Text {
+// Says how far over or under the miscalculated lines were, at each rate that they state.
+fn miscalculated_pay(what: Str, side: Side) -> Text {
   side.overpaid_by_rate()
     .map((rate, excess) => "{what} at {figures.rate(rate)} {over_or_under(excess)}.")
     .join(" ")

@@ -43,7 +43,7 @@ test "new work that only took a few hours doesn't look like a pay cut" {
   ]
 }
 
-test "the sentence gives an average rate and flat pay, and keeps mistyped back pay apart" {
+test "the sentence gives an average rate and flat pay, and keeps miscalculated back pay apart" {
   this: List<Text> = [
     basic,
     "N,Acme,W1,Basic,,10,20,200",

@@ -1,7 +1,7 @@
 // The rules for Hours apart from a move, as the claims state them. Nothing here runs.
 //
-// They're all in terms of `work_in`, which has no pay for other weeks and no mistyped amount. So
-// neither of those can price an hour. Hours and rates are in ten-thousandths.
+// They're all in terms of `work_in`, which has no pay for other weeks and no miscalculated amount.
+// So neither of those can price an hour. Hours and rates are in ten-thousandths.
 part work_proofs
 
 import time { Date }

@@ -1,9 +1,10 @@
-// Finds the lines of this run that are mistyped.
+// Finds the lines for a Mistyped finding. Each is miscalculated, but not every miscalculated line
+// is Mistyped.
 import ./ledger { Ledger, copies_in, reversals_in }
 import ./pay { Line, Payment }
 import ./side { Side }
 
-spec fn is_flagged(payment: Payment) -> Bool {
+spec fn is_miscalculated(payment: Payment) -> Bool {
   pay.cents_due(payment.hours.units, payment.rate, payment.amount.units) != payment.amount.units
 }
 
@@ -15,11 +16,11 @@ spec fn taking_back(last: Side, this: Side, payment: Payment) -> Int {
   max(min(unmatched, unreversed), 0)
 }
 
-// Returns the flagged lines, apart from those that take back a slip of the last run's.
+// Returns this run's miscalculated lines, apart from those that take back one of the last run's.
 pub fn find(last: Side, this: Side) -> List<Frozen<Line>> {
   claim every payment: Payment {
     copies_in(result, payment)
-      == if is_flagged(payment) {
+      == if is_miscalculated(payment) {
         copies_in(this.lines, payment) - taking_back(last, this, payment)
       } else {
         0
@@ -36,7 +37,7 @@ pub fn find(last: Side, this: Side) -> List<Frozen<Line>> {
 
     invariant every payment: Payment {
       copies_in(found, payment)
-        == if is_flagged(payment) {
+        == if is_miscalculated(payment) {
           max(copies_in(this.lines[..at], payment) - taking_back(last, this, payment), 0)
         } else {
           0
