@@ -67,25 +67,25 @@ pub fn Blend.costing(self, total: Money) -> Blend {
   Blend { ..self, worth: i128(total.units) * 1_000_000 }
 }
 
-// Returns what `hours` come to at this rate, to the nearest cent, or none if that's over a billion.
-pub fn Blend.cost_of(self, hours: Hours) -> Amount? {
+// Returns what `hours` come to at this rate, to the nearest cent, or none if Money can't hold that.
+pub fn Blend.cost(self, hours: Hours) -> Money? {
   require @hours != 0
-  claim if result is some(cost) {
-    cost.units == pay.rounded(@worth * hours.units, @hours.units * 1_000_000)
-  }
-
-  Amount.of(try @worth_of(hours))
-}
-
-// The same, for any sum that Money can hold.
-pub fn Blend.worth_of(self, hours: Hours) -> Money? {
-  require @hours != 0
-  claim if result is some(cost) {
-    cost.units == pay.rounded(@worth * hours.units, @hours.units * 1_000_000)
+  claim if result is some(found) {
+    found.units == pay.rounded(@worth * hours.units, @hours.units * 1_000_000)
   }
 
   cents = try pay.scaled(@worth, hours.units, i128(@hours.units) * 1_000_000)
   Money.units(try Int.of(cents))
+}
+
+// The same, for pricing a pair's Hours, where more than a line can hold takes an absurd rate.
+pub fn Blend.cost_within_a_billion(self, hours: Hours) -> Amount? {
+  require @hours != 0
+  claim if result is some(found) {
+    found.units == pay.rounded(@worth * hours.units, @hours.units * 1_000_000)
+  }
+
+  Amount.of(try @cost(hours))
 }
 
 // Returns the rate to the nearest cent.

@@ -51,7 +51,7 @@ pub fn find(pairs: [Pair], max_hours: Limit) -> List<Finding> {
 
   for excess in long_weeks.find(stints, pairs, max_hours) {
     stint = excess.stint
-    amount = worth(excess.hours, stint.rate, pairs[stint.pair])
+    amount = cost(excess.hours, stint.rate, pairs[stint.pair])
     found.push(Finding { pair: stint.pair, amount, evidence: :long_week(excess) })
   }
 
@@ -134,7 +134,7 @@ fn rate_jump(stint: Stint, old_rate: Blend, pair: Pair) -> Finding {
     result.amount.units == priced(stint.hours, stint.rate) - priced(stint.hours, old_rate)
   }
 
-  amount = worth(stint.hours, stint.rate, pair).checked_sub(worth(stint.hours, old_rate, pair))
+  amount = cost(stint.hours, stint.rate, pair).checked_sub(cost(stint.hours, old_rate, pair))
     else fail RateTooHigh { worker: pair.address.worker }
   Finding { pair: stint.pair, amount, evidence: :rate_jump(old_rate, stint.rate) }
 }
@@ -175,8 +175,8 @@ proof fn bounds_are_exact(
   claim (from > 0) == (times(from, to_hours) > 0)
 }
 
-fn worth(hours: Hours, rate: Blend, pair: Pair) -> Money {
-  rate.worth_of(hours) else fail RateTooHigh { worker: pair.address.worker }
+fn cost(hours: Hours, rate: Blend, pair: Pair) -> Money {
+  rate.cost(hours) else fail RateTooHigh { worker: pair.address.worker }
 }
 
 // If their sizes can be added up, so can any level's totals.

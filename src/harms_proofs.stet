@@ -35,11 +35,11 @@ proof fn own_rate_keeps_order(before: [Pay], after: [Pay]) {
   unfold work.at_own_rate(before, after)
   all_counts(before)
   all_counts(after)
-  work.what_stands(before)
-  work.what_stands(after)
+  work.what_is_uncancelled(before)
+  work.what_is_uncancelled(after)
   if tally(before, :hours) != 0 {
     rate_keeps_order(before, change)
-    if tally(work.standing(before), :reversals) <= 0 {
+    if tally(work.uncancelled(before), :reversals) <= 0 {
       scaling_keeps_order(tally(before, :cents), tally(before, :hours), tally(after, :hours))
     }
   }
@@ -53,10 +53,10 @@ proof fn rate_keeps_order(all: [Pay], hours: Int) {
 // With no reversal, or just one stated rate, all of the hours count toward the rate.
 proof fn all_counts(all: [Pay]) {
   spec is_plain = tally(all, :hours) == 0 or tally(work.counted(all), :hours) == tally(all, :hours)
-  claim if tally(work.standing(all), :reversals) <= 0 { is_plain } by {
+  claim if tally(work.uncancelled(all), :reversals) <= 0 { is_plain } by {
     prove every each in all { each.hours >= 0 or work.is_cancelled(all, each) }
     prove every each in all { counts_or_cancels(all, each, is_booked: true) } by {
-      work.one_stands(all, each)
+      work.one_is_uncancelled(all, each)
     }
 
     one_way_counts(all, is_booked: true)
@@ -76,7 +76,7 @@ proof fn one_rate_counts(all: [Pay], rate: LineRate) {
 
   prove every each in all { each.rate == rate or work.is_cancelled(all, each) }
   prove every each in all { each.rate == rate or work.nets_to_nothing(all, each) } by {
-    work.one_stands(all, each)
+    work.one_is_uncancelled(all, each)
   }
 
   work.nothing_in_cancelled(all, all, :hours)

@@ -90,8 +90,8 @@ pub fn under_hours(last: Side, this: Side, moved_in: Lot) -> Money? {
   if rates is :steady(_) { return own }
 
   // Hours only move into a pair that gained some, so it has a line that isn't cancelled.
-  proof work.what_stands(work_in(last.lines))
-  proof work.what_stands(work_in(this.lines))
+  proof work.what_is_uncancelled(work_in(last.lines))
+  proof work.what_is_uncancelled(work_in(this.lines))
   prove every weeks: Weeks {
     every address: Address {
       if is_pair_of(weeks, address, last, this, moved_in) {
@@ -122,8 +122,8 @@ fn at_own_rate(last: Side, this: Side) -> Money? {
   if this.hours == last.hours { return 0 }
 
   // At one stated rate, payroll's own rounding stays under Hours, and leaves no stray cent.
-  proof work.what_stands(work_in(last.lines))
-  proof work.what_stands(work_in(this.lines))
+  proof work.what_is_uncancelled(work_in(last.lines))
+  proof work.what_is_uncancelled(work_in(this.lines))
   if last.rates().plus(this.rates()) is :steady(_) { return this.hourly_pay - last.hourly_pay }
 
   if last.hours == 0 or this.hours == 0 {
@@ -131,7 +131,7 @@ fn at_own_rate(last: Side, this: Side) -> Money? {
   }
 
   if last.has_reversal(cancelling: :unrated_work) or this.has_reversal(cancelling: :unrated_work) {
-    return try last.rate().cost_of(this.hours - last.hours)
+    return try last.rate().cost_within_a_billion(this.hours - last.hours)
   }
 
   at_old_rate = try Amount.of(try pay.pro_rata(last.hourly_pay, this.hours, last.hours))

@@ -2,7 +2,7 @@
 import ./blend { Blend, Rates }
 import ./ledger { Ledger, Scope, copies_in }
 import ./pay { Hours, Line, LineRate, Money, Rate }
-import ./work { Pay, own_week, standing, tally, work_in }
+import ./work { Pay, own_week, tally, uncancelled, work_in }
 
 // Pay for any week but the run's own is only in `corrections`.
 pub type Side {
@@ -66,7 +66,7 @@ pub fn Side.total(self) -> Money { @own_week() + @corrections }
 // Whether any of the week's hours are taken back, once the lines in `cancelling` have cancelled.
 pub fn Side.has_reversal(self, cancelling: Scope) -> Bool {
   claim if cancelling is :unrated_work {
-    result == (tally(standing(work_in(@lines)), :reversals) > 0)
+    result == (tally(uncancelled(work_in(@lines)), :reversals) > 0)
   }
 
   booked = @ledger(cancelling)
@@ -88,7 +88,7 @@ pub fn Side.has_reversal(self, cancelling: Scope) -> Bool {
 
 pub fn Side.rates(self) -> Rates {
   spec all = work_in(@lines)
-  claim result.are_of(standing(all))
+  claim result.are_of(uncancelled(all))
 
   unrated = @ledger(:unrated_work)
   var found: Rates = :no_hours
@@ -207,7 +207,7 @@ pub fn Side.pay_for_net_hours(self) -> Money? {
 
   if @hours == 0 { return 0 }
   rate = @rate()
-  if rate.hours == @hours { @hourly_pay } else { try rate.cost_of(@hours) }
+  if rate.hours == @hours { @hourly_pay } else { try rate.cost_within_a_billion(@hours) }
 }
 
 // Returns the rest of `hourly_pay`, which a sentence calls pay for hours that cancel out.

@@ -59,7 +59,7 @@ pub spec fn tally(work: [Pay], what: Tally) -> Int { work.sum(each => what.of(ea
 
 // There's some work, and all of it states this rate.
 pub spec fn is_all_at(work: [Pay], rate: LineRate) -> Bool {
-  tally(standing(work), :lines) > 0 and tally(standing(work), :lines_not_at(rate)) == 0
+  tally(uncancelled(work), :lines) > 0 and tally(uncancelled(work), :lines_not_at(rate)) == 0
 }
 
 pub spec fn is_one_rate(a: [Pay], b: [Pay]) -> Bool {
@@ -68,7 +68,8 @@ pub spec fn is_one_rate(a: [Pay], b: [Pay]) -> Bool {
 
 // One of the two may have no work.
 pub spec fn are_all_at(a: [Pay], b: [Pay], rate: LineRate) -> Bool {
-  tally(standing(a), :lines_not_at(rate)) == 0 and tally(standing(b), :lines_not_at(rate)) == 0
+  tally(uncancelled(a), :lines_not_at(rate)) == 0
+    and tally(uncancelled(b), :lines_not_at(rate)) == 0
 }
 
 pub spec fn Pay.is_copy_or_reversal(self, other: Pay) -> Bool {
@@ -89,7 +90,7 @@ pub spec fn is_cancelled(work: [Pay], each: Pay) -> Bool {
   each.rate is none and ((each.hours > 0 and net <= 0) or (each.hours < 0 and net >= 0))
 }
 
-pub spec fn standing(work: [Pay]) -> [Pay] {
+pub spec fn uncancelled(work: [Pay]) -> [Pay] {
   opaque
   work.filter(each => not is_cancelled(work, each))
 }
@@ -128,7 +129,7 @@ pub spec fn at_own_rate(last: [Pay], this: [Pay]) -> Int {
     tally(this, :cents) - tally(last, :cents)
   } else if from == 0 or to == 0 {
     for_net_hours(this) - for_net_hours(last)
-  } else if tally(standing(last), :reversals) > 0 or tally(standing(this), :reversals) > 0 {
+  } else if tally(uncancelled(last), :reversals) > 0 or tally(uncancelled(this), :reversals) > 0 {
     at_rate_of(last, to - from)
   } else {
     pay.rounded(tally(last, :cents) * to, from) - tally(last, :cents)

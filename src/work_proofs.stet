@@ -1,14 +1,15 @@
 // Why the lines that cancel have no hours and no pay between them.
 part of work
 
-pub proof fn what_stands(work: [Pay]) {
-  claim tally(standing(work), :lines) > 0 or (tally(work, :hours) == 0 and tally(work, :cents) == 0)
+pub proof fn what_is_uncancelled(work: [Pay]) {
+  claim tally(uncancelled(work), :lines) > 0
+    or (tally(work, :hours) == 0 and tally(work, :cents) == 0)
   claim every rate: LineRate {
-    0 <= tally(standing(work), :lines_not_at(rate)) <= tally(standing(work), :lines)
+    0 <= tally(uncancelled(work), :lines_not_at(rate)) <= tally(uncancelled(work), :lines)
   }
 
-  if tally(standing(work), :lines) <= 0 {
-    prove every each in work { nets_to_nothing(work, each) } by { one_stands(work, each) }
+  if tally(uncancelled(work), :lines) <= 0 {
+    prove every each in work { nets_to_nothing(work, each) } by { one_is_uncancelled(work, each) }
     nothing_in_cancelled(work, work, :hours)
     nothing_in_cancelled(work, work, :cents)
   }
@@ -19,7 +20,7 @@ pub spec fn nets_to_nothing(work: [Pay], each: Pay) -> Bool {
 }
 
 // If a line's copies and reversals leave any hours, one that went that way isn't cancelled.
-pub proof fn one_stands(work: [Pay], each: Pay) {
+pub proof fn one_is_uncancelled(work: [Pay], each: Pay) {
   spec net = net_hours(work, each)
   claim if each.rate is none and net != 0 {
     any other in work {
@@ -85,7 +86,7 @@ proof fn in_proportion(left: [Pay], first: Pay, what: Tally) {
   if left.size > 0 { in_proportion(left[..left.size - 1], first, what) }
 }
 
-// If no reversal stands, the hours don't come to less than nothing.
+// If every reversal is cancelled, the hours don't come to less than nothing.
 pub proof fn no_hours_are_owed(work: [Pay], left: [Pay]) {
   require every each in left { each.hours >= 0 or is_cancelled(work, each) }
   require every each in left {
