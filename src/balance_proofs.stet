@@ -22,7 +22,7 @@ proof fn whole_share(amount: Int, whole: Int) {
 proof fn nothing_lost_costs_nothing(weeks: Weeks, placement: Placement) {
   spec near = weeks.near(placement, :cents)
   claim near.lost >= 0 and near.gained >= 0
-  claim near.lost > 0 or near.figure == 0
+  claim near.lost > 0 or near.quantity == 0
 
   if near.lost == 0 {
     prove every address in weeks.addresses() {
@@ -120,13 +120,14 @@ proof fn clients_balance(weeks: Weeks, job: Job) {
 // The cents that a client takes from the others, if they've lost as many hours as were gained.
 spec fn taken_across(weeks: Weeks, placement: Placement) -> Int {
   far = weeks.far(placement.job, :cents)
-  pay.rounded(far.figure * weeks.unmatched(placement, :gained), far.gained)
+  pay.rounded(far.quantity * weeks.unmatched(placement, :gained), far.gained)
 }
 
 spec fn arrived(weeks: Weeks, placement: Placement) -> Int {
   opaque
   near = weeks.near(placement, :cents)
-  pay.rounded(near.figure * min(near.lost, near.gained), near.lost) + taken_across(weeks, placement)
+  pay.rounded(near.quantity * min(near.lost, near.gained), near.lost)
+    + taken_across(weeks, placement)
 }
 
 spec fn is_balanced(weeks: Weeks, placement: Placement) -> Bool {
@@ -198,7 +199,7 @@ proof fn client_keeps_its_cents(weeks: Weeks, placement: Placement) {
     address => pay.rounded(cents * gain_at(weeks, placement, address), near.gained),
     address => if address.placement() == placement { weeks.at_pair(address, :cents) } else { 0 },
   )
-  prove client_cents(weeks, placement) == shares - near.figure
+  prove client_cents(weeks, placement) == shares - near.quantity
   prove weeks.addresses().count(address => gain_at(weeks, placement, address) != 0)
     <= client_pairs(weeks, placement)
   if near.gained > 0 {
@@ -213,11 +214,11 @@ proof fn client_keeps_its_cents(weeks: Weeks, placement: Placement) {
   }
 
   if near.lost > 0 {
-    parts_add_up(near.figure, min(near.lost, near.gained), near.lost)
+    parts_add_up(near.quantity, min(near.lost, near.gained), near.lost)
   }
 
   prove (
-    cents - near.figure - taken_across(weeks, placement) + weeks.unmatched(placement, :cents)
+    cents - near.quantity - taken_across(weeks, placement) + weeks.unmatched(placement, :cents)
   ).abs() <= 1
 }
 
@@ -235,7 +236,7 @@ proof fn clients_keep_their_cents(weeks: Weeks, job: Job) {
   claim 2
       * (
         clients.sum(placement => in_job(placement, job, taken_across(weeks, placement)))
-          - far.figure
+          - far.quantity
       ).abs()
     <= clients.sum(placement => in_job(placement, job, 1))
 
@@ -244,13 +245,13 @@ proof fn clients_keep_their_cents(weeks: Weeks, job: Job) {
     sums.shares_add_up(
       clients,
       placement => in_job(placement, job, weeks.unmatched(placement, :gained)),
-      far.figure,
+      far.quantity,
       far.gained,
     )
     prove clients.sum(placement => in_job(placement, job, taken_across(weeks, placement)))
       == clients.sum(
         placement => pay.rounded(
-          far.figure * in_job(placement, job, weeks.unmatched(placement, :gained)),
+          far.quantity * in_job(placement, job, weeks.unmatched(placement, :gained)),
           far.gained,
         )
       )
@@ -266,7 +267,7 @@ proof fn clients_keep_their_cents(weeks: Weeks, job: Job) {
       placement.job != job or weeks.unmatched(placement, :cents) == 0
     }
 
-    prove far.figure == 0
+    prove far.quantity == 0
   }
 }
 

@@ -6,9 +6,9 @@ import ./work { Pay, tally }
 // What's added up over some pairs: the hours that they lost, the cents that those took off Hours,
 // whether any of those were at another rate than this one, as 1 or 0, and the hours that they
 // gained.
-pub type Figure = lost | cents | is_off_rate(LineRate) | gained
+pub type Quantity = lost | cents | is_off_rate(LineRate) | gained
 
-pub spec fn Figure.of_pair(self, last: [Pay], this: [Pay]) -> Int {
+pub spec fn Quantity.of_pair(self, last: [Pay], this: [Pay]) -> Int {
   opaque
 
   claim self is :cents or result >= 0
@@ -24,12 +24,12 @@ pub spec fn Figure.of_pair(self, last: [Pay], this: [Pay]) -> Int {
   }
 }
 
-pub spec fn Figure.of_sum(self, sum: Int) -> Int {
+pub spec fn Quantity.of_sum(self, sum: Int) -> Int {
   if self is :is_off_rate(_) { min(sum, 1) } else { sum }
 }
 
-// The figure for `hours` out of `lost` hours, for all of which it's `whole`.
-pub spec fn Figure.of_part(self, whole: Int, hours: Int, lost: Int) -> Int {
+// The quantity for `hours` out of `lost` hours, for all of which it's `whole`.
+pub spec fn Quantity.of_part(self, whole: Int, hours: Int, lost: Int) -> Int {
   match self {
     _ if hours == 0 => 0
     :lost => hours
@@ -39,20 +39,20 @@ pub spec fn Figure.of_part(self, whole: Int, hours: Int, lost: Int) -> Int {
   }
 }
 
-// The hours that some pairs lost and gained, and one figure for them.
-pub spec data Totals { lost: Int, gained: Int, figure: Int }
+// The hours that some pairs lost and gained, and one quantity for them.
+pub spec data Totals { lost: Int, gained: Int, quantity: Int }
 
-pub spec fn Figure.unmatched(self, all: Totals) -> Int {
+pub spec fn Quantity.unmatched(self, all: Totals) -> Int {
   if self is :gained { return max(all.gained - all.lost, 0) }
-  @of_part(all.figure, max(all.lost - all.gained, 0), all.lost)
+  @of_part(all.quantity, max(all.lost - all.gained, 0), all.lost)
 }
 
-// The figure for the hours that a pair takes, given its client's totals and those across clients.
-pub spec fn Figure.taken(self, gain: Int, near: Totals, far: Totals) -> Int {
+// The quantity for the hours that a pair takes, given its client's totals and those across clients.
+pub spec fn Quantity.taken(self, gain: Int, near: Totals, far: Totals) -> Int {
   within = min(near.lost, near.gained)
   across = rounded(min(far.lost, far.gained) * (near.gained - within), far.gained)
   arrived =
-    @of_sum(@of_part(near.figure, within, near.lost) + @of_part(far.figure, across, far.lost))
+    @of_sum(@of_part(near.quantity, within, near.lost) + @of_part(far.quantity, across, far.lost))
   @of_part(arrived, rounded((within + across) * gain, near.gained), within + across)
 }
 
@@ -71,50 +71,50 @@ pub spec fn Weeks.placements(self) -> [Placement] {
   distinct(@addresses().map(address => address.placement()))
 }
 
-pub spec fn Weeks.at_pair(self, address: Address, figure: Figure) -> Int {
-  figure.of_pair(work.at(@last, address), work.at(@this, address))
+pub spec fn Weeks.at_pair(self, address: Address, quantity: Quantity) -> Int {
+  quantity.of_pair(work.at(@last, address), work.at(@this, address))
 }
 
-pub spec fn Weeks.at_client(self, placement: Placement, figure: Figure) -> Int {
+pub spec fn Weeks.at_client(self, placement: Placement, quantity: Quantity) -> Int {
   opaque
-  figure.of_sum(@addresses()
-    .sum(address => if address.placement() == placement { @at_pair(address, figure) } else { 0 }))
+  quantity.of_sum(@addresses()
+    .sum(address => if address.placement() == placement { @at_pair(address, quantity) } else { 0 }))
 }
 
-pub spec fn Weeks.unmatched(self, placement: Placement, figure: Figure) -> Int {
+pub spec fn Weeks.unmatched(self, placement: Placement, quantity: Quantity) -> Int {
   opaque
-  figure.unmatched(@near(placement, figure))
+  quantity.unmatched(@near(placement, quantity))
 }
 
-pub spec fn Weeks.across_clients(self, job: Job, figure: Figure) -> Int {
+pub spec fn Weeks.across_clients(self, job: Job, quantity: Quantity) -> Int {
   opaque
-  figure.of_sum(@placements()
-    .sum(placement => if placement.job == job { @unmatched(placement, figure) } else { 0 }))
+  quantity.of_sum(@placements()
+    .sum(placement => if placement.job == job { @unmatched(placement, quantity) } else { 0 }))
 }
 
-pub spec fn Weeks.near(self, placement: Placement, figure: Figure) -> Totals {
+pub spec fn Weeks.near(self, placement: Placement, quantity: Quantity) -> Totals {
   Totals {
     lost: @at_client(placement, :lost),
     gained: @at_client(placement, :gained),
-    figure: @at_client(placement, figure),
+    quantity: @at_client(placement, quantity),
   }
 }
 
-pub spec fn Weeks.far(self, job: Job, figure: Figure) -> Totals {
+pub spec fn Weeks.far(self, job: Job, quantity: Quantity) -> Totals {
   Totals {
     lost: @across_clients(job, :lost),
     gained: @across_clients(job, :gained),
-    figure: @across_clients(job, figure),
+    quantity: @across_clients(job, quantity),
   }
 }
 
-pub spec fn Weeks.moved_in(self, address: Address, figure: Figure) -> Int {
+pub spec fn Weeks.moved_in(self, address: Address, quantity: Quantity) -> Int {
   opaque
   (gain, placement) = (@at_pair(address, :gained), address.placement())
   if gain == 0 {
     0
   } else {
-    figure.taken(gain, @near(placement, figure), @far(placement.job, figure))
+    quantity.taken(gain, @near(placement, quantity), @far(placement.job, quantity))
   }
 }
 
@@ -141,12 +141,12 @@ pub spec fn Weeks.under_hours(self, address: Address) -> Int {
   if may_fall { with_move } else { max(with_move, 0) }
 }
 
-pub proof fn nothing_at_other_pairs(weeks: Weeks, address: Address, figure: Figure) {
-  claim weeks.addresses().has(address) or weeks.at_pair(address, figure) == 0
+pub proof fn nothing_at_other_pairs(weeks: Weeks, address: Address, quantity: Quantity) {
+  claim weeks.addresses().has(address) or weeks.at_pair(address, quantity) == 0
 }
 
-pub proof fn nothing_at_other_clients(weeks: Weeks, placement: Placement, figure: Figure) {
-  claim weeks.placements().has(placement) or weeks.unmatched(placement, figure) == 0
+pub proof fn nothing_at_other_clients(weeks: Weeks, placement: Placement, quantity: Quantity) {
+  claim weeks.placements().has(placement) or weeks.unmatched(placement, quantity) == 0
 
   if not weeks.placements().has(placement) {
     prove every address in weeks.addresses() { address.placement() != placement }

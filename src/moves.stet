@@ -1,6 +1,6 @@
 // Matches the hours that a worker's pairs lost with those that others of the same kind gained,
 // first within each client, and then across clients.
-import ./matching { Figure, Totals }
+import ./matching { Quantity, Totals }
 import ./pay { Address, Hours, Job, Placement }
 import ./pricing { Lot }
 import ./side { Side }
@@ -19,23 +19,23 @@ pub fn moved_in(move: Move?) -> Lot {
 pub data Pool { lost: Lot = Lot {}, gained: Hours = 0 }
 
 // A pool that's missing has nothing in it.
-pub spec fn figure_of(found: Pool?, figure: Figure) -> Int {
+pub spec fn quantity_of(found: Pool?, quantity: Quantity) -> Int {
   pool = found else return 0
-  if figure is :gained { pool.gained.units } else { pool.lost.figure(figure) }
+  if quantity is :gained { pool.gained.units } else { pool.lost.quantity(quantity) }
 }
 
-pub spec fn totals(pool: Pool?, figure: Figure) -> Totals {
+pub spec fn totals(pool: Pool?, quantity: Quantity) -> Totals {
   Totals {
-    lost: figure_of(pool, :lost),
-    gained: figure_of(pool, :gained),
-    figure: figure_of(pool, figure),
+    lost: quantity_of(pool, :lost),
+    gained: quantity_of(pool, :gained),
+    quantity: quantity_of(pool, quantity),
   }
 }
 
 // Returns none if the lost hours are at an absurd rate.
 pub fn Pool.of_pair(last: Side, this: Side) -> Pool? {
-  claim result is none or every figure: Figure {
-    figure_of(result, figure) == figure.of_pair(work_in(last.lines), work_in(this.lines))
+  claim result is none or every quantity: Quantity {
+    quantity_of(result, quantity) == quantity.of_pair(work_in(last.lines), work_in(this.lines))
   }
 
   if this.hours < last.hours {
@@ -46,8 +46,9 @@ pub fn Pool.of_pair(last: Side, this: Side) -> Pool? {
 }
 
 pub fn Pool.add(edit self, other: Pool) {
-  claim every figure: Figure {
-    figure_of(self, figure) == figure.of_sum(figure_of(old self, figure) + figure_of(other, figure))
+  claim every quantity: Quantity {
+    quantity_of(self, quantity)
+      == quantity.of_sum(quantity_of(old self, quantity) + quantity_of(other, quantity))
   }
 
   @lost = @lost.plus(other.lost)
@@ -57,8 +58,8 @@ pub fn Pool.add(edit self, other: Pool) {
 fn Pool.matched(self) -> Hours { min(@lost.hours(), @gained) }
 
 fn Pool.unmatched(self) -> Pool {
-  claim every figure: Figure {
-    figure_of(result, figure) == figure.unmatched(totals(self, figure))
+  claim every quantity: Quantity {
+    quantity_of(result, quantity) == quantity.unmatched(totals(self, quantity))
   }
 
   Pool { lost: @lost.part(@lost.hours() - @matched()), gained: @gained - @matched() }
@@ -72,16 +73,20 @@ pub type Moves {
 
 spec fn adds_up(across_clients: Map<Job, Pool>, clients: [MapEntry<Placement, Pool>]) -> Bool {
   every job: Job {
-    every figure: Figure {
-      figure_of(across_clients.get(job), figure)
-        == figure.of_sum(unmatched_in(clients, job, figure))
+    every quantity: Quantity {
+      quantity_of(across_clients.get(job), quantity)
+        == quantity.of_sum(unmatched_in(clients, job, quantity))
     }
   }
 }
 
-pub spec fn unmatched_in(clients: [MapEntry<Placement, Pool>], job: Job, figure: Figure) -> Int {
+pub spec fn unmatched_in(
+  clients: [MapEntry<Placement, Pool>],
+  job: Job,
+  quantity: Quantity,
+) -> Int {
   clients.sum(client => if client.key.job == job {
-    figure.unmatched(totals(client.value, figure))
+    quantity.unmatched(totals(client.value, quantity))
   } else {
     0
   })
@@ -103,15 +108,15 @@ pub fn Moves.new(take at_client: Map<Placement, Pool>) -> Moves {
 
 // `change` is the change in hours of the pair at this address.
 pub fn Moves.find(self, address: Address, change: Hours) -> Move? {
-  claim every figure: Figure {
-    moved_in(result).figure(figure)
+  claim every quantity: Quantity {
+    moved_in(result).quantity(quantity)
       == if change <= 0 {
         0
       } else {
-        figure.taken(
+        quantity.taken(
           change.units,
-          totals(@at_client.get(address.placement()), figure),
-          totals(@across_clients.get(address.placement().job), figure),
+          totals(@at_client.get(address.placement()), quantity),
+          totals(@across_clients.get(address.placement().job), quantity),
         )
       }
   }
@@ -125,9 +130,9 @@ pub fn Moves.find(self, address: Address, change: Hours) -> Move? {
 
 // A client takes its share of what moved across clients, and each pair its share of the client's.
 fn move_in(gain: Hours, near: Pool, far: Pool) -> Move? {
-  claim every figure: Figure {
-    moved_in(result).figure(figure)
-      == figure.taken(gain.units, totals(near, figure), totals(far, figure))
+  claim every quantity: Quantity {
+    moved_in(result).quantity(quantity)
+      == quantity.taken(gain.units, totals(near, quantity), totals(far, quantity))
   }
 
   across = share(far.matched(), near.unmatched().gained, far.gained)

@@ -2,7 +2,7 @@
 part pairing_proofs
 
 import ./bridge { Bridge, Standing }
-import ./matching { Figure, Weeks, weeks_of }
+import ./matching { Quantity, Weeks, weeks_of }
 import ./moves { Move, Moves, Pool }
 import ./pay { Address, Job, Line, Money, Placement, Run, Trail }
 import ./pricing { Lot }
@@ -249,13 +249,13 @@ pub fn pair_up(last: Run, this: Run) -> List<Pair> {
     pair = explain(address, sides, standing, tie, move)
     proof work_at(last.lines, address)
     proof work_at(this.lines, address)
-    prove every figure: Figure {
+    prove every quantity: Quantity {
       if standing is :stayer {
-        moves.moved_in(move).figure(figure)
-          == weeks_of(last.lines, this.lines).moved_in(address, figure)
+        moves.moved_in(move).quantity(quantity)
+          == weeks_of(last.lines, this.lines).moved_in(address, quantity)
       }
     } by {
-      pools_are_the_files(groups, all_moves, last.lines, this.lines, address.placement(), figure)
+      pools_are_the_files(groups, all_moves, last.lines, this.lines, address.placement(), quantity)
     }
 
     prove if standing is :stayer {

@@ -23,18 +23,18 @@ proof fn work_has_lines(lines: [Frozen<Line>]) {
   }
 }
 
-spec fn pooled(groups: [Group], placement: Placement, figure: Figure) -> Int {
+spec fn pooled(groups: [Group], placement: Placement, quantity: Quantity) -> Int {
   groups.sum(group => if group.key.placement() == placement {
-    figure.of_pair(work_in(group.value.last.lines), work_in(group.value.this.lines))
+    quantity.of_pair(work_in(group.value.last.lines), work_in(group.value.this.lines))
   } else {
     0
   })
 }
 
 spec fn is_pooled(pools: Map<Placement, Pool>, groups: [Group], placement: Placement) -> Bool {
-  every figure: Figure {
-    moves.figure_of(pools.get(placement), figure)
-      == figure.of_sum(pooled(groups, placement, figure))
+  every quantity: Quantity {
+    moves.quantity_of(pools.get(placement), quantity)
+      == quantity.of_sum(pooled(groups, placement, quantity))
   }
 }
 
@@ -43,16 +43,16 @@ proof fn client_is_the_files(
   last: [Frozen<Line>],
   this: [Frozen<Line>],
   placement: Placement,
-  figure: Figure,
+  quantity: Quantity,
 ) {
   require are_groups_of(groups, last, this)
 
   spec weeks = weeks_of(last, this)
-  claim figure.of_sum(pooled(groups, placement, figure)) == weeks.at_client(placement, figure)
+  claim quantity.of_sum(pooled(groups, placement, quantity)) == weeks.at_client(placement, quantity)
 
   prove every group in groups {
-    figure.of_pair(work_in(group.value.last.lines), work_in(group.value.this.lines))
-      == weeks.at_pair(group.key, figure)
+    quantity.of_pair(work_in(group.value.last.lines), work_in(group.value.this.lines))
+      == weeks.at_pair(group.key, quantity)
   } by {
     work_at(last, group.key)
     work_at(this, group.key)
@@ -63,9 +63,9 @@ proof fn client_is_the_files(
   // So every address that has work in either week has a group.
   work_has_lines(this)
   prove every address: Address {
-    weeks.addresses().has(address) or weeks.at_pair(address, figure) == 0
+    weeks.addresses().has(address) or weeks.at_pair(address, quantity) == 0
   } by {
-    matching.nothing_at_other_pairs(weeks, address, figure)
+    matching.nothing_at_other_pairs(weeks, address, quantity)
   }
 
   sums.agree(
@@ -73,30 +73,31 @@ proof fn client_is_the_files(
     group => group.key,
     weeks.addresses(),
     address => address,
-    address => if address.placement() == placement { weeks.at_pair(address, figure) } else { 0 },
+    address => if address.placement() == placement { weeks.at_pair(address, quantity) } else { 0 },
   )
 }
 
-proof fn job_is_the_files(all: Moves, weeks: Weeks, job: Job, figure: Figure) {
+proof fn job_is_the_files(all: Moves, weeks: Weeks, job: Job, quantity: Quantity) {
   require every placement: Placement {
     if placement.job == job {
-      moves.totals(all.at_client.get(placement), figure) == weeks.near(placement, figure)
+      moves.totals(all.at_client.get(placement), quantity) == weeks.near(placement, quantity)
     }
   }
 
-  claim moves.figure_of(all.across_clients.get(job), figure) == weeks.across_clients(job, figure)
+  claim moves.quantity_of(all.across_clients.get(job), quantity)
+    == weeks.across_clients(job, quantity)
 
   clients = all.at_client.entry_list()
   prove every placement: Placement {
-    weeks.placements().has(placement) or weeks.unmatched(placement, figure) == 0
+    weeks.placements().has(placement) or weeks.unmatched(placement, quantity) == 0
   } by {
-    matching.nothing_at_other_clients(weeks, placement, figure)
+    matching.nothing_at_other_clients(weeks, placement, quantity)
   }
 
   prove every placement: Placement {
     if placement.job == job {
-      weeks.unmatched(placement, figure)
-        == figure.unmatched(moves.totals(all.at_client.get(placement), figure))
+      weeks.unmatched(placement, quantity)
+        == quantity.unmatched(moves.totals(all.at_client.get(placement), quantity))
     }
   }
 
@@ -105,13 +106,14 @@ proof fn job_is_the_files(all: Moves, weeks: Weeks, job: Job, figure: Figure) {
     client => client.key,
     weeks.placements(),
     placement => placement,
-    placement => if placement.job == job { weeks.unmatched(placement, figure) } else { 0 },
+    placement => if placement.job == job { weeks.unmatched(placement, quantity) } else { 0 },
   )
-  prove moves.unmatched_in(clients, job, figure) == clients.sum(client => if client.key.job == job {
-    weeks.unmatched(client.key, figure)
-  } else {
-    0
-  })
+  prove moves.unmatched_in(clients, job, quantity)
+    == clients.sum(client => if client.key.job == job {
+      weeks.unmatched(client.key, quantity)
+    } else {
+      0
+    })
 }
 
 proof fn pools_are_the_files(
@@ -120,7 +122,7 @@ proof fn pools_are_the_files(
   last: [Frozen<Line>],
   this: [Frozen<Line>],
   placement: Placement,
-  figure: Figure,
+  quantity: Quantity,
 ) {
   require are_groups_of(groups, last, this)
   require every other: Placement {
@@ -128,14 +130,14 @@ proof fn pools_are_the_files(
   }
 
   spec weeks = weeks_of(last, this)
-  claim moves.totals(all.at_client.get(placement), figure) == weeks.near(placement, figure)
-  claim moves.totals(all.across_clients.get(placement.job), figure)
-    == weeks.far(placement.job, figure)
+  claim moves.totals(all.at_client.get(placement), quantity) == weeks.near(placement, quantity)
+  claim moves.totals(all.across_clients.get(placement.job), quantity)
+    == weeks.far(placement.job, quantity)
 
   prove every other: Placement {
-    every each: Figure {
+    every each: Quantity {
       if other.job == placement.job {
-        moves.figure_of(all.at_client.get(other), each) == weeks.at_client(other, each)
+        moves.quantity_of(all.at_client.get(other), each) == weeks.at_client(other, each)
       }
     }
   } by {
@@ -144,5 +146,5 @@ proof fn pools_are_the_files(
 
   job_is_the_files(all, weeks, placement.job, :lost)
   job_is_the_files(all, weeks, placement.job, :gained)
-  job_is_the_files(all, weeks, placement.job, figure)
+  job_is_the_files(all, weeks, placement.job, quantity)
 }

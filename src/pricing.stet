@@ -1,6 +1,6 @@
 // Prices the change in a pair's hours. Each price is none if it takes an absurd rate.
 import ./blend { Blend }
-import ./matching { Figure, Weeks }
+import ./matching { Quantity, Weeks }
 import ./pay { Address, Amount, Hours, Money }
 import ./side { Side }
 import ./work { work_in }
@@ -9,8 +9,8 @@ import ./work { work_in }
 // that take the hours get the same cents.
 pub data Lot { blend: Blend = Blend {}, pay: Money = 0 }
 
-pub spec fn Lot.figure(self, figure: Figure) -> Int {
-  match figure {
+pub spec fn Lot.quantity(self, quantity: Quantity) -> Int {
+  match quantity {
     :lost => @blend.hours.units
     :cents => @pay.units
     :is_off_rate(rate) => if @blend.rates.has_only(rate) { 0 } else { 1 }
@@ -21,8 +21,8 @@ pub spec fn Lot.figure(self, figure: Figure) -> Int {
 pub fn Lot.lost(last: Side, this: Side) -> Lot? {
   require this.hours < last.hours
   claim if result is some(lot) {
-    every figure: Figure {
-      lot.figure(figure) == figure.of_pair(work_in(last.lines), work_in(this.lines))
+    every quantity: Quantity {
+      lot.quantity(quantity) == quantity.of_pair(work_in(last.lines), work_in(this.lines))
     }
   }
 
@@ -34,8 +34,8 @@ pub fn Lot.lost(last: Side, this: Side) -> Lot? {
 pub fn Lot.hours(self) -> Hours { @blend.hours }
 
 pub fn Lot.plus(self, other: Lot) -> Lot {
-  claim every figure: Figure {
-    result.figure(figure) == figure.of_sum(@figure(figure) + other.figure(figure))
+  claim every quantity: Quantity {
+    result.quantity(quantity) == quantity.of_sum(@quantity(quantity) + other.quantity(quantity))
   }
 
   Lot { blend: @blend.plus(other.blend), pay: @pay + other.pay }
@@ -43,8 +43,9 @@ pub fn Lot.plus(self, other: Lot) -> Lot {
 
 pub fn Lot.part(self, hours: Hours) -> Lot {
   require 0 <= hours <= @blend.hours
-  claim every figure: Figure {
-    result.figure(figure) == figure.of_part(@figure(figure), hours.units, @blend.hours.units)
+  claim every quantity: Quantity {
+    result.quantity(quantity)
+      == quantity.of_part(@quantity(quantity), hours.units, @blend.hours.units)
   }
 
   if hours == 0 { return Lot {} }
@@ -65,7 +66,9 @@ pub spec fn is_pair_of(
 ) -> Bool {
   work_in(last.lines) == work.at(weeks.last, address)
     and work_in(this.lines) == work.at(weeks.this, address)
-    and every figure: Figure { moved_in.figure(figure) == weeks.moved_in(address, figure) }
+    and every quantity: Quantity {
+      moved_in.quantity(quantity) == weeks.moved_in(address, quantity)
+    }
 }
 
 // Returns what goes under Hours for someone who stays.
@@ -84,7 +87,7 @@ pub fn under_hours(last: Side, this: Side, moved_in: Lot) -> Money? {
   rates = last.rates().plus(this.rates()).plus(moved_in.blend.rates)
   prove if rates is :steady(rate) {
     work.are_all_at(work_in(last.lines), work_in(this.lines), rate)
-      and moved_in.figure(:is_off_rate(rate)) == 0
+      and moved_in.quantity(:is_off_rate(rate)) == 0
   }
 
   if rates is :steady(_) { return own }
