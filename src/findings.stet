@@ -2,8 +2,9 @@
 import ./blend { Blend }
 import ./long_weeks { Excess, Limit, Stint }
 import ./mistyped
-import ./pairing { Pair, RateTooHigh }
+import ./pairing { Pair }
 import ./pay { Hours, Line, Money }
+import ./refusal { Refusal }
 import ./repeats { Copies, Repeats }
 
 // Each is worked out as if those above it had been put right.
@@ -135,7 +136,7 @@ fn rate_jump(stint: Stint, old_rate: Blend, pair: Pair) -> Finding {
   }
 
   amount = cost(stint.hours, stint.rate, pair).checked_sub(cost(stint.hours, old_rate, pair))
-    else fail RateTooHigh { worker: pair.address.worker }
+    else fail Refusal.sum_too_large(pair.address.worker)
   Finding { pair: stint.pair, amount, evidence: :rate_jump(old_rate, stint.rate) }
 }
 
@@ -176,7 +177,7 @@ proof fn bounds_are_exact(
 }
 
 fn cost(hours: Hours, rate: Blend, pair: Pair) -> Money {
-  rate.cost(hours) else fail RateTooHigh { worker: pair.address.worker }
+  rate.cost(hours) else fail Refusal.rate_too_high(pair.address.worker)
 }
 
 // If their sizes can be added up, so can any level's totals.
@@ -184,6 +185,6 @@ fn check_sums_fit(found: [Finding], pairs: [Pair]) {
   var sum: Money = 0
   for finding in found {
     sum = sum.checked_add(finding.amount.abs())
-      else fail RateTooHigh { worker: pairs[finding.pair].address.worker }
+      else fail Refusal.sum_too_large(pairs[finding.pair].address.worker)
   }
 }

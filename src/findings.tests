@@ -181,7 +181,7 @@ test "findings that are too much to add up are refused, and don't overflow" {
   // Both weeks have a ten-thousandth of an hour until the copy is taken out.
   last: List<Text> = [basic("0.0001,,1000000000")]
   this = [basic("1000000,,1"), basic("1000000,,2")] + last + List.filled(2, basic("-1000000,,1"))
-  expect found(last, this) fails RateTooHigh { worker: "w1" }
+  expect found(last, this) fails Refusal.rate_too_high("w1")
 }
 
 test "a timesheet that the last run paid is paid twice, unless it's reversed" {

@@ -153,7 +153,7 @@ fn write_report(options: Options, marks_path: Path, edit browser: Browser) {
 fn run(options: Options) -> ui.Ending {
   (last, this) = load_both(options)
   var browser = Browser.new(last, this, options.hours_limit()) catch e {
-    fail Failure { message: "worker {e.worker} has an hourly rate that's too high to be real" }
+    fail Failure { message: "{e}" }
   }
 
   path: Path = if options.bookmarks is some(file) {

@@ -6,6 +6,7 @@ import ./matching { Quantity, Weeks, weeks_of }
 import ./moves { Move, Moves, Pool }
 import ./pay { Address, Job, Line, Money, Placement, Run, Trail }
 import ./pricing { Lot }
+import ./refusal { Refusal }
 import ./side { Side }
 import ./sums
 import ./ties { Tie, Ties }
@@ -66,8 +67,6 @@ fn Sides.add_work(edit self, pair: Pair, is_last_week: Bool) {
 
 // Whom each run pays for its own week, and whom they pay for other weeks.
 type Books { last_workers: Set<Text>, this_workers: Set<Text>, other_weeks: Ties }
-
-pub data RateTooHigh { worker: Text }
 
 // Ten quadrillion, which is about a ninth of what Money can hold.
 const max_due: Money = 10_000_000_000_000_000
@@ -277,7 +276,7 @@ fn check_sums_fit(lines: [Frozen<Line>]) {
   var due: Money = 0
   for line in lines {
     due += line.due().abs()
-    if due > max_due { fail RateTooHigh { worker: line.address.worker } }
+    if due > max_due { fail Refusal.sum_too_large(line.address.worker) }
   }
 }
 
@@ -289,7 +288,7 @@ fn explain(
   take move: Move?,
 ) -> Pair {
   causes = Bridge.between(sides.last, sides.this, standing, moves.moved_in(move)) catch _ {
-    fail RateTooHigh { worker: address.worker }
+    fail Refusal.rate_too_high(address.worker)
   }
 
   Pair { address, standing, tie, last: sides.last, this: sides.this, move, bridge: causes }
@@ -310,7 +309,7 @@ fn pools_in(groups: [Group], books: Books) -> Map<Placement, Pool> {
     (address, sides) = (group.key, group.value)
     if sides.this.hours == sides.last.hours { continue }
     if books.standing(address.worker).0 is not :stayer { continue }
-    pool = Pool.of_pair(sides.last, sides.this) else fail RateTooHigh { worker: address.worker }
+    pool = Pool.of_pair(sides.last, sides.this) else fail Refusal.rate_too_high(address.worker)
     pools.get_or_insert(address.placement(), Pool {}).add(pool)
   }
 

@@ -149,7 +149,7 @@ test "an absurd rate is refused with the worker's id" {
   expect paired(
     ["North,Acme,W7,Basic,,0.0001,,1000000000"],
     ["North,Acme,W7,Basic,,40,15,600"],
-  ) fails RateTooHigh { worker: "w7" }
+  ) fails Refusal.rate_too_high("w7")
 }
 
 test "miscalculated lines are refused only once their hours × rate is too much to add up" {
@@ -157,9 +157,10 @@ test "miscalculated lines are refused only once their hours × rate is too much 
   last = samples.last_run(["North,Acme,W1,Basic,,,,0"])
   this = Run { ..samples.this_run([w1]), lines: List.filled(10_000, line) }
   expect pair_up(last, this)[0].bridge.hours == 10_000_000_000_000_000
-  expect pair_up(last, Run { ..this, lines: List.filled(100_000, line) }) fails RateTooHigh {
-    worker: "w1",
-  }
+  expect pair_up(last, Run {
+    ..this,
+    lines: List.filled(100_000, line),
+  }) fails Refusal.sum_too_large("w1")
 }
 
 test "a mover's hours arrive at the old rate, and the rest is under rates" {
