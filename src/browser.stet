@@ -1,4 +1,4 @@
-// Where the user is in the comparison. This module knows nothing about the screen.
+// Where the user is in the comparison. This module knows nothing about how that's drawn.
 import time { Date }
 import ./bookmarks
 import ./bridge { Bridge, Cause }
@@ -16,6 +16,10 @@ pub data Source { file_name: Text, week: Date }
 // A bookmark. `pair` is its position, or none if the files have changed and no longer have it.
 pub data Call { written: Address, key: Address, pair: Size? }
 
+// The list of calls opens over one of the other screens, and closing it shows that one again.
+pub type Screen = level | findings | calls(over: Backdrop)
+pub type Backdrop = level | findings
+
 // A place in the list of findings, and in the level behind it. `top` is the first on the screen.
 data Place { trail: pay.Trail, cause: Cause?, selected: Size, selected_finding: Size, top: Size }
 
@@ -26,6 +30,7 @@ pub type Browser {
   pub readonly pairs: Frozen<List<Pair>>,
   pub readonly contacts: Frozen<Contacts>,
   pub readonly findings: Frozen<List<Finding>>,
+  pub readonly screen: Screen = :level,
   pub readonly trail: pay.Trail = [],
   // This is none for the whole change.
   pub readonly cause: Cause? = none,
@@ -46,9 +51,7 @@ pub type Browser {
   // Whether there's a file for reports, and whether main has yet to write one that was asked for.
   pub can_report: Bool = false,
   pub wants_report: Bool = false,
-  pub is_listing_calls: Bool = false,
   pub selected_call: Size = 0,
-  pub is_listing_findings: Bool = false,
   // These two are positions in `listed`.
   pub selected_finding: Size = 0,
   pub top_finding: Size = 0,
@@ -134,16 +137,14 @@ pub fn Browser.open(edit self) {
 }
 
 pub fn Browser.back(edit self) {
-  if @is_listing_calls {
-    @is_listing_calls = false
-    return
+  match @screen {
+    :calls(_) => @toggle_calls()
+    :findings => @toggle_findings()
+    :level => @leave_level()
   }
+}
 
-  if @is_listing_findings {
-    @is_listing_findings = false
-    return
-  }
-
+fn Browser.leave_level(edit self) {
   if @ways_back.pop() is some(place) { return @return_to(place) }
   came_from = @trail.last() else return
   @go_to(copy @trail[..@trail.size - 1], @cause, came_from)
@@ -216,6 +217,15 @@ pub fn Browser.toggle_bookmark(edit self) {
 
 pub fn Browser.has_call(self, pair: Pair) -> Bool { @calls.any(call => call.key == pair.address) }
 
+pub fn Browser.toggle_calls(edit self) {
+  @screen = match @screen {
+    :level => :calls(:level)
+    :findings => :calls(:findings)
+    :calls(:level) => :level
+    :calls(:findings) => :findings
+  }
+}
+
 // Goes from the list of calls to the selected one's lines.
 pub fn Browser.open_call(edit self) {
   call = @calls.get(@selected_call) else return
@@ -224,8 +234,7 @@ pub fn Browser.open_call(edit self) {
     return
   }
 
-  @is_listing_calls = false
-  @is_listing_findings = false
+  @screen = :level
   @ways_back.clear()
   @go_to(call.key.trail(), none)
 }
@@ -235,11 +244,16 @@ pub fn Browser.remove_call(edit self) {
   @unsaved = bookmarks.Change { mark: :bookmark(call.written), is_marked: false }
 }
 
-// From the list of calls, this always shows the findings.
+// The list opens at its top, unless it was only behind the calls.
 pub fn Browser.toggle_findings(edit self) {
-  if not @is_listing_findings { (@selected_finding, @top_finding) = (0, 0) }
-  @is_listing_findings = @is_listing_calls or not @is_listing_findings
-  @is_listing_calls = false
+  match @screen {
+    :findings => @screen = :level
+    :calls(:findings) => @screen = :findings
+    :level | :calls(:level) => {
+      (@selected_finding, @top_finding) = (0, 0)
+      @screen = :findings
+    }
+  }
 }
 
 // Goes from the list of findings to the selected one's lines.
@@ -253,7 +267,7 @@ pub fn Browser.open_finding(edit self) {
     top: @top_finding,
   })
 
-  @is_listing_findings = false
+  @screen = :level
   @go_to(@pairs[at].address.trail(), none)
 }
 
@@ -262,12 +276,19 @@ fn Browser.return_to(edit self, place: Place) {
   @selected = place.selected
   @selected_finding = place.selected_finding
   @top_finding = place.top
-  @is_listing_findings = true
+  @screen = :findings
 }
 
 // Returns the position of the pair that's open or selected.
 fn Browser.pair_in_hand(self) -> Size? {
-  if @is_listing_findings { return @findings[try @listed.get(@selected_finding)].pair }
+  match @screen {
+    :level => @pair_at_level()
+    :findings => @findings[try @listed.get(@selected_finding)].pair
+    :calls(_) => (try @calls.get(@selected_call)).pair
+  }
+}
+
+fn Browser.pair_at_level(self) -> Size? {
   match @level() {
     none => @first_pair
     some(:kind) => @rows.get(@selected)?.first_pair

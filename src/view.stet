@@ -28,18 +28,18 @@ pub fn show(edit browser: Browser) {
   })
 
   title_bar(browser)
-  if browser.is_listing_calls {
-    calls_view.show(edit browser)
-  } else if browser.is_listing_findings {
-    heading(browser)
-    findings_view.show(edit browser)
-  } else {
-    show_level(edit browser)
+  match browser.screen {
+    :level => show_level(edit browser)
+    :calls(_) => calls_view.show(edit browser)
+    :findings => {
+      heading(browser)
+      findings_view.show(edit browser)
+    }
   }
 
   footer(browser)
 
-  if ui.is_pressed(:char('c')) { browser.is_listing_calls = not browser.is_listing_calls }
+  if ui.is_pressed(:char('c')) { browser.toggle_calls() }
   if ui.is_pressed(:char('f')) { browser.toggle_findings() }
   if ui.is_pressed(:escape) or ui.is_pressed(:left) or ui.is_pressed(:backspace) { browser.back() }
   if ui.is_pressed(:char('q')) { ui.quit() }
@@ -77,18 +77,24 @@ fn show_level(edit browser: Browser) {
 
 fn footer(browser: Browser) {
   if not browser.notice.is_empty() { return ui.text(" {browser.notice}", style: styles.warning) }
-  write = if browser.can_report { "  w write" } else { "" }
-  keys = match browser.level() {
-    _ if browser.is_listing_calls => "↑↓ Enter open  Esc back  b remove"
-    _ if browser.is_listing_findings => "↑↓ Enter open  Esc back  Space tick  b bookmark  c calls"
-    none => "↑↓ scroll  Esc back  b bookmark  c calls  f findings{write}"
-    some(:kind) if browser.can_report =>
-      "↑↓ Enter  Esc back  0-5 cause  b bookmark  c calls  f findings{write}"
-    some(:kind) => "↑↓ Enter open  Esc back  0-5 cause  b bookmark  c calls  f findings"
-    else => "↑↓ Enter open  Esc back  1-5 cause  0 all  c calls  f findings{write}"
+  keys: Text = match browser.screen {
+    :level => level_keys(browser.level(), browser.can_report)
+    :calls(_) => "↑↓ Enter open  Esc back  b remove"
+    :findings => "↑↓ Enter open  Esc back  Space tick  b bookmark  c calls"
   }
 
   ui.label(" {keys}  q quit", style: styles.dim)
+}
+
+fn level_keys(level: Level?, can_report: Bool) -> Text {
+  keys = match level {
+    none => "↑↓ scroll  Esc back  b bookmark"
+    some(:kind) if can_report => "↑↓ Enter  Esc back  0-5 cause  b bookmark"
+    some(:kind) => "↑↓ Enter open  Esc back  0-5 cause  b bookmark"
+    else => "↑↓ Enter open  Esc back  1-5 cause  0 all"
+  }
+
+  "{keys}  c calls  f findings{if can_report { "  w write" } else { "" }}"
 }
 
 // Shows how many bookmarks there are at or below the end of the trail.
