@@ -1,11 +1,11 @@
 // Where the user is in the comparison. This module knows nothing about how that's drawn.
 import time { Date }
-import ./bookmarks
 import ./bridge { Bridge, Cause }
 import ./contacts { Contacts }
 import ./drill { Level, Row }
 import ./findings { Finding }
 import ./long_weeks { Limit }
+import ./marks
 import ./pairing { Pair }
 import ./pay { Address, Run }
 import ./stakes { Stakes }
@@ -41,13 +41,12 @@ pub type Browser {
   pub readonly listed: Frozen<List<Size>>,
   pub readonly stakes: Stakes,
   pub selected: Size = 0,
-  // These are the bookmarks and ticks that are saved. A change waits in `unsaved` for main to make
-  // it.
+  // These are the marks that are saved. A change waits in `unsaved` for main to make it.
   pub readonly calls: Frozen<List<Call>> = Frozen.of([]),
   pub readonly ticks: Frozen<List<Tick>> = Frozen.of([]),
   // The positions of the findings that those ticks hold for.
   pub readonly ticked: Frozen<Set<Size>> = Frozen.of(Set()),
-  pub unsaved: bookmarks.Change? = none,
+  pub unsaved: marks.Change? = none,
   // Whether there's a file for reports, and whether main has yet to write one that was asked for.
   pub can_report: Bool = false,
   pub wants_report: Bool = false,
@@ -158,17 +157,17 @@ pub fn Browser.step_cause(edit self, steps: Int) {
   @choose(Cause.all.get((position + steps).floor_mod(Cause.all.size + 1) - 1))
 }
 
-pub fn Browser.set_bookmarks(edit self, marked: [Address]) {
-  claim @calls.map(call => call.written) == marked
+pub fn Browser.set_bookmarks(edit self, bookmarks: [Address]) {
+  claim @calls.map(call => call.written) == bookmarks
   claim every call in @calls.value { call.key == call.written.key() }
 
-  keys = Set.of(marked.map(written => written.key()))
+  keys = Set.of(bookmarks.map(written => written.key()))
   var positions = Map<Address, Size>()
   for at, pair in @pairs.value {
     if keys.has(pair.address) { positions[pair.address] = at }
   }
 
-  @calls = Frozen.of(marked.map(written => {
+  @calls = Frozen.of(bookmarks.map(written => {
     key = written.key()
     Call { written, pair: positions.get(key), key }
   }))
@@ -195,7 +194,7 @@ pub fn Browser.toggle_tick(edit self) {
   at = @listed.get(@selected_finding) else return
   finding = @findings[at]
   tick = ticks.tick_for(finding, @pairs[finding.pair], @this.week)
-  @unsaved = bookmarks.Change { mark: :tick(tick), is_marked: not @ticked.has(at) }
+  @unsaved = marks.Change { mark: :tick(tick), is_marked: not @ticked.has(at) }
 }
 
 pub fn Browser.calls_within(self, trail: pay.Trail) -> Size {
@@ -209,7 +208,7 @@ pub fn Browser.toggle_bookmark(edit self) {
   }
 
   pair = @pairs[at]
-  @unsaved = bookmarks.Change {
+  @unsaved = marks.Change {
     mark: :bookmark(pair.latest_line().written),
     is_marked: not @has_call(pair),
   }
@@ -241,7 +240,7 @@ pub fn Browser.open_call(edit self) {
 
 pub fn Browser.remove_call(edit self) {
   call = @calls.get(@selected_call) else return
-  @unsaved = bookmarks.Change { mark: :bookmark(call.written), is_marked: false }
+  @unsaved = marks.Change { mark: :bookmark(call.written), is_marked: false }
 }
 
 // The list opens at its top, unless it was only behind the calls.

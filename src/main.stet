@@ -7,9 +7,9 @@ import screen_io { ScreenIo }
 import system
 import terminal
 import extra/term_ui as ui
-import ./bookmarks { Saved }
 import ./browser { Browser }
 import ./long_weeks { Limit }
+import ./marks { Saved }
 import ./pay { Hours, Run }
 import ./pay_file
 import ./report
@@ -39,12 +39,12 @@ fn Options.hours_limit(self) -> Limit {
   Hours.from_float(given, :half_up) else Hours.units(Int.max_value())
 }
 
-// Only the bookmarks and report_file modules write a file.
+// Only the marks and report_file modules write a file.
 claim never uses files except [
   io.read_text,
   io.make_folders,
-  bookmarks.load,
-  bookmarks.save,
+  marks.load,
+  marks.save,
   report_file.save,
 ]
 
@@ -78,9 +78,9 @@ fn load_both(options: Options) -> (Run, Run) {
 }
 
 fn load_marks(path: Path, edit browser: Browser) {
-  claim before show_saved(shown, _) { last bookmarks.load returned saved and saved == shown }
+  claim before show_saved(shown, _) { last marks.load returned saved and saved == shown }
 
-  held = bookmarks.load(path) catch e {
+  held = marks.load(path) catch e {
     fail Failure { message: "can't read the bookmarks in {path.display()}: {e}" }
   }
 
@@ -90,28 +90,28 @@ fn load_marks(path: Path, edit browser: Browser) {
 // Saves the bookmark or tick that the last key asked for. It's shown only once it's saved.
 fn save_mark(path: Path, is_default_path: Bool, edit browser: Browser) {
   claim before show_saved(shown, _) {
-    (last bookmarks.save returned saved and saved == shown)
-      or (last bookmarks.load returned loaded and loaded == shown)
+    (last marks.save returned saved and saved == shown)
+      or (last marks.load returned loaded and loaded == shown)
   }
 
   claim browser.calls == old browser.calls
-    or bookmarks.save returned _
-    or (old browser.unsaved is some(asked) and not asked.is_marked and bookmarks.load returned _)
+    or marks.save returned _
+    or (old browser.unsaved is some(asked) and not asked.is_marked and marks.load returned _)
 
   change = browser.unsaved.take() else return
   {
     if is_default_path { io.make_folders("bookmarks") }
-    show_saved(bookmarks.save(path, change), edit browser)
+    show_saved(marks.save(path, change), edit browser)
   } catch e {
     // A save can fail after it has replaced the file. A new mark still isn't shown, since it may
     // not survive a power cut.
     if change.is_marked {
-      outcome = if bookmarks.may_have(path, change.mark) { "may have been" } else { "wasn't" }
+      outcome = if marks.may_have(path, change.mark) { "may have been" } else { "wasn't" }
       browser.notice = "The {change.mark.noun()} {outcome} saved: {e}"
     } else {
       browser.notice = "The {change.mark.noun()} may not have been removed: {e}"
       if change.mark is :tick(tick) { browser.withdraw_tick(tick) }
-      show_saved(bookmarks.load(path) catch _ { return }, edit browser)
+      show_saved(marks.load(path) catch _ { return }, edit browser)
     }
   }
 }

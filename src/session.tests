@@ -1,8 +1,8 @@
 // A Session runs the view with no terminal.
 import extra/term_ui as ui
 import extra/tui { Frame }
-import ./bookmarks
 import ./browser { Browser }
+import ./marks
 import ./samples
 import ./view
 
@@ -40,7 +40,7 @@ pub fn render(edit session: ui.Session, edit browser: Browser) -> Frame {
 
 fn pretend_to_save(edit browser: Browser) {
   change = browser.unsaved.take() else return
-  var saved = bookmarks.Saved {
+  var saved = marks.Saved {
     bookmarks: browser.calls.map(call => call.written),
     ticks: browser.ticks.value,
   }

@@ -5,7 +5,7 @@ import time
 
 with Fs, Disk, FileInfo, FileControl = FakeDisk.new()
 
-fn mark(worker: Str, is_marked: Bool = true) -> List<Text> {
+fn bookmark(worker: Str, is_marked: Bool = true) -> List<Text> {
   address = Address { branch: "North", client: "Acme", worker, kind: "Basic" }
   save("marks.json", Change { mark: :bookmark(address), is_marked }).bookmarks
     .map(each => each.worker)
@@ -15,8 +15,10 @@ fn saved_workers() -> List<Text> { load("marks.json").bookmarks.map(each => each
 
 test "a bookmark is saved once, however it's spelled, until it's removed" {
   expect saved_workers() == []
-  expect mark("Bo") == ["Bo"] and mark("Ann") == ["Bo", "Ann"] and mark("ANN") == ["Bo", "Ann"]
-  expect mark("bo", is_marked: false) == ["Ann"] and saved_workers() == ["Ann"]
+  expect bookmark("Bo") == ["Bo"]
+    and bookmark("Ann") == ["Bo", "Ann"]
+    and bookmark("ANN") == ["Bo", "Ann"]
+  expect bookmark("bo", is_marked: false) == ["Ann"] and saved_workers() == ["Ann"]
 }
 
 fn tick_at(address: Address) -> Tick {
@@ -70,16 +72,16 @@ test "a file from before there were ticks opens, and keeps its bookmarks" {
 test "a file that holds something else is left alone" {
   Fs.files["marks.json"] = copy "pay_week,branch".bytes
   expect saved_workers() fails Unreadable {}
-  expect mark("Ann") fails Unreadable {}
+  expect bookmark("Ann") fails Unreadable {}
   expect Fs.files["marks.json"] == "pay_week,branch"
 }
 
 test "a file may have a mark if it does, however that's spelled, or if it can't be read" {
   ann: Mark = :bookmark(Address { branch: "NORTH", client: "acme", worker: "ann", kind: "basic" })
   expect not may_have("marks.json", ann)
-  _ = mark("Bo")
+  _ = bookmark("Bo")
   expect not may_have("marks.json", ann)
-  _ = mark("Ann")
+  _ = bookmark("Ann")
   expect may_have("marks.json", ann)
   expect not may_have("marks.json/below.json", ann) and not may_have(".", ann)
 
@@ -89,7 +91,7 @@ test "a file may have a mark if it does, however that's spelled, or if it can't 
 
 test "windows that save at the same time keep each other's bookmarks" {
   workers: List<Text> = ["Ann", "Bo", "Cy"]
-  _ = tasks.map(workers, worker => mark(worker))
+  _ = tasks.map(workers, worker => bookmark(worker))
   expect saved_workers().sorted() == workers
 }
 
@@ -97,7 +99,7 @@ test "a bookmark that was reported as saved survives disk faults and a power cut
   var confirmed = List<Text>()
   simulate(() => {
     for worker in ["Ann", "Bo", "Cy"] {
-      _ = mark(worker) catch _ { continue }
+      _ = bookmark(worker) catch _ { continue }
       confirmed.push(worker)
     }
   })
@@ -111,7 +113,7 @@ test "windows that tick and bookmark at the same time lose nothing" {
   workers: List<Text> = ["Ann", "Bo", "Cy", "Di"]
   _ = tasks.map(workers, worker => {
     if worker < "C" { tick(worker) }
-    _ = mark(worker)
+    _ = bookmark(worker)
     tick(worker)
   })
 

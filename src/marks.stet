@@ -1,10 +1,11 @@
-// The pairs that need a phone call, the findings that are ticked, and the file that keeps them.
+// A mark is a bookmark, on a pair that needs a phone call, or a tick on a finding. One file keeps
+// both, which the user knows as the bookmarks file.
 import io
 import json { Json }
 import ./pay { Address }
 import ./ticks { Tick }
 
-// Each bookmark is as a pay file wrote it, and they're in the order in which they were marked. A
+// Each bookmark is as a pay file wrote it, and they're in the order in which they were added. A
 // tick is kept when the pay changes, since another window may still be showing the run that it's
 // for.
 pub data Saved { bookmarks: List<Address>, ticks: List<Tick> = [] }
