@@ -6,10 +6,11 @@ import io
 import screen_io { ScreenIo }
 import system
 import terminal
+import time { Date }
 import extra/term_ui as ui
 import ./browser { Browser }
 import ./long_weeks { Limit }
-import ./marks { Saved }
+import ./marks { Location, Saved }
 import ./pay { Hours, Run }
 import ./pay_file
 import ./report
@@ -39,14 +40,12 @@ fn Options.hours_limit(self) -> Limit {
   Hours.from_float(given, :half_up) else Hours.units(Int.max_value())
 }
 
+fn Options.marks_location(self, week: Date) -> Location {
+  if @bookmarks is some(file) { Location.chosen(file.path()) } else { Location.usual(week) }
+}
+
 // Only the marks and report_file modules write a file.
-claim never uses files except [
-  io.read_text,
-  io.make_folders,
-  marks.load,
-  marks.save,
-  report_file.save,
-]
+claim never uses files except [io.read_text, marks.load, marks.save, report_file.save]
 
 claim never uses report_file.save except [write_report]
 
@@ -77,18 +76,18 @@ fn load_both(options: Options) -> (Run, Run) {
   if first.week < second.week { (first, second) } else { (second, first) }
 }
 
-fn load_marks(path: Path, edit browser: Browser) {
+fn load_marks(location: Location, edit browser: Browser) {
   claim before show_saved(shown, _) { last marks.load returned saved and saved == shown }
 
-  held = marks.load(path) catch e {
-    fail Failure { message: "can't read the bookmarks in {path.display()}: {e}" }
+  held = marks.load(location) catch e {
+    fail Failure { message: "can't read the bookmarks in {location.path.display()}: {e}" }
   }
 
   show_saved(held, edit browser)
 }
 
 // Saves the bookmark or tick that the last key asked for. It's shown only once it's saved.
-fn save_mark(path: Path, is_default_path: Bool, edit browser: Browser) {
+fn save_mark(location: Location, edit browser: Browser) {
   claim before show_saved(shown, _) {
     (last marks.save returned saved and saved == shown)
       or (last marks.load returned loaded and loaded == shown)
@@ -99,19 +98,16 @@ fn save_mark(path: Path, is_default_path: Bool, edit browser: Browser) {
     or (old browser.unsaved is some(asked) and not asked.is_marked and marks.load returned _)
 
   change = browser.unsaved.take() else return
-  {
-    if is_default_path { io.make_folders("bookmarks") }
-    show_saved(marks.save(path, change), edit browser)
-  } catch e {
+  show_saved(marks.save(location, change), edit browser) catch e {
     // A save can fail after it has replaced the file. A new mark still isn't shown, since it may
     // not survive a power cut.
     if change.is_marked {
-      outcome = if marks.may_have(path, change.mark) { "may have been" } else { "wasn't" }
+      outcome = if marks.may_have(location, change.mark) { "may have been" } else { "wasn't" }
       browser.notice = "The {change.mark.noun()} {outcome} saved: {e}"
     } else {
       browser.notice = "The {change.mark.noun()} may not have been removed: {e}"
       if change.mark is :tick(tick) { browser.withdraw_tick(tick) }
-      show_saved(marks.load(path) catch _ { return }, edit browser)
+      show_saved(marks.load(location) catch _ { return }, edit browser)
     }
   }
 }
@@ -125,7 +121,7 @@ fn show_saved(saved: Saved, edit browser: Browser) {
 }
 
 // Writes the report, if the last key asked for it.
-fn write_report(options: Options, marks_path: Path, edit browser: Browser) {
+fn write_report(options: Options, marks_location: Location, edit browser: Browser) {
   claim if not old browser.wants_report { report_file.save never called }
   claim not browser.wants_report
 
@@ -143,8 +139,7 @@ fn write_report(options: Options, marks_path: Path, edit browser: Browser) {
   kept = report_file.Kept {
     last: options.last.path(),
     this: options.this.path(),
-    marks: marks_path,
-    marks_folder: if options.bookmarks is none { "bookmarks" } else { none },
+    marks: marks_location,
   }
 
   browser.notice = report_file.save(file.path(), report.text(browser), kept).notice(file.text())
@@ -156,14 +151,8 @@ fn run(options: Options) -> ui.Ending {
     fail Failure { message: "{e}" }
   }
 
-  path: Path = if options.bookmarks is some(file) {
-    file.path()
-  } else {
-    "bookmarks/{this.week}.json"
-  }
-
-  load_marks(path, edit browser)
-  is_default_path = options.bookmarks is none
+  marks_location = options.marks_location(this.week)
+  load_marks(marks_location, edit browser)
   browser.can_report = options.report is not none
 
   // No key uses Alt, so Esc and a quick second key are two keys.
@@ -174,8 +163,8 @@ fn run(options: Options) -> ui.Ending {
       screen_options,
       (edit draft, edit provider) => with ui.View = edit provider {
         view.show(edit draft)
-        save_mark(path, is_default_path, edit draft)
-        write_report(options, path, edit draft)
+        save_mark(marks_location, edit draft)
+        write_report(options, marks_location, edit draft)
       },
     )
   }) catch e {

@@ -2,6 +2,7 @@
 // both, which the user knows as the bookmarks file.
 import io
 import json { Json }
+import time { Date }
 import ./pay { Address }
 import ./ticks { Tick }
 
@@ -34,8 +35,19 @@ Unreadable is Shown {
   fn text(self) -> Text { "it isn't a bookmarks file" }
 }
 
-pub fn load(path: Path) -> Saved {
-  contents = io.read(path) catch io.Error { reason: :missing, .. } {
+// Where the marks are kept. `folder_to_make` is the usual folder, which a save makes if it's
+// missing. No folder is made for a file that the user chose.
+pub type Location { pub readonly path: Path, pub readonly folder_to_make: Path? }
+
+pub fn Location.usual(week: Date) -> Location {
+  folder: Path = "bookmarks"
+  Location { path: "{folder}/{week}.json", folder_to_make: folder }
+}
+
+pub fn Location.chosen(take path: Path) -> Location { Location { path, folder_to_make: none } }
+
+pub fn load(location: Location) -> Saved {
+  contents = io.read(location.path) catch io.Error { reason: :missing, .. } {
     return Saved { bookmarks: [] }
   }
 
@@ -43,11 +55,12 @@ pub fn load(path: Path) -> Saved {
 }
 
 // Makes the change to what the file holds now, and returns all of that once it's saved.
-pub fn save(path: Path, change: Change) -> Saved {
+pub fn save(location: Location, change: Change) -> Saved {
   claim if succeeds { io.update returned _ }
 
+  if location.folder_to_make is some(folder) { io.make_folders(folder) }
   var saved = Saved { bookmarks: [] }
-  io.update(path, wait: 2s, contents => {
+  io.update(location.path, wait: 2s, contents => {
     saved = if contents is some(held) { decode(held) } else { Saved { bookmarks: [] } }
     saved.apply(change)
     json.encode(saved).into_bytes()
@@ -57,8 +70,8 @@ pub fn save(path: Path, change: Change) -> Saved {
 }
 
 // Returns false only if the file certainly doesn't have the mark.
-pub fn may_have(path: Path, mark: Mark) -> Bool {
-  saved = load(path) catch e {
+pub fn may_have(location: Location, mark: Mark) -> Bool {
+  saved = load(location) catch e {
     return match e {
       Unreadable(_) => false
       io.Error(failure) => failure.reason is not :is_folder | :not_folder

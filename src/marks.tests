@@ -5,13 +5,14 @@ import time
 
 with Fs, Disk, FileInfo, FileControl = FakeDisk.new()
 
+fn file() -> Location { Location.chosen("marks.json") }
+
 fn bookmark(worker: Str, is_marked: Bool = true) -> List<Text> {
   address = Address { branch: "North", client: "Acme", worker, kind: "Basic" }
-  save("marks.json", Change { mark: :bookmark(address), is_marked }).bookmarks
-    .map(each => each.worker)
+  save(file(), Change { mark: :bookmark(address), is_marked }).bookmarks.map(each => each.worker)
 }
 
-fn saved_workers() -> List<Text> { load("marks.json").bookmarks.map(each => each.worker) }
+fn saved_workers() -> List<Text> { load(file()).bookmarks.map(each => each.worker) }
 
 test "a bookmark is saved once, however it's spelled, until it's removed" {
   expect saved_workers() == []
@@ -49,17 +50,17 @@ test "a save changes just its own bookmark or tick in the file" (steps: List<Ste
     }
 
     changed: Mark = if step.is_tick { :tick(tick_at(address)) } else { :bookmark(address) }
-    expect save("marks.json", Change { mark: changed, is_marked: step.is_marked }) == wanted
-    expect load("marks.json") == wanted
+    expect save(file(), Change { mark: changed, is_marked: step.is_marked }) == wanted
+    expect load(file()) == wanted
   }
 }
 
 fn tick(worker: Str) {
   address = Address { branch: "north", client: "acme", worker, kind: "basic" }
-  _ = save("marks.json", Change { mark: :tick(tick_at(address)), is_marked: true })
+  _ = save(file(), Change { mark: :tick(tick_at(address)), is_marked: true })
 }
 
-fn ticked_workers() -> List<Text> { load("marks.json").ticks.map(each => each.address.worker) }
+fn ticked_workers() -> List<Text> { load(file()).ticks.map(each => each.address.worker) }
 
 test "a file from before there were ticks opens, and keeps its bookmarks" {
   before = `{"bookmarks":[{"branch":"North","client":"Acme","worker":"W1","kind":"Basic"}]}`
@@ -78,15 +79,16 @@ test "a file that holds something else is left alone" {
 
 test "a file may have a mark if it does, however that's spelled, or if it can't be read" {
   ann: Mark = :bookmark(Address { branch: "NORTH", client: "acme", worker: "ann", kind: "basic" })
-  expect not may_have("marks.json", ann)
+  expect not may_have(file(), ann)
   _ = bookmark("Bo")
-  expect not may_have("marks.json", ann)
+  expect not may_have(file(), ann)
   _ = bookmark("Ann")
-  expect may_have("marks.json", ann)
-  expect not may_have("marks.json/below.json", ann) and not may_have(".", ann)
+  expect may_have(file(), ann)
+  expect not may_have(Location.chosen("marks.json/below.json"), ann)
+    and not may_have(Location.chosen("."), ann)
 
   Fs.denied = ["other.json"]
-  expect may_have("other.json", ann)
+  expect may_have(Location.chosen("other.json"), ann)
 }
 
 test "windows that save at the same time keep each other's bookmarks" {

@@ -1,26 +1,27 @@
 // Saves a report, and finds out what became of it.
 import file_details
 import io
+import ./marks { Location }
 
 // `unsynced` is all there, but the disk failed before it was safe from a power cut.
 pub type Outcome = written | unsynced(io.Error) | in_use | not_written(io.Error) | unknown(io.Error)
 
-// The files that a report must never replace, and any folder that will be made for the bookmarks.
-pub data Kept { last: Path, this: Path, marks: Path, marks_folder: Path? = none }
+// The files that a report must never replace.
+pub data Kept { last: Path, this: Path, marks: Location }
 
 pub fn save(path: Path, report: Str, kept: Kept) -> Outcome {
   claim never uses files except [files.read, io.save]
 
   // Just this report is saved, and only to a file that's none of those that are kept.
-  claim before io.save(target, contents, is_durable) {
-    target == path
+  claim before io.save(file, contents, is_durable) {
+    file == path
       and contents == report.bytes
       and is_durable
       and any destination(name) returned place {
         name == path
           and takes_place(place, kept.last) returned false
           and takes_place(place, kept.this) returned false
-          and takes_place(place, kept.marks) returned false
+          and takes_place(place, kept.marks.path) returned false
       }
   }
 
@@ -37,7 +38,8 @@ pub fn save(path: Path, report: Str, kept: Kept) -> Outcome {
     return :not_written(io.error(path, if found.kind is :folder { :is_folder } else { :not_file }))
   }
 
-  is_kept = would_replace(path, kept) catch e { return :not_written(e) }
+  target = destination(path) catch e { return dead_end(path, e, kept.marks) }
+  is_kept = would_replace(target, kept) catch e { return :not_written(e) }
   if is_kept { return :in_use }
 
   io.save(path, report) catch e {
@@ -49,20 +51,20 @@ pub fn save(path: Path, report: Str, kept: Kept) -> Outcome {
   :written
 }
 
-fn would_replace(path: Path, kept: Kept) -> Bool {
-  target = destination(path) catch e {
-    // Nothing can be saved through a link into a missing folder, so this only picks the reason.
-    if e.reason is :denied and file_details.link_target(path) == kept.marks.display() {
-      return true
-    }
-
-    fail e
-  }
-
+fn would_replace(target: Path, kept: Kept) -> Bool {
   takes_place(target, kept.last)
     or takes_place(target, kept.this)
-    or takes_place(target, kept.marks)
-    or (kept.marks_folder is some(folder) and takes_place(target, folder))
+    or takes_place(target, kept.marks.path)
+    or (kept.marks.folder_to_make is some(folder) and takes_place(target, folder))
+}
+
+// Picks the reason to give when a name leads nowhere. No report can be saved there, so no kept file
+// depends on this. A link into a missing folder is `denied`, and has no place to compare, so it
+// only counts as the marks' if it spells their path.
+fn dead_end(path: Path, take failure: io.Error, location: Location) -> Outcome {
+  if failure.reason is not :denied { return :not_written(failure) }
+  spelling = file_details.link_target(path) catch e { return :not_written(e) }
+  if spelling == location.path.display() { :in_use } else { :not_written(failure) }
 }
 
 // Returns where a name leads, even if there's nothing there yet. `io.is_within` can't tell that.

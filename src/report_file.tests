@@ -8,14 +8,14 @@ with Fs, Disk, FileInfo, FileControl = FakeDisk.new()
 const earlier = "an earlier report, which is longer"
 
 fn others() -> Kept {
-  Kept { last: "last.csv", this: "this.csv", marks: "marks.json" }
+  Kept { last: "last.csv", this: "this.csv", marks: Location.chosen("marks.json") }
 }
 
 fn keeping(path: Path) -> Kept {
   match each(0..3) {
     0 => Kept { ..others(), last: path }
     1 => Kept { ..others(), this: path }
-    else => Kept { ..others(), marks: path }
+    else => Kept { ..others(), marks: Location.chosen(path) }
   }
 }
 
@@ -45,8 +45,9 @@ test "a kept file isn't replaced, under any name" {
 }
 
 test "the bookmarks file's place isn't taken before it's made" {
-  expect save("why.txt", "new", Kept { ..others(), marks: "why.txt" }) is :in_use
-  expect save("why.txt", "new", Kept { ..others(), marks: "why.txt/marks.json" }) is :in_use
+  expect save("why.txt", "new", Kept { ..others(), marks: Location.chosen("why.txt") }) is :in_use
+  expect save("why.txt", "new", Kept { ..others(), marks: Location.chosen("why.txt/marks.json") })
+    is :in_use
   expect held() is none
 }
 
@@ -104,7 +105,8 @@ test "whatever the links, a report is refused just if a kept name would lead to 
 test "a failing disk doesn't hide where a chain of links leads" {
   lay_out([:nothing, :link(0, true), :link(1, true), :link(0, true), :link(3, false)])
   Fs.failing_calls = [each(0..100)]
-  expect save("shortcut/e", "new", Kept { ..others(), marks: "c" }) is :in_use | :not_written(_)
+  expect save("shortcut/e", "new", Kept { ..others(), marks: Location.chosen("c") }) is :in_use
+    | :not_written(_)
   expect not Fs.files.has("a")
 }
 
@@ -116,8 +118,9 @@ test "a link into a missing folder only stops a report that has to go through it
 
 test "such a link is said to be for the bookmarks just if it spells their file's name" {
   file_details.make_symlink("missing/marks.json", "link")
-  expect save("link", "new", Kept { ..others(), marks: "missing/marks.json" }) is :in_use
-  expect save("link", "new", Kept { ..others(), marks: "missing/other.json" })
+  expect save("link", "new", Kept { ..others(), marks: Location.chosen("missing/marks.json") })
+    is :in_use
+  expect save("link", "new", Kept { ..others(), marks: Location.chosen("missing/other.json") })
     is :not_written(io.Error { reason: :denied, .. })
 }
 
