@@ -1,4 +1,5 @@
 // Divides the difference between two sides among the five causes.
+import ./books { Standing }
 import ./matching { Weeks }
 import ./pay { Address, Hours, Money }
 import ./pricing { Lot }
@@ -11,9 +12,6 @@ pub table Cause | title: Str {
   rates         | "Rates"
   corrections   | "Corrections"
 }
-
-// A worker's standing with the whole agency, whatever their clients.
-pub type Standing = starter | leaver | stayer
 
 // The steps that lead from last week's total to this week's.
 pub type Bridge {

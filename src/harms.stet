@@ -3,14 +3,14 @@ part harms_proofs, balance_proofs
 
 import time { Date }
 import ./blend { Blend }
+import ./books { is_paid_onward, was_paid, was_paid_before }
 import ./bridge { Cause }
 import ./drill { Figure }
 import ./matching { Weeks, weeks_of }
-import ./pairing { Pair, Split, is_paid_onward, pair_up, split_at, was_paid, was_paid_before }
+import ./pairing { Pair, Split, pair_up, split_at }
 import ./pay { Address, Job, Line, LineRate, Placement, Run }
 import ./side { Side }
 import ./sums
-import ./ties
 import ./work { Pay, Tally, own_week, tally, work_in }
 
 // Rule 3 in NOTES.md. The second two runs have the same lines for their own weeks, and show the

@@ -294,8 +294,8 @@ proof fn typing_keeps_the_people(typed: [Frozen<Line>], right: [Frozen<Line>], w
   require is_typed_from(typed, right)
   claim every worker: Text {
     was_paid(typed, worker) == was_paid(right, worker)
-      and ties.corrects_before(typed, worker, week) == ties.corrects_before(right, worker, week)
-      and ties.corrects_onward(typed, worker, week) == ties.corrects_onward(right, worker, week)
+      and books.corrects_before(typed, worker, week) == books.corrects_before(right, worker, week)
+      and books.corrects_onward(typed, worker, week) == books.corrects_onward(right, worker, week)
   }
 }
 

@@ -1,7 +1,8 @@
 // Pairs the lines of two runs, and finds the causes for each pair.
 part pairing_proofs
 
-import ./bridge { Bridge, Standing }
+import ./books { Books, Standing, Tie, is_paid_onward, was_paid, was_paid_before }
+import ./bridge { Bridge }
 import ./matching { Quantity, Weeks, weeks_of }
 import ./moves { Move, Moves, Pool }
 import ./pay { Address, Job, Line, Money, Placement, Run, Trail }
@@ -9,7 +10,6 @@ import ./pricing { Lot }
 import ./refusal { Refusal }
 import ./side { Side }
 import ./sums
-import ./ties { Tie, Ties }
 import ./work { own_week, tally, work_in }
 
 // The lines that one worker has for one client and kind of pay. Either side may be empty. The
@@ -65,9 +65,6 @@ fn Sides.add_work(edit self, pair: Pair, is_last_week: Bool) {
   }
 }
 
-// Whom each run pays for its own week, and whom they pay for other weeks.
-type Books { last_workers: Set<Text>, this_workers: Set<Text>, other_weeks: Ties }
-
 // Ten quadrillion, which is about a ninth of what Money can hold.
 const max_due: Money = 10_000_000_000_000_000
 
@@ -107,20 +104,6 @@ spec fn in_last(groups: [Group], trail: Trail, measure: Measure) -> Int {
 
 spec fn in_this(groups: [Group], trail: Trail, measure: Measure) -> Int {
   groups.sum(group => within(group.key, trail, measure.of_side(group.value.this)))
-}
-
-pub spec fn was_paid(lines: [Frozen<Line>], worker: Text) -> Bool {
-  any line in lines { line.address.worker == worker and line.period is :current }
-}
-
-// Whether either run pays the worker for a week before this one.
-pub spec fn was_paid_before(last: Run, this: Run, worker: Text) -> Bool {
-  was_paid(last.lines, worker) or ties.corrects_before(last.lines + this.lines, worker, this.week)
-}
-
-// Whether either run pays the worker for this week or a later one.
-pub spec fn is_paid_onward(last: Run, this: Run, worker: Text) -> Bool {
-  was_paid(this.lines, worker) or ties.corrects_onward(last.lines + this.lines, worker, this.week)
 }
 
 spec fn lines_at(lines: [Frozen<Line>], address: Address) -> [Frozen<Line>] {
@@ -215,16 +198,10 @@ pub fn pair_up(last: Run, this: Run) -> List<Pair> {
     every pair in result { split_of(pair.bridge) == split_at(last, this, pair.address) }
   }
 
-  all_lines = last.lines + this.lines
-  check_sums_fit(all_lines)
-  books = Books {
-    last_workers: workers_in(last.lines),
-    this_workers: workers_in(this.lines),
-    other_weeks: Ties.new(all_lines, this.week),
-  }
-
+  check_sums_fit(last.lines + this.lines)
+  on_books = Books.new(last, this)
   groups = by_address(last.lines, this.lines)
-  all_moves = Moves.new(pools_in(groups, books))
+  all_moves = Moves.new(pools_in(groups, on_books))
   var pairs = List<Pair>()
   for at, group in groups {
     invariant every pair in pairs { split_of(pair.bridge) == split_at(last, this, pair.address) }
@@ -243,7 +220,7 @@ pub fn pair_up(last: Run, this: Run) -> List<Pair> {
     }
 
     (address, sides) = (group.key, group.value)
-    (standing, tie) = books.standing(address.worker)
+    (standing, tie) = on_books.standing(address.worker)
     move = all_moves.find(address, sides.this.hours - sides.last.hours)
     pair = explain(address, sides, standing, tie, move)
     proof work_at(last.lines, address)
@@ -295,20 +272,20 @@ fn explain(
 }
 
 // A starter's or a leaver's hours aren't priced, so they don't move.
-fn pools_in(groups: [Group], books: Books) -> Map<Placement, Pool> {
+fn pools_in(groups: [Group], on_books: Books) -> Map<Placement, Pool> {
   claim every placement: Placement {
-    if succeeds and books.stays(placement.job.worker) { is_pooled(result, groups, placement) }
+    if succeeds and on_books.stays(placement.job.worker) { is_pooled(result, groups, placement) }
   }
 
   var pools = Map<Placement, Pool>()
   for at, group in groups {
     invariant every placement: Placement {
-      if books.stays(placement.job.worker) { is_pooled(pools, groups[..at], placement) }
+      if on_books.stays(placement.job.worker) { is_pooled(pools, groups[..at], placement) }
     }
 
     (address, sides) = (group.key, group.value)
     if sides.this.hours == sides.last.hours { continue }
-    if books.standing(address.worker).0 is not :stayer { continue }
+    if on_books.standing(address.worker).0 is not :stayer { continue }
     pool = Pool.of_pair(sides.last, sides.this) else fail Refusal.rate_too_high(address.worker)
     pools.get_or_insert(address.placement(), Pool {}).add(pool)
   }
@@ -365,38 +342,4 @@ spec fn holds_lines(groups: [Group], last: [Frozen<Line>], this: [Frozen<Line>])
         and in_this(groups, trail, measure) == in_lines(this, trail, measure)
     }
   }
-}
-
-// Returns the workers who have a line for the run's own week.
-fn workers_in(lines: [Frozen<Line>]) -> Set<Text> {
-  claim every worker: Text { result.has(worker) == was_paid(lines, worker) }
-
-  var workers = Set<Text>()
-  for line in lines {
-    if not line.is_correction() { workers.add(line.address.worker) }
-  }
-
-  workers
-}
-
-spec fn Books.stays(self, worker: Text) -> Bool {
-  (was_here, is_here) = (@last_workers.has(worker), @this_workers.has(worker))
-  was_here == is_here
-    or (is_here and @other_weeks.before.has(worker))
-    or (was_here and @other_weeks.onward.has(worker))
-}
-
-fn Books.standing(self, worker: Text) -> (Standing, Tie?) {
-  claim (result.0 is :stayer) == @stays(worker)
-
-  apparent = standing_of(@last_workers.has(worker), @this_workers.has(worker))
-  tie = @other_weeks.find(worker, apparent)
-  (if tie is none { apparent } else { :stayer }, tie)
-}
-
-// Someone who has only pay for other weeks is neither a starter nor a leaver.
-table standing_of(worked_last_week: Bool, worked_this_week: Bool) -> Standing {
-  false | true  => :starter
-  true  | false => :leaver
-  _     | _     => :stayer
 }

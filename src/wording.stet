@@ -1,6 +1,7 @@
 // The names and sentences on the screen.
 import time { Date }
 import ./blend { Blend }
+import ./books { Tie }
 import ./bridge { Bridge, Cause }
 import ./contacts { Contacts }
 import ./drill { Level }
@@ -13,7 +14,6 @@ import ./pay { Address, Hours, Line, Money }
 import ./repeats { Copies }
 import ./side { Side }
 import ./stakes { Stakes }
-import ./ties { Tie }
 
 pub fn weeks(last: Date, this: Date) -> Text { "Weeks ending {last} → {this}" }
 
