@@ -2,6 +2,7 @@
 import extra/term_ui as ui
 import extra/tui
 import ./browser { Browser }
+import ./other_ends
 import ./pairing { Pair, Sides }
 import ./pay { Line }
 import ./side { Side }
@@ -17,7 +18,7 @@ type Item =
 
 pub fn show(browser: Browser) {
   pair = browser.pairs[browser.first_pair]
-  elsewhere = pairing.other_ends(browser.pairs.value, pair)
+  elsewhere = other_ends.find(browser.pairs.value, pair)
   items = browser.listed_by_reason().map(at => Item.finding(at))
     + items_of(pair, elsewhere, browser.last.file_name, browser.this.file_name)
   name = "lines {browser.first_pair}"

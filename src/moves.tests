@@ -1,6 +1,7 @@
 // Checks each move against a table of who gave how many hours to whom, with no rounding.
 import random
 import ./drawn
+import ./other_ends
 import ./pairing { Pair }
 
 data Transfer { giver: Size, taker: Size, hours: F64 }
@@ -70,7 +71,7 @@ test "a move has the hours, the rate and the lines of its other ends" (seed: u64
       originals(if is_last { other.last } else { other.this })
     })
 
-    ends = pairing.other_ends(pairs, pair)
+    ends = other_ends.find(pairs, pair)
     expect (ends.last.lines + ends.this.lines).map(line => line.original).sorted()
       == wanted.sorted()
   }

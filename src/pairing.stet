@@ -31,40 +31,6 @@ pub fn Pair.latest_line(self) -> Frozen<Line> {
 
 pub data Sides { last: Side = Side.new(), this: Side = Side.new() }
 
-// Returns the lines at the other ends of the pair's move: those that the hours left, or those that
-// they went to. If an end has no hours in that week, it's the other week's reversal that moved
-// them.
-pub fn other_ends(pairs: [Pair], pair: Pair) -> Sides {
-  var found = Sides {}
-  if pair.move is none { return found }
-  for other in pairs {
-    if gives_to(other, pair) {
-      found.add_work(other, is_last_week: other.last.hours != 0)
-    } else if gives_to(pair, other) {
-      found.add_work(other, is_last_week: other.this.hours == 0)
-    }
-  }
-
-  found
-}
-
-fn gives_to(giver: Pair, taker: Pair) -> Bool {
-  (from, to) = (giver.address, taker.address)
-  giver.move is some(Move { flow: :outward(_), crosses_clients: leaves })
-    and taker.move is some(Move { flow: :inward(_), crosses_clients: arrives })
-    and from.worker == to.worker
-    and from.kind == to.kind
-    and (from.client == to.client or (leaves and arrives))
-}
-
-fn Sides.add_work(edit self, pair: Pair, is_last_week: Bool) {
-  edit found = if is_last_week { @last } else { @this }
-  side = if is_last_week { pair.last } else { pair.this }
-  for line in side.lines {
-    if line.is_work() { found.add(line) }
-  }
-}
-
 // Ten quadrillion, which is about a ninth of what Money can hold.
 const max_due: Money = 10_000_000_000_000_000
 

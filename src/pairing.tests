@@ -237,19 +237,6 @@ test "pay for hours that cancel out is under rates, in either run" {
     == ["north acme ann basic: hours 100.00, rates -200.00", "north bolt ann basic: hours -100.00"]
 }
 
-test "each end of a move has the line at the other end, and no back pay" {
-  pairs = pair_up(
-    samples.last_run([
-      "North,Acme,Ann,Basic,{earlier_week},1,9,9",
-      "North,Acme,Ann,Basic,,40,15,600",
-    ]),
-    samples.this_run(["North,Bolt,Ann,Basic,,40,20,800"]),
-  )
-  (to, from) = (other_ends(pairs, pairs[0]), other_ends(pairs, pairs[1]))
-  expect to.last.lines.is_empty() and to.this.lines.map(line => line.amount) == [800]
-  expect from.this.lines.is_empty() and from.last.lines.map(line => line.amount) == [600]
-}
-
 test "a reversal at another rate leaves the rate that was booked" {
   expect paired(
     ["North,Acme,W1,Basic,,-40,15,-600", "North,Acme,W1,Basic,,41,20,820"],

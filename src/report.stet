@@ -5,8 +5,8 @@ import ./browser { Browser }
 import ./drill { Level }
 import ./figures
 import ./fitting
+import ./other_ends
 import ./wording
-import ./pairing
 
 // A longer name pushes its own figures along, and not those of every row.
 const max_padded_columns = 40
@@ -69,7 +69,7 @@ fn sentences(browser: Browser) -> List<Text> {
   pair = browser.pairs[browser.first_pair]
   var found = browser.listed_by_reason()
     .map(at => wording.finding(browser.findings[at], browser.ticked.has(at)))
-  story = wording.story(pair, pairing.other_ends(browser.pairs.value, pair))
+  story = wording.story(pair, other_ends.find(browser.pairs.value, pair))
   if not story.is_empty() { found.push(story) }
   found
 }
