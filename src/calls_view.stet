@@ -3,6 +3,7 @@ import extra/term_ui as ui
 import ./browser { Browser, Call }
 import ./figures
 import ./fitting { Piece, two_ends }
+import ./row_table
 import ./styles
 import ./wording
 
@@ -46,5 +47,5 @@ fn show_call(browser: Browser, call: Call, screen_columns: Size) {
   }
 
   two_ends(worker, figures.signed(pair.bridge.change()), screen_columns)
-  two_ends(place, wording.mostly(pair.bridge), screen_columns)
+  two_ends(place, row_table.mostly(pair.bridge), screen_columns)
 }

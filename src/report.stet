@@ -6,6 +6,7 @@ import ./drill { Level }
 import ./figures
 import ./fitting
 import ./other_ends
+import ./row_table
 import ./wording
 
 // A longer name pushes its own figures along, and not those of every row.
@@ -51,15 +52,15 @@ fn choice(cause: Cause?) -> Text {
 }
 
 fn rows(browser: Browser, level: Level) -> List<Text> {
-  cause_title = wording.cause_title(browser.cause)
-  if browser.rows.is_empty() { return ["Nothing here is under {cause_title}."] }
+  if browser.rows.is_empty() {
+    return ["Nothing here is under {row_table.cause_title(browser.cause)}."]
+  }
 
-  last_title = if browser.cause is none { "Mostly" } else { "Change" }
-  var cells: List<List<Text>> = [[level.title, cause_title, "Last week", "This week", last_title]]
+  var cells: List<List<Text>> = [row_table.titles(level, browser.cause)]
   for row in browser.rows.value {
     title = wording.title(browser.pairs[row.first_pair], level, browser.contacts.value)
     name: List<Text> = [plain(fitting.joined(title))]
-    cells.push(name + wording.row_figures(row.bridge, browser.cause))
+    cells.push(name + row_table.cells(row.bridge, browser.cause))
   }
 
   lined_up(cells)

@@ -10,9 +10,10 @@ import ./figures
 import ./findings_view
 import ./fitting { Piece }
 import ./lines_view
+import ./pay
+import ./row_table
 import ./styles
 import ./wording
-import ./pay
 
 // With less room than this below the heading, the chart gives way to the rows.
 const min_rows_for_chart = 16
@@ -131,7 +132,7 @@ fn heading(browser: Browser) {
 }
 
 fn row_list(edit browser: Browser, level: Level, screen_columns: Size) {
-  cause_title = wording.cause_title(browser.cause)
+  cause_title = row_table.cause_title(browser.cause)
   ui.styled_text(
     [
       tui.Run { text: " {cause_title} by {level.title.lower_ascii()}", style: styles.heading },
@@ -147,16 +148,14 @@ fn row_list(edit browser: Browser, level: Level, screen_columns: Size) {
     return ui.spacer()
   }
 
+  // The padding keeps the figures apart.
+  titles = row_table.titles(level, browser.cause)
   all_columns = [
-    ui.TableColumn { title: " {level.title}" },
-    ui.TableColumn { title: cause_title, width: :fit, align: :right },
-    ui.TableColumn { title: "   Last week", width: :fit, align: :right },
-    ui.TableColumn { title: "   This week", width: :fit, align: :right },
-    ui.TableColumn {
-      title: if browser.cause is none { " Mostly" } else { "     Change" },
-      width: :fit,
-      align: :right,
-    },
+    ui.TableColumn { title: " {titles[0]}" },
+    figure_column(titles[1]),
+    figure_column(titles[2].pad_start(12)),
+    figure_column(titles[3].pad_start(12)),
+    figure_column(titles[4].pad_start(if browser.cause is none { 7 } else { 11 })),
   ]
   columns = all_columns.first_items(if screen_columns >= min_columns_for_totals { 5 } else { 2 })
 
@@ -174,9 +173,13 @@ fn row_list(edit browser: Browser, level: Level, screen_columns: Size) {
   )
 }
 
+fn figure_column(title: Str) -> ui.TableColumn {
+  ui.TableColumn { title, width: :fit, align: :right }
+}
+
 fn cell(browser: Browser, row: Row, level: Level, column: Size) -> Text {
   if column > 0 {
-    return wording.row_figures(row.bridge, browser.cause)[column - 1]
+    return row_table.cells(row.bridge, browser.cause)[column - 1]
   }
 
   title = wording.title(browser.pairs[row.first_pair], level, browser.contacts.value)
