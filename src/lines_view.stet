@@ -6,6 +6,7 @@ import ./other_ends
 import ./pairing { Pair, Sides }
 import ./pay { Line }
 import ./side { Side }
+import ./story
 import ./styles
 import ./wording
 
@@ -25,7 +26,7 @@ pub fn show(browser: Browser) {
   ui.scroll_list(name, items.size, takes_focus: false, at => ui.column(padding: (1, 0), () => {
     match items[at] {
       :finding(found) => show_finding(browser, found)
-      :story => ui.text(wording.story(pair, elsewhere))
+      :story => ui.text(story.tell(pair, elsewhere))
       :heading(title) => ui.label(title, style: styles.heading)
       :line(line) => show_line(line.value, "")
       :line_elsewhere(line) =>
@@ -39,8 +40,8 @@ pub fn show(browser: Browser) {
 
 // A mover's other line is under another client, so it's brought here.
 fn items_of(pair: Pair, elsewhere: Sides, last_file: Str, this_file: Str) -> List<Item> {
-  story: List<Item> = [:story]
-  story
+  first: List<Item> = [:story]
+  first
     + section("Last week", last_file, pair.last, elsewhere.last)
     + section("This week", this_file, pair.this, elsewhere.this)
 }

@@ -3,7 +3,7 @@
 import random
 import ./drawn { Entry }
 import ./pairing { Pair, Sides }
-import ./wording
+import ./story
 
 // A line is rounded to the cent, and may be a cent out besides.
 const cents_per_line = 2
@@ -85,7 +85,7 @@ test "a worker whose total hours didn't change has nothing under Hours" (seed: u
 
 // Returns the sentence that gives a pair's hours and rates.
 fn hours_sentence(pair: Pair) -> Text? {
-  wording.story(pair, Sides {})
+  story.tell(pair, Sides {})
     .split_text(". ")
     .first_where(each => each.starts_with("Hours "))
     .map(each => Text(each.trim_suffix(".")))

@@ -7,6 +7,7 @@ import ./figures
 import ./fitting
 import ./other_ends
 import ./row_table
+import ./story
 import ./wording
 
 // A longer name pushes its own figures along, and not those of every row.
@@ -70,8 +71,8 @@ fn sentences(browser: Browser) -> List<Text> {
   pair = browser.pairs[browser.first_pair]
   var found = browser.listed_by_reason()
     .map(at => wording.finding(browser.findings[at], browser.ticked.has(at)))
-  story = wording.story(pair, other_ends.find(browser.pairs.value, pair))
-  if not story.is_empty() { found.push(story) }
+  told = story.tell(pair, other_ends.find(browser.pairs.value, pair))
+  if not told.is_empty() { found.push(told) }
   found
 }
 

@@ -1,11 +1,12 @@
 import random
+import ./bridge { Cause }
 import ./drawn
 import ./other_ends
 import ./samples { earlier_week }
 
 fn stories(last: [Text], this: [Text]) -> List<Text> {
   pairs = pairing.pair_up(samples.last_run(last), samples.this_run(this))
-  pairs.map(pair => story(pair, other_ends.find(pairs, pair)))
+  pairs.map(pair => tell(pair, other_ends.find(pairs, pair)))
 }
 
 const basic = "N,Acme,W1,Basic,,40,15,600"
@@ -98,7 +99,7 @@ test "the sentence gives a reason for every cause that's at work in a pair" (see
   last = drawn.busy_run(edit rng)
   pairs = drawn.pairs_of(last, drawn.busy_run(edit rng))
   for pair in pairs {
-    told = story(pair, other_ends.find(pairs, pair))
+    told = tell(pair, other_ends.find(pairs, pair))
     for cause in Cause.all {
       reasons: List<Text> = match cause {
         :starters => ["A starter"]
