@@ -3,9 +3,9 @@ import extra/term_ui as ui
 import ./browser { Browser, Call }
 import ./figures
 import ./fitting { Piece, two_ends }
+import ./headings
 import ./row_table
 import ./styles
-import ./wording
 
 pub fn show(edit browser: Browser) {
   ui.label(" {browser.calls.size.with_noun("call", "calls")} to make", style: styles.heading)
@@ -29,7 +29,7 @@ pub fn show(edit browser: Browser) {
 }
 
 fn show_call(browser: Browser, call: Call, screen_columns: Size) {
-  place: List<Piece> = [:whole("   ")] + wording.place(call.written)
+  place: List<Piece> = [:whole("   ")] + headings.place(call.written)
   var worker: List<Piece> = [:whole(" ★ ")]
   at = call.pair else {
     two_ends(
@@ -41,7 +41,7 @@ fn show_call(browser: Browser, call: Call, screen_columns: Size) {
   }
 
   pair = browser.pairs[at]
-  worker += wording.title(pair, :worker, browser.contacts.value)
+  worker += headings.title(pair, :worker, browser.contacts.value)
   if browser.contacts.phone(pair.address.worker) is some(phone) {
     worker += [:whole("  "), fitting.detail(phone)]
   }

@@ -2,14 +2,15 @@
 import extra/term_ui as ui
 import ./browser { Browser }
 import ./figures
+import ./findings_text
 import ./fitting { Piece, two_ends }
+import ./headings
 import ./styles
-import ./wording
 
 const rows_per_finding = 2
 
 pub fn summary(browser: Browser) {
-  line = " {wording.findings_summary(browser.listed.size, browser.stakes)}"
+  line = " {findings_text.summary(browser.listed.size, browser.stakes)}"
   if browser.stakes.open == 0 {
     ui.label(line, style: styles.dim)
   } else {
@@ -56,8 +57,8 @@ fn show_finding(browser: Browser, at: Size, screen_columns: Size) {
   tick = if browser.ticked.has(at) { "✓" } else { " " }
   star = if browser.has_call(pair) { "★" } else { " " }
   worker: List<Piece> =
-    [:whole(" {tick} {star} ")] + wording.title(pair, :worker, browser.contacts.value)
-  place: List<Piece> = [:whole("     ")] + wording.place(pair.latest_line().written)
+    [:whole(" {tick} {star} ")] + headings.title(pair, :worker, browser.contacts.value)
+  place: List<Piece> = [:whole("     ")] + headings.place(pair.latest_line().written)
   two_ends(worker, figures.signed(finding.amount), screen_columns)
   two_ends(place, finding.reason().title, screen_columns)
 }

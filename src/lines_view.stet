@@ -2,6 +2,7 @@
 import extra/term_ui as ui
 import extra/tui
 import ./browser { Browser }
+import ./findings_text
 import ./other_ends
 import ./pairing { Pair, Sides }
 import ./pay { Line }
@@ -56,7 +57,7 @@ fn section(week: Str, file_name: Str, side: Side, elsewhere: Side) -> List<Item>
 
 fn show_finding(browser: Browser, at: Size) {
   is_ticked = browser.ticked.has(at)
-  sentence = wording.finding(browser.findings[at], is_ticked)
+  sentence = findings_text.sentence(browser.findings[at], is_ticked)
   if is_ticked { ui.text(sentence) } else { ui.text(sentence, style: styles.warning) }
 }
 

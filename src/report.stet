@@ -4,7 +4,9 @@ import ./bridge { Bridge, Cause }
 import ./browser { Browser }
 import ./drill { Level }
 import ./figures
+import ./findings_text
 import ./fitting
+import ./headings
 import ./other_ends
 import ./row_table
 import ./story
@@ -18,7 +20,7 @@ pub fn text(browser: Browser) -> Text {
   sections = [
     heading(browser),
     steps(browser.total),
-    [wording.findings_summary(browser.listed.size, browser.stakes)],
+    [findings_text.summary(browser.listed.size, browser.stakes)],
     [choice(browser.cause)] + details,
   ]
 
@@ -32,7 +34,7 @@ fn heading(browser: Browser) -> List<Text> {
   total = browser.total
   [
     "{wording.weeks(last, this)}{warning}",
-    fitting.joined(wording.heading(pair, browser.trail.size, browser.contacts.value)),
+    fitting.joined(headings.of_level(pair, browser.trail.size, browser.contacts.value)),
     "{figures.movement(total.last, total.this)}  {wording.hours_worked(total)}",
   ]
 }
@@ -59,7 +61,7 @@ fn rows(browser: Browser, level: Level) -> List<Text> {
 
   var cells: List<List<Text>> = [row_table.titles(level, browser.cause)]
   for row in browser.rows.value {
-    title = wording.title(browser.pairs[row.first_pair], level, browser.contacts.value)
+    title = headings.title(browser.pairs[row.first_pair], level, browser.contacts.value)
     name: List<Text> = [plain(fitting.joined(title))]
     cells.push(name + row_table.cells(row.bridge, browser.cause))
   }
@@ -70,7 +72,7 @@ fn rows(browser: Browser, level: Level) -> List<Text> {
 fn sentences(browser: Browser) -> List<Text> {
   pair = browser.pairs[browser.first_pair]
   var found = browser.listed_by_reason()
-    .map(at => wording.finding(browser.findings[at], browser.ticked.has(at)))
+    .map(at => findings_text.sentence(browser.findings[at], browser.ticked.has(at)))
   told = story.tell(pair, other_ends.find(browser.pairs.value, pair))
   if not told.is_empty() { found.push(told) }
   found

@@ -5,7 +5,7 @@ import ./moves { Move }
 import ./pairing { Pair, Sides }
 import ./pay { Line, Money }
 import ./side { Side }
-import ./wording
+import ./wording { hour_count, rate_text }
 
 // Says in a sentence or two what happened to a pair. `elsewhere` has the other ends of its move.
 pub fn tell(pair: Pair, elsewhere: Sides) -> Text {
@@ -70,7 +70,7 @@ fn old_rate(pair: Pair) -> Text? {
   if pair.last.hours == 0
       and pair.move?.flow is some(:inward(lot))
       and lot.hours() == pair.this.hours {
-    return wording.rate_text(lot.blend)
+    return rate_text(lot.blend)
   }
 
   rate_of(pair.last)
@@ -78,15 +78,14 @@ fn old_rate(pair: Pair) -> Text? {
 
 fn moved_hours(move: Move?) -> Text {
   match move?.flow {
-    some(:inward(lot)) =>
-      "{wording.hour_count(lot.hours())} moved in at {wording.rate_text(lot.blend)}."
-    some(:outward(hours)) => "{wording.hour_count(hours)} moved out."
+    some(:inward(lot)) => "{hour_count(lot.hours())} moved in at {rate_text(lot.blend)}."
+    some(:outward(hours)) => "{hour_count(hours)} moved out."
     none => ""
   }
 }
 
 // Returns none if there are no hours.
-fn rate_of(side: Side) -> Text? { wording.rate_text(try side.quoted_rate()) }
+fn rate_of(side: Side) -> Text? { rate_text(try side.quoted_rate()) }
 
 // Says how far over or under the miscalculated lines were, at each rate that they state.
 fn miscalculated_pay(what: Str, side: Side) -> Text {

@@ -9,6 +9,7 @@ import ./drill { Level, Row }
 import ./figures
 import ./findings_view
 import ./fitting { Piece }
+import ./headings
 import ./lines_view
 import ./pay
 import ./row_table
@@ -120,7 +121,7 @@ fn title_bar(browser: Browser) {
 fn heading(browser: Browser) {
   pair = browser.pairs[browser.first_pair]
   var opened: List<Piece> = [:whole(" {stars(browser, browser.trail)}")]
-  opened += wording.heading(pair, browser.trail.size, browser.contacts.value)
+  opened += headings.of_level(pair, browser.trail.size, browser.contacts.value)
   ui.with_size(height: :fixed(1), (columns, _) => fitting.label(opened, columns, styles.bold))
 
   total = browser.total
@@ -182,6 +183,6 @@ fn cell(browser: Browser, row: Row, level: Level, column: Size) -> Text {
     return row_table.cells(row.bridge, browser.cause)[column - 1]
   }
 
-  title = wording.title(browser.pairs[row.first_pair], level, browser.contacts.value)
+  title = headings.title(browser.pairs[row.first_pair], level, browser.contacts.value)
   " {stars(browser, browser.trail + [row.key])}{fitting.joined(title)}"
 }
