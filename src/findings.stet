@@ -82,6 +82,9 @@ fn in_pair(at: Size, pair: Pair) -> (List<Finding>, Stint) {
   }
 
   claim if succeeds { result.0.all_distinct(finding => finding.reason()) }
+  claim if succeeds {
+    result.1.pair == at and every finding in result.0 { finding.pair == at }
+  }
 
   var found = List<Finding>()
   Repeats { kept, repeated } = repeats.find(pair.last, pair.this)
@@ -113,7 +116,7 @@ spec fn overpaid_in(lines: [Frozen<Line>]) -> Int {
 fn mistyped_finding(at: Size, lines: [Frozen<Line>]) -> Finding? {
   claim (result is none) == lines.is_empty()
   claim (result?.amount.units else 0) == overpaid_in(lines)
-  claim if result is some(finding) { finding.evidence is :mistyped(_) }
+  claim if result is some(finding) { finding.evidence is :mistyped(_) and finding.pair == at }
 
   if lines.is_empty() { return none }
   var amount: Money = 0
@@ -134,6 +137,8 @@ fn rate_jump(stint: Stint, old_rate: Blend, pair: Pair) -> Finding {
   claim if succeeds {
     result.amount.units == priced(stint.hours, stint.rate) - priced(stint.hours, old_rate)
   }
+
+  claim if succeeds { result.pair == stint.pair }
 
   amount = cost(stint.hours, stint.rate, pair).checked_sub(cost(stint.hours, old_rate, pair))
     else fail Refusal.sum_too_large(pair.address.worker)
