@@ -81,7 +81,10 @@ pub fn Ledger.reversals(self, payment: Payment) -> Int { @copies(payment.reverse
 pub fn Ledger.net(self, payment: Payment) -> Int { @copies(payment) - @reversals(payment) }
 
 // Returns how many of the lines that make this payment haven't been reversed.
-pub fn Ledger.left(self, payment: Payment) -> Int { max(@net(payment), 0) }
+pub fn Ledger.left(self, payment: Payment) -> Int {
+  copies = @counts.get(payment) else return 0
+  max(copies - @reversals(payment), 0)
+}
 
 // Whether there are enough exact reversals for this line and all of its copies.
 pub fn Ledger.cancels(self, line: Line) -> Bool {

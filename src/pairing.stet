@@ -164,7 +164,7 @@ pub fn pair_up(last: Run, this: Run) -> List<Pair> {
     every pair in result { split_of(pair.bridge) == split_at(last, this, pair.address) }
   }
 
-  check_sums_fit(last.lines + this.lines)
+  check_sums_fit(last, this)
   on_books = Books.new(last, this)
   groups = by_address(last.lines, this.lines)
   all_moves = Moves.new(pools_in(groups, on_books))
@@ -215,8 +215,13 @@ pub fn pair_up(last: Run, this: Run) -> List<Pair> {
 }
 
 // Hours × rate can be a thousand times the largest amount, so a file of such lines would overflow.
-fn check_sums_fit(lines: [Frozen<Line>]) {
+fn check_sums_fit(last: Run, this: Run) {
   var due: Money = 0
+  add_due(edit due, last.lines)
+  add_due(edit due, this.lines)
+}
+
+fn add_due(edit due: Money, lines: [Frozen<Line>]) {
   for line in lines {
     due += line.due().abs()
     if due > max_due { fail Refusal.sum_too_large(line.address.worker) }
