@@ -47,19 +47,20 @@ There are none.
 - A pair with a move shows the lines at its other ends: last week's where the hours came from, and this week's where they went. If an end has no hours in that week, it shows the other week's reversal.
 
 ### Findings
-- Paid twice counts this run's copies before its reversals. With two copies in the last run, and a copy and a reversal in this one, one copy is at stake.
+- For Paid twice, each exact reversal in either run cancels one copy. At stake are the copies that are left beyond the first, but no more than this run has before its reversals. With two copies in the last run, and a copy and a reversal in this one, one copy is at stake.
 - Putting Paid twice right takes this run's later copies out, so they aren't also Mistyped, and give no hours and no rate. The last run is taken as it was paid.
-- Mistyped lists both a miscalculated line and its reversal in this run, which net to 0.00. A line that it leaves out is still pointed out among the pair's lines, and may be a positive one that takes back a deduction.
-- Rate jump compares the pair's own two rates exactly, whatever hours moved in. This week's hours are priced to the cent at each, and the difference is at stake.
-- Long week counts this run's lines for its own week, through all branches. A pair's share of the excess is priced to the cent, at its old rate if it has a rate jump. `--max-hours` is rounded to a ten-thousandth of an hour.
+- For Mistyped, what the lines paid beyond hours × rate is at stake. A line and its reversal in this run are both listed, and net to 0.00. Other reversals are left out, one for one, if they take back a line that the last run didn't itself reverse, even a deduction. They're still pointed out among the pair's lines.
+- Rate jump needs positive hours in both weeks and a positive old rate. It compares the pair's own two rates exactly, whatever hours moved in. This week's hours are priced to the cent at each, and the difference is at stake.
+- Long week counts this run's lines for its own week, through all branches. The excess comes from the pair with the most hours, and then the next, with ties by branch and then client. Each share is priced to the cent at its pair's rate, or the old one if that jumped. `--max-hours` is rounded to a ten-thousandth of an hour.
 - A finding of 0.00 counts as open, and is neither over nor under.
 - Findings of the same size go by worker id, and then by branch, client, kind and reason. These are ordered as text, ignoring case, so W10 comes before W2.
 
 ### The screen
-- A cause lists every row in which it's at work, even if it nets to zero there.
+- A cause lists a row in which it's at work even if it nets to zero there.
+- On a tie, Mostly names the cause that's first in the chart. A row that didn't change says "Cancels out", or nothing if all five causes are 0.00. The cause beside a call follows the same rule. The column is only shown with all five causes chosen, on a screen at least 70 columns wide.
 - The sentence above a pair's lines says how far its miscalculated lines for each run's own week were over or under, netted for each stated rate, even if they have no hours.
 - It gives a rate as "about" so much only for an average of several rates, or where a line states none. That average is of what was due, unless the week has a reversal that isn't set against an exact copy.
-- At 80 columns or more, a heading, a call or a finding that doesn't fit has its worker's name, client and branch shortened, the longest first. So is an id, a kind or a phone number of over 20 characters. A narrower screen cuts the line at its end.
+- At 80 columns or more, a heading, a call or a finding that doesn't fit has its worker's name, client and branch shortened, the longest first. The id, the kind, the phone number, the reason and the amount stay whole, except that an id, a kind or a number of over 20 characters is shortened as a name is. A narrower screen cuts the line at its end.
 - Esc or `f` leaves the list of findings for the level, cause and row that were open. Esc or `c` leaves the calls for whichever of those was behind them. Opening a call forgets the way back to the findings.
 - With `--report`, the footer at the kinds of pay says "Enter" for "Enter open", to make room for `w`. The footers of the two lists leave `w` out.
 
@@ -71,6 +72,6 @@ There are none.
 - If removing one fails, a notice says so, and the file is read again to see whether it has gone. If that fails too, a bookmark stays listed, but a tick isn't shown.
 
 ### Reports
-- Rule 12 also covers the usual bookmarks folder and a pay file that has been moved away. Nor does a report go to a folder, a pipe or a device, and no folder is made for it. In each case `w` says why.
+- For rule 12, a name counts by where it leads, through any chain of links. The rule also covers the usual bookmarks folder and a pay file that has been moved away. Nor does a report go to a folder, a pipe or a device, and no folder is made for it. In each case `w` says why, and the file is as it was.
 - If the disk fails once the whole report has taken the file's place, the notice says that it was written but may not survive a power cut. If the file can't then be read, it says that the report may not have been written.
-- A report has the warning for runs that aren't seven days apart, but no bookmark stars. At a pair's lines, its sentences include each finding's, with ✓ if that's ticked. A line break or another control character in a name becomes a space.
+- A report is UTF-8 text with the heading, the warning for runs that aren't seven days apart, the causes, the findings' summary and the rows, whatever the window's size. It has no bookmark stars. At a pair's lines, the sentences take the rows' place, and include each finding's, with ✓ if that's ticked. A line break or another control character in a name becomes a space.

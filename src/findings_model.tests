@@ -1,5 +1,5 @@
-// A slow, plain model of the findings, from README.md's words. It works in whole cents and quarter
-// hours, and has to share no code with the program.
+// A slow, plain model of the findings, from README.md and NOTES.md. It works in whole cents and
+// quarter hours, and has to share no code with the program.
 import random
 import time { Date }
 import ./pay { Money, Run }
