@@ -171,8 +171,6 @@ fn Side.ledger(self, scope: Scope) -> Ledger {
     if scope is :unrated_work and line.is_work() {
       result.cancels(line) == work.is_cancelled(work_in(@lines), work.pay_of(line).put_right())
     }
-  } by {
-    if line.rate is none { counts_give_net_hours(@lines, line) }
   }
 
   Ledger.of(@lines, scope)
